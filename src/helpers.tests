@@ -1,0 +1,41 @@
+// A small cluster, and a short way to write its logs.
+import time
+import ./cluster { Cluster }
+import ./sheet { Sheet }
+
+// Each disk's first letter is its rack.
+pub const layout = "disk,rack\na1,a\na2,a\nb1,b\nb2,b\nc1,c\nc2,c\n"
+
+// Takes lines such as "x a1 b1 c1", for block x on three disks.
+pub fn placement_of(blocks: [Str]) -> Text {
+  var text = "block,disk\n"
+  for block in blocks {
+    words = block.words().list()
+    for disk in words[1..] { text.add("{words[0]},{disk}\n") }
+  }
+
+  text
+}
+
+pub fn cluster_of(blocks: [Str]) -> Cluster {
+  Cluster.read(
+    Sheet { name: "racks.csv", contents: layout },
+    Sheet { name: "placement.csv", contents: placement_of(blocks) },
+  )
+}
+
+pub fn minute(number: Int) -> Moment { Moment.epoch() + 1m * number }
+
+// Takes lines such as "5 down disk=a1" or "7 write block=x", which begin with their minute.
+pub fn log_of(lines: [Str]) -> Sheet {
+  columns = ["disk", "block"]
+  var contents = "time,event,{columns.join(",")}\n"
+  for line in lines {
+    words = line.words().list()
+    number = words[0].to_int() else panic("a line begins with its minute")
+    cells = columns.map(column => words.filter_map(word => word.strip_prefix("{column}=")).join(""))
+    contents.add("{time.format(minute(number))},{words[1]},{cells.join(",")}\n")
+  }
+
+  Sheet { name: "log.csv", contents }
+}

@@ -1,0 +1,45 @@
+// Reads the logs, and merges them into one list in time order.
+import time
+import ./cluster { BlockId, Cluster, DiskId }
+import ./sheet { Place, Rows, Sheet }
+
+pub type Event = down(DiskId) | destroyed(DiskId) | returned(DiskId) | write(BlockId)
+
+// `file` is a position in the list of log files.
+pub data Record { at: Moment, event: Event, file: Size, line: Int }
+
+pub type Logs { files: List<Text>, pub readonly records: List<Record> }
+
+// Records with the same time stay in the order of their sheets and lines.
+pub fn Logs.read(cluster: Cluster, sheets: [Sheet]) -> Logs {
+  var records = List<Record>()
+  for file, sheet in sheets {
+    var rows = sheet.rows(["time", "event"])
+    while rows.next() {
+      at = read_time(rows)
+      records.push(Record { at, event: read_event(cluster, rows), file, line: rows.line() })
+    }
+  }
+
+  records.sort_by_int(record => record.at.micros())
+  Logs { files: sheets.map(sheet => sheet.name), records }
+}
+
+pub fn Logs.place_of(self, record: Record) -> Place {
+  Place { file: @files[record.file], line: record.line }
+}
+
+fn read_time(rows: Rows) -> Moment {
+  text = rows.required("time")
+  time.parse(text) else fail rows.invalid("{text} isn't a time such as 2026-12-09T02:10:00Z")
+}
+
+fn read_event(cluster: Cluster, rows: Rows) -> Event {
+  match rows.required("event") {
+    "down" => :down(cluster.disk_in(rows, "disk"))
+    "destroyed" => :destroyed(cluster.disk_in(rows, "disk"))
+    "returned" => :returned(cluster.disk_in(rows, "disk"))
+    "write" => :write(cluster.block_in(rows))
+    unknown => fail rows.invalid("{unknown} isn't a known event")
+  }
+}
