@@ -28,7 +28,7 @@ pub fn minute(number: Int) -> Moment { Moment.epoch() + 1m * number }
 
 // Takes lines such as "5 down disk=a1" or "7 write block=x", which begin with their minute.
 pub fn log_of(lines: [Str]) -> Sheet {
-  columns = ["disk", "block"]
+  columns = ["disk", "block", "repair", "source"]
   var contents = "time,event,{columns.join(",")}\n"
   for line in lines {
     words = line.words().list()

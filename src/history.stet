@@ -4,6 +4,7 @@ import ./logs { Record }
 import ./margin { Margin }
 
 pub type FailureId = index of History.failures
+pub type RepairId = index of History.repairs
 
 // One spell of a disk being out of service. A disk that goes down and is then found to be destroyed
 // has had one failure.
@@ -14,12 +15,23 @@ pub data Failure {
   returned: Moment? = none,
 }
 
+// A repair may start without being queued, and be canceled without having started. It has ended
+// once it's finished or canceled.
+pub data Repair {
+  name: Text,
+  block: BlockId,
+  queued: Moment? = none,
+  started: Moment? = none,
+  ended: Moment? = none,
+}
+
 // Why a block's copies changed.
 pub type Cause =
   | down(FailureId)
   | destroyed(FailureId)
   | returned(FailureId)
   | missed_write(List<FailureId>)
+  | repaired(RepairId, DiskId)
 
 // `margin` is the block's margin after the change.
 pub data Change { at: Moment, cause: Cause, margin: Margin }
@@ -27,14 +39,20 @@ pub data Change { at: Moment, cause: Cause, margin: Margin }
 pub data Timeline { starting_margin: Margin, changes: List<Change> = [] }
 
 // Why a record made no difference to its block.
-pub table Reason   | message: Str {
-  nowhere_to_write | "no copy was reachable to store the write"
+pub table Reason     | message: Str {
+  nowhere_to_write   | "no copy was reachable to store the write"
+  no_source          | "the repair had no usable source when it started"
+  source_destroyed   | "the repair's source was destroyed before it finished"
+  target_destroyed   | "the repair's target was destroyed before it finished"
+  target_down        | "the repair's target was out of service when it started or finished"
+  overtaken_by_write | "the block was written while the repair ran"
 }
 
 pub data Discounted { record: Record, block: BlockId, reason: Reason }
 
 pub data History {
   failures: List<Failure> = [],  // In the order that they began.
+  repairs: List<Repair> = [],
   timelines: SideTable<BlockId, Timeline>,
   discounted: List<Discounted> = [],
 }

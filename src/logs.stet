@@ -3,7 +3,18 @@ import time
 import ./cluster { BlockId, Cluster, DiskId }
 import ./sheet { Place, Rows, Sheet }
 
-pub type Event = down(DiskId) | destroyed(DiskId) | returned(DiskId) | write(BlockId)
+pub type Event =
+  | down(DiskId)
+  | destroyed(DiskId)
+  | returned(DiskId)
+  | write(BlockId)
+  | queued(repair: Text, block: BlockId)
+  | started(repair: Text, job: Job)
+  | finished(repair: Text)
+  | canceled(repair: Text)
+
+// What a repair copies, and where to.
+pub data Job { block: BlockId, target: DiskId, source: DiskId? }
 
 // `file` is a position in the list of log files.
 pub data Record { at: Moment, event: Event, file: Size, line: Int }
@@ -40,6 +51,18 @@ fn read_event(cluster: Cluster, rows: Rows) -> Event {
     "destroyed" => :destroyed(cluster.disk_in(rows, "disk"))
     "returned" => :returned(cluster.disk_in(rows, "disk"))
     "write" => :write(cluster.block_in(rows))
+    "queued" => :queued(rows.required("repair"), cluster.block_in(rows))
+    "started" => :started(rows.required("repair"), read_job(cluster, rows))
+    "finished" => :finished(rows.required("repair"))
+    "canceled" => :canceled(rows.required("repair"))
     unknown => fail rows.invalid("{unknown} isn't a known event")
+  }
+}
+
+fn read_job(cluster: Cluster, rows: Rows) -> Job {
+  Job {
+    block: cluster.block_in(rows),
+    target: cluster.disk_in(rows, "disk"),
+    source: if rows.optional("source") is none { none } else { cluster.disk_in(rows, "source") },
   }
 }

@@ -1,20 +1,31 @@
 // Plays the logs against the starting placement.
+import ./attempt { Conditions }
 import ./cluster { BlockId, Cluster, DiskId }
 import ./copies { Copies }
-import ./history { Cause, Change, Discounted, Failure, FailureId, History, Timeline }
-import ./logs { Logs, Record }
+import ./history {
+  Cause, Change, Discounted, Failure, FailureId, History, Repair, RepairId, Timeline,
+}
+import ./logs { Job, Logs, Record }
 import ./sheet { InvalidInput }
 
 type DiskState {
   failure: FailureId? = none,  // Set while the disk is out of service.
+  wipes: Int = 0,
   // Every block that has a surviving copy here. It may list others, and list a block twice.
   blocks: List<BlockId> = [],
 }
 
+type BlockState { copies: Copies, writes: Int = 0 }
+
+// A repair that's waiting or running. It makes no difference to its block until it finishes.
+type OpenRepair { id: RepairId, run: Run? = none }
+type Run { job: Job, start: Conditions }
+
 type Replay {
   cluster: read Cluster,
   disks: SideTable<DiskId, DiskState>,
-  copies: SideTable<BlockId, Copies>,
+  blocks: SideTable<BlockId, BlockState>,
+  open_repairs: Map<Text, OpenRepair> = Map(),
   history: History,
 }
 
@@ -38,13 +49,15 @@ fn Replay.new(cluster: Cluster) -> Replay {
     for disk in block.starting_disks { disks[disk].blocks.push(id) }
   }
 
-  copies =
-    SideTable<BlockId, Copies>.filled_by(cluster.blocks, block => Copies.on(block.starting_disks))
-  timelines = SideTable<BlockId, Timeline>.filled_by(copies.items, each => Timeline {
-    starting_margin: each.margin(cluster.disks),
+  blocks = SideTable<BlockId, BlockState>.filled_by(cluster.blocks, block => BlockState {
+    copies: Copies.on(block.starting_disks),
   })
 
-  Replay { cluster, disks, copies, history: History { timelines } }
+  timelines = SideTable<BlockId, Timeline>.filled_by(blocks.items, block => Timeline {
+    starting_margin: block.copies.margin(cluster.disks),
+  })
+
+  Replay { cluster, disks, blocks, history: History { timelines } }
 }
 
 fn Replay.apply(edit self, record: Record) {
@@ -53,6 +66,10 @@ fn Replay.apply(edit self, record: Record) {
     :destroyed(disk) => @destroy(disk, record.at)
     :returned(disk) => @bring_back(disk, record.at)
     :write(block) => @write(block, record)
+    :queued(name, block) => @queue_repair(name, block, record.at)
+    :started(name, job) => @start_repair(name, job, record.at)
+    :finished(name) => @finish_repair(name, record)
+    :canceled(name) => _ = @close_repair(name, record.at)
   }
 }
 
@@ -61,7 +78,7 @@ fn Replay.take_down(edit self, disk: DiskId, at: Moment) {
 
   failure = @begin_failure(disk, at)
   for block in copy @disks[disk].blocks {
-    if @copies[block].disconnect(disk) { @note_change(block, at, :down(failure)) }
+    if @blocks[block].copies.disconnect(disk) { @note_change(block, at, :down(failure)) }
   }
 }
 
@@ -70,8 +87,9 @@ fn Replay.destroy(edit self, disk: DiskId, at: Moment) {
   if @history.failures[failure].destroyed is not none { return }
 
   @history.failures[failure].destroyed = at
+  @disks[disk].wipes += 1
   for block in replace(edit @disks[disk].blocks, []) {
-    if @copies[block].destroy(disk) { @note_change(block, at, :destroyed(failure)) }
+    if @blocks[block].copies.destroy(disk) { @note_change(block, at, :destroyed(failure)) }
   }
 }
 
@@ -83,19 +101,88 @@ fn Replay.bring_back(edit self, disk: DiskId, at: Moment) {
 
   @history.failures[failure].returned = at
   for block in copy @disks[disk].blocks {
-    if @copies[block].reconnect(disk) { @note_change(block, at, :returned(failure)) }
+    if @blocks[block].copies.reconnect(disk) { @note_change(block, at, :returned(failure)) }
   }
 }
 
 fn Replay.write(edit self, block: BlockId, record: Record) {
-  missed = @copies[block].write() else {
+  missed = @blocks[block].copies.write() else {
     @history.discounted.push(Discounted { record, block, reason: :nowhere_to_write })
     return
   }
 
+  @blocks[block].writes += 1
   if missed.is_empty() { return }
   failures = missed.map(disk => @disks[disk].failure else panic("an unreachable disk is down"))
   @note_change(block, record.at, :missed_write(failures))
+}
+
+fn Replay.queue_repair(edit self, name: Str, block: BlockId, at: Moment) {
+  if @open_repairs.has(name) {
+    fail Contradiction { message: "repair {name} is queued, but is already waiting or running" }
+  }
+
+  @open_repair(Repair { name, block, queued: at })
+}
+
+fn Replay.start_repair(edit self, name: Str, job: Job, at: Moment) {
+  if not @open_repairs.has(name) { @open_repair(Repair { name, block: job.block }) }
+
+  start = @conditions_for(job)
+  edit open = @open_repairs.get(name) else panic("the repair was just opened")
+  edit repair = @history.repairs[open.id]
+  if open.run is not none {
+    fail Contradiction { message: "repair {name} is already running" }
+  }
+
+  if repair.block != job.block {
+    fail Contradiction {
+      message: "repair {name} was queued for block {@cluster.blocks[repair.block].name}",
+    }
+  }
+
+  open.run = Run { job, start }
+  repair.started = at
+}
+
+fn Replay.finish_repair(edit self, name: Str, record: Record) {
+  closed = @close_repair(name, record.at)
+  Run { job, start } = closed.run
+    else fail Contradiction { message: "repair {name} finishes, but hasn't started" }
+
+  if attempt.flaw(start, @conditions_for(job)) is some(reason) {
+    @history.discounted.push(Discounted { record, block: job.block, reason })
+  } else if @blocks[job.block].copies.add(job.target) {
+    @disks[job.target].blocks.push(job.block)
+    @note_change(job.block, record.at, :repaired(closed.id, job.target))
+  }
+}
+
+fn Replay.open_repair(edit self, repair: Repair) {
+  @history.repairs.push(repair)
+  id = RepairId.at(@history.repairs, @history.repairs.size - 1)
+  @open_repairs[repair.name] = OpenRepair { id }
+}
+
+// The name is then free for another repair.
+fn Replay.close_repair(edit self, name: Str, at: Moment) -> OpenRepair {
+  closed = @open_repairs.swap_remove(name)
+    else fail Contradiction { message: "repair {name} ends, but isn't waiting or running" }
+
+  @history.repairs[closed.id].ended = at
+  closed
+}
+
+fn Replay.conditions_for(self, job: Job) -> Conditions {
+  block = @blocks[job.block]
+  Conditions {
+    writes: block.writes,
+    target_is_up: @disks[job.target].failure is none,
+    target_wipes: @disks[job.target].wipes,
+    source_is_usable: block.copies.usable.any(disk => job.source is none or job.source == disk),
+    source_wipes: if job.source is some(source) { @disks[source].wipes } else { 0 },
+    block_is_destroyed: block.copies.is_destroyed(),
+  }
 }
 
 fn Replay.begin_failure(edit self, disk: DiskId, at: Moment) -> FailureId {
@@ -106,6 +193,6 @@ fn Replay.begin_failure(edit self, disk: DiskId, at: Moment) -> FailureId {
 }
 
 fn Replay.note_change(edit self, block: BlockId, at: Moment, take cause: Cause) {
-  margin = @copies[block].margin(@cluster.disks)
+  margin = @blocks[block].copies.margin(@cluster.disks)
   @history.timelines[block].changes.push(Change { at, cause, margin })
 }

@@ -2,7 +2,7 @@ import ./helpers { cluster_of, log_of, minute }
 
 // Block x starts with a copy in each rack.
 fn history_of(lines: [Str]) -> History {
-  cluster = cluster_of(["x a1 b1 c1"])
+  cluster = cluster_of(["x a1 b1 c1", "y c2"])
   replay(cluster, Logs.read(cluster, [log_of(lines)]))
 }
 
@@ -56,4 +56,63 @@ test "a write that reaches no copy is discounted, and destroys nothing" {
 test "a return with no failure is refused, since the outage would go unseen" {
   expect refusal(["1 returned disk=a1"])
     == "log.csv:2: disk a1 returns, but no earlier record has it failing"
+}
+
+const lose_a1 = "1 destroyed disk=a1"
+const start_copy = "3 started repair=r block=x disk=a2 source=b1"
+const finish_copy = "9 finished repair=r"
+
+fn reasons(lines: [Str]) -> List<Str> { history_of(lines).discounted.map(each => each.reason.name) }
+
+test "a copy counts only after it finishes" {
+  expect counts([lose_a1, "2 queued repair=r block=x", start_copy]) == "2/2"
+  expect counts([lose_a1, start_copy, "4 canceled repair=r"]) == "2/2"
+  expect counts([lose_a1, start_copy, "4 down disk=c1", finish_copy]) == "2/2 1/2 2/3"
+}
+
+test "a repaired copy can fail in its turn" {
+  expect counts([lose_a1, start_copy, finish_copy, "10 down disk=a2"]) == "2/2 3/3 2/3"
+}
+
+test "a repair outlasts a short outage of either disk" {
+  name = each("a2", "b1")
+  lines = [lose_a1, start_copy, "4 down disk={name}", "5 returned disk={name}", finish_copy]
+  expect counts(lines).ends_with("3/3")
+}
+
+test "a spoiled repair is discounted, with the reason" {
+  expect counts([lose_a1, start_copy, "4 write block=x", finish_copy]) == "2/2"
+  expect reasons([start_copy, "4 write block=x", finish_copy]) == ["overtaken_by_write"]
+  expect reasons([start_copy, "4 destroyed disk=b1", finish_copy]) == ["source_destroyed"]
+  expect reasons([start_copy, "4 down disk=a2", finish_copy]) == ["target_down"]
+  expect reasons([start_copy, "4 destroyed disk=a2", "5 returned disk=a2", finish_copy])
+    == ["target_destroyed"]
+}
+
+test "a copy of a stale copy is stale" {
+  lines = ["0 down disk=b1", "1 write block=x", "2 returned disk=b1", start_copy, finish_copy]
+  expect counts(lines) == "2/3 2/2" and reasons(lines) == ["no_source"]
+}
+
+test "a repair that names no source can't bring back a destroyed block" {
+  lines = [
+    lose_a1,
+    "2 started repair=r block=x disk=a2",
+    "3 destroyed disk=b1",
+    "4 destroyed disk=c1",
+    finish_copy,
+  ]
+  expect counts(lines) == "2/2 1/1 0/0"
+}
+
+test "a repair's records have to come in order, and its name can then be used again" {
+  queue = "2 queued repair=r block=x"
+  expect refusal([finish_copy]) == "log.csv:2: repair r ends, but isn't waiting or running"
+  expect refusal([queue, finish_copy]) == "log.csv:3: repair r finishes, but hasn't started"
+  expect refusal([queue, queue])
+    == "log.csv:3: repair r is queued, but is already waiting or running"
+  expect refusal([start_copy, start_copy]) == "log.csv:3: repair r is already running"
+  expect refusal([queue, "3 started repair=r block=y disk=a2"])
+    == "log.csv:3: repair r was queued for block x"
+  expect refusal([queue, "2 canceled repair=r", start_copy, finish_copy]) == "accepted"
 }
