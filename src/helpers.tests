@@ -1,6 +1,7 @@
 // A small cluster, and a short way to write its logs.
 import time
 import ./cluster { Cluster }
+import ./margin { Margin }
 import ./sheet { Sheet }
 
 // Each disk's first letter is its rack.
@@ -38,4 +39,8 @@ pub fn log_of(lines: [Str]) -> Sheet {
   }
 
   Sheet { name: "log.csv", contents }
+}
+
+pub fn counts_of(margin: Margin) -> (Int, Int, Int) {
+  (margin.racks, margin.usable, margin.surviving)
 }

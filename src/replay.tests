@@ -1,4 +1,5 @@
-import ./helpers { cluster_of, log_of, minute }
+import ./helpers { cluster_of, counts_of, log_of, minute }
+import ./model
 
 // Block x starts with a copy in each rack.
 fn history_of(lines: [Str]) -> History {
@@ -115,4 +116,16 @@ test "a repair's records have to come in order, and its name can then be used ag
   expect refusal([queue, "3 started repair=r block=y disk=a2"])
     == "log.csv:3: repair r was queued for block x"
   expect refusal([queue, "2 canceled repair=r", start_copy, finish_copy]) == "accepted"
+}
+
+test "every block's timeline agrees with the model" (seed: u64, length: u8) {
+  story = model.make_story(seed, length / 2)
+  cluster = cluster_of(story.blocks.map(block => block[..]))
+  history = replay(cluster, Logs.read(cluster, [log_of(story.lines.map(line => line[..]))]))
+  for block, timeline in history.timelines.items {
+    var expected = story.frames.map(frame => (minute(frame.minute), frame.counts[block]))
+    expected.dedup_by(step => step.1)
+    expect expected[0].1 == counts_of(timeline.starting_margin)
+    expect timeline.changes.map(change => (change.at, counts_of(change.margin))) == expected[1..]
+  }
 }

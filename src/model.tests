@@ -1,0 +1,161 @@
+// A slow, plain model of a cluster, which makes up a log and says what's true after each record.
+// It shares no logic with the program: it numbers each block's versions, and recounts everything.
+import random
+
+const disk_names: [Str; 6] = ["a1", "a2", "b1", "b2", "c1", "c2"]
+pub const block_count = 4
+const no_data = -1
+
+// Racks, usable copies and surviving copies.
+pub type Counts = (Int, Int, Int)
+
+// The state after a record. Failures and repairs are numbered in order of appearance.
+pub data Frame {
+  minute: Int,
+  counts: List<Counts>,
+  // For each block, the failures through which this record cost it a copy.
+  blamed: List<List<Int>>,
+  waiting: List<(Int, Int)>,  // Each waiting repair, and its block.
+  running: List<(Int, Int)>,
+}
+
+// The first frame is the state before any record.
+pub data Story { blocks: List<Text> = [], lines: List<Text> = [], frames: List<Frame> = [] }
+
+type Copying { target: Int, source: Int?, version: Int }
+type Task { number: Int, block: Int, copying: Copying? = none }
+
+type World {
+  rng: random.Rng,
+  versions: List<List<Int>> = [],  // The version that each block has on each disk.
+  latest: List<Int> = List.filled(block_count, 0),
+  failure: List<Int?> = List.filled(6, none),
+  failure_count: Int = 0,
+  tasks: List<Task> = [],
+  task_count: Int = 0,
+}
+
+pub fn make_story(seed: u64, length: Int) -> Story {
+  var world = World { rng: random.new(seed) }, story = Story {}, minute = 0
+  for block in 0..block_count {
+    var disks: List<Int> = [0, 1, 2, 3, 4, 5]
+    world.rng.shuffle(edit disks)
+    disks.truncate(1 + world.rng.below(4))
+    world.versions.push(List.filled_by(6, disk => if disks.has(disk) { 0 } else { no_data }))
+    story.blocks.push("x{block} {disks.map(disk => disk_names[disk]).join(" ")}")
+  }
+
+  story.frames.push(world.frame(minute, world))
+  while story.lines.size < length {
+    before = copy world
+    line = world.step() else continue
+    minute += world.rng.below(3)  // Records often share a time.
+    story.lines.push("{minute} {line}")
+    story.frames.push(world.frame(minute, before))
+  }
+
+  story
+}
+
+fn World.survives(self, block: Int, disk: Int) -> Bool { @versions[block][disk] == @latest[block] }
+
+fn World.is_usable(self, block: Int, disk: Int) -> Bool {
+  @survives(block, disk) and @failure[disk] is none
+}
+
+fn World.counts(self, block: Int) -> Counts {
+  (
+    [0, 2, 4].count(disk => @is_usable(block, disk) or @is_usable(block, disk + 1)),
+    [0, 1, 2, 3, 4, 5].count(disk => @is_usable(block, disk)),
+    [0, 1, 2, 3, 4, 5].count(disk => @survives(block, disk)),
+  )
+}
+
+fn World.frame(self, minute: Int, before: World) -> Frame {
+  blamed = List.filled_by(block_count, block => [0, 1, 2, 3, 4, 5].filter_map(disk => {
+    went_away = before.is_usable(block, disk) and not @is_usable(block, disk)
+    was_lost = before.survives(block, disk) and not @survives(block, disk)
+    if went_away or was_lost { @failure[disk] } else { none }
+  }))
+
+  Frame {
+    minute,
+    counts: List.filled_by(block_count, block => @counts(block)),
+    blamed,
+    waiting: @tasks.filter(task => task.copying is none).map(task => (task.number, task.block)),
+    running: @tasks.filter(task => task.copying is not none).map(task => (task.number, task.block)),
+  }
+}
+
+// Returns the record's line, or none if the step that was drawn isn't possible now.
+fn World.step(edit self) -> Text? {
+  disk = @rng.below(6)
+  block = @rng.below(block_count)
+  match @rng.below(40) {
+    0 => @destroy(disk)
+    1..=4 => {
+      @fail_disk(disk)
+      "down disk={disk_names[disk]}"
+    }
+    5..=20 => {
+      _ = try @failure[disk].take()
+      "returned disk={disk_names[disk]}"
+    }
+    21..=23 => @write(block)
+    24..=28 => {
+      @tasks.push(Task { number: @task_count, block })
+      @task_count += 1
+      "queued repair=r{@task_count - 1} block=x{block}"
+    }
+    else => @advance_task(disk)
+  }
+}
+
+fn World.fail_disk(edit self, disk: Int) {
+  if @failure[disk] is not none { return }
+  @failure[disk] = @failure_count
+  @failure_count += 1
+}
+
+fn World.destroy(edit self, disk: Int) -> Text {
+  @fail_disk(disk)
+  for edit versions in @versions { versions[disk] = no_data }
+  for edit task in @tasks {
+    if edit task.copying is some(copying) {
+      if copying.target == disk or copying.source == disk { copying.version = no_data }
+    }
+  }
+
+  "destroyed disk={disk_names[disk]}"
+}
+
+fn World.write(edit self, block: Int) -> Text {
+  reached = [0, 1, 2, 3, 4, 5].filter(disk => @is_usable(block, disk))
+  if not reached.is_empty() { @latest[block] += 1 }
+  for disk in reached { @versions[block][disk] = @latest[block] }
+  "write block=x{block}"
+}
+
+fn World.advance_task(edit self, disk: Int) -> Text? {
+  if @tasks.is_empty() { return none }
+  task = @tasks.remove(@rng.below(@tasks.size))
+  if @rng.below(10) == 0 { return "canceled repair=r{task.number}" }
+
+  block = task.block
+  if task.copying is some(Copying { target, version, .. }) {
+    if @failure[target] is none and @counts(block).2 > 0 {
+      @versions[block][target] = max(@versions[block][target], version)
+    }
+
+    return "finished repair=r{task.number}"
+  }
+
+  source: Int? = if @rng.below(2) == 0 { none } else { @rng.below(6) }
+  readable =
+    [0, 1, 2, 3, 4, 5].filter(each => @failure[each] is none and (source else each) == each)
+  newest = readable.map(each => @versions[block][each]).max() else no_data
+  version = if @failure[disk] is none { newest } else { no_data }
+  @tasks.push(Task { ..task, copying: Copying { target: disk, source, version } })
+  source_name = if source is some(named) { disk_names[named] } else { "" }
+  "started repair=r{task.number} block=x{block} disk={disk_names[disk]} source={source_name}"
+}
