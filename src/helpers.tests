@@ -1,7 +1,11 @@
 // A small cluster, and a short way to write its logs.
 import time
 import ./cluster { Cluster }
+import ./history { History }
+import ./logs { Logs }
 import ./margin { Margin }
+import ./model { Story }
+import ./replay
 import ./sheet { Sheet }
 
 // Each disk's first letter is its rack.
@@ -39,6 +43,15 @@ pub fn log_of(lines: [Str]) -> Sheet {
   }
 
   Sheet { name: "log.csv", contents }
+}
+
+pub fn replayed(blocks: [Str], lines: [Str]) -> History {
+  cluster = cluster_of(blocks)
+  replay.replay(cluster, Logs.read(cluster, [log_of(lines)]))
+}
+
+pub fn replayed_story(story: Story) -> History {
+  replayed(story.blocks.map(block => block[..]), story.lines.map(line => line[..]))
 }
 
 pub fn counts_of(margin: Margin) -> (Int, Int, Int) {

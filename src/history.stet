@@ -33,10 +33,19 @@ pub type Cause =
   | missed_write(List<FailureId>)
   | repaired(RepairId, DiskId)
 
+// Returns the failures through which the block lost a copy, for now or for good.
+pub fn Cause.failures_to_blame(self) -> List<FailureId> {
+  match self {
+    :down(failure) | :destroyed(failure) => [failure]
+    :missed_write(failures) => failures
+    :returned(_) | :repaired(_, _) => []
+  }
+}
+
 // `margin` is the block's margin after the change.
 pub data Change { at: Moment, cause: Cause, margin: Margin }
 
-pub data Timeline { starting_margin: Margin, changes: List<Change> = [] }
+pub data Timeline { block: BlockId, starting_margin: Margin, changes: List<Change> = [] }
 
 // Why a record made no difference to its block.
 pub table Reason     | message: Str {
@@ -51,6 +60,7 @@ pub table Reason     | message: Str {
 pub data Discounted { record: Record, block: BlockId, reason: Reason }
 
 pub data History {
+  end: Moment,                   // The time of the last record.
   failures: List<Failure> = [],  // In the order that they began.
   repairs: List<Repair> = [],
   timelines: SideTable<BlockId, Timeline>,

@@ -159,3 +159,36 @@ fn World.advance_task(edit self, disk: Int) -> Text? {
   source_name = if source is some(named) { disk_names[named] } else { "" }
   "started repair=r{task.number} block=x{block} disk={disk_names[disk]} source={source_name}"
 }
+
+// A spell in which a block was short. `frames` are the positions of the frames that it covers.
+pub data Gap { block: Int, frames: List<Int> }
+
+// A block is short if it has fewer copies or racks than it should, and than it has had before.
+pub fn Story.gaps(self, copies: Int?, racks: Int) -> List<Gap> {
+  var gaps = List<Gap>()
+  for block in 0..block_count {
+    wanted = copies else @frames[0].counts[block].1
+    var was_short = false
+    for at, frame in @frames {
+      (racks_now, copies_now, _) = frame.counts[block]
+      earlier = @frames[..at].map(each => each.counts[block])
+      lacks_copies = copies_now < wanted and earlier.any(counts => counts.1 > copies_now)
+      lacks_racks = racks_now < min(racks, wanted) and earlier.any(counts => counts.0 > racks_now)
+      is_short = lacks_copies or lacks_racks
+      if is_short and not was_short { gaps.push(Gap { block, frames: [] }) }
+      if is_short { gaps[gaps.size - 1].frames.push(at) }
+      was_short = is_short
+    }
+  }
+
+  gaps
+}
+
+pub fn Story.failures_in(self, gap: Gap) -> Set<Int> {
+  Set.of(gap.frames.flat_map(at => @frames[at].blamed[gap.block]))
+}
+
+// How many minutes a frame lasted.
+pub fn Story.length_of(self, at: Int) -> Int {
+  if at + 1 == @frames.size { 0 } else { @frames[at + 1].minute - @frames[at].minute }
+}

@@ -35,6 +35,7 @@ type Contradiction { message: Text }
 pub fn replay(cluster: Cluster, logs: Logs) -> History {
   var state = Replay.new(cluster)
   for record in logs.records {
+    state.history.end = record.at
     state.apply(record) catch e {
       fail InvalidInput { place: logs.place_of(record), message: e.message }
     }
@@ -45,19 +46,15 @@ pub fn replay(cluster: Cluster, logs: Logs) -> History {
 
 fn Replay.new(cluster: Cluster) -> Replay {
   var disks = SideTable<DiskId, DiskState>.filled(cluster.disks, DiskState {})
+  var blocks = SideTable<BlockId, BlockState>(), timelines = SideTable<BlockId, Timeline>()
   for id: BlockId, block in cluster.blocks {
     for disk in block.starting_disks { disks[disk].blocks.push(id) }
+    copies = Copies.on(block.starting_disks)
+    timelines.push(Timeline { block: id, starting_margin: copies.margin(cluster.disks) })
+    blocks.push(BlockState { copies })
   }
 
-  blocks = SideTable<BlockId, BlockState>.filled_by(cluster.blocks, block => BlockState {
-    copies: Copies.on(block.starting_disks),
-  })
-
-  timelines = SideTable<BlockId, Timeline>.filled_by(blocks.items, block => Timeline {
-    starting_margin: block.copies.margin(cluster.disks),
-  })
-
-  Replay { cluster, disks, blocks, history: History { timelines } }
+  Replay { cluster, disks, blocks, history: History { end: Moment.epoch(), timelines } }
 }
 
 fn Replay.apply(edit self, record: Record) {

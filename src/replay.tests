@@ -1,16 +1,12 @@
-import ./helpers { cluster_of, counts_of, log_of, minute }
+import ./helpers { counts_of, minute, replayed, replayed_story }
 import ./model
 
 // Block x starts with a copy in each rack.
-fn history_of(lines: [Str]) -> History {
-  cluster = cluster_of(["x a1 b1 c1", "y c2"])
-  replay(cluster, Logs.read(cluster, [log_of(lines)]))
-}
+fn history_of(lines: [Str]) -> History { replayed(["x a1 b1 c1", "y c2"], lines) }
 
 // Returns "usable/surviving" after each change to x.
 fn counts(lines: [Str]) -> Text {
-  x = cluster_of(["x a1"]).find_block("x") else panic("x is placed")
-  changes = history_of(lines).timelines[x].changes
+  changes = history_of(lines).timelines.items[0].changes
   changes.map(change => "{change.margin.usable}/{change.margin.surviving}").join(" ")
 }
 
@@ -120,9 +116,7 @@ test "a repair's records have to come in order, and its name can then be used ag
 
 test "every block's timeline agrees with the model" (seed: u64, length: u8) {
   story = model.make_story(seed, length / 2)
-  cluster = cluster_of(story.blocks.map(block => block[..]))
-  history = replay(cluster, Logs.read(cluster, [log_of(story.lines.map(line => line[..]))]))
-  for block, timeline in history.timelines.items {
+  for block, timeline in replayed_story(story).timelines.items {
     var expected = story.frames.map(frame => (minute(frame.minute), frame.counts[block]))
     expected.dedup_by(step => step.1)
     expect expected[0].1 == counts_of(timeline.starting_margin)

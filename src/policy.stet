@@ -1,0 +1,18 @@
+// How much protection each block should have.
+import ./margin { Margin }
+
+pub type Count = Int where it >= 1
+
+// If `copies` is none, each block should keep as many as it starts with.
+pub data Policy { copies: Count? = none, racks: Count = 2 }
+
+pub data Target { copies: Int, racks: Int }
+
+pub fn Policy.target_for(self, starting_margin: Margin) -> Target {
+  copies: Int = @copies else starting_margin.usable
+  Target { copies, racks: min(@racks, copies) }
+}
+
+pub fn Target.is_met_by(self, margin: Margin) -> Bool {
+  margin.usable >= @copies and margin.racks >= @racks
+}
