@@ -6,10 +6,10 @@ pub data Margin {
   surviving: Size,  // Copies that are up to date, including those on disks that are down.
 }
 
-// The one order that ranks both near misses and repairs.
-pub fn Margin.is_closer_to_loss_than(self, other: Margin) -> Bool {
-  (@racks, @usable, @surviving) < (other.racks, other.usable, other.surviving)
-}
+// The one order that ranks both near misses and repairs. A lower rank is closer to loss.
+pub fn Margin.rank(self) -> (Size, Size, Size) { (@racks, @usable, @surviving) }
+
+pub fn Margin.is_closer_to_loss_than(self, other: Margin) -> Bool { @rank() < other.rank() }
 
 // From the worst to the best.
 pub table Level | label: Str {

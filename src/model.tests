@@ -192,3 +192,22 @@ pub fn Story.failures_in(self, gap: Gap) -> Set<Int> {
 pub fn Story.length_of(self, at: Int) -> Int {
   if at + 1 == @frames.size { 0 } else { @frames[at + 1].minute - @frames[at].minute }
 }
+
+// Adds one gap at a time, merging all the groups that it shares a failure with.
+pub fn Story.group(self, gaps: [Gap]) -> List<List<Gap>> {
+  var groups = List<List<Gap>>()
+  for gap in gaps {
+    var merged: List<Gap> = [gap], apart = List<List<Gap>>()
+    for group in groups {
+      if group.any(other => @failures_in(other).has_any(@failures_in(gap))) {
+        merged.extend(group)
+      } else {
+        apart.push(group)
+      }
+    }
+
+    groups = apart + [merged]
+  }
+
+  groups
+}
