@@ -211,3 +211,28 @@ pub fn Story.group(self, gaps: [Gap]) -> List<List<Gap>> {
 
   groups
 }
+
+// A frame through which a repair waited, while the `ahead` repairs ran for blocks that were safer.
+pub data Holdup { repair: Int, frame: Int, counts: Counts, ahead: List<Int> }
+
+pub fn Story.holdups(self, copies: Int?) -> List<Holdup> {
+  var holdups = List<Holdup>()
+  for at, frame in @frames {
+    if @length_of(at) == 0 { continue }
+    for (repair, block) in frame.waiting {
+      counts = frame.counts[block]
+      wanted = copies else @frames[0].counts[block].1
+      is_needed = counts.1 < wanted or counts.0 < min(2, wanted)
+      ahead = frame.running.filter(run => frame.counts[run.1] > counts).map(run => run.0)
+      if is_needed and counts.1 > 0 and not ahead.is_empty() {
+        holdups.push(Holdup { repair, frame: at, counts, ahead })
+      }
+    }
+  }
+
+  holdups
+}
+
+pub fn Story.start_minute(self, repair: Int) -> Int? {
+  @frames.first_where(frame => frame.running.any(run => run.0 == repair))?.minute
+}

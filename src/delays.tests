@@ -1,0 +1,66 @@
+import ./helpers { counts_of, minute, replayed, replayed_story }
+import ./model
+
+// Block x is on its last copy from minute 1, and y still has two.
+const failures: [Str; 2] = ["0 destroyed disk=a1", "1 destroyed disk=b1"]
+const queue_x = "2 queued repair=urgent block=x"
+const start_x = "9 started repair=urgent block=x disk=a2"
+
+// Returns each delayed repair's name, its time behind, and how many passed it.
+fn delays_in(lines: [Str]) -> List<(Text, Duration, Int)> {
+  history = replayed(["x a1 b1 c1", "y a1 b2 c2"], failures[..] + lines)
+  find(history, Policy {})
+    .map(delay => (history.repairs[delay.repair].name, delay.time_behind, delay.passed_by))
+}
+
+test "a repair is delayed by less urgent work that starts ahead of it" {
+  other = ["4 started repair=r block=y disk=a2", "7 finished repair=r"]
+  expect delays_in([queue_x, other[0], other[1], start_x]) == [("urgent", 3m, 1)]
+}
+
+test "work that was already running delays a repair, but hasn't passed it" {
+  expect delays_in(["1 started repair=r block=y disk=a2", queue_x, start_x]) == [("urgent", 7m, 0)]
+}
+
+test "repairs that run side by side count once toward the time" {
+  others = ["3 started repair=r block=y disk=a2", "5 started repair=s block=y disk=c1"]
+  expect delays_in([queue_x, others[0], others[1], start_x]) == [("urgent", 6m, 2)]
+}
+
+test "the delay stops once the other block is as close to loss" {
+  other = "3 started repair=r block=y disk=a2"
+  expect delays_in([queue_x, other, "5 destroyed disk=b2", start_x]) == [("urgent", 2m, 1)]
+}
+
+test "a repair with nothing to copy from isn't delayed by the queue" {
+  other = "3 started repair=r block=y disk=a2"
+  expect delays_in([queue_x, "2 down disk=c1", other, "9 returned disk=c1", start_x]).is_empty()
+}
+
+test "a repair that never starts waits until the logs end" {
+  other = "3 started repair=r block=y disk=a2"
+  expect delays_in([queue_x, other, "20 finished repair=r"]) == [("urgent", 17m, 1)]
+}
+
+type Small = Int where 1 <= it <= 4
+
+test "the delays agree with the model" (seed: u64, length: u8, copies: Small?) {
+  story = model.make_story(seed, length / 2)
+  expected = story.holdups(copies).group_by(holdup => holdup.repair)
+  delays = find(replayed_story(story), Policy { copies })
+  expect delays.map(delay => Int(delay.repair)).sorted() == expected.keys().sorted()
+  expect delays.map(delay => (counts_of(delay.margin), -delay.time_behind)).is_sorted()
+  for delay in delays {
+    holdups = expected.get(Int(delay.repair)) else panic("the repairs are the same")
+    worst = holdups.min_by(holdup => holdup.counts) else panic("a group isn't empty")
+    expect delay.time_behind == 1m * holdups.sum(holdup => story.length_of(holdup.frame))
+    expect delay.passed_by == holdups.sum(
+      holdup => holdup.ahead.count(
+        other => story.start_minute(other) == story.frames[holdup.frame].minute
+      )
+    )
+    expect counts_of(delay.margin) == worst.counts
+    expect delay.at == minute(story.frames[worst.frame].minute)
+    expect worst.ahead.has(Int(delay.behind.repair))
+  }
+}
