@@ -1,0 +1,38 @@
+// Says what had become of each copy at the worst moment of a shortage.
+import ./cluster { Cluster, DiskId }
+import ./history { FailureId, History }
+import ./shortages { Shortage }
+
+pub type Fate = usable | unreachable | stale | destroyed
+
+// `failure` is the one that keeps the copy from being usable.
+pub data CopyState { disk: DiskId, fate: Fate, failure: FailureId? = none }
+
+// Lists every surviving copy, and those that this shortage lost. The usable ones come first, and
+// the rest are in the order that their disks failed.
+pub fn at_worst(cluster: Cluster, history: History, shortage: Shortage) -> List<CopyState> {
+  starting_disks = cluster.blocks[shortage.block].starting_disks
+  var states = Map.of(starting_disks, disk => (disk, CopyState { disk, fate: :usable }))
+  for at, change in history.timelines[shortage.block].changes[..shortage.worst_change + 1] {
+    if at == shortage.first_change {
+      states.retain((_, state) => state.fate is :usable | :unreachable)
+    }
+
+    match change.cause {
+      :down(failure) => set(edit states, history, failure, :unreachable)
+      :destroyed(failure) => set(edit states, history, failure, :destroyed)
+      :missed_write(failures) => for failure in failures {
+        set(edit states, history, failure, :stale)
+      }
+      :returned(failure) => set(edit states, history, failure, :usable)
+      :repaired(_, disk) => states[disk] = CopyState { disk, fate: :usable }
+    }
+  }
+
+  states.values().sorted_by(state => state.failure.map(id => Int(id)) else -1)
+}
+
+fn set(edit states: Map<DiskId, CopyState>, history: History, failure: FailureId, fate: Fate) {
+  disk = history.failures[failure].disk
+  states[disk] = CopyState { disk, fate, failure: if fate == :usable { none } else { failure } }
+}

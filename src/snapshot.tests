@@ -1,0 +1,33 @@
+import ./helpers { cluster_of, replayed, replayed_story }
+import ./model
+import ./policy { Policy }
+import ./shortages
+
+test "a snapshot leaves out copies that an earlier shortage lost" {
+  blocks = ["x a1 b1 c1"]
+  history = replayed(blocks, [
+    "1 destroyed disk=a1",
+    "2 started repair=r block=x disk=a2",
+    "3 finished repair=r",
+    "4 down disk=c1",
+    "5 write block=x",
+    "6 returned disk=c1",
+    "7 down disk=b1",
+    "8 returned disk=b1",
+  ])
+  cluster = cluster_of(blocks)
+  states = at_worst(cluster, history, shortages.find(history, Policy {})[1])
+  expect states.map(state => "{cluster.disks[state.disk].name} {state.fate.name}")
+    == ["a2 usable", "c1 stale", "b1 unreachable"]
+}
+
+test "a snapshot's copies add up to the shortage's worst margin" (seed: u64, length: u8) {
+  story = model.make_story(seed, length / 2)
+  cluster = cluster_of(story.blocks.map(block => block[..]))
+  history = replayed_story(story)
+  for shortage in shortages.find(history, Policy {}) {
+    states = at_worst(cluster, history, shortage)
+    expect states.count(state => state.fate is :usable) == shortage.worst.usable
+    expect states.count(state => state.fate is :usable | :unreachable) == shortage.worst.surviving
+  }
+}
