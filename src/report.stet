@@ -1,0 +1,146 @@
+// Writes the report.
+import ./cluster { BlockId, Cluster, DiskId }
+import ./episodes { Episode }
+import ./history { Failure, History }
+import ./logs { Logs }
+import ./margin { Level }
+import ./policy { Count, Policy }
+import ./shortages { Shortage }
+import ./snapshot
+import ./wording { Page, copies_left, count, duration, moment }
+
+pub data Report { cluster: read Cluster, logs: read Logs, history: read History, policy: Policy }
+
+pub fn Report.text(self, top: Count) -> Text {
+  all_shortages = shortages.find(@history, @policy)
+  var page = Page.new(top)
+  @add_scope(edit page)
+  @add_outcome(edit page, all_shortages)
+  ranked = episodes.find(all_shortages)
+  @add_episodes(edit page, ranked)
+  page.text
+}
+
+fn Report.add_scope(self, edit page: Page) {
+  blocks = count(@cluster.blocks.size, "block", "blocks")
+  disks = count(@cluster.disks.size, "disk", "disks")
+  page.line("{blocks} on {disks} in {count(@cluster.racks.size, "rack", "racks")}.")
+
+  records = count(@logs.records.size, "record", "records")
+  if @logs.records.first() is some(first) {
+    page.line("{records} from {moment(first.at)} to {moment(@history.end)} UTC.")
+  } else {
+    page.line("The logs have no records.")
+  }
+
+  weak = @history.timelines.items.filter_map(timeline => {
+    start = timeline.starting_margin
+    if @policy.target_for(start).is_met_by(start) { none } else { timeline.block }
+  })
+
+  if not weak.is_empty() {
+    page.line("Below target from the start: {@blocks_text(page, weak)}")
+  }
+}
+
+fn Report.add_outcome(self, edit page: Page, all_shortages: [Shortage]) {
+  page.heading("Outcome")
+  var levels = List<(Level, BlockId)>(), down_to_one = List<BlockId>()
+  for of_block in all_shortages.chunks_by(shortage => shortage.block) {
+    closest = of_block.min_by(shortage => shortage.worst.rank()) else panic("a chunk isn't empty")
+    levels.push((closest.worst.level(), closest.block))
+    if of_block.map(each => each.fewest_surviving).min() == 1 { down_to_one.push(closest.block) }
+  }
+
+  page.line(
+    if levels.any(each => each.0 == :destroyed) {
+      "DATA WAS DESTROYED."
+    } else {
+      "No data was destroyed."
+    }
+  )
+  if levels.is_empty() { return page.line("No block fell short of copies or racks.") }
+
+  page.line("Blocks that fell short, by the closest that each came to loss:")
+  page.table("  ", Level.all.map(level => {
+    blocks = levels.filter_map(each => if each.0 == level { each.1 } else { none })
+    ["{level.label}", @blocks_text(page, blocks)]
+  }))
+
+  if not down_to_one.is_empty() {
+    page.line("Left with one surviving copy, reachable or not: {@blocks_text(page, down_to_one)}")
+  }
+}
+
+fn Report.add_episodes(self, edit page: Page, ranked: [Episode]) {
+  if ranked.is_empty() { return }
+
+  page.heading("Episodes, closest to loss first")
+  for at, episode in ranked.first_items(page.top) {
+    if at > 0 { page.line("") }
+    @add_episode(edit page, at + 1, episode)
+  }
+
+  page.note_omitted("", ranked.size)
+}
+
+fn Report.add_episode(self, edit page: Page, number: Int, episode: Episode) {
+  closest = episode.closest()
+  level = closest.worst.level()
+  lasted = if level == :destroyed { "" } else { ", for {duration(closest.time_at_worst)}" }
+  name = @cluster.blocks[closest.block].name
+  page.line(
+    "#{number} {level.label.upper_ascii()}: block {name} at {moment(closest.worst_at)}{lasted}"
+  )
+
+  page.line("   Its copies then: {copies_left(closest.worst)}")
+  states = snapshot.at_worst(@cluster, @history, closest)
+  page.table("     ", states.map(state => [
+    @disk_text(state.disk),
+    state.fate.name,
+    state.failure.map(id => failure_text(@history.failures[id])) else "",
+  ]))
+
+  others = episode.failures.filter(id => not states.any(state => state.failure == id))
+  if not others.is_empty() {
+    page.line("   Other failures in this episode:")
+    failures = others.first_items(page.top).map(id => @history.failures[id])
+    page.table("     ", failures.map(each => [@disk_text(each.disk), failure_text(each)]))
+    page.note_omitted("     ", others.size)
+  }
+
+  blocks = Set.of(episode.shortages.map(shortage => shortage.block)).keys()
+  page.line("   Fell short: {@blocks_text(page, blocks)}")
+  began = episode.began()
+  page.line(
+    if episode.ended() is some(ended) {
+      "   From {moment(began)} to {moment(ended)} ({duration(ended - began)})"
+    } else {
+      "   From {moment(began)}, and still short when the logs end"
+    }
+  )
+}
+
+fn failure_text(failure: Failure) -> Text {
+  var parts = List<Text>()
+  if failure.destroyed != failure.began { parts.push("down {moment(failure.began)}") }
+  if failure.destroyed is some(at) { parts.push("destroyed {moment(at)}") }
+  if failure.returned is some(at) {
+    parts.push("{if failure.destroyed is none { "back" } else { "replaced" }} {moment(at)}")
+  }
+
+  parts.join(", ")
+}
+
+fn Report.disk_text(self, id: DiskId) -> Text {
+  disk = @cluster.disks[id]
+  "{disk.name} (rack {@cluster.racks[disk.rack].name})"
+}
+
+// Such as "2 blocks (x, y)".
+fn Report.blocks_text(self, page: Page, blocks: [BlockId]) -> Text {
+  if blocks.is_empty() { return "none" }
+
+  names = blocks.map(block => @cluster.blocks[block].name[..])
+  "{count(blocks.size, "block", "blocks")} ({page.list(names)})"
+}
