@@ -16,7 +16,7 @@ pub type Episode {
 fn Episode.new(take shortages: List<Shortage>) -> Episode {
   require shortages.size > 0
 
-  shortages.sort_by(each => (each.worst.rank(), -each.time_at_worst, each.worst_at))
+  shortages.sort_by(each => (each.worst.rank(), -each.time_at_level, each.worst_at))
   var failures = shortages.flat_map(each => each.failures)
   failures.sort()
   failures.dedup()
@@ -62,7 +62,7 @@ pub fn find(take shortages: List<Shortage>) -> List<Episode> {
   for _, group in take groups { episodes.push(Episode.new(group)) }
   episodes.sort_by(episode => {
     closest = episode.closest()
-    (closest.worst.rank(), -episode.blocks_at_worst, -closest.time_at_worst, closest.worst_at)
+    (closest.worst.rank(), -episode.blocks_at_worst, -closest.time_at_level, closest.worst_at)
   })
 
   episodes

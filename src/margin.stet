@@ -17,7 +17,7 @@ pub table Level | label: Str {
   unreachable   | "unreachable"
   last_copy     | "last copy"
   one_rack      | "one rack"
-  several_racks | "several racks"
+  degraded      | "degraded"
 }
 
 pub fn Margin.level(self) -> Level {
@@ -28,7 +28,7 @@ pub fn Margin.level(self) -> Level {
   } else if @racks == 1 {
     :one_rack
   } else {
-    :several_racks
+    :degraded
   }
 }
 

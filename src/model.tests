@@ -9,6 +9,16 @@ const no_data = -1
 // Racks, usable copies and surviving copies.
 pub type Counts = (Int, Int, Int)
 
+pub fn level_of(counts: Counts) -> Str {
+  match counts {
+    (_, _, 0) => "destroyed"
+    (_, 0, _) => "unreachable"
+    (_, 1, _) => "last copy"
+    (1, _, _) => "one rack"
+    else => "degraded"
+  }
+}
+
 // The state after a record. Failures and repairs are numbered in order of appearance.
 pub data Frame {
   minute: Int,

@@ -87,13 +87,11 @@ fn Report.add_episodes(self, edit page: Page, ranked: [Episode]) {
 fn Report.add_episode(self, edit page: Page, number: Int, episode: Episode) {
   closest = episode.closest()
   level = closest.worst.level()
-  lasted = if level == :destroyed { "" } else { ", for {duration(closest.time_at_worst)}" }
+  lasted = if level == :destroyed { "" } else { ", for {duration(closest.time_at_level)}" }
   name = @cluster.blocks[closest.block].name
-  page.line(
-    "#{number} {level.label.upper_ascii()}: block {name} at {moment(closest.worst_at)}{lasted}"
-  )
-
-  page.line("   Its copies then: {copies_left(closest.worst)}")
+  title = "#{number} {level.label.upper_ascii()}: block {name}"
+  page.line("{title} at {moment(closest.reached_level)}{lasted}")
+  page.line("   Copies at its closest, {moment(closest.worst_at)}: {copies_left(closest.worst)}")
   states = snapshot.at_worst(@cluster, @history, closest)
   page.table("     ", states.map(state => [
     @disk_text(state.disk),

@@ -12,8 +12,9 @@ pub data Shortage {
   first_change: Size,         // These two are positions in the block's timeline.
   worst_change: Size,
   worst: Margin,
-  worst_at: Moment,  // When the block first fell to `worst`.
-  time_at_worst: Duration,
+  worst_at: Moment,       // When the block first fell to `worst`.
+  reached_level: Moment,  // When it first fell to the level of `worst`, which may be earlier.
+  time_at_level: Duration,
   fewest_surviving: Size,  // This may come at another time than `worst`.
 }
 
@@ -100,11 +101,11 @@ fn summarize(block: BlockId, changes: [Change], spell: Spell, logs_end: Moment) 
   failures.sort()
   failures.dedup()
   Change { at: worst_at, margin: worst, .. } = changes[worst_change]
-  var time_at_worst = 0s
-  for at in worst_change..spell.end {
-    if changes[at].margin == worst {
-      time_at_worst += (changes.get(at + 1)?.at else logs_end) - changes[at].at
-    }
+  var reached_level = worst_at, time_at_level = 0s
+  for at in spell.first..spell.end {
+    if changes[at].margin.level() != worst.level() { continue }
+    reached_level = min(reached_level, changes[at].at)
+    time_at_level += (changes.get(at + 1)?.at else logs_end) - changes[at].at
   }
 
   Shortage {
@@ -116,7 +117,8 @@ fn summarize(block: BlockId, changes: [Change], spell: Spell, logs_end: Moment) 
     worst_change,
     worst,
     worst_at,
-    time_at_worst,
+    reached_level,
+    time_at_level,
     fewest_surviving,
   }
 }

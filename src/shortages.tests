@@ -22,7 +22,7 @@ test "a block that starts in one rack has a separate shortage for each outage" {
   expect spans("x a1 a2", lines) == [(minute(1), some(minute(2))), (minute(8), some(minute(9)))]
 }
 
-test "the time at the worst margin adds up every visit to it" {
+test "the time at the worst level adds up every visit to it" {
   lines = [
     "1 down disk=a1",
     "2 down disk=b1",
@@ -32,7 +32,14 @@ test "the time at the worst margin adds up every visit to it" {
   ]
   shortage = find(replayed(["x a1 b1 c1"], lines), Policy {})[0]
   expect counts_of(shortage.worst) == (1, 1, 3) and shortage.worst_at == minute(2)
-  expect shortage.time_at_worst == 7m and shortage.failures.size == 3
+  expect shortage.time_at_level == 7m and shortage.failures.size == 3
+}
+
+test "a block is on its last copy from the outage, though a missed write makes that worse" {
+  lines = ["1 down disk=a1", "5 write block=x", "6 returned disk=a1", "9 write block=x"]
+  shortage = find(replayed(["x a1 b1"], lines), Policy {})[0]
+  expect counts_of(shortage.worst) == (1, 1, 1) and shortage.worst_at == minute(5)
+  expect shortage.reached_level == minute(1) and shortage.time_at_level == 8m
 }
 
 type Small = Int where 1 <= it <= 4
@@ -46,6 +53,9 @@ test "the shortages agree with the model" (seed: u64, length: u8, copies: Small?
     shortage = shortages[at]
     counts = gap.frames.map(frame => story.frames[frame].counts[gap.block])
     worst = gap.frames.filter(frame => story.frames[frame].counts[gap.block] == counts.min())
+    level = model.level_of(story.frames[worst[0]].counts[gap.block])
+    at_level =
+      gap.frames.filter(frame => model.level_of(story.frames[frame].counts[gap.block]) == level)
     next_frame = story.frames.get(gap.frames[0] + gap.frames.size)
     expect Int(shortage.block) == gap.block
     expect shortage.began == minute(story.frames[gap.frames[0]].minute)
@@ -54,7 +64,9 @@ test "the shortages agree with the model" (seed: u64, length: u8, copies: Small?
     expect not shortage.failures.is_empty()
     expect counts_of(shortage.worst) == counts.min()
     expect shortage.worst_at == minute(story.frames[worst[0]].minute)
-    expect shortage.time_at_worst == 1m * worst.sum(frame => story.length_of(frame))
+    expect shortage.worst.level().label == level
+    expect shortage.reached_level == minute(story.frames[at_level[0]].minute)
+    expect shortage.time_at_level == 1m * at_level.sum(frame => story.length_of(frame))
     expect shortage.fewest_surviving == counts.map(each => each.2).min()
   }
 }
