@@ -1,5 +1,6 @@
 // Groups shortages by the failures that they share, and ranks the groups.
 import graph
+import ./cluster { BlockId }
 import ./history { FailureId }
 import ./shortages { Shortage }
 
@@ -66,4 +67,26 @@ pub fn find(take shortages: List<Shortage>) -> List<Episode> {
   })
 
   episodes
+}
+
+// Finds the episode that a block was in at some time. The closest episode is number 1.
+pub type Numbering { spells: Map<BlockId, List<Spell>> }
+type Spell { began: Moment, ended: Moment?, number: Int }
+
+pub fn Numbering.of(ranked: [Episode]) -> Numbering {
+  var spells = Map<BlockId, List<Spell>>()
+  for at, episode in ranked {
+    for Shortage { block, began, ended, .. } in episode.shortages {
+      spells.get_or_insert(block, []).push(Spell { began, ended, number: at + 1 })
+    }
+  }
+
+  Numbering { spells }
+}
+
+pub fn Numbering.find(self, block: BlockId, at: Moment) -> Int? {
+  spells = try @spells.get(block)
+  spells.first_where(
+    spell => spell.began <= at and (spell.ended.map(end => at < end) else true)
+  )?.number
 }

@@ -78,6 +78,38 @@ test "unreachable data is told apart from destroyed data" with scenarios {
   })
 }
 
+test "a delayed repair is shown with its episode, and the work that it waited for" with scenarios {
+  lines = [
+    "0 down disk=a1",
+    "1 returned disk=a1",
+    "2 destroyed disk=a1",
+    "3 queued repair=r1 block=y",
+    "3 queued repair=r2 block=x",
+    "5 started repair=r1 block=y disk=a2",
+    "7 write block=y",
+    "9 finished repair=r1",
+  ]
+  with_files(["x a1 b1", "y a1 b1 c1"], lines, () => {
+    expect printed().cut_text("\nRepairs that").1 == """
+       queued behind less urgent work
+      -------------------------------------------
+      1 of 2 queued repairs.
+
+      r2 for block x, in episode #1
+         Queued 1970-01-01 00:03:00, and was still waiting after 6m
+         Behind less urgent work for 4m; 1 less urgent repair started ahead of it
+         At 1970-01-01 00:05:00:
+           waiting  r2 for block x  1 usable
+           running  r1 for block y  2 usable in 2 racks
+
+      Finished repairs and writes that didn't count
+      ---------------------------------------------
+      log:9  block y  the block was written while the repair ran
+
+      """
+  })
+}
+
 test "options set the target, and the length of lists" with scenarios {
   lines = ["1 down disk=a1", "2 down disk=a2"]
   with_files(["x a1 b1 b2", "y a1 b1 c1", "z a2 b1 c1"], lines, () => {

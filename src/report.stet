@@ -1,7 +1,8 @@
 // Writes the report.
 import ./cluster { BlockId, Cluster, DiskId }
+import ./delays { Delay }
 import ./episodes { Episode }
-import ./history { Failure, History }
+import ./history { Failure, History, RepairId }
 import ./logs { Logs }
 import ./margin { Level }
 import ./policy { Count, Policy }
@@ -18,6 +19,8 @@ pub fn Report.text(self, top: Count) -> Text {
   @add_outcome(edit page, all_shortages)
   ranked = episodes.find(all_shortages)
   @add_episodes(edit page, ranked)
+  @add_delays(edit page, delays.find(@history, @policy), ranked)
+  @add_discounted(edit page)
   page.text
 }
 
@@ -117,6 +120,69 @@ fn Report.add_episode(self, edit page: Page, number: Int, episode: Episode) {
       "   From {moment(began)}, and still short when the logs end"
     }
   )
+}
+
+fn Report.add_delays(self, edit page: Page, ranked: [Delay], ranked_episodes: [Episode]) {
+  if @history.repairs.is_empty() { return }
+
+  page.heading("Repairs that queued behind less urgent work")
+  queued = @history.repairs.count(repair => repair.queued is not none)
+  page.line("{ranked.size.with_commas()} of {count(queued, "queued repair", "queued repairs")}.")
+
+  numbers = episodes.Numbering.of(ranked_episodes)
+  for delay in ranked.first_items(page.top) {
+    page.line("")
+    @add_delay(edit page, delay, numbers.find(@history.repairs[delay.repair].block, delay.at))
+  }
+
+  page.note_omitted("", ranked.size)
+}
+
+fn Report.add_delay(self, edit page: Page, delay: Delay, episode_number: Int?) {
+  repair = @history.repairs[delay.repair]
+  episode = episode_number.map(number => ", in episode #{number}") else ""
+  page.line("{@repair_text(delay.repair)}{episode}")
+
+  queued = repair.queued else panic("only a queued repair is delayed")
+  waited = duration((repair.started else repair.ended else @history.end) - queued)
+  outcome = if repair.started is not none {
+    "started"
+  } else if repair.ended is not none {
+    "was canceled"
+  } else {
+    "was still waiting"
+  }
+
+  page.line("   Queued {moment(queued)}, and {outcome} after {waited}")
+
+  passed_by = count(delay.passed_by, "less urgent repair", "less urgent repairs")
+  page.line(
+    "   Behind less urgent work for {duration(delay.time_behind)}; {passed_by} started ahead of it"
+  )
+
+  page.line("   At {moment(delay.at)}:")
+  page.table("     ", [
+    ["waiting", @repair_text(delay.repair), copies_left(delay.margin)],
+    ["running", @repair_text(delay.behind.repair), copies_left(delay.behind.margin)],
+  ])
+}
+
+fn Report.add_discounted(self, edit page: Page) {
+  if @history.discounted.is_empty() { return }
+
+  page.heading("Finished repairs and writes that didn't count")
+  page.table("", @history.discounted.first_items(page.top).map(each => [
+    @logs.place_of(each.record).text(),
+    "block {@cluster.blocks[each.block].name}",
+    each.reason.message,
+  ]))
+
+  page.note_omitted("", @history.discounted.size)
+}
+
+fn Report.repair_text(self, id: RepairId) -> Text {
+  repair = @history.repairs[id]
+  "{repair.name} for block {@cluster.blocks[repair.block].name}"
 }
 
 fn failure_text(failure: Failure) -> Text {
