@@ -2,6 +2,7 @@
 import cli
 import io
 import system
+import ./block_report
 import ./cluster { Cluster }
 import ./logs { Logs }
 import ./policy { Count, Policy }
@@ -17,11 +18,16 @@ data Options {
   copies: Count?,       // copies that a block should have (default: as many as it starts with)
   racks: Count = 2,     // racks that a block should be in
   top: Count = 10,      // how many items to show in each list
+  block: Text?,         // print this block's timeline in place of the report
 }
 
-Options is cli.Cli { layout as "LAYOUT", placement as "PLACEMENT", logs as "LOG" }
+Options is cli.Cli {
+  layout as "LAYOUT", placement as "PLACEMENT", logs as "LOG", block as "--block NAME"
+}
 
 type LogFiles = List<cli.File> where it.size > 0
+
+type UnknownBlock { name: Text }
 
 fn read_sheet(file: cli.File) -> Sheet {
   Sheet { name: file.text(), contents: io.read_text(file.path()) }
@@ -31,6 +37,11 @@ fn run(options: Options) -> Text {
   cluster = Cluster.read(read_sheet(options.layout), read_sheet(options.placement))
   logs = Logs.read(cluster, options.logs.map(file => read_sheet(file)))
   history = replay.replay(cluster, logs)
+  if options.block is some(name) {
+    block = cluster.find_block(name) else fail UnknownBlock { name }
+    return block_report.text(cluster, history, block)
+  }
+
   policy = Policy { copies: options.copies, racks: options.racks }
   Report { cluster, logs, history, policy }.text(options.top)
 }
@@ -44,6 +55,7 @@ fn main() -> u8 {
   output = run(options) catch failure {
     return match failure {
       InvalidInput(e) => report_error(1, e.text())
+      UnknownBlock(e) => report_error(2, "--block: {e.name} isn't in the placement")
       io.Error(e) => report_error(2, "{e}")
     }
   }

@@ -110,6 +110,34 @@ test "a delayed repair is shown with its episode, and the work that it waited fo
   })
 }
 
+test "--block prints every change to one block's copies" with scenarios {
+  lines = [
+    "1 down disk=a1",
+    "1 down disk=c2",
+    "2 returned disk=a1",
+    "3 destroyed disk=b1",
+    "4 down disk=c1",
+    "5 write block=x",
+    "6 started repair=r block=x disk=a2",
+    "7 finished repair=r",
+  ]
+  with_files(["x a1 b1 c1", "y c2"], lines, () => {
+    expect printed("--block x") == """
+      Copies of block x, with times in UTC:
+        start                on a1, b1, c1          3 usable in 3 racks
+        1970-01-01 00:01:00  a1 goes down           2 usable in 2 racks, 1 unreachable
+        1970-01-01 00:02:00  a1 returns up to date  3 usable in 3 racks
+        1970-01-01 00:03:00  b1 is destroyed        2 usable in 2 racks
+        1970-01-01 00:04:00  c1 goes down           1 usable, 1 unreachable
+        1970-01-01 00:05:00  a write misses c1      1 usable
+        1970-01-01 00:07:00  r finishes on a2       2 usable in 1 rack
+
+      """
+    expect run_command("racks placement log --block z")
+      == CommandResult { exit_code: 2, stderr: "lastcopy: --block: z isn't in the placement\n" }
+  })
+}
+
 test "options set the target, and the length of lists" with scenarios {
   lines = ["1 down disk=a1", "2 down disk=a2"]
   with_files(["x a1 b1 b2", "y a1 b1 c1", "z a2 b1 c1"], lines, () => {
