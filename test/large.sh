@@ -1,0 +1,63 @@
+#!/bin/sh
+# Replays a large month, with one near miss planted in it. Set BLOCKS to try another size.
+set -eu
+blocks=${BLOCKS:-200000}
+
+# There are 1,000 disks in 50 racks, and each block is on three disks in different racks.
+#   Day 2: every block is written.
+#   Days 3 to 27: each rack in turn loses power for an hour.
+#   Day 28: a rack is destroyed, and its blocks are repaired in the order of their numbers. The
+#           last of them loses a second copy while it waits.
+awk -v blocks="$blocks" '
+function at(day, ms) {
+  return sprintf("2026-12-%02dT%02d:%02d:%02d.%03dZ", day, ms / 3600000, ms / 60000 % 60,
+    ms / 1000 % 60, ms % 1000)
+}
+
+function disk_in(rack) { return "d" (rack % 50) "-" int(rand() * 20) }
+
+function repair(name, target, turn) {
+  print at(28, 1000) ",queued,r-" name "," name "," > "repairs.csv"
+  print at(28, 2000 + turn * 10) ",started,r-" name "," name "," target > "repairs.csv"
+  print at(28, 2010 + turn * 10) ",finished,r-" name ",," > "repairs.csv"
+}
+
+BEGIN {
+  print "disk,rack" > "racks.csv"
+  print "block,disk" > "placement.csv"
+  print "time,event,disk" > "disks.csv"
+  print "time,event,block" > "writes.csv"
+  print "time,event,repair,block,disk" > "repairs.csv"
+
+  for (rack = 0; rack < 50; rack++) for (slot = 0; slot < 20; slot++) {
+    disk = "d" rack "-" slot
+    print disk ",k" rack > "racks.csv"
+    print at(3 + int(rack / 2), rack % 2 * 7200000) ",down," disk > "disks.csv"
+    print at(3 + int(rack / 2), rack % 2 * 7200000 + 3600000) ",returned," disk > "disks.csv"
+    if (rack == 0) print at(28, 0) ",destroyed," disk > "disks.csv"
+  }
+
+  for (block = 0; block < blocks; block++) {
+    for (copy = 0; copy < 3; copy++) print "b" block "," disk_in(block + copy) > "placement.csv"
+    print at(2, int(rand() * 86400000)) ",write,b" block > "writes.csv"
+    if ((block + 2) % 50 < 3) repair("b" block, disk_in(25), turns++)
+  }
+
+  print "spare,k1" > "racks.csv"
+  print "planted,d0-0\nplanted,spare\nplanted,d2-0" > "placement.csv"
+  print at(28, 1500) ",down,spare" > "disks.csv"
+  repair("planted", "d25-0", turns)
+}'
+
+"$PROGRAM" racks.csv placement.csv disks.csv writes.csv repairs.csv > out
+
+expect_text() {
+  grep -qF -- "$1" out || { echo "expected '$1', but got: $(cat out)"; exit 1; }
+}
+
+repairs=$(($(grep -c queued repairs.csv) - 1))
+expect_text 'No data was destroyed.'
+expect_text 'last copy    1 block (planted)'
+expect_text '#1 LAST COPY: block planted at 2026-12-28 00:00:01'
+expect_text 'r-planted for block planted, in episode #1'
+tr -d , < out | grep -qF "; $repairs less urgent repairs started ahead of it"
