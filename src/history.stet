@@ -47,6 +47,8 @@ pub data Change { at: Moment, cause: Cause, margin: Margin }
 
 pub data Timeline { block: BlockId, starting_margin: Margin, changes: List<Change> = [] }
 
+pub fn Timeline.final_margin(self) -> Margin { @changes.last()?.margin else @starting_margin }
+
 // Why a record made no difference to its block.
 pub table Reason     | message: Str {
   nowhere_to_write   | "no copy was reachable to store the write"

@@ -78,6 +78,14 @@ test "unreachable data is told apart from destroyed data" with scenarios {
   })
 }
 
+test "the outcome warns of data that never came back, and of discounted records" with scenarios {
+  with_files(["x a1"], ["1 down disk=a1", "2 write block=x"], () => {
+    expect printed().contains("No data was destroyed.")
+    expect printed()
+      .contains("STILL UNREACHABLE when the logs end: 1 block (x)\n1 record didn't count.")
+  })
+}
+
 test "a delayed repair is shown with its episode, and the work that it waited for" with scenarios {
   lines = [
     "0 down disk=a1",
@@ -98,7 +106,7 @@ test "a delayed repair is shown with its episode, and the work that it waited fo
       r2 for block x, in episode #1
          Queued 1970-01-01 00:03:00, and was still waiting after 6m
          Behind less urgent work for 4m; 1 less urgent repair started ahead of it
-         At 1970-01-01 00:05:00:
+         At its most urgent, 1970-01-01 00:05:00:
            waiting  r2 for block x  1 usable
            running  r1 for block y  2 usable in 2 racks
 

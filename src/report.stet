@@ -17,6 +17,7 @@ pub fn Report.text(self, top: Count) -> Text {
   var page = Page.new(top)
   @add_scope(edit page)
   @add_outcome(edit page, all_shortages)
+  @add_caveats(edit page)
   ranked = episodes.find(all_shortages)
   @add_episodes(edit page, ranked)
   @add_delays(edit page, delays.find(@history, @policy), ranked)
@@ -72,6 +73,22 @@ fn Report.add_outcome(self, edit page: Page, all_shortages: [Shortage]) {
 
   if not down_to_one.is_empty() {
     page.line("Left with one surviving copy, reachable or not: {@blocks_text(page, down_to_one)}")
+  }
+}
+
+// What a reader who stops at the outcome mustn't miss.
+fn Report.add_caveats(self, edit page: Page) {
+  in_doubt = @history.timelines.items.filter_map(
+    timeline => if timeline.final_margin().level() == :unreachable { timeline.block } else { none }
+  )
+  if not in_doubt.is_empty() {
+    page.line("STILL UNREACHABLE when the logs end: {@blocks_text(page, in_doubt)}")
+  }
+
+  if not @history.discounted.is_empty() {
+    page.line(
+      "{count(@history.discounted.size, "record", "records")} didn't count. See the last section."
+    )
   }
 }
 
@@ -160,7 +177,7 @@ fn Report.add_delay(self, edit page: Page, delay: Delay, episode_number: Int?) {
     "   Behind less urgent work for {duration(delay.time_behind)}; {passed_by} started ahead of it"
   )
 
-  page.line("   At {moment(delay.at)}:")
+  page.line("   At its most urgent, {moment(delay.at)}:")
   page.table("     ", [
     ["waiting", @repair_text(delay.repair), copies_left(delay.margin)],
     ["running", @repair_text(delay.behind.repair), copies_left(delay.behind.margin)],
