@@ -10,6 +10,10 @@
   it's as many as the block starts with, in at least two racks.
 - **Is unreachable data closer to loss than data on its last copy?** We rank it so, since nobody
   knew then that its disks would return. The report also gives the fewest copies that survived.
+- **Which of two records with the same time came first?** The one in the earlier file on the command
+  line, or on the earlier line. That decides whether a disk missed a write made as it returned.
+- **What does a write mean if no copy is reachable?** We take it to have failed, so no disk missed
+  it, and list it in the report. Otherwise an outage alone would be reported as destroyed data.
 - **Do all repairs share one queue?** We assume so, since the logs don't name workers or links.
 - **Are blocks created, or copies deleted, during the period?** The spec lists no such records, so
   there are none. A record that names an unknown block is refused.
@@ -23,3 +27,18 @@
 5. Every shortage is in exactly one episode, along with every shortage that shares a failure with it.
 6. The closest call comes first, and no moment of a block's history is overlooked in finding it.
 7. A repair is shown as delayed exactly when it waited while less urgent work ran.
+
+## Other rules
+- Episodes that came equally close are ranked by how many blocks came that close, then by how long
+  the closest block spent at its level, and then by which came first.
+- A failure that leaves a block at its target isn't blamed for a later shortage of that block,
+  unless it costs the block a surviving copy during that shortage.
+- A block that starts below its target is only held to the best that it has reached so far.
+- A repeated `down` or `destroyed` record changes nothing, and nor does `down` after `destroyed`.
+- A disk that's down for only the middle of a repair doesn't spoil it.
+- A destroyed block stays destroyed. Later writes and repairs of it don't count.
+- A repair that never ends is taken to wait or run until the last record in any log.
+- A repair's name can be used again once it has finished or been canceled.
+- A repair that starts and ends at the same time delays nothing.
+- Delayed repairs are ranked by how close their block was to loss, and then by their time behind.
+- Times are printed in UTC, without fractions of a second. Control characters in names are replaced.

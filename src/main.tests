@@ -187,6 +187,21 @@ test "each kind of mistake has its exit code, and prints no report" with scenari
   })
 }
 
+const example: [(Str, [u8])] = embed "../example/"
+
+test "the README's example" with scenarios {
+  scenarios.run(main, autostart: false, files: example, () => {
+    output = run_command("racks.csv placement.csv disks.csv writes.csv repairs.csv").stdout
+    expect output.lines().filter(line => line.contains("#")) == [
+      "#1 LAST COPY: block billing at 2026-12-09 02:25:00, for 2h 5m",
+      "#2 ONE RACK: block backups at 2026-12-21 09:00:00, for 45m",
+      "#3 DEGRADED: block photos at 2026-12-03 14:00:00, for 12m",
+      "r3 for block billing, in episode #1",
+      "r4 for block billing, in episode #1",
+    ]
+  })
+}
+
 // Changes one byte of a valid log, or cuts the log off there.
 test "a damaged log is refused or reported on, and never crashes" (
   seed: u64,
