@@ -19,10 +19,15 @@ pub fn level_of(counts: Counts) -> Str {
   }
 }
 
+// Which version of a block a disk has.
+pub type Holding = latest | older | nothing
+
 // The state after a record. Failures and repairs are numbered in order of appearance.
 pub data Frame {
   minute: Int,
   counts: List<Counts>,
+  holdings: List<List<Holding>>,  // For each block and disk.
+  failure: List<Int?>,            // For each disk, the failure that has it out of service.
   // For each block, the failures through which this record cost it a copy.
   blamed: List<List<Int>>,
   waiting: List<(Int, Int)>,  // Each waiting repair, and its block.
@@ -73,6 +78,11 @@ fn World.is_usable(self, block: Int, disk: Int) -> Bool {
   @survives(block, disk) and @failure[disk] is none
 }
 
+fn World.holding(self, block: Int, disk: Int) -> Holding {
+  if @survives(block, disk) { return :latest }
+  if @versions[block][disk] == no_data { :nothing } else { :older }
+}
+
 fn World.counts(self, block: Int) -> Counts {
   (
     [0, 2, 4].count(disk => @is_usable(block, disk) or @is_usable(block, disk + 1)),
@@ -91,6 +101,11 @@ fn World.frame(self, minute: Int, before: World) -> Frame {
   Frame {
     minute,
     counts: List.filled_by(block_count, block => @counts(block)),
+    holdings: List.filled_by(
+      block_count,
+      block => List.filled_by(6, disk => @holding(block, disk)),
+    ),
+    failure: @failure,
     blamed,
     waiting: @tasks.filter(task => task.copying is none).map(task => (task.number, task.block)),
     running: @tasks.filter(task => task.copying is not none).map(task => (task.number, task.block)),
@@ -196,6 +211,49 @@ pub fn Story.gaps(self, copies: Int?, racks: Int) -> List<Gap> {
 
 pub fn Story.failures_in(self, gap: Gap) -> Set<Int> {
   Set.of(gap.frames.flat_map(at => @frames[at].blamed[gap.block]))
+}
+
+// The first of the gap's frames in which its block was closest to loss.
+pub fn Story.worst_frame(self, gap: Gap) -> Int {
+  gap.frames.min_by(at => @frames[at].counts[gap.block]) else panic("a gap has a frame")
+}
+
+// A copy's disk, what has become of it, and the failure that keeps it from being usable.
+pub data Copy { disk: Text, fate: Text, failure: Int? }
+
+// The copies that survive at the gap's worst, and those that it has lost by then.
+pub fn Story.copies_at_worst(self, gap: Gap) -> List<Copy> {
+  worst = @worst_frame(gap)
+  [0, 1, 2, 3, 4, 5].filter_map(disk => {
+    last_held =
+      try @frames[..worst + 1].find_last_where(frame => frame.holdings[gap.block][disk] == :latest)
+    if last_held + 1 < gap.frames[0] { return none }
+
+    frame = @frames[min(last_held + 1, worst)]
+    fate = match frame.holdings[gap.block][disk] {
+      :latest => if frame.failure[disk] is none { "usable" } else { "unreachable" }
+      :older => "stale"
+      :nothing => "destroyed"
+    }
+
+    Copy { disk: disk_names[disk], fate, failure: frame.failure[disk] }
+  })
+}
+
+// A failure's disk, and the minutes in which it began, was first logged as destroyed, and ended.
+pub data Outage { disk: Text, began: Int, destroyed: Int?, returned: Int? }
+
+pub fn Story.outage(self, failure: Int) -> Outage {
+  first = @frames.find_where(frame => frame.failure.has(failure)) else panic("no such failure")
+  last = @frames.find_last_where(frame => frame.failure.has(failure)) else first
+  disk = disk_names[@frames[first].failure.find(failure) else panic("the frame has it")]
+  wipe = @lines[first - 1..last].find_where(line => line.ends_with("destroyed disk={disk}"))
+  Outage {
+    disk,
+    began: @frames[first].minute,
+    destroyed: wipe.map(offset => @frames[first + offset].minute),
+    returned: @frames.get(last + 1)?.minute,
+  }
 }
 
 // How many minutes a frame lasted.

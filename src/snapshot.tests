@@ -31,3 +31,22 @@ test "a snapshot's copies add up to the shortage's worst margin" (seed: u64, len
     expect states.count(state => state.fate is :usable | :unreachable) == shortage.worst.surviving
   }
 }
+
+type Small = Int where 1 <= it <= 4
+
+test "each copy's fate and failure agree with the model" (seed: u64, length: u8, copies: Small?) {
+  story = model.make_story(seed, length / 2)
+  cluster = cluster_of(story.blocks.map(block => block[..]))
+  history = replayed_story(story)
+  found = shortages.find(history, Policy { copies })
+  for at, gap in story.gaps(copies, 2) {
+    actual = at_worst(cluster, history, found[at]).map(state => model.Copy {
+      disk: cluster.disks[state.disk].name,
+      fate: state.fate.name,
+      failure: state.failure.map(id => Int(id)),
+    })
+
+    expect actual.sorted_by(each => each.disk) == story.copies_at_worst(gap)
+    expect actual.map(each => each.failure else -1).is_sorted()
+  }
+}
