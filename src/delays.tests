@@ -44,10 +44,10 @@ test "a repair that never starts waits until the logs end" {
 
 type Small = Int where 1 <= it <= 4
 
-test "the delays agree with the model" (seed: u64, length: u8, copies: Small?) {
+test "the delays agree with the model" (seed: u64, length: u8, copies: Small?, racks: Small) {
   story = model.make_story(seed, length / 2)
-  expected = story.holdups(copies).group_by(holdup => holdup.repair)
-  delays = find(replayed_story(story), Policy { copies })
+  expected = story.holdups(copies, racks).group_by(holdup => holdup.repair)
+  delays = find(replayed_story(story), Policy { copies, racks })
   expect delays.map(delay => Int(delay.repair)).sorted() == expected.keys().sorted()
   expect delays.map(delay => (counts_of(delay.margin), -delay.time_behind)).is_sorted()
   for delay in delays {

@@ -42,16 +42,18 @@ test "equally close episodes are ranked by their blocks, and then by their time"
   expect ranking(["x a1 c1", "y b1 c1", "z a1 c2"], lines) == [[0], [1]]
 }
 
-test "the episodes agree with the model" (seed: u64, length: u8) {
+type Small = Int where 1 <= it <= 4
+
+test "the episodes agree with the model" (seed: u64, length: u8, copies: Small?, racks: Small) {
   story = model.make_story(seed, length / 2)
-  expected = story.group(story.gaps(none, 2)).map(
+  expected = story.group(story.gaps(copies, racks)).map(
     group => (
       group.flat_map(gap => gap.frames.map(at => story.frames[at].counts[gap.block])).min(),
       Set.of(group.flat_map(gap => story.failures_in(gap).keys())).keys().sorted(),
       group.map(gap => (gap.block, minute(story.frames[gap.frames[0]].minute))).sorted(),
     )
   )
-  actual = find(shortages.find(replayed_story(story), Policy {})).map(
+  actual = find(shortages.find(replayed_story(story), Policy { copies, racks })).map(
     episode => (
       some(counts_of(episode.closest().worst)),
       episode.failures.map(id => Int(id)),

@@ -38,7 +38,7 @@ pub data Frame {
 pub data Story { blocks: List<Text> = [], lines: List<Text> = [], frames: List<Frame> = [] }
 
 type Copying { target: Int, source: Int?, version: Int }
-type Task { number: Int, block: Int, copying: Copying? = none }
+type Task { number: Int, name: Text, block: Int, copying: Copying? = none }
 
 type World {
   rng: random.Rng,
@@ -127,13 +127,25 @@ fn World.step(edit self) -> Text? {
       "returned disk={disk_names[disk]}"
     }
     21..=23 => @write(block)
-    24..=28 => {
-      @tasks.push(Task { number: @task_count, block })
-      @task_count += 1
-      "queued repair=r{@task_count - 1} block=x{block}"
+    24..=27 => {
+      task = @new_task(block)
+      @tasks.push(task)
+      "queued repair={task.name} block=x{block}"
+    }
+    28 => {
+      task = @new_task(block)
+      @start_task(task, disk)
     }
     else => @advance_task(disk)
   }
+}
+
+// Takes the first name that's free, so that names are used again.
+fn World.new_task(edit self, block: Int) -> Task {
+  var free = 0
+  while @tasks.any(task => task.name == "r{free}") { free += 1 }
+  @task_count += 1
+  Task { number: @task_count - 1, name: "r{free}", block }
 }
 
 fn World.fail_disk(edit self, disk: Int) {
@@ -164,7 +176,7 @@ fn World.write(edit self, block: Int) -> Text {
 fn World.advance_task(edit self, disk: Int) -> Text? {
   if @tasks.is_empty() { return none }
   task = @tasks.remove(@rng.below(@tasks.size))
-  if @rng.below(10) == 0 { return "canceled repair=r{task.number}" }
+  if @rng.below(10) == 0 { return "canceled repair={task.name}" }
 
   block = task.block
   if task.copying is some(Copying { target, version, .. }) {
@@ -172,9 +184,14 @@ fn World.advance_task(edit self, disk: Int) -> Text? {
       @versions[block][target] = max(@versions[block][target], version)
     }
 
-    return "finished repair=r{task.number}"
+    return "finished repair={task.name}"
   }
 
+  @start_task(task, disk)
+}
+
+fn World.start_task(edit self, task: Task, disk: Int) -> Text {
+  block = task.block
   source: Int? = if @rng.below(2) == 0 { none } else { @rng.below(6) }
   readable =
     [0, 1, 2, 3, 4, 5].filter(each => @failure[each] is none and (source else each) == each)
@@ -182,7 +199,7 @@ fn World.advance_task(edit self, disk: Int) -> Text? {
   version = if @failure[disk] is none { newest } else { no_data }
   @tasks.push(Task { ..task, copying: Copying { target: disk, source, version } })
   source_name = if source is some(named) { disk_names[named] } else { "" }
-  "started repair=r{task.number} block=x{block} disk={disk_names[disk]} source={source_name}"
+  "started repair={task.name} block=x{block} disk={disk_names[disk]} source={source_name}"
 }
 
 // A spell in which a block was short. `frames` are the positions of the frames that it covers.
@@ -283,14 +300,14 @@ pub fn Story.group(self, gaps: [Gap]) -> List<List<Gap>> {
 // A frame through which a repair waited, while the `ahead` repairs ran for blocks that were safer.
 pub data Holdup { repair: Int, frame: Int, counts: Counts, ahead: List<Int> }
 
-pub fn Story.holdups(self, copies: Int?) -> List<Holdup> {
+pub fn Story.holdups(self, copies: Int?, racks: Int) -> List<Holdup> {
   var holdups = List<Holdup>()
   for at, frame in @frames {
     if @length_of(at) == 0 { continue }
     for (repair, block) in frame.waiting {
       counts = frame.counts[block]
       wanted = copies else @frames[0].counts[block].1
-      is_needed = counts.1 < wanted or counts.0 < min(2, wanted)
+      is_needed = counts.1 < wanted or counts.0 < min(racks, wanted)
       ahead = frame.running.filter(run => frame.counts[run.1] > counts).map(run => run.0)
       if is_needed and counts.1 > 0 and not ahead.is_empty() {
         holdups.push(Holdup { repair, frame: at, counts, ahead })

@@ -1,5 +1,6 @@
 // These tests read the report's text, and compare what it says with the model.
 import ./helpers { cluster_of, log_of }
+import ./history { Repair }
 import ./model { Story }
 import ./replay
 
@@ -50,4 +51,63 @@ test "each episode's table names each copy's fate and failure" (seed: u64, lengt
     rows = rest[..rest.find_where(line => not line.contains("(rack ")) else rest.size]
     expect rows.sorted() == copy_rows(story, gap)
   }
+}
+
+type Small = Int where 1 <= it <= 4
+
+// Such as "2 blocks (x0, x3)".
+fn blocks_where(is_listed: fn(Int) -> Bool) -> Text {
+  names = [0, 1, 2, 3].filter(block => is_listed(block)).map(block => "x{block}")
+  if names.is_empty() { return "none" }
+  "{names.size} {if names.size == 1 { "block" } else { "blocks" }} ({names.join(", ")})"
+}
+
+// Returns what follows the label, or "none" if no line has it.
+fn listed_after(lines: [Text], label: Str) -> Str {
+  lines.filter_map(line => line.strip_prefix("{label} ")).first() else "none"
+}
+
+test "the outcome lists each block at its worst level" (seed: u64, length: u8, copies: Small?) {
+  story = model.make_story(seed, length / 2)
+  lines = printed(story, Policy { copies })
+  gaps = story.gaps(copies, 2)
+  while_short = [0, 1, 2, 3].map(block => {
+    frames = gaps.filter(gap => gap.block == block).flat_map(gap => gap.frames)
+    frames.map(at => story.frames[at].counts[block])
+  })
+
+  for level in ["destroyed", "unreachable", "last copy", "one rack", "degraded"] {
+    expect listed_after(lines, level) == blocks_where(
+      block => while_short[block].min() is some(worst) and model.level_of(worst) == level
+    )
+  }
+
+  last = story.frames[story.frames.size - 1]
+  expect listed_after(lines, "STILL UNREACHABLE when the logs end:")
+    == blocks_where(block => model.level_of(last.counts[block]) == "unreachable")
+  expect listed_after(lines, "Left with one surviving copy, reachable or not:")
+    == blocks_where(block => while_short[block].map(counts => counts.2).min() == 1)
+
+  // Whatever the target, destroyed data is never left out.
+  expect listed_after(lines, "destroyed") == blocks_where(block => last.counts[block].2 == 0)
+}
+
+test "each delayed repair is printed, with its episode" (seed: u64, length: u8, copies: Small?) {
+  story = model.make_story(seed, length / 2)
+  history = helpers.replayed_story(story)
+  found = shortages.find(history, Policy { copies })
+  ranked = episodes.find(found)
+  gaps = story.gaps(copies, 2)
+  var expected = List<Text>()
+  for repair, holdups in story.holdups(copies, 2).group_by(holdup => holdup.repair) {
+    worst = holdups.min_by(holdup => holdup.counts) else panic("a group isn't empty")
+    Repair { name, block, .. } = history.repairs[repair]
+    gap = gaps.find_where(each => each.block == Int(block) and each.frames.has(worst.frame))
+    episode = ranked.find_where(each => gap is some(at) and each.shortages.has(found[at]))
+    number = episode.map(at => ", in episode #{at + 1}") else ""
+    expected.push("{name} for block x{Int(block)}{number}")
+  }
+
+  titles = printed(story, Policy { copies }).filter(line => line.words().get(1) == "for")
+  expect titles.sorted() == expected.sorted()
 }

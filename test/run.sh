@@ -33,5 +33,10 @@ expect_text err 'back.csv:2: disk a1 returns'
 expect_exit 2 "$PROGRAM" racks.csv placement.csv missing.csv
 expect_text err 'no such file or folder'
 
+if [ -w /dev/full ]; then
+  expect_exit 3 sh -c '"$PROGRAM" racks.csv placement.csv down.csv > /dev/full'
+  expect_text err 'the output is incomplete'
+fi
+
 expect_exit 0 "$PROGRAM" --help
 expect_text out usage
