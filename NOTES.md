@@ -4,6 +4,9 @@
 - **Does a repair pick up writes that arrive while it runs?** The spec doesn't say, so we assume
   not: such a copy is stale when it finishes, and doesn't count. If the storage system catches up,
   log the repair as canceled and started again at its last catch-up.
+- **What did a repair read, if the log names no source?** We assume one of the copies that were
+  usable when it started. So it's spoiled if all of those are destroyed, even if another disk has
+  returned meanwhile. If repairs can switch to such a disk, log the switch as a cancel and a start.
 - **When was a dead disk's data destroyed?** At its `destroyed` record. If a `down` record came
   first, the data is unreachable in between, even though the disk may already have been dead.
 - **How many copies should a block have?** The spec gives no number. Unless options say otherwise,

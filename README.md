@@ -86,7 +86,8 @@ Every file is CSV with a header. Columns can be in any order, and unknown ones a
 
 A repair is spoiled if it had no usable source when it started, its source or target was destroyed
 meanwhile, its target was out of service when it started or finished, or the block was written
-meanwhile. The report lists those repairs, and writes that found no reachable copy.
+meanwhile. If the log names no source, the source counts as destroyed once every copy that was usable
+at the start has been. The report lists those repairs, and writes that found no reachable copy.
 
 ## Reading the report
 

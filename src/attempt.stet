@@ -1,13 +1,17 @@
 // Decides whether a repair that finished made a copy that counts.
+import ./cluster { DiskId }
 import ./history { Reason }
+
+// A disk that a repair may be reading from, and how many times it has been destroyed so far.
+pub data Source { disk: DiskId, wipes: Int }
 
 // What a repair depends on. This is noted when it starts, and again when it finishes.
 pub data Conditions {
   writes: Int,  // How many writes the block has stored so far.
   target_is_up: Bool,
   target_wipes: Int,  // How many times the target disk has been destroyed so far.
-  source_is_usable: Bool,
-  source_wipes: Int,  // The same for the source disk, or 0 if the log names none.
+  // The disks that had a usable copy when the repair started, or just the one that the log names.
+  sources: List<Source>,
   block_is_destroyed: Bool,
 }
 
@@ -16,7 +20,7 @@ pub data Conditions {
 pub fn flaw(start: Conditions, finish: Conditions) -> Reason? {
   // A repair never passes off old data as new, or brings destroyed data back.
   claim if result is none {
-    start.source_is_usable and finish.writes == start.writes and not finish.block_is_destroyed
+    start.sources.size > 0 and finish.writes == start.writes and not finish.block_is_destroyed
   }
 
   // Nor does it put a usable copy on a disk that's out of service, or that lost its first part.
@@ -25,12 +29,12 @@ pub fn flaw(start: Conditions, finish: Conditions) -> Reason? {
   }
 
   // An undisturbed repair counts.
-  claim if finish == start and start.source_is_usable and start.target_is_up {
+  claim if finish == start and start.sources.size > 0 and start.target_is_up {
     (result is none) == not start.block_is_destroyed
   }
 
-  if not start.source_is_usable { return :no_source }
-  if finish.source_wipes != start.source_wipes or finish.block_is_destroyed {
+  if start.sources.is_empty() { return :no_source }
+  if not start.sources.any(source => finish.sources.has(source)) or finish.block_is_destroyed {
     return :source_destroyed
   }
 

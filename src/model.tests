@@ -37,7 +37,7 @@ pub data Frame {
 // The first frame is the state before any record.
 pub data Story { blocks: List<Text> = [], lines: List<Text> = [], frames: List<Frame> = [] }
 
-type Copying { target: Int, source: Int?, version: Int }
+type Copying { target: Int, sources: List<Int>, version: Int }
 type Task { number: Int, name: Text, block: Int, copying: Copying? = none }
 
 type World {
@@ -159,7 +159,8 @@ fn World.destroy(edit self, disk: Int) -> Text {
   for edit versions in @versions { versions[disk] = no_data }
   for edit task in @tasks {
     if edit task.copying is some(copying) {
-      if copying.target == disk or copying.source == disk { copying.version = no_data }
+      copying.sources.retain(source => source != disk)
+      if copying.target == disk or copying.sources.is_empty() { copying.version = no_data }
     }
   }
 
@@ -197,7 +198,8 @@ fn World.start_task(edit self, task: Task, disk: Int) -> Text {
     [0, 1, 2, 3, 4, 5].filter(each => @failure[each] is none and (source else each) == each)
   newest = readable.map(each => @versions[block][each]).max() else no_data
   version = if @failure[disk] is none { newest } else { no_data }
-  @tasks.push(Task { ..task, copying: Copying { target: disk, source, version } })
+  sources = readable.filter(each => @versions[block][each] == newest)
+  @tasks.push(Task { ..task, copying: Copying { target: disk, sources, version } })
   source_name = if source is some(named) { disk_names[named] } else { "" }
   "started repair={task.name} block=x{block} disk={disk_names[disk]} source={source_name}"
 }

@@ -1,5 +1,5 @@
 // Plays the logs against the starting placement.
-import ./attempt { Conditions }
+import ./attempt { Conditions, Source }
 import ./cluster { BlockId, Cluster, DiskId }
 import ./copies { Copies }
 import ./history {
@@ -125,7 +125,9 @@ fn Replay.queue_repair(edit self, name: Str, block: BlockId, at: Moment) {
 fn Replay.start_repair(edit self, name: Str, job: Job, at: Moment) {
   if not @open_repairs.has(name) { @open_repair(Repair { name, block: job.block }) }
 
-  start = @conditions_for(job)
+  sources =
+    @blocks[job.block].copies.usable.filter(disk => job.source is none or job.source == disk)
+  start = @conditions_for(job, sources)
   edit open = @open_repairs.get(name) else panic("the repair was just opened")
   edit repair = @history.repairs[open.id]
   if open.run is not none {
@@ -147,7 +149,8 @@ fn Replay.finish_repair(edit self, name: Str, record: Record) {
   Run { job, start } = closed.run
     else fail Contradiction { message: "repair {name} finishes, but hasn't started" }
 
-  if attempt.flaw(start, @conditions_for(job)) is some(reason) {
+  finish = @conditions_for(job, start.sources.map(source => source.disk))
+  if attempt.flaw(start, finish) is some(reason) {
     @history.discounted.push(Discounted { record, block: job.block, reason })
   } else if @blocks[job.block].copies.add(job.target) {
     @disks[job.target].blocks.push(job.block)
@@ -170,14 +173,13 @@ fn Replay.close_repair(edit self, name: Str, at: Moment) -> OpenRepair {
   closed
 }
 
-fn Replay.conditions_for(self, job: Job) -> Conditions {
+fn Replay.conditions_for(self, job: Job, sources: [DiskId]) -> Conditions {
   block = @blocks[job.block]
   Conditions {
     writes: block.writes,
     target_is_up: @disks[job.target].failure is none,
     target_wipes: @disks[job.target].wipes,
-    source_is_usable: block.copies.usable.any(disk => job.source is none or job.source == disk),
-    source_wipes: if job.source is some(source) { @disks[source].wipes } else { 0 },
+    sources: sources.map(disk => Source { disk, wipes: @disks[disk].wipes }),
     block_is_destroyed: block.copies.is_destroyed(),
   }
 }

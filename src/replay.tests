@@ -102,6 +102,15 @@ test "a repair that names no source can't bring back a destroyed block" {
   expect counts(lines) == "2/2 1/1 0/0"
 }
 
+test "a repair that names no source is spoiled once all that it could have read is destroyed" {
+  start = ["1 down disk=c1", "2 started repair=r block=x disk=a2", "3 destroyed disk=a1"]
+  expect counts(start[..] + [finish_copy]) == "2/3 1/2 2/3"
+
+  // The copy on c1 survives, but was out of reach, so the block is still unreachable.
+  lines = start[..] + ["4 destroyed disk=b1", finish_copy]
+  expect counts(lines) == "2/3 1/2 0/1" and reasons(lines) == ["source_destroyed"]
+}
+
 test "a repair's records have to come in order, and its name can then be used again" {
   queue = "2 queued repair=r block=x"
   expect refusal([finish_copy]) == "log.csv:2: repair r ends, but isn't waiting or running"
