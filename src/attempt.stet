@@ -15,22 +15,38 @@ pub data Conditions {
   block_is_destroyed: Bool,
 }
 
+// Some disk that the repair could read when it started hasn't been destroyed since.
+spec fn has_intact_source(start: Conditions, finish: Conditions) -> Bool {
+  any was in start.sources {
+    any now in finish.sources { now.disk == was.disk and now.wipes == was.wipes }
+  }
+}
+
 // Returns none if the copy counts. A disk that's only down for part of the repair doesn't spoil it,
 // since the log says that it went on to finish.
 pub fn flaw(start: Conditions, finish: Conditions) -> Reason? {
   // A repair never passes off old data as new, or brings destroyed data back.
   claim if result is none {
-    start.sources.size > 0 and finish.writes == start.writes and not finish.block_is_destroyed
+    has_intact_source(start, finish)
+      and finish.writes == start.writes
+      and not finish.block_is_destroyed
   }
 
-  // Nor does it put a usable copy on a disk that's out of service, or that lost its first part.
+  // Nor does it put a usable copy on a disk that's out of service, or that lacks its first part.
   claim if result is none {
-    finish.target_is_up and finish.target_wipes == start.target_wipes
+    start.target_is_up and finish.target_is_up and finish.target_wipes == start.target_wipes
   }
 
-  // An undisturbed repair counts.
-  claim if finish == start and start.sources.size > 0 and start.target_is_up {
-    (result is none) == not start.block_is_destroyed
+  // Any other repair counts, since it's only rejected for a reason that's true.
+  claim match result {
+    none => true
+    some(:no_source) => start.sources.is_empty()
+    some(:source_destroyed) =>
+      start.sources.size > 0 and (not has_intact_source(start, finish) or finish.block_is_destroyed)
+    some(:target_destroyed) => finish.target_wipes != start.target_wipes
+    some(:target_down) => not start.target_is_up or not finish.target_is_up
+    some(:overtaken_by_write) => finish.writes != start.writes
+    some(:nowhere_to_write) => false
   }
 
   if start.sources.is_empty() { return :no_source }

@@ -77,7 +77,15 @@ test "a repair outlasts a short outage of either disk" {
   expect counts(lines).ends_with("3/3")
 }
 
+test "a repair isn't spoiled by what happens to other copies, or other blocks" {
+  other = each("down disk=c1", "destroyed disk=c1", "write block=y", "destroyed disk=c2")
+  expect reasons([start_copy, "4 {other}", finish_copy]).is_empty()
+}
+
 test "a spoiled repair is discounted, with the reason" {
+  expect reasons(["2 down disk=a2", start_copy, "4 returned disk=a2", finish_copy])
+    == ["target_down"]
+  expect reasons(["2 down disk=b1", start_copy, "4 returned disk=b1", finish_copy]) == ["no_source"]
   expect counts([lose_a1, start_copy, "4 write block=x", finish_copy]) == "2/2"
   expect reasons([start_copy, "4 write block=x", finish_copy]) == ["overtaken_by_write"]
   expect reasons([start_copy, "4 destroyed disk=b1", finish_copy]) == ["source_destroyed"]
