@@ -2,6 +2,7 @@
 import graph
 import ./cluster { BlockId }
 import ./history { FailureId }
+import ./margin { is_closer }
 import ./shortages { Shortage }
 
 pub type Episode {
@@ -10,9 +11,8 @@ pub type Episode {
   pub readonly blocks_at_worst: Size,      // How many blocks came as close as the closest did.
 }
   // The first shortage is the closest call.
-  claim @shortages.size > 0 and every shortage in @shortages {
-    not shortage.worst.is_closer_to_loss_than(@shortages[0].worst)
-  }
+  claim @shortages.size > 0
+    and every shortage in @shortages { not is_closer(shortage.worst, @shortages[0].worst) }
 
 fn Episode.new(take shortages: List<Shortage>) -> Episode {
   require shortages.size > 0
@@ -45,7 +45,7 @@ pub fn find(take shortages: List<Shortage>) -> List<Episode> {
   // No episode is listed below one that came less close to loss.
   claim every later in 0..result.size {
     every earlier in 0..later {
-      not result[later].closest().worst.is_closer_to_loss_than(result[earlier].closest().worst)
+      not is_closer(result[later].shortages[0].worst, result[earlier].shortages[0].worst)
     }
   }
 

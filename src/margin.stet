@@ -9,7 +9,23 @@ pub data Margin {
 // The one order that ranks both near misses and repairs. A lower rank is closer to loss.
 pub fn Margin.rank(self) -> (Size, Size, Size) { (@racks, @usable, @surviving) }
 
-pub fn Margin.is_closer_to_loss_than(self, other: Margin) -> Bool { @rank() < other.rank() }
+pub fn Margin.is_closer_to_loss_than(self, other: Margin) -> Bool {
+  claim result == is_closer(self, other)
+
+  // Losing a copy, or access to one, never makes a block look safer.
+  claim if @racks <= other.racks and @usable <= other.usable and @surviving <= other.surviving {
+    result == (self != other)
+  }
+
+  @rank() < other.rank()
+}
+
+// The order as README.md gives it. Claims use this and not `rank`, so that they'd notice a slip.
+pub spec fn is_closer(a: Margin, b: Margin) -> Bool {
+  if a.racks != b.racks { return a.racks < b.racks }
+  if a.usable != b.usable { return a.usable < b.usable }
+  a.surviving < b.surviving
+}
 
 // From the worst to the best.
 pub table Level | label: Str {
@@ -21,6 +37,16 @@ pub table Level | label: Str {
 }
 
 pub fn Margin.level(self) -> Level {
+  claim if @is_possible() {
+    match result {
+      :destroyed => @surviving == 0
+      :unreachable => @surviving > 0 and @usable == 0
+      :last_copy => @usable == 1
+      :one_rack => @usable > 1 and @racks == 1
+      :degraded => @racks > 1
+    }
+  }
+
   if @usable == 0 {
     if @surviving == 0 { :destroyed } else { :unreachable }
   } else if @usable == 1 {
@@ -39,5 +65,5 @@ pub spec fn Margin.is_possible(self) -> Bool {
 
 pub proof fn a_worse_level_always_ranks_first(a: Margin, b: Margin) {
   require a.is_possible() and b.is_possible()
-  claim if Int(a.level()) < Int(b.level()) { a.is_closer_to_loss_than(b) }
+  claim if Int(a.level()) < Int(b.level()) { is_closer(a, b) }
 }

@@ -9,10 +9,15 @@ pub data Policy { copies: Count? = none, racks: Count = 2 }
 pub data Target { copies: Int, racks: Int }
 
 pub fn Policy.target_for(self, starting_margin: Margin) -> Target {
+  claim result.copies == if @copies is some(chosen) { chosen } else { starting_margin.usable }
+  claim result.racks == if @racks <= result.copies { @racks } else { result.copies }
+
   copies: Int = @copies else starting_margin.usable
   Target { copies, racks: min(@racks, copies) }
 }
 
 pub fn Target.is_met_by(self, margin: Margin) -> Bool {
+  claim result == not (margin.usable < @copies or margin.racks < @racks)
+
   margin.usable >= @copies and margin.racks >= @racks
 }

@@ -1,7 +1,7 @@
 // Finds the spells in which a block had too few usable copies, or had them in too few racks.
 import ./cluster { BlockId }
 import ./history { Change, FailureId, History, Timeline }
-import ./margin { Margin }
+import ./margin { Margin, is_closer }
 import ./policy { Policy, Target }
 
 pub data Shortage {
@@ -85,9 +85,7 @@ fn summarize(block: BlockId, changes: [Change], spell: Spell, logs_end: Moment) 
   claim spell.first <= result.worst_change < spell.end
   claim result.worst == changes[result.worst_change].margin
   claim result.worst_at == changes[result.worst_change].at
-  claim every at in spell.first..spell.end {
-    not changes[at].margin.is_closer_to_loss_than(result.worst)
-  }
+  claim every at in spell.first..spell.end { not is_closer(changes[at].margin, result.worst) }
 
   var worst_change = spell.first, failures = List<FailureId>()
   var fewest_surviving = changes[spell.first].margin.surviving
