@@ -35,11 +35,19 @@ pub type Cause =
 
 // Returns the failures through which the block lost a copy, for now or for good.
 pub fn Cause.failures_to_blame(self) -> List<FailureId> {
+  claim every failure: FailureId { result.has(failure) == @blames(failure) }
+
   match self {
     :down(failure) | :destroyed(failure) => [failure]
     :missed_write(failures) => failures
     :returned(_) | :repaired(_, _) => []
   }
+}
+
+pub spec fn Cause.blames(self, failure: FailureId) -> Bool {
+  self == :down(failure)
+    or self == :destroyed(failure)
+    or (self is :missed_write(failures) and failures.has(failure))
 }
 
 // `margin` is the block's margin after the change.
