@@ -44,6 +44,23 @@ test "equally close episodes are ranked by their blocks, and then by their time"
 
 type Small = Int where 1 <= it <= 4
 
+test "ties are broken as the model does" (seed: u64, length: u8, copies: Small?) {
+  story = model.make_story(seed, length / 2)
+  expected = story.group(story.gaps(copies, 2)).map(group => {
+    calls = group.map(gap => (gap.block, story.closest_call(gap)))
+    (worst, time, at) = calls.map(call => call.1).min() else panic("a group isn't empty")
+    blocks = Set.of(calls.filter(call => call.1.0 == worst).map(call => call.0))
+    (worst, -blocks.size, 1m * time, minute(at))
+  })
+
+  actual = find(shortages.find(replayed_story(story), Policy { copies })).map(episode => {
+    closest = episode.closest()
+    (counts_of(closest.worst), -episode.blocks_at_worst, -closest.time_at_level, closest.worst_at)
+  })
+
+  expect actual == expected.sorted()
+}
+
 test "the episodes agree with the model" (seed: u64, length: u8, copies: Small?, racks: Small) {
   story = model.make_story(seed, length / 2)
   expected = story.group(story.gaps(copies, racks)).map(

@@ -237,6 +237,14 @@ pub fn Story.worst_frame(self, gap: Gap) -> Int {
   gap.frames.min_by(at => @frames[at].counts[gap.block]) else panic("a gap has a frame")
 }
 
+// Sorts by the gap's worst counts, then the longest at that level, and then the earliest.
+pub fn Story.closest_call(self, gap: Gap) -> (Counts, Int, Int) {
+  worst = @frames[@worst_frame(gap)]
+  level = level_of(worst.counts[gap.block])
+  at_level = gap.frames.filter(at => level_of(@frames[at].counts[gap.block]) == level)
+  (worst.counts[gap.block], -at_level.sum(at => @length_of(at)), worst.minute)
+}
+
 // A copy's disk, what has become of it, and the failure that keeps it from being usable.
 pub data Copy { disk: Text, fate: Text, failure: Int? }
 
