@@ -19,6 +19,8 @@ pub fn Copies.on(disks: [DiskId]) -> Copies {
 }
 
 pub fn Copies.survives_on(self, disk: DiskId) -> Bool {
+  claim result == (@usable + @unreachable).has(disk)
+
   @usable.has(disk) or @unreachable.has(disk)
 }
 
@@ -105,13 +107,19 @@ pub fn Copies.add(edit self, disk: DiskId) -> Bool {
   true
 }
 
+pub spec fn Copies.has_margin(self, margin: Margin, disks: [Disk]) -> Bool {
+  margin.usable == @usable.size
+    and margin.surviving == @usable.size + @unreachable.size
+    and (every disk in @usable { Int(disk) < disks.size })
+    and margin.racks == Set.of(@usable.map(disk => disks[Int(disk)].rack)).size
+}
+
 // `disks` is the cluster's list of all its disks.
 pub fn Copies.margin(self, disks: [Disk]) -> Margin {
-  claim result.usable == @usable.size and result.surviving == @usable.size + @unreachable.size
+  claim @has_margin(result, disks)
   claim result.is_possible()
   claim (result.level() == :destroyed) == (@usable.is_empty() and @unreachable.is_empty())
   claim (result.level() == :unreachable) == (@usable.is_empty() and not @unreachable.is_empty())
-  claim result.racks == Set.of(@usable.map(disk => disks[Int(disk)].rack)).size
 
   // Copies that one rack's failure would take all at once never count as rack-safe.
   claim (result.racks <= 1)

@@ -55,7 +55,32 @@ pub data Change { at: Moment, cause: Cause, margin: Margin }
 
 pub data Timeline { block: BlockId, starting_margin: Margin, changes: List<Change> = [] }
 
-pub fn Timeline.final_margin(self) -> Margin { @changes.last()?.margin else @starting_margin }
+pub fn Timeline.add(edit self, at: Moment, take cause: Cause, margin: Margin) {
+  @changes.push(Change { at, cause, margin })
+}
+
+pub fn Timeline.final_margin(self) -> Margin {
+  claim result == @latest_margin()
+
+  @changes.last()?.margin else @starting_margin
+}
+
+// The block's margin after this many of its changes.
+pub spec fn Timeline.margin_after(self, count: Int) -> Margin {
+  if 0 < count <= @changes.size { @changes[count - 1].margin } else { @starting_margin }
+}
+
+pub spec fn Timeline.latest_margin(self) -> Margin { @margin_after(@changes.size) }
+
+// It's the same as before, except that it may have one more change, made `at` that time.
+pub spec fn Timeline.continues(self, before: Timeline, at: Moment) -> Bool {
+  @block == before.block
+    and @starting_margin == before.starting_margin
+    and (@changes == before.changes
+      or (@changes.last() is some(change)
+        and change.at == at
+        and @changes == before.changes + [change]))
+}
 
 // Why a record made no difference to its block.
 pub table Reason     | message: Str {

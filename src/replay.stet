@@ -1,10 +1,10 @@
 // Plays the logs against the starting placement.
+part proofs/replay
+
 import ./attempt { Conditions, Source }
 import ./cluster { BlockId, Cluster, DiskId }
 import ./copies { Copies }
-import ./history {
-  Cause, Change, Discounted, Failure, FailureId, History, Repair, RepairId, Timeline,
-}
+import ./history { Cause, Discounted, Failure, FailureId, History, Repair, RepairId, Timeline }
 import ./logs { Job, Logs, Record }
 import ./sheet { InvalidInput }
 
@@ -17,6 +17,10 @@ type DiskState {
 
 type BlockState { copies: Copies, writes: Int = 0 }
 
+// Something that happens to a disk, and so to every copy on it.
+type DiskNews { kind: NewsKind, disk: DiskId, failure: FailureId, at: Moment }
+type NewsKind = down | destroyed | returned
+
 // A repair that's waiting or running. It makes no difference to its block until it finishes.
 type OpenRepair { id: RepairId, run: Run? = none }
 type Run { job: Job, start: Conditions }
@@ -28,6 +32,33 @@ type Replay {
   open_repairs: Map<Text, OpenRepair> = Map(),
   history: History,
 }
+  // A disk lists every block that has a surviving copy on it, so its failure can't miss one.
+  claim every block, state in @blocks.items {
+    every disk: DiskId {
+      if state.copies.survives_on(disk) { lists(@disks, disk, block) }
+    }
+  }
+
+  // A block's unreachable copies are just those on disks that are out of service.
+  claim every state in @blocks.items {
+    (every disk in state.copies.usable { @is_up(disk) })
+      and every disk in state.copies.unreachable { not @is_up(disk) }
+  }
+
+  // Each timeline ends with its block's present margin, so no change goes unrecorded.
+  claim are_current(@history.timelines.items, @blocks.items, @cluster)
+
+  // A disk's failure is its own.
+  claim every disk, state in @disks.items {
+    if state.failure is some(id) {
+      Int(id) < @history.failures.size and Int(@history.failures[id].disk) == disk
+    }
+  }
+
+  // A copy on a destroyed disk is never called unreachable.
+  claim every state in @blocks.items {
+    every disk in state.copies.unreachable { not @is_wiped(disk) }
+  }
 
 // A record that can't follow the ones before it.
 type Contradiction { message: Text }
@@ -48,7 +79,24 @@ fn Replay.new(cluster: Cluster) -> Replay {
   var disks = SideTable<DiskId, DiskState>.filled(cluster.disks, DiskState {})
   var blocks = SideTable<BlockId, BlockState>(), timelines = SideTable<BlockId, Timeline>()
   for id: BlockId, block in cluster.blocks {
-    for disk in block.starting_disks { disks[disk].blocks.push(id) }
+    invariant blocks.items.size == Int(id) and are_current(timelines.items, blocks.items, cluster)
+    invariant every state in disks.items { state.failure is none }
+    invariant every done, state in blocks.items {
+      state.copies.unreachable.is_empty()
+        and every disk in state.copies.usable { lists(disks, disk, done) }
+    }
+
+    for at, disk in block.starting_disks {
+      invariant every state in disks.items { state.failure is none }
+      invariant every done, state in blocks.items {
+        every each in state.copies.usable { lists(disks, each, done) }
+      }
+
+      invariant every each in block.starting_disks[..at] { lists(disks, each, Int(id)) }
+
+      disks[disk].blocks.push(id)
+    }
+
     copies = Copies.on(block.starting_disks)
     timelines.push(Timeline { block: id, starting_margin: copies.margin(cluster.disks) })
     blocks.push(BlockState { copies })
@@ -73,21 +121,20 @@ fn Replay.apply(edit self, record: Record) {
 fn Replay.take_down(edit self, disk: DiskId, at: Moment) {
   if @disks[disk].failure is not none { return }  // Monitors repeat themselves.
 
-  failure = @begin_failure(disk, at)
-  for block in copy @disks[disk].blocks {
-    if @blocks[block].copies.disconnect(disk) { @note_change(block, at, :down(failure)) }
-  }
+  failure = begin_failure(edit @history, edit @disks[disk], disk, at)
+  news = DiskNews { kind: :down, disk, failure, at }
+  spread(news, @disks[disk].blocks, edit @blocks, edit @history.timelines, @cluster)
 }
 
 fn Replay.destroy(edit self, disk: DiskId, at: Moment) {
-  failure = @disks[disk].failure else @begin_failure(disk, at)
+  failure = @disks[disk].failure else begin_failure(edit @history, edit @disks[disk], disk, at)
   if @history.failures[failure].destroyed is not none { return }
 
   @history.failures[failure].destroyed = at
   @disks[disk].wipes += 1
-  for block in replace(edit @disks[disk].blocks, []) {
-    if @blocks[block].copies.destroy(disk) { @note_change(block, at, :destroyed(failure)) }
-  }
+  news = DiskNews { kind: :destroyed, disk, failure, at }
+  spread(news, @disks[disk].blocks, edit @blocks, edit @history.timelines, @cluster)
+  @disks[disk].blocks.clear()
 }
 
 // A destroyed disk that returns has been replaced, and is empty.
@@ -97,9 +144,8 @@ fn Replay.bring_back(edit self, disk: DiskId, at: Moment) {
   }
 
   @history.failures[failure].returned = at
-  for block in copy @disks[disk].blocks {
-    if @blocks[block].copies.reconnect(disk) { @note_change(block, at, :returned(failure)) }
-  }
+  news = DiskNews { kind: :returned, disk, failure, at }
+  spread(news, @disks[disk].blocks, edit @blocks, edit @history.timelines, @cluster)
 }
 
 fn Replay.write(edit self, block: BlockId, record: Record) {
@@ -111,7 +157,8 @@ fn Replay.write(edit self, block: BlockId, record: Record) {
   @blocks[block].writes += 1
   if missed.is_empty() { return }
   failures = missed.map(disk => @disks[disk].failure else panic("an unreachable disk is down"))
-  @note_change(block, record.at, :missed_write(failures))
+  margin = @blocks[block].copies.margin(@cluster.disks)
+  @history.timelines[block].add(record.at, :missed_write(failures), margin)
 }
 
 fn Replay.queue_repair(edit self, name: Str, block: BlockId, at: Moment) {
@@ -154,7 +201,8 @@ fn Replay.finish_repair(edit self, name: Str, record: Record) {
     @history.discounted.push(Discounted { record, block: job.block, reason })
   } else if @blocks[job.block].copies.add(job.target) {
     @disks[job.target].blocks.push(job.block)
-    @note_change(job.block, record.at, :repaired(closed.id, job.target))
+    margin = @blocks[job.block].copies.margin(@cluster.disks)
+    @history.timelines[job.block].add(record.at, :repaired(closed.id, job.target), margin)
   }
 }
 
@@ -184,14 +232,74 @@ fn Replay.conditions_for(self, job: Job, sources: [DiskId]) -> Conditions {
   }
 }
 
-fn Replay.begin_failure(edit self, disk: DiskId, at: Moment) -> FailureId {
-  @history.failures.push(Failure { disk, began: at })
-  failure = FailureId.at(@history.failures, @history.failures.size - 1)
-  @disks[disk].failure = failure
+// The rest are called partway through a change, when a Replay's claims don't hold.
+fn begin_failure(
+  edit history: History,
+  edit state: DiskState,
+  disk: DiskId,
+  at: Moment,
+) -> FailureId {
+  history.failures.push(Failure { disk, began: at })
+  failure = FailureId.at(history.failures, history.failures.size - 1)
+  state.failure = failure
   failure
 }
 
-fn Replay.note_change(edit self, block: BlockId, at: Moment, take cause: Cause) {
-  margin = @blocks[block].copies.margin(@cluster.disks)
-  @history.timelines[block].changes.push(Change { at, cause, margin })
+// Applies the news to each block that has a copy on the disk.
+fn spread(
+  news: DiskNews,
+  listed: [BlockId],
+  edit blocks: SideTable<BlockId, BlockState>,
+  edit timelines: SideTable<BlockId, Timeline>,
+  cluster: Cluster,
+) {
+  proved require are_current(timelines.items, blocks.items, cluster)
+  proved require every block, state in blocks.items {
+    if state.copies.survives_on(news.disk) {
+      any each in listed { Int(each) == block }
+    }
+  }
+
+  claim blocks.items.size == old blocks.items.size
+    and are_current(timelines.items, blocks.items, cluster)
+  claim every block, state in blocks.items { state.has_heard(news, (old blocks).items[block]) }
+  claim every block, timeline in timelines.items {
+    timeline.continues((old timelines).items[block], news.at)
+  }
+
+  for at, block in listed {
+    invariant blocks.items.size == old blocks.items.size
+      and are_current(timelines.items, blocks.items, cluster)
+    invariant every each, state in blocks.items {
+      if any done in listed[..at] { Int(done) == each } {
+        state.has_heard(news, (old blocks).items[each])
+          and timelines.items[each].continues((old timelines).items[each], news.at)
+      } else {
+        state == (old blocks).items[each] and timelines.items[each] == (old timelines).items[each]
+      }
+    }
+
+    tell(news, edit blocks[block], edit timelines[block], cluster)
+  }
+}
+
+fn tell(news: DiskNews, edit state: BlockState, edit timeline: Timeline, cluster: Cluster) {
+  proved require state.copies.has_margin(timeline.latest_margin(), cluster.disks)
+  claim state.copies.has_margin(timeline.latest_margin(), cluster.disks)
+  claim state.has_heard(news, old state) and timeline.continues(old timeline, news.at)
+
+  // A block that a disk lists twice is only changed once.
+  claim if (old state).has_heard(news, old state) {
+    state == old state and timeline == old timeline
+  }
+
+  (is_changed, cause): (Bool, Cause) = match news.kind {
+    :down => (state.copies.disconnect(news.disk), :down(news.failure))
+    :destroyed => (state.copies.destroy(news.disk), :destroyed(news.failure))
+    :returned => (state.copies.reconnect(news.disk), :returned(news.failure))
+  }
+
+  if is_changed {
+    timeline.add(news.at, cause, state.copies.margin(cluster.disks))
+  }
 }
