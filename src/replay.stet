@@ -4,8 +4,11 @@ part proofs/replay
 import ./attempt { Conditions, Source }
 import ./cluster { BlockId, Cluster, DiskId }
 import ./copies { Copies }
-import ./history { Cause, Discounted, Failure, FailureId, History, Repair, RepairId, Timeline }
-import ./logs { Job, Logs, Record }
+import ./history {
+  Cause, Discounted, Failure, FailureId, History, Reason, Repair, RepairId, Timeline,
+}
+import ./logs { Event, Job, Logs, Record }
+import ./rules
 import ./sheet { InvalidInput }
 
 type DiskState {
@@ -60,6 +63,11 @@ type Replay {
     every disk in state.copies.unreachable { not @is_wiped(disk) }
   }
 
+  // A running repair can tell from its counts whether its disks or its block have changed since.
+  claim every _, open in @open_repairs {
+    if open.run is some(run) { @is_from_the_past(run) }
+  }
+
 // A record that can't follow the ones before it.
 type Contradiction { message: Text }
 
@@ -106,6 +114,8 @@ fn Replay.new(cluster: Cluster) -> Replay {
 }
 
 fn Replay.apply(edit self, record: Record) {
+  claim if succeeds { @follows(old self, record.event, record.at) }
+
   match record.event {
     :down(disk) => @take_down(disk, record.at)
     :destroyed(disk) => @destroy(disk, record.at)
@@ -119,6 +129,8 @@ fn Replay.apply(edit self, record: Record) {
 }
 
 fn Replay.take_down(edit self, disk: DiskId, at: Moment) {
+  claim @follows(old self, :down(disk), at)
+
   if @disks[disk].failure is not none { return }  // Monitors repeat themselves.
 
   failure = begin_failure(edit @history, edit @disks[disk], disk, at)
@@ -127,6 +139,8 @@ fn Replay.take_down(edit self, disk: DiskId, at: Moment) {
 }
 
 fn Replay.destroy(edit self, disk: DiskId, at: Moment) {
+  claim @follows(old self, :destroyed(disk), at)
+
   failure = @disks[disk].failure else begin_failure(edit @history, edit @disks[disk], disk, at)
   if @history.failures[failure].destroyed is not none { return }
 
@@ -139,6 +153,8 @@ fn Replay.destroy(edit self, disk: DiskId, at: Moment) {
 
 // A destroyed disk that returns has been replaced, and is empty.
 fn Replay.bring_back(edit self, disk: DiskId, at: Moment) {
+  claim if succeeds { @follows(old self, :returned(disk), at) }
+
   failure = @disks[disk].failure.take() else fail Contradiction {
     message: "disk {@cluster.disks[disk].name} returns, but no earlier record has it failing",
   }
@@ -149,6 +165,9 @@ fn Replay.bring_back(edit self, disk: DiskId, at: Moment) {
 }
 
 fn Replay.write(edit self, block: BlockId, record: Record) {
+  claim @follows(old self, :write(block), record.at)
+
+  proof reachable_means_usable(self, block)
   missed = @blocks[block].copies.write() else {
     @history.discounted.push(Discounted { record, block, reason: :nowhere_to_write })
     return
@@ -162,6 +181,8 @@ fn Replay.write(edit self, block: BlockId, record: Record) {
 }
 
 fn Replay.queue_repair(edit self, name: Str, block: BlockId, at: Moment) {
+  claim if succeeds { @follows(old self, :queued(name, block), at) }
+
   if @open_repairs.has(name) {
     fail Contradiction { message: "repair {name} is queued, but is already waiting or running" }
   }
@@ -170,6 +191,8 @@ fn Replay.queue_repair(edit self, name: Str, block: BlockId, at: Moment) {
 }
 
 fn Replay.start_repair(edit self, name: Str, job: Job, at: Moment) {
+  claim if succeeds { @follows(old self, :started(name, job), at) }
+
   if not @open_repairs.has(name) { @open_repair(Repair { name, block: job.block }) }
 
   sources =
@@ -189,21 +212,82 @@ fn Replay.start_repair(edit self, name: Str, job: Job, at: Moment) {
 
   open.run = Run { job, start }
   repair.started = at
+  prove every source: DiskId {
+    @is_copying(name, source) == (sources.has(source) and @is_up(job.target))
+  }
+
+  prove every source: DiskId {
+    sources.has(source)
+      == ((job.source is none or job.source == source)
+        and @survives(job.block, source)
+        and @is_up(source))
+  }
+
+  prove every other: Text { other == name or @run_of(other) == (old self).run_of(other) }
 }
 
 fn Replay.finish_repair(edit self, name: Str, record: Record) {
-  closed = @close_repair(name, record.at)
-  Run { job, start } = closed.run
-    else fail Contradiction { message: "repair {name} finishes, but hasn't started" }
+  claim if succeeds { @follows(old self, :finished(name), record.at) }
 
-  finish = @conditions_for(job, start.sources.map(source => source.disk))
-  if attempt.flaw(start, finish) is some(reason) {
-    @history.discounted.push(Discounted { record, block: job.block, reason })
-  } else if @blocks[job.block].copies.add(job.target) {
-    @disks[job.target].blocks.push(job.block)
-    margin = @blocks[job.block].copies.margin(@cluster.disks)
-    @history.timelines[job.block].add(record.at, :repaired(closed.id, job.target), margin)
+  proof sources_survive(self, name)
+  closed = @close_repair(name, record.at)
+  run = closed.run else fail Contradiction { message: "repair {name} finishes, but hasn't started" }
+  flaw = @flaw_in(run)
+  prove every source: DiskId {
+    @is_unspoiled(run, source) == (old self).is_copying(name, source)
   }
+
+  prove every past: List<Event> {
+    if (old self).agrees_with(past) {
+      rules.job_of(past, name) == run.job
+        and (flaw is none)
+          == (rules.is_up(past, run.job.target)
+            and any source: DiskId { rules.is_copying(@cluster, past, name, source) })
+    }
+  }
+
+  if flaw is some(reason) {
+    @history.discounted.push(Discounted { record, block: run.job.block, reason })
+  } else {
+    @add_copy(run.job, closed.id, record.at)
+  }
+}
+
+fn Replay.flaw_in(self, run: Run) -> Reason? {
+  claim (result is none)
+    == (@is_up(run.job.target)
+      and (any disk: DiskId { @survives(run.job.block, disk) })
+      and any source: DiskId { @is_unspoiled(run, source) })
+
+  finish = @conditions_for(run.job, run.start.sources.map(source => source.disk))
+  prove every source in run.start.sources {
+    finish.sources.has(source) == (source.wipes == @wipes(source.disk))
+  }
+
+  prove finish.block_is_destroyed == every disk: DiskId { not @survives(run.job.block, disk) }
+  attempt.flaw(run.start, finish)
+}
+
+fn Replay.add_copy(edit self, job: Job, repair: RepairId, at: Moment) {
+  proved require @is_up(job.target)
+  claim every block: BlockId {
+    every disk: DiskId {
+      @survives(block, disk)
+        == ((old self).survives(block, disk) or (block == job.block and disk == job.target))
+    }
+  }
+
+  claim every disk: DiskId {
+    @is_up(disk) == (old self).is_up(disk) and @wipes(disk) == (old self).wipes(disk)
+  }
+
+  claim every block: BlockId { @writes(block) == (old self).writes(block) }
+  claim @continues(old self, at)
+
+  if not @blocks[job.block].copies.add(job.target) { return }
+  @disks[job.target].blocks.push(job.block)
+  margin = @blocks[job.block].copies.margin(@cluster.disks)
+  @history.timelines[job.block].add(at, :repaired(repair, job.target), margin)
 }
 
 fn Replay.open_repair(edit self, repair: Repair) {
@@ -214,6 +298,8 @@ fn Replay.open_repair(edit self, repair: Repair) {
 
 // The name is then free for another repair.
 fn Replay.close_repair(edit self, name: Str, at: Moment) -> OpenRepair {
+  claim if succeeds { @follows(old self, :canceled(name), at) }
+
   closed = @open_repairs.swap_remove(name)
     else fail Contradiction { message: "repair {name} ends, but isn't waiting or running" }
 

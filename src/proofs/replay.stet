@@ -34,3 +34,96 @@ spec fn are_current(timelines: [Timeline], blocks: [BlockState], cluster: Cluste
 spec fn lists(disks: SideTable<DiskId, DiskState>, disk: DiskId, block: Int) -> Bool {
   disks.get(disk) is some(state) and any each in state.blocks { Int(each) == block }
 }
+
+spec fn Replay.survives(self, block: BlockId, disk: DiskId) -> Bool {
+  @blocks.get(block) is some(state) and state.copies.survives_on(disk)
+}
+
+spec fn Replay.wipes(self, disk: DiskId) -> Int { @disks.get(disk)?.wipes else 0 }
+
+spec fn Replay.writes(self, block: BlockId) -> Int { @blocks.get(block)?.writes else 0 }
+
+// The count is still right only if the disk hasn't been destroyed.
+spec fn Replay.is_past_count(self, disk: DiskId, wipes: Int) -> Bool {
+  wipes < @wipes(disk) or (wipes == @wipes(disk) and not @is_wiped(disk))
+}
+
+spec fn Replay.is_from_the_past(self, run: Run) -> Bool {
+  run.start.writes <= @writes(run.job.block)
+    and (not run.start.target_is_up or @is_past_count(run.job.target, run.start.target_wipes))
+    and every source in run.start.sources { @is_past_count(source.disk, source.wipes) }
+}
+
+spec fn Replay.run_of(self, repair: Text) -> Run? {
+  open = @open_repairs.get(repair) else return none
+  open.run
+}
+
+spec fn Replay.job_of(self, repair: Text) -> Job? { @run_of(repair)?.job }
+
+spec fn Replay.is_copying(self, repair: Text, source: DiskId) -> Bool {
+  @run_of(repair) is some(run) and @is_unspoiled(run, source)
+}
+
+spec fn Replay.is_unspoiled(self, run: Run, source: DiskId) -> Bool {
+  run.start.target_is_up
+    and run.start.target_wipes == @wipes(run.job.target)
+    and run.start.writes == @writes(run.job.block)
+    and any each in run.start.sources { each.disk == source and each.wipes == @wipes(source) }
+}
+
+spec fn Replay.agrees_with(self, events: [Event]) -> Bool {
+  (every disk: DiskId { @is_up(disk) == rules.is_up(events, disk) })
+    and (every repair: Text { @job_of(repair) == rules.job_of(events, repair) })
+    and (every block: BlockId {
+      every disk: DiskId {
+        @survives(block, disk) == rules.survives(@cluster, events, block, disk)
+      }
+    })
+    and every repair: Text {
+      every source: DiskId {
+        @is_copying(repair, source) == rules.is_copying(@cluster, events, repair, source)
+      }
+    }
+}
+
+// Each timeline has gained one change at most, and that was `at` this time.
+spec fn Replay.continues(self, before: Replay, at: Moment) -> Bool {
+  identical(@cluster, before.cluster)
+    and @history.end == before.history.end
+    and @history.timelines.items.size == before.history.timelines.items.size
+    and every block, timeline in @history.timelines.items {
+      timeline.continues(before.history.timelines.items[block], at)
+    }
+}
+
+// The event has been applied as the rules say.
+spec fn Replay.follows(self, before: Replay, event: Event, at: Moment) -> Bool {
+  @continues(before, at) and every past: List<Event> {
+    if before.agrees_with(past) { @agrees_with(past + [event]) }
+  }
+}
+
+proof fn reachable_means_usable(state: Replay, block: BlockId) {
+  claim every past: List<Event> {
+    if state.agrees_with(past) and state.blocks.get(block) is some(held) {
+      rules.is_reachable(state.cluster, past, block) == not held.copies.usable.is_empty()
+    }
+  }
+
+  if state.blocks.get(block) is some(held) and held.copies.usable.first() is some(disk) {
+    prove state.survives(block, disk) and state.is_up(disk)
+  }
+}
+
+proof fn sources_survive(state: Replay, repair: Text) {
+  claim every past: List<Event> {
+    every source: DiskId {
+      if state.agrees_with(past) and state.is_copying(repair, source) {
+        state.job_of(repair) is some(job) and state.survives(job.block, source)
+      }
+    }
+  } by {
+    rules.a_repair_only_copies_what_survives(state.cluster, past, repair, source)
+  }
+}

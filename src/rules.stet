@@ -1,0 +1,138 @@
+// What a log means, worked out from its events alone. Only proofs use this, and the replay is
+// proved to agree with it. Each function says what's true after all of `events`.
+import ./cluster { BlockId, Cluster, DiskId }
+import ./logs { Event, Job }
+
+pub spec fn is_up(events: [Event], disk: DiskId) -> Bool {
+  event = events.last() else return true
+  match event {
+    :down(each) | :destroyed(each) if each == disk => false
+    :returned(each) if each == disk => true
+    else => is_up(events[..events.size - 1], disk)
+  }
+}
+
+// Returns none unless a repair with this name is running.
+pub spec fn job_of(events: [Event], repair: Text) -> Job? {
+  event = events.last() else return none
+  match event {
+    :started(name, job) if name == repair => job
+    :finished(name) | :canceled(name) if name == repair => none
+    else => job_of(events[..events.size - 1], repair)
+  }
+}
+
+// The disk has an up-to-date copy of the block, whether or not it's in service.
+pub spec fn survives(cluster: Cluster, events: [Event], block: BlockId, disk: DiskId) -> Bool {
+  decreases (events.size, 0)
+
+  event = events.last()
+    else return cluster.blocks.get(Int(block)) is some(placed) and placed.starting_disks.has(disk)
+  past = events[..events.size - 1]
+  survived = survives(cluster, past, block, disk)
+  match event {
+    :destroyed(each) => survived and each != disk
+    :write(each) if each == block =>
+      survived and (is_up(past, disk) or not is_reachable(cluster, past, block))
+    :finished(repair) => survived
+      or (job_of(past, repair) is some(job)
+        and job.block == block
+        and job.target == disk
+        and is_up(past, disk)
+        and any source: DiskId { is_copying(cluster, past, repair, source) })
+    else => survived
+  }
+}
+
+// A write is only stored if this is true.
+pub spec fn is_reachable(cluster: Cluster, events: [Event], block: BlockId) -> Bool {
+  decreases (events.size, 1)
+
+  any disk: DiskId {
+    survives(cluster, events, block, disk) and is_up(events, disk)
+  }
+}
+
+// The repair is running and may be reading from `source`, and nothing has spoiled that so far.
+pub spec fn is_copying(cluster: Cluster, events: [Event], repair: Text, source: DiskId) -> Bool {
+  decreases (events.size, 0)
+
+  event = events.last() else return false
+  job = job_of(events, repair) else return false
+  past = events[..events.size - 1]
+  was_copying = is_copying(cluster, past, repair, source)
+  match event {
+    :started(name, _) if name == repair => (job.source is none or job.source == source)
+      and survives(cluster, past, job.block, source)
+      and is_up(past, source)
+      and is_up(past, job.target)
+    :destroyed(disk) => was_copying and disk != source and disk != job.target
+    :write(block) if block == job.block => was_copying and not is_reachable(cluster, past, block)
+    else => was_copying
+  }
+}
+
+// Rules 1 and 2: a disk that has no up-to-date copy only gets one when a repair onto it finishes.
+pub proof fn only_a_finished_repair_adds_a_copy(
+  cluster: Cluster,
+  past: [Event],
+  event: Event,
+  block: BlockId,
+  disk: DiskId,
+) {
+  claim if survives(cluster, past + [event], block, disk)
+      and not survives(cluster, past, block, disk) {
+    event is :finished(repair)
+      and job_of(past, repair) is some(job)
+      and job.block == block
+      and job.target == disk
+  }
+}
+
+// Rule 2: a repair can't pass off a stale or destroyed copy as a new one.
+pub proof fn a_repair_only_copies_what_survives(
+  cluster: Cluster,
+  events: [Event],
+  repair: Text,
+  source: DiskId,
+) {
+  claim if is_copying(cluster, events, repair, source) {
+    job_of(events, repair) is some(job) and survives(cluster, events, job.block, source)
+  }
+}
+
+// Rule 4: nothing but the destruction of a disk takes a block's last copy.
+pub proof fn an_outage_never_destroys_a_block(
+  cluster: Cluster,
+  past: [Event],
+  event: Event,
+  block: BlockId,
+) {
+  claim if event is not :destroyed(_) and is_destroyed(cluster, past + [event], block) {
+    is_destroyed(cluster, past, block)
+  }
+}
+
+// Rule 4: destroyed data never comes back, even as unreachable data.
+pub proof fn a_destroyed_block_stays_destroyed(
+  cluster: Cluster,
+  past: [Event],
+  event: Event,
+  block: BlockId,
+) {
+  claim if is_destroyed(cluster, past, block) { is_destroyed(cluster, past + [event], block) }
+
+  prove every repair: Text {
+    every source: DiskId {
+      if is_copying(cluster, past, repair, source) {
+        job_of(past, repair) is some(job) and survives(cluster, past, job.block, source)
+      }
+    }
+  } by {
+    a_repair_only_copies_what_survives(cluster, past, repair, source)
+  }
+}
+
+pub spec fn is_destroyed(cluster: Cluster, events: [Event], block: BlockId) -> Bool {
+  every disk: DiskId { not survives(cluster, events, block, disk) }
+}
