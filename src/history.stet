@@ -72,6 +72,12 @@ pub spec fn Timeline.margin_after(self, count: Int) -> Margin {
 
 pub spec fn Timeline.latest_margin(self) -> Margin { @margin_after(@changes.size) }
 
+pub spec fn Timeline.is_in_time_order(self) -> Bool {
+  every later in 0..@changes.size {
+    every earlier in 0..later { @changes[earlier].at <= @changes[later].at }
+  }
+}
+
 // It's the same as before, except that it may have one more change, made `at` that time.
 pub spec fn Timeline.continues(self, before: Timeline, at: Moment) -> Bool {
   @block == before.block

@@ -20,6 +20,9 @@ pub data Job { block: BlockId, target: DiskId, source: DiskId? }
 pub data Record { at: Moment, event: Event, file: Size, line: Int }
 
 pub type Logs { files: List<Text>, pub readonly records: List<Record> }
+  claim every later in 0..@records.size {
+    every earlier in 0..later { @records[earlier].at <= @records[later].at }
+  }
 
 // Records with the same time stay in the order of their sheets and lines.
 pub fn Logs.read(cluster: Cluster, sheets: [Sheet]) -> Logs {

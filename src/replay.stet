@@ -72,22 +72,48 @@ type Replay {
 type Contradiction { message: Text }
 
 pub fn replay(cluster: Cluster, logs: Logs) -> History {
+  claim if succeeds {
+    result.timelines.items.size == cluster.blocks.size and every block: BlockId {
+      if result.timelines.get(block) is some(timeline) {
+        rules.is_true_timeline(cluster, logs.records, block, timeline)
+      }
+    }
+  }
+
   var state = Replay.new(cluster)
-  for record in logs.records {
+  proof starts_true(state)
+  for done, record in logs.records {
+    invariant identical(state.cluster, cluster) and state.blocks.items.size == cluster.blocks.size
+    invariant state.is_true_to(logs.records[..done])
+
     state.history.end = record.at
+    spec before = state
     state.apply(record) catch e {
       fail InvalidInput { place: logs.place_of(record), message: e.message }
     }
+
+    proof stays_true(before, state, logs.records[..done], record)
+    prove logs.records[..done + 1] == logs.records[..done] + [record]
   }
 
   state.history
 }
 
 fn Replay.new(cluster: Cluster) -> Replay {
+  claim identical(result.cluster, cluster) and result.blocks.items.size == cluster.blocks.size
+  claim result.agrees_with([]) and are_blank(result.history.timelines.items)
+
   var disks = SideTable<DiskId, DiskState>.filled(cluster.disks, DiskState {})
   var blocks = SideTable<BlockId, BlockState>(), timelines = SideTable<BlockId, Timeline>()
   for id: BlockId, block in cluster.blocks {
     invariant blocks.items.size == Int(id) and are_current(timelines.items, blocks.items, cluster)
+    invariant are_blank(timelines.items)
+    invariant every done, state in blocks.items {
+      every disk: DiskId {
+        state.copies.usable.has(disk) == cluster.blocks[done].starting_disks.has(disk)
+      }
+    }
+
     invariant every state in disks.items { state.failure is none }
     invariant every done, state in blocks.items {
       state.copies.unreachable.is_empty()

@@ -1,7 +1,10 @@
 // What a log means, worked out from its events alone. Only proofs use this, and the replay is
 // proved to agree with it. Each function says what's true after all of `events`.
 import ./cluster { BlockId, Cluster, DiskId }
-import ./logs { Event, Job }
+import ./copies { Copies }
+import ./history { Timeline }
+import ./logs { Event, Job, Record }
+import ./margin { Margin }
 
 pub spec fn is_up(events: [Event], disk: DiskId) -> Bool {
   event = events.last() else return true
@@ -70,6 +73,73 @@ pub spec fn is_copying(cluster: Cluster, events: [Event], repair: Text, source: 
     :write(block) if block == job.block => was_copying and not is_reachable(cluster, past, block)
     else => was_copying
   }
+}
+
+pub spec fn are_true_copies(
+  cluster: Cluster,
+  events: [Event],
+  block: BlockId,
+  copies: Copies,
+) -> Bool {
+  every disk: DiskId {
+    has_copy = survives(cluster, events, block, disk)
+    copies.usable.has(disk) == (has_copy and is_up(events, disk))
+      and copies.unreachable.has(disk) == (has_copy and not is_up(events, disk))
+  }
+}
+
+pub spec fn is_true_margin(
+  cluster: Cluster,
+  events: [Event],
+  block: BlockId,
+  margin: Margin,
+) -> Bool {
+  opaque
+  any copies: Copies {
+    are_true_copies(cluster, events, block, copies) and copies.has_margin(margin, cluster.disks)
+  }
+}
+
+pub spec fn events_of(records: [Record]) -> [Event] { records.map(record => record.event) }
+
+// After its first `count` changes, the timeline shows the block as it was after `done` records. The
+// last of those changes came no later than that, and the next came no sooner than the next record.
+pub spec fn lines_up(
+  cluster: Cluster,
+  records: [Record],
+  done: Int,
+  timeline: Timeline,
+  count: Int,
+) -> Bool {
+  0 <= done <= records.size
+    and 0 <= count <= timeline.changes.size
+    and is_true_margin(
+      cluster,
+      events_of(records[..done]),
+      timeline.block,
+      timeline.margin_after(count),
+    )
+    and (count == 0 or (done > 0 and timeline.changes[count - 1].at <= records[done - 1].at))
+    and (count == timeline.changes.size
+      or (done < records.size and timeline.changes[count].at >= records[done].at))
+}
+
+// The timeline leaves out no state that the block was in, and makes none up.
+pub spec fn is_true_timeline(
+  cluster: Cluster,
+  records: [Record],
+  block: BlockId,
+  timeline: Timeline,
+) -> Bool {
+  opaque
+  timeline.block == block
+    and timeline.is_in_time_order()
+    and (every done in 0..=records.size {
+      any count in 0..=timeline.changes.size { lines_up(cluster, records, done, timeline, count) }
+    })
+    and every count in 0..=timeline.changes.size {
+      any done in 0..=records.size { lines_up(cluster, records, done, timeline, count) }
+    }
 }
 
 // Rules 1 and 2: a disk that has no up-to-date copy only gets one when a repair onto it finishes.

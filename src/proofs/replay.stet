@@ -127,3 +127,107 @@ proof fn sources_survive(state: Replay, repair: Text) {
     rules.a_repair_only_copies_what_survives(state.cluster, past, repair, source)
   }
 }
+
+spec fn are_blank(timelines: [Timeline]) -> Bool {
+  every block, timeline in timelines {
+    Int(timeline.block) == block and timeline.changes.is_empty()
+  }
+}
+
+spec fn Replay.is_true_to(self, records: [Record]) -> Bool {
+  @agrees_with(rules.events_of(records)) and every block: BlockId {
+    if @history.timelines.get(block) is some(timeline) {
+      rules.is_true_timeline(@cluster, records, block, timeline)
+    }
+  }
+}
+
+proof fn latest_margin_is_true(state: Replay, events: [Event], block: BlockId) {
+  require state.agrees_with(events) and Int(block) < state.blocks.items.size
+  claim rules.is_true_margin(
+    state.cluster,
+    events,
+    block,
+    state.history.timelines[block].latest_margin(),
+  )
+
+  prove rules.are_true_copies(state.cluster, events, block, state.blocks[block].copies)
+}
+
+proof fn starts_true(state: Replay) {
+  require state.agrees_with([]) and are_blank(state.history.timelines.items)
+  claim state.is_true_to([])
+
+  prove every block: BlockId {
+    if state.history.timelines.get(block) is some(timeline) {
+      rules.is_true_timeline(state.cluster, [], block, timeline)
+    }
+  } by {
+    latest_margin_is_true(state, [], block)
+    prove rules.lines_up(state.cluster, [], 0, state.history.timelines[block], 0)
+  }
+}
+
+proof fn stays_true(before: Replay, after: Replay, past: [Record], record: Record) {
+  require before.is_true_to(past) and after.follows(before, record.event, record.at)
+  require every earlier in past { earlier.at <= record.at }
+  claim after.is_true_to(past + [record])
+
+  events = rules.events_of(past + [record])
+  prove events == rules.events_of(past) + [record.event]
+  prove after.agrees_with(events)
+  prove every block: BlockId {
+    if after.history.timelines.get(block) is some(timeline) {
+      rules.is_true_timeline(after.cluster, past + [record], block, timeline)
+    }
+  } by {
+    latest_margin_is_true(after, events, block)
+    timeline_stays_true(
+      after.cluster,
+      past,
+      record,
+      block,
+      before.history.timelines[block],
+      after.history.timelines[block],
+    )
+  }
+}
+
+proof fn timeline_stays_true(
+  cluster: Cluster,
+  past: [Record],
+  record: Record,
+  block: BlockId,
+  before: Timeline,
+  after: Timeline,
+) {
+  require rules.is_true_timeline(cluster, past, block, before)
+    and after.continues(before, record.at)
+  require every earlier in past { earlier.at <= record.at }
+  require rules.is_true_margin(
+    cluster,
+    rules.events_of(past + [record]),
+    block,
+    after.latest_margin(),
+  )
+  claim rules.is_true_timeline(cluster, past + [record], block, after)
+
+  records = past + [record]
+  prove every change in before.changes { change.at <= record.at } by {
+    prove any done in 0..=past.size {
+      rules.lines_up(cluster, past, done, before, before.changes.size)
+    }
+  }
+
+  prove records[..records.size] == records
+  prove rules.lines_up(cluster, records, records.size, after, after.changes.size)
+  prove every done in 0..=past.size {
+    every count in 0..=before.changes.size {
+      if rules.lines_up(cluster, past, done, before, count) {
+        rules.lines_up(cluster, records, done, after, count)
+      }
+    }
+  } by {
+    prove records[..done] == past[..done]
+  }
+}
