@@ -1,11 +1,13 @@
 // Finds the repairs that waited while less urgent ones ran. A repair's urgency is its block's
 // margin at each moment, so it can change while the repair waits or runs.
+part proofs/delays
+
 import ./history { History, RepairId }
-import ./margin { Margin }
+import ./margin { Margin, is_closer }
 import ./policy { Policy }
 
-// Part of a repair's wait or run, over which its block's margin stayed the same. It's never empty.
-pub data Stretch { repair: RepairId, from: Moment, to: Moment, margin: Margin }
+// Part of a repair's wait or run, over which its block's margin stayed the same.
+pub data Stretch { repair: RepairId, from: Moment, to: Moment, margin: Margin } where from < to
 
 pub data Delay {
   repair: RepairId,
@@ -16,50 +18,238 @@ pub data Delay {
   behind: Stretch,        // One of the less urgent repairs that was running then.
 }
 
+spec fn margin_at(history: History, repair: RepairId, at: Moment) -> Margin? {
+  each = history.repairs.get(Int(repair)) else return none
+  timeline = history.timelines.get(each.block) else return none
+  timeline.margin_at(at)
+}
+
+spec fn is_running(history: History, repair: RepairId, at: Moment) -> Bool {
+  each = history.repairs.get(Int(repair)) else return false
+  each.started is some(started) and started <= at < (each.ended else history.end)
+}
+
+// The repair is in the queue, and its block is below target and has a copy to read.
+spec fn is_waiting(history: History, policy: Policy, repair: RepairId, at: Moment) -> Bool {
+  each = history.repairs.get(Int(repair)) else return false
+  timeline = history.timelines.get(each.block) else return false
+  margin = timeline.margin_at(at)
+  each.queued is some(queued)
+    and queued <= at < (each.started else each.ended else history.end)
+    and margin.usable > 0
+    and not policy.target_for(timeline.starting_margin).is_met_by(margin)
+}
+
+spec fn is_behind(
+  history: History,
+  policy: Policy,
+  repair: RepairId,
+  other: RepairId,
+  at: Moment,
+) -> Bool {
+  is_waiting(history, policy, repair, at)
+    and is_running(history, other, at)
+    and margin_at(history, repair, at) is some(own)
+    and margin_at(history, other, at) is some(others)
+    and is_closer(own, others)
+}
+
+// What the report shows of the delay did happen.
+spec fn Delay.is_real(self, history: History, policy: Policy) -> Bool {
+  is_behind(history, policy, @repair, @behind.repair, @at)
+    and margin_at(history, @repair, @at) == @margin
+    and margin_at(history, @behind.repair, @at) == @behind.margin
+}
+
 // The most urgent come first, and then those that were behind for longest.
 pub fn find(history: History, policy: Policy) -> List<Delay> {
-  var waits = List<Stretch>(), runs = List<Stretch>()
-  for id: RepairId, repair in history.repairs {
-    end = repair.ended else history.end
-    if repair.started is some(started) { runs.append(stretches(history, id, started, end)) }
+  proved require history.is_in_time_order()
+  claim every delay in result { delay.is_real(history, policy) }
 
-    queued = repair.queued else continue
-    target = policy.target_for(history.timelines[repair.block].starting_margin)
-    for wait in stretches(history, id, queued, repair.started else end) {
-      // The queue isn't to blame if the repair has nothing to copy from, or is no longer needed.
-      if wait.margin.usable > 0 and not target.is_met_by(wait.margin) { waits.push(wait) }
-    }
-  }
-
-  runs.sort_by_int(run => run.from.micros())
-  waits.sort_by(wait => wait.margin.rank())
-
-  // There are few different margins, so each can have its own pass over the runs.
-  var delays = Map<RepairId, Delay>()
-  for alike in waits.chunks_by(wait => wait.margin) {
-    work = Work.of(history, runs.filter(run => alike[0].margin.is_closer_to_loss_than(run.margin)))
-    for wait in alike {
-      delay = work.delay_of(wait) else continue
-      if edit delays.get(wait.repair) is some(total) {
-        total.time_behind += delay.time_behind
-        total.passed_by += delay.passed_by
-      } else {
-        delays[wait.repair] = delay
+  // No repair that was ever behind less urgent work is left out.
+  claim every repair: RepairId {
+    every other: RepairId {
+      every at: Moment {
+        if is_behind(history, policy, repair, other, at) {
+          any delay in result { delay.repair == repair }
+        }
       }
     }
   }
 
-  delays.values().sorted_by(delay => (delay.margin.rank(), -delay.time_behind, delay.at))
+  claim every later in 0..result.size {
+    every earlier in 0..later { not is_closer(result[later].margin, result[earlier].margin) }
+  }
+
+  waits = waits_in(history, policy)
+  runs = runs_in(history)
+  delays = measure(history, waits, runs)
+  prove every delay in delays { delay.is_real(history, policy) }
+  prove every repair: RepairId {
+    every other: RepairId {
+      every at: Moment {
+        if is_behind(history, policy, repair, other, at) {
+          any delay in delays { delay.repair == repair }
+        }
+      }
+    }
+  }
+
+  delays.sorted_by(delay => (delay.margin.rank(), -delay.time_behind, delay.at))
+}
+
+// The most urgent come first.
+fn waits_in(history: History, policy: Policy) -> List<Stretch> {
+  proved require history.is_in_time_order()
+  claim every wait in result { wait.is_steady(history) }
+  claim every repair: RepairId {
+    every at: Moment {
+      covers(result, repair, at) == is_waiting(history, policy, repair, at)
+    }
+  }
+
+  var waits = List<Stretch>()
+  for id: RepairId, repair in history.repairs {
+    invariant every wait in waits { wait.is_steady(history) }
+    invariant every each: RepairId {
+      every at: Moment {
+        covers(waits, each, at) == (Int(each) < Int(id) and is_waiting(history, policy, each, at))
+      }
+    }
+
+    queued = repair.queued else continue
+    target = policy.target_for(history.timelines[repair.block].starting_margin)
+    pieces = stretches(history, id, queued, repair.started else repair.ended else history.end)
+
+    // The queue isn't to blame if the repair has nothing to copy from, or is no longer needed.
+    needed = pieces.filter(wait => wait.margin.usable > 0 and not target.is_met_by(wait.margin))
+    prove every each: RepairId {
+      every at: Moment {
+        covers(needed, each, at) == (each == id and is_waiting(history, policy, each, at))
+      }
+    }
+
+    waits.append(needed)
+  }
+
+  waits.sort_by(wait => wait.margin.rank())
+  waits
+}
+
+fn runs_in(history: History) -> List<Stretch> {
+  proved require history.is_in_time_order()
+  claim are_in_order(result) and every run in result { run.is_steady(history) }
+  claim every repair: RepairId {
+    every at: Moment {
+      covers(result, repair, at) == is_running(history, repair, at)
+    }
+  }
+
+  var runs = List<Stretch>()
+  for id: RepairId, repair in history.repairs {
+    invariant every run in runs { run.is_steady(history) }
+    invariant every each: RepairId {
+      every at: Moment {
+        covers(runs, each, at) == (Int(each) < Int(id) and is_running(history, each, at))
+      }
+    }
+
+    started = repair.started else continue
+    runs.append(stretches(history, id, started, repair.ended else history.end))
+  }
+
+  runs.sort_by_int(run => run.from.micros())
+  runs
+}
+
+// Returns a delay for each repair that has a wait which overlaps a less urgent run.
+fn measure(history: History, waits: [Stretch], runs: [Stretch]) -> List<Delay> {
+  proved require are_in_order(runs)
+  claim every delay in result { delay.comes_from(waits, runs) }
+  claim every wait in waits {
+    if is_held_up(wait, runs) {
+      any delay in result { delay.repair == wait.repair }
+    }
+  }
+
+  // There are few different margins, so each can have its own pass over the runs.
+  var delays = Map<RepairId, Delay>()
+  groups = waits.group_by(wait => wait.margin)
+  for margin, alike in groups {
+    invariant every repair, delay in delays {
+      delay.repair == repair and delay.comes_from(waits, runs)
+    }
+
+    invariant every wait in waits {
+      if not _rest.has(wait.margin) and is_held_up(wait, runs) { delays.has(wait.repair) }
+    }
+
+    prove every wait in alike { waits.has(wait) and wait.margin == margin }
+    prove every wait in waits { wait.margin != margin or alike.has(wait) }
+    add_delays(edit delays, history, margin, alike, runs)
+  }
+
+  delays.values()
+}
+
+fn add_delays(
+  edit delays: Map<RepairId, Delay>,
+  history: History,
+  margin: Margin,
+  alike: [Stretch],
+  runs: [Stretch],
+) {
+  proved require are_in_order(runs) and every wait in alike { wait.margin == margin }
+  claim every repair, _ in old delays { delays.has(repair) }
+  claim every wait in alike {
+    if is_held_up(wait, runs) { delays.has(wait.repair) }
+  }
+
+  claim every repair, delay in delays { is_kept_or_new(old delays, repair, delay, alike, runs) }
+
+  less_urgent = runs.filter(run => margin.is_closer_to_loss_than(run.margin))
+  work = Work.of(history, less_urgent)
+  for at, wait in alike {
+    invariant every repair, _ in old delays { delays.has(repair) }
+    invariant every done in alike[..at] {
+      if is_held_up(done, runs) { delays.has(done.repair) }
+    }
+
+    invariant every repair, delay in delays {
+      is_kept_or_new(old delays, repair, delay, alike, runs)
+    }
+
+    delay = work.delay_of(wait) else continue
+    prove delay.comes_from(alike, runs)
+    if edit delays.get(wait.repair) is some(total) {
+      total.time_behind += delay.time_behind
+      total.passed_by += delay.passed_by
+    } else {
+      delays[wait.repair] = delay
+    }
+  }
 }
 
 // Splits a repair's time wherever its block's margin changes.
 fn stretches(history: History, repair: RepairId, from: Moment, to: Moment) -> List<Stretch> {
+  proved require history.is_in_time_order()
+  claim every piece in result { piece.repair == repair and piece.is_steady(history) }
+  claim every at: Moment { covers(result, repair, at) == (from <= at < to) }
+
   timeline = history.timelines[history.repairs[repair].block]
   var pieces = List<Stretch>(), start = from
   while start < to {
+    invariant start == from or from < start <= to
+    invariant every piece in pieces { piece.repair == repair and piece.is_steady(history) }
+    invariant every at: Moment { covers(pieces, repair, at) == (from <= at < start) }
+
     done = timeline.changes.partition_point(change => change.at <= start)
     margin = timeline.changes[..done].last()?.margin else timeline.starting_margin
     end = min(timeline.changes.get(done)?.at else to, to)
+    prove every at: Moment {
+      if start <= at < end { timeline.margin_at(at) == margin }
+    }
+
     pieces.push(Stretch { repair, from: start, to: end, margin })
     start = end
   }
@@ -69,14 +259,22 @@ fn stretches(history: History, repair: RepairId, from: Moment, to: Moment) -> Li
 
 // Some runs, arranged so that any wait can be measured against them by binary search.
 type Work { shifts: List<Shift>, starts: List<Moment> }
+  claim are_one_after_another(@shifts)
 
 // The part of a run that no earlier run covers, from `from` to the run's end.
 type Shift { run: Stretch, from: Moment, busy_before: Duration }
 
-// `runs` are in the order that they began.
 fn Work.of(history: History, runs: [Stretch]) -> Work {
+  proved require are_in_order(runs)
+  claim every shift in result.shifts { runs.has(shift.run) }
+  claim every run in runs { is_worked(result.shifts, run) }
+
   var shifts = List<Shift>(), starts = List<Moment>(), busy = 0s
-  for run in runs {
+  for at, run in runs {
+    invariant are_one_after_another(shifts)
+    invariant every shift in shifts { runs[..at].has(shift.run) }
+    invariant every done in runs[..at] { is_worked(shifts, done) }
+
     if history.repairs[run.repair].started == run.from { starts.push(run.from) }
 
     from = max(run.from, shifts.last()?.run.to else run.from)
@@ -91,6 +289,18 @@ fn Work.of(history: History, runs: [Stretch]) -> Work {
 
 // Returns none if none of this work ran during the wait.
 fn Work.delay_of(self, wait: Stretch) -> Delay? {
+  claim every at: Moment {
+    if wait.has(at) and is_busy(@shifts, at) { result is not none }
+  }
+
+  claim if result is some(delay) {
+    delay.repair == wait.repair
+      and delay.margin == wait.margin
+      and wait.has(delay.at)
+      and delay.behind.has(delay.at)
+      and any shift in @shifts { shift.run == delay.behind }
+  }
+
   first = try @shifts.get(@shifts.partition_point(shift => shift.run.to <= wait.from))
   if first.from >= wait.to { return none }
 

@@ -72,6 +72,11 @@ pub spec fn Timeline.margin_after(self, count: Int) -> Margin {
 
 pub spec fn Timeline.latest_margin(self) -> Margin { @margin_after(@changes.size) }
 
+// The block's margin once every change up to this moment has been made.
+pub spec fn Timeline.margin_at(self, at: Moment) -> Margin {
+  @margin_after(@changes.find_where(change => change.at > at) else @changes.size)
+}
+
 pub spec fn Timeline.is_in_time_order(self) -> Bool {
   every later in 0..@changes.size {
     every earlier in 0..later { @changes[earlier].at <= @changes[later].at }
@@ -106,4 +111,8 @@ pub data History {
   repairs: List<Repair> = [],
   timelines: SideTable<BlockId, Timeline>,
   discounted: List<Discounted> = [],
+}
+
+pub spec fn History.is_in_time_order(self) -> Bool {
+  every timeline in @timelines.items { timeline.is_in_time_order() }
 }

@@ -80,6 +80,8 @@ pub fn replay(cluster: Cluster, logs: Logs) -> History {
     }
   }
 
+  claim if succeeds { result.is_in_time_order() }
+
   var state = Replay.new(cluster)
   proof starts_true(state)
   for done, record in logs.records {

@@ -13,6 +13,8 @@ import ./wording { Page, copies_left, count, duration, moment }
 pub data Report { cluster: read Cluster, logs: read Logs, history: read History, policy: Policy }
 
 pub fn Report.text(self, top: Count) -> Text {
+  proved require @history.is_in_time_order()
+
   all_shortages = shortages.find(@history, @policy)
   var page = Page.new(top)
   @add_scope(edit page)
