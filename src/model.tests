@@ -32,6 +32,7 @@ pub data Frame {
   blamed: List<List<Int>>,
   waiting: List<(Int, Int)>,  // Each waiting repair, and its block.
   running: List<(Int, Int)>,
+  is_discounted: Bool,  // The record was a write or a finished repair that didn't count.
 }
 
 // The first frame is the state before any record.
@@ -48,6 +49,7 @@ type World {
   failure_count: Int = 0,
   tasks: List<Task> = [],
   task_count: Int = 0,
+  discounted_count: Int = 0,
 }
 
 pub fn make_story(seed: u64, length: Int) -> Story {
@@ -109,6 +111,7 @@ fn World.frame(self, minute: Int, before: World) -> Frame {
     blamed,
     waiting: @tasks.filter(task => task.copying is none).map(task => (task.number, task.block)),
     running: @tasks.filter(task => task.copying is not none).map(task => (task.number, task.block)),
+    is_discounted: @discounted_count > before.discounted_count,
   }
 }
 
@@ -169,7 +172,7 @@ fn World.destroy(edit self, disk: Int) -> Text {
 
 fn World.write(edit self, block: Int) -> Text {
   reached = [0, 1, 2, 3, 4, 5].filter(disk => @is_usable(block, disk))
-  if not reached.is_empty() { @latest[block] += 1 }
+  if reached.is_empty() { @discounted_count += 1 } else { @latest[block] += 1 }
   for disk in reached { @versions[block][disk] = @latest[block] }
   "write block=x{block}"
 }
@@ -181,9 +184,12 @@ fn World.advance_task(edit self, disk: Int) -> Text? {
 
   block = task.block
   if task.copying is some(Copying { target, version, .. }) {
-    if @failure[target] is none and @counts(block).2 > 0 {
+    is_stored = @failure[target] is none and @counts(block).2 > 0
+    if is_stored {
       @versions[block][target] = max(@versions[block][target], version)
     }
+
+    if not is_stored or version != @latest[block] { @discounted_count += 1 }
 
     return "finished repair={task.name}"
   }

@@ -140,3 +140,15 @@ test "every block's timeline agrees with the model" (seed: u64, length: u8) {
     expect timeline.changes.map(change => (change.at, counts_of(change.margin))) == expected[1..]
   }
 }
+
+test "the records that didn't count agree with the model" (seed: u64, length: u8) {
+  story = model.make_story(seed, length / 2)
+
+  // The first frame has no record, as the first line of the log is its header.
+  var lines = List<Int>()
+  for at, frame in story.frames {
+    if frame.is_discounted { lines.push(at + 1) }
+  }
+
+  expect replayed_story(story).discounted.map(each => each.record.line) == lines
+}
