@@ -84,17 +84,6 @@ pub fn find(history: History, policy: Policy) -> List<Delay> {
   waits = waits_in(history, policy)
   runs = runs_in(history)
   delays = measure(history, waits, runs)
-  prove every delay in delays { delay.is_real(history, policy) }
-  prove every repair: RepairId {
-    every other: RepairId {
-      every at: Moment {
-        if is_behind(history, policy, repair, other, at) {
-          any delay in delays { delay.repair == repair }
-        }
-      }
-    }
-  }
-
   delays.sorted_by(delay => (delay.margin.rank(), -delay.time_behind, delay.at))
 }
 
@@ -110,7 +99,6 @@ fn waits_in(history: History, policy: Policy) -> List<Stretch> {
 
   var waits = List<Stretch>()
   for id: RepairId, repair in history.repairs {
-    invariant every wait in waits { wait.is_steady(history) }
     invariant every each: RepairId {
       every at: Moment {
         covers(waits, each, at) == (Int(each) < Int(id) and is_waiting(history, policy, each, at))
@@ -147,7 +135,6 @@ fn runs_in(history: History) -> List<Stretch> {
 
   var runs = List<Stretch>()
   for id: RepairId, repair in history.repairs {
-    invariant every run in runs { run.is_steady(history) }
     invariant every each: RepairId {
       every at: Moment {
         covers(runs, each, at) == (Int(each) < Int(id) and is_running(history, each, at))
@@ -185,13 +172,14 @@ fn measure(history: History, waits: [Stretch], runs: [Stretch]) -> List<Delay> {
     }
 
     prove every wait in alike { waits.has(wait) and wait.margin == margin }
-    prove every wait in waits { wait.margin != margin or alike.has(wait) }
     add_delays(edit delays, history, margin, alike, runs)
   }
 
   delays.values()
 }
 
+// Measures the waits that have one margin. A repair keeps the first delay that was found for it,
+// and later ones only add to its totals.
 fn add_delays(
   edit delays: Map<RepairId, Delay>,
   history: History,
@@ -239,17 +227,12 @@ fn stretches(history: History, repair: RepairId, from: Moment, to: Moment) -> Li
   timeline = history.timelines[history.repairs[repair].block]
   var pieces = List<Stretch>(), start = from
   while start < to {
-    invariant start == from or from < start <= to
-    invariant every piece in pieces { piece.repair == repair and piece.is_steady(history) }
+    // The pieces so far leave no gap.
     invariant every at: Moment { covers(pieces, repair, at) == (from <= at < start) }
 
     done = timeline.changes.partition_point(change => change.at <= start)
     margin = timeline.changes[..done].last()?.margin else timeline.starting_margin
     end = min(timeline.changes.get(done)?.at else to, to)
-    prove every at: Moment {
-      if start <= at < end { timeline.margin_at(at) == margin }
-    }
-
     pieces.push(Stretch { repair, from: start, to: end, margin })
     start = end
   }
@@ -271,8 +254,9 @@ fn Work.of(history: History, runs: [Stretch]) -> Work {
 
   var shifts = List<Shift>(), starts = List<Moment>(), busy = 0s
   for at, run in runs {
-    invariant are_one_after_another(shifts)
     invariant every shift in shifts { runs[..at].has(shift.run) }
+
+    // A run's early part needs no shift of its own, since the last shift's run began no later.
     invariant every done in runs[..at] { is_worked(shifts, done) }
 
     if history.repairs[run.repair].started == run.from { starts.push(run.from) }

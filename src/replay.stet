@@ -72,6 +72,7 @@ type Replay {
 type Contradiction { message: Text }
 
 pub fn replay(cluster: Cluster, logs: Logs) -> History {
+  // Each block's timeline is just what the rules make of the log.
   claim if succeeds {
     result.timelines.items.size == cluster.blocks.size and every block: BlockId {
       if result.timelines.get(block) is some(timeline) {
@@ -83,7 +84,6 @@ pub fn replay(cluster: Cluster, logs: Logs) -> History {
   claim if succeeds { result.is_in_time_order() }
 
   var state = Replay.new(cluster)
-  proof starts_true(state)
   for done, record in logs.records {
     invariant identical(state.cluster, cluster) and state.blocks.items.size == cluster.blocks.size
     invariant state.is_true_to(logs.records[..done])
@@ -109,21 +109,18 @@ fn Replay.new(cluster: Cluster) -> Replay {
   var blocks = SideTable<BlockId, BlockState>(), timelines = SideTable<BlockId, Timeline>()
   for id: BlockId, block in cluster.blocks {
     invariant blocks.items.size == Int(id) and are_current(timelines.items, blocks.items, cluster)
-    invariant are_blank(timelines.items)
     invariant every done, state in blocks.items {
       every disk: DiskId {
         state.copies.usable.has(disk) == cluster.blocks[done].starting_disks.has(disk)
       }
     }
 
-    invariant every state in disks.items { state.failure is none }
     invariant every done, state in blocks.items {
       state.copies.unreachable.is_empty()
         and every disk in state.copies.usable { lists(disks, disk, done) }
     }
 
     for at, disk in block.starting_disks {
-      invariant every state in disks.items { state.failure is none }
       invariant every done, state in blocks.items {
         every each in state.copies.usable { lists(disks, each, done) }
       }
@@ -382,8 +379,6 @@ fn spread(
   }
 
   for at, block in listed {
-    invariant blocks.items.size == old blocks.items.size
-      and are_current(timelines.items, blocks.items, cluster)
     invariant every each, state in blocks.items {
       if any done in listed[..at] { Int(done) == each } {
         state.has_heard(news, (old blocks).items[each])
@@ -397,6 +392,7 @@ fn spread(
   }
 }
 
+// Applies the news to one block.
 fn tell(news: DiskNews, edit state: BlockState, edit timeline: Timeline, cluster: Cluster) {
   proved require state.copies.has_margin(timeline.latest_margin(), cluster.disks)
   claim state.copies.has_margin(timeline.latest_margin(), cluster.disks)

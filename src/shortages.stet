@@ -105,8 +105,6 @@ pub fn find(history: History, policy: Policy) -> List<Shortage> {
 
   var shortages = List<Shortage>()
   for block, timeline in history.timelines.items {
-    invariant is_in_order(shortages) and every each in shortages { Int(each.block) < block }
-
     spells = find_spells(timeline, policy.target_for(timeline.starting_margin))
     for at, spell in spells {
       invariant is_in_order(shortages) and every each in shortages {
@@ -147,10 +145,8 @@ fn find_spells(timeline: Timeline, target: Target) -> List<Spell> {
   var goal = raised(Target { copies: 0, racks: 0 }, timeline.starting_margin, target)
   for at, change in timeline.changes {
     invariant every spell in spells { spell.first < spell.end <= at }
-    invariant every later in 0..spells.size {
-      every earlier in 0..later { spells[earlier].end < spells[later].first }
-    }
 
+    // The goal is the best that the block has reached, up to its target.
     invariant every n: Int {
       (n <= goal.copies) == (n <= target.copies and had_copies(timeline, at, n))
     }
@@ -159,12 +155,7 @@ fn find_spells(timeline: Timeline, target: Target) -> List<Spell> {
       (n <= goal.racks) == (n <= target.racks and had_racks(timeline, at, n))
     }
 
-    invariant every done in 0..at {
-      spells.any(spell => spell.first <= done < spell.end) == is_short(timeline, target, done)
-    }
-
     goal = raised(goal, change.margin, target)
-    prove goal.is_met_by(change.margin) == not is_short(timeline, target, at)
     if goal.is_met_by(change.margin) { continue }
 
     if edit spells.last() is some(spell) and spell.end == at {

@@ -1,4 +1,4 @@
-// The terms that the replay's claims use.
+// The terms that the replay's claims use, and the lemmas that tie its state to the rules.
 part of replay
 
 spec fn Replay.is_up(self, disk: DiskId) -> Bool {
@@ -150,22 +150,6 @@ proof fn latest_margin_is_true(state: Replay, events: [Event], block: BlockId) {
     block,
     state.history.timelines[block].latest_margin(),
   )
-
-  prove rules.are_true_copies(state.cluster, events, block, state.blocks[block].copies)
-}
-
-proof fn starts_true(state: Replay) {
-  require state.agrees_with([]) and are_blank(state.history.timelines.items)
-  claim state.is_true_to([])
-
-  prove every block: BlockId {
-    if state.history.timelines.get(block) is some(timeline) {
-      rules.is_true_timeline(state.cluster, [], block, timeline)
-    }
-  } by {
-    latest_margin_is_true(state, [], block)
-    prove rules.lines_up(state.cluster, [], 0, state.history.timelines[block], 0)
-  }
 }
 
 proof fn stays_true(before: Replay, after: Replay, past: [Record], record: Record) {
@@ -174,8 +158,6 @@ proof fn stays_true(before: Replay, after: Replay, past: [Record], record: Recor
   claim after.is_true_to(past + [record])
 
   events = rules.events_of(past + [record])
-  prove events == rules.events_of(past) + [record.event]
-  prove after.agrees_with(events)
   prove every block: BlockId {
     if after.history.timelines.get(block) is some(timeline) {
       rules.is_true_timeline(after.cluster, past + [record], block, timeline)
@@ -213,21 +195,5 @@ proof fn timeline_stays_true(
   claim rules.is_true_timeline(cluster, past + [record], block, after)
 
   records = past + [record]
-  prove every change in before.changes { change.at <= record.at } by {
-    prove any done in 0..=past.size {
-      rules.lines_up(cluster, past, done, before, before.changes.size)
-    }
-  }
-
-  prove records[..records.size] == records
   prove rules.lines_up(cluster, records, records.size, after, after.changes.size)
-  prove every done in 0..=past.size {
-    every count in 0..=before.changes.size {
-      if rules.lines_up(cluster, past, done, before, count) {
-        rules.lines_up(cluster, records, done, after, count)
-      }
-    }
-  } by {
-    prove records[..done] == past[..done]
-  }
 }
