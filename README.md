@@ -105,24 +105,50 @@ NOTES.md has the open questions, and the finer rules.
 
 ## What's proved, and what's only tested
 
-These are proved, each about one step of the work:
+The proofs begin once the files have been read, and end before the report is written. They're about
+runs that finish, so they don't rule out a crash or a log that's wrongly refused. Rule numbers are
+those in NOTES.md.
 
-- An outage or a return never changes which copies survive. A stored write leaves only the usable
-  copies surviving, and never destroys a block. No disk counts twice for a block.
-- A block is at the destroyed level exactly when no copy survives, and at the unreachable level exactly
-  when some survive and none is usable.
+**The replay (rules 1 to 4).** src/rules.stet says which copies a log leaves usable or unreachable,
+from its events alone. For any log that's accepted, these are proved:
+
+- Each block's timeline has every count of copies and racks that those rules give it, at the right
+  time, and no other.
+- A disk only gains an up-to-date copy when a repair onto it finishes, and that repair's source is
+  still up to date. So a return never revives a stale or destroyed copy.
+- A finished repair counts exactly when it wasn't spoiled, in one of the ways listed above.
+- A block's unreachable copies are just its surviving copies on disks that are out of service.
+- Only the destruction of a disk can destroy a block, and a destroyed block stays destroyed.
 - A block's rack count is the number of different racks among its usable copies.
-- Given the conditions noted at a repair's start and finish, its copy is rejected if the source
-  wasn't usable, the block was written or destroyed, or the target was wiped or is down. It's
-  accepted if the block survives, it started with a usable source and target, and nothing changed.
-- In the timeline of a block that starts at its target, a change is inside a shortage exactly when it
-  leaves the block below that target. A shortage's worst moment is a real one, and none in it is closer
-  to loss.
+
+Which failure or repair a change is put down to is only tested. So are the times kept for each failure
+and repair, and the list of records that didn't count, with their reasons.
+
+**Shortages and ranking (rule 6).** These are proved:
+
+- The order of closeness, the five levels and each block's target are as described above.
+- Every change that leaves a block short is in exactly one shortage, and no other change is in any.
+  A block that starts below its target is held to the most copies, and racks, that it has had.
+- A shortage's worst moment is a real one, and none in it is closer to loss.
 - An episode is headed by its closest shortage, episodes are in order of closeness, and a worse level
   always ranks first.
 
-The rest is only tested. Generated logs are compared with an independent model for the replay, which
-applies those steps and makes a copy count only after it finishes; for each block's target, and the
-order of closeness within a level; for the failures that each shortage is blamed on; for grouping into
-episodes; and for delayed repairs. Reading the input, refusing contradictions and the report's text
-are tested by examples.
+How long shortages and episodes lasted, the fewest copies that survived, and the order of ties are
+only tested.
+
+**Episodes (rule 5).** It's proved that a shortage is blamed on just the failures that its timeline
+names for the copies that it lost, and that every shortage is in exactly one episode. Shortages that
+share a failure are together, and no episode could be split without parting two that do. That every
+shortage has a failure to blame is tested, and checked on every run.
+
+**Delays (rule 7).** Given the times kept for each repair, it's proved that a repair is found to be
+delayed exactly when, at some moment, it was behind less urgent work. The moment and the other repair
+that are given for it are a real case of that, and delays are in order of closeness at those moments.
+That this was its most urgent moment, its time behind, how many passed it and its episode's number
+are only tested.
+
+**The rest is only tested.** That includes which copy is called stale, destroyed or unreachable at an
+episode's worst moment, the failure shown beside it, and the blocks listed in the outcome. These, and
+most of what's called tested above, are compared with an independent model on generated logs. Reading
+the input, refusing contradictions, the reasons that records didn't count, `--block` and the rest of
+the report's wording are tested by examples.
