@@ -94,8 +94,12 @@ pub fn replay(cluster: Cluster, logs: Logs) -> History {
       fail InvalidInput { place: logs.place_of(record), message: e.message }
     }
 
-    proof stays_true(before, state, logs.records[..done], record)
-    prove logs.records[..done + 1] == logs.records[..done] + [record]
+    spec past = logs.records[..done]
+
+    // The record adds one event, which has just been applied.
+    prove rules.events_of(past + [record]) == rules.events_of(past) + [record.event]
+    proof stays_true(before, state, past, record)
+    prove logs.records[..done + 1] == past + [record]
   }
 
   state.history

@@ -153,7 +153,8 @@ proof fn latest_margin_is_true(state: Replay, events: [Event], block: BlockId) {
 }
 
 proof fn stays_true(before: Replay, after: Replay, past: [Record], record: Record) {
-  require before.is_true_to(past) and after.follows(before, record.event, record.at)
+  require before.is_true_to(past) and after.continues(before, record.at)
+  require after.agrees_with(rules.events_of(past + [record]))
   require every earlier in past { earlier.at <= record.at }
   claim after.is_true_to(past + [record])
 
