@@ -131,6 +131,11 @@ test "a repair's records have to come in order, and its name can then be used ag
   expect refusal([queue, "2 canceled repair=r", start_copy, finish_copy]) == "accepted"
 }
 
+test "a repair can't finish on another disk than it started on" {
+  expect refusal([start_copy, "9 finished repair=r block=x disk=b2"])
+    == "log.csv:3: repair r was started with disk a2"
+}
+
 test "every block's timeline agrees with the model" (seed: u64, length: u8) {
   story = model.make_story(seed, length / 2)
   for block, timeline in replayed_story(story).timelines.items {
