@@ -136,6 +136,42 @@ test "a repair can't finish on another disk than it started on" {
     == "log.csv:3: repair r was started with disk a2"
 }
 
+// Returns a cell such as "disk=a2" from a line, or none if it's blank.
+fn cell_of(line: Str, column: Str) -> Str? {
+  line.words().first_where(word => word.starts_with("{column}=") and not word.ends_with("="))
+}
+
+test "a repair's end may repeat its details, but not change them" (seed: u64, length: u8) {
+  story = model.make_story(seed, length / 4)
+  blocks = story.blocks.map(block => block[..])
+  (column, names): (Str, List<Str>) = each(
+    ("block", ["x0", "x1", "unknown"]),
+    ("disk", ["a1", "b1", "unknown"]),
+    ("source", ["a1", "b1", "unknown"]),
+  )
+  for at, line in story.lines {
+    if line.words().get(1) is not some("finished" | "canceled") { continue }
+
+    earlier = story.lines[..at].map(each => each[..])
+    opening = earlier.last_where(each => cell_of(each, "repair") == cell_of(line, "repair"))
+      else panic("a repair begins before it ends")
+    known = cell_of(opening, column)
+    for name in names {
+      cell = "{column}={name}"
+      ending = "{line} {cell}"
+      history: History? = replayed(blocks, earlier + [ending[..]]) catch InvalidInput(e) {
+        expect e.place.line == at + 2
+        none
+      }
+
+      expect (history is not none) == (name != "unknown" and (known else cell) == cell)
+      if history is some(accepted) {
+        expect accepted.timelines == replayed(blocks, earlier + [line[..]]).timelines
+      }
+    }
+  }
+}
+
 test "every block's timeline agrees with the model" (seed: u64, length: u8) {
   story = model.make_story(seed, length / 2)
   for block, timeline in replayed_story(story).timelines.items {
