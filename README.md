@@ -84,6 +84,9 @@ Every file is CSV with a header. Columns can be in any order, and unknown ones a
 | `finished` | `repair` | Its copy now counts, unless it was spoiled. |
 | `canceled` | `repair` | It stops waiting or running, and makes no copy. |
 
+A `finished` or `canceled` record may repeat its repair's `block`, `disk` and `source`, and is refused
+if it contradicts them. Any other cell that an event doesn't use is ignored.
+
 A repair is spoiled if it had no usable source when it started, its source or target was destroyed
 meanwhile, its target was out of service when it started or finished, or the block was written
 meanwhile. If the log names no source, the source counts as destroyed once every copy that was usable

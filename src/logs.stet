@@ -10,11 +10,14 @@ pub type Event =
   | write(BlockId)
   | queued(repair: Text, block: BlockId)
   | started(repair: Text, job: Job)
-  | finished(repair: Text)
-  | canceled(repair: Text)
+  | finished(repair: Text, details: Details)
+  | canceled(repair: Text, details: Details)
 
 // What a repair copies, and where to.
 pub data Job { block: BlockId, target: DiskId, source: DiskId? }
+
+// As much of a repair's job as a record gives. The record that ends it needn't give any.
+pub data Details { block: BlockId?, target: DiskId?, source: DiskId? }
 
 // `file` is a position in the list of log files.
 pub data Record { at: Moment, event: Event, file: Size, line: Int }
@@ -56,8 +59,8 @@ fn read_event(cluster: Cluster, rows: Rows) -> Event {
     "write" => :write(cluster.block_in(rows))
     "queued" => :queued(rows.required("repair"), cluster.block_in(rows))
     "started" => :started(rows.required("repair"), read_job(cluster, rows))
-    "finished" => :finished(rows.required("repair"))
-    "canceled" => :canceled(rows.required("repair"))
+    "finished" => :finished(rows.required("repair"), read_details(cluster, rows))
+    "canceled" => :canceled(rows.required("repair"), read_details(cluster, rows))
     unknown => fail rows.invalid("{unknown} isn't a known event")
   }
 }
@@ -66,6 +69,18 @@ fn read_job(cluster: Cluster, rows: Rows) -> Job {
   Job {
     block: cluster.block_in(rows),
     target: cluster.disk_in(rows, "disk"),
-    source: if rows.optional("source") is none { none } else { cluster.disk_in(rows, "source") },
+    source: optional_disk(cluster, rows, "source"),
   }
+}
+
+fn read_details(cluster: Cluster, rows: Rows) -> Details {
+  Details {
+    block: if rows.optional("block") is none { none } else { cluster.block_in(rows) },
+    target: optional_disk(cluster, rows, "disk"),
+    source: optional_disk(cluster, rows, "source"),
+  }
+}
+
+fn optional_disk(cluster: Cluster, rows: Rows, column: Str) -> DiskId? {
+  if rows.optional(column) is none { none } else { cluster.disk_in(rows, column) }
 }

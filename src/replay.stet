@@ -7,7 +7,7 @@ import ./copies { Copies }
 import ./history {
   Cause, Discounted, Failure, FailureId, History, Reason, Repair, RepairId, Timeline,
 }
-import ./logs { Event, Job, Logs, Record }
+import ./logs { Details, Event, Job, Logs, Record }
 import ./rules
 import ./sheet { InvalidInput }
 
@@ -152,8 +152,8 @@ fn Replay.apply(edit self, record: Record) {
     :write(block) => @write(block, record)
     :queued(name, block) => @queue_repair(name, block, record.at)
     :started(name, job) => @start_repair(name, job, record.at)
-    :finished(name) => @finish_repair(name, record)
-    :canceled(name) => _ = @close_repair(name, record.at)
+    :finished(name, details) => @finish_repair(name, details, record)
+    :canceled(name, details) => _ = @close_repair(name, details, record.at)
   }
 }
 
@@ -255,11 +255,11 @@ fn Replay.start_repair(edit self, name: Str, job: Job, at: Moment) {
   prove every other: Text { other == name or @run_of(other) == (old self).run_of(other) }
 }
 
-fn Replay.finish_repair(edit self, name: Str, record: Record) {
-  claim if succeeds { @follows(old self, :finished(name), record.at) }
+fn Replay.finish_repair(edit self, name: Str, details: Details, record: Record) {
+  claim if succeeds { @follows(old self, :finished(name, details), record.at) }
 
   proof sources_survive(self, name)
-  closed = @close_repair(name, record.at)
+  closed = @close_repair(name, details, record.at)
   run = closed.run else fail Contradiction { message: "repair {name} finishes, but hasn't started" }
   flaw = @flaw_in(run)
   prove every source: DiskId {
@@ -326,14 +326,37 @@ fn Replay.open_repair(edit self, repair: Repair) {
 }
 
 // The name is then free for another repair.
-fn Replay.close_repair(edit self, name: Str, at: Moment) -> OpenRepair {
-  claim if succeeds { @follows(old self, :canceled(name), at) }
+fn Replay.close_repair(edit self, name: Str, details: Details, at: Moment) -> OpenRepair {
+  claim if succeeds { @follows(old self, :canceled(name, details), at) }
 
   closed = @open_repairs.swap_remove(name)
     else fail Contradiction { message: "repair {name} ends, but isn't waiting or running" }
 
+  if @disagreement(closed, details) is some(earlier) {
+    fail Contradiction { message: "repair {name} {earlier}" }
+  }
+
   @history.repairs[closed.id].ended = at
   closed
+}
+
+// Returns what the repair's earlier records say, if `details` says otherwise.
+fn Replay.disagreement(self, open: OpenRepair, details: Details) -> Text? {
+  block = @history.repairs[open.id].block
+  if details.block is some(named) and named != block {
+    return "is for block {@cluster.blocks[block].name}"
+  }
+
+  job = (try open.run).job
+  if details.target is some(named) and named != job.target {
+    return "was started with disk {@cluster.disks[job.target].name}"
+  }
+
+  if details.source is some(named) and job.source is some(source) and named != source {
+    return "was started with source {@cluster.disks[source].name}"
+  }
+
+  none
 }
 
 fn Replay.conditions_for(self, job: Job, sources: [DiskId]) -> Conditions {

@@ -20,7 +20,7 @@ pub spec fn job_of(events: [Event], repair: Text) -> Job? {
   event = events.last() else return none
   match event {
     :started(name, job) if name == repair => job
-    :finished(name) | :canceled(name) if name == repair => none
+    :finished(name, _) | :canceled(name, _) if name == repair => none
     else => job_of(events[..events.size - 1], repair)
   }
 }
@@ -37,7 +37,7 @@ pub spec fn survives(cluster: Cluster, events: [Event], block: BlockId, disk: Di
     :destroyed(each) => survived and each != disk
     :write(each) if each == block =>
       survived and (is_up(past, disk) or not is_reachable(cluster, past, block))
-    :finished(repair) => survived
+    :finished(repair, _) => survived
       or (job_of(past, repair) is some(job)
         and job.block == block
         and job.target == disk
@@ -152,7 +152,7 @@ pub proof fn only_a_finished_repair_adds_a_copy(
 ) {
   claim if survives(cluster, past + [event], block, disk)
       and not survives(cluster, past, block, disk) {
-    event is :finished(repair)
+    event is :finished(repair, _)
       and job_of(past, repair) is some(job)
       and job.block == block
       and job.target == disk
