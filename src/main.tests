@@ -86,6 +86,23 @@ test "the outcome warns of data that never came back, and of discounted records"
   })
 }
 
+test "a block that starts on its last copy isn't passed over" with scenarios {
+  lines = [
+    "1 queued repair=r block=x",
+    "1 started repair=s block=y disk=a1",
+    "5 started repair=r block=x disk=b1",
+    "6 finished repair=r",
+    "9 destroyed disk=b1",
+  ]
+  with_files(["x a1", "y a2 b2 c2", "z c1"], lines, () => {
+    output = printed()
+    expect output.contains("#1 LAST COPY: block x at 1970-01-01 00:09:00")
+    expect output.contains("Below target from the start: 2 blocks (x, z)")
+    expect output.contains("Left with one surviving copy, reachable or not: 2 blocks (x, z)")
+    expect output.contains("1 of 1 queued repair.")
+  })
+}
+
 test "a delayed repair is shown with its episode, and the work that it waited for" with scenarios {
   lines = [
     "0 down disk=a1",
