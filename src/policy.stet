@@ -12,6 +12,11 @@ pub fn Policy.target_for(self, starting_margin: Margin) -> Target {
   claim result.copies == if @copies is some(chosen) { chosen } else { starting_margin.usable }
   claim result.racks == if @racks <= result.copies { @racks } else { result.copies }
 
+  // A block on its last copy always needs a repair, unless the user is content with one copy.
+  claim every margin: Margin {
+    if @copies != 1 and margin.usable <= 1 { not result.is_met_by(margin) }
+  }
+
   copies: Int = @copies else starting_margin.usable
   Target { copies, racks: min(@racks, copies) }
 }

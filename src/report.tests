@@ -85,10 +85,10 @@ test "the outcome lists each block at its worst level" (seed: u64, length: u8, c
   last = story.frames[story.frames.size - 1]
   expect listed_after(lines, "STILL UNREACHABLE when the logs end:")
     == blocks_where(block => model.level_of(last.counts[block]) == "unreachable")
-  expect listed_after(lines, "Left with one surviving copy, reachable or not:")
-    == blocks_where(block => while_short[block].map(counts => counts.2).min() == 1)
 
-  // Whatever the target, destroyed data is never left out.
+  // Whatever the target, destroyed data is never left out, and nor is data that had only one copy.
+  expect listed_after(lines, "Left with one surviving copy, reachable or not:")
+    == blocks_where(block => story.frames.map(frame => frame.counts[block].2).min() == 1)
   expect listed_after(lines, "destroyed") == blocks_where(block => last.counts[block].2 == 0)
 }
 

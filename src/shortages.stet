@@ -85,6 +85,13 @@ spec fn is_covered(
   }
 }
 
+// This doesn't use the block's target, so that it would notice one that's too low.
+spec fn is_near_miss(policy: Policy, before: Margin, after: Margin) -> Bool {
+  policy.copies != 1
+    and ((before.usable > 1 and after.usable <= 1)
+      or (policy.racks > 1 and before.racks > 1 and after.racks <= 1))
+}
+
 spec fn is_in_order(shortages: [Shortage]) -> Bool {
   every at in 1..shortages.size {
     (shortages[at - 1].block, shortages[at - 1].end_change)
@@ -98,6 +105,18 @@ pub fn find(history: History, policy: Policy) -> List<Shortage> {
   // No moment of any block's history is overlooked.
   claim every block, timeline in history.timelines.items {
     every at in 0..timeline.changes.size { is_covered(result, history, policy, block, at) }
+  }
+
+  // However a block starts, a fall to its last copy is a shortage, unless the user is content with
+  // one copy. So is a fall to one rack, unless they're content with that.
+  claim every block, timeline in history.timelines.items {
+    every at, change in timeline.changes {
+      if is_near_miss(policy, timeline.margin_after(at), change.margin) {
+        any each in result {
+          Int(each.block) == block and each.first_change <= at < each.end_change
+        }
+      }
+    }
   }
 
   // They're in order of block and then of time, so none is listed twice.
