@@ -10,7 +10,8 @@
 - **When was a dead disk's data destroyed?** At its `destroyed` record. If a `down` record came
   first, the data is unreachable in between, even though the disk may already have been dead.
 - **How many copies should a block have?** The spec gives no number. Unless options say otherwise,
-  it's as many as the block starts with, in at least two racks.
+  it's as many as the block starts with, and at least two, in at least two racks. For data that's
+  meant to have one copy, pass `--copies 1`.
 - **Is unreachable data closer to loss than data on its last copy?** We rank it so, since nobody
   knew then that its disks would return. The report also gives the fewest copies that survived.
 - **Which of two records with the same time came first?** The one in the earlier file on the command

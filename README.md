@@ -53,7 +53,7 @@ That prints:
 
 | Option | Meaning |
 |-|-|
-| `--copies N` | The copies that a block should have. By default, as many as it starts with. |
+| `--copies N` | The copies that a block should have. By default, as many as it starts with, and at least 2. |
 | `--racks N` | The racks that it should be in, though never more than its copies. By default, 2. |
 | `--top N` | How many items to show in each list. By default, 10. |
 | `--block NAME` | Print every change to one block's copies, in place of the report. |

@@ -65,6 +65,12 @@ pub fn Timeline.final_margin(self) -> Margin {
   @changes.last()?.margin else @starting_margin
 }
 
+pub fn Timeline.fewest_surviving(self) -> Size {
+  var fewest = @starting_margin.surviving
+  for change in @changes { fewest = min(fewest, change.margin.surviving) }
+  fewest
+}
+
 // The block's margin after this many of its changes.
 pub spec fn Timeline.margin_after(self, count: Int) -> Margin {
   if 0 < count <= @changes.size { @changes[count - 1].margin } else { @starting_margin }

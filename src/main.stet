@@ -15,7 +15,7 @@ data Options {
   layout: cli.File,     // CSV with the columns disk and rack
   placement: cli.File,  // CSV with the columns block and disk, and a row for each copy
   logs: LogFiles,       // CSV with the columns time, event, disk, block, repair and source
-  copies: Count?,       // copies that a block should have (default: as many as it starts with)
+  copies: Count?,       // copies that a block should have (default: as at the start, but 2 or more)
   racks: Count = 2,     // racks that a block should be in
   top: Count = 10,      // how many items to show in each list
   block: Text?,         // print this block's timeline in place of the report

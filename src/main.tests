@@ -47,6 +47,7 @@ test "unreachable data is told apart from destroyed data" with scenarios {
     expect printed() == """
       2 blocks on 6 disks in 3 racks.
       6 records from 1970-01-01 00:01:00 to 1970-01-01 00:06:00 UTC.
+      Below target from the start: 1 block (y)
 
       Outcome
       -------

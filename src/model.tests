@@ -210,6 +210,11 @@ fn World.start_task(edit self, task: Task, disk: Int) -> Text {
   "started repair={task.name} block=x{block} disk={disk_names[disk]} source={source_name}"
 }
 
+fn Story.wanted(self, block: Int, copies: Int?) -> Int {
+  at_first = @frames[0].counts[block].1
+  copies else (if at_first == 1 { 2 } else { at_first })
+}
+
 // A spell in which a block was short. `frames` are the positions of the frames that it covers.
 pub data Gap { block: Int, frames: List<Int> }
 
@@ -217,7 +222,7 @@ pub data Gap { block: Int, frames: List<Int> }
 pub fn Story.gaps(self, copies: Int?, racks: Int) -> List<Gap> {
   var gaps = List<Gap>()
   for block in 0..block_count {
-    wanted = copies else @frames[0].counts[block].1
+    wanted = @wanted(block, copies)
     var was_short = false
     for at, frame in @frames {
       (racks_now, copies_now, _) = frame.counts[block]
@@ -322,7 +327,7 @@ pub fn Story.holdups(self, copies: Int?, racks: Int) -> List<Holdup> {
     if @length_of(at) == 0 { continue }
     for (repair, block) in frame.waiting {
       counts = frame.counts[block]
-      wanted = copies else @frames[0].counts[block].1
+      wanted = @wanted(block, copies)
       is_needed = counts.1 < wanted or counts.0 < min(racks, wanted)
       ahead = frame.running.filter(run => frame.counts[run.1] > counts).map(run => run.0)
       if is_needed and counts.1 > 0 and not ahead.is_empty() {

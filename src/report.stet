@@ -51,11 +51,10 @@ fn Report.add_scope(self, edit page: Page) {
 
 fn Report.add_outcome(self, edit page: Page, all_shortages: [Shortage]) {
   page.heading("Outcome")
-  var levels = List<(Level, BlockId)>(), down_to_one = List<BlockId>()
+  var levels = List<(Level, BlockId)>()
   for of_block in all_shortages.chunks_by(shortage => shortage.block) {
     closest = of_block.min_by(shortage => shortage.worst.rank()) else panic("a chunk isn't empty")
     levels.push((closest.worst.level(), closest.block))
-    if of_block.map(each => each.fewest_surviving).min() == 1 { down_to_one.push(closest.block) }
   }
 
   page.line(
@@ -72,14 +71,17 @@ fn Report.add_outcome(self, edit page: Page, all_shortages: [Shortage]) {
     blocks = levels.filter_map(each => if each.0 == level { each.1 } else { none })
     ["{level.label}", @blocks_text(page, blocks)]
   }))
+}
 
+// What a reader who stops at the outcome mustn't miss, whatever the target is.
+fn Report.add_caveats(self, edit page: Page) {
+  down_to_one = @history.timelines.items.filter_map(
+    timeline => if timeline.fewest_surviving() == 1 { timeline.block } else { none }
+  )
   if not down_to_one.is_empty() {
     page.line("Left with one surviving copy, reachable or not: {@blocks_text(page, down_to_one)}")
   }
-}
 
-// What a reader who stops at the outcome mustn't miss.
-fn Report.add_caveats(self, edit page: Page) {
   in_doubt = @history.timelines.items.filter_map(
     timeline => if timeline.final_margin().level() == :unreachable { timeline.block } else { none }
   )

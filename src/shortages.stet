@@ -16,7 +16,6 @@ pub data Shortage {
   worst_at: Moment,       // When the block first fell to `worst`.
   reached_level: Moment,  // When it first fell to the level of `worst`, which may be earlier.
   time_at_level: Duration,
-  fewest_surviving: Size,  // This may come at another time than `worst`.
 }
 
 // The changes from `first` up to `end` each left the block short.
@@ -204,7 +203,6 @@ fn summarize(block: BlockId, changes: [Change], spell: Spell, logs_end: Moment) 
   claim result.has_true_failures(changes)
 
   var worst_change = spell.first, failures = List<FailureId>()
-  var fewest_surviving = changes[spell.first].margin.surviving
   for at in spell.first..spell.end {
     invariant every failure: FailureId {
       failures.has(failure) == any done in spell.first..at { changes[done].cause.blames(failure) }
@@ -212,7 +210,6 @@ fn summarize(block: BlockId, changes: [Change], spell: Spell, logs_end: Moment) 
 
     change = changes[at]
     if change.margin.is_closer_to_loss_than(changes[worst_change].margin) { worst_change = at }
-    fewest_surviving = min(fewest_surviving, change.margin.surviving)
     failures.append(change.cause.failures_to_blame())
   }
 
@@ -238,6 +235,5 @@ fn summarize(block: BlockId, changes: [Change], spell: Spell, logs_end: Moment) 
     worst_at,
     reached_level,
     time_at_level,
-    fewest_surviving,
   }
 }

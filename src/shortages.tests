@@ -67,6 +67,5 @@ test "the shortages agree with the model" (seed: u64, length: u8, copies: Small?
     expect shortage.worst.level().label == level
     expect shortage.reached_level == minute(story.frames[at_level[0]].minute)
     expect shortage.time_at_level == 1m * at_level.sum(frame => story.length_of(frame))
-    expect shortage.fewest_surviving == counts.map(each => each.2).min()
   }
 }
