@@ -16,6 +16,16 @@ test "logs are merged by time, and ties keep the order of files and lines" {
     == ["writes.csv:3", "log.csv:3", "log.csv:4", "writes.csv:2", "log.csv:2"]
 }
 
+test "a write that came a few nanoseconds before a return is applied first" {
+  contents = """
+    time,event,disk,block
+    2026-12-09T02:10:00.000000900Z,returned,a1,
+    2026-12-09T02:10:00.000000100Z,write,,x
+    """
+  logs = Logs.read(cluster_of(["x a1"]), [Sheet { name: "log.csv", contents }])
+  expect logs.records.map(record => record.line) == [3, 2]
+}
+
 test "a time's offset is taken into account, and unused columns can be left out" {
   contents = "time,event,disk\n1970-01-01T01:05:00+01:00,down,a1\n"
   logs = Logs.read(cluster_of([]), [Sheet { name: "log.csv", contents }])
