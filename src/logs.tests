@@ -26,6 +26,35 @@ test "a write that came a few nanoseconds before a return is applied first" {
   expect logs.records.map(record => record.line) == [3, 2]
 }
 
+type Small = Int where 0 <= it <= 8
+
+// A time whose fraction has `digit` at one of its nine places, and is written in one of two zones.
+data Written { is_later_second: Bool, place: Small, digit: Small, has_offset: Bool }
+
+fn Written.fraction(self) -> Int { @digit * 10.pow(@place) }
+
+fn Written.text(self) -> Text {
+  (hour, zone) = if @has_offset { ("03", "+01:00") } else { ("02", "Z") }
+  second = if @is_later_second { "01" } else { "00" }
+  "2026-12-09T{hour}:10:{second}.{@fraction().zero_pad(9)}{zone}"
+}
+
+test "records are in the order of their times as written" (files: List<List<Written>>) {
+  var sheets = List<Sheet>(), expected = List<(Bool, Int, Int, Int)>()
+  for file, times in files {
+    var contents = "time,event,block\n"
+    for at, written in times {
+      contents.add("{written.text()},write,x\n")
+      expected.push((written.is_later_second, written.fraction(), file, at + 2))
+    }
+
+    sheets.push(Sheet { name: "log.csv", contents })
+  }
+
+  expect Logs.read(cluster_of(["x a1"]), sheets).records.map(each => (Int(each.file), each.line))
+    == expected.sorted().map(each => (each.2, each.3))
+}
+
 test "a time's offset is taken into account, and unused columns can be left out" {
   contents = "time,event,disk\n1970-01-01T01:05:00+01:00,down,a1\n"
   logs = Logs.read(cluster_of([]), [Sheet { name: "log.csv", contents }])
