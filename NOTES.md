@@ -45,4 +45,6 @@
 - A repair's name can be used again once it has finished or been canceled.
 - A repair that starts and ends at the same time delays nothing.
 - Delayed repairs are ranked by how close their block was to loss, and then by their time behind.
+- Records are put in order to the nanosecond, and durations are measured to the microsecond. A leap
+  second is read as the second after it.
 - Times are printed in UTC, without fractions of a second. Control characters in names are replaced.

@@ -19,8 +19,13 @@ pub data Job { block: BlockId, target: DiskId, source: DiskId? }
 // As much of a repair's job as a record gives. The record that ends it needn't give any.
 pub data Details { block: BlockId?, target: DiskId?, source: DiskId? }
 
-// `file` is a position in the list of log files.
-pub data Record { at: Moment, event: Event, file: Size, line: Int }
+pub data Record {
+  at: Moment,
+  nanos: Int,  // Within the second. This orders records that are too close for `at` to tell apart.
+  event: Event,
+  file: Size,  // A position in the list of log files.
+  line: Int,
+}
 
 pub type Logs { files: List<Text>, pub readonly records: List<Record> }
   claim every later in 0..@records.size {
@@ -33,12 +38,14 @@ pub fn Logs.read(cluster: Cluster, sheets: [Sheet]) -> Logs {
   for file, sheet in sheets {
     var rows = sheet.rows(["time", "event"])
     while rows.next() {
-      at = read_time(rows)
-      records.push(Record { at, event: read_event(cluster, rows), file, line: rows.line() })
+      written = read_time(rows)
+      (_, nanos) = written.to_parts()
+      event = read_event(cluster, rows)
+      records.push(Record { at: written.moment(), nanos, event, file, line: rows.line() })
     }
   }
 
-  records.sort_by_int(record => record.at.micros())
+  records.sort_by(record => (record.at, record.nanos))
   Logs { files: sheets.map(sheet => sheet.name), records }
 }
 
@@ -46,9 +53,11 @@ pub fn Logs.place_of(self, record: Record) -> Place {
   Place { file: @files[record.file], line: record.line }
 }
 
-fn read_time(rows: Rows) -> Moment {
+fn read_time(rows: Rows) -> time.Timestamp {
   text = rows.required("time")
-  time.parse(text) else fail rows.invalid("{text} isn't a time such as 2026-12-09T02:10:00Z")
+  time.Timestamp.parse(text) catch _ {
+    fail rows.invalid("{text} isn't a time such as 2026-12-09T02:10:00Z")
+  }
 }
 
 fn read_event(cluster: Cluster, rows: Rows) -> Event {
