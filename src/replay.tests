@@ -50,6 +50,11 @@ test "a write that reaches no copy is discounted, and destroys nothing" {
   expect history_of(lines).discounted.map(each => each.reason) == [:nowhere_to_write]
 }
 
+test "a write to a destroyed block doesn't call it unreachable" {
+  discounted = history_of(["1 destroyed disk=c2", "2 write block=y"]).discounted
+  expect discounted.map(each => each.reason.message) == ["the block had been destroyed"]
+}
+
 test "a return with no failure is refused, since the outage would go unseen" {
   expect refusal(["1 returned disk=a1"])
     == "log.csv:2: disk a1 returns, but no earlier record has it failing"
