@@ -198,3 +198,13 @@ test "the records that didn't count agree with the model" (seed: u64, length: u8
 
   expect replayed_story(story).discounted.map(each => each.record.line) == lines
 }
+
+test "a reason tells destroyed data from unreachable data" (seed: u64, length: u8) {
+  story = model.make_story(seed, length)
+  for Discounted { record, block, reason } in replayed_story(story).discounted {
+    level = model.level_of(story.frames[record.line - 1].counts[Int(block)])
+    expect (reason.message == "the block had been destroyed") == (level == "destroyed")
+    expect reason.message.contains("reachable")
+      == (level == "unreachable" and record.event is :write(_))
+  }
+}
