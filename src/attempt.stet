@@ -40,20 +40,18 @@ pub fn flaw(start: Conditions, finish: Conditions) -> Reason? {
   // Any other repair counts, since it's only rejected for a reason that's true.
   claim match result {
     none => true
+    some(:block_destroyed) => finish.block_is_destroyed
     some(:no_source) => start.sources.is_empty()
-    some(:source_destroyed) =>
-      start.sources.size > 0 and (not has_intact_source(start, finish) or finish.block_is_destroyed)
+    some(:source_destroyed) => start.sources.size > 0 and not has_intact_source(start, finish)
     some(:target_destroyed) => finish.target_wipes != start.target_wipes
     some(:target_down) => not start.target_is_up or not finish.target_is_up
     some(:overtaken_by_write) => finish.writes != start.writes
     some(:nowhere_to_write) => false
   }
 
+  if finish.block_is_destroyed { return :block_destroyed }
   if start.sources.is_empty() { return :no_source }
-  if not start.sources.any(source => finish.sources.has(source)) or finish.block_is_destroyed {
-    return :source_destroyed
-  }
-
+  if not start.sources.any(source => finish.sources.has(source)) { return :source_destroyed }
   if finish.target_wipes != start.target_wipes { return :target_destroyed }
   if not (start.target_is_up and finish.target_is_up) { return :target_down }
   if finish.writes != start.writes { return :overtaken_by_write }

@@ -101,6 +101,7 @@ pub spec fn Timeline.continues(self, before: Timeline, at: Moment) -> Bool {
 
 // Why a record made no difference to its block.
 pub table Reason     | message: Str {
+  block_destroyed    | "the block had been destroyed"
   nowhere_to_write   | "no copy was reachable to store the write"
   no_source          | "the repair had no usable source when it started"
   source_destroyed   | "the repair's source was destroyed before it finished"

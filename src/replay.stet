@@ -198,7 +198,13 @@ fn Replay.write(edit self, block: BlockId, record: Record) {
 
   proof reachable_means_usable(self, block)
   missed = @blocks[block].copies.write() else {
-    @history.discounted.push(Discounted { record, block, reason: :nowhere_to_write })
+    reason: Reason = if @blocks[block].copies.is_destroyed() {
+      :block_destroyed
+    } else {
+      :nowhere_to_write
+    }
+
+    @history.discounted.push(Discounted { record, block, reason })
     return
   }
 
