@@ -26,6 +26,11 @@ test "columns may be in any order, padded, in capitals or unknown" {
   expect cluster.blocks[0].name == "x"
 }
 
+test "a no-break space doesn't make a second rack" {
+  cluster = read_texts("disk,rack\na1,a\na2,a\u{a0}\n", "block,disk\n")
+  expect cluster.racks.size == 1
+}
+
 test "a mistake is refused with its file and line" {
   expect refusal("", "") == "racks.csv:1: the header has no disk column"
   expect refusal("disk,rack\na1,a\na1,b\n", "") == "racks.csv:3: disk a1 is listed twice"
