@@ -1,5 +1,6 @@
 // Reads the CSV files that all input comes in, and says where a mistake is.
 import csv
+import unicode
 
 // A line of an input file.
 pub data Place { file: Text, line: Int }
@@ -20,7 +21,10 @@ pub type Rows { file: Str, reader: csv.Reader }
 // Fails unless the header has all of `columns`. It may have others too.
 pub fn Sheet.rows(self, columns: [Str]) -> Rows {
   var reader = csv.named_reader(@contents, ',') catch e { fail malformed(@name, e) }
-  reader.rename_columns(name => name.trim().lower_ascii()) catch e { fail malformed(@name, e) }
+  reader.rename_columns(name => unicode.trim(name).lower_ascii()) catch e {
+    fail malformed(@name, e)
+  }
+
   rows = Rows { file: @name, reader }
   for column in columns {
     if not rows.reader.names.any(name => name == column) {
@@ -44,7 +48,7 @@ pub fn Rows.line(self) -> Int { @reader.line }
 
 // Returns none if the cell is blank, or the sheet has no such column.
 pub fn Rows.optional(self, column: Str) -> Str? {
-  cell = (try @reader.get(column)).trim()
+  cell = unicode.trim(try @reader.get(column))
   if cell.is_empty() { none } else { cell }
 }
 
