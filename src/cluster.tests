@@ -26,6 +26,10 @@ test "columns may be in any order, padded, in capitals or unknown" {
   expect cluster.blocks[0].name == "x"
 }
 
+test "unknown columns may share a name" {
+  expect refusal("id,disk,id,rack\n7,a1,3,a\n", "block,disk\n") == "accepted"
+}
+
 test "a no-break space doesn't make a second rack" {
   cluster = read_texts("disk,rack\na1,a\na2,a\u{a0}\n", "block,disk\n")
   expect cluster.racks.size == 1
