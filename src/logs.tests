@@ -71,3 +71,25 @@ test "a record that can't be read is refused with its line" {
   expect refusal("time,event,block\n2026-12-09T02:10:00Z,write,y")
     == "log.csv:2: block y isn't in the placement"
 }
+
+type Extra = id | note | blank | disk | source
+
+test "only a column that's read has to be unique" (before: List<Extra>, after: List<Extra>) {
+  columns = before.map(each => each.name) + ["time", "event", "disk"] + after.map(each => each.name)
+  cells = columns.map(column => match column {
+    "time" => "2026-12-09T02:10:00Z"
+    "event" => "down"
+    "disk" => "b1"
+    else => "a2"
+  })
+
+  header = columns.map(column => if column == "blank" { "" } else { column }).join(",")
+  contents = "{header}\n{cells.join(",")}\n"
+  if ["disk", "source"].any(name => columns.count(column => column == name) > 1) {
+    expect refusal(contents) == "log.csv:1: two columns have the same name"
+  } else {
+    cluster = cluster_of([])
+    records = Logs.read(cluster, [Sheet { name: "log.csv", contents }]).records
+    expect records is [record] and record.event is :down(disk) and cluster.disks[disk].name == "b1"
+  }
+}
