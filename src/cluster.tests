@@ -26,6 +26,10 @@ test "columns may be in any order, padded, in capitals or unknown" {
   expect cluster.blocks[0].name == "x"
 }
 
+test "a byte-order mark isn't part of the first column's name" {
+  expect refusal("\u{feff}disk,rack\na1,a\n", "block,disk\n") == "accepted"
+}
+
 test "unknown columns may share a name" {
   expect refusal("id,disk,id,rack\n7,a1,3,a\n", "block,disk\n") == "accepted"
 }
@@ -38,6 +42,9 @@ test "a no-break space doesn't make a second rack" {
 test "a mistake is refused with its file and line" {
   expect refusal("", "") == "racks.csv:1: the header has no disk column"
   expect refusal("disk,rack\na1,a\na1,b\n", "") == "racks.csv:3: disk a1 is listed twice"
+  expect refusal("disk,rack\n{each("a1", "a1,a,")}\n", "")
+    == "racks.csv:2: a row has a different number of cells than the header"
+  expect refusal("disk,rack, Rack\n", "") == "racks.csv:1: two columns have the same name"
   expect refusal("disk,rack\na1, \n", "") == "racks.csv:2: the rack is missing"
   expect refusal("disk,rack\n\"a1,a\n", "") == "racks.csv:2: a quote isn't closed"
   expect refusal(two_racks, "block,disk\nx,c1\n")

@@ -36,7 +36,7 @@ pub type Logs { files: List<Text>, pub readonly records: List<Record> }
 pub fn Logs.read(cluster: Cluster, sheets: [Sheet]) -> Logs {
   var records = List<Record>()
   for file, sheet in sheets {
-    var rows = sheet.rows(["time", "event"])
+    var rows = sheet.rows(["time", "event"], optional: ["disk", "block", "repair", "source"])
     while rows.next() {
       written = read_time(rows)
       (_, nanos) = written.to_parts()

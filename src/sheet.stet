@@ -16,18 +16,20 @@ pub fn InvalidInput.text(self) -> Text { "{@place.text()}: {@message}" }
 pub data Sheet { name: Text, contents: Text }
 
 // A cursor over a sheet's rows.
-pub type Rows { file: Str, reader: csv.Reader }
+pub type Rows { file: Str, reader: csv.Reader, header: List<Text> = [] }
 
-// Fails unless the header has all of `columns`. It may have others too.
-pub fn Sheet.rows(self, columns: [Str]) -> Rows {
-  var reader = csv.named_reader(@contents, ',') catch e { fail malformed(@name, e) }
-  reader.rename_columns(name => unicode.trim(name).lower_ascii()) catch e {
-    fail malformed(@name, e)
+// Fails unless the header has each `required` column once, and each `optional` one at most once. It
+// may have any others, even twice, which `csv.named_reader` wouldn't allow.
+pub fn Sheet.rows(self, required: [Str], optional: [Str] = []) -> Rows {
+  var rows = Rows { file: @name, reader: csv.reader(@contents, ',') }
+  if rows.read_row() {
+    rows.header = rows.reader.row.map(name => unicode.trim(name).lower_ascii())
   }
 
-  rows = Rows { file: @name, reader }
-  for column in columns {
-    if not rows.reader.names.any(name => name == column) {
+  for column in required + optional {
+    count = rows.header.count(name => name == column)
+    if count > 1 { fail rows.invalid("two columns have the same name") }
+    if count == 0 and required.has(column) {
       fail rows.invalid("the header has no {column} column")
     }
   }
@@ -35,20 +37,27 @@ pub fn Sheet.rows(self, columns: [Str]) -> Rows {
   rows
 }
 
-fn malformed(file: Str, error: csv.ParseError) -> InvalidInput {
-  InvalidInput { place: Place { file, line: error.line }, message: "{error.kind.message()}" }
+fn Rows.read_row(edit self) -> Bool {
+  @reader.next() catch e {
+    fail InvalidInput { place: Place { file: @file, line: e.line }, message: "{e.kind.message()}" }
+  }
 }
 
 // Moves to the next row, and returns false if there's none.
 pub fn Rows.next(edit self) -> Bool {
-  @reader.next() catch e { fail malformed(@file, e) }
+  if not @read_row() { return false }
+  if @reader.row.size != @header.size {
+    fail @invalid("a row has a different number of cells than the header")
+  }
+
+  true
 }
 
 pub fn Rows.line(self) -> Int { @reader.line }
 
 // Returns none if the cell is blank, or the sheet has no such column.
 pub fn Rows.optional(self, column: Str) -> Str? {
-  cell = unicode.trim(try @reader.get(column))
+  cell = unicode.trim(@reader.row[try @header.find_where(name => name == column)])
   if cell.is_empty() { none } else { cell }
 }
 
