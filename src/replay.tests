@@ -60,6 +60,11 @@ test "a return with no failure is refused, since the outage would go unseen" {
     == "log.csv:2: disk a1 returns, but no earlier record has it failing"
 }
 
+test "a second return isn't told that its disk never failed" {
+  expect refusal(["1 down disk=a1", "2 returned disk=a1", "3 returned disk=a1"])
+    == "log.csv:4: disk a1 returns, but hasn't failed since it returned at 1970-01-01T00:02:00.000Z"
+}
+
 const lose_a1 = "1 destroyed disk=a1"
 const start_copy = "3 started repair=r block=x disk=a2 source=b1"
 const finish_copy = "9 finished repair=r"
