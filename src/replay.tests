@@ -2,7 +2,9 @@ import ./helpers { counts_of, minute, replayed, replayed_story }
 import ./model
 
 // Block x starts with a copy in each rack.
-fn history_of(lines: [Str]) -> History { replayed(["x a1 b1 c1", "y c2"], lines) }
+const x_and_y: [Str; 2] = ["x a1 b1 c1", "y c2"]
+
+fn history_of(lines: [Str]) -> History { replayed(x_and_y, lines) }
 
 // Returns "usable/surviving" after each change to x.
 fn counts(lines: [Str]) -> Text {
@@ -10,8 +12,8 @@ fn counts(lines: [Str]) -> Text {
   changes.map(change => "{change.margin.usable}/{change.margin.surviving}").join(" ")
 }
 
-fn refusal(lines: [Str]) -> Text {
-  _ = history_of(lines) catch InvalidInput(e) { return e.text() }
+fn refusal(lines: [Str], blocks: [Str] = x_and_y) -> Text {
+  _ = replayed(blocks, lines) catch InvalidInput(e) { return e.text() }
   "accepted"
 }
 
@@ -212,4 +214,19 @@ test "a reason tells destroyed data from unreachable data" (seed: u64, length: u
     expect reason.message.contains("reachable")
       == (level == "unreachable" and record.event is :write(_))
   }
+}
+
+test "a return that's refused is told what the log says of its disk" (seed: u64, length: u8) {
+  story = model.make_story(seed, length / 2)
+  (disk, name) = each((0, "a1"), (3, "b2"))
+  last_out = story.frames.find_last_where(frame => frame.failure[disk] is not none)
+  refused = "log.csv:{story.lines.size + 2}: disk {name} returns, but"
+  expected = match last_out.map(at => story.frames.get(at + 1)?.minute) {
+    none => "{refused} no earlier record has it failing"
+    some(none) => "accepted"
+    some(some(back)) => "{refused} hasn't failed since it returned at {minute(back)}"
+  }
+
+  lines = story.lines + ["999 returned disk={name}"]
+  expect refusal(lines.map(line => line[..]), story.blocks.map(block => block[..])) == expected
 }
