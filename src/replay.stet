@@ -184,13 +184,19 @@ fn Replay.destroy(edit self, disk: DiskId, at: Moment) {
 fn Replay.bring_back(edit self, disk: DiskId, at: Moment) {
   claim if succeeds { @follows(old self, :returned(disk), at) }
 
-  failure = @disks[disk].failure.take() else fail Contradiction {
-    message: "disk {@cluster.disks[disk].name} returns, but no earlier record has it failing",
-  }
-
+  failure = @disks[disk].failure.take() else fail @unexpected_return(disk)
   @history.failures[failure].returned = at
   news = DiskNews { kind: :returned, disk, failure, at }
   spread(news, @disks[disk].blocks, edit @blocks, edit @history.timelines, @cluster)
+}
+
+fn Replay.unexpected_return(self, disk: DiskId) -> Contradiction {
+  reason = match @history.failures.last_where(failure => failure.disk == disk)?.returned {
+    some(at) => "hasn't failed since it returned at {at}"
+    none => "no earlier record has it failing"
+  }
+
+  Contradiction { message: "disk {@cluster.disks[disk].name} returns, but {reason}" }
 }
 
 fn Replay.write(edit self, block: BlockId, record: Record) {
