@@ -136,6 +136,21 @@ test "a delayed repair is shown with its episode, and the work that it waited fo
   })
 }
 
+test "a delayed repair's wait ends when it starts or is canceled" with scenarios {
+  (ending, outcome) =
+    each(("started repair=r block=x disk=c1", "started"), ("canceled repair=r", "was canceled"))
+  lines = [
+    "1 destroyed disk=a1",
+    "2 queued repair=r block=x",
+    "3 started repair=s block=y disk=a2",
+    "6 {ending}",
+    "9 finished repair=s",
+  ]
+  with_files(["x a1 b1", "y a1 b1 c1"], lines.map(line => line[..]), () => {
+    expect printed().contains("Queued 1970-01-01 00:02:00, and {outcome} after 4m\n")
+  })
+}
+
 test "--block prints every change to one block's copies" with scenarios {
   lines = [
     "1 down disk=a1",

@@ -67,6 +67,44 @@ fn listed_after(lines: [Text], label: Str) -> Str {
   lines.filter_map(line => line.strip_prefix("{label} ")).first() else "none"
 }
 
+// The lines that an episode should end with, when `closest` is the gap that heads it.
+fn episode_ending(story: Story, group: [model.Gap], closest: model.Gap) -> List<Text> {
+  in_table = Set.of(story.copies_at_worst(closest).filter_map(each => each.failure))
+  failures = Set.of(group.flat_map(gap => story.failures_in(gap).keys()))
+  var lines = failures.difference(in_table).keys().sorted().map(id => {
+    outage = story.outage(id)
+    "{outage.disk} (rack {outage.disk[..1]}) {outage_text(outage)}"
+  })
+
+  if not lines.is_empty() { lines.insert(0, "Other failures in this episode:") }
+
+  frames = group.flat_map(gap => gap.frames).sorted()
+  began = story.frames[frames[0]].minute
+  lines.push(match story.frames.get(frames[frames.size - 1] + 1)?.minute {
+    some(ended) => "From {clock(began)} to {clock(ended)} ({duration(1m * (ended - began))})"
+    none => "From {clock(began)}, and still short when the logs end"
+  })
+
+  lines
+}
+
+test "each episode shows all its failures, and its span" (seed: u64, length: u8, copies: Small?) {
+  story = model.make_story(seed, length / 2)
+  gaps = story.gaps(copies, 2)
+  groups = story.group(gaps)
+  found = shortages.find(helpers.replayed_story(story), Policy { copies })
+  lines = printed(story, Policy { copies })
+  for at, episode in episodes.find(found) {
+    closest = gaps[found.find(episode.closest()) else panic("an episode's shortages were found")]
+    group = groups.first_where(each => each.has(closest)) else panic("every gap is in a group")
+    title = lines.find_where(line => line.starts_with("#{at + 1} ")) else panic("it's left out")
+    rest = lines[title + 2 + story.copies_at_worst(closest).size..]
+    ending = rest[..rest.find("") else rest.size]
+    expect ending.filter(line => not line.starts_with("Fell short: "))
+      == episode_ending(story, group, closest)
+  }
+}
+
 test "the outcome lists each block at its worst level" (seed: u64, length: u8, copies: Small?) {
   story = model.make_story(seed, length / 2)
   lines = printed(story, Policy { copies })
