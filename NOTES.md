@@ -15,12 +15,27 @@
 - **Is unreachable data closer to loss than data on its last copy?** We rank it so, since nobody
   knew then that its disks would return. The report also gives the fewest copies that survived.
 - **Which of two records with the same time came first?** The one in the earlier file on the command
-  line, or on the earlier line. That decides whether a disk missed a write made as it returned.
+  line, or on the earlier line. That decides whether a disk missed a write made as it returned, and
+  so can decide whether data was destroyed. The report doesn't warn of such ties.
 - **What does a write mean if no copy is reachable?** We take it to have failed, so no disk missed
   it, and list it in the report. Otherwise an outage alone would be reported as destroyed data.
 - **Do all repairs share one queue?** We assume so, since the logs don't name workers or links.
 - **Are blocks created, or copies deleted, during the period?** The spec lists no such records, so
   there are none. A record that names an unknown block is refused.
+- **Is a failure to blame if it only costs a spare copy?** We say not, if it leaves the block at its
+  target, unless it costs the block a surviving copy during a later shortage. So with `--copies 2`,
+  a block that loses two of three disks is shown with just the second. Blaming both would join more
+  shortages into each episode.
+- **Is a block that starts on its last copy a near miss?** It's listed in the outcome, and its
+  repairs can be delayed. But it has no episode until it loses a copy, as there's no failure to blame.
+- **Can a repair finish while its source is down?** We believe the log, so the copy counts, even if
+  the source never returns. Otherwise it would be spoiled, as it is when its target is down.
+- **Should the report say whether a stale copy still exists?** It only says how the copy was lost.
+  So one that's shown as stale may have been destroyed since, and can't be counted on as a backup.
+- **Are `A` and `a` the same rack?** No, since names are compared exactly, apart from white space at
+  their ends. A rack that's spelled in two ways counts as two.
+- **Can a disk lose just one block?** No. A `block` on a `destroyed` record is ignored, and the whole
+  disk is taken to be gone.
 
 ## Rules that must always hold
 1. A repair copy never counts before it has finished.
@@ -35,11 +50,13 @@
 ## Other rules
 - Episodes that came equally close are ranked by how many blocks came that close, then by how long
   the closest block spent at its level, and then by which came first.
-- A failure that leaves a block at its target isn't blamed for a later shortage of that block,
-  unless it costs the block a surviving copy during that shortage.
+- The time in an episode's title adds up every visit that its block made to that level during the
+  shortage, and stops at the last record.
 - A block that starts below its target is only held to the best that it has reached so far.
 - A repeated `down` or `destroyed` record changes nothing, and nor does `down` after `destroyed`.
+  A repeated `returned` record is refused, since it may mean that an outage wasn't logged.
 - A disk that's down for only the middle of a repair doesn't spoil it.
+- A repair's source is the one on its `started` record. One that's only named at its end isn't used.
 - A destroyed block stays destroyed. Later writes and repairs of it don't count.
 - A repair that never ends is taken to wait or run until the last record in any log.
 - A repair's name can be used again once it has finished or been canceled.

@@ -61,7 +61,8 @@ That prints:
 It exits with 0 after a report, even one of destroyed data. It exits with 1 if the input is malformed
 or contradicts itself, and names the file and line; with 2 for a wrong option or a file that can't be
 read as UTF-8; and with 3 if output was lost. A month with a million blocks, three million shortages
-and a million records takes about 5 seconds and 1.7 GB.
+and a million records takes about 5 seconds and 1.7 GB. Memory grows by about 500 bytes for each
+shortage, so a disk with 3,000 blocks that drops out 3,000 times needs over 4 GB.
 
 ## Input
 
@@ -132,6 +133,8 @@ and repair, and the list of records that didn't count, with their reasons.
 - The order of closeness, the five levels and each block's target are as described above.
 - Every change that leaves a block short is in exactly one shortage, and no other change is in any.
   A block that starts below its target is held to the most copies, and racks, that it has had.
+- However a block starts, a fall to its last copy is in a shortage, unless `--copies` is 1. So is a
+  fall to one rack, unless `--copies` or `--racks` is 1.
 - A shortage's worst moment is a real one, and none in it is closer to loss.
 - An episode is headed by its closest shortage, episodes are in order of closeness, and a worse level
   always ranks first.
@@ -151,7 +154,8 @@ That this was its most urgent moment, its time behind, how many passed it and it
 are only tested.
 
 **The rest is only tested.** That includes which copy is called stale, destroyed or unreachable at an
-episode's worst moment, the failure shown beside it, and the blocks listed in the outcome. These, and
-most of what's called tested above, are compared with an independent model on generated logs. Reading
-the input, refusing contradictions, the reasons that records didn't count, `--block` and the rest of
-the report's wording are tested by examples.
+episode's worst moment, the failures shown for an episode, and the blocks listed in the outcome.
+These, and most of what's called tested above, are compared with an independent model on generated
+logs. The order of records, repeated columns, and the refusal of a return or a repair's end that
+contradicts the log are tried on generated input too. The rest of reading and refusing input, most
+reasons that records didn't count, `--block` and the report's wording are tested by examples.
