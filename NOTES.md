@@ -1,41 +1,7 @@
 # Notes
 
 ## Open questions
-- **Does a repair pick up writes that arrive while it runs?** The spec doesn't say, so we assume
-  not: such a copy is stale when it finishes, and doesn't count. If the storage system catches up,
-  log the repair as canceled and started again at its last catch-up.
-- **What did a repair read, if the log names no source?** We assume one of the copies that were
-  usable when it started. So it's spoiled if all of those are destroyed, even if another disk has
-  returned meanwhile. If repairs can switch to such a disk, log the switch as a cancel and a start.
-- **When was a dead disk's data destroyed?** At its `destroyed` record. If a `down` record came
-  first, the data is unreachable in between, even though the disk may already have been dead.
-- **How many copies should a block have?** The spec gives no number. Unless options say otherwise,
-  it's as many as the block starts with, and at least two, in at least two racks. For data that's
-  meant to have one copy, pass `--copies 1`.
-- **Is unreachable data closer to loss than data on its last copy?** We rank it so, since nobody
-  knew then that its disks would return. The report also gives the fewest copies that survived.
-- **Which of two records with the same time came first?** The one in the earlier file on the command
-  line, or on the earlier line. That decides whether a disk missed a write made as it returned, and
-  so can decide whether data was destroyed. The report doesn't warn of such ties.
-- **What does a write mean if no copy is reachable?** We take it to have failed, so no disk missed
-  it, and list it in the report. Otherwise an outage alone would be reported as destroyed data.
-- **Do all repairs share one queue?** We assume so, since the logs don't name workers or links.
-- **Are blocks created, or copies deleted, during the period?** The spec lists no such records, so
-  there are none. A record that names an unknown block is refused.
-- **Is a failure to blame if it only costs a spare copy?** We say not, if it leaves the block at its
-  target, unless it costs the block a surviving copy during a later shortage. So with `--copies 2`,
-  a block that loses two of three disks is shown with just the second. Blaming both would join more
-  shortages into each episode.
-- **Is a block that starts on its last copy a near miss?** It's listed in the outcome, and its
-  repairs can be delayed. But it has no episode until it loses a copy, as there's no failure to blame.
-- **Can a repair finish while its source is down?** We believe the log, so the copy counts, even if
-  the source never returns. Otherwise it would be spoiled, as it is when its target is down.
-- **Should the report say whether a stale copy still exists?** It only says how the copy was lost.
-  So one that's shown as stale may have been destroyed since, and can't be counted on as a backup.
-- **Are `A` and `a` the same rack?** No, since names are compared exactly, apart from white space at
-  their ends. A rack that's spelled in two ways counts as two.
-- **Can a disk lose just one block?** No. A `block` on a `destroyed` record is ignored, and the whole
-  disk is taken to be gone.
+None.
 
 ## Rules that must always hold
 1. A repair copy never counts before it has finished.
@@ -46,8 +12,46 @@
 5. Every shortage is in exactly one episode, along with every shortage that shares a failure with it.
 6. The closest call comes first, and no moment of a block's history is overlooked in finding it.
 7. A repair is shown as delayed exactly when it waited while less urgent work ran.
+8. Every write whose order is a guess is counted as one, and no other write is.
+9. A stale copy whose disk is later destroyed is never shown without that destruction.
 
 ## Other rules
+The owner has settled these:
+- A repair doesn't pick up writes that arrive while it runs, so its copy is stale and doesn't count.
+  If the storage system catches up, log the repair as canceled and started again at its last catch-up.
+- A repair that names no source read one of the copies that were usable when it started. It's spoiled
+  if all of those are destroyed, even if another disk has returned meanwhile. If repairs can switch
+  to such a disk, log the switch as a cancel and a start.
+- A repair that finishes while its source is down counts, even if the source never returns.
+- All repairs share one queue.
+- A dead disk's data is destroyed at its `destroyed` record. If a `down` record came first, the data
+  is unreachable in between.
+- A `down`, `destroyed` or `returned` record is about a whole disk, and is refused if it names a block.
+- Unless options say otherwise, a block should have as many copies as it starts with, and at least
+  two, in at least two racks. For data that's meant to have one copy, pass `--copies 1`.
+- Unreachable data ranks as closer to loss than data on its last copy. The report also gives the
+  fewest copies that survived.
+- Of two records with the same time, the first is the one in the earlier file on the command line, or
+  on the earlier line. A write's order is a guess if a different log has a record with exactly its
+  time that starts or finishes a repair of its block, or is about a disk that had a surviving copy of
+  its block just before any record of that time. The report counts and lists those writes, each with
+  the first record that it ties with, even if the order made no difference or the write didn't count.
+- A write that finds no reachable copy has failed, so no disk missed it. The report lists it.
+- No block is created, and no copy deleted, during the period. A record that names an unknown block
+  is refused.
+- A failure that leaves a block at its target isn't to blame, unless it costs the block a surviving
+  copy during a later shortage. So with `--copies 2`, a block that loses two of three disks is shown
+  with just the second.
+- A block that starts on its last copy is listed in the outcome, and its repairs can be delayed. It
+  has no episode until it loses a copy.
+- If a stale copy's times show no destruction, its row ends with the first time that its disk is
+  destroyed later in the logs, even after the episode's closest moment. The row still says `stale`.
+- Names are compared exactly, apart from white space at their ends, so `A` and `a` are two racks.
+
+These are finer points:
+- For a write's ties, the surviving copies are those from before the first record of that time. A
+  copy that's lost at that time is one of them, and a copy that's made at that time isn't.
+- Each log on the command line is a different log, even if one file is named twice.
 - Episodes that came equally close are ranked by how many blocks came that close, then by how long
   the closest block spent at its level, and then by which came first.
 - The time in an episode's title adds up every visit that its block made to that level during the
