@@ -86,7 +86,8 @@ Every file is CSV with a header. Columns can be in any order, and unknown ones a
 | `canceled` | `repair` | It stops waiting or running, and makes no copy. |
 
 A `finished` or `canceled` record may repeat its repair's `block`, `disk` and `source`, and is refused
-if it contradicts them. Any other cell that an event doesn't use is ignored.
+if it contradicts them. A `down`, `destroyed` or `returned` record is about a whole disk, and is
+refused if it names a `block`. Any other cell that an event doesn't use is ignored.
 
 A repair is spoiled if it had no usable source when it started, its source or target was destroyed
 meanwhile, its target was out of service when it started or finished, or the block was written
@@ -105,7 +106,7 @@ at the start has been. The report lists those repairs, and writes that found no 
 - A queued repair is **behind less urgent work** while its block is below target and has a copy to
   read, and a repair is running for a block that's further from loss at that moment.
 
-NOTES.md has the open questions, and the finer rules.
+NOTES.md has the finer rules.
 
 ## What's proved, and what's only tested
 

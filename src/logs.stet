@@ -62,9 +62,9 @@ fn read_time(rows: Rows) -> time.Timestamp {
 
 fn read_event(cluster: Cluster, rows: Rows) -> Event {
   match rows.required("event") {
-    "down" => :down(cluster.disk_in(rows, "disk"))
-    "destroyed" => :destroyed(cluster.disk_in(rows, "disk"))
-    "returned" => :returned(cluster.disk_in(rows, "disk"))
+    "down" => :down(read_whole_disk(cluster, rows))
+    "destroyed" => :destroyed(read_whole_disk(cluster, rows))
+    "returned" => :returned(read_whole_disk(cluster, rows))
     "write" => :write(cluster.block_in(rows))
     "queued" => :queued(rows.required("repair"), cluster.block_in(rows))
     "started" => :started(rows.required("repair"), read_job(cluster, rows))
@@ -72,6 +72,15 @@ fn read_event(cluster: Cluster, rows: Rows) -> Event {
     "canceled" => :canceled(rows.required("repair"), read_details(cluster, rows))
     unknown => fail rows.invalid("{unknown} isn't a known event")
   }
+}
+
+// A record that names a block most likely means one copy, so it mustn't be applied to all of them.
+fn read_whole_disk(cluster: Cluster, rows: Rows) -> DiskId {
+  if rows.optional("block") is not none {
+    fail rows.invalid("down, destroyed and returned are about a whole disk, and can't name a block")
+  }
+
+  cluster.disk_in(rows, "disk")
 }
 
 fn read_job(cluster: Cluster, rows: Rows) -> Job {

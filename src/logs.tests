@@ -72,6 +72,17 @@ test "a record that can't be read is refused with its line" {
     == "log.csv:2: block y isn't in the placement"
 }
 
+test "a disk's record is refused unless its block is blank" {
+  event = each("down", "destroyed", "returned")
+  start = "time,event,disk,block\n2026-12-09T02:10:00Z,{event}"
+  for cells in ["a1,x", "b1,x", "a1,unknown", ",x"] {
+    expect refusal("{start},{cells}")
+      == "log.csv:2: down, destroyed and returned are about a whole disk, and can't name a block"
+  }
+
+  expect refusal("{start},a1,") == "accepted" and refusal("{start},a1, \u{a0}") == "accepted"
+}
+
 type Extra = id | note | blank | disk | source
 
 test "only a column that's read has to be unique" (before: List<Extra>, after: List<Extra>) {

@@ -220,6 +220,42 @@ test "each kind of mistake has its exit code, and prints no report" with scenari
   })
 }
 
+// Runs the command on five disks in racks A to C. Each log is a name, and the rows below its
+// header.
+fn expect_run(blocks: [Str], logs: [(Str, Str)], expected: CommandResult, options: Str = "") {
+  var files: List<(Str, Text)> = [
+    ("racks.csv", "disk,rack\na1,A\na2,A\nb1,B\nb2,B\nc1,C\n"),
+    ("placement.csv", placement_of(blocks)),
+  ]
+  for (name, rows) in logs {
+    files.push((name, "time,event,disk,block,repair,source\n{rows}\n"))
+  }
+
+  scenarios.run(main, autostart: false, files: files.map(x => (x.0, x.1.bytes)), () => {
+    expect run_command("{files.map(x => x.0).join(" ")} {options}") == expected
+  })
+}
+
+const whole_disk = "down, destroyed and returned are about a whole disk, and can't name a block"
+
+test "the loss of one copy isn't taken for the loss of its whole disk" with scenarios {
+  log = """
+    2026-12-01T01:00:00Z,destroyed,a1,x,,
+    2026-12-01T02:00:00Z,destroyed,c1,,,
+    """
+  refused = CommandResult { exit_code: 1, stderr: "lastcopy: log.csv:2: {whole_disk}\n" }
+  expect_run(["x a1 b1", "y a1 c1"], [("log.csv", log)], refused)
+}
+
+test "a return that names a block is refused" with scenarios {
+  log = """
+    2026-12-01T01:00:00Z,down,a1,,,
+    2026-12-01T02:00:00Z,returned,a1,x,,
+    """
+  refused = CommandResult { exit_code: 1, stderr: "lastcopy: log.csv:3: {whole_disk}\n" }
+  expect_run(["x a1 b1"], [("log.csv", log)], refused)
+}
+
 const example: [(Str, [u8])] = embed "../example/"
 
 test "the README's example" with scenarios {
