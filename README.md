@@ -98,6 +98,8 @@ at the start has been. The report lists those repairs, and writes that found no 
 
 - A copy **survives** if it's up to date and not destroyed. It's **usable** if its disk is also in
   service, and otherwise **unreachable**.
+- A copy is **stale** if it missed a write. If its disk is destroyed later in the logs, its row also
+  gives the first such time, since that older version can't be salvaged.
 - A block is **closer to loss** if fewer racks hold a usable copy; then if it has fewer usable copies;
   and then if fewer survive. That gives five levels: destroyed (none survive), unreachable (none are
   usable), last copy, one rack, and degraded (short, but still in several racks).

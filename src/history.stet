@@ -120,6 +120,33 @@ pub data History {
   discounted: List<Discounted> = [],
 }
 
+// For each failure, returns the first time that a later failure destroyed the same disk.
+pub fn History.later_destructions(self) -> List<Moment?> {
+  claim result.size == @failures.size
+  claim every at, failure in @failures {
+    result[at] == first_destruction(@failures[at + 1..], failure.disk)
+  }
+
+  var times = List<Moment?>.filled(@failures.size, none), next = Map<DiskId, Moment>()
+  for at, failure in reverse @failures {
+    invariant every disk: DiskId { next.get(disk) == first_destruction(@failures[at..], disk) }
+    invariant times.size == @failures.size and every done in at..@failures.size {
+      times[done] == first_destruction(@failures[done + 1..], @failures[done].disk)
+    }
+
+    times[at] = next.get(failure.disk)
+    if failure.destroyed is some(time) { next[failure.disk] = time }
+  }
+
+  times
+}
+
+spec fn first_destruction(failures: [Failure], disk: DiskId) -> Moment? {
+  first = failures.first() else return none
+  if first.disk == disk and first.destroyed is not none { return first.destroyed }
+  first_destruction(failures[1..], disk)
+}
+
 pub spec fn History.is_in_time_order(self) -> Bool {
   every timeline in @timelines.items { timeline.is_in_time_order() }
 }

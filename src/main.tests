@@ -256,6 +256,87 @@ test "a return that names a block is refused" with scenarios {
   expect_run(["x a1 b1"], [("log.csv", log)], refused)
 }
 
+test "a stale copy that was later destroyed says so" with scenarios {
+  log = """
+    2026-12-01T01:00:00Z,down,a1,,,
+    2026-12-01T01:10:00Z,write,,x,,
+    2026-12-01T01:20:00Z,returned,a1,,,
+    2026-12-01T01:30:00Z,destroyed,a1,,,
+    2026-12-01T03:00:00Z,destroyed,b1,,,
+    """
+  stdout = """
+    1 block on 5 disks in 3 racks.
+    5 records from 2026-12-01 01:00:00 to 2026-12-01 03:00:00 UTC.
+
+    Outcome
+    -------
+    DATA WAS DESTROYED.
+    Blocks that fell short, by the closest that each came to loss:
+      destroyed    1 block (x)
+      unreachable  none
+      last copy    none
+      one rack     none
+      degraded     none
+
+    Episodes, closest to loss first
+    -------------------------------
+    #1 DESTROYED: block x at 2026-12-01 03:00:00
+       Copies at its closest, 2026-12-01 03:00:00: none survive
+         a1 (rack A)  stale      down 2026-12-01 01:00:00, back 2026-12-01 01:20:00, destroyed 2026-12-01 01:30:00
+         b1 (rack B)  destroyed  destroyed 2026-12-01 03:00:00
+       Fell short: 1 block (x)
+       From 2026-12-01 01:00:00, and still short when the logs end
+
+    """
+  expect_run(["x a1 b1"], [("log.csv", log)], CommandResult { stdout })
+}
+
+test "a stale copy shows only its first destruction, however late that is" with scenarios {
+  log = """
+    2026-12-01T01:00:00Z,down,a1,,,
+    2026-12-01T01:01:00Z,down,a2,,,
+    2026-12-01T01:02:00Z,down,b1,,,
+    2026-12-01T01:10:00Z,write,,x,,
+    2026-12-01T01:20:00Z,returned,a1,,,
+    2026-12-01T01:21:00Z,destroyed,a2,,,
+    2026-12-01T01:22:00Z,returned,b1,,,
+    2026-12-01T02:00:00Z,down,a1,,,
+    2026-12-01T02:30:00Z,destroyed,a1,,,
+    2026-12-01T03:00:00Z,returned,a1,,,
+    2026-12-01T03:00:00Z,returned,a2,,,
+    2026-12-01T04:00:00Z,destroyed,a1,,,
+    2026-12-01T04:00:00Z,destroyed,a2,,,
+    """
+  stdout = """
+    1 block on 5 disks in 3 racks.
+    13 records from 2026-12-01 01:00:00 to 2026-12-01 04:00:00 UTC.
+
+    Outcome
+    -------
+    No data was destroyed.
+    Blocks that fell short, by the closest that each came to loss:
+      destroyed    none
+      unreachable  none
+      last copy    1 block (x)
+      one rack     none
+      degraded     none
+    Left with one surviving copy, reachable or not: 1 block (x)
+
+    Episodes, closest to loss first
+    -------------------------------
+    #1 LAST COPY: block x at 2026-12-01 01:02:00, for 2h 58m
+       Copies at its closest, 2026-12-01 01:10:00: 1 usable
+         c1 (rack C)  usable
+         a1 (rack A)  stale   down 2026-12-01 01:00:00, back 2026-12-01 01:20:00, destroyed 2026-12-01 02:30:00
+         a2 (rack A)  stale   down 2026-12-01 01:01:00, destroyed 2026-12-01 01:21:00, replaced 2026-12-01 03:00:00
+         b1 (rack B)  stale   down 2026-12-01 01:02:00, back 2026-12-01 01:22:00
+       Fell short: 1 block (x)
+       From 2026-12-01 01:00:00, and still short when the logs end
+
+    """
+  expect_run(["x a1 a2 b1 c1"], [("log.csv", log)], CommandResult { stdout })
+}
+
 const example: [(Str, [u8])] = embed "../example/"
 
 test "the README's example" with scenarios {

@@ -294,6 +294,14 @@ pub fn Story.outage(self, failure: Int) -> Outage {
   }
 }
 
+// The minute of the first record that destroys the failure's disk, once that failure has begun.
+pub fn Story.destroyed_since(self, failure: Int) -> Int? {
+  first = @frames.find_where(frame => frame.failure.has(failure)) else panic("no such failure")
+  disk = @outage(failure).disk
+  offset = try @lines[first - 1..].find_where(line => line.ends_with("destroyed disk={disk}"))
+  @frames[first + offset].minute
+}
+
 // How many minutes a frame lasted.
 pub fn Story.length_of(self, at: Int) -> Int {
   if at + 1 == @frames.size { 0 } else { @frames[at + 1].minute - @frames[at].minute }

@@ -7,7 +7,7 @@ import ./logs { Logs }
 import ./margin { Level }
 import ./policy { Count, Policy }
 import ./shortages { Shortage }
-import ./snapshot
+import ./snapshot { CopyState }
 import ./wording { Page, copies_left, count, duration, moment }
 
 pub data Report { cluster: read Cluster, logs: read Logs, history: read History, policy: Policy }
@@ -100,15 +100,22 @@ fn Report.add_episodes(self, edit page: Page, ranked: [Episode]) {
   if ranked.is_empty() { return }
 
   page.heading("Episodes, closest to loss first")
+  later_destructions = @history.later_destructions()
   for at, episode in ranked.first_items(page.top) {
     if at > 0 { page.line("") }
-    @add_episode(edit page, at + 1, episode)
+    @add_episode(edit page, at + 1, episode, later_destructions)
   }
 
   page.note_omitted("", ranked.size)
 }
 
-fn Report.add_episode(self, edit page: Page, number: Int, episode: Episode) {
+fn Report.add_episode(
+  self,
+  edit page: Page,
+  number: Int,
+  episode: Episode,
+  later_destructions: [Moment?],
+) {
   closest = episode.closest()
   level = closest.worst.level()
   lasted = if level == :destroyed { "" } else { ", for {duration(closest.time_at_level)}" }
@@ -120,7 +127,7 @@ fn Report.add_episode(self, edit page: Page, number: Int, episode: Episode) {
   page.table("     ", states.map(state => [
     @disk_text(state.disk),
     state.fate.name,
-    state.failure.map(id => failure_text(@history.failures[id])) else "",
+    @times_text(state, later_destructions),
   ]))
 
   others = episode.failures.filter(id => not states.any(state => state.failure == id))
@@ -204,6 +211,19 @@ fn Report.add_discounted(self, edit page: Page) {
 fn Report.repair_text(self, id: RepairId) -> Text {
   repair = @history.repairs[id]
   "{repair.name} for block {@cluster.blocks[repair.block].name}"
+}
+
+// A stale copy might be salvaged, so the reader has to be told if it's gone.
+fn Report.times_text(self, state: CopyState, later_destructions: [Moment?]) -> Text {
+  id = state.failure else return ""
+  failure = @history.failures[id]
+  if state.fate == :stale
+      and failure.destroyed is none
+      and later_destructions[Int(id)] is some(at) {
+    return "{failure_text(failure)}, destroyed {moment(at)}"
+  }
+
+  failure_text(failure)
 }
 
 fn failure_text(failure: Failure) -> Text {

@@ -30,7 +30,11 @@ fn outage_text(outage: model.Outage) -> Text {
 fn copy_rows(story: Story, gap: model.Gap) -> List<Text> {
   story.copies_at_worst(gap).map(each => {
     failure = each.failure.map(id => " {outage_text(story.outage(id))}") else ""
-    "{each.disk} (rack {each.disk[..1]}) {each.fate}{failure}"
+    row = "{each.disk} (rack {each.disk[..1]}) {each.fate}{failure}"
+    if each.fate != "stale" or row.contains("destroyed") { return row }
+
+    destroyed = story.destroyed_since(each.failure else panic("a stale copy has a failure"))
+    row + (destroyed.map(at => ", destroyed {clock(at)}") else "")
   })
 }
 
