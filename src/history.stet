@@ -112,12 +112,17 @@ pub table Reason     | message: Str {
 
 pub data Discounted { record: Record, block: BlockId, reason: Reason }
 
+// A write that has the same time as a record in another log that bears on its block. `write` and
+// `other` are positions in the logs' records, and `other` is the first such record.
+pub data Guess { write: Size, block: BlockId, other: Size }
+
 pub data History {
   end: Moment,                   // The time of the last record.
   failures: List<Failure> = [],  // In the order that they began.
   repairs: List<Repair> = [],
   timelines: SideTable<BlockId, Timeline>,
   discounted: List<Discounted> = [],
+  guesses: List<Guess> = [],  // In the order that their writes were applied.
 }
 
 // For each failure, returns the first time that a later failure destroyed the same disk.

@@ -27,6 +27,9 @@ pub data Record {
   line: Int,
 }
 
+// The whole of its time, fraction included.
+pub fn Record.time(self) -> (Moment, Int) { (@at, @nanos) }
+
 pub type Logs { files: List<Text>, pub readonly records: List<Record> }
   claim every later in 0..@records.size {
     every earlier in 0..later { @records[earlier].at <= @records[later].at }
@@ -45,7 +48,7 @@ pub fn Logs.read(cluster: Cluster, sheets: [Sheet]) -> Logs {
     }
   }
 
-  records.sort_by(record => (record.at, record.nanos))
+  records.sort_by(record => record.time())
   Logs { files: sheets.map(sheet => sheet.name), records }
 }
 

@@ -350,3 +350,60 @@ pub fn Story.holdups(self, copies: Int?, racks: Int) -> List<Holdup> {
 pub fn Story.start_minute(self, repair: Int) -> Int? {
   @frames.first_where(frame => frame.running.any(run => run.0 == repair))?.minute
 }
+
+// Where one of a story's records was logged, and the minute that it was given there.
+pub data Logged { minute: Int, file: Int, line: Int }
+
+pub fn Logged.text(self) -> Text { "{@file}:{@line}" }
+
+pub data Split { logs: List<List<Text>>, places: List<Logged> }
+
+// Deals the records into three logs whose clocks tick once in `tick` minutes, without changing the
+// order in which they're applied.
+pub fn Story.split(self, seed: u64, tick: Int) -> Split {
+  var rng = random.new(~seed), split = Split { logs: [[], [], []], places: [] }
+  dealt = @frames[1..].map(frame => (frame.minute / tick * tick, rng.below(3))).sorted()
+  for at, (minute, file) in dealt {
+    split.logs[file].push("{minute} {@lines[at].words().list()[1..].join(" ")}")
+    split.places.push(Logged { minute, file, line: split.logs[file].size + 1 })
+  }
+
+  split
+}
+
+// A write, and the first record that it ties with, as positions in the story's lines.
+pub data Guess { write: Int, block: Int, other: Int }
+
+pub fn Story.guesses(self, split: Split) -> List<Guess> {
+  var guesses = List<Guess>()
+  for write, place in split.places {
+    block =
+      [0, 1, 2, 3].find_where(each => @lines[write].ends_with("write block=x{each}")) else continue
+    first = split.places.find_where(each => each.minute == place.minute) else write
+    for other, each in split.places {
+      if each.minute == place.minute
+          and each.file != place.file
+          and @bears_on(other, block, first) {
+        guesses.push(Guess { write, block, other })
+        break
+      }
+    }
+  }
+
+  guesses
+}
+
+// The record starts or finishes a repair of the block, or is about a disk that had it in that
+// frame.
+fn Story.bears_on(self, record: Int, block: Int, frame: Int) -> Bool {
+  words = @lines[record].words().list()
+  match words[1] {
+    "started" | "finished" => @frames[record].running.count(run => run.1 == block)
+      != @frames[record + 1].running.count(run => run.1 == block)
+    "down" | "destroyed" | "returned" => [0, 1, 2, 3, 4, 5].any(
+      disk => words[2] == "disk={disk_names[disk]}"
+        and @frames[frame].holdings[block][disk] == :latest
+    )
+    else => false
+  }
+}

@@ -5,11 +5,12 @@ import ./attempt { Conditions, Source }
 import ./cluster { BlockId, Cluster, DiskId }
 import ./copies { Copies }
 import ./history {
-  Cause, Discounted, Failure, FailureId, History, Reason, Repair, RepairId, Timeline,
+  Cause, Discounted, Failure, FailureId, Guess, History, Reason, Repair, RepairId, Timeline,
 }
 import ./logs { Details, Event, Job, Logs, Record }
 import ./rules
 import ./sheet { InvalidInput }
+import ./ties { Subject, Tie }
 
 type DiskState {
   failure: FailureId? = none,  // Set while the disk is out of service.
@@ -83,10 +84,15 @@ pub fn replay(cluster: Cluster, logs: Logs) -> History {
 
   claim if succeeds { result.is_in_time_order() }
 
-  var state = Replay.new(cluster)
+  subjects = ties.subjects_of(logs.records)
+  var state = Replay.new(cluster), guesses = List<Guess>()
   for done, record in logs.records {
     invariant identical(state.cluster, cluster) and state.blocks.items.size == cluster.blocks.size
     invariant state.is_true_to(logs.records[..done])
+
+    if done == 0 or logs.records[done - 1].time() != record.time() {
+      guesses.append(state.guesses_from(logs.records, subjects, done))
+    }
 
     state.history.end = record.at
     spec before = state
@@ -102,7 +108,7 @@ pub fn replay(cluster: Cluster, logs: Logs) -> History {
     prove logs.records[..done + 1] == past + [record]
   }
 
-  state.history
+  History { ..state.history, guesses }
 }
 
 fn Replay.new(cluster: Cluster) -> Replay {
@@ -140,6 +146,20 @@ fn Replay.new(cluster: Cluster) -> Replay {
   }
 
   Replay { cluster, disks, blocks, history: History { end: Moment.epoch(), timelines } }
+}
+
+// Looks ahead at all the records that have the same time as `start`, before any of them is applied.
+fn Replay.guesses_from(self, records: [Record], subjects: [Subject?], start: Size) -> List<Guess> {
+  tie = Tie.starting_at(records, subjects, start)
+  var guesses = List<Guess>()
+  for write in start..tie.end {
+    if records[write].event is :write(block)
+        and tie.first_for_write(records[write].file, block, @blocks[block].copies) is some(other) {
+      guesses.push(Guess { write, block, other })
+    }
+  }
+
+  guesses
 }
 
 fn Replay.apply(edit self, record: Record) {

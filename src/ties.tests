@@ -1,0 +1,77 @@
+import ./helpers { cluster_of, log_of }
+import ./logs { Logs }
+import ./model
+import ./replay
+import ./sheet { Sheet }
+
+// Lists each guess as its write and the record that it ties with, such as "1:2~0:3".
+fn guesses_in(blocks: [Str], sheets: [Sheet]) -> List<Text> {
+  cluster = cluster_of(blocks)
+  logs = Logs.read(cluster, sheets)
+  replay.replay(cluster, logs).guesses.map(guess => {
+    write = logs.records[guess.write]
+    other = logs.records[guess.other]
+    expect write.event == :write(guess.block)
+    "{write.file}:{write.line}~{other.file}:{other.line}"
+  })
+}
+
+fn guesses(logs: [List<Str>]) -> List<Text> {
+  guesses_in(["x a1 b1", "y c1"], logs.map(lines => log_of(lines)))
+}
+
+const write_x = "5 write block=x"
+
+test "a write ties with news of a disk that has its block, but only in another log" {
+  event = each("down", "destroyed", "returned")
+  news = "5 {event} disk=a1"
+  expect guesses([["1 down disk=a1", news], [write_x]]) == ["1:2~0:3"]
+  expect guesses([[write_x], ["1 down disk=a1", news]]) == ["0:2~1:3"]
+  expect guesses([["1 down disk=a1", news, write_x]]).is_empty()
+  expect guesses([["1 down disk=a1", news], ["5 write block=y"]]).is_empty()
+}
+
+test "a record in the write's own log doesn't hide one in another" {
+  expect guesses([["5 down disk=a1", write_x], ["5 returned disk=a1", write_x]])
+    == ["0:3~1:2", "1:3~0:2"]
+}
+
+test "a write that didn't count can still be a guess" {
+  expect guesses([["5 down disk=c1"], ["5 write block=y"]]) == ["1:2~0:2"]
+}
+
+test "the copies that matter are those from before the first record of the write's time" {
+  expect guesses([["5 destroyed disk=a1", write_x], ["5 returned disk=a1"]]) == ["0:3~1:2"]
+  expect guesses([["4 destroyed disk=a1", write_x], ["5 returned disk=a1"]]).is_empty()
+
+  repair = ["1 started repair=r block=x disk=a2", "5 finished repair=r", write_x]
+  expect guesses([repair, ["5 down disk=a2"]]).is_empty()
+}
+
+test "a repair's finish is about the block that it was last started for" {
+  start = "1 started repair=r block=x disk=a2"
+  again = ["5 finished repair=r", "5 started repair=r block=y disk=a2", "5 write block=y"]
+  expect guesses([[start], again, ["5 finished repair=r"], [write_x]]) == ["1:4~2:2", "3:2~1:2"]
+  expect guesses([[start, "5 canceled repair=r", "5 queued repair=r block=x"], [write_x]])
+    .is_empty()
+}
+
+test "times tie only if they're the same to the nanosecond, in any zone" {
+  (time, is_tied) = each(
+    ("02:10:00.000000100Z", true),
+    ("03:10:00.0000001+01:00", true),
+    ("02:10:00.000000101Z", false),
+    ("02:10:01.000000100Z", false),
+  )
+  disks = Sheet { name: "disks", contents: "time,event,disk\n2026-12-09T{time},down,a1" }
+  contents = "time,event,block\n2026-12-09T02:10:00.000000100Z,write,x"
+  expect guesses_in(["x a1"], [disks, Sheet { name: "writes", contents }]).size == Int(is_tied)
+}
+
+test "the writes whose order is a guess agree with the model" (seed: u64, length: u8) {
+  story = model.make_story(seed, length / 2)
+  split = story.split(seed, tick: each(1, 4, 30))
+  sheets = split.logs.map(lines => log_of(lines.map(line => line[..])))
+  expect guesses_in(story.blocks.map(block => block[..]), sheets) == story.guesses(split)
+    .map(guess => "{split.places[guess.write].text()}~{split.places[guess.other].text()}")
+}
