@@ -72,7 +72,8 @@ Every file is CSV with a header. Columns can be in any order, and unknown ones a
 2. The starting placement has `block` and `disk`, with a row for each copy. All disks start in service.
 3. Any number of logs follow. Each has `time`, such as `2026-12-09T02:10:00Z`, and `event`, and the
    columns that its events need. They needn't be sorted. Records with the same time are applied in
-   the order of the files and their lines.
+   the order of the files and their lines. So name disk logs first, then writes, then repairs, since
+   repairs are a response to the other two.
 
 | Event | Columns | Meaning |
 |-|-|-|
@@ -107,6 +108,12 @@ at the start has been. The report lists those repairs, and writes that found no 
   share a disk failure, directly or through other shortages, form an **episode**.
 - A queued repair is **behind less urgent work** while its block is below target and has a copy to
   read, and a repair is running for a block that's further from loss at that moment.
+- A write's **order is a guess** if a different log has a record with exactly the same time, fraction
+  included, that starts or finishes a repair of its block, or is a `down`, `destroyed` or `returned`
+  of a disk that had a surviving copy of the block just before that time. The outcome counts those
+  writes, whether or not the other order would change anything, and a section lists each with the
+  first record that it ties with. Lines within one log are trusted. Ties without a write aren't
+  flagged, such as a repair that finishes as its source is destroyed, though they can matter too.
 
 NOTES.md has the finer rules.
 

@@ -337,6 +337,231 @@ test "a stale copy shows only its first destruction, however late that is" with 
   expect_run(["x a1 a2 b1 c1"], [("log.csv", log)], CommandResult { stdout })
 }
 
+test "a write that's taken after a return in the same second is flagged" with scenarios {
+  disks = """
+    2026-12-01T01:00:00Z,down,a1,,,
+    2026-12-01T02:00:00Z,returned,a1,,,
+    2026-12-01T03:00:00Z,destroyed,b1,,,
+    """
+  writes = """
+    2026-12-01T02:00:00Z,write,,x,,
+    """
+  stdout = """
+    1 block on 5 disks in 3 racks.
+    4 records from 2026-12-01 01:00:00 to 2026-12-01 03:00:00 UTC.
+
+    Outcome
+    -------
+    No data was destroyed.
+    Blocks that fell short, by the closest that each came to loss:
+      destroyed    none
+      unreachable  none
+      last copy    1 block (x)
+      one rack     none
+      degraded     none
+    Left with one surviving copy, reachable or not: 1 block (x)
+    The order of 1 write is a guess, which may change this outcome.
+
+    Episodes, closest to loss first
+    -------------------------------
+    #1 LAST COPY: block x at 2026-12-01 03:00:00, for 0s
+       Copies at its closest, 2026-12-01 03:00:00: 1 usable
+         a1 (rack A)  usable
+         b1 (rack B)  destroyed  destroyed 2026-12-01 03:00:00
+       Fell short: 1 block (x)
+       From 2026-12-01 03:00:00, and still short when the logs end
+
+    #2 LAST COPY: block x at 2026-12-01 01:00:00, for 1h
+       Copies at its closest, 2026-12-01 01:00:00: 1 usable, 1 unreachable
+         b1 (rack B)  usable
+         a1 (rack A)  unreachable  down 2026-12-01 01:00:00, back 2026-12-01 02:00:00
+       Fell short: 1 block (x)
+       From 2026-12-01 01:00:00 to 2026-12-01 02:00:00 (1h)
+
+    Writes whose order is a guess
+    -----------------------------
+    writes.csv:2  block x  taken after disks.csv:3
+
+    """
+  expect_run(["x a1 b1"], [("disks.csv", disks), ("writes.csv", writes)], CommandResult { stdout })
+}
+
+test "with the logs the other way around, the loss is reported and the write is flagged"
+    with scenarios {
+  writes = """
+    2026-12-01T02:00:00Z,write,,x,,
+    """
+  disks = """
+    2026-12-01T01:00:00Z,down,a1,,,
+    2026-12-01T02:00:00Z,returned,a1,,,
+    2026-12-01T03:00:00Z,destroyed,b1,,,
+    """
+  stdout = """
+    1 block on 5 disks in 3 racks.
+    4 records from 2026-12-01 01:00:00 to 2026-12-01 03:00:00 UTC.
+
+    Outcome
+    -------
+    DATA WAS DESTROYED.
+    Blocks that fell short, by the closest that each came to loss:
+      destroyed    1 block (x)
+      unreachable  none
+      last copy    none
+      one rack     none
+      degraded     none
+    The order of 1 write is a guess, which may change this outcome.
+
+    Episodes, closest to loss first
+    -------------------------------
+    #1 DESTROYED: block x at 2026-12-01 03:00:00
+       Copies at its closest, 2026-12-01 03:00:00: none survive
+         a1 (rack A)  stale      down 2026-12-01 01:00:00, back 2026-12-01 02:00:00
+         b1 (rack B)  destroyed  destroyed 2026-12-01 03:00:00
+       Fell short: 1 block (x)
+       From 2026-12-01 01:00:00, and still short when the logs end
+
+    Writes whose order is a guess
+    -----------------------------
+    writes.csv:2  block x  taken before disks.csv:3
+
+    """
+  expect_run(["x a1 b1"], [("writes.csv", writes), ("disks.csv", disks)], CommandResult { stdout })
+}
+
+test "guesses are cut by --top, and come just before the records that didn't count" with scenarios {
+  repairs = """
+    2026-12-01T02:00:00Z,started,c1,x,r1,b1
+    2026-12-01T02:10:00Z,finished,,,r1,
+    2026-12-01T03:00:00Z,started,b2,y,r2,c1
+    2026-12-01T03:10:00Z,finished,,,r2,
+    """
+  writes = """
+    2026-12-01T02:00:00Z,write,,x,,
+    2026-12-01T03:10:00Z,write,,y,,
+    """
+  disks = """
+    2026-12-01T01:00:00Z,destroyed,a1,,,
+    2026-12-01T02:00:00Z,down,b1,,,
+    2026-12-01T02:01:00Z,returned,b1,,,
+    """
+  stdout = """
+    2 blocks on 5 disks in 3 racks.
+    9 records from 2026-12-01 01:00:00 to 2026-12-01 03:10:00 UTC.
+
+    Outcome
+    -------
+    No data was destroyed.
+    Blocks that fell short, by the closest that each came to loss:
+      destroyed    none
+      unreachable  1 block (x)
+      last copy    1 block (y)
+      one rack     none
+      degraded     none
+    Left with one surviving copy, reachable or not: 2 blocks (x and 1 more)
+    The order of 2 writes is a guess, which may change this outcome.
+    1 record didn't count. See the last section.
+
+    Episodes, closest to loss first
+    -------------------------------
+    #1 UNREACHABLE: block x at 2026-12-01 02:00:00, for 1m
+       Copies at its closest, 2026-12-01 02:00:00: 0 usable, 1 unreachable
+         a1 (rack A)  destroyed    destroyed 2026-12-01 01:00:00
+         b1 (rack B)  unreachable  down 2026-12-01 02:00:00, back 2026-12-01 02:01:00
+       Fell short: 2 blocks (x and 1 more)
+       From 2026-12-01 01:00:00, and still short when the logs end
+
+    Repairs that queued behind less urgent work
+    -------------------------------------------
+    0 of 0 queued repairs.
+
+    Writes whose order is a guess
+    -----------------------------
+    writes.csv:2  block x  taken after repairs.csv:2
+    ... and 1 more
+
+    Finished repairs and writes that didn't count
+    ---------------------------------------------
+    repairs.csv:3  block x  the block was written while the repair ran
+
+    """
+  expect_run(
+    ["x a1 b1", "y a1 c1"],
+    [("repairs.csv", repairs), ("writes.csv", writes), ("disks.csv", disks)],
+    CommandResult { stdout },
+    "--top 1",
+  )
+}
+
+test "no guess comes of one log, a stale or unrelated disk, a queued repair or a fraction"
+    with scenarios {
+  disks = """
+    2026-12-01T01:00:00Z,down,a1,,,
+    2026-12-01T01:00:00Z,write,,x,,
+    2026-12-01T02:00:00Z,returned,a1,,,
+    2026-12-01T03:00:00Z,down,c1,,,
+    2026-12-01T04:00:00Z,down,b1,,,
+    2026-12-01T05:00:00Z,returned,b1,,,
+    """
+  other = """
+    2026-12-01T02:00:00Z,write,,x,,
+    2026-12-01T03:00:00Z,write,,x,,
+    2026-12-01T05:00:00.5Z,write,,x,,
+    """
+  repairs = """
+    2026-12-01T03:00:00Z,queued,,x,r1,
+    2026-12-01T06:00:00Z,canceled,,,r1,
+    """
+  stdout = """
+    1 block on 5 disks in 3 racks.
+    11 records from 2026-12-01 01:00:00 to 2026-12-01 06:00:00 UTC.
+
+    Outcome
+    -------
+    No data was destroyed.
+    Blocks that fell short, by the closest that each came to loss:
+      destroyed    none
+      unreachable  1 block (x)
+      last copy    none
+      one rack     none
+      degraded     none
+    Left with one surviving copy, reachable or not: 1 block (x)
+
+    Episodes, closest to loss first
+    -------------------------------
+    #1 UNREACHABLE: block x at 2026-12-01 04:00:00, for 1h
+       Copies at its closest, 2026-12-01 04:00:00: 0 usable, 1 unreachable
+         a1 (rack A)  stale        down 2026-12-01 01:00:00, back 2026-12-01 02:00:00
+         b1 (rack B)  unreachable  down 2026-12-01 04:00:00, back 2026-12-01 05:00:00
+       Fell short: 1 block (x)
+       From 2026-12-01 01:00:00, and still short when the logs end
+
+    Repairs that queued behind less urgent work
+    -------------------------------------------
+    0 of 1 queued repair.
+
+    """
+  expect_run(
+    ["x a1 b1"],
+    [("disks.csv", disks), ("other.csv", other), ("repairs.csv", repairs)],
+    CommandResult { stdout },
+  )
+}
+
+test "--block says nothing of a guess" with scenarios {
+  logs = [
+    ("disks.csv", "2026-12-01T01:00:00Z,down,a1,,,"),
+    ("writes.csv", "2026-12-01T01:00:00Z,write,,x,,"),
+  ]
+  stdout = """
+    Copies of block x, with times in UTC:
+      start                on a1, b1          2 usable in 2 racks
+      2026-12-01 01:00:00  a1 goes down       1 usable, 1 unreachable
+      2026-12-01 01:00:00  a write misses a1  1 usable
+
+    """
+  expect_run(["x a1 b1"], logs, CommandResult { stdout }, "--block x")
+}
+
 const example: [(Str, [u8])] = embed "../example/"
 
 test "the README's example" with scenarios {

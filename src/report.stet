@@ -23,6 +23,7 @@ pub fn Report.text(self, top: Count) -> Text {
   ranked = episodes.find(all_shortages)
   @add_episodes(edit page, ranked)
   @add_delays(edit page, delays.find(@history, @policy), ranked)
+  @add_guesses(edit page)
   @add_discounted(edit page)
   page.text
 }
@@ -87,6 +88,11 @@ fn Report.add_caveats(self, edit page: Page) {
   )
   if not in_doubt.is_empty() {
     page.line("STILL UNREACHABLE when the logs end: {@blocks_text(page, in_doubt)}")
+  }
+
+  if not @history.guesses.is_empty() {
+    writes = count(@history.guesses.size, "write", "writes")
+    page.line("The order of {writes} is a guess, which may change this outcome.")
   }
 
   if not @history.discounted.is_empty() {
@@ -193,6 +199,22 @@ fn Report.add_delay(self, edit page: Page, delay: Delay, episode_number: Int?) {
     ["waiting", @repair_text(delay.repair), copies_left(delay.margin)],
     ["running", @repair_text(delay.behind.repair), copies_left(delay.behind.margin)],
   ])
+}
+
+fn Report.add_guesses(self, edit page: Page) {
+  if @history.guesses.is_empty() { return }
+
+  page.heading("Writes whose order is a guess")
+  page.table("", @history.guesses.first_items(page.top).map(guess => {
+    order = if guess.write < guess.other { "before" } else { "after" }
+    [
+      @logs.place_of(@logs.records[guess.write]).text(),
+      "block {@cluster.blocks[guess.block].name}",
+      "taken {order} {@logs.place_of(@logs.records[guess.other]).text()}",
+    ]
+  }))
+
+  page.note_omitted("", @history.guesses.size)
 }
 
 fn Report.add_discounted(self, edit page: Page) {

@@ -3,11 +3,16 @@ import ./helpers { cluster_of, log_of }
 import ./history { Repair }
 import ./model { Story }
 import ./replay
+import ./sheet { Sheet }
 
 // Returns the report's lines, without the padding that lines up its tables.
 fn printed(story: Story, policy: Policy) -> List<Text> {
+  printed_from(story, [log_of(story.lines.map(line => line[..]))], policy)
+}
+
+fn printed_from(story: Story, sheets: [Sheet], policy: Policy) -> List<Text> {
   cluster = cluster_of(story.blocks.map(block => block[..]))
-  logs = Logs.read(cluster, [log_of(story.lines.map(line => line[..]))])
+  logs = Logs.read(cluster, sheets)
   text = Report { cluster, logs, history: replay.replay(cluster, logs), policy }.text(1000)
   text.lines().map(line => line.words().list().join(" "))
 }
@@ -152,4 +157,41 @@ test "each delayed repair is printed, with its episode" (seed: u64, length: u8, 
 
   titles = printed(story, Policy { copies }).filter(line => line.words().get(1) == "for")
   expect titles.sorted() == expected.sorted()
+}
+
+// Each log's name is its position.
+fn sheets_of(logs: [List<Text>]) -> List<Sheet> {
+  List.filled_by(logs.size, at => Sheet { ..log_of(logs[at].map(line => line[..])), name: "{at}" })
+}
+
+test "each write whose order is a guess is counted and listed" (seed: u64, length: u8) {
+  story = model.make_story(seed, length / 2)
+  split = story.split(seed, tick: each(1, 10))
+  rows = story.guesses(split).map(guess => {
+    (write, other) = (split.places[guess.write], split.places[guess.other])
+    order = if write.file < other.file { "before" } else { "after" }
+    "{write.text()} block x{guess.block} taken {order} {other.text()}"
+  })
+
+  lines = printed_from(story, sheets_of(split.logs), Policy {})
+  expect lines.filter(line => line.contains(" taken ")) == rows
+  expect lines.has("Writes whose order is a guess") == not rows.is_empty()
+  expect listed_after(lines, "The order of") == match rows.size {
+    0 => "none"
+    1 => "1 write is a guess, which may change this outcome."
+    else => "{rows.size} writes is a guess, which may change this outcome."
+  }
+}
+
+// This doesn't use the rule for ties, so that it would notice a kind that the rule leaves out.
+test "with no warning, it doesn't matter where the writes are named" (seed: u64, length: u8) {
+  story = model.make_story(seed, length / 4)
+  writes = story.lines.filter(line => line.contains(" write "))
+  others = story.lines.filter(line => not line.contains(" write "))
+  sheets = sheets_of([writes, others])
+  writes_first = printed_from(story, sheets, Policy {})
+  writes_last = printed_from(story, sheets.reversed(), Policy {})
+  if not (writes_first + writes_last).any(line => line.starts_with("The order of ")) {
+    expect writes_first.sorted() == writes_last.sorted()
+  }
 }
