@@ -35,6 +35,17 @@ pub type Logs { files: List<Text>, pub readonly records: List<Record> }
     every earlier in 0..later { @records[earlier].at <= @records[later].at }
   }
 
+  claim is_in_exact_order(@records)
+
+// Even within a microsecond.
+pub spec fn is_in_exact_order(records: [Record]) -> Bool {
+  every later in 0..records.size {
+    every earlier in 0..later {
+      (records[earlier].at, records[earlier].nanos) <= (records[later].at, records[later].nanos)
+    }
+  }
+}
+
 // Records with the same time stay in the order of their sheets and lines.
 pub fn Logs.read(cluster: Cluster, sheets: [Sheet]) -> Logs {
   var records = List<Record>()

@@ -10,7 +10,7 @@ import ./history {
 import ./logs { Details, Event, Job, Logs, Record }
 import ./rules
 import ./sheet { InvalidInput }
-import ./ties { Subject, Tie }
+import ./ties { Tie }
 
 type DiskState {
   failure: FailureId? = none,  // Set while the disk is out of service.
@@ -84,14 +84,25 @@ pub fn replay(cluster: Cluster, logs: Logs) -> History {
 
   claim if succeeds { result.is_in_time_order() }
 
+  // Every write whose order is a guess is listed as one, and no other write is.
+  claim if succeeds {
+    rules.are_true_guesses(cluster, logs.records, 0, logs.records.size, result.guesses)
+  }
+
   subjects = ties.subjects_of(logs.records)
-  var state = Replay.new(cluster), guesses = List<Guess>()
+  var state = Replay.new(cluster), guesses = List<Guess>(), next_time: Size = 0
   for done, record in logs.records {
     invariant identical(state.cluster, cluster) and state.blocks.items.size == cluster.blocks.size
     invariant state.is_true_to(logs.records[..done])
+    invariant done <= next_time <= logs.records.size and ties.begins_a_time(logs.records, next_time)
+    invariant rules.are_true_guesses(cluster, logs.records, 0, next_time, guesses)
 
-    if done == 0 or logs.records[done - 1].time() != record.time() {
-      guesses.append(state.guesses_from(logs.records, subjects, done))
+    if done == next_time {
+      tie = Tie.starting_at(logs.records, subjects, done)
+      found = state.guesses_in(tie)
+      proof guesses_add_up(cluster, logs.records, done, tie.end, guesses, found)
+      guesses.append(found)
+      next_time = tie.end
     }
 
     state.history.end = record.at
@@ -148,13 +159,25 @@ fn Replay.new(cluster: Cluster) -> Replay {
   Replay { cluster, disks, blocks, history: History { end: Moment.epoch(), timelines } }
 }
 
-// Looks ahead at all the records that have the same time as `start`, before any of them is applied.
-fn Replay.guesses_from(self, records: [Record], subjects: [Subject?], start: Size) -> List<Guess> {
-  tie = Tie.starting_at(records, subjects, start)
+// This looks ahead at the tie's records, before any of them is applied.
+fn Replay.guesses_in(self, tie: Tie) -> List<Guess> {
+  proved require @agrees_with(rules.events_of(tie.records[..tie.start]))
+  claim rules.are_true_guesses(@cluster, tie.records, tie.start, tie.end, result)
+
   var guesses = List<Guess>()
-  for write in start..tie.end {
-    if records[write].event is :write(block)
-        and tie.first_for_write(records[write].file, block, @blocks[block].copies) is some(other) {
+  for write in tie.start..tie.end {
+    invariant rules.are_true_guesses(@cluster, tie.records, tie.start, write, guesses)
+
+    record = tie.records[write]
+    :write(block) = record.event else continue
+    copies = @blocks[block].copies
+    prove rules.events_before(tie.records, record) == rules.events_of(tie.records[..tie.start])
+    prove every other: Int {
+      rules.is_tied(@cluster, tie.records, write, other)
+        == tie.bears_on(record.file, block, copies, other)
+    }
+
+    if tie.first_for_write(record.file, block, copies) is some(other) {
       guesses.push(Guess { write, block, other })
     }
   }

@@ -2,7 +2,7 @@
 // proved to agree with it. Each function says what's true after all of `events`.
 import ./cluster { BlockId, Cluster, DiskId }
 import ./copies { Copies }
-import ./history { Timeline }
+import ./history { Guess, Timeline }
 import ./logs { Event, Job, Record }
 import ./margin { Margin }
 
@@ -139,6 +139,59 @@ pub spec fn is_true_timeline(
     })
     and every count in 0..=timeline.changes.size {
       any done in 0..=records.size { lines_up(cluster, records, done, timeline, count) }
+    }
+}
+
+pub spec fn have_same_time(one: Record, other: Record) -> Bool {
+  one.at == other.at and one.nanos == other.nanos
+}
+
+// The events that came before any record with this one's time.
+pub spec fn events_before(records: [Record], record: Record) -> [Event] {
+  events_of(records[..records.find_where(each => have_same_time(each, record)) else records.size])
+}
+
+// Rule 8: the record at `write` is a write, and the one at `other` makes its order a guess.
+pub spec fn is_tied(cluster: Cluster, records: [Record], write: Int, other: Int) -> Bool {
+  written = records.get(write) else return false
+  record = records.get(other) else return false
+  :write(block) = written.event else return false
+  record.file != written.file and have_same_time(record, written) and match record.event {
+    :started(_, job) => job.block == block
+    :finished(repair, _) => job_of(events_of(records[..other]), repair)?.block == block
+    :down(disk) | :destroyed(disk) | :returned(disk) =>
+      survives(cluster, events_before(records, written), block, disk)
+    :write(_) | :queued(_, _) | :canceled(_, _) => false
+  }
+}
+
+// It names a write, that write's block, and the first record that it ties with.
+pub spec fn is_true_guess(cluster: Cluster, records: [Record], guess: Guess) -> Bool {
+  is_tied(cluster, records, guess.write, guess.other)
+    and records[guess.write].event == :write(guess.block)
+    and every earlier in 0..guess.other { not is_tied(cluster, records, guess.write, earlier) }
+}
+
+// Of the records from `start` up to `end`, each write that ties is listed once and in order, and
+// nothing else is.
+pub spec fn are_true_guesses(
+  cluster: Cluster,
+  records: [Record],
+  start: Int,
+  end: Int,
+  guesses: [Guess],
+) -> Bool {
+  opaque
+  (every guess in guesses {
+    start <= guess.write < end and is_true_guess(cluster, records, guess)
+  })
+    and (every at in 1..guesses.size { guesses[at - 1].write < guesses[at].write })
+    and every write in start..end {
+      every other in 0..records.size {
+        if is_tied(cluster, records, write, other) {
+          any guess in guesses { guess.write == write }
+        }
+      }
     }
 }
 

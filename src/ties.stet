@@ -2,14 +2,40 @@
 import ./cluster { BlockId, DiskId }
 import ./copies { Copies }
 import ./logs { Record }
+import ./rules
 
 // The disk that fails or returns, or the block whose repair starts or finishes.
 pub type Subject = disk(DiskId) | block(BlockId)
 
+pub spec fn subject_at(records: [Record], at: Int) -> Subject? {
+  record = records.get(at) else return none
+  match record.event {
+    :down(disk) | :destroyed(disk) | :returned(disk) => :disk(disk)
+    :started(_, job) => :block(job.block)
+    :finished(repair, _) =>
+      rules.job_of(rules.events_of(records[..at]), repair).map(job => Subject.block(job.block))
+    else => none
+  }
+}
+
+pub spec fn are_subjects_of(subjects: [Subject?], records: [Record]) -> Bool {
+  subjects.size == records.size
+    and every at, subject in subjects { subject == subject_at(records, at) }
+}
+
 // Returns each record's subject, or none if a write can't tie with it.
 pub fn subjects_of(records: [Record]) -> List<Subject?> {
+  claim are_subjects_of(result, records)
+
   var subjects = List<Subject?>(), running = Map<Text, BlockId>()
-  for record in records {
+  for done, record in records {
+    invariant subjects.size == done
+      and every at, subject in subjects { subject == subject_at(records, at) }
+    invariant every repair: Text {
+      running.get(repair) == rules.job_of(rules.events_of(records[..done]), repair)?.block
+    }
+
+    prove rules.events_of(records[..done + 1]) == rules.events_of(records[..done]) + [record.event]
     subjects.push(match record.event {
       :down(disk) | :destroyed(disk) | :returned(disk) => :disk(disk)
       :started(repair, job) => {
@@ -34,15 +60,54 @@ type Firsts { overall: Size, in_other_log: Size? = none }
 
 // The records from `start` up to `end` are all those that have one time.
 pub type Tie {
-  records: [Record],
-  start: Size,
+  pub readonly records: [Record],
+  pub readonly start: Size,
   pub readonly end: Size,
   firsts: Map<Subject, Firsts>,
 }
+  claim @start < @end <= @records.size
+  claim every at, record in @records {
+    rules.have_same_time(record, @records[@start]) == (@start <= at < @end)
+  }
+
+  claim are_firsts(@firsts, @records, @start, @end)
+
+spec fn are_firsts(firsts: Map<Subject, Firsts>, records: [Record], start: Int, end: Int) -> Bool {
+  0 <= start <= end <= records.size
+    and (every subject, seen in firsts {
+      start <= seen.overall < end
+        and subject_at(records, seen.overall) == subject
+        and if seen.in_other_log is some(at) {
+          start <= at < end
+            and subject_at(records, at) == subject
+            and records[at].file != records[seen.overall].file
+        }
+    })
+    and every at in start..end {
+      if subject_at(records, at) is some(subject) {
+        firsts.get(subject) is some(seen)
+          and seen.overall <= at
+          and (records[at].file == records[seen.overall].file
+            or (seen.in_other_log is some(other) and other <= at))
+      }
+    }
+}
+
+// No record before this position has the same time as the one at it.
+pub spec fn begins_a_time(records: [Record], at: Int) -> Bool {
+  not (0 < at < records.size and rules.have_same_time(records[at - 1], records[at]))
+}
 
 pub fn Tie.starting_at(records: [Record], subjects: [Subject?], start: Size) -> Tie {
+  proved require logs.is_in_exact_order(records) and are_subjects_of(subjects, records)
+  proved require start < records.size and begins_a_time(records, start)
+  claim result.records == records and result.start == start and begins_a_time(records, result.end)
+
   var end = start, firsts = Map<Subject, Firsts>()
   while end < records.size and records[end].time() == records[start].time() {
+    invariant are_firsts(firsts, records, start, end)
+    invariant every at in start..end { rules.have_same_time(records[at], records[start]) }
+
     if subjects[end] is some(subject) {
       edit seen = firsts.get_or_insert(subject, Firsts { overall: end })
       if seen.in_other_log is none and records[end].file != records[seen.overall].file {
@@ -56,13 +121,35 @@ pub fn Tie.starting_at(records: [Record], subjects: [Subject?], start: Size) -> 
   Tie { records, start, end, firsts }
 }
 
+// The record at this position is one of the tie's, is outside log `file`, and has this subject.
+spec fn Tie.has_outside(self, file: Int, subject: Subject, at: Int) -> Bool {
+  @start <= at < @end and @records[at].file != file and subject_at(@records, at) == subject
+}
+
+pub spec fn Tie.bears_on(self, file: Int, block: BlockId, copies: Copies, at: Int) -> Bool {
+  @has_outside(file, :block(block), at)
+    or (subject_at(@records, at) is some(:disk(disk))
+      and copies.survives_on(disk)
+      and @has_outside(file, :disk(disk), at))
+}
+
 // Returns the first record that ties with a write in log `file`, to a block that had these copies.
 pub fn Tie.first_for_write(self, file: Size, block: BlockId, copies: Copies) -> Size? {
+  claim if result is some(first) { @bears_on(file, block, copies, first) }
+  claim every at in @start..@end {
+    if @bears_on(file, block, copies, at) { result is some(first) and first <= at }
+  }
+
   subjects = (copies.usable + copies.unreachable).map(disk => Subject.disk(disk)) + [:block(block)]
   subjects.filter_map(subject => @first_outside(file, subject)).min()
 }
 
 fn Tie.first_outside(self, file: Size, subject: Subject) -> Size? {
+  claim if result is some(first) { @has_outside(file, subject, first) }
+  claim every at in @start..@end {
+    if @has_outside(file, subject, at) { result is some(first) and first <= at }
+  }
+
   seen = try @firsts.get(subject)
   if @records[seen.overall].file == file { seen.in_other_log } else { seen.overall }
 }

@@ -198,3 +198,16 @@ proof fn timeline_stays_true(
   records = past + [record]
   prove rules.lines_up(cluster, records, records.size, after, after.changes.size)
 }
+
+proof fn guesses_add_up(
+  cluster: Cluster,
+  records: [Record],
+  middle: Int,
+  end: Int,
+  earlier: [Guess],
+  later: [Guess],
+) {
+  require 0 <= middle <= end and rules.are_true_guesses(cluster, records, 0, middle, earlier)
+  require rules.are_true_guesses(cluster, records, middle, end, later)
+  claim rules.are_true_guesses(cluster, records, 0, end, earlier + later)
+}
