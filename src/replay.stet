@@ -171,6 +171,8 @@ fn Replay.guesses_in(self, tie: Tie) -> List<Guess> {
     record = tie.records[write]
     :write(block) = record.event else continue
     copies = @blocks[block].copies
+
+    // These are the copies that the rules ask about, from before any record of the write's time.
     prove rules.events_before(tie.records, record) == rules.events_of(tie.records[..tie.start])
     prove every other: Int {
       rules.is_tied(@cluster, tie.records, write, other)

@@ -106,7 +106,6 @@ pub fn Tie.starting_at(records: [Record], subjects: [Subject?], start: Size) -> 
   var end = start, firsts = Map<Subject, Firsts>()
   while end < records.size and records[end].time() == records[start].time() {
     invariant are_firsts(firsts, records, start, end)
-    invariant every at in start..end { rules.have_same_time(records[at], records[start]) }
 
     if subjects[end] is some(subject) {
       edit seen = firsts.get_or_insert(subject, Firsts { overall: end })

@@ -194,9 +194,6 @@ proof fn timeline_stays_true(
     after.latest_margin(),
   )
   claim rules.is_true_timeline(cluster, past + [record], block, after)
-
-  records = past + [record]
-  prove rules.lines_up(cluster, records, records.size, after, after.changes.size)
 }
 
 proof fn guesses_add_up(
