@@ -61,3 +61,15 @@ expect_text 'last copy    1 block (planted)'
 expect_text '#1 LAST COPY: block planted at 2026-12-28 00:00:01'
 expect_text 'r-planted for block planted, in episode #1'
 tr -d , < out | grep -qF "; $repairs less urgent repairs started ahead of it"
+
+# Every block is now written just as the rack is destroyed. The order is a guess for each block that
+# was in that rack, and each of those has one repair.
+awk -v blocks="$blocks" 'BEGIN {
+  print "time,event,block"
+  for (block = 0; block < blocks; block++) print "2026-12-28T00:00:00Z,write,b" block
+}' > tied.csv
+
+"$PROGRAM" racks.csv placement.csv disks.csv writes.csv tied.csv repairs.csv > out
+expect_text 'tied.csv:2  '
+expect_text 'taken after disks.csv:'
+tr -d , < out | grep -qF "The order of $repairs writes is a guess"
