@@ -67,5 +67,5 @@ These are finer points:
 - A repair that starts and ends at the same time delays nothing.
 - Delayed repairs are ranked by how close their block was to loss, and then by their time behind.
 - Records are put in order to the nanosecond, and durations are measured to the microsecond. A leap
-  second is read as the second after it.
+  second is read as the second after it. Times that are then the same are a tie.
 - Times are printed in UTC, without fractions of a second. Control characters in names are replaced.

@@ -163,6 +163,13 @@ that are given for it are a real case of that, and delays are in order of closen
 That this was its most urgent moment, its time behind, how many passed it and its episode's number
 are only tested.
 
+**Guesses (rule 8).** For any log that's accepted, it's proved that the replay finds every write whose
+order is a guess and no other, each once and in the order applied, with its block and the first record
+that it ties with. The count and the rows that are printed for them are only tested.
+
+**Stale copies (rule 9).** Given the times kept for each failure, it's proved that the first later
+destruction of its disk is found, if there is one. Showing it on a stale row is only tested.
+
 **The rest is only tested.** That includes which copy is called stale, destroyed or unreachable at an
 episode's worst moment, the failures shown for an episode, and the blocks listed in the outcome.
 These, and most of what's called tested above, are compared with an independent model on generated
