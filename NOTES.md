@@ -1,7 +1,12 @@
 # Notes
 
 ## Open questions
-None.
+1. Should a stale row show a `dropped` or `corrupt` record that comes after its block was deleted?
+   The block's history has ended, but the row is to end with the first such record. For now it's
+   shown, as a later destruction of the disk is.
+2. Can a write to a deleted block be a guess? For now it can, by a repair or a `dropped` or `corrupt`
+   record of that block, like any write that didn't count. It can't by a disk's record, since a deleted
+   block has no surviving copy.
 
 ## Rules that must always hold
 1. A repair copy never counts before it has finished.
@@ -14,6 +19,10 @@ None.
 7. A repair is shown as delayed exactly when it waited while less urgent work ran.
 8. Every write whose order is a guess is counted as one, and no other write is.
 9. A stale copy whose disk is later destroyed is never shown without that destruction.
+10. Deleting a block never counts as a loss, and never hides what happened to it before.
+11. A dropped or corrupt copy never counts again, unless a finished repair replaces it.
+12. Logs without `created`, `deleted`, `dropped` or `corrupt` give the same answers as they did before
+    those events were added.
 
 ## Other rules
 The owner has settled these:
@@ -33,12 +42,24 @@ The owner has settled these:
   fewest copies that survived.
 - Of two records with the same time, the first is the one in the earlier file on the command line, or
   on the earlier line. A write's order is a guess if a different log has a record with exactly its
-  time that starts or finishes a repair of its block, or is about a disk that had a surviving copy of
-  its block just before any record of that time. The report counts and lists those writes, each with
-  the first record that it ties with, even if the order made no difference or the write didn't count.
+  time that starts or finishes a repair of its block, is a `dropped` or `corrupt` of its block, or is
+  about a whole disk that had a surviving copy of its block just before any record of that time. The
+  report counts and lists those writes, each with the first record that it ties with, even if the
+  order made no difference or the write didn't count. Creations and deletions make no guess.
 - A write that finds no reachable copy has failed, so no disk missed it. The report lists it.
-- No block is created, and no copy deleted, during the period. A record that names an unknown block
-  is refused.
+- A record is refused if its block is neither placed nor created, or is created by a later record.
+- A created block is like a placed one that started with the copies that it got, target included. A
+  listed disk that's out of service gets none, and the record is listed once as not counting. It's
+  refused if no listed disk is in service, one is listed twice, or the name has ever been used.
+- Created blocks follow placed ones, in order of creation. The report's first line counts every block.
+- A block's history ends at its deletion, as do any shortage and its time at that level. Later writes
+  and finished repairs don't count, always because "the block had been deleted". Other later records
+  about it, except `created`, change no copies. A `deleted` record that names a disk is refused.
+- Once a block is deleted, its waiting repairs aren't behind anything, and its running repairs are
+  less urgent than any other.
+- A `dropped` or `corrupt` record destroys one copy, usable or unreachable, and is a failure of its
+  own, unless the disk has no surviving copy of the block. For a running repair of that block it's the
+  destruction of that source, but it doesn't spoil a repair onto that disk.
 - A failure that leaves a block at its target isn't to blame, unless it costs the block a surviving
   copy during a later shortage. So with `--copies 2`, a block that loses two of three disks is shown
   with just the second.
@@ -46,6 +67,7 @@ The owner has settled these:
   has no episode until it loses a copy.
 - If a stale copy's times show no destruction, its row ends with the first time that its disk is
   destroyed later in the logs, even after the episode's closest moment. The row still says `stale`.
+  After any destruction comes the first `dropped` or `corrupt` record for that copy since it went stale.
 - Names are compared exactly, apart from white space at their ends, so `A` and `a` are two racks.
 
 These are finer points:
@@ -61,6 +83,12 @@ These are finer points:
   A repeated `returned` record is refused, since it may mean that an outage wasn't logged.
 - A disk that's down for only the middle of a repair doesn't spoil it.
 - A repair's source is the one on its `started` record. One that's only named at its end isn't used.
+- A source that's dropped or corrupt is given as the reason that a repair didn't count, even if it had
+  already gone stale. That's so for a destroyed disk too.
+- A blank in a `created` record's list of disks, as in `a1;`, is refused.
+- For a created block, `--block` names only the disks that got a copy. It leaves out records that
+  change no copy, such as the drop of a stale one or a second deletion.
+- The records of a deleted block's repairs still have to agree with each other.
 - A destroyed block stays destroyed. Later writes and repairs of it don't count.
 - A repair that never ends is taken to wait or run until the last record in any log.
 - A repair's name can be used again once it has finished or been canceled.
