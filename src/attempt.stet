@@ -2,7 +2,8 @@
 import ./cluster { DiskId }
 import ./history { Reason }
 
-// A disk that a repair may be reading from, and how many times it has been destroyed so far.
+// A disk that a repair may be reading from, and how many times the block has been wiped from it so
+// far, whether alone or with the whole disk.
 pub data Source { disk: DiskId, wipes: Int }
 
 // What a repair depends on. This is noted when it starts, and again when it finishes.
@@ -15,7 +16,7 @@ pub data Conditions {
   block_is_destroyed: Bool,
 }
 
-// Some disk that the repair could read when it started hasn't been destroyed since.
+// Some copy that the repair could read when it started hasn't been destroyed since.
 spec fn has_intact_source(start: Conditions, finish: Conditions) -> Bool {
   any was in start.sources {
     any now in finish.sources { now.disk == was.disk and now.wipes == was.wipes }

@@ -1,19 +1,23 @@
 // What happened to each disk and block, as rebuilt from the logs.
 import ./cluster { BlockId, DiskId }
-import ./logs { Record }
+import ./logs { Record, Removal }
 import ./margin { Margin }
 
 pub type FailureId = index of History.failures
 pub type RepairId = index of History.repairs
 
-// One spell of a disk being out of service. A disk that goes down and is then found to be destroyed
-// has had one failure.
+// One spell of a disk being out of service, or the loss of one copy from it. A disk that goes down
+// and is then found to be destroyed has had one failure.
 pub data Failure {
   disk: DiskId,
   began: Moment,
   destroyed: Moment? = none,
   returned: Moment? = none,
+  // Set if it's only of one copy. The disk itself then isn't destroyed, and doesn't return.
+  lost_copy: LostCopy? = none,
 }
+
+pub data LostCopy { block: BlockId, why: Removal }
 
 // A repair may start without being queued, and be canceled without having started. It has ended
 // once it's finished or canceled.

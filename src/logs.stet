@@ -8,10 +8,14 @@ pub type Event =
   | destroyed(DiskId)
   | returned(DiskId)
   | write(BlockId)
+  | removed(block: BlockId, disk: DiskId, why: Removal)
   | queued(repair: Text, block: BlockId)
   | started(repair: Text, job: Job)
   | finished(repair: Text, details: Details)
   | canceled(repair: Text, details: Details)
+
+// Why one copy is gone. The two differ only in the word that's shown.
+pub type Removal = dropped | corrupt
 
 // What a repair copies, and where to.
 pub data Job { block: BlockId, target: DiskId, source: DiskId? }
@@ -80,6 +84,8 @@ fn read_event(cluster: Cluster, rows: Rows) -> Event {
     "destroyed" => :destroyed(read_whole_disk(cluster, rows))
     "returned" => :returned(read_whole_disk(cluster, rows))
     "write" => :write(cluster.block_in(rows))
+    "dropped" => :removed(cluster.block_in(rows), cluster.disk_in(rows, "disk"), :dropped)
+    "corrupt" => :removed(cluster.block_in(rows), cluster.disk_in(rows, "disk"), :corrupt)
     "queued" => :queued(rows.required("repair"), cluster.block_in(rows))
     "started" => :started(rows.required("repair"), read_job(cluster, rows))
     "finished" => :finished(rows.required("repair"), read_details(cluster, rows))

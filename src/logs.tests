@@ -83,6 +83,14 @@ test "a disk's record is refused unless its block is blank" {
   expect refusal("{start},a1,") == "accepted" and refusal("{start},a1, \u{a0}") == "accepted"
 }
 
+test "the loss of one copy needs both its block and its disk" {
+  start = "time,event,disk,block\n2026-12-09T02:10:00Z,{each("dropped", "corrupt")}"
+  expect refusal("{start},a1,") == "log.csv:2: the block is missing"
+  expect refusal("{start},,x") == "log.csv:2: the disk is missing"
+  expect refusal("{start},a1,y") == "log.csv:2: block y isn't in the placement"
+  expect refusal("{start},d1,x") == "log.csv:2: disk d1 isn't in the rack layout"
+}
+
 type Extra = id | note | blank | disk | source
 
 test "only a column that's read has to be unique" (before: List<Extra>, after: List<Extra>) {

@@ -562,6 +562,47 @@ test "--block says nothing of a guess" with scenarios {
   expect_run(["x a1 b1"], logs, CommandResult { stdout }, "--block x")
 }
 
+test "a move makes no episode, and its old disk no longer matters" with scenarios {
+  log = """
+    2026-12-01T01:00:00Z,started,c1,x,m1,a1
+    2026-12-01T01:10:00Z,finished,,,m1,
+    2026-12-01T01:10:00Z,dropped,a1,x,,
+    2026-12-01T02:00:00Z,destroyed,a1,,,
+    2026-12-01T02:30:00Z,dropped,a2,x,,
+    2026-12-01T03:00:00Z,down,b1,,,
+    2026-12-01T03:20:00Z,returned,b1,,,
+    """
+  stdout = """
+    1 block on 5 disks in 3 racks.
+    7 records from 2026-12-01 01:00:00 to 2026-12-01 03:20:00 UTC.
+
+    Outcome
+    -------
+    No data was destroyed.
+    Blocks that fell short, by the closest that each came to loss:
+      destroyed    none
+      unreachable  none
+      last copy    1 block (x)
+      one rack     none
+      degraded     none
+
+    Episodes, closest to loss first
+    -------------------------------
+    #1 LAST COPY: block x at 2026-12-01 03:00:00, for 20m
+       Copies at its closest, 2026-12-01 03:00:00: 1 usable, 1 unreachable
+         c1 (rack C)  usable
+         b1 (rack B)  unreachable  down 2026-12-01 03:00:00, back 2026-12-01 03:20:00
+       Fell short: 1 block (x)
+       From 2026-12-01 03:00:00 to 2026-12-01 03:20:00 (20m)
+
+    Repairs that queued behind less urgent work
+    -------------------------------------------
+    0 of 0 queued repairs.
+
+    """
+  expect_run(["x a1 b1"], [("log.csv", log)], CommandResult { stdout })
+}
+
 const example: [(Str, [u8])] = embed "../example/"
 
 test "the README's example" with scenarios {

@@ -28,6 +28,7 @@ pub data Frame {
   counts: List<Counts>,
   holdings: List<List<Holding>>,  // For each block and disk.
   failure: List<Int?>,            // For each disk, the failure that has it out of service.
+  copy_failure: Int?,             // The record's own failure, if it took one surviving copy.
   // For each block, the failures through which this record cost it a copy.
   blamed: List<List<Int>>,
   waiting: List<(Int, Int)>,  // Each waiting repair, and its block.
@@ -43,6 +44,7 @@ type Task { number: Int, name: Text, block: Int, copying: Copying? = none }
 
 type World {
   rng: random.Rng,
+  has_churn: Bool,                 // Without it, only disks, writes and repairs are logged.
   versions: List<List<Int>> = [],  // The version that each block has on each disk.
   latest: List<Int> = List.filled(block_count, 0),
   failure: List<Int?> = List.filled(6, none),
@@ -53,7 +55,8 @@ type World {
 }
 
 pub fn make_story(seed: u64, length: Int) -> Story {
-  var world = World { rng: random.new(seed) }, story = Story {}, minute = 0
+  var world = World { rng: random.new(seed), has_churn: seed % 2 == 1 }
+  var story = Story {}, minute = 0
   for block in 0..block_count {
     var disks: List<Int> = [0, 1, 2, 3, 4, 5]
     world.rng.shuffle(edit disks)
@@ -94,10 +97,12 @@ fn World.counts(self, block: Int) -> Counts {
 }
 
 fn World.frame(self, minute: Int, before: World) -> Frame {
+  is_of_copy = @failure_count > before.failure_count and @failure == before.failure
+  copy_failure: Int? = if is_of_copy { before.failure_count } else { none }
   blamed = List.filled_by(block_count, block => [0, 1, 2, 3, 4, 5].filter_map(disk => {
     went_away = before.is_usable(block, disk) and not @is_usable(block, disk)
     was_lost = before.survives(block, disk) and not @survives(block, disk)
-    if went_away or was_lost { @failure[disk] } else { none }
+    if went_away or was_lost { copy_failure else @failure[disk] } else { none }
   }))
 
   Frame {
@@ -108,6 +113,7 @@ fn World.frame(self, minute: Int, before: World) -> Frame {
       block => List.filled_by(6, disk => @holding(block, disk)),
     ),
     failure: @failure,
+    copy_failure,
     blamed,
     waiting: @tasks.filter(task => task.copying is none).map(task => (task.number, task.block)),
     running: @tasks.filter(task => task.copying is not none).map(task => (task.number, task.block)),
@@ -119,7 +125,7 @@ fn World.frame(self, minute: Int, before: World) -> Frame {
 fn World.step(edit self) -> Text? {
   disk = @rng.below(6)
   block = @rng.below(block_count)
-  match @rng.below(40) {
+  match @rng.below(if @has_churn { 44 } else { 40 }) {
     0 => @destroy(disk)
     1..=4 => {
       @fail_disk(disk)
@@ -139,7 +145,8 @@ fn World.step(edit self) -> Text? {
       task = @new_task(block)
       @start_task(task, disk)
     }
-    else => @advance_task(disk)
+    29..=39 => @advance_task(disk)
+    else => @remove_copy(block, disk)
   }
 }
 
@@ -168,6 +175,19 @@ fn World.destroy(edit self, disk: Int) -> Text {
   }
 
   "destroyed disk={disk_names[disk]}"
+}
+
+fn World.remove_copy(edit self, block: Int, disk: Int) -> Text {
+  if @survives(block, disk) { @failure_count += 1 }
+  @versions[block][disk] = no_data
+  for edit task in @tasks {
+    if task.block == block and edit task.copying is some(copying) {
+      copying.sources.retain(source => source != disk)
+      if copying.sources.is_empty() { copying.version = no_data }
+    }
+  }
+
+  "{if @rng.below(2) == 0 { "dropped" } else { "corrupt" }} block=x{block} disk={disk_names[disk]}"
 }
 
 fn World.write(edit self, block: Int) -> Text {
@@ -274,8 +294,28 @@ pub fn Story.copies_at_worst(self, gap: Gap) -> List<Copy> {
       :nothing => "destroyed"
     }
 
-    Copy { disk: disk_names[disk], fate, failure: frame.failure[disk] }
+    own_failure = if fate == "destroyed" { frame.copy_failure } else { none }
+    Copy { disk: disk_names[disk], fate, failure: own_failure else frame.failure[disk] }
   })
+}
+
+// A record that says that one copy is gone. `word` is its event.
+pub data Gone { minute: Int, word: Text, block: Text, disk: Text }
+
+fn Story.gone_at(self, record: Int) -> Gone? {
+  words = @lines[record].words().list()
+  if words[1] is not "dropped" | "corrupt" { return none }
+  Gone {
+    minute: @frames[record + 1].minute,
+    word: words[1],
+    block: words[2].trim_prefix("block="),
+    disk: words[3].trim_prefix("disk="),
+  }
+}
+
+// Returns none if the failure is of a whole disk.
+pub fn Story.copy_lost_in(self, failure: Int) -> Gone? {
+  @gone_at((try @frames.find_where(frame => frame.copy_failure == failure)) - 1)
 }
 
 // A failure's disk, and the minutes in which it began, was first logged as destroyed, and ended.
@@ -393,13 +433,14 @@ pub fn Story.guesses(self, split: Split) -> List<Guess> {
   guesses
 }
 
-// The record starts or finishes a repair of the block, or is about a disk that had it in that
-// frame.
+// The record starts or finishes a repair of the block, says that a copy of it is gone, or is about
+// a whole disk that had it in that frame.
 fn Story.bears_on(self, record: Int, block: Int, frame: Int) -> Bool {
   words = @lines[record].words().list()
   match words[1] {
     "started" | "finished" => @frames[record].running.count(run => run.1 == block)
       != @frames[record + 1].running.count(run => run.1 == block)
+    "dropped" | "corrupt" => words[2] == "block=x{block}"
     "down" | "destroyed" | "returned" => [0, 1, 2, 3, 4, 5].any(
       disk => words[2] == "disk={disk_names[disk]}"
         and @frames[frame].holdings[block][disk] == :latest

@@ -5,9 +5,10 @@ import ./attempt { Conditions, Source }
 import ./cluster { BlockId, Cluster, DiskId }
 import ./copies { Copies }
 import ./history {
-  Cause, Discounted, Failure, FailureId, Guess, History, Reason, Repair, RepairId, Timeline,
+  Cause, Discounted, Failure, FailureId, Guess, History, LostCopy, Reason, Repair, RepairId,
+  Timeline,
 }
-import ./logs { Details, Event, Job, Logs, Record }
+import ./logs { Details, Event, Job, Logs, Record, Removal }
 import ./rules
 import ./sheet { InvalidInput }
 import ./ties { Tie }
@@ -34,6 +35,7 @@ type Replay {
   disks: SideTable<DiskId, DiskState>,
   blocks: SideTable<BlockId, BlockState>,
   open_repairs: Map<Text, OpenRepair> = Map(),
+  removals: Map<(BlockId, DiskId), Int> = Map(),  // How often each copy was dropped or corrupt.
   history: History,
 }
   // A disk lists every block that has a surviving copy on it, so its failure can't miss one.
@@ -195,6 +197,7 @@ fn Replay.apply(edit self, record: Record) {
     :destroyed(disk) => @destroy(disk, record.at)
     :returned(disk) => @bring_back(disk, record.at)
     :write(block) => @write(block, record)
+    :removed(block, disk, why) => @remove_copy(block, disk, why, record.at)
     :queued(name, block) => @queue_repair(name, block, record.at)
     :started(name, job) => @start_repair(name, job, record.at)
     :finished(name, details) => @finish_repair(name, details, record)
@@ -236,7 +239,8 @@ fn Replay.bring_back(edit self, disk: DiskId, at: Moment) {
 }
 
 fn Replay.unexpected_return(self, disk: DiskId) -> Contradiction {
-  reason = match @history.failures.last_where(failure => failure.disk == disk)?.returned {
+  latest = @history.failures.last_where(each => each.disk == disk and each.lost_copy is none)
+  reason = match latest?.returned {
     some(at) => "hasn't failed since it returned at {at}"
     none => "no earlier record has it failing"
   }
@@ -264,6 +268,18 @@ fn Replay.write(edit self, block: BlockId, record: Record) {
   failures = missed.map(disk => @disks[disk].failure else panic("an unreachable disk is down"))
   margin = @blocks[block].copies.margin(@cluster.disks)
   @history.timelines[block].add(record.at, :missed_write(failures), margin)
+}
+
+fn Replay.remove_copy(edit self, block: BlockId, disk: DiskId, why: Removal, at: Moment) {
+  claim @follows(old self, :removed(block, disk, why), at)
+
+  @removals.increment((block, disk))
+  if not @blocks[block].copies.destroy(disk) { return }
+
+  @history.failures.push(Failure { disk, began: at, lost_copy: LostCopy { block, why } })
+  failure = FailureId.at(@history.failures, @history.failures.size - 1)
+  margin = @blocks[block].copies.margin(@cluster.disks)
+  @history.timelines[block].add(at, :destroyed(failure), margin)
 }
 
 fn Replay.queue_repair(edit self, name: Str, block: BlockId, at: Moment) {
@@ -347,7 +363,7 @@ fn Replay.flaw_in(self, run: Run) -> Reason? {
 
   finish = @conditions_for(run.job, run.start.sources.map(source => source.disk))
   prove every source in run.start.sources {
-    finish.sources.has(source) == (source.wipes == @wipes(source.disk))
+    finish.sources.has(source) == (source.wipes == @copy_wipes(run.job.block, source.disk))
   }
 
   prove finish.block_is_destroyed == every disk: DiskId { not @survives(run.job.block, disk) }
@@ -368,7 +384,7 @@ fn Replay.add_copy(edit self, job: Job, repair: RepairId, at: Moment) {
   }
 
   claim every block: BlockId { @writes(block) == (old self).writes(block) }
-  claim @continues(old self, at)
+  claim identical(@removals, old @removals) and @continues(old self, at)
 
   if not @blocks[job.block].copies.add(job.target) { return }
   @disks[job.target].blocks.push(job.block)
@@ -422,7 +438,10 @@ fn Replay.conditions_for(self, job: Job, sources: [DiskId]) -> Conditions {
     writes: block.writes,
     target_is_up: @disks[job.target].failure is none,
     target_wipes: @disks[job.target].wipes,
-    sources: sources.map(disk => Source { disk, wipes: @disks[disk].wipes }),
+    sources: sources.map(disk => Source {
+      disk,
+      wipes: @disks[disk].wipes + (@removals.get((job.block, disk)) else 0),
+    }),
     block_is_destroyed: block.copies.is_destroyed(),
   }
 }

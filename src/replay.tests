@@ -131,6 +131,41 @@ test "a repair that names no source is spoiled once all that it could have read 
   expect counts(lines) == "2/3 1/2 0/1" and reasons(lines) == ["source_destroyed"]
 }
 
+test "a copy that's dropped or corrupt doesn't return with its disk, but can be repaired" {
+  gone = "2 {each("dropped", "corrupt")} block=x disk=a1"
+  expect counts([gone, "3 down disk=a1", "4 returned disk=a1"]) == "2/2"
+  expect counts(["1 down disk=a1", gone, "3 returned disk=a1"]) == "2/3 2/2"
+  expect counts([gone, "3 started repair=r block=x disk=a1", finish_copy]) == "2/2 3/3"
+}
+
+test "dropping a copy that doesn't survive is no failure" {
+  drop = "3 dropped block=x disk=a1"
+  expect history_of(["1 dropped block=x disk=a2"]).failures.is_empty()
+  expect history_of([drop, drop]).failures.size == 1
+  expect history_of(["1 down disk=a1", "2 write block=x", drop]).failures.size == 1
+}
+
+test "the loss of one copy isn't a failure that its disk can return from" {
+  expect refusal(["1 corrupt block=x disk=a1", "2 returned disk=a1"])
+    == "log.csv:3: disk a1 returns, but no earlier record has it failing"
+}
+
+test "a dropped copy spoils a repair that reads it, even if it's put back" {
+  drop = "4 dropped block=x disk=b1"
+  put_back = ["5 started repair=s block=x disk=b1", "6 finished repair=s"]
+  expect reasons([start_copy, drop, finish_copy]) == ["source_destroyed"]
+  expect reasons([start_copy, drop, put_back[0], put_back[1], finish_copy]) == ["source_destroyed"]
+  expect reasons([start_copy, "3 down disk=b1", "3 write block=x", drop, finish_copy])
+    == ["source_destroyed"]
+}
+
+test "a dropped copy spoils no other repair" {
+  other = each("block=x disk=a2", "block=x disk=c1", "block=y disk=b1")
+  expect reasons([start_copy, "4 dropped {other}", finish_copy]).is_empty()
+  expect counts(["3 started repair=r block=x disk=a1", "4 corrupt block=x disk=a1", finish_copy])
+    == "2/2 3/3"
+}
+
 test "a repair's records have to come in order, and its name can then be used again" {
   queue = "2 queued repair=r block=x"
   expect refusal([finish_copy]) == "log.csv:2: repair r ends, but isn't waiting or running"

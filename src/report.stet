@@ -140,7 +140,7 @@ fn Report.add_episode(
   if not others.is_empty() {
     page.line("   Other failures in this episode:")
     failures = others.first_items(page.top).map(id => @history.failures[id])
-    page.table("     ", failures.map(each => [@disk_text(each.disk), failure_text(each)]))
+    page.table("     ", failures.map(each => [@disk_text(each.disk), @failure_text(each)]))
     page.note_omitted("     ", others.size)
   }
 
@@ -242,13 +242,17 @@ fn Report.times_text(self, state: CopyState, later_destructions: [Moment?]) -> T
   if state.fate == :stale
       and failure.destroyed is none
       and later_destructions[Int(id)] is some(at) {
-    return "{failure_text(failure)}, destroyed {moment(at)}"
+    return "{@failure_text(failure)}, destroyed {moment(at)}"
   }
 
-  failure_text(failure)
+  @failure_text(failure)
 }
 
-fn failure_text(failure: Failure) -> Text {
+fn Report.failure_text(self, failure: Failure) -> Text {
+  if failure.lost_copy is some(lost) {
+    return "copy of {@cluster.blocks[lost.block].name} {lost.why.name} {moment(failure.began)}"
+  }
+
   var parts = List<Text>()
   if failure.destroyed != failure.began { parts.push("down {moment(failure.began)}") }
   if failure.destroyed is some(at) { parts.push("destroyed {moment(at)}") }

@@ -21,7 +21,12 @@ fn clock(minute: Int) -> Text {
   "1970-01-01 {(minute / 60).zero_pad(2)}:{(minute % 60).zero_pad(2)}:00"
 }
 
-fn outage_text(outage: model.Outage) -> Text {
+fn failure_times(story: Story, failure: Int) -> Text {
+  if story.copy_lost_in(failure) is some(gone) {
+    return "copy of {gone.block} {gone.word} {clock(gone.minute)}"
+  }
+
+  outage = story.outage(failure)
   down = "down {clock(outage.began)}"
   destroyed =
     outage.destroyed else return down + (outage.returned.map(at => ", back {clock(at)}") else "")
@@ -34,7 +39,7 @@ fn outage_text(outage: model.Outage) -> Text {
 // The rows that the table of copies should have for a gap, in order of disk.
 fn copy_rows(story: Story, gap: model.Gap) -> List<Text> {
   story.copies_at_worst(gap).map(each => {
-    failure = each.failure.map(id => " {outage_text(story.outage(id))}") else ""
+    failure = each.failure.map(id => " {failure_times(story, id)}") else ""
     row = "{each.disk} (rack {each.disk[..1]}) {each.fate}{failure}"
     if each.fate != "stale" or row.contains("destroyed") { return row }
 
@@ -81,8 +86,8 @@ fn episode_ending(story: Story, group: [model.Gap], closest: model.Gap) -> List<
   in_table = Set.of(story.copies_at_worst(closest).filter_map(each => each.failure))
   failures = Set.of(group.flat_map(gap => story.failures_in(gap).keys()))
   var lines = failures.difference(in_table).keys().sorted().map(id => {
-    outage = story.outage(id)
-    "{outage.disk} (rack {outage.disk[..1]}) {outage_text(outage)}"
+    disk = story.copy_lost_in(id)?.disk else story.outage(id).disk
+    "{disk} (rack {disk[..1]}) {failure_times(story, id)}"
   })
 
   if not lines.is_empty() { lines.insert(0, "Other failures in this episode:") }

@@ -35,6 +35,7 @@ pub spec fn survives(cluster: Cluster, events: [Event], block: BlockId, disk: Di
   survived = survives(cluster, past, block, disk)
   match event {
     :destroyed(each) => survived and each != disk
+    :removed(each, from, _) if each == block => survived and from != disk
     :write(each) if each == block =>
       survived and (is_up(past, disk) or not is_reachable(cluster, past, block))
     :finished(repair, _) => survived
@@ -70,6 +71,7 @@ pub spec fn is_copying(cluster: Cluster, events: [Event], repair: Text, source: 
       and is_up(past, source)
       and is_up(past, job.target)
     :destroyed(disk) => was_copying and disk != source and disk != job.target
+    :removed(block, disk, _) if block == job.block => was_copying and disk != source
     :write(block) if block == job.block => was_copying and not is_reachable(cluster, past, block)
     else => was_copying
   }
@@ -157,6 +159,7 @@ pub spec fn is_tied(cluster: Cluster, records: [Record], write: Int, other: Int)
   record = records.get(other) else return false
   :write(block) = written.event else return false
   record.file != written.file and have_same_time(record, written) and match record.event {
+    :removed(each, _, _) => each == block
     :started(_, job) => job.block == block
     :finished(repair, _) => job_of(events_of(records[..other]), repair)?.block == block
     :down(disk) | :destroyed(disk) | :returned(disk) =>
@@ -224,7 +227,7 @@ pub proof fn a_repair_only_copies_what_survives(
   }
 }
 
-// Rule 4: nothing but the destruction of a disk takes a block's last copy.
+// Rule 4: a block only loses its last copy if that's dropped or corrupt, or its disk is destroyed.
 pub proof fn an_outage_never_destroys_a_block(
   cluster: Cluster,
   past: [Event],
@@ -232,7 +235,7 @@ pub proof fn an_outage_never_destroys_a_block(
   block: BlockId,
 ) {
   claim if event is not :destroyed(_) and is_destroyed(cluster, past + [event], block) {
-    is_destroyed(cluster, past, block)
+    is_destroyed(cluster, past, block) or (event is :removed(each, _, _) and each == block)
   }
 }
 

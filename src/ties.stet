@@ -4,13 +4,15 @@ import ./copies { Copies }
 import ./logs { Record }
 import ./rules
 
-// The disk that fails or returns, or the block whose repair starts or finishes.
+// The disk that fails or returns, or the block that loses a copy or whose repair starts or
+// finishes.
 pub type Subject = disk(DiskId) | block(BlockId)
 
 pub spec fn subject_at(records: [Record], at: Int) -> Subject? {
   record = records.get(at) else return none
   match record.event {
     :down(disk) | :destroyed(disk) | :returned(disk) => :disk(disk)
+    :removed(block, _, _) => :block(block)
     :started(_, job) => :block(job.block)
     :finished(repair, _) =>
       rules.job_of(rules.events_of(records[..at]), repair).map(job => Subject.block(job.block))
@@ -38,6 +40,7 @@ pub fn subjects_of(records: [Record]) -> List<Subject?> {
     prove rules.events_of(records[..done + 1]) == rules.events_of(records[..done]) + [record.event]
     subjects.push(match record.event {
       :down(disk) | :destroyed(disk) | :returned(disk) => :disk(disk)
+      :removed(block, _, _) => :block(block)
       :started(repair, job) => {
         running[repair] = job.block
         :block(job.block)

@@ -31,6 +31,13 @@ test "a write ties with news of a disk that has its block, but only in another l
   expect guesses([["1 down disk=a1", news], ["5 write block=y"]]).is_empty()
 }
 
+test "a write ties with the loss of any copy of its block, whether or not there was one" {
+  gone = "5 {each("dropped", "corrupt")} disk={each("a1", "c2")}"
+  expect guesses([["{gone} block=x"], [write_x]]) == ["1:2~0:2"]
+  expect guesses([["{gone} block=x", write_x]]).is_empty()
+  expect guesses([["{gone} block=y"], [write_x]]).is_empty()
+}
+
 test "a record in the write's own log doesn't hide one in another" {
   expect guesses([["5 down disk=a1", write_x], ["5 returned disk=a1", write_x]])
     == ["0:3~1:2", "1:3~0:2"]

@@ -41,17 +41,24 @@ spec fn Replay.survives(self, block: BlockId, disk: DiskId) -> Bool {
 
 spec fn Replay.wipes(self, disk: DiskId) -> Int { @disks.get(disk)?.wipes else 0 }
 
+spec fn Replay.copy_wipes(self, block: BlockId, disk: DiskId) -> Int {
+  @wipes(disk) + (@removals.get((block, disk)) else 0)
+}
+
 spec fn Replay.writes(self, block: BlockId) -> Int { @blocks.get(block)?.writes else 0 }
 
 // The count is still right only if the disk hasn't been destroyed.
-spec fn Replay.is_past_count(self, disk: DiskId, wipes: Int) -> Bool {
-  wipes < @wipes(disk) or (wipes == @wipes(disk) and not @is_wiped(disk))
+spec fn Replay.is_past_count(self, disk: DiskId, then: Int, now: Int) -> Bool {
+  then < now or (then == now and not @is_wiped(disk))
 }
 
 spec fn Replay.is_from_the_past(self, run: Run) -> Bool {
   run.start.writes <= @writes(run.job.block)
-    and (not run.start.target_is_up or @is_past_count(run.job.target, run.start.target_wipes))
-    and every source in run.start.sources { @is_past_count(source.disk, source.wipes) }
+    and (not run.start.target_is_up
+      or @is_past_count(run.job.target, run.start.target_wipes, @wipes(run.job.target)))
+    and every source in run.start.sources {
+      @is_past_count(source.disk, source.wipes, @copy_wipes(run.job.block, source.disk))
+    }
 }
 
 spec fn Replay.run_of(self, repair: Text) -> Run? {
@@ -69,7 +76,9 @@ spec fn Replay.is_unspoiled(self, run: Run, source: DiskId) -> Bool {
   run.start.target_is_up
     and run.start.target_wipes == @wipes(run.job.target)
     and run.start.writes == @writes(run.job.block)
-    and any each in run.start.sources { each.disk == source and each.wipes == @wipes(source) }
+    and any each in run.start.sources {
+      each.disk == source and each.wipes == @copy_wipes(run.job.block, source)
+    }
 }
 
 spec fn Replay.agrees_with(self, events: [Event]) -> Bool {
