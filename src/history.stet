@@ -19,6 +19,10 @@ pub data Failure {
 
 pub data LostCopy { block: BlockId, why: Removal }
 
+// A `dropped` or `corrupt` record, whether or not there was a copy to lose. `changes_before` is its
+// place in its block's timeline, which times alone can't give.
+pub data Removed { at: Moment, why: Removal, changes_before: Size }
+
 // A repair may start without being queued, and be canceled without having started. It has ended
 // once it's finished or canceled.
 pub data Repair {
@@ -125,8 +129,16 @@ pub data History {
   failures: List<Failure> = [],  // In the order that they began.
   repairs: List<Repair> = [],
   timelines: SideTable<BlockId, Timeline>,
+  removals: Map<(BlockId, DiskId), List<Removed>> = Map(),  // In the order applied.
   discounted: List<Discounted> = [],
   guesses: List<Guess> = [],  // In the order that their writes were applied.
+}
+
+// Returns the first record that drops this copy or calls it corrupt, after that change to its
+// block.
+pub fn History.removal_after(self, block: BlockId, disk: DiskId, change: Size) -> Removed? {
+  removals = try @removals.get((block, disk))
+  removals.get(removals.partition_point(each => each.changes_before <= change))
 }
 
 // For each failure, returns the first time that a later failure destroyed the same disk.

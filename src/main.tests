@@ -603,6 +603,25 @@ test "a move makes no episode, and its old disk no longer matters" with scenario
   expect_run(["x a1 b1"], [("log.csv", log)], CommandResult { stdout })
 }
 
+test "a stale row ends with the first loss of that copy since it went stale" with scenarios {
+  lines = [
+    "1 dropped block=x disk=a1",
+    "1 started repair=r block=x disk=a1",
+    "1 finished repair=r",
+    "1 down disk=a1",
+    "1 write block=x",
+    "2 returned disk=a1",
+    "3 dropped block=y disk=a1",
+    "4 corrupt block=x disk=a1",
+    "5 dropped block=x disk=a1",
+    "6 destroyed disk=a1",
+  ]
+  times = "down 1970-01-01 00:01:00, back 1970-01-01 00:02:00, destroyed 1970-01-01 00:06:00"
+  with_files(["x a1 b1", "y a1 b1"], lines, () => {
+    expect printed().contains("a1 (rack a)  stale   {times}, corrupt 1970-01-01 00:04:00\n")
+  })
+}
+
 const example: [(Str, [u8])] = embed "../example/"
 
 test "the README's example" with scenarios {

@@ -318,6 +318,20 @@ pub fn Story.copy_lost_in(self, failure: Int) -> Gone? {
   @gone_at((try @frames.find_where(frame => frame.copy_failure == failure)) - 1)
 }
 
+// The first record that says that a copy is gone, since it last went stale before the gap's worst.
+pub fn Story.gone_since_stale(self, gap: Gap, disk_name: Str) -> Gone? {
+  disk = disk_names.find(disk_name) else panic("no such disk")
+  last_held = try @frames[..@worst_frame(gap)].find_last_where(
+    frame => frame.holdings[gap.block][disk] == :latest
+  )
+  for record in last_held..@lines.size {
+    gone = @gone_at(record) else continue
+    if gone.block == "x{gap.block}" and gone.disk == disk_name { return gone }
+  }
+
+  none
+}
+
 // A failure's disk, and the minutes in which it began, was first logged as destroyed, and ended.
 pub data Outage { disk: Text, began: Int, destroyed: Int?, returned: Int? }
 

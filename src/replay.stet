@@ -5,8 +5,8 @@ import ./attempt { Conditions, Source }
 import ./cluster { BlockId, Cluster, DiskId }
 import ./copies { Copies }
 import ./history {
-  Cause, Discounted, Failure, FailureId, Guess, History, LostCopy, Reason, Repair, RepairId,
-  Timeline,
+  Cause, Discounted, Failure, FailureId, Guess, History, LostCopy, Reason, Removed, Repair,
+  RepairId, Timeline,
 }
 import ./logs { Details, Event, Job, Logs, Record, Removal }
 import ./rules
@@ -35,7 +35,6 @@ type Replay {
   disks: SideTable<DiskId, DiskState>,
   blocks: SideTable<BlockId, BlockState>,
   open_repairs: Map<Text, OpenRepair> = Map(),
-  removals: Map<(BlockId, DiskId), Int> = Map(),  // How often each copy was dropped or corrupt.
   history: History,
 }
   // A disk lists every block that has a surviving copy on it, so its failure can't miss one.
@@ -273,7 +272,8 @@ fn Replay.write(edit self, block: BlockId, record: Record) {
 fn Replay.remove_copy(edit self, block: BlockId, disk: DiskId, why: Removal, at: Moment) {
   claim @follows(old self, :removed(block, disk, why), at)
 
-  @removals.increment((block, disk))
+  changes_before = @history.timelines[block].changes.size
+  @history.removals.get_or_insert((block, disk), []).push(Removed { at, why, changes_before })
   if not @blocks[block].copies.destroy(disk) { return }
 
   @history.failures.push(Failure { disk, began: at, lost_copy: LostCopy { block, why } })
@@ -384,7 +384,7 @@ fn Replay.add_copy(edit self, job: Job, repair: RepairId, at: Moment) {
   }
 
   claim every block: BlockId { @writes(block) == (old self).writes(block) }
-  claim identical(@removals, old @removals) and @continues(old self, at)
+  claim identical(@history.removals, old @history.removals) and @continues(old self, at)
 
   if not @blocks[job.block].copies.add(job.target) { return }
   @disks[job.target].blocks.push(job.block)
@@ -440,7 +440,7 @@ fn Replay.conditions_for(self, job: Job, sources: [DiskId]) -> Conditions {
     target_wipes: @disks[job.target].wipes,
     sources: sources.map(disk => Source {
       disk,
-      wipes: @disks[disk].wipes + (@removals.get((job.block, disk)) else 0),
+      wipes: @disks[disk].wipes + (@history.removals.get((job.block, disk))?.size else 0),
     }),
     block_is_destroyed: block.copies.is_destroyed(),
   }

@@ -239,13 +239,15 @@ fn Report.repair_text(self, id: RepairId) -> Text {
 fn Report.times_text(self, state: CopyState, later_destructions: [Moment?]) -> Text {
   id = state.failure else return ""
   failure = @history.failures[id]
+  var text = @failure_text(failure)
   if state.fate == :stale
       and failure.destroyed is none
       and later_destructions[Int(id)] is some(at) {
-    return "{@failure_text(failure)}, destroyed {moment(at)}"
+    text.add(", destroyed {moment(at)}")
   }
 
-  @failure_text(failure)
+  if state.removed is some(removed) { text.add(", {removed.why.name} {moment(removed.at)}") }
+  text
 }
 
 fn Report.failure_text(self, failure: Failure) -> Text {

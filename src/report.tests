@@ -41,10 +41,14 @@ fn copy_rows(story: Story, gap: model.Gap) -> List<Text> {
   story.copies_at_worst(gap).map(each => {
     failure = each.failure.map(id => " {failure_times(story, id)}") else ""
     row = "{each.disk} (rack {each.disk[..1]}) {each.fate}{failure}"
-    if each.fate != "stale" or row.contains("destroyed") { return row }
+    if each.fate != "stale" { return row }
+
+    gone = story.gone_since_stale(gap, each.disk)
+    ending = gone.map(record => ", {record.word} {clock(record.minute)}") else ""
+    if row.contains("destroyed") { return row + ending }
 
     destroyed = story.destroyed_since(each.failure else panic("a stale copy has a failure"))
-    row + (destroyed.map(at => ", destroyed {clock(at)}") else "")
+    row + (destroyed.map(at => ", destroyed {clock(at)}") else "") + ending
   })
 }
 

@@ -1,12 +1,16 @@
 // Says what had become of each copy at the worst moment of a shortage.
 import ./cluster { Cluster, DiskId }
-import ./history { FailureId, History }
+import ./history { FailureId, History, Removed }
 import ./shortages { Shortage }
 
 pub type Fate = usable | unreachable | stale | destroyed
 
-// `failure` is the one that keeps the copy from being usable.
-pub data CopyState { disk: DiskId, fate: Fate, failure: FailureId? = none }
+pub data CopyState {
+  disk: DiskId,
+  fate: Fate,
+  failure: FailureId? = none,  // The one that keeps the copy from being usable.
+  removed: Removed? = none,    // If it's stale, the first record since then that says it's gone.
+}
 
 // Lists every surviving copy, and those that this shortage lost. The usable ones come first, and
 // the rest are in the order that their disks failed.
@@ -22,7 +26,9 @@ pub fn at_worst(cluster: Cluster, history: History, shortage: Shortage) -> List<
       :down(failure) => set(edit states, history, failure, :unreachable)
       :destroyed(failure) => set(edit states, history, failure, :destroyed)
       :missed_write(failures) => for failure in failures {
-        set(edit states, history, failure, :stale)
+        disk = history.failures[failure].disk
+        removed = history.removal_after(shortage.block, disk, at)
+        states[disk] = CopyState { disk, fate: :stale, failure, removed }
       }
       :returned(failure) => set(edit states, history, failure, :usable)
       :repaired(_, disk) => states[disk] = CopyState { disk, fate: :usable }

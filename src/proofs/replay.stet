@@ -42,7 +42,7 @@ spec fn Replay.survives(self, block: BlockId, disk: DiskId) -> Bool {
 spec fn Replay.wipes(self, disk: DiskId) -> Int { @disks.get(disk)?.wipes else 0 }
 
 spec fn Replay.copy_wipes(self, block: BlockId, disk: DiskId) -> Int {
-  @wipes(disk) + (@removals.get((block, disk)) else 0)
+  @wipes(disk) + (@history.removals.get((block, disk))?.size else 0)
 }
 
 spec fn Replay.writes(self, block: BlockId) -> Int { @blocks.get(block)?.writes else 0 }
