@@ -14,6 +14,7 @@ pub data Conditions {
   // The disks that had a usable copy when the repair started, or just the one that the log names.
   sources: List<Source>,
   block_is_destroyed: Bool,
+  block_is_deleted: Bool,
 }
 
 // Some copy that the repair could read when it started hasn't been destroyed since.
@@ -26,11 +27,12 @@ spec fn has_intact_source(start: Conditions, finish: Conditions) -> Bool {
 // Returns none if the copy counts. A disk that's only down for part of the repair doesn't spoil it,
 // since the log says that it went on to finish.
 pub fn flaw(start: Conditions, finish: Conditions) -> Reason? {
-  // A repair never passes off old data as new, or brings destroyed data back.
+  // A repair never passes off old data as new, or brings destroyed or deleted data back.
   claim if result is none {
     has_intact_source(start, finish)
       and finish.writes == start.writes
       and not finish.block_is_destroyed
+      and not finish.block_is_deleted
   }
 
   // Nor does it put a usable copy on a disk that's out of service, or that lacks its first part.
@@ -41,6 +43,7 @@ pub fn flaw(start: Conditions, finish: Conditions) -> Reason? {
   // Any other repair counts, since it's only rejected for a reason that's true.
   claim match result {
     none => true
+    some(:block_deleted) => finish.block_is_deleted
     some(:block_destroyed) => finish.block_is_destroyed
     some(:no_source) => start.sources.is_empty()
     some(:source_destroyed) => start.sources.size > 0 and not has_intact_source(start, finish)
@@ -50,6 +53,10 @@ pub fn flaw(start: Conditions, finish: Conditions) -> Reason? {
     some(:nowhere_to_write) => false
   }
 
+  // A deleted block is never said to have been lost.
+  claim if finish.block_is_deleted { result == :block_deleted }
+
+  if finish.block_is_deleted { return :block_deleted }
   if finish.block_is_destroyed { return :block_destroyed }
   if start.sources.is_empty() { return :no_source }
   if not start.sources.any(source => finish.sources.has(source)) { return :source_destroyed }

@@ -16,6 +16,8 @@ pub fn text(cluster: Cluster, history: History, id: BlockId) -> Text {
     ])
   }
 
+  if timeline.deleted is some(at) { rows.push([moment(at), "the block is deleted"]) }
+
   var page = Page.new(rows.size)
   page.line("Copies of block {block.name}, with times in UTC:")
   page.table("  ", rows)

@@ -61,15 +61,23 @@ pub spec fn Cause.blames(self, failure: FailureId) -> Bool {
 // `margin` is the block's margin after the change.
 pub data Change { at: Moment, cause: Cause, margin: Margin }
 
-pub data Timeline { block: BlockId, starting_margin: Margin, changes: List<Change> = [] }
+// A deletion isn't one of the changes, since it's no loss. It's where they stop.
+pub data Timeline {
+  block: BlockId,
+  starting_margin: Margin,
+  changes: List<Change> = [],
+  deleted: Moment? = none,
+}
 
 pub fn Timeline.add(edit self, at: Moment, take cause: Cause, margin: Margin) {
   @changes.push(Change { at, cause, margin })
 }
 
-pub fn Timeline.final_margin(self) -> Margin {
-  claim result == @latest_margin()
+// Returns none if the block has been deleted.
+pub fn Timeline.final_margin(self) -> Margin? {
+  claim if @deleted is none { result == @latest_margin() } else { result is none }
 
+  if @deleted is not none { return none }
   @changes.last()?.margin else @starting_margin
 }
 
@@ -109,6 +117,7 @@ pub spec fn Timeline.continues(self, before: Timeline, at: Moment) -> Bool {
 
 // Why a record made no difference to its block.
 pub table Reason     | message: Str {
+  block_deleted      | "the block had been deleted"
   block_destroyed    | "the block had been destroyed"
   nowhere_to_write   | "no copy was reachable to store the write"
   no_source          | "the repair had no usable source when it started"

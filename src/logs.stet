@@ -7,6 +7,7 @@ pub type Event =
   | down(DiskId)
   | destroyed(DiskId)
   | returned(DiskId)
+  | deleted(BlockId)
   | write(BlockId)
   | removed(block: BlockId, disk: DiskId, why: Removal)
   | queued(repair: Text, block: BlockId)
@@ -83,6 +84,7 @@ fn read_event(cluster: Cluster, rows: Rows) -> Event {
     "down" => :down(read_whole_disk(cluster, rows))
     "destroyed" => :destroyed(read_whole_disk(cluster, rows))
     "returned" => :returned(read_whole_disk(cluster, rows))
+    "deleted" => :deleted(read_whole_block(cluster, rows))
     "write" => :write(cluster.block_in(rows))
     "dropped" => :removed(cluster.block_in(rows), cluster.disk_in(rows, "disk"), :dropped)
     "corrupt" => :removed(cluster.block_in(rows), cluster.disk_in(rows, "disk"), :corrupt)
@@ -101,6 +103,14 @@ fn read_whole_disk(cluster: Cluster, rows: Rows) -> DiskId {
   }
 
   cluster.disk_in(rows, "disk")
+}
+
+fn read_whole_block(cluster: Cluster, rows: Rows) -> BlockId {
+  if rows.optional("disk") is not none {
+    fail rows.invalid("deleted is about a whole block, and can't name a disk")
+  }
+
+  cluster.block_in(rows)
 }
 
 fn read_job(cluster: Cluster, rows: Rows) -> Job {

@@ -91,6 +91,14 @@ test "the loss of one copy needs both its block and its disk" {
   expect refusal("{start},d1,x") == "log.csv:2: disk d1 isn't in the rack layout"
 }
 
+test "a deletion is refused unless its disk is blank" {
+  start = "time,event,disk,block\n2026-12-09T02:10:00Z,deleted"
+  expect refusal("{start},{each("a1", "b1", "unknown")},x")
+    == "log.csv:2: deleted is about a whole block, and can't name a disk"
+  expect refusal("{start},,") == "log.csv:2: the block is missing"
+  expect refusal("{start}, ,x") == "accepted"
+}
+
 type Extra = id | note | blank | disk | source
 
 test "only a column that's read has to be unique" (before: List<Extra>, after: List<Extra>) {

@@ -622,6 +622,142 @@ test "a stale row ends with the first loss of that copy since it went stale" wit
   })
 }
 
+test "a block that was destroyed a copy at a time is reported, though it's then deleted"
+    with scenarios {
+  log = """
+    2026-12-01T01:00:00Z,down,c1,,,
+    2026-12-01T01:05:00Z,write,,x,,
+    2026-12-01T01:10:00Z,returned,c1,,,
+    2026-12-01T01:15:00Z,dropped,c1,x,,
+    2026-12-01T02:00:00Z,down,b1,,,
+    2026-12-01T02:05:00Z,started,a2,x,r1,a1
+    2026-12-01T02:10:00Z,corrupt,a1,x,,
+    2026-12-01T02:20:00Z,finished,,,r1,
+    2026-12-01T02:30:00Z,dropped,b1,x,,
+    2026-12-01T02:40:00Z,returned,b1,,,
+    2026-12-01T05:00:00Z,deleted,,x,,
+    """
+  stdout = """
+    2 blocks on 5 disks in 3 racks.
+    11 records from 2026-12-01 01:00:00 to 2026-12-01 05:00:00 UTC.
+    Deleted: 1 block (x)
+
+    Outcome
+    -------
+    DATA WAS DESTROYED.
+    Blocks that fell short, by the closest that each came to loss:
+      destroyed    1 block (x)
+      unreachable  none
+      last copy    none
+      one rack     none
+      degraded     none
+    1 record didn't count. See the last section.
+
+    Episodes, closest to loss first
+    -------------------------------
+    #1 DESTROYED: block x at 2026-12-01 02:30:00
+       Copies at its closest, 2026-12-01 02:30:00: none survive
+         c1 (rack C)  stale      down 2026-12-01 01:00:00, back 2026-12-01 01:10:00, dropped 2026-12-01 01:15:00
+         a1 (rack A)  destroyed  copy of x corrupt 2026-12-01 02:10:00
+         b1 (rack B)  destroyed  copy of x dropped 2026-12-01 02:30:00
+       Other failures in this episode:
+         b1 (rack B)  down 2026-12-01 02:00:00, back 2026-12-01 02:40:00
+       Fell short: 1 block (x)
+       From 2026-12-01 01:00:00 to 2026-12-01 05:00:00 (4h)
+
+    Repairs that queued behind less urgent work
+    -------------------------------------------
+    0 of 0 queued repairs.
+
+    Finished repairs and writes that didn't count
+    ---------------------------------------------
+    log.csv:9  block x  the repair's source was destroyed before it finished
+
+    """
+  expect_run(["x a1 b1 c1", "y a1 b2"], [("log.csv", log)], CommandResult { stdout })
+}
+
+test "a write ties with a corrupt copy but not a deletion, and a drop spares its target"
+    with scenarios {
+  writes = """
+    2026-12-01T01:00:00Z,write,,y,,
+    2026-12-01T01:30:00Z,write,,x,,
+    2026-12-01T04:00:00Z,write,,x,,
+    """
+  copies = """
+    2026-12-01T01:00:00Z,corrupt,b1,y,,
+    2026-12-01T01:00:00Z,started,b1,y,r1,a1
+    2026-12-01T01:30:00Z,corrupt,b1,x,,
+    2026-12-01T01:40:00Z,dropped,b1,y,,
+    2026-12-01T02:00:00Z,finished,,,r1,
+    2026-12-01T02:30:00Z,down,a1,,,
+    2026-12-01T02:35:00Z,returned,a1,,,
+    2026-12-01T04:00:00Z,deleted,,x,,
+    """
+  stdout = """
+    2 blocks on 5 disks in 3 racks.
+    11 records from 2026-12-01 01:00:00 to 2026-12-01 04:00:00 UTC.
+    Deleted: 1 block (x)
+
+    Outcome
+    -------
+    No data was destroyed.
+    Blocks that fell short, by the closest that each came to loss:
+      destroyed    none
+      unreachable  1 block (x)
+      last copy    1 block (y)
+      one rack     none
+      degraded     none
+    Left with one surviving copy, reachable or not: 2 blocks (x, y)
+    The order of 2 writes is a guess, which may change this outcome.
+
+    Episodes, closest to loss first
+    -------------------------------
+    #1 UNREACHABLE: block x at 2026-12-01 02:30:00, for 5m
+       Copies at its closest, 2026-12-01 02:30:00: 0 usable, 1 unreachable
+         b1 (rack B)  destroyed    copy of x corrupt 2026-12-01 01:30:00
+         a1 (rack A)  unreachable  down 2026-12-01 02:30:00, back 2026-12-01 02:35:00
+       Fell short: 2 blocks (x, y)
+       From 2026-12-01 01:30:00 to 2026-12-01 04:00:00 (2h 30m)
+
+    #2 LAST COPY: block y at 2026-12-01 01:00:00, for 1h
+       Copies at its closest, 2026-12-01 01:00:00: 1 usable
+         a1 (rack A)  usable
+         b1 (rack B)  destroyed  copy of y corrupt 2026-12-01 01:00:00
+       Fell short: 1 block (y)
+       From 2026-12-01 01:00:00 to 2026-12-01 02:00:00 (1h)
+
+    Repairs that queued behind less urgent work
+    -------------------------------------------
+    0 of 0 queued repairs.
+
+    Writes whose order is a guess
+    -----------------------------
+    writes.csv:2  block y  taken before copies.csv:2
+    writes.csv:3  block x  taken before copies.csv:4
+
+    """
+  expect_run(
+    ["x a1 b1", "y a1 b1"],
+    [("writes.csv", writes), ("copies.csv", copies)],
+    CommandResult { stdout },
+  )
+}
+
+test "a deleted block isn't still unreachable, and its timeline ends" with scenarios {
+  with_files(["x a1"], ["1 down disk=a1", "2 deleted block=x", "3 destroyed disk=a1"], () => {
+    output = printed()
+    expect output.contains("No data was destroyed.") and not output.contains("STILL UNREACHABLE")
+    expect printed("--block x") == """
+      Copies of block x, with times in UTC:
+        start                on a1                 1 usable
+        1970-01-01 00:01:00  a1 goes down          0 usable, 1 unreachable
+        1970-01-01 00:02:00  the block is deleted
+
+      """
+  })
+}
+
 const example: [(Str, [u8])] = embed "../example/"
 
 test "the README's example" with scenarios {

@@ -195,6 +195,7 @@ fn Replay.apply(edit self, record: Record) {
     :down(disk) => @take_down(disk, record.at)
     :destroyed(disk) => @destroy(disk, record.at)
     :returned(disk) => @bring_back(disk, record.at)
+    :deleted(block) => @delete(block, record.at)
     :write(block) => @write(block, record)
     :removed(block, disk, why) => @remove_copy(block, disk, why, record.at)
     :queued(name, block) => @queue_repair(name, block, record.at)
@@ -247,12 +248,24 @@ fn Replay.unexpected_return(self, disk: DiskId) -> Contradiction {
   Contradiction { message: "disk {@cluster.disks[disk].name} returns, but {reason}" }
 }
 
+fn Replay.delete(edit self, block: BlockId, at: Moment) {
+  claim @follows(old self, :deleted(block), at)
+
+  if @is_deleted(block) { return }
+  @history.timelines[block].deleted = at
+  @blocks[block].copies = Copies.on([])
+}
+
+fn Replay.is_deleted(self, block: BlockId) -> Bool { @history.timelines[block].deleted is not none }
+
 fn Replay.write(edit self, block: BlockId, record: Record) {
   claim @follows(old self, :write(block), record.at)
 
   proof reachable_means_usable(self, block)
   missed = @blocks[block].copies.write() else {
-    reason: Reason = if @blocks[block].copies.is_destroyed() {
+    reason: Reason = if @is_deleted(block) {
+      :block_deleted
+    } else if @blocks[block].copies.is_destroyed() {
       :block_destroyed
     } else {
       :nowhere_to_write
@@ -443,6 +456,7 @@ fn Replay.conditions_for(self, job: Job, sources: [DiskId]) -> Conditions {
       wipes: @disks[disk].wipes + (@history.removals.get((job.block, disk))?.size else 0),
     }),
     block_is_destroyed: block.copies.is_destroyed(),
+    block_is_deleted: @is_deleted(job.block),
   }
 }
 

@@ -166,6 +166,29 @@ test "a dropped copy spoils no other repair" {
     == "2/2 3/3"
 }
 
+test "nothing changes a deleted block" {
+  later = [
+    "5 deleted block=x",
+    "5 returned disk=a1",
+    "6 dropped block=x disk=b1",
+    "7 destroyed disk=c1",
+    "8 queued repair=s block=x",
+    finish_copy,
+  ]
+  lines = ["1 down disk=a1", start_copy, "4 deleted block=x"][..] + later
+  history = history_of(lines)
+  expect counts(lines) == "2/3" and history.timelines.items[0].deleted == minute(4)
+  expect history.failures.all(failure => failure.lost_copy is none)
+}
+
+test "a deleted block's writes and repairs are put down to that, whatever else spoiled them" {
+  earlier = each("write block=x", "destroyed disk=b1", "down disk=a2")
+  expect reasons([start_copy, "4 {earlier}", "5 deleted block=x", "6 write block=x", finish_copy])
+    == ["block_deleted", "block_deleted"]
+  expect reasons(["1 destroyed disk=c2", "2 deleted block=y", "3 write block=y"])
+    == ["block_deleted"]
+}
+
 test "a repair's records have to come in order, and its name can then be used again" {
   queue = "2 queued repair=r block=x"
   expect refusal([finish_copy]) == "log.csv:2: repair r ends, but isn't waiting or running"

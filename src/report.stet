@@ -2,7 +2,7 @@
 import ./cluster { BlockId, Cluster, DiskId }
 import ./delays { Delay }
 import ./episodes { Episode }
-import ./history { Failure, History, RepairId }
+import ./history { Failure, History, RepairId, Timeline }
 import ./logs { Logs }
 import ./margin { Level }
 import ./policy { Count, Policy }
@@ -40,14 +40,22 @@ fn Report.add_scope(self, edit page: Page) {
     page.line("The logs have no records.")
   }
 
-  weak = @history.timelines.items.filter_map(timeline => {
+  @add_blocks(edit page, "Deleted", timeline => timeline.deleted is not none)
+  @add_blocks(edit page, "Below target from the start", timeline => {
     start = timeline.starting_margin
-    if @policy.target_for(start).is_met_by(start) { none } else { timeline.block }
+    not @policy.target_for(start).is_met_by(start)
+  })
+}
+
+// Adds a line such as "Deleted: 2 blocks (x, y)", unless it would list none.
+fn Report.add_blocks(self, edit page: Page, label: Str, is_listed: fn(Timeline) -> Bool) {
+  blocks = @history.timelines.items.filter_map(timeline => if is_listed(timeline) {
+    timeline.block
+  } else {
+    none
   })
 
-  if not weak.is_empty() {
-    page.line("Below target from the start: {@blocks_text(page, weak)}")
-  }
+  if not blocks.is_empty() { page.line("{label}: {@blocks_text(page, blocks)}") }
 }
 
 fn Report.add_outcome(self, edit page: Page, all_shortages: [Shortage]) {
@@ -76,19 +84,13 @@ fn Report.add_outcome(self, edit page: Page, all_shortages: [Shortage]) {
 
 // What a reader who stops at the outcome mustn't miss, whatever the target is.
 fn Report.add_caveats(self, edit page: Page) {
-  down_to_one = @history.timelines.items.filter_map(
-    timeline => if timeline.fewest_surviving() == 1 { timeline.block } else { none }
-  )
-  if not down_to_one.is_empty() {
-    page.line("Left with one surviving copy, reachable or not: {@blocks_text(page, down_to_one)}")
-  }
+  @add_blocks(edit page, "Left with one surviving copy, reachable or not", timeline => {
+    timeline.fewest_surviving() == 1
+  })
 
-  in_doubt = @history.timelines.items.filter_map(
-    timeline => if timeline.final_margin().level() == :unreachable { timeline.block } else { none }
-  )
-  if not in_doubt.is_empty() {
-    page.line("STILL UNREACHABLE when the logs end: {@blocks_text(page, in_doubt)}")
-  }
+  @add_blocks(edit page, "STILL UNREACHABLE when the logs end", timeline => {
+    timeline.final_margin() is some(margin) and margin.level() == :unreachable
+  })
 
   if not @history.guesses.is_empty() {
     writes = count(@history.guesses.size, "write", "writes")

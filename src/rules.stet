@@ -35,6 +35,7 @@ pub spec fn survives(cluster: Cluster, events: [Event], block: BlockId, disk: Di
   survived = survives(cluster, past, block, disk)
   match event {
     :destroyed(each) => survived and each != disk
+    :deleted(each) if each == block => false
     :removed(each, from, _) if each == block => survived and from != disk
     :write(each) if each == block =>
       survived and (is_up(past, disk) or not is_reachable(cluster, past, block))
@@ -71,6 +72,7 @@ pub spec fn is_copying(cluster: Cluster, events: [Event], repair: Text, source: 
       and is_up(past, source)
       and is_up(past, job.target)
     :destroyed(disk) => was_copying and disk != source and disk != job.target
+    :deleted(block) if block == job.block => false
     :removed(block, disk, _) if block == job.block => was_copying and disk != source
     :write(block) if block == job.block => was_copying and not is_reachable(cluster, past, block)
     else => was_copying
@@ -164,7 +166,7 @@ pub spec fn is_tied(cluster: Cluster, records: [Record], write: Int, other: Int)
     :finished(repair, _) => job_of(events_of(records[..other]), repair)?.block == block
     :down(disk) | :destroyed(disk) | :returned(disk) =>
       survives(cluster, events_before(records, written), block, disk)
-    :write(_) | :queued(_, _) | :canceled(_, _) => false
+    :deleted(_) | :write(_) | :queued(_, _) | :canceled(_, _) => false
   }
 }
 

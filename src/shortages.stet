@@ -130,7 +130,7 @@ pub fn find(history: History, policy: Policy) -> List<Shortage> {
           or (Int(each.block) == block and at > 0 and each.end_change <= spells[at - 1].end)
       }
 
-      shortages.push(summarize(BlockId(block), timeline.changes, spell, history.end))
+      shortages.push(summarize(BlockId(block), timeline, spell, history.end))
     }
   }
 
@@ -193,15 +193,16 @@ fn raised(goal: Target, reached: Margin, target: Target) -> Target {
   }
 }
 
-fn summarize(block: BlockId, changes: [Change], spell: Spell, logs_end: Moment) -> Shortage {
-  require spell.first < spell.end <= changes.size
+fn summarize(block: BlockId, timeline: Timeline, spell: Spell, logs_end: Moment) -> Shortage {
+  require spell.first < spell.end <= timeline.changes.size
 
   claim result.block == block
     and result.first_change == spell.first
     and result.end_change == spell.end
-  claim result.has_true_worst(changes)
-  claim result.has_true_failures(changes)
+  claim result.has_true_worst(timeline.changes)
+  claim result.has_true_failures(timeline.changes)
 
+  changes = timeline.changes
   var worst_change = spell.first, failures = List<FailureId>()
   for at in spell.first..spell.end {
     invariant every failure: FailureId {
@@ -220,13 +221,13 @@ fn summarize(block: BlockId, changes: [Change], spell: Spell, logs_end: Moment) 
   for at in spell.first..spell.end {
     if changes[at].margin.level() != worst.level() { continue }
     reached_level = min(reached_level, changes[at].at)
-    time_at_level += (changes.get(at + 1)?.at else logs_end) - changes[at].at
+    time_at_level += (changes.get(at + 1)?.at else timeline.deleted else logs_end) - changes[at].at
   }
 
   Shortage {
     block,
     began: changes[spell.first].at,
-    ended: changes.get(spell.end)?.at,
+    ended: changes.get(spell.end)?.at else timeline.deleted,
     failures,
     first_change: spell.first,
     worst_change,

@@ -42,6 +42,13 @@ test "a block is on its last copy from the outage, though a missed write makes t
   expect shortage.reached_level == minute(1) and shortage.time_at_level == 8m
 }
 
+test "a deletion ends a shortage and its time at that level, and begins none" {
+  lines = ["1 down disk=a1", "4 deleted block=x", "9 destroyed disk=b1"]
+  expect spans("x a1 b1", lines) == [(minute(1), some(minute(4)))]
+  expect find(replayed(["x a1 b1"], lines), Policy {})[0].time_at_level == 3m
+  expect spans("x a1 b1", lines[1..]).is_empty()
+}
+
 type Small = Int where 1 <= it <= 4
 
 test "the shortages agree with the model" (seed: u64, length: u8, copies: Small?, racks: Small) {
