@@ -6,8 +6,9 @@ import ./history { History, RepairId }
 import ./margin { Margin, is_closer }
 import ./policy { Policy }
 
-// Part of a repair's wait or run, over which its block's margin stayed the same.
-pub data Stretch { repair: RepairId, from: Moment, to: Moment, margin: Margin } where from < to
+// Part of a repair's wait or run, over which its block's margin stayed the same. It has none once
+// the block is deleted.
+pub data Stretch { repair: RepairId, from: Moment, to: Moment, margin: Margin? } where from < to
 
 pub data Delay {
   repair: RepairId,
@@ -33,11 +34,16 @@ spec fn is_running(history: History, repair: RepairId, at: Moment) -> Bool {
 spec fn is_waiting(history: History, policy: Policy, repair: RepairId, at: Moment) -> Bool {
   each = history.repairs.get(Int(repair)) else return false
   timeline = history.timelines.get(each.block) else return false
-  margin = timeline.margin_at(at)
+  margin = timeline.margin_at(at) else return false
   each.queued is some(queued)
     and queued <= at < (each.started else each.ended else history.end)
     and margin.usable > 0
     and not policy.target_for(timeline.starting_margin).is_met_by(margin)
+}
+
+// A repair of a deleted block is less urgent than any other.
+spec fn is_more_urgent(own: Margin, other: Margin?) -> Bool {
+  if other is some(margin) { is_closer(own, margin) } else { true }
 }
 
 spec fn is_behind(
@@ -50,8 +56,7 @@ spec fn is_behind(
   is_waiting(history, policy, repair, at)
     and is_running(history, other, at)
     and margin_at(history, repair, at) is some(own)
-    and margin_at(history, other, at) is some(others)
-    and is_closer(own, others)
+    and is_more_urgent(own, margin_at(history, other, at))
 }
 
 // What the report shows of the delay did happen.
@@ -110,7 +115,9 @@ fn waits_in(history: History, policy: Policy) -> List<Stretch> {
     pieces = stretches(history, id, queued, repair.started else repair.ended else history.end)
 
     // The queue isn't to blame if the repair has nothing to copy from, or is no longer needed.
-    needed = pieces.filter(wait => wait.margin.usable > 0 and not target.is_met_by(wait.margin))
+    needed = pieces.filter(
+      wait => wait.margin is some(margin) and margin.usable > 0 and not target.is_met_by(margin)
+    )
     prove every each: RepairId {
       every at: Moment {
         covers(needed, each, at) == (each == id and is_waiting(history, policy, each, at))
@@ -120,8 +127,12 @@ fn waits_in(history: History, policy: Policy) -> List<Stretch> {
     waits.append(needed)
   }
 
-  waits.sort_by(wait => wait.margin.rank())
+  waits.sort_by(wait => waiting_margin(wait.margin).rank())
   waits
+}
+
+fn waiting_margin(margin: Margin?) -> Margin {
+  margin else panic("a deleted block's repairs have no waits")
 }
 
 fn runs_in(history: History) -> List<Stretch> {
@@ -172,7 +183,7 @@ fn measure(history: History, waits: [Stretch], runs: [Stretch]) -> List<Delay> {
     }
 
     prove every wait in alike { waits.has(wait) and wait.margin == margin }
-    add_delays(edit delays, history, margin, alike, runs)
+    add_delays(edit delays, history, waiting_margin(margin), alike, runs)
   }
 
   delays.values()
@@ -195,7 +206,8 @@ fn add_delays(
 
   claim every repair, delay in delays { is_kept_or_new(old delays, repair, delay, alike, runs) }
 
-  less_urgent = runs.filter(run => margin.is_closer_to_loss_than(run.margin))
+  less_urgent =
+    runs.filter(run => run.margin.map(other => margin.is_closer_to_loss_than(other)) else true)
   work = Work.of(history, less_urgent)
   for at, wait in alike {
     invariant every repair, _ in old delays { delays.has(repair) }
@@ -207,7 +219,7 @@ fn add_delays(
       is_kept_or_new(old delays, repair, delay, alike, runs)
     }
 
-    delay = work.delay_of(wait) else continue
+    delay = work.delay_of(wait, margin) else continue
     prove delay.comes_from(alike, runs)
     if edit delays.get(wait.repair) is some(total) {
       total.time_behind += delay.time_behind
@@ -231,8 +243,12 @@ fn stretches(history: History, repair: RepairId, from: Moment, to: Moment) -> Li
     invariant every at: Moment { covers(pieces, repair, at) == (from <= at < start) }
 
     done = timeline.changes.partition_point(change => change.at <= start)
-    margin = timeline.changes[..done].last()?.margin else timeline.starting_margin
-    end = min(timeline.changes.get(done)?.at else to, to)
+    var margin: Margin? = timeline.changes[..done].last()?.margin else timeline.starting_margin
+    var end = min(timeline.changes.get(done)?.at else to, to)
+    if timeline.deleted is some(deleted) {
+      if deleted <= start { margin = none } else { end = min(end, deleted) }
+    }
+
     pieces.push(Stretch { repair, from: start, to: end, margin })
     start = end
   }
@@ -272,14 +288,14 @@ fn Work.of(history: History, runs: [Stretch]) -> Work {
 }
 
 // Returns none if none of this work ran during the wait.
-fn Work.delay_of(self, wait: Stretch) -> Delay? {
+fn Work.delay_of(self, wait: Stretch, margin: Margin) -> Delay? {
   claim every at: Moment {
     if wait.has(at) and is_busy(@shifts, at) { result is not none }
   }
 
   claim if result is some(delay) {
     delay.repair == wait.repair
-      and delay.margin == wait.margin
+      and delay.margin == margin
       and wait.has(delay.at)
       and delay.behind.has(delay.at)
       and any shift in @shifts { shift.run == delay.behind }
@@ -292,7 +308,7 @@ fn Work.delay_of(self, wait: Stretch) -> Delay? {
     repair: wait.repair,
     time_behind: @busy_before(wait.to) - @busy_before(wait.from),
     passed_by: @started_before(wait.to) - @started_before(wait.from),
-    margin: wait.margin,
+    margin,
     at: max(first.from, wait.from),
     behind: first.run,
   }

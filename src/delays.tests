@@ -42,6 +42,18 @@ test "a repair that never starts waits until the logs end" {
   expect delays_in([queue_x, other, "20 finished repair=r"]) == [("urgent", 17m, 1)]
 }
 
+test "a repair isn't behind anything once its block is deleted" {
+  other = "3 started repair=r block=y disk=a2"
+  expect delays_in([queue_x, other, "5 deleted block=x", start_x]) == [("urgent", 2m, 1)]
+  expect delays_in([queue_x, other, "3 deleted block=x", "4 deleted block=y", start_x]).is_empty()
+}
+
+test "a deleted block's repair is less urgent than any other, however close that block came" {
+  destroy_y = ["1 destroyed disk=b2", "1 destroyed disk=c2", "1 started repair=r block=y disk=a2"]
+  later = [queue_x, "5 deleted block=y", "7 started repair=s block=y disk=a2", start_x]
+  expect delays_in(destroy_y[..] + later) == [("urgent", 4m, 1)]
+}
+
 type Small = Int where 1 <= it <= 4
 
 test "the delays agree with the model" (seed: u64, length: u8, copies: Small?, racks: Small) {

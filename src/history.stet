@@ -94,8 +94,10 @@ pub spec fn Timeline.margin_after(self, count: Int) -> Margin {
 
 pub spec fn Timeline.latest_margin(self) -> Margin { @margin_after(@changes.size) }
 
-// The block's margin once every change up to this moment has been made.
-pub spec fn Timeline.margin_at(self, at: Moment) -> Margin {
+// The block's margin once every change up to this moment has been made, or none if it's been
+// deleted.
+pub spec fn Timeline.margin_at(self, at: Moment) -> Margin? {
+  if @deleted is some(deleted) and deleted <= at { return none }
   @margin_after(@changes.find_where(change => change.at > at) else @changes.size)
 }
 

@@ -758,6 +758,63 @@ test "a deleted block isn't still unreachable, and its timeline ends" with scena
   })
 }
 
+test "a repair that waits for a deleted block's repair is delayed" with scenarios {
+  log = """
+    2026-12-01T01:00:00Z,destroyed,a1,,,
+    2026-12-01T01:05:00Z,started,a2,x,r1,b1
+    2026-12-01T01:06:00Z,queued,,y,r2,
+    2026-12-01T01:07:00Z,queued,,z,r3,
+    2026-12-01T01:10:00Z,deleted,,z,,
+    2026-12-01T01:20:00Z,deleted,,x,,
+    2026-12-01T01:50:00Z,finished,,,r1,
+    2026-12-01T01:50:00Z,started,a2,y,r2,b2
+    2026-12-01T02:00:00Z,finished,,,r2,
+    """
+  stdout = """
+    3 blocks on 5 disks in 3 racks.
+    9 records from 2026-12-01 01:00:00 to 2026-12-01 02:00:00 UTC.
+    Deleted: 2 blocks (x, z)
+
+    Outcome
+    -------
+    No data was destroyed.
+    Blocks that fell short, by the closest that each came to loss:
+      destroyed    none
+      unreachable  none
+      last copy    3 blocks (x, y, z)
+      one rack     none
+      degraded     none
+    Left with one surviving copy, reachable or not: 3 blocks (x, y, z)
+    1 record didn't count. See the last section.
+
+    Episodes, closest to loss first
+    -------------------------------
+    #1 LAST COPY: block y at 2026-12-01 01:00:00, for 1h
+       Copies at its closest, 2026-12-01 01:00:00: 1 usable
+         b2 (rack B)  usable
+         a1 (rack A)  destroyed  destroyed 2026-12-01 01:00:00
+       Fell short: 3 blocks (y, x, z)
+       From 2026-12-01 01:00:00 to 2026-12-01 02:00:00 (1h)
+
+    Repairs that queued behind less urgent work
+    -------------------------------------------
+    1 of 2 queued repairs.
+
+    r2 for block y, in episode #1
+       Queued 2026-12-01 01:06:00, and started after 44m
+       Behind less urgent work for 30m; 0 less urgent repairs started ahead of it
+       At its most urgent, 2026-12-01 01:20:00:
+         waiting  r2 for block y  1 usable
+         running  r1 for block x  deleted
+
+    Finished repairs and writes that didn't count
+    ---------------------------------------------
+    log.csv:8  block x  the block had been deleted
+
+    """
+  expect_run(["x a1 b1", "y a1 b2", "z a1 b1"], [("log.csv", log)], CommandResult { stdout })
+}
+
 const example: [(Str, [u8])] = embed "../example/"
 
 test "the README's example" with scenarios {

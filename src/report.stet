@@ -197,9 +197,10 @@ fn Report.add_delay(self, edit page: Page, delay: Delay, episode_number: Int?) {
   )
 
   page.line("   At its most urgent, {moment(delay.at)}:")
+  others = delay.behind.margin.map(margin => copies_left(margin)) else "deleted"
   page.table("     ", [
     ["waiting", @repair_text(delay.repair), copies_left(delay.margin)],
-    ["running", @repair_text(delay.behind.repair), copies_left(delay.behind.margin)],
+    ["running", @repair_text(delay.behind.repair), others],
   ])
 }
 

@@ -20,15 +20,15 @@ spec fn are_in_order(runs: [Stretch]) -> Bool {
 }
 
 spec fn is_held_up(wait: Stretch, runs: [Stretch]) -> Bool {
-  any run in runs {
-    is_closer(wait.margin, run.margin) and any at: Moment { wait.has(at) and run.has(at) }
+  wait.margin is some(own) and any run in runs {
+    is_more_urgent(own, run.margin) and any at: Moment { wait.has(at) and run.has(at) }
   }
 }
 
 spec fn Delay.comes_from(self, waits: [Stretch], runs: [Stretch]) -> Bool {
   runs.has(@behind)
     and @behind.has(@at)
-    and is_closer(@margin, @behind.margin)
+    and is_more_urgent(@margin, @behind.margin)
     and any wait in waits {
       wait.repair == @repair and wait.margin == @margin and wait.has(@at)
     }
