@@ -197,7 +197,7 @@ test "a name can't control the terminal" with scenarios {
 
 test "the outcome agrees with the model" (seed: u64, length: u8) with scenarios {
   story = model.make_story(seed, length / 2)
-  was_destroyed = story.frames.any(frame => frame.counts.any(counts => counts.2 == 0))
+  was_destroyed = [0, 1, 2, 3].any(block => story.was_destroyed(block))
   with_files(story.blocks.map(block => block[..]), story.lines.map(line => line[..]), () => {
     output = printed()
     expect output.contains("DATA WAS DESTROYED.") == was_destroyed

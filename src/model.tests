@@ -22,10 +22,13 @@ pub fn level_of(counts: Counts) -> Str {
 // Which version of a block a disk has.
 pub type Holding = latest | older | nothing
 
+pub type Stage = live | deleted
+
 // The state after a record. Failures and repairs are numbered in order of appearance.
 pub data Frame {
   minute: Int,
-  counts: List<Counts>,
+  stages: List<Stage>,
+  counts: List<Counts>,           // All 0 for a block that isn't live.
   holdings: List<List<Holding>>,  // For each block and disk.
   failure: List<Int?>,            // For each disk, the failure that has it out of service.
   copy_failure: Int?,             // The record's own failure, if it took one surviving copy.
@@ -44,7 +47,8 @@ type Task { number: Int, name: Text, block: Int, copying: Copying? = none }
 
 type World {
   rng: random.Rng,
-  has_churn: Bool,                 // Without it, only disks, writes and repairs are logged.
+  has_churn: Bool,  // Without it, only disks, writes and repairs are logged.
+  stages: List<Stage> = [],
   versions: List<List<Int>> = [],  // The version that each block has on each disk.
   latest: List<Int> = List.filled(block_count, 0),
   failure: List<Int?> = List.filled(6, none),
@@ -62,6 +66,7 @@ pub fn make_story(seed: u64, length: Int) -> Story {
     world.rng.shuffle(edit disks)
     disks.truncate(1 + world.rng.below(4))
     world.versions.push(List.filled_by(6, disk => if disks.has(disk) { 0 } else { no_data }))
+    world.stages.push(:live)
     story.blocks.push("x{block} {disks.map(disk => disk_names[disk]).join(" ")}")
   }
 
@@ -107,6 +112,7 @@ fn World.frame(self, minute: Int, before: World) -> Frame {
 
   Frame {
     minute,
+    stages: @stages,
     counts: List.filled_by(block_count, block => @counts(block)),
     holdings: List.filled_by(
       block_count,
@@ -125,7 +131,7 @@ fn World.frame(self, minute: Int, before: World) -> Frame {
 fn World.step(edit self) -> Text? {
   disk = @rng.below(6)
   block = @rng.below(block_count)
-  match @rng.below(if @has_churn { 44 } else { 40 }) {
+  match @rng.below(if @has_churn { 45 } else { 40 }) {
     0 => @destroy(disk)
     1..=4 => {
       @fail_disk(disk)
@@ -146,7 +152,12 @@ fn World.step(edit self) -> Text? {
       @start_task(task, disk)
     }
     29..=39 => @advance_task(disk)
-    else => @remove_copy(block, disk)
+    40..=43 => @remove_copy(block, disk)
+    else => {
+      @stages[block] = :deleted
+      @versions[block] = List.filled(6, no_data)
+      "deleted block=x{block}"
+    }
   }
 }
 
@@ -230,8 +241,17 @@ fn World.start_task(edit self, task: Task, disk: Int) -> Text {
   "started repair={task.name} block=x{block} disk={disk_names[disk]} source={source_name}"
 }
 
+// The frames in which the block is live.
+pub fn Story.life(self, block: Int) -> List<Frame> {
+  @frames.filter(frame => frame.stages[block] == :live)
+}
+
+pub fn Story.was_destroyed(self, block: Int) -> Bool {
+  @life(block).any(frame => frame.counts[block].2 == 0)
+}
+
 fn Story.wanted(self, block: Int, copies: Int?) -> Int {
-  at_first = @frames[0].counts[block].1
+  at_first = @life(block)[0].counts[block].1
   copies else (if at_first == 1 { 2 } else { at_first })
 }
 
@@ -249,7 +269,7 @@ pub fn Story.gaps(self, copies: Int?, racks: Int) -> List<Gap> {
       earlier = @frames[..at].map(each => each.counts[block])
       lacks_copies = copies_now < wanted and earlier.any(counts => counts.1 > copies_now)
       lacks_racks = racks_now < min(racks, wanted) and earlier.any(counts => counts.0 > racks_now)
-      is_short = lacks_copies or lacks_racks
+      is_short = frame.stages[block] == :live and (lacks_copies or lacks_racks)
       if is_short and not was_short { gaps.push(Gap { block, frames: [] }) }
       if is_short { gaps[gaps.size - 1].frames.push(at) }
       was_short = is_short
@@ -391,7 +411,9 @@ pub fn Story.holdups(self, copies: Int?, racks: Int) -> List<Holdup> {
       counts = frame.counts[block]
       wanted = @wanted(block, copies)
       is_needed = counts.1 < wanted or counts.0 < min(racks, wanted)
-      ahead = frame.running.filter(run => frame.counts[run.1] > counts).map(run => run.0)
+      ahead = frame.running
+        .filter(run => frame.stages[run.1] == :deleted or frame.counts[run.1] > counts)
+        .map(run => run.0)
       if is_needed and counts.1 > 0 and not ahead.is_empty() {
         holdups.push(Holdup { repair, frame: at, counts, ahead })
       }

@@ -245,10 +245,14 @@ test "a repair's end may repeat its details, but not change them" (seed: u64, le
 test "every block's timeline agrees with the model" (seed: u64, length: u8) {
   story = model.make_story(seed, length / 2)
   for block, timeline in replayed_story(story).timelines.items {
-    var expected = story.frames.map(frame => (minute(frame.minute), frame.counts[block]))
+    var expected = story.life(block).map(frame => (minute(frame.minute), frame.counts[block]))
     expected.dedup_by(step => step.1)
     expect expected[0].1 == counts_of(timeline.starting_margin)
     expect timeline.changes.map(change => (change.at, counts_of(change.margin))) == expected[1..]
+    expect timeline.deleted
+      == story.frames
+        .first_where(frame => frame.stages[block] == :deleted)
+        .map(frame => minute(frame.minute))
   }
 }
 
@@ -264,10 +268,13 @@ test "the records that didn't count agree with the model" (seed: u64, length: u8
   expect replayed_story(story).discounted.map(each => each.record.line) == lines
 }
 
-test "a reason tells destroyed data from unreachable data" (seed: u64, length: u8) {
+test "a reason tells destroyed, unreachable and deleted data apart" (seed: u64, length: u8) {
   story = model.make_story(seed, length)
   for Discounted { record, block, reason } in replayed_story(story).discounted {
-    level = model.level_of(story.frames[record.line - 1].counts[Int(block)])
+    frame = story.frames[record.line - 1]
+    is_deleted = frame.stages[Int(block)] == :deleted
+    level = if is_deleted { "deleted" } else { model.level_of(frame.counts[Int(block)]) }
+    expect (reason.message == "the block had been deleted") == is_deleted
     expect (reason.message == "the block had been destroyed") == (level == "destroyed")
     expect reason.message.contains("reachable")
       == (level == "unreachable" and record.event is :write(_))

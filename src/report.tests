@@ -139,13 +139,14 @@ test "the outcome lists each block at its worst level" (seed: u64, length: u8, c
   }
 
   last = story.frames[story.frames.size - 1]
+  expect listed_after(lines, "Deleted:") == blocks_where(block => last.stages[block] == :deleted)
   expect listed_after(lines, "STILL UNREACHABLE when the logs end:")
     == blocks_where(block => model.level_of(last.counts[block]) == "unreachable")
 
   // Whatever the target, destroyed data is never left out, and nor is data that had only one copy.
   expect listed_after(lines, "Left with one surviving copy, reachable or not:")
-    == blocks_where(block => story.frames.map(frame => frame.counts[block].2).min() == 1)
-  expect listed_after(lines, "destroyed") == blocks_where(block => last.counts[block].2 == 0)
+    == blocks_where(block => story.life(block).map(frame => frame.counts[block].2).min() == 1)
+  expect listed_after(lines, "destroyed") == blocks_where(block => story.was_destroyed(block))
 }
 
 test "each delayed repair is printed, with its episode" (seed: u64, length: u8, copies: Small?) {
@@ -192,15 +193,43 @@ test "each write whose order is a guess is counted and listed" (seed: u64, lengt
   }
 }
 
+// A write that has the time of its block's deletion is never flagged, so it has to keep its place.
+fn is_movable_write(story: Story, line: Str) -> Bool {
+  [time, "write", block] = line.words().list() else return false
+  not story.lines.has("{time} deleted {block}")
+}
+
 // This doesn't use the rule for ties, so that it would notice a kind that the rule leaves out.
 test "with no warning, it doesn't matter where the writes are named" (seed: u64, length: u8) {
   story = model.make_story(seed, length / 4)
-  writes = story.lines.filter(line => line.contains(" write "))
-  others = story.lines.filter(line => not line.contains(" write "))
+  writes = story.lines.filter(line => is_movable_write(story, line))
+  others = story.lines.filter(line => not is_movable_write(story, line))
   sheets = sheets_of([writes, others])
   writes_first = printed_from(story, sheets, Policy {})
   writes_last = printed_from(story, sheets.reversed(), Policy {})
   if not (writes_first + writes_last).any(line => line.starts_with("The order of ")) {
     expect writes_first.sorted() == writes_last.sorted()
   }
+}
+
+// The outcome and the episodes, without what a deletion is meant to end or add.
+fn findings(lines: [Text]) -> List<Text> {
+  start = lines.find("Outcome") else panic("a report has an outcome")
+  end = lines.find_where(line => line.starts_with("Repairs that") or line.starts_with("Finished "))
+  lines[start..end else lines.size].filter(line => {
+    not (line.is_empty()
+      or line.starts_with("STILL UNREACHABLE")
+      or line.starts_with("From ")
+      or line.ends_with("See the last section."))
+  })
+}
+
+// This compares two runs, and doesn't ask the model what's true.
+test "deleting every block adds no finding, and hides none" (seed: u64, length: u8) {
+  story = model.make_story(seed, length / 2)
+  last = story.frames[story.frames.size - 1]
+  deletions = [0, 1, 2, 3].map(block => "{last.minute} deleted block=x{block}")
+  later = [0, 1, 2, 3].map(block => "999 write block=x{block}")
+  ended = Story { ..story, lines: story.lines + deletions + later }
+  expect findings(printed(ended, Policy {})) == findings(printed(story, Policy {}))
 }
