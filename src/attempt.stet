@@ -50,7 +50,7 @@ pub fn flaw(start: Conditions, finish: Conditions) -> Reason? {
     some(:target_destroyed) => finish.target_wipes != start.target_wipes
     some(:target_down) => not start.target_is_up or not finish.target_is_up
     some(:overtaken_by_write) => finish.writes != start.writes
-    some(:nowhere_to_write) => false
+    some(:created_short | :nowhere_to_write) => false
   }
 
   // A deleted block is never said to have been lost.

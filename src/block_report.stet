@@ -6,8 +6,15 @@ import ./wording { Page, copies_left, moment }
 pub fn text(cluster: Cluster, history: History, id: BlockId) -> Text {
   block = cluster.blocks[id]
   timeline = history.timelines[id]
-  disks = block.starting_disks.map(disk => cluster.disks[disk].name).join(", ")
-  var rows: List<List<Text>> = [["start", "on {disks}", copies_left(timeline.starting_margin)]]
+  disks = timeline.starting_disks(cluster).map(disk => cluster.disks[disk].name).join(", ")
+  copies = copies_left(timeline.starting_margin)
+  var rows = List<List<Text>>()
+  if timeline.origin is :created(at, _) {
+    rows.push([moment(at), "created on {disks}", copies])
+  } else {
+    rows.push(["start", "on {disks}", copies])
+  }
+
   for change in timeline.changes {
     rows.push([
       moment(change.at),

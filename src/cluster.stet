@@ -1,4 +1,5 @@
 // The disks, their racks, and where each block's copies are when the logs begin.
+import unicode
 import ./sheet { Rows, Sheet }
 
 pub type RackId = index of Cluster.racks
@@ -7,6 +8,8 @@ pub type BlockId = index of Cluster.blocks
 
 pub data Rack { name: Text }
 pub data Disk { name: Text, rack: RackId }
+
+// A block that a log creates has no starting disks.
 pub data Block { name: Text, starting_disks: List<DiskId> = [] }
 
 pub type Cluster {
@@ -46,11 +49,7 @@ fn Cluster.read_placement(edit self, placement: Sheet) {
   while rows.next() {
     name = rows.required("block")
     disk = @disk_in(rows, "disk")
-    block = @block_ids.get_or_insert_by(name, () => {
-      @blocks.push(Block { name })
-      BlockId.at(@blocks, @blocks.size - 1)
-    })
-
+    block = @add_block(name)
     edit disks = @blocks[block].starting_disks
     if disks.has(disk) {
       fail rows.invalid("block {name} is on disk {@disks[disk].name} twice")
@@ -60,11 +59,37 @@ fn Cluster.read_placement(edit self, placement: Sheet) {
   }
 }
 
+// Adds the block, unless there's already one with this name.
+pub fn Cluster.add_block(edit self, name: Str) -> BlockId {
+  @block_ids.get_or_insert_by(name, () => {
+    @blocks.push(Block { name })
+    BlockId.at(@blocks, @blocks.size - 1)
+  })
+}
+
 pub fn Cluster.find_block(self, name: Str) -> BlockId? { @block_ids.get(name) }
 
 // Returns the disk that the current row names in `column`.
 pub fn Cluster.disk_in(self, rows: Rows, column: Str) -> DiskId {
-  name = rows.required(column)
+  @disk_named(rows, rows.required(column))
+}
+
+// Returns the disks that the current row lists, with a semicolon between each and the next.
+pub fn Cluster.disks_in(self, rows: Rows) -> List<DiskId> {
+  var disks = List<DiskId>()
+  for part in rows.required("disk").split(';') {
+    name = unicode.trim(part)
+    if name.is_empty() { fail rows.invalid("the list of disks has a blank") }
+
+    disk = @disk_named(rows, name)
+    if disks.has(disk) { fail rows.invalid("disk {name} is listed twice") }
+    disks.push(disk)
+  }
+
+  disks
+}
+
+fn Cluster.disk_named(self, rows: Rows, name: Str) -> DiskId {
   @disk_ids.get(name) else fail rows.invalid("disk {name} isn't in the rack layout")
 }
 

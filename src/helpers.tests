@@ -46,8 +46,9 @@ pub fn log_of(lines: [Str]) -> Sheet {
 }
 
 pub fn replayed(blocks: [Str], lines: [Str]) -> History {
-  cluster = cluster_of(blocks)
-  replay.replay(cluster, Logs.read(cluster, [log_of(lines)]))
+  var cluster = cluster_of(blocks)
+  logs = Logs.read(edit cluster, [log_of(lines)])
+  replay.replay(cluster, logs)
 }
 
 pub fn replayed_story(story: Story) -> History {

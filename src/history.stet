@@ -1,5 +1,5 @@
 // What happened to each disk and block, as rebuilt from the logs.
-import ./cluster { BlockId, DiskId }
+import ./cluster { BlockId, Cluster, DiskId }
 import ./logs { Record, Removal }
 import ./margin { Margin }
 
@@ -61,12 +61,20 @@ pub spec fn Cause.blames(self, failure: FailureId) -> Bool {
 // `margin` is the block's margin after the change.
 pub data Change { at: Moment, cause: Cause, margin: Margin }
 
+// How a block began. It's only `awaited` during the replay, until its creation is reached.
+pub type Origin = placed | awaited | created(at: Moment, disks: List<DiskId>)
+
 // A deletion isn't one of the changes, since it's no loss. It's where they stop.
 pub data Timeline {
   block: BlockId,
+  origin: Origin,
   starting_margin: Margin,
   changes: List<Change> = [],
   deleted: Moment? = none,
+}
+
+pub fn Timeline.starting_disks(self, cluster: Cluster) -> [DiskId] {
+  if @origin is :created(_, disks) { disks } else { cluster.blocks[@block].starting_disks }
 }
 
 pub fn Timeline.add(edit self, at: Moment, take cause: Cause, margin: Margin) {
@@ -117,10 +125,11 @@ pub spec fn Timeline.continues(self, before: Timeline, at: Moment) -> Bool {
         and @changes == before.changes + [change]))
 }
 
-// Why a record made no difference to its block.
+// Why a record made no difference to its block, or less than it says.
 pub table Reason     | message: Str {
   block_deleted      | "the block had been deleted"
   block_destroyed    | "the block had been destroyed"
+  created_short      | "a disk was out of service when the block was created"
   nowhere_to_write   | "no copy was reachable to store the write"
   no_source          | "the repair had no usable source when it started"
   source_destroyed   | "the repair's source was destroyed before it finished"

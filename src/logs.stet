@@ -7,6 +7,7 @@ pub type Event =
   | down(DiskId)
   | destroyed(DiskId)
   | returned(DiskId)
+  | created(block: BlockId, disks: List<DiskId>)
   | deleted(BlockId)
   | write(BlockId)
   | removed(block: BlockId, disk: DiskId, why: Removal)
@@ -51,16 +52,18 @@ pub spec fn is_in_exact_order(records: [Record]) -> Bool {
   }
 }
 
-// Records with the same time stay in the order of their sheets and lines.
-pub fn Logs.read(cluster: Cluster, sheets: [Sheet]) -> Logs {
+// Records with the same time stay in the order of their sheets and lines. The blocks that the logs
+// create are added to the cluster.
+pub fn Logs.read(edit cluster: Cluster, sheets: [Sheet]) -> Logs {
+  for name in created_names(sheets) { _ = cluster.add_block(name) }
+
   var records = List<Record>()
   for file, sheet in sheets {
-    var rows = sheet.rows(["time", "event"], optional: ["disk", "block", "repair", "source"])
+    var rows = rows_of(sheet)
     while rows.next() {
-      written = read_time(rows)
-      (_, nanos) = written.to_parts()
+      (at, nanos) = read_time(rows)
       event = read_event(cluster, rows)
-      records.push(Record { at: written.moment(), nanos, event, file, line: rows.line() })
+      records.push(Record { at, nanos, event, file, line: rows.line() })
     }
   }
 
@@ -72,11 +75,49 @@ pub fn Logs.place_of(self, record: Record) -> Place {
   Place { file: @files[record.file], line: record.line }
 }
 
-fn read_time(rows: Rows) -> time.Timestamp {
+fn rows_of(sheet: Sheet) -> Rows {
+  sheet.rows(["time", "event"], optional: ["disk", "block", "repair", "source"])
+}
+
+// In order of creation. These are read first, since any line of any log may name one of them.
+fn created_names(sheets: [Sheet]) -> List<Text> {
+  var creations = List<((Moment, Int), Text)>()
+  for sheet in sheets {
+    if not has_creation(sheet) { continue }
+
+    var rows = rows_of(sheet)
+    while next_creation(edit rows) { creations.push((read_time(rows), rows.required("block"))) }
+  }
+
+  creations.sort_by(creation => creation.0)
+  creations.map(creation => creation.1)
+}
+
+// A mistake ahead of a log's first creation is left to be refused in its turn, after any earlier
+// one.
+fn has_creation(sheet: Sheet) -> Bool {
+  if not sheet.contents.contains("created") { return false }  // This saves reading most logs twice.
+
+  var rows = rows_of(sheet) catch _ { return false }
+  next_creation(edit rows) catch _ { false }
+}
+
+fn next_creation(edit rows: Rows) -> Bool {
+  while rows.next() {
+    if rows.optional("event") == "created" { return true }
+  }
+
+  false
+}
+
+fn read_time(rows: Rows) -> (Moment, Int) {
   text = rows.required("time")
-  time.Timestamp.parse(text) catch _ {
+  written = time.Timestamp.parse(text) catch _ {
     fail rows.invalid("{text} isn't a time such as 2026-12-09T02:10:00Z")
   }
+
+  (_, nanos) = written.to_parts()
+  (written.moment(), nanos)
 }
 
 fn read_event(cluster: Cluster, rows: Rows) -> Event {
@@ -84,6 +125,7 @@ fn read_event(cluster: Cluster, rows: Rows) -> Event {
     "down" => :down(read_whole_disk(cluster, rows))
     "destroyed" => :destroyed(read_whole_disk(cluster, rows))
     "returned" => :returned(read_whole_disk(cluster, rows))
+    "created" => :created(cluster.block_in(rows), cluster.disks_in(rows))
     "deleted" => :deleted(read_whole_block(cluster, rows))
     "write" => :write(cluster.block_in(rows))
     "dropped" => :removed(cluster.block_in(rows), cluster.disk_in(rows, "disk"), :dropped)

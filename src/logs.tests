@@ -1,9 +1,12 @@
 import ./helpers { cluster_of, log_of, minute }
 
+fn read_logs(sheets: [Sheet]) -> Logs {
+  var cluster = cluster_of(["x a1"])
+  Logs.read(edit cluster, sheets)
+}
+
 fn refusal(contents: Str) -> Text {
-  _ = Logs.read(cluster_of(["x a1"]), [Sheet { name: "log.csv", contents }]) catch e {
-    return e.text()
-  }
+  _ = read_logs([Sheet { name: "log.csv", contents }]) catch e { return e.text() }
 
   "accepted"
 }
@@ -11,7 +14,7 @@ fn refusal(contents: Str) -> Text {
 test "logs are merged by time, and ties keep the order of files and lines" {
   disks = log_of(["9 returned disk=a1", "2 down disk=a1", "2 destroyed disk=a1"])
   writes = Sheet { ..log_of(["2 write block=x", "1 write block=x"]), name: "writes.csv" }
-  logs = Logs.read(cluster_of(["x a1"]), [disks, writes])
+  logs = read_logs([disks, writes])
   expect logs.records.map(record => logs.place_of(record).text())
     == ["writes.csv:3", "log.csv:3", "log.csv:4", "writes.csv:2", "log.csv:2"]
 }
@@ -22,7 +25,7 @@ test "a write that came a few nanoseconds before a return is applied first" {
     2026-12-09T02:10:00.000000900Z,returned,a1,
     2026-12-09T02:10:00.000000100Z,write,,x
     """
-  logs = Logs.read(cluster_of(["x a1"]), [Sheet { name: "log.csv", contents }])
+  logs = read_logs([Sheet { name: "log.csv", contents }])
   expect logs.records.map(record => record.line) == [3, 2]
 }
 
@@ -51,13 +54,13 @@ test "records are in the order of their times as written" (files: List<List<Writ
     sheets.push(Sheet { name: "log.csv", contents })
   }
 
-  expect Logs.read(cluster_of(["x a1"]), sheets).records.map(each => (Int(each.file), each.line))
+  expect read_logs(sheets).records.map(each => (Int(each.file), each.line))
     == expected.sorted().map(each => (each.2, each.3))
 }
 
 test "a time's offset is taken into account, and unused columns can be left out" {
   contents = "time,event,disk\n1970-01-01T01:05:00+01:00,down,a1\n"
-  logs = Logs.read(cluster_of([]), [Sheet { name: "log.csv", contents }])
+  logs = read_logs([Sheet { name: "log.csv", contents }])
   expect logs.records[0].at == minute(5) and logs.records[0].event is :down(_)
 }
 
@@ -99,6 +102,34 @@ test "a deletion is refused unless its disk is blank" {
   expect refusal("{start}, ,x") == "accepted"
 }
 
+test "created blocks follow placed ones, in order of creation" {
+  var cluster = cluster_of(["x a1"])
+  first = log_of(["9 write block=w", "5 created block=y disk=a1", "5 created block=v disk=a1"])
+  second = log_of(["5 created block=w disk=a1", "1 created block=z disk=a1"])
+  _ = Logs.read(edit cluster, [first, second])
+  expect cluster.blocks.map(block => block.name) == ["x", "z", "y", "v", "w"]
+}
+
+test "a creation lists known disks, once each, with any white space around them" {
+  start = "time,event,block,disk\n2026-12-09T02:10:00Z,created"
+  records = read_logs([Sheet { name: "log.csv", contents: "{start},y,b1 ;\u{a0}a1;\tc1" }]).records
+  expect records[0].event is :created(_, disks) and disks.map(disk => Int(disk)) == [2, 0, 4]
+  expect refusal("{start},y,a1;b1; a1") == "log.csv:2: disk a1 is listed twice"
+  expect refusal("{start},y,a1;d1") == "log.csv:2: disk d1 isn't in the rack layout"
+  expect refusal("{start},y,{each("a1;", ";", "a1; ;b1")}")
+    == "log.csv:2: the list of disks has a blank"
+  expect refusal("{start},y,") == "log.csv:2: the disk is missing"
+  expect refusal("{start},,a1") == "log.csv:2: the block is missing"
+}
+
+test "a broken row is only refused out of turn if it might hide a creation" {
+  at = "2026-12-09T02:10:00Z"
+  start = "time,event,block,disk,created_by\n{at},write,y,,\n"
+  expect refusal("{start}broken") == "log.csv:2: block y isn't in the placement"
+  expect refusal("{start}{at},created,z,a1,\nbroken\n{at},created,y,a1,")
+    == "log.csv:4: a row has a different number of cells than the header"
+}
+
 type Extra = id | note | blank | disk | source
 
 test "only a column that's read has to be unique" (before: List<Extra>, after: List<Extra>) {
@@ -115,8 +146,8 @@ test "only a column that's read has to be unique" (before: List<Extra>, after: L
   if ["disk", "source"].any(name => columns.count(column => column == name) > 1) {
     expect refusal(contents) == "log.csv:1: two columns have the same name"
   } else {
-    cluster = cluster_of([])
-    records = Logs.read(cluster, [Sheet { name: "log.csv", contents }]).records
+    var cluster = cluster_of([])
+    records = Logs.read(edit cluster, [Sheet { name: "log.csv", contents }]).records
     expect records is [record] and record.event is :down(disk) and cluster.disks[disk].name == "b1"
   }
 }

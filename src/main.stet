@@ -34,8 +34,8 @@ fn read_sheet(file: cli.File) -> Sheet {
 }
 
 fn run(options: Options) -> Text {
-  cluster = Cluster.read(read_sheet(options.layout), read_sheet(options.placement))
-  logs = Logs.read(cluster, options.logs.map(file => read_sheet(file)))
+  var cluster = Cluster.read(read_sheet(options.layout), read_sheet(options.placement))
+  logs = Logs.read(edit cluster, options.logs.map(file => read_sheet(file)))
   history = replay.replay(cluster, logs)
   if options.block is some(name) {
     block = cluster.find_block(name) else fail UnknownBlock { name }

@@ -815,6 +815,126 @@ test "a repair that waits for a deleted block's repair is delayed" with scenario
   expect_run(["x a1 b1", "y a1 b2", "z a1 b1"], [("log.csv", log)], CommandResult { stdout })
 }
 
+test "a created block is held to the copies that it got, until it's deleted" with scenarios {
+  log = """
+    2026-12-01T01:00:00Z,down,c1,,,
+    2026-12-01T01:10:00Z,created,a2;b2;c1,z,,
+    2026-12-01T01:15:00Z,created,a2;c1,y,,
+    2026-12-01T01:20:00Z,returned,c1,,,
+    2026-12-01T02:00:00Z,down,a2,,,
+    2026-12-01T02:10:00Z,deleted,,y,,
+    2026-12-01T02:20:00Z,write,,y,,
+    2026-12-01T02:30:00Z,deleted,,y,,
+    2026-12-01T03:00:00Z,deleted,,z,,
+    2026-12-01T04:00:00Z,destroyed,b2,,,
+    """
+  stdout = """
+    3 blocks on 5 disks in 3 racks.
+    10 records from 2026-12-01 01:00:00 to 2026-12-01 04:00:00 UTC.
+    Created: 2 blocks (z, y)
+    Deleted: 2 blocks (z, y)
+    Below target from the start: 1 block (y)
+
+    Outcome
+    -------
+    No data was destroyed.
+    Blocks that fell short, by the closest that each came to loss:
+      destroyed    none
+      unreachable  1 block (y)
+      last copy    1 block (z)
+      one rack     none
+      degraded     none
+    Left with one surviving copy, reachable or not: 1 block (y)
+    3 records didn't count. See the last section.
+
+    Episodes, closest to loss first
+    -------------------------------
+    #1 UNREACHABLE: block y at 2026-12-01 02:00:00, for 10m
+       Copies at its closest, 2026-12-01 02:00:00: 0 usable, 1 unreachable
+         a2 (rack A)  unreachable  down 2026-12-01 02:00:00
+       Fell short: 2 blocks (y, z)
+       From 2026-12-01 02:00:00 to 2026-12-01 03:00:00 (1h)
+
+    Finished repairs and writes that didn't count
+    ---------------------------------------------
+    log.csv:3  block z  a disk was out of service when the block was created
+    log.csv:4  block y  a disk was out of service when the block was created
+    log.csv:8  block y  the block had been deleted
+
+    """
+  expect_run(["x a1 b1"], [("log.csv", log)], CommandResult { stdout })
+}
+
+test "--block shows a block's creation, its lost copies and its deletion" with scenarios {
+  log = """
+    2026-12-01T01:00:00Z,created,b2;a1;c1,y,,
+    2026-12-01T02:00:00Z,down,c1,,,
+    2026-12-01T02:10:00Z,dropped,c1,y,,
+    2026-12-01T02:20:00Z,returned,c1,,,
+    2026-12-01T03:00:00Z,corrupt,a1,y,,
+    2026-12-01T03:10:00Z,started,a2,y,r1,
+    2026-12-01T03:20:00Z,finished,,,r1,
+    2026-12-01T04:00:00Z,deleted,,y,,
+    2026-12-01T05:00:00Z,down,b2,,,
+    """
+  stdout = """
+    Copies of block y, with times in UTC:
+      2026-12-01 01:00:00  created on b2, a1, c1      3 usable in 3 racks
+      2026-12-01 02:00:00  c1 goes down               2 usable in 2 racks, 1 unreachable
+      2026-12-01 02:10:00  the copy on c1 is dropped  2 usable in 2 racks
+      2026-12-01 03:00:00  the copy on a1 is corrupt  1 usable
+      2026-12-01 03:20:00  r1 finishes on a2          2 usable in 2 racks
+      2026-12-01 04:00:00  the block is deleted
+
+    """
+  expect_run(["x a1 b1"], [("log.csv", log)], CommandResult { stdout }, "--block y")
+}
+
+test "--block names only the disks that got a new block" with scenarios {
+  with_files(
+    [],
+    ["1 down disk=b1", "2 created block=y disk=a1;b1;c1", "3 returned disk=b1"],
+    () => {
+      expect printed("--block y") == """
+        Copies of block y, with times in UTC:
+          1970-01-01 00:02:00  created on a1, c1  2 usable in 2 racks
+
+        """
+    },
+  )
+}
+
+test "created and deleted blocks are cut by --top" with scenarios {
+  lines = [
+    "1 created block=z disk=a1;b1",
+    "2 created block=y disk=a1;b1",
+    "3 deleted block=y",
+    "4 deleted block=x",
+  ]
+  with_files(["x a1 b1"], lines, () => {
+    expect printed("--top 1")
+      .contains("UTC.\nCreated: 2 blocks (z and 1 more)\nDeleted: 2 blocks (x and 1 more)\n\n")
+  })
+}
+
+test "a write before its block's creation is refused" with scenarios {
+  log = """
+    2026-12-01T02:00:00Z,created,a2;b2,y,,
+    2026-12-01T01:00:00Z,write,,y,,
+    """
+  stderr = "lastcopy: log.csv:3: block y hasn't been created yet\n"
+  expect_run(["x a1 b1"], [("log.csv", log)], CommandResult { exit_code: 1, stderr })
+}
+
+test "a deleted block's name can't be used again" with scenarios {
+  log = """
+    2026-12-01T01:00:00Z,deleted,,x,,
+    2026-12-01T02:00:00Z,created,a2;b2,x,,
+    """
+  stderr = "lastcopy: log.csv:3: block x is created, but that name has been used before\n"
+  expect_run(["x a1 b1"], [("log.csv", log)], CommandResult { exit_code: 1, stderr })
+}
+
 const example: [(Str, [u8])] = embed "../example/"
 
 test "the README's example" with scenarios {
@@ -841,8 +961,8 @@ test "a damaged log is refused or reported on, and never crashes" (
   index = Int(position) % bytes.size
   if new_byte is some(byte) { bytes[index] = byte } else { bytes.truncate(index) }
   _ = tasks.isolated(limits: tasks.Limits { cpu: :total(1s), memory: 1 << 28 }, () => {
-    cluster = helpers.cluster_of(story.blocks.map(block => block[..]))
-    logs = Logs.read(cluster, [Sheet { name: "log", contents: bytes.utf8_lossy() }]) catch _ {
+    var cluster = helpers.cluster_of(story.blocks.map(block => block[..]))
+    logs = Logs.read(edit cluster, [Sheet { name: "log", contents: bytes.utf8_lossy() }]) catch _ {
       return 0
     }
 

@@ -5,7 +5,7 @@ import ./attempt { Conditions, Source }
 import ./cluster { BlockId, Cluster, DiskId }
 import ./copies { Copies }
 import ./history {
-  Cause, Discounted, Failure, FailureId, Guess, History, LostCopy, Reason, Removed, Repair,
+  Cause, Discounted, Failure, FailureId, Guess, History, LostCopy, Origin, Reason, Removed, Repair,
   RepairId, Timeline,
 }
 import ./logs { Details, Event, Job, Logs, Record, Removal }
@@ -153,7 +153,8 @@ fn Replay.new(cluster: Cluster) -> Replay {
     }
 
     copies = Copies.on(block.starting_disks)
-    timelines.push(Timeline { block: id, starting_margin: copies.margin(cluster.disks) })
+    origin: Origin = if block.starting_disks.is_empty() { :awaited } else { :placed }
+    timelines.push(Timeline { block: id, origin, starting_margin: copies.margin(cluster.disks) })
     blocks.push(BlockState { copies })
   }
 
@@ -191,10 +192,15 @@ fn Replay.guesses_in(self, tie: Tie) -> List<Guess> {
 fn Replay.apply(edit self, record: Record) {
   claim if succeeds { @follows(old self, record.event, record.at) }
 
+  if block_needed_by(record.event) is some(block) and @history.timelines[block].origin is :awaited {
+    fail Contradiction { message: "block {@cluster.blocks[block].name} hasn't been created yet" }
+  }
+
   match record.event {
     :down(disk) => @take_down(disk, record.at)
     :destroyed(disk) => @destroy(disk, record.at)
     :returned(disk) => @bring_back(disk, record.at)
+    :created(block, disks) => @create(block, disks, record)
     :deleted(block) => @delete(block, record.at)
     :write(block) => @write(block, record)
     :removed(block, disk, why) => @remove_copy(block, disk, why, record.at)
@@ -202,6 +208,16 @@ fn Replay.apply(edit self, record: Record) {
     :started(name, job) => @start_repair(name, job, record.at)
     :finished(name, details) => @finish_repair(name, details, record)
     :canceled(name, details) => _ = @close_repair(name, details, record.at)
+  }
+}
+
+// A repair's end needs none, since it has to agree with a record that did.
+fn block_needed_by(event: Event) -> BlockId? {
+  match event {
+    :deleted(block) | :write(block) | :removed(block, _, _) | :queued(_, block) => block
+    :started(_, job) => job.block
+    :down(_) | :destroyed(_) | :returned(_) | :created(_, _) => none
+    :finished(_, _) | :canceled(_, _) => none
   }
 }
 
@@ -246,6 +262,30 @@ fn Replay.unexpected_return(self, disk: DiskId) -> Contradiction {
   }
 
   Contradiction { message: "disk {@cluster.disks[disk].name} returns, but {reason}" }
+}
+
+fn Replay.create(edit self, block: BlockId, listed: [DiskId], record: Record) {
+  claim if succeeds { @follows(old self, :created(block, listed), record.at) }
+
+  name = @cluster.blocks[block].name
+  if @history.timelines[block].origin is not :awaited {
+    fail Contradiction { message: "block {name} is created, but that name has been used before" }
+  }
+
+  disks = listed.filter(disk => @disks[disk].failure is none)
+  if disks.is_empty() {
+    fail Contradiction { message: "block {name} is created, but none of its disks is in service" }
+  }
+
+  if disks.size < listed.size {
+    @history.discounted.push(Discounted { record, block, reason: :created_short })
+  }
+
+  for disk in disks { @disks[disk].blocks.push(block) }
+  @blocks[block].copies = Copies.on(disks)
+  edit timeline = @history.timelines[block]
+  timeline.origin = :created(record.at, disks)
+  timeline.starting_margin = @blocks[block].copies.margin(@cluster.disks)
 }
 
 fn Replay.delete(edit self, block: BlockId, at: Moment) {

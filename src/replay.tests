@@ -166,6 +166,26 @@ test "a dropped copy spoils no other repair" {
     == "2/2 3/3"
 }
 
+test "a block can only be created under a new name, and on a disk that's in service" {
+  create_z = "3 created block=z disk=a1;b1"
+  used = "is created, but that name has been used before"
+  expect refusal(["1 created block=x disk=a2"]) == "log.csv:2: block x {used}"
+  expect refusal(["4 created block=z disk=a2", create_z]) == "log.csv:2: block z {used}"
+  expect refusal([create_z, "3 deleted block=z", create_z]) == "log.csv:4: block z {used}"
+  expect refusal(["1 down disk=a1", "2 destroyed disk=b1", create_z])
+    == "log.csv:4: block z is created, but none of its disks is in service"
+}
+
+test "a record is refused if it's applied before its block's creation" {
+  event =
+    each("write", "deleted", "dropped disk=a1", "corrupt disk=a1", "queued", "started disk=a2")
+  (record, create_z) = ("3 {event} block=z repair=r", "3 created block=z disk=a1")
+  expect refusal([record, create_z]) == "log.csv:2: block z hasn't been created yet"
+  expect refusal([create_z, record]) == "accepted"
+  expect refusal([start_copy, "3 {each("finished", "canceled")} repair=r block=z", create_z])
+    == "log.csv:3: repair r is for block x"
+}
+
 test "nothing changes a deleted block" {
   later = [
     "5 deleted block=x",

@@ -40,6 +40,7 @@ fn Report.add_scope(self, edit page: Page) {
     page.line("The logs have no records.")
   }
 
+  @add_blocks(edit page, "Created", timeline => timeline.origin is :created(_, _))
   @add_blocks(edit page, "Deleted", timeline => timeline.deleted is not none)
   @add_blocks(edit page, "Below target from the start", timeline => {
     start = timeline.starting_margin

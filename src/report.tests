@@ -11,8 +11,8 @@ fn printed(story: Story, policy: Policy) -> List<Text> {
 }
 
 fn printed_from(story: Story, sheets: [Sheet], policy: Policy) -> List<Text> {
-  cluster = cluster_of(story.blocks.map(block => block[..]))
-  logs = Logs.read(cluster, sheets)
+  var cluster = cluster_of(story.blocks.map(block => block[..]))
+  logs = Logs.read(edit cluster, sheets)
   text = Report { cluster, logs, history: replay.replay(cluster, logs), policy }.text(1000)
   text.lines().map(line => line.words().list().join(" "))
 }

@@ -35,6 +35,7 @@ pub spec fn survives(cluster: Cluster, events: [Event], block: BlockId, disk: Di
   survived = survives(cluster, past, block, disk)
   match event {
     :destroyed(each) => survived and each != disk
+    :created(each, disks) if each == block => disks.has(disk) and is_up(past, disk)
     :deleted(each) if each == block => false
     :removed(each, from, _) if each == block => survived and from != disk
     :write(each) if each == block =>
@@ -166,7 +167,7 @@ pub spec fn is_tied(cluster: Cluster, records: [Record], write: Int, other: Int)
     :finished(repair, _) => job_of(events_of(records[..other]), repair)?.block == block
     :down(disk) | :destroyed(disk) | :returned(disk) =>
       survives(cluster, events_before(records, written), block, disk)
-    :deleted(_) | :write(_) | :queued(_, _) | :canceled(_, _) => false
+    :created(_, _) | :deleted(_) | :write(_) | :queued(_, _) | :canceled(_, _) => false
   }
 }
 

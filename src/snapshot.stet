@@ -15,9 +15,10 @@ pub data CopyState {
 // Lists every surviving copy, and those that this shortage lost. The usable ones come first, and
 // the rest are in the order that their disks failed.
 pub fn at_worst(cluster: Cluster, history: History, shortage: Shortage) -> List<CopyState> {
-  starting_disks = cluster.blocks[shortage.block].starting_disks
+  timeline = history.timelines[shortage.block]
+  starting_disks = timeline.starting_disks(cluster)
   var states = Map.of(starting_disks, disk => (disk, CopyState { disk, fate: :usable }))
-  for at, change in history.timelines[shortage.block].changes[..shortage.worst_change + 1] {
+  for at, change in timeline.changes[..shortage.worst_change + 1] {
     if at == shortage.first_change {
       states.retain((_, state) => state.fate is :usable | :unreachable)
     }

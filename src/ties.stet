@@ -50,7 +50,7 @@ pub fn subjects_of(records: [Record]) -> List<Subject?> {
         _ = running.swap_remove(repair)
         none
       }
-      :deleted(_) | :write(_) | :queued(_, _) => none
+      :created(_, _) | :deleted(_) | :write(_) | :queued(_, _) => none
     })
   }
 

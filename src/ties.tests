@@ -6,8 +6,8 @@ import ./sheet { Sheet }
 
 // Lists each guess as its write and the record that it ties with, such as "1:2~0:3".
 fn guesses_in(blocks: [Str], sheets: [Sheet]) -> List<Text> {
-  cluster = cluster_of(blocks)
-  logs = Logs.read(cluster, sheets)
+  var cluster = cluster_of(blocks)
+  logs = Logs.read(edit cluster, sheets)
   replay.replay(cluster, logs).guesses.map(guess => {
     write = logs.records[guess.write]
     other = logs.records[guess.other]
