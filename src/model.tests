@@ -22,7 +22,7 @@ pub fn level_of(counts: Counts) -> Str {
 // Which version of a block a disk has.
 pub type Holding = latest | older | nothing
 
-pub type Stage = live | deleted
+pub type Stage = to_come | live | deleted
 
 // The state after a record. Failures and repairs are numbered in order of appearance.
 pub data Frame {
@@ -36,7 +36,7 @@ pub data Frame {
   blamed: List<List<Int>>,
   waiting: List<(Int, Int)>,  // Each waiting repair, and its block.
   running: List<(Int, Int)>,
-  is_discounted: Bool,  // The record was a write or a finished repair that didn't count.
+  is_discounted: Bool,  // The record didn't count, or was a creation that missed a disk.
 }
 
 // The first frame is the state before any record.
@@ -61,10 +61,15 @@ type World {
 pub fn make_story(seed: u64, length: Int) -> Story {
   var world = World { rng: random.new(seed), has_churn: seed % 2 == 1 }
   var story = Story {}, minute = 0
+  placed = if world.has_churn { world.rng.below(block_count + 1) } else { block_count }
   for block in 0..block_count {
-    var disks: List<Int> = [0, 1, 2, 3, 4, 5]
-    world.rng.shuffle(edit disks)
-    disks.truncate(1 + world.rng.below(4))
+    if block >= placed {
+      world.versions.push(List.filled(6, no_data))
+      world.stages.push(:to_come)
+      continue
+    }
+
+    disks = world.draw_disks()
     world.versions.push(List.filled_by(6, disk => if disks.has(disk) { 0 } else { no_data }))
     world.stages.push(:live)
     story.blocks.push("x{block} {disks.map(disk => disk_names[disk]).join(" ")}")
@@ -80,6 +85,13 @@ pub fn make_story(seed: u64, length: Int) -> Story {
   }
 
   story
+}
+
+fn World.draw_disks(edit self) -> List<Int> {
+  var disks: List<Int> = [0, 1, 2, 3, 4, 5]
+  @rng.shuffle(edit disks)
+  disks.truncate(1 + @rng.below(4))
+  disks
 }
 
 fn World.survives(self, block: Int, disk: Int) -> Bool { @versions[block][disk] == @latest[block] }
@@ -141,6 +153,7 @@ fn World.step(edit self) -> Text? {
       _ = try @failure[disk].take()
       "returned disk={disk_names[disk]}"
     }
+    21..=28 | 40..=44 if @stages[block] == :to_come => @create_next()
     21..=23 => @write(block)
     24..=27 => {
       task = @new_task(block)
@@ -186,6 +199,19 @@ fn World.destroy(edit self, disk: Int) -> Text {
   }
 
   "destroyed disk={disk_names[disk]}"
+}
+
+// Blocks are created in the order of their numbers, so those are also their places in the report.
+fn World.create_next(edit self) -> Text? {
+  block = try @stages.find(:to_come)
+  listed = @draw_disks()
+  reached = listed.filter(disk => @failure[disk] is none)
+  if reached.is_empty() { return none }
+  if reached != listed { @discounted_count += 1 }
+
+  @stages[block] = :live
+  for disk in reached { @versions[block][disk] = 0 }
+  "created block=x{block} disk={listed.map(disk => disk_names[disk]).join(";")}"
 }
 
 fn World.remove_copy(edit self, block: Int, disk: Int) -> Text {
@@ -246,6 +272,11 @@ pub fn Story.life(self, block: Int) -> List<Frame> {
   @frames.filter(frame => frame.stages[block] == :live)
 }
 
+// The blocks that the logs place or create.
+pub fn Story.known_blocks(self) -> List<Int> {
+  [0, 1, 2, 3].filter(block => @frames.any(frame => frame.stages[block] == :live))
+}
+
 pub fn Story.was_destroyed(self, block: Int) -> Bool {
   @life(block).any(frame => frame.counts[block].2 == 0)
 }
@@ -261,7 +292,7 @@ pub data Gap { block: Int, frames: List<Int> }
 // A block is short if it has fewer copies or racks than it should, and than it has had before.
 pub fn Story.gaps(self, copies: Int?, racks: Int) -> List<Gap> {
   var gaps = List<Gap>()
-  for block in 0..block_count {
+  for block in @known_blocks() {
     wanted = @wanted(block, copies)
     var was_short = false
     for at, frame in @frames {

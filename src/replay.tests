@@ -264,10 +264,18 @@ test "a repair's end may repeat its details, but not change them" (seed: u64, le
 
 test "every block's timeline agrees with the model" (seed: u64, length: u8) {
   story = model.make_story(seed, length / 2)
-  for block, timeline in replayed_story(story).timelines.items {
+  timelines = replayed_story(story).timelines.items
+  expect timelines.size == story.known_blocks().size
+  for block, timeline in timelines {
     var expected = story.life(block).map(frame => (minute(frame.minute), frame.counts[block]))
     expected.dedup_by(step => step.1)
     expect expected[0].1 == counts_of(timeline.starting_margin)
+    expect if block < story.blocks.size {
+      timeline.origin is :placed
+    } else {
+      timeline.origin is :created(at, _) and at == expected[0].0
+    }
+
     expect timeline.changes.map(change => (change.at, counts_of(change.margin))) == expected[1..]
     expect timeline.deleted
       == story.frames

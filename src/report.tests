@@ -139,6 +139,10 @@ test "the outcome lists each block at its worst level" (seed: u64, length: u8, c
   }
 
   last = story.frames[story.frames.size - 1]
+  expect lines[0].starts_with("{story.known_blocks().size} block")
+  expect listed_after(lines, "Created:") == blocks_where(
+    block => story.frames[0].stages[block] == :to_come and story.known_blocks().has(block)
+  )
   expect listed_after(lines, "Deleted:") == blocks_where(block => last.stages[block] == :deleted)
   expect listed_after(lines, "STILL UNREACHABLE when the logs end:")
     == blocks_where(block => model.level_of(last.counts[block]) == "unreachable")
@@ -193,10 +197,13 @@ test "each write whose order is a guess is counted and listed" (seed: u64, lengt
   }
 }
 
-// A write that has the time of its block's deletion is never flagged, so it has to keep its place.
+// A write that has the time of its block's creation or deletion keeps its place, since that tie is
+// never flagged.
 fn is_movable_write(story: Story, line: Str) -> Bool {
   [time, "write", block] = line.words().list() else return false
-  not story.lines.has("{time} deleted {block}")
+  not story.lines.any(
+    each => each == "{time} deleted {block}" or each.starts_with("{time} created {block} ")
+  )
 }
 
 // This doesn't use the rule for ties, so that it would notice a kind that the rule leaves out.
@@ -228,8 +235,24 @@ fn findings(lines: [Text]) -> List<Text> {
 test "deleting every block adds no finding, and hides none" (seed: u64, length: u8) {
   story = model.make_story(seed, length / 2)
   last = story.frames[story.frames.size - 1]
-  deletions = [0, 1, 2, 3].map(block => "{last.minute} deleted block=x{block}")
-  later = [0, 1, 2, 3].map(block => "999 write block=x{block}")
+  deletions = story.known_blocks().map(block => "{last.minute} deleted block=x{block}")
+  later = story.known_blocks().map(block => "999 write block=x{block}")
   ended = Story { ..story, lines: story.lines + deletions + later }
   expect findings(printed(ended, Policy {})) == findings(printed(story, Policy {}))
+}
+
+// This too compares two runs.
+test "a block that's created before all else is like one that's placed" (seed: u64, length: u8) {
+  story = model.make_story(seed, length / 2)
+  creations = story.blocks.map(block => {
+    words = block.words().list()
+    "0 created block={words[0]} disk={words[1..].join(";")}"
+  })
+
+  sheets = sheets_of([creations, story.lines])
+  as_placed = printed_from(story, sheets[1..], Policy {})
+  as_created = printed_from(Story { blocks: [] }, sheets, Policy {})
+  expect as_created[0] == as_placed[0]
+  expect as_created[2..].filter(line => not line.starts_with("Created: "))
+    == as_placed[2..].filter(line => not line.starts_with("Created: "))
 }
