@@ -73,3 +73,37 @@ awk -v blocks="$blocks" 'BEGIN {
 expect_text 'tied.csv:2  '
 expect_text 'taken after disks.csv:'
 tr -d , < out | grep -qF "The order of $repairs writes is a guess"
+
+# As many blocks again come and go. Each is created and then moved on day 1, and every hundredth has
+# a bad copy repaired. They're deleted before the rack is destroyed, so none adds a near miss.
+awk -v blocks="$blocks" '
+function disk(rack) { return "d" ((block + rack) % 50) "-" (int(block / 50) % 20) }
+
+function record(time, event, disks, repair) {
+  print "2026-12-" time ":00:00Z," event ",n" block "," disks "," repair
+}
+
+BEGIN {
+  print "time,event,block,disk,repair"
+  for (block = 0; block < blocks; block++) {
+    record("01T01", "created", disk(0) ";" disk(1) ";" disk(2))
+    record("01T02", "started", disk(3), "m" block)
+    record("01T03", "finished", "", "m" block)
+    record("01T03", "dropped", disk(0))
+    if (block % 100 == 0) {
+      record("01T04", "corrupt", disk(1))
+      record("01T05", "started", disk(1), "m" block)
+      record("01T06", "finished", "", "m" block)
+    }
+
+    record("27T23", "deleted")
+  }
+}' > churn.csv
+
+"$PROGRAM" racks.csv placement.csv disks.csv writes.csv repairs.csv churn.csv > out
+expect_text 'No data was destroyed.'
+expect_text 'unreachable  none'
+expect_text 'last copy    1 block (planted)'
+tr -d , < out | grep -qF "$((2 * blocks + 1)) blocks on"
+tr -d , < out | grep -qF "Created: $blocks blocks (n0 n1 "
+tr -d , < out | grep -qF "Deleted: $blocks blocks (n0 n1 "
