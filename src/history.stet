@@ -95,6 +95,12 @@ pub fn Timeline.fewest_surviving(self) -> Size {
   fewest
 }
 
+pub spec fn Timeline.created(self) -> Moment? {
+  if @origin is :created(at, _) { at } else { none }
+}
+
+pub spec fn Timeline.is_live(self) -> Bool { @origin is not :awaited and @deleted is none }
+
 // The block's margin after this many of its changes.
 pub spec fn Timeline.margin_after(self, count: Int) -> Margin {
   if 0 < count <= @changes.size { @changes[count - 1].margin } else { @starting_margin }
@@ -115,14 +121,32 @@ pub spec fn Timeline.is_in_time_order(self) -> Bool {
   }
 }
 
-// It's the same as before, except that it may have one more change, made `at` that time.
+// It's the same as before, except that a live block may have one more change, made `at` that time.
 pub spec fn Timeline.continues(self, before: Timeline, at: Moment) -> Bool {
   @block == before.block
+    and @origin == before.origin
+    and @deleted == before.deleted
     and @starting_margin == before.starting_margin
     and (@changes == before.changes
-      or (@changes.last() is some(change)
+      or (before.is_live()
+        and @changes.last() is some(change)
         and change.at == at
         and @changes == before.changes + [change]))
+}
+
+// Either it continues, or its block was created or deleted `at` that time.
+pub spec fn Timeline.moves_on(self, before: Timeline, at: Moment) -> Bool {
+  @continues(before, at)
+    or (@block == before.block
+      and @changes == before.changes
+      and if before.origin is :awaited {
+        @created() == at and @deleted == before.deleted
+      } else {
+        before.deleted is none
+          and @deleted == at
+          and @origin == before.origin
+          and @starting_margin == before.starting_margin
+      })
 }
 
 // Why a record made no difference to its block, or less than it says.

@@ -50,7 +50,8 @@ type Replay {
       and every disk in state.copies.unreachable { not @is_up(disk) }
   }
 
-  // Each timeline ends with its block's present margin, so no change goes unrecorded.
+  // A live block's timeline ends with its present margin, so no change goes unrecorded. No other
+  // block has any copies.
   claim are_current(@history.timelines.items, @blocks.items, @cluster)
 
   // A disk's failure is its own.
@@ -142,16 +143,13 @@ fn Replay.new(cluster: Cluster) -> Replay {
         and every disk in state.copies.usable { lists(disks, disk, done) }
     }
 
-    for at, disk in block.starting_disks {
-      invariant every done, state in blocks.items {
-        every each in state.copies.usable { lists(disks, each, done) }
-      }
-
-      invariant every each in block.starting_disks[..at] { lists(disks, each, Int(id)) }
-
-      disks[disk].blocks.push(id)
+    invariant are_blank(timelines.items) and every done, timeline in timelines.items {
+      (timeline.origin is :awaited) == cluster.blocks[done].starting_disks.is_empty()
     }
 
+    invariant every state in disks.items { state.failure is none and state.wipes == 0 }
+
+    list_block(edit disks, id, block.starting_disks)
     copies = Copies.on(block.starting_disks)
     origin: Origin = if block.starting_disks.is_empty() { :awaited } else { :placed }
     timelines.push(Timeline { block: id, origin, starting_margin: copies.margin(cluster.disks) })
@@ -281,7 +279,7 @@ fn Replay.create(edit self, block: BlockId, listed: [DiskId], record: Record) {
     @history.discounted.push(Discounted { record, block, reason: :created_short })
   }
 
-  for disk in disks { @disks[disk].blocks.push(block) }
+  list_block(edit @disks, block, disks)
   @blocks[block].copies = Copies.on(disks)
   edit timeline = @history.timelines[block]
   timeline.origin = :created(record.at, disks)
@@ -289,6 +287,7 @@ fn Replay.create(edit self, block: BlockId, listed: [DiskId], record: Record) {
 }
 
 fn Replay.delete(edit self, block: BlockId, at: Moment) {
+  proved require @has_begun(block)
   claim @follows(old self, :deleted(block), at)
 
   if @is_deleted(block) { return }
@@ -424,7 +423,7 @@ fn Replay.flaw_in(self, run: Run) -> Reason? {
 }
 
 fn Replay.add_copy(edit self, job: Job, repair: RepairId, at: Moment) {
-  proved require @is_up(job.target)
+  proved require @is_up(job.target) and any disk: DiskId { @survives(job.block, disk) }
   claim every block: BlockId {
     every disk: DiskId {
       @survives(block, disk)
@@ -436,7 +435,12 @@ fn Replay.add_copy(edit self, job: Job, repair: RepairId, at: Moment) {
     @is_up(disk) == (old self).is_up(disk) and @wipes(disk) == (old self).wipes(disk)
   }
 
-  claim every block: BlockId { @writes(block) == (old self).writes(block) }
+  claim every block: BlockId {
+    @writes(block) == (old self).writes(block)
+      and @has_begun(block) == (old self).has_begun(block)
+      and @has_ended(block) == (old self).has_ended(block)
+  }
+
   claim identical(@history.removals, old @history.removals) and @continues(old self, at)
 
   if not @blocks[job.block].copies.add(job.target) { return }
@@ -513,6 +517,19 @@ fn begin_failure(
   failure
 }
 
+// Has each of the `holders` list the block.
+fn list_block(edit disks: SideTable<DiskId, DiskState>, block: BlockId, holders: [DiskId]) {
+  claim only_lists_more(disks, old disks)
+  claim every disk in holders { lists(disks, disk, Int(block)) }
+
+  for at, disk in holders {
+    invariant only_lists_more(disks, old disks)
+    invariant every done in holders[..at] { lists(disks, done, Int(block)) }
+
+    disks[disk].blocks.push(block)
+  }
+}
+
 // Applies the news to each block that has a copy on the disk.
 fn spread(
   news: DiskNews,
@@ -551,8 +568,8 @@ fn spread(
 
 // Applies the news to one block.
 fn tell(news: DiskNews, edit state: BlockState, edit timeline: Timeline, cluster: Cluster) {
-  proved require state.copies.has_margin(timeline.latest_margin(), cluster.disks)
-  claim state.copies.has_margin(timeline.latest_margin(), cluster.disks)
+  proved require is_current(timeline, state.copies, cluster)
+  claim is_current(timeline, state.copies, cluster)
   claim state.has_heard(news, old state) and timeline.continues(old timeline, news.at)
 
   // A block that a disk lists twice is only changed once.

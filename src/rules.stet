@@ -25,6 +25,23 @@ pub spec fn job_of(events: [Event], repair: Text) -> Job? {
   }
 }
 
+// The block was placed, or has been created. It may have been deleted since.
+pub spec fn has_begun(cluster: Cluster, events: [Event], block: BlockId) -> Bool {
+  event = events.last()
+    else return cluster.blocks.get(Int(block)) is some(placed) and placed.starting_disks.size > 0
+  (event is :created(each, _) and each == block)
+    or has_begun(cluster, events[..events.size - 1], block)
+}
+
+pub spec fn is_deleted(events: [Event], block: BlockId) -> Bool {
+  event = events.last() else return false
+  event == :deleted(block) or is_deleted(events[..events.size - 1], block)
+}
+
+pub spec fn is_live(cluster: Cluster, events: [Event], block: BlockId) -> Bool {
+  has_begun(cluster, events, block) and not is_deleted(events, block)
+}
+
 // The disk has an up-to-date copy of the block, whether or not it's in service.
 pub spec fn survives(cluster: Cluster, events: [Event], block: BlockId, disk: DiskId) -> Bool {
   decreases (events.size, 0)
@@ -35,7 +52,8 @@ pub spec fn survives(cluster: Cluster, events: [Event], block: BlockId, disk: Di
   survived = survives(cluster, past, block, disk)
   match event {
     :destroyed(each) => survived and each != disk
-    :created(each, disks) if each == block => disks.has(disk) and is_up(past, disk)
+    :created(each, disks) if each == block =>
+      survived or (not has_begun(cluster, past, block) and disks.has(disk) and is_up(past, disk))
     :deleted(each) if each == block => false
     :removed(each, from, _) if each == block => survived and from != disk
     :write(each) if each == block =>
@@ -107,8 +125,30 @@ pub spec fn is_true_margin(
 
 pub spec fn events_of(records: [Record]) -> [Event] { records.map(record => record.event) }
 
-// After its first `count` changes, the timeline shows the block as it was after `done` records. The
-// last of those changes came no later than that, and the next came no sooner than the next record.
+// Returns none if the block was placed, or hasn't been created.
+pub spec fn creation_time(cluster: Cluster, records: [Record], block: BlockId) -> Moment? {
+  record = records.last() else return none
+  past = records[..records.size - 1]
+  if record.event is :created(each, _)
+      and each == block
+      and not has_begun(cluster, events_of(past), block) {
+    return record.at
+  }
+
+  creation_time(cluster, past, block)
+}
+
+// A second deletion changes nothing.
+pub spec fn deletion_time(records: [Record], block: BlockId) -> Moment? {
+  record = records.last() else return none
+  past = records[..records.size - 1]
+  if record.event == :deleted(block) and not is_deleted(events_of(past), block) { return record.at }
+  deletion_time(past, block)
+}
+
+// After its first `count` changes, the timeline shows the block as it was after `done` records,
+// when it was live. The last of those changes came no later than that, and the next came no sooner
+// than the next record.
 pub spec fn lines_up(
   cluster: Cluster,
   records: [Record],
@@ -118,6 +158,7 @@ pub spec fn lines_up(
 ) -> Bool {
   0 <= done <= records.size
     and 0 <= count <= timeline.changes.size
+    and is_live(cluster, events_of(records[..done]), timeline.block)
     and is_true_margin(
       cluster,
       events_of(records[..done]),
@@ -129,7 +170,8 @@ pub spec fn lines_up(
       or (done < records.size and timeline.changes[count].at >= records[done].at))
 }
 
-// The timeline leaves out no state that the block was in, and makes none up.
+// The timeline leaves out no state that the block was in while it was live, and has no other.
+// That's rule 10: a deletion takes nothing from the timeline, and adds no loss to it.
 pub spec fn is_true_timeline(
   cluster: Cluster,
   records: [Record],
@@ -139,11 +181,19 @@ pub spec fn is_true_timeline(
   opaque
   timeline.block == block
     and timeline.is_in_time_order()
+    and timeline.created() == creation_time(cluster, records, block)
+    and timeline.deleted == deletion_time(records, block)
     and (every done in 0..=records.size {
-      any count in 0..=timeline.changes.size { lines_up(cluster, records, done, timeline, count) }
+      if is_live(cluster, events_of(records[..done]), block) {
+        any count in 0..=timeline.changes.size { lines_up(cluster, records, done, timeline, count) }
+      }
     })
-    and every count in 0..=timeline.changes.size {
-      any done in 0..=records.size { lines_up(cluster, records, done, timeline, count) }
+    and if has_begun(cluster, events_of(records), block) {
+      every count in 0..=timeline.changes.size {
+        any done in 0..=records.size { lines_up(cluster, records, done, timeline, count) }
+      }
+    } else {
+      timeline.changes.is_empty()
     }
 }
 
@@ -201,7 +251,8 @@ pub spec fn are_true_guesses(
     }
 }
 
-// Rules 1 and 2: a disk that has no up-to-date copy only gets one when a repair onto it finishes.
+// Rules 1 and 2: a disk that has no up-to-date copy only gets one when a repair onto it finishes,
+// or when the block first begins.
 pub proof fn only_a_finished_repair_adds_a_copy(
   cluster: Cluster,
   past: [Event],
@@ -211,11 +262,47 @@ pub proof fn only_a_finished_repair_adds_a_copy(
 ) {
   claim if survives(cluster, past + [event], block, disk)
       and not survives(cluster, past, block, disk) {
-    event is :finished(repair, _)
-      and job_of(past, repair) is some(job)
-      and job.block == block
-      and job.target == disk
+    if event is :created(each, disks) {
+      each == block and disks.has(disk) and not has_begun(cluster, past, block)
+    } else {
+      event is :finished(repair, _)
+        and job_of(past, repair) is some(job)
+        and job.block == block
+        and job.target == disk
+    }
   }
+}
+
+// Rule 11: whatever comes later, a dropped or corrupt copy stays gone until a repair onto its disk
+// finishes.
+pub proof fn a_removed_copy_stays_gone(
+  cluster: Cluster,
+  events: [Event],
+  at: Int,
+  block: BlockId,
+  disk: DiskId,
+) {
+  require 0 <= at < events.size and has_begun(cluster, events[..at], block)
+  require events[at] is :removed(each, from, _) and each == block and from == disk
+  claim if survives(cluster, events, block, disk) {
+    any later in at + 1..events.size {
+      events[later] is :finished(repair, _)
+        and job_of(events[..later], repair) is some(job)
+        and job.block == block
+        and job.target == disk
+    }
+  }
+
+  if at + 1 < events.size {
+    past = events[..events.size - 1]
+    a_removed_copy_stays_gone(cluster, past, at, block, disk)
+    a_block_stays_begun(cluster, past, at, block)
+  }
+}
+
+pub proof fn a_block_stays_begun(cluster: Cluster, events: [Event], done: Int, block: BlockId) {
+  require 0 <= done <= events.size
+  claim if has_begun(cluster, events[..done], block) { has_begun(cluster, events, block) }
 }
 
 // Rule 2: a repair can't pass off a stale or destroyed copy as a new one.
@@ -237,7 +324,9 @@ pub proof fn an_outage_never_destroys_a_block(
   event: Event,
   block: BlockId,
 ) {
-  claim if event is not :destroyed(_) and is_destroyed(cluster, past + [event], block) {
+  claim if event is not :destroyed(_)
+      and is_live(cluster, past, block)
+      and is_destroyed(cluster, past + [event], block) {
     is_destroyed(cluster, past, block) or (event is :removed(each, _, _) and each == block)
   }
 }
@@ -249,7 +338,9 @@ pub proof fn a_destroyed_block_stays_destroyed(
   event: Event,
   block: BlockId,
 ) {
-  claim if is_destroyed(cluster, past, block) { is_destroyed(cluster, past + [event], block) }
+  claim if has_begun(cluster, past, block) and has_no_copy(cluster, past, block) {
+    has_no_copy(cluster, past + [event], block)
+  }
 
   prove every repair: Text {
     every source: DiskId {
@@ -263,5 +354,9 @@ pub proof fn a_destroyed_block_stays_destroyed(
 }
 
 pub spec fn is_destroyed(cluster: Cluster, events: [Event], block: BlockId) -> Bool {
+  is_live(cluster, events, block) and has_no_copy(cluster, events, block)
+}
+
+pub spec fn has_no_copy(cluster: Cluster, events: [Event], block: BlockId) -> Bool {
   every disk: DiskId { not survives(cluster, events, block, disk) }
 }

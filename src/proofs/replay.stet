@@ -26,13 +26,47 @@ spec fn BlockState.has_heard(self, news: DiskNews, before: BlockState) -> Bool {
 }
 
 spec fn are_current(timelines: [Timeline], blocks: [BlockState], cluster: Cluster) -> Bool {
-  timelines.size == blocks.size and every block, state in blocks {
-    state.copies.has_margin(timelines[block].latest_margin(), cluster.disks)
+  timelines.size == blocks.size
+    and every block, state in blocks { is_current(timelines[block], state.copies, cluster) }
+}
+
+spec fn is_current(timeline: Timeline, copies: Copies, cluster: Cluster) -> Bool {
+  if timeline.is_live() {
+    copies.has_margin(timeline.latest_margin(), cluster.disks)
+  } else {
+    copies.usable.is_empty()
+      and copies.unreachable.is_empty()
+      and if timeline.origin is :awaited {
+        timeline.changes.is_empty() and timeline.deleted is none
+      }
   }
+}
+
+spec fn Replay.has_begun(self, block: BlockId) -> Bool {
+  @history.timelines.get(block) is some(timeline) and timeline.origin is not :awaited
+}
+
+spec fn Replay.has_ended(self, block: BlockId) -> Bool {
+  @history.timelines.get(block) is some(timeline) and timeline.deleted is not none
 }
 
 spec fn lists(disks: SideTable<DiskId, DiskState>, disk: DiskId, block: Int) -> Bool {
   disks.get(disk) is some(state) and any each in state.blocks { Int(each) == block }
+}
+
+spec fn only_lists_more(
+  disks: SideTable<DiskId, DiskState>,
+  before: SideTable<DiskId, DiskState>,
+) -> Bool {
+  disks.items.size == before.items.size
+    and (every disk, state in disks.items {
+      state.failure == before.items[disk].failure and state.wipes == before.items[disk].wipes
+    })
+    and every disk: DiskId {
+      every block: Int {
+        if lists(before, disk, block) { lists(disks, disk, block) }
+      }
+    }
 }
 
 spec fn Replay.survives(self, block: BlockId, disk: DiskId) -> Bool {
@@ -74,6 +108,7 @@ spec fn Replay.is_copying(self, repair: Text, source: DiskId) -> Bool {
 
 spec fn Replay.is_unspoiled(self, run: Run, source: DiskId) -> Bool {
   run.start.target_is_up
+    and not @has_ended(run.job.block)
     and run.start.target_wipes == @wipes(run.job.target)
     and run.start.writes == @writes(run.job.block)
     and any each in run.start.sources {
@@ -84,6 +119,10 @@ spec fn Replay.is_unspoiled(self, run: Run, source: DiskId) -> Bool {
 spec fn Replay.agrees_with(self, events: [Event]) -> Bool {
   (every disk: DiskId { @is_up(disk) == rules.is_up(events, disk) })
     and (every repair: Text { @job_of(repair) == rules.job_of(events, repair) })
+    and (every block: BlockId {
+      @has_begun(block) == rules.has_begun(@cluster, events, block)
+    })
+    and (every block: BlockId { @has_ended(block) == rules.is_deleted(events, block) })
     and (every block: BlockId {
       every disk: DiskId {
         @survives(block, disk) == rules.survives(@cluster, events, block, disk)
@@ -96,13 +135,13 @@ spec fn Replay.agrees_with(self, events: [Event]) -> Bool {
     }
 }
 
-// Each timeline has gained one change at most, and that was `at` this time.
+// Each timeline has moved on by one step at most, and that was `at` this time.
 spec fn Replay.continues(self, before: Replay, at: Moment) -> Bool {
   identical(@cluster, before.cluster)
     and @history.end == before.history.end
     and @history.timelines.items.size == before.history.timelines.items.size
     and every block, timeline in @history.timelines.items {
-      timeline.continues(before.history.timelines.items[block], at)
+      timeline.moves_on(before.history.timelines.items[block], at)
     }
 }
 
@@ -139,7 +178,10 @@ proof fn sources_survive(state: Replay, repair: Text) {
 
 spec fn are_blank(timelines: [Timeline]) -> Bool {
   every block, timeline in timelines {
-    Int(timeline.block) == block and timeline.changes.is_empty()
+    Int(timeline.block) == block
+      and timeline.changes.is_empty()
+      and timeline.created() is none
+      and timeline.deleted is none
   }
 }
 
@@ -151,14 +193,24 @@ spec fn Replay.is_true_to(self, records: [Record]) -> Bool {
   }
 }
 
+// The timeline's end shows the block as it is after these events.
+spec fn is_up_to_date(
+  cluster: Cluster,
+  events: [Event],
+  block: BlockId,
+  timeline: Timeline,
+) -> Bool {
+  (timeline.origin is not :awaited) == rules.has_begun(cluster, events, block)
+    and (timeline.deleted is not none) == rules.is_deleted(events, block)
+    and (timeline.origin is not :awaited or timeline.deleted is none)
+    and if timeline.is_live() {
+      rules.is_true_margin(cluster, events, block, timeline.latest_margin())
+    }
+}
+
 proof fn latest_margin_is_true(state: Replay, events: [Event], block: BlockId) {
   require state.agrees_with(events) and Int(block) < state.blocks.items.size
-  claim rules.is_true_margin(
-    state.cluster,
-    events,
-    block,
-    state.history.timelines[block].latest_margin(),
-  )
+  claim is_up_to_date(state.cluster, events, block, state.history.timelines[block])
 }
 
 proof fn stays_true(before: Replay, after: Replay, past: [Record], record: Record) {
@@ -173,6 +225,7 @@ proof fn stays_true(before: Replay, after: Replay, past: [Record], record: Recor
       rules.is_true_timeline(after.cluster, past + [record], block, timeline)
     }
   } by {
+    latest_margin_is_true(before, rules.events_of(past), block)
     latest_margin_is_true(after, events, block)
     timeline_stays_true(
       after.cluster,
@@ -193,16 +246,37 @@ proof fn timeline_stays_true(
   before: Timeline,
   after: Timeline,
 ) {
-  require rules.is_true_timeline(cluster, past, block, before)
-    and after.continues(before, record.at)
+  require rules.is_true_timeline(cluster, past, block, before) and after.moves_on(before, record.at)
   require every earlier in past { earlier.at <= record.at }
-  require rules.is_true_margin(
-    cluster,
-    rules.events_of(past + [record]),
-    block,
-    after.latest_margin(),
-  )
+  require is_up_to_date(cluster, rules.events_of(past), block, before)
+  require is_up_to_date(cluster, rules.events_of(past + [record]), block, after)
   claim rules.is_true_timeline(cluster, past + [record], block, after)
+
+  records = past + [record]
+  prove rules.events_of(records) == rules.events_of(past) + [record.event]
+  prove every done in 0..=past.size { records[..done] == past[..done] }
+  prove after.created() == rules.creation_time(cluster, records, block)
+  prove after.deleted == rules.deletion_time(records, block)
+  prove every done in 0..=past.size {
+    if rules.has_begun(cluster, rules.events_of(past[..done]), block) {
+      before.origin is not :awaited
+    }
+  } by {
+    prove rules.events_of(past[..done]) == rules.events_of(past)[..done]
+    rules.a_block_stays_begun(cluster, rules.events_of(past), done, block)
+  }
+
+  prove every done in 0..=past.size {
+    every count in 0..=before.changes.size {
+      if rules.lines_up(cluster, past, done, before, count) {
+        rules.lines_up(cluster, records, done, after, count)
+      }
+    }
+  }
+
+  prove if after.is_live() {
+    rules.lines_up(cluster, records, records.size, after, after.changes.size)
+  }
 }
 
 proof fn guesses_add_up(
