@@ -117,6 +117,9 @@ pub fn replay(cluster: Cluster, logs: Logs) -> History {
 
     // The record adds one event, which has just been applied.
     prove rules.events_of(past + [record]) == rules.events_of(past) + [record.event]
+
+    // The state has followed that event.
+    prove state.agrees_with(rules.events_of(past) + [record.event])
     proof stays_true(before, state, past, record)
     prove logs.records[..done + 1] == past + [record]
   }
@@ -146,8 +149,6 @@ fn Replay.new(cluster: Cluster) -> Replay {
     invariant are_blank(timelines.items) and every done, timeline in timelines.items {
       (timeline.origin is :awaited) == cluster.blocks[done].starting_disks.is_empty()
     }
-
-    invariant every state in disks.items { state.failure is none and state.wipes == 0 }
 
     list_block(edit disks, id, block.starting_disks)
     copies = Copies.on(block.starting_disks)
@@ -522,12 +523,7 @@ fn list_block(edit disks: SideTable<DiskId, DiskState>, block: BlockId, holders:
   claim only_lists_more(disks, old disks)
   claim every disk in holders { lists(disks, disk, Int(block)) }
 
-  for at, disk in holders {
-    invariant only_lists_more(disks, old disks)
-    invariant every done in holders[..at] { lists(disks, done, Int(block)) }
-
-    disks[disk].blocks.push(block)
-  }
+  for disk in holders { disks[disk].blocks.push(block) }
 }
 
 // Applies the news to each block that has a copy on the disk.

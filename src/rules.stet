@@ -296,7 +296,6 @@ pub proof fn a_removed_copy_stays_gone(
   if at + 1 < events.size {
     past = events[..events.size - 1]
     a_removed_copy_stays_gone(cluster, past, at, block, disk)
-    a_block_stays_begun(cluster, past, at, block)
   }
 }
 

@@ -219,14 +219,14 @@ proof fn stays_true(before: Replay, after: Replay, past: [Record], record: Recor
   require every earlier in past { earlier.at <= record.at }
   claim after.is_true_to(past + [record])
 
-  events = rules.events_of(past + [record])
   prove every block: BlockId {
     if after.history.timelines.get(block) is some(timeline) {
       rules.is_true_timeline(after.cluster, past + [record], block, timeline)
     }
   } by {
+    // The timeline's end was right before the record, and is right after it.
     latest_margin_is_true(before, rules.events_of(past), block)
-    latest_margin_is_true(after, events, block)
+    latest_margin_is_true(after, rules.events_of(past + [record]), block)
     timeline_stays_true(
       after.cluster,
       past,
@@ -253,16 +253,12 @@ proof fn timeline_stays_true(
   claim rules.is_true_timeline(cluster, past + [record], block, after)
 
   records = past + [record]
-  prove rules.events_of(records) == rules.events_of(past) + [record.event]
-  prove every done in 0..=past.size { records[..done] == past[..done] }
   prove after.created() == rules.creation_time(cluster, records, block)
-  prove after.deleted == rules.deletion_time(records, block)
   prove every done in 0..=past.size {
     if rules.has_begun(cluster, rules.events_of(past[..done]), block) {
       before.origin is not :awaited
     }
   } by {
-    prove rules.events_of(past[..done]) == rules.events_of(past)[..done]
     rules.a_block_stays_begun(cluster, rules.events_of(past), done, block)
   }
 
