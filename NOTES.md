@@ -86,6 +86,8 @@ These are finer points:
 - A source that's dropped or corrupt is given as the reason that a repair didn't count, even if it had
   already gone stale. That's so for a destroyed disk too.
 - A blank in a `created` record's list of disks, as in `a1;`, is refused.
+- Creations are read first. So in a log that has one, a broken row that follows it is refused ahead of
+  any earlier mistake.
 - For a created block, `--block` names only the disks that got a copy. It leaves out records that
   change no copy, such as the drop of a stale one or a second deletion.
 - The records of a deleted block's repairs still have to agree with each other.

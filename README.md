@@ -62,7 +62,8 @@ It exits with 0 after a report, even one of destroyed data. It exits with 1 if t
 or contradicts itself, and names the file and line; with 2 for a wrong option or a file that can't be
 read as UTF-8; and with 3 if output was lost. A month with a million blocks, three million shortages
 and a million records takes about 5 seconds and 1.7 GB. Memory grows by about 500 bytes for each
-shortage, so a disk with 3,000 blocks that drops out 3,000 times needs over 4 GB.
+shortage, so a disk with 3,000 blocks that drops out 3,000 times needs over 4 GB. With a million more
+blocks that are created, moved and deleted, that month takes about 12 seconds and 4 GB.
 
 ## Input
 
@@ -73,13 +74,18 @@ Every file is CSV with a header. Columns can be in any order, and unknown ones a
 3. Any number of logs follow. Each has `time`, such as `2026-12-09T02:10:00Z`, and `event`, and the
    columns that its events need. They needn't be sorted. Records with the same time are applied in
    the order of the files and their lines. So name disk logs first, then writes, then repairs, since
-   repairs are a response to the other two.
+   repairs are a response to the other two. Name creations before writes, since a record is refused
+   if it's applied before its block's creation. Name drops after repairs, since a move's drop often
+   shares a second with its finish, and would spoil the move if it came first.
 
 | Event | Columns | Meaning |
 |-|-|-|
 | `down` | `disk` | Its copies are unreachable, but survive. |
 | `destroyed` | `disk` | Its copies are gone. This may follow `down`. |
 | `returned` | `disk` | It's back, with the copies that missed no write. If it was destroyed, it's empty. |
+| `created` | `block`, `disk` | A new block starts on the disks listed, as in `a1;b1;c1`. It's then like a placed block that started with those copies, target included. |
+| `deleted` | `block` | The block is deleted on purpose. That's no loss, and its history ends here. |
+| `dropped`, `corrupt` | `block`, `disk` | That one copy is destroyed, on purpose or not, and doesn't return with its disk. |
 | `write` | `block` | Every usable copy takes the write, and every unreachable one goes stale. |
 | `queued` | `repair`, `block` | A repair begins to wait. `repair` is any name for it. |
 | `started` | `repair`, `block`, `disk`, and optionally `source` | It begins copying to `disk`. It needn't have been queued. |
@@ -88,32 +94,47 @@ Every file is CSV with a header. Columns can be in any order, and unknown ones a
 
 A `finished` or `canceled` record may repeat its repair's `block`, `disk` and `source`, and is refused
 if it contradicts them. A `down`, `destroyed` or `returned` record is about a whole disk, and is
-refused if it names a `block`. Any other cell that an event doesn't use is ignored.
+refused if it names a `block`. A `deleted` record is refused if it names a `disk`. Any other cell that
+an event doesn't use is ignored.
+
+A disk that's out of service gets no copy of a new block, and the report lists that record. A
+`created` record is refused if none of its disks is in service, one is listed twice, or the block's
+name has ever been used. It can't list a disk with `;` in its name.
+
+Corruption counts only from its record. A copy that went bad before the scanner found it is taken to
+have been good until then, so the block may have come closer to loss than the report says.
 
 A repair is spoiled if it had no usable source when it started, its source or target was destroyed
 meanwhile, its target was out of service when it started or finished, or the block was written
 meanwhile. If the log names no source, the source counts as destroyed once every copy that was usable
-at the start has been. The report lists those repairs, and writes that found no reachable copy.
+at the start has been. A copy that's dropped or corrupt counts as a destroyed source, but doesn't spoil
+a repair onto its disk. The report lists spoiled repairs, writes that found no reachable copy, and a
+deleted block's later writes and finished repairs.
 
 ## Reading the report
 
 - A copy **survives** if it's up to date and not destroyed. It's **usable** if its disk is also in
   service, and otherwise **unreachable**.
 - A copy is **stale** if it missed a write. If its disk is destroyed later in the logs, its row also
-  gives the first such time, since that older version can't be salvaged.
+  gives the first such time, since that older version can't be salvaged. It then gives the first
+  time since it went stale that the copy was dropped or corrupt, if it was.
 - A block is **closer to loss** if fewer racks hold a usable copy; then if it has fewer usable copies;
   and then if fewer survive. That gives five levels: destroyed (none survive), unreachable (none are
   usable), last copy, one rack, and degraded (short, but still in several racks).
-- A **shortage** lasts while a block has fewer usable copies or racks than it should. Shortages that
-  share a disk failure, directly or through other shortages, form an **episode**.
+- A **shortage** lasts while a block has fewer usable copies or racks than it should, or until it's
+  deleted. Shortages that share a failure, directly or through other shortages, form an **episode**.
+  Each surviving copy that's dropped or corrupt is a failure of its own, so trimming a surplus copy
+  makes no episode.
 - A queued repair is **behind less urgent work** while its block is below target and has a copy to
-  read, and a repair is running for a block that's further from loss at that moment.
+  read, and a repair is running for a block that's further from loss at that moment. Once a block is
+  deleted, its waiting repairs aren't behind anything, and its running ones are the least urgent.
 - A write's **order is a guess** if a different log has a record with exactly the same time, fraction
-  included, that starts or finishes a repair of its block, or is a `down`, `destroyed` or `returned`
-  of a disk that had a surviving copy of the block just before that time. The outcome counts those
-  writes, whether or not the other order would change anything, and a section lists each with the
-  first record that it ties with. Lines within one log are trusted. Ties without a write aren't
-  flagged, such as a repair that finishes as its source is destroyed, though they can matter too.
+  included, that starts or finishes a repair of its block, is a `dropped` or `corrupt` of its block,
+  or is a `down`, `destroyed` or `returned` of a disk that had a surviving copy of the block just
+  before that time. The outcome counts those writes, whether or not the other order would change
+  anything, and a section lists each with the first record that it ties with. Lines within one log are
+  trusted. Creations and deletions make no guess. Nor are ties without a write flagged, such as a
+  repair that finishes as its source is destroyed or dropped, though they can matter too.
 
 NOTES.md has the finer rules.
 
@@ -123,20 +144,23 @@ The proofs begin once the files have been read, and end before the report is wri
 runs that finish, so they don't rule out a crash or a log that's wrongly refused. Rule numbers are
 those in NOTES.md.
 
-**The replay (rules 1 to 4).** src/rules.stet says which copies a log leaves usable or unreachable,
-from its events alone. For any log that's accepted, these are proved:
+**The replay (rules 1 to 4, 10 and 11).** src/rules.stet says which copies a log leaves usable or
+unreachable, from its events alone. For any log that's accepted, these are proved:
 
-- Each block's timeline has every count of copies and racks that those rules give it, at the right
-  time, and no other.
-- A disk only gains an up-to-date copy when a repair onto it finishes, and that repair's source is
-  still up to date. So a return never revives a stale or destroyed copy.
+- Each block's timeline has every count of copies and racks that those rules give it from its start
+  until its deletion, at the right time, and no other. So a deletion adds no loss to it, and takes
+  nothing from it. The times of its creation and deletion are right too.
+- Once a block has started, a disk only gains an up-to-date copy when a repair onto it finishes, and
+  that repair's source is still up to date. So a return never revives a stale or destroyed copy.
+- A dropped or corrupt copy stays gone until a repair onto its disk finishes.
 - A finished repair counts exactly when it wasn't spoiled, in one of the ways listed above.
 - A block's unreachable copies are just its surviving copies on disks that are out of service.
-- Only the destruction of a disk can destroy a block, and a destroyed block stays destroyed.
+- Only the destruction of a disk, or a `dropped` or `corrupt` record of the block, can destroy a block.
+  A block that's destroyed or deleted never has a copy again.
 - A block's rack count is the number of different racks among its usable copies.
 
 Which failure or repair a change is put down to is only tested. So are the times kept for each failure
-and repair, and the list of records that didn't count, with their reasons.
+and repair, the list of records that didn't count, with their reasons, and the order of created blocks.
 
 **Shortages and ranking (rule 6).** These are proved:
 
@@ -150,7 +174,7 @@ and repair, and the list of records that didn't count, with their reasons.
   always ranks first.
 
 How long shortages and episodes lasted, the fewest copies that survived, and the order of ties are
-only tested.
+only tested. So is that a deletion ends a shortage.
 
 **Episodes (rule 5).** It's proved that a shortage is blamed on just the failures that its timeline
 names for the copies that it lost, and that every shortage is in exactly one episode. Shortages that
@@ -168,7 +192,11 @@ order is a guess and no other, each once and in the order applied, with its bloc
 that it ties with. The count and the rows that are printed for them are only tested.
 
 **Stale copies (rule 9).** Given the times kept for each failure, it's proved that the first later
-destruction of its disk is found, if there is one. Showing it on a stale row is only tested.
+destruction of its disk is found, if there is one. Showing it on a stale row is only tested, and so
+is finding and showing when that copy was dropped or corrupt.
+
+**Logs without the four events for blocks and copies (rule 12).** That their answers haven't changed
+is only tested. Half of the model's logs have none of those events.
 
 **The rest is only tested.** That includes which copy is called stale, destroyed or unreachable at an
 episode's worst moment, the failures shown for an episode, and the blocks listed in the outcome.
