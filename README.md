@@ -196,7 +196,7 @@ destruction of its disk is found, if there is one. Showing it on a stale row is 
 is finding and showing when that copy was dropped or corrupt.
 
 **Logs without the four events for blocks and copies (rule 12).** That their answers haven't changed
-is only tested. Half of the model's logs have none of those events.
+is only tested. About half of the model's logs have none of those events.
 
 **The rest is only tested.** That includes which copy is called stale, destroyed or unreachable at an
 episode's worst moment, the failures shown for an episode, and the blocks listed in the outcome.
