@@ -1,15 +1,17 @@
 # Notes
 
 ## Open questions
-1. Should a stale row show a `dropped` or `corrupt` record that comes after its block was deleted?
-   The block's history has ended, but the row is to end with the first such record. For now it's
-   shown, as a later destruction of the disk is.
-2. Can a write to a deleted block be a guess? For now it can, by a repair or a `dropped` or `corrupt`
-   record of that block, like any write that didn't count. It can't by a disk's record, since a deleted
-   block has no surviving copy.
+1. With `--forward-writes`, does a repair's target catch up on a write that was stored while it was
+   down? The ticket says that a write alone spoils no repair, but rule 2 says that a copy that missed
+   one never counts. For now that repair is spoiled, as "the block was written while the repair ran".
+2. With `--forward-writes`, does a repair count if its source goes stale while it runs? For now it
+   does, since the source was up to date at the start and the target took every write since.
+3. With `--forward-writes`, should a write be a guess if it has the time of a `down` or `returned` of a
+   running repair's target? That order can now decide whether the repair counts. The ticket keeps the
+   rule for guesses, so for now it isn't one, unless that disk had a surviving copy of the block.
 
 ## Rules that must always hold
-1. A repair copy never counts before it has finished.
+1. A repair copy never counts before it has finished, even if writes are forwarded to it.
 2. A copy that missed a write never counts again, even when its disk returns.
 3. Two copies in one rack count as one for rack safety.
 4. Data that's only unreachable is never called destroyed, and destroyed data is never called
@@ -23,11 +25,13 @@
 11. A dropped or corrupt copy never counts again, unless a finished repair replaces it.
 12. Logs without `created`, `deleted`, `dropped` or `corrupt` give the same answers as they did before
     those events were added.
+13. Without `--forward-writes`, every answer is as it was before that option was added.
 
 ## Other rules
 The owner has settled these:
-- A repair doesn't pick up writes that arrive while it runs, so its copy is stale and doesn't count.
-  If the storage system catches up, log the repair as canceled and started again at its last catch-up.
+- By default, a repair doesn't pick up writes that arrive while it runs, so its copy is stale and
+  doesn't count. With `--forward-writes`, a write is also sent to the target of each running repair of
+  its block, so a write alone spoils none. The other reasons that a repair doesn't count still apply.
 - A repair that names no source read one of the copies that were usable when it started. It's spoiled
   if all of those are destroyed, even if another disk has returned meanwhile. If repairs can switch
   to such a disk, log the switch as a cancel and a start.
@@ -46,7 +50,10 @@ The owner has settled these:
   about a whole disk that had a surviving copy of its block just before any record of that time. The
   report counts and lists those writes, each with the first record that it ties with, even if the
   order made no difference or the write didn't count. Creations and deletions make no guess.
-- A write that finds no reachable copy has failed, so no disk missed it. The report lists it.
+- A write to a deleted block can be a guess, by a repair or a `dropped` or `corrupt` record of that
+  block. It can't by a disk's record, since a deleted block has no surviving copy.
+- A write that finds no reachable copy has failed, even if a repair is running, so no disk missed it.
+  The report lists it.
 - A record is refused if its block is neither placed nor created, or is created by a later record.
 - A created block is like a placed one that started with the copies that it got, target included. A
   listed disk that's out of service gets none, and the record is listed once as not counting. It's
@@ -67,7 +74,8 @@ The owner has settled these:
   has no episode until it loses a copy.
 - If a stale copy's times show no destruction, its row ends with the first time that its disk is
   destroyed later in the logs, even after the episode's closest moment. The row still says `stale`.
-  After any destruction comes the first `dropped` or `corrupt` record for that copy since it went stale.
+  After any destruction comes the first `dropped` or `corrupt` record for that copy since it went stale,
+  even one that comes after its block's deletion.
 - Names are compared exactly, apart from white space at their ends, so `A` and `a` are two racks.
 
 These are finer points:
@@ -81,7 +89,8 @@ These are finer points:
 - A block that starts below its target is only held to the best that it has reached so far.
 - A repeated `down` or `destroyed` record changes nothing, and nor does `down` after `destroyed`.
   A repeated `returned` record is refused, since it may mean that an outage wasn't logged.
-- A disk that's down for only the middle of a repair doesn't spoil it.
+- A disk that's down for only the middle of a repair doesn't spoil it, unless it's the target and
+  misses a write.
 - A repair's source is the one on its `started` record. One that's only named at its end isn't used.
 - A source that's dropped or corrupt is given as the reason that a repair didn't count, even if it had
   already gone stale. That's so for a destroyed disk too.
@@ -91,7 +100,8 @@ These are finer points:
 - For a created block, `--block` names only the disks that got a copy. It leaves out records that
   change no copy, such as the drop of a stale one or a second deletion.
 - The records of a deleted block's repairs still have to agree with each other.
-- A destroyed block stays destroyed. Later writes and repairs of it don't count.
+- A destroyed block stays destroyed. Later writes and repairs of it don't count, even a repair that
+  took every write and whose stale source is intact.
 - A repair that never ends is taken to wait or run until the last record in any log.
 - A repair's name can be used again once it has finished or been canceled.
 - A repair that starts and ends at the same time delays nothing.
