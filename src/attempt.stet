@@ -8,7 +8,7 @@ pub data Source { disk: DiskId, wipes: Int }
 
 // What a repair depends on. This is noted when it starts, and again when it finishes.
 pub data Conditions {
-  writes: Int,  // How many writes the block has stored so far.
+  missed_writes: Int,  // Goes up with each stored write that the repair's target doesn't get.
   target_is_up: Bool,
   target_wipes: Int,  // How many times the target disk has been destroyed so far.
   // The disks that had a usable copy when the repair started, or just the one that the log names.
@@ -30,7 +30,7 @@ pub fn flaw(start: Conditions, finish: Conditions) -> Reason? {
   // A repair never passes off old data as new, or brings destroyed or deleted data back.
   claim if result is none {
     has_intact_source(start, finish)
-      and finish.writes == start.writes
+      and finish.missed_writes == start.missed_writes
       and not finish.block_is_destroyed
       and not finish.block_is_deleted
   }
@@ -49,7 +49,7 @@ pub fn flaw(start: Conditions, finish: Conditions) -> Reason? {
     some(:source_destroyed) => start.sources.size > 0 and not has_intact_source(start, finish)
     some(:target_destroyed) => finish.target_wipes != start.target_wipes
     some(:target_down) => not start.target_is_up or not finish.target_is_up
-    some(:overtaken_by_write) => finish.writes != start.writes
+    some(:overtaken_by_write) => finish.missed_writes != start.missed_writes
     some(:created_short | :nowhere_to_write) => false
   }
 
@@ -62,6 +62,6 @@ pub fn flaw(start: Conditions, finish: Conditions) -> Reason? {
   if not start.sources.any(source => finish.sources.has(source)) { return :source_destroyed }
   if finish.target_wipes != start.target_wipes { return :target_destroyed }
   if not (start.target_is_up and finish.target_is_up) { return :target_down }
-  if finish.writes != start.writes { return :overtaken_by_write }
+  if finish.missed_writes != start.missed_writes { return :overtaken_by_write }
   none
 }

@@ -1,4 +1,4 @@
-// The disks, their racks, and where each block's copies are when the logs begin.
+// The disks, their racks, where each block's copies are when the logs begin, and where writes go.
 import unicode
 import ./sheet { Rows, Sheet }
 
@@ -16,12 +16,14 @@ pub type Cluster {
   pub readonly racks: List<Rack> = [],
   pub readonly disks: List<Disk> = [],
   pub readonly blocks: List<Block> = [],
+  // Each write is also sent to the target of each running repair of its block.
+  pub readonly forwards_writes: Bool,
   disk_ids: Map<Text, DiskId> = Map(),
   block_ids: Map<Text, BlockId> = Map(),
 }
 
-pub fn Cluster.read(layout: Sheet, placement: Sheet) -> Cluster {
-  var cluster = Cluster {}
+pub fn Cluster.read(layout: Sheet, placement: Sheet, forwards_writes: Bool = false) -> Cluster {
+  var cluster = Cluster { forwards_writes }
   cluster.read_layout(layout)
   cluster.read_placement(placement)
   cluster

@@ -22,10 +22,11 @@ pub fn placement_of(blocks: [Str]) -> Text {
   text
 }
 
-pub fn cluster_of(blocks: [Str]) -> Cluster {
+pub fn cluster_of(blocks: [Str], forwards_writes: Bool = false) -> Cluster {
   Cluster.read(
     Sheet { name: "racks.csv", contents: layout },
     Sheet { name: "placement.csv", contents: placement_of(blocks) },
+    forwards_writes,
   )
 }
 
@@ -45,8 +46,8 @@ pub fn log_of(lines: [Str]) -> Sheet {
   Sheet { name: "log.csv", contents }
 }
 
-pub fn replayed(blocks: [Str], lines: [Str]) -> History {
-  var cluster = cluster_of(blocks)
+pub fn replayed(blocks: [Str], lines: [Str], forwards_writes: Bool = false) -> History {
+  var cluster = cluster_of(blocks, forwards_writes)
   logs = Logs.read(edit cluster, [log_of(lines)])
   replay.replay(cluster, logs)
 }

@@ -12,13 +12,14 @@ import ./sheet { InvalidInput, Sheet }
 
 // Replays a storage cluster's logs, and reports when data came closest to being lost.
 data Options {
-  layout: cli.File,     // CSV with the columns disk and rack
+  layout: cli.File,  // CSV with the columns disk and rack
   placement: cli.File,  // CSV with the columns block and disk, and a row for each copy
-  logs: LogFiles,       // CSV with the columns time, event, disk, block, repair and source
-  copies: Count?,       // copies that a block should have (default: as at the start, but 2 or more)
-  racks: Count = 2,     // racks that a block should be in
-  top: Count = 10,      // how many items to show in each list
-  block: Text?,         // print this block's timeline in place of the report
+  logs: LogFiles,  // CSV with the columns time, event, disk, block, repair and source
+  copies: Count?,  // copies that a block should have (default: as at the start, but 2 or more)
+  racks: Count = 2,  // racks that a block should be in
+  top: Count = 10,  // how many items to show in each list
+  block: Text?,  // print this block's timeline in place of the report
+  forward_writes: Bool,  // the cluster also sends each write to its block's running repairs
 }
 
 Options is cli.Cli {
@@ -34,7 +35,8 @@ fn read_sheet(file: cli.File) -> Sheet {
 }
 
 fn run(options: Options) -> Text {
-  var cluster = Cluster.read(read_sheet(options.layout), read_sheet(options.placement))
+  var cluster =
+    Cluster.read(read_sheet(options.layout), read_sheet(options.placement), options.forward_writes)
   logs = Logs.read(edit cluster, options.logs.map(file => read_sheet(file)))
   history = replay.replay(cluster, logs)
   if options.block is some(name) {

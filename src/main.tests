@@ -935,6 +935,325 @@ test "a deleted block's name can't be used again" with scenarios {
   expect_run(["x a1 b1"], [("log.csv", log)], CommandResult { exit_code: 1, stderr })
 }
 
+test "a write spoils a repair, unless it's forwarded" with scenarios {
+  log = """
+    2026-12-01T01:00:00Z,destroyed,a1,,,
+    2026-12-01T01:10:00Z,started,c1,x,r1,b1
+    2026-12-01T01:20:00Z,write,,x,,
+    2026-12-01T01:30:00Z,finished,,,r1,
+    2026-12-01T03:00:00Z,destroyed,b1,,,
+    2026-12-01T04:00:00Z,write,,x,,
+    """
+  forwarded = """
+    1 block on 5 disks in 3 racks.
+    6 records from 2026-12-01 01:00:00 to 2026-12-01 04:00:00 UTC.
+
+    Outcome
+    -------
+    No data was destroyed.
+    Blocks that fell short, by the closest that each came to loss:
+      destroyed    none
+      unreachable  none
+      last copy    1 block (x)
+      one rack     none
+      degraded     none
+    Left with one surviving copy, reachable or not: 1 block (x)
+
+    Episodes, closest to loss first
+    -------------------------------
+    #1 LAST COPY: block x at 2026-12-01 03:00:00, for 1h
+       Copies at its closest, 2026-12-01 03:00:00: 1 usable
+         c1 (rack C)  usable
+         b1 (rack B)  destroyed  destroyed 2026-12-01 03:00:00
+       Fell short: 1 block (x)
+       From 2026-12-01 03:00:00, and still short when the logs end
+
+    #2 LAST COPY: block x at 2026-12-01 01:00:00, for 30m
+       Copies at its closest, 2026-12-01 01:00:00: 1 usable
+         b1 (rack B)  usable
+         a1 (rack A)  destroyed  destroyed 2026-12-01 01:00:00
+       Fell short: 1 block (x)
+       From 2026-12-01 01:00:00 to 2026-12-01 01:30:00 (30m)
+
+    Repairs that queued behind less urgent work
+    -------------------------------------------
+    0 of 0 queued repairs.
+
+    """
+  expect_run(
+    ["x a1 b1"],
+    [("log.csv", log)],
+    CommandResult { stdout: forwarded },
+    "--forward-writes",
+  )
+
+  spoiled = """
+    1 block on 5 disks in 3 racks.
+    6 records from 2026-12-01 01:00:00 to 2026-12-01 04:00:00 UTC.
+
+    Outcome
+    -------
+    DATA WAS DESTROYED.
+    Blocks that fell short, by the closest that each came to loss:
+      destroyed    1 block (x)
+      unreachable  none
+      last copy    none
+      one rack     none
+      degraded     none
+    2 records didn't count. See the last section.
+
+    Episodes, closest to loss first
+    -------------------------------
+    #1 DESTROYED: block x at 2026-12-01 03:00:00
+       Copies at its closest, 2026-12-01 03:00:00: none survive
+         a1 (rack A)  destroyed  destroyed 2026-12-01 01:00:00
+         b1 (rack B)  destroyed  destroyed 2026-12-01 03:00:00
+       Fell short: 1 block (x)
+       From 2026-12-01 01:00:00, and still short when the logs end
+
+    Repairs that queued behind less urgent work
+    -------------------------------------------
+    0 of 0 queued repairs.
+
+    Finished repairs and writes that didn't count
+    ---------------------------------------------
+    log.csv:5  block x  the block was written while the repair ran
+    log.csv:7  block x  the block had been destroyed
+
+    """
+  expect_run(["x a1 b1"], [("log.csv", log)], CommandResult { stdout: spoiled })
+}
+
+test "--block shows each repair that kept up with writes, from its finish" with scenarios {
+  log = """
+    2026-12-01T01:00:00Z,destroyed,a1,,,
+    2026-12-01T01:10:00Z,started,c1,x,r1,b1
+    2026-12-01T01:15:00Z,write,,x,,
+    2026-12-01T01:20:00Z,started,a2,x,r2,
+    2026-12-01T01:25:00Z,write,,x,,
+    2026-12-01T01:30:00Z,finished,,,r1,
+    2026-12-01T01:35:00Z,write,,x,,
+    2026-12-01T01:40:00Z,finished,,,r2,
+    """
+  stdout = """
+    Copies of block x, with times in UTC:
+      start                on a1, b1          2 usable in 2 racks
+      2026-12-01 01:00:00  a1 is destroyed    1 usable
+      2026-12-01 01:30:00  r1 finishes on c1  2 usable in 2 racks
+      2026-12-01 01:40:00  r2 finishes on a2  3 usable in 3 racks
+
+    """
+  expect_run(
+    ["x a1 b1"],
+    [("log.csv", log)],
+    CommandResult { stdout },
+    "--forward-writes --block x",
+  )
+}
+
+test "forwarding saves no repair that's canceled, or loses its source or target" with scenarios {
+  log = """
+    2026-12-01T01:00:00Z,started,c1,x,r1,a1
+    2026-12-01T01:00:00Z,started,a2,x,r2,b1
+    2026-12-01T01:00:00Z,started,b2,x,r3,b1
+    2026-12-01T01:10:00Z,write,,x,,
+    2026-12-01T01:20:00Z,destroyed,a1,,,
+    2026-12-01T01:25:00Z,destroyed,a2,,,
+    2026-12-01T01:30:00Z,finished,,,r1,
+    2026-12-01T01:40:00Z,finished,,,r2,
+    2026-12-01T01:50:00Z,canceled,,,r3,
+    """
+  stdout = """
+    1 block on 5 disks in 3 racks.
+    9 records from 2026-12-01 01:00:00 to 2026-12-01 01:50:00 UTC.
+
+    Outcome
+    -------
+    No data was destroyed.
+    Blocks that fell short, by the closest that each came to loss:
+      destroyed    none
+      unreachable  none
+      last copy    1 block (x)
+      one rack     none
+      degraded     none
+    Left with one surviving copy, reachable or not: 1 block (x)
+    2 records didn't count. See the last section.
+
+    Episodes, closest to loss first
+    -------------------------------
+    #1 LAST COPY: block x at 2026-12-01 01:20:00, for 30m
+       Copies at its closest, 2026-12-01 01:20:00: 1 usable
+         b1 (rack B)  usable
+         a1 (rack A)  destroyed  destroyed 2026-12-01 01:20:00
+       Fell short: 1 block (x)
+       From 2026-12-01 01:20:00, and still short when the logs end
+
+    Repairs that queued behind less urgent work
+    -------------------------------------------
+    0 of 0 queued repairs.
+
+    Finished repairs and writes that didn't count
+    ---------------------------------------------
+    log.csv:8  block x  the repair's source was destroyed before it finished
+    log.csv:9  block x  the repair's target was destroyed before it finished
+
+    """
+  expect_run(["x a1 b1"], [("log.csv", log)], CommandResult { stdout }, "--forward-writes")
+}
+
+test "a write that finds no usable copy fails, even if a repair could take it" with scenarios {
+  log = """
+    2026-12-01T01:00:00Z,destroyed,a1,,,
+    2026-12-01T01:10:00Z,started,c1,x,r1,b1
+    2026-12-01T01:20:00Z,down,b1,,,
+    2026-12-01T01:25:00Z,write,,x,,
+    2026-12-01T01:30:00Z,returned,b1,,,
+    2026-12-01T01:35:00Z,write,,x,,
+    2026-12-01T01:40:00Z,finished,,,r1,
+    """
+  stdout = """
+    1 block on 5 disks in 3 racks.
+    7 records from 2026-12-01 01:00:00 to 2026-12-01 01:40:00 UTC.
+
+    Outcome
+    -------
+    No data was destroyed.
+    Blocks that fell short, by the closest that each came to loss:
+      destroyed    none
+      unreachable  1 block (x)
+      last copy    none
+      one rack     none
+      degraded     none
+    Left with one surviving copy, reachable or not: 1 block (x)
+    1 record didn't count. See the last section.
+
+    Episodes, closest to loss first
+    -------------------------------
+    #1 UNREACHABLE: block x at 2026-12-01 01:20:00, for 10m
+       Copies at its closest, 2026-12-01 01:20:00: 0 usable, 1 unreachable
+         a1 (rack A)  destroyed    destroyed 2026-12-01 01:00:00
+         b1 (rack B)  unreachable  down 2026-12-01 01:20:00, back 2026-12-01 01:30:00
+       Fell short: 1 block (x)
+       From 2026-12-01 01:00:00 to 2026-12-01 01:40:00 (40m)
+
+    Repairs that queued behind less urgent work
+    -------------------------------------------
+    0 of 0 queued repairs.
+
+    Finished repairs and writes that didn't count
+    ---------------------------------------------
+    log.csv:5  block x  no copy was reachable to store the write
+
+    """
+  expect_run(["x a1 b1"], [("log.csv", log)], CommandResult { stdout }, "--forward-writes")
+}
+
+test "a forwarded write that ties with a repair's start is a guess" with scenarios {
+  disks = "2026-12-01T01:00:00Z,destroyed,a1,,,"
+  repairs = """
+    2026-12-01T01:10:00Z,started,c1,x,r1,b1
+    2026-12-01T01:30:00Z,finished,,,r1,
+    """
+  writes = "2026-12-01T01:10:00Z,write,,x,,"
+  stdout = """
+    1 block on 5 disks in 3 racks.
+    4 records from 2026-12-01 01:00:00 to 2026-12-01 01:30:00 UTC.
+
+    Outcome
+    -------
+    No data was destroyed.
+    Blocks that fell short, by the closest that each came to loss:
+      destroyed    none
+      unreachable  none
+      last copy    1 block (x)
+      one rack     none
+      degraded     none
+    Left with one surviving copy, reachable or not: 1 block (x)
+    The order of 1 write is a guess, which may change this outcome.
+
+    Episodes, closest to loss first
+    -------------------------------
+    #1 LAST COPY: block x at 2026-12-01 01:00:00, for 30m
+       Copies at its closest, 2026-12-01 01:00:00: 1 usable
+         b1 (rack B)  usable
+         a1 (rack A)  destroyed  destroyed 2026-12-01 01:00:00
+       Fell short: 1 block (x)
+       From 2026-12-01 01:00:00 to 2026-12-01 01:30:00 (30m)
+
+    Repairs that queued behind less urgent work
+    -------------------------------------------
+    0 of 0 queued repairs.
+
+    Writes whose order is a guess
+    -----------------------------
+    writes.csv:2  block x  taken after repairs.csv:2
+
+    """
+  expect_run(
+    ["x a1 b1"],
+    [("disks.csv", disks), ("repairs.csv", repairs), ("writes.csv", writes)],
+    CommandResult { stdout },
+    "--forward-writes",
+  )
+}
+
+test "a drop after its block's deletion ends a stale row, and makes a write a guess"
+    with scenarios {
+  log = """
+    2026-12-01T01:00:00Z,down,a1,,,
+    2026-12-01T01:10:00Z,write,,x,,
+    2026-12-01T01:20:00Z,returned,a1,,,
+    2026-12-01T02:00:00Z,deleted,,x,,
+    2026-12-01T03:00:00Z,dropped,a1,x,,
+    """
+  writes = "2026-12-01T03:00:00Z,write,,x,,"
+  stdout = """
+    1 block on 5 disks in 3 racks.
+    6 records from 2026-12-01 01:00:00 to 2026-12-01 03:00:00 UTC.
+    Deleted: 1 block (x)
+
+    Outcome
+    -------
+    No data was destroyed.
+    Blocks that fell short, by the closest that each came to loss:
+      destroyed    none
+      unreachable  none
+      last copy    1 block (x)
+      one rack     none
+      degraded     none
+    Left with one surviving copy, reachable or not: 1 block (x)
+    The order of 1 write is a guess, which may change this outcome.
+    1 record didn't count. See the last section.
+
+    Episodes, closest to loss first
+    -------------------------------
+    #1 LAST COPY: block x at 2026-12-01 01:00:00, for 1h
+       Copies at its closest, 2026-12-01 01:10:00: 1 usable
+         b1 (rack B)  usable
+         a1 (rack A)  stale   down 2026-12-01 01:00:00, back 2026-12-01 01:20:00, dropped 2026-12-01 03:00:00
+       Fell short: 1 block (x)
+       From 2026-12-01 01:00:00 to 2026-12-01 02:00:00 (1h)
+
+    Writes whose order is a guess
+    -----------------------------
+    writes.csv:2  block x  taken after log.csv:6
+
+    Finished repairs and writes that didn't count
+    ---------------------------------------------
+    writes.csv:2  block x  the block had been deleted
+
+    """
+  expect_run(["x a1 b1"], [("log.csv", log), ("writes.csv", writes)], CommandResult { stdout })
+}
+
+test "--help lists --forward-writes, which takes no value" with scenarios {
+  with_files(["x a1"], [], () => {
+    expect run_command("--help").stdout.contains("\n  --forward-writes  ")
+    expect run_command("--forward-writes racks placement log").exit_code == 0
+    expect run_command("racks placement log --forward-writes=yes").exit_code == 2
+  })
+}
+
 const example: [(Str, [u8])] = embed "../example/"
 
 test "the README's example" with scenarios {

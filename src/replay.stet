@@ -35,6 +35,9 @@ type Replay {
   disks: SideTable<DiskId, DiskState>,
   blocks: SideTable<BlockId, BlockState>,
   open_repairs: Map<Text, OpenRepair> = Map(),
+  // If writes are forwarded, each disk that a block's repairs have had as their target, and how
+  // many of its writes that disk has missed since the first of them started.
+  targets: Map<BlockId, Map<DiskId, Int>> = Map(),
   history: History,
 }
   // A disk lists every block that has a surviving copy on it, so its failure can't miss one.
@@ -316,6 +319,7 @@ fn Replay.write(edit self, block: BlockId, record: Record) {
   }
 
   @blocks[block].writes += 1
+  if edit @targets.get(block) is some(targets) { forward_write(edit targets, @disks) }
   if missed.is_empty() { return }
   failures = missed.map(disk => @disks[disk].failure else panic("an unreachable disk is down"))
   margin = @blocks[block].copies.margin(@cluster.disks)
@@ -349,6 +353,9 @@ fn Replay.start_repair(edit self, name: Str, job: Job, at: Moment) {
   claim if succeeds { @follows(old self, :started(name, job), at) }
 
   if not @open_repairs.has(name) { @open_repair(Repair { name, block: job.block }) }
+  if @cluster.forwards_writes {
+    _ = @targets.get_or_insert(job.block, Map()).get_or_insert(job.target, 0)
+  }
 
   sources =
     @blocks[job.block].copies.usable.filter(disk => job.source is none or job.source == disk)
@@ -493,7 +500,7 @@ fn Replay.disagreement(self, open: OpenRepair, details: Details) -> Text? {
 fn Replay.conditions_for(self, job: Job, sources: [DiskId]) -> Conditions {
   block = @blocks[job.block]
   Conditions {
-    writes: block.writes,
+    missed_writes: @missed_writes(job),
     target_is_up: @disks[job.target].failure is none,
     target_wipes: @disks[job.target].wipes,
     sources: sources.map(disk => Source {
@@ -503,6 +510,12 @@ fn Replay.conditions_for(self, job: Job, sources: [DiskId]) -> Conditions {
     block_is_destroyed: block.copies.is_destroyed(),
     block_is_deleted: @is_deleted(job.block),
   }
+}
+
+// Unless writes are forwarded, a repair misses them all.
+fn Replay.missed_writes(self, job: Job) -> Int {
+  if not @cluster.forwards_writes { return @blocks[job.block].writes }
+  @targets.get(job.block)?.get(job.target) else panic("a repair's start lists its target")
 }
 
 // The rest are called partway through a change, when a Replay's claims don't hold.
@@ -516,6 +529,13 @@ fn begin_failure(
   failure = FailureId.at(history.failures, history.failures.size - 1)
   state.failure = failure
   failure
+}
+
+// A target that's out of service misses the write, as any copy would.
+fn forward_write(edit targets: Map<DiskId, Int>, disks: SideTable<DiskId, DiskState>) {
+  for disk, edit missed in targets {
+    if disks[disk].failure is not none { missed += 1 }
+  }
 }
 
 // Has each of the `holders` list the block.

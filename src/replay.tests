@@ -4,11 +4,13 @@ import ./model
 // Block x starts with a copy in each rack.
 const x_and_y: [Str; 2] = ["x a1 b1 c1", "y c2"]
 
-fn history_of(lines: [Str]) -> History { replayed(x_and_y, lines) }
+fn history_of(lines: [Str], forwards_writes: Bool = false) -> History {
+  replayed(x_and_y, lines, forwards_writes)
+}
 
 // Returns "usable/surviving" after each change to x.
-fn counts(lines: [Str]) -> Text {
-  changes = history_of(lines).timelines.items[0].changes
+fn counts(lines: [Str], forwards_writes: Bool = false) -> Text {
+  changes = history_of(lines, forwards_writes).timelines.items[0].changes
   changes.map(change => "{change.margin.usable}/{change.margin.surviving}").join(" ")
 }
 
@@ -71,7 +73,9 @@ const lose_a1 = "1 destroyed disk=a1"
 const start_copy = "3 started repair=r block=x disk=a2 source=b1"
 const finish_copy = "9 finished repair=r"
 
-fn reasons(lines: [Str]) -> List<Str> { history_of(lines).discounted.map(each => each.reason.name) }
+fn reasons(lines: [Str], forwards_writes: Bool = false) -> List<Text> {
+  history_of(lines, forwards_writes).discounted.map(each => each.reason.name)
+}
 
 test "a copy counts only after it finishes" {
   expect counts([lose_a1, "2 queued repair=r block=x", start_copy]) == "2/2"
@@ -164,6 +168,77 @@ test "a dropped copy spoils no other repair" {
   expect reasons([start_copy, "4 dropped {other}", finish_copy]).is_empty()
   expect counts(["3 started repair=r block=x disk=a1", "4 corrupt block=x disk=a1", finish_copy])
     == "2/2 3/3"
+}
+
+const write_x = "write block=x"
+
+// Returns why records didn't count, if writes are forwarded and these events come while x is being
+// copied from b1 to a2.
+fn forwarded_reasons(events: [Str]) -> List<Text> {
+  lines: List<Text> = [start_copy] + events.map(event => "4 {event}") + [finish_copy]
+  reasons(lines.map(line => line[..]), forwards_writes: true)
+}
+
+test "a copy that takes forwarded writes still counts only after it finishes" {
+  lines = [lose_a1, start_copy, "4 write block=x", "5 down disk=c1"]
+  expect counts(lines, forwards_writes: true) == "2/2 1/2"
+  expect counts(lines[..] + [finish_copy], forwards_writes: true) == "2/2 1/2 2/3"
+}
+
+test "a forwarded write spoils a repair only if its target is down and misses it" {
+  (down, back) = ("down disk=a2", "returned disk=a2")
+  expect forwarded_reasons([down, write_x, back]) == ["overtaken_by_write"]
+  expect forwarded_reasons([write_x, down, write_x, back, write_x]) == ["overtaken_by_write"]
+  expect forwarded_reasons([write_x, down, back, write_x]).is_empty()
+  expect forwarded_reasons([down, "write block=y", back]).is_empty()
+  expect forwarded_reasons([down, "down disk=a1", "down disk=b1", "down disk=c1", write_x, back])
+    == ["nowhere_to_write"]
+}
+
+test "a missed write spoils no repair onto another disk, or that starts later" {
+  lines = [
+    start_copy,
+    "3 started repair=other block=x disk=b2",
+    "4 down disk=a2",
+    "5 write block=x",
+    "6 returned disk=a2",
+    "7 started repair=later block=x disk=a2",
+    "8 write block=x",
+    finish_copy,
+    "10 finished repair=other",
+    "11 finished repair=later",
+  ]
+  history = history_of(lines, forwards_writes: true)
+  expect history.discounted.map(each => each.record.at) == [minute(9)]
+  expect history.timelines.items[0].changes.map(change => change.at) == [minute(10), minute(11)]
+}
+
+test "a repair that takes the write that its source misses counts, unless the block is destroyed" {
+  stale: List<Str> = ["destroyed disk=a1", "down disk=b1", write_x, "returned disk=b1"]
+  expect forwarded_reasons(stale).is_empty()
+  expect forwarded_reasons(stale + ["down disk=c1"]).is_empty()
+  expect forwarded_reasons(stale + ["destroyed disk=c1"]) == ["block_destroyed"]
+}
+
+test "forwarding leaves the other reasons that a repair doesn't count" {
+  (event, reason) = each(
+    ("destroyed disk=b1", "source_destroyed"),
+    ("corrupt block=x disk=b1", "source_destroyed"),
+    ("destroyed disk=a2", "target_destroyed"),
+    ("down disk=a2", "target_down"),
+  )
+  expect forwarded_reasons([write_x, event, write_x]) == [reason]
+  expect forwarded_reasons([write_x, "deleted block=x"]) == ["block_deleted"]
+
+  lines = [
+    "0 down disk=b1",
+    "1 write block=x",
+    "2 returned disk=b1",
+    start_copy,
+    "4 write block=x",
+    finish_copy,
+  ]
+  expect reasons(lines, forwards_writes: true) == ["no_source"]
 }
 
 test "a block can only be created under a new name, and on a disk that's in service" {

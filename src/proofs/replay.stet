@@ -81,13 +81,20 @@ spec fn Replay.copy_wipes(self, block: BlockId, disk: DiskId) -> Int {
 
 spec fn Replay.writes(self, block: BlockId) -> Int { @blocks.get(block)?.writes else 0 }
 
+// Returns none if writes are forwarded, and no repair of the block has had this target.
+spec fn Replay.writes_missed_by(self, job: Job) -> Int? {
+  if not @cluster.forwards_writes { return @blocks.get(job.block)?.writes }
+  targets = @targets.get(job.block) else return none
+  targets.get(job.target)
+}
+
 // The count is still right only if the disk hasn't been destroyed.
 spec fn Replay.is_past_count(self, disk: DiskId, then: Int, now: Int) -> Bool {
   then < now or (then == now and not @is_wiped(disk))
 }
 
 spec fn Replay.is_from_the_past(self, run: Run) -> Bool {
-  run.start.writes <= @writes(run.job.block)
+  (@writes_missed_by(run.job) is some(missed) and run.start.missed_writes <= missed)
     and (not run.start.target_is_up
       or @is_past_count(run.job.target, run.start.target_wipes, @wipes(run.job.target)))
     and every source in run.start.sources {
@@ -110,7 +117,7 @@ spec fn Replay.is_unspoiled(self, run: Run, source: DiskId) -> Bool {
   run.start.target_is_up
     and not @has_ended(run.job.block)
     and run.start.target_wipes == @wipes(run.job.target)
-    and run.start.writes == @writes(run.job.block)
+    and @writes_missed_by(run.job) == run.start.missed_writes
     and any each in run.start.sources {
       each.disk == source and each.wipes == @copy_wipes(run.job.block, source)
     }
