@@ -53,7 +53,11 @@ pub fn replayed(blocks: [Str], lines: [Str], forwards_writes: Bool = false) -> H
 }
 
 pub fn replayed_story(story: Story) -> History {
-  replayed(story.blocks.map(block => block[..]), story.lines.map(line => line[..]))
+  replayed(
+    story.blocks.map(block => block[..]),
+    story.lines.map(line => line[..]),
+    story.forwards_writes,
+  )
 }
 
 pub fn counts_of(margin: Margin) -> (Int, Int, Int) {

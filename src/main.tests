@@ -199,7 +199,7 @@ test "the outcome agrees with the model" (seed: u64, length: u8) with scenarios 
   story = model.make_story(seed, length / 2)
   was_destroyed = [0, 1, 2, 3].any(block => story.was_destroyed(block))
   with_files(story.blocks.map(block => block[..]), story.lines.map(line => line[..]), () => {
-    output = printed()
+    output = printed(if story.forwards_writes { "--forward-writes" } else { "" })
     expect output.contains("DATA WAS DESTROYED.") == was_destroyed
     expect output.contains("#1 DESTROYED") == was_destroyed
   })
@@ -1280,7 +1280,7 @@ test "a damaged log is refused or reported on, and never crashes" (
   index = Int(position) % bytes.size
   if new_byte is some(byte) { bytes[index] = byte } else { bytes.truncate(index) }
   _ = tasks.isolated(limits: tasks.Limits { cpu: :total(1s), memory: 1 << 28 }, () => {
-    var cluster = helpers.cluster_of(story.blocks.map(block => block[..]))
+    var cluster = helpers.cluster_of(story.blocks.map(block => block[..]), story.forwards_writes)
     logs = Logs.read(edit cluster, [Sheet { name: "log", contents: bytes.utf8_lossy() }]) catch _ {
       return 0
     }

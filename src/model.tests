@@ -36,11 +36,17 @@ pub data Frame {
   blamed: List<List<Int>>,
   waiting: List<(Int, Int)>,  // Each waiting repair, and its block.
   running: List<(Int, Int)>,
-  is_discounted: Bool,  // The record didn't count, or was a creation that missed a disk.
+  targets: List<(Int, Int)>,  // Each running repair's block, and the disk that it copies to.
+  is_discounted: Bool,        // The record didn't count, or was a creation that missed a disk.
 }
 
 // The first frame is the state before any record.
-pub data Story { blocks: List<Text> = [], lines: List<Text> = [], frames: List<Frame> = [] }
+pub data Story {
+  forwards_writes: Bool,
+  blocks: List<Text> = [],
+  lines: List<Text> = [],
+  frames: List<Frame> = [],
+}
 
 type Copying { target: Int, sources: List<Int>, version: Int }
 type Task { number: Int, name: Text, block: Int, copying: Copying? = none }
@@ -48,6 +54,7 @@ type Task { number: Int, name: Text, block: Int, copying: Copying? = none }
 type World {
   rng: random.Rng,
   has_churn: Bool,  // Without it, only disks, writes and repairs are logged.
+  forwards_writes: Bool,
   stages: List<Stage> = [],
   versions: List<List<Int>> = [],  // The version that each block has on each disk.
   latest: List<Int> = List.filled(block_count, 0),
@@ -58,9 +65,11 @@ type World {
   discounted_count: Int = 0,
 }
 
+// A test that calls this runs both with and without forwarded writes.
 pub fn make_story(seed: u64, length: Int) -> Story {
-  var world = World { rng: random.new(seed), has_churn: seed % 2 == 1 }
-  var story = Story {}, minute = 0
+  forwards_writes = each(false, true)
+  var world = World { rng: random.new(seed), has_churn: seed % 2 == 1, forwards_writes }
+  var story = Story { forwards_writes }, minute = 0
   placed = if world.has_churn { world.rng.below(block_count + 1) } else { block_count }
   for block in 0..block_count {
     if block >= placed {
@@ -135,6 +144,7 @@ fn World.frame(self, minute: Int, before: World) -> Frame {
     blamed,
     waiting: @tasks.filter(task => task.copying is none).map(task => (task.number, task.block)),
     running: @tasks.filter(task => task.copying is not none).map(task => (task.number, task.block)),
+    targets: @tasks.filter_map(task => task.copying.map(copying => (task.block, copying.target))),
     is_discounted: @discounted_count > before.discounted_count,
   }
 }
@@ -231,7 +241,19 @@ fn World.write(edit self, block: Int) -> Text {
   reached = [0, 1, 2, 3, 4, 5].filter(disk => @is_usable(block, disk))
   if reached.is_empty() { @discounted_count += 1 } else { @latest[block] += 1 }
   for disk in reached { @versions[block][disk] = @latest[block] }
+  if @forwards_writes and not reached.is_empty() { @forward_write(block) }
   "write block=x{block}"
+}
+
+// A write only brings a target up to date if it's in service, and is getting the version before.
+fn World.forward_write(edit self, block: Int) {
+  for edit task in @tasks {
+    if task.block == block and edit task.copying is some(copying) {
+      if @failure[copying.target] is none and copying.version == @latest[block] - 1 {
+        copying.version += 1
+      }
+    }
+  }
 }
 
 fn World.advance_task(edit self, disk: Int) -> Text? {
@@ -456,6 +478,18 @@ pub fn Story.holdups(self, copies: Int?, racks: Int) -> List<Holdup> {
 
 pub fn Story.start_minute(self, repair: Int) -> Int? {
   @frames.first_where(frame => frame.running.any(run => run.0 == repair))?.minute
+}
+
+// In that minute, a disk goes down or returns while a repair is copying the named block to it.
+pub fn Story.has_news_of_target(self, block_name: Str, minute: Str) -> Bool {
+  for at, line in @lines {
+    for (block, disk) in @frames[at].targets {
+      news = ["down", "returned"].map(event => "{minute} {event} disk={disk_names[disk]}")
+      if block_name == "x{block}" and news.has(line) { return true }
+    }
+  }
+
+  false
 }
 
 // Where one of a story's records was logged, and the minute that it was given there.

@@ -324,14 +324,19 @@ test "a repair's end may repeat its details, but not change them" (seed: u64, le
     for name in names {
       cell = "{column}={name}"
       ending = "{line} {cell}"
-      history: History? = replayed(blocks, earlier + [ending[..]]) catch InvalidInput(e) {
+      history: History? = replayed(
+        blocks,
+        earlier + [ending[..]],
+        story.forwards_writes,
+      ) catch InvalidInput(e) {
         expect e.place.line == at + 2
         none
       }
 
       expect (history is not none) == (name != "unknown" and (known else cell) == cell)
       if history is some(accepted) {
-        expect accepted.timelines == replayed(blocks, earlier + [line[..]]).timelines
+        expect accepted.timelines
+          == replayed(blocks, earlier + [line[..]], story.forwards_writes).timelines
       }
     }
   }

@@ -11,7 +11,7 @@ fn printed(story: Story, policy: Policy) -> List<Text> {
 }
 
 fn printed_from(story: Story, sheets: [Sheet], policy: Policy) -> List<Text> {
-  var cluster = cluster_of(story.blocks.map(block => block[..]))
+  var cluster = cluster_of(story.blocks.map(block => block[..]), story.forwards_writes)
   logs = Logs.read(edit cluster, sheets)
   text = Report { cluster, logs, history: replay.replay(cluster, logs), policy }.text(1000)
   text.lines().map(line => line.words().list().join(" "))
@@ -198,9 +198,13 @@ test "each write whose order is a guess is counted and listed" (seed: u64, lengt
 }
 
 // A write that has the time of its block's creation or deletion keeps its place, since that tie is
-// never flagged.
+// never flagged. Nor is a forwarded write's tie with its repair's target going down or returning.
 fn is_movable_write(story: Story, line: Str) -> Bool {
   [time, "write", block] = line.words().list() else return false
+  if story.forwards_writes and story.has_news_of_target(block.trim_prefix("block="), time) {
+    return false
+  }
+
   not story.lines.any(
     each => each == "{time} deleted {block}" or each.starts_with("{time} created {block} ")
   )
@@ -251,7 +255,7 @@ test "a block that's created before all else is like one that's placed" (seed: u
 
   sheets = sheets_of([creations, story.lines])
   as_placed = printed_from(story, sheets[1..], Policy {})
-  as_created = printed_from(Story { blocks: [] }, sheets, Policy {})
+  as_created = printed_from(Story { ..story, blocks: [] }, sheets, Policy {})
   expect as_created[0] == as_placed[0]
   expect as_created[2..].filter(line => not line.starts_with("Created: "))
     == as_placed[2..].filter(line => not line.starts_with("Created: "))

@@ -5,8 +5,8 @@ import ./replay
 import ./sheet { Sheet }
 
 // Lists each guess as its write and the record that it ties with, such as "1:2~0:3".
-fn guesses_in(blocks: [Str], sheets: [Sheet]) -> List<Text> {
-  var cluster = cluster_of(blocks)
+fn guesses_in(blocks: [Str], sheets: [Sheet], forwards_writes: Bool = false) -> List<Text> {
+  var cluster = cluster_of(blocks, forwards_writes)
   logs = Logs.read(edit cluster, sheets)
   replay.replay(cluster, logs).guesses.map(guess => {
     write = logs.records[guess.write]
@@ -63,6 +63,19 @@ test "a repair's finish is about the block that it was last started for" {
     .is_empty()
 }
 
+// The order matters here, but the owner has kept the rule. See the open questions in NOTES.md.
+test "a forwarded write doesn't tie with news of its repair's target" {
+  repair = log_of([
+    "1 started repair=r block=x disk=a2",
+    "5 down disk=a2",
+    "7 returned disk=a2",
+    "9 finished repair=r",
+  ])
+  writes = log_of([write_x, "7 write block=x"])
+  expect guesses_in(["x a1 b1"], [repair, writes], forwards_writes: true).is_empty()
+  expect guesses_in(["x a1 a2"], [repair, writes], forwards_writes: true) == ["1:2~0:3"]
+}
+
 test "times tie only if they're the same to the nanosecond, in any zone" {
   (time, is_tied) = each(
     ("02:10:00.000000100Z", true),
@@ -79,6 +92,7 @@ test "the writes whose order is a guess agree with the model" (seed: u64, length
   story = model.make_story(seed, length / 2)
   split = story.split(seed, tick: each(1, 4, 30))
   sheets = split.logs.map(lines => log_of(lines.map(line => line[..])))
-  expect guesses_in(story.blocks.map(block => block[..]), sheets) == story.guesses(split)
-    .map(guess => "{split.places[guess.write].text()}~{split.places[guess.other].text()}")
+  expect guesses_in(story.blocks.map(block => block[..]), sheets, story.forwards_writes)
+    == story.guesses(split)
+      .map(guess => "{split.places[guess.write].text()}~{split.places[guess.other].text()}")
 }
