@@ -62,6 +62,19 @@ expect_text '#1 LAST COPY: block planted at 2026-12-28 00:00:01'
 expect_text 'r-planted for block planted, in episode #1'
 tr -d , < out | grep -qF "; $repairs less urgent repairs started ahead of it"
 
+# Each repair's block is now written halfway through it. That spoils them all, unless writes are
+# forwarded. Then the report is as it was, apart from the count of records on its second line.
+# The planted block isn't written, since that would make its unreachable copy stale.
+awk -F , '
+BEGIN { print "time,event,block" }
+$2 == "started" && $4 != "planted" { sub(/0Z$/, "5Z", $1); print $1 ",write," $4 }' repairs.csv > busy.csv
+
+sed 2d out > quiet
+"$PROGRAM" racks.csv placement.csv disks.csv writes.csv busy.csv repairs.csv > out
+tr -d , < out | grep -qF "$repairs records didn't count"
+"$PROGRAM" racks.csv placement.csv disks.csv writes.csv busy.csv repairs.csv --forward-writes > out
+sed 2d out | diff quiet -
+
 # Every block is now written just as the rack is destroyed. The order is a guess for each block that
 # was in that rack, and each of those has one repair.
 awk -v blocks="$blocks" 'BEGIN {
