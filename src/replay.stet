@@ -391,7 +391,6 @@ fn Replay.start_repair(edit self, name: Str, job: Job, at: Moment) {
 fn Replay.finish_repair(edit self, name: Str, details: Details, record: Record) {
   claim if succeeds { @follows(old self, :finished(name, details), record.at) }
 
-  proof sources_survive(self, name)
   closed = @close_repair(name, details, record.at)
   run = closed.run else fail Contradiction { message: "repair {name} finishes, but hasn't started" }
   flaw = @flaw_in(run)
@@ -404,6 +403,7 @@ fn Replay.finish_repair(edit self, name: Str, details: Details, record: Record) 
       rules.job_of(past, name) == run.job
         and (flaw is none)
           == (rules.is_up(past, run.job.target)
+            and (any holder: DiskId { rules.survives(@cluster, past, run.job.block, holder) })
             and any source: DiskId { rules.is_copying(@cluster, past, name, source) })
     }
   }
@@ -449,6 +449,7 @@ fn Replay.add_copy(edit self, job: Job, repair: RepairId, at: Moment) {
       and @has_ended(block) == (old self).has_ended(block)
   }
 
+  claim identical(@targets, old @targets)
   claim identical(@history.removals, old @history.removals) and @continues(old self, at)
 
   if not @blocks[job.block].copies.add(job.target) { return }
@@ -533,6 +534,14 @@ fn begin_failure(
 
 // A target that's out of service misses the write, as any copy would.
 fn forward_write(edit targets: Map<DiskId, Int>, disks: SideTable<DiskId, DiskState>) {
+  claim every disk: DiskId {
+    is_down = disks.get(disk) is some(state) and state.failure is not none
+    targets.has(disk) == (old targets).has(disk)
+      and if targets.get(disk) is some(missed) and (old targets).get(disk) is some(before) {
+        missed == before + Int(is_down)
+      }
+  }
+
   for disk, edit missed in targets {
     if disks[disk].failure is not none { missed += 1 }
   }

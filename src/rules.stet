@@ -63,6 +63,7 @@ pub spec fn survives(cluster: Cluster, events: [Event], block: BlockId, disk: Di
         and job.block == block
         and job.target == disk
         and is_up(past, disk)
+        and (any holder: DiskId { survives(cluster, past, block, holder) })
         and any source: DiskId { is_copying(cluster, past, repair, source) })
     else => survived
   }
@@ -93,7 +94,9 @@ pub spec fn is_copying(cluster: Cluster, events: [Event], repair: Text, source: 
     :destroyed(disk) => was_copying and disk != source and disk != job.target
     :deleted(block) if block == job.block => false
     :removed(block, disk, _) if block == job.block => was_copying and disk != source
-    :write(block) if block == job.block => was_copying and not is_reachable(cluster, past, block)
+    :write(block) if block == job.block => was_copying
+      and (not is_reachable(cluster, past, block)
+        or (cluster.forwards_writes and is_up(past, job.target)))
     else => was_copying
   }
 }
@@ -304,14 +307,15 @@ pub proof fn a_block_stays_begun(cluster: Cluster, events: [Event], done: Int, b
   claim if has_begun(cluster, events[..done], block) { has_begun(cluster, events, block) }
 }
 
-// Rule 2: a repair can't pass off a stale or destroyed copy as a new one.
+// Rule 2: a repair can't pass off a stale or destroyed copy as a new one. Unless writes are
+// forwarded, that takes a source that's still up to date.
 pub proof fn a_repair_only_copies_what_survives(
   cluster: Cluster,
   events: [Event],
   repair: Text,
   source: DiskId,
 ) {
-  claim if is_copying(cluster, events, repair, source) {
+  claim if not cluster.forwards_writes and is_copying(cluster, events, repair, source) {
     job_of(events, repair) is some(job) and survives(cluster, events, job.block, source)
   }
 }
@@ -339,16 +343,6 @@ pub proof fn a_destroyed_block_stays_destroyed(
 ) {
   claim if has_begun(cluster, past, block) and has_no_copy(cluster, past, block) {
     has_no_copy(cluster, past + [event], block)
-  }
-
-  prove every repair: Text {
-    every source: DiskId {
-      if is_copying(cluster, past, repair, source) {
-        job_of(past, repair) is some(job) and survives(cluster, past, job.block, source)
-      }
-    }
-  } by {
-    a_repair_only_copies_what_survives(cluster, past, repair, source)
   }
 }
 

@@ -171,18 +171,6 @@ proof fn reachable_means_usable(state: Replay, block: BlockId) {
   }
 }
 
-proof fn sources_survive(state: Replay, repair: Text) {
-  claim every past: List<Event> {
-    every source: DiskId {
-      if state.agrees_with(past) and state.is_copying(repair, source) {
-        state.job_of(repair) is some(job) and state.survives(job.block, source)
-      }
-    }
-  } by {
-    rules.a_repair_only_copies_what_survives(state.cluster, past, repair, source)
-  }
-}
-
 spec fn are_blank(timelines: [Timeline]) -> Bool {
   every block, timeline in timelines {
     Int(timeline.block) == block
