@@ -320,6 +320,73 @@ pub proof fn a_repair_only_copies_what_survives(
   }
 }
 
+// Rule 2: even if writes are forwarded, a repair is only good if its source was up to date when it
+// started, and its target has taken every write since.
+pub proof fn a_repair_has_every_write(
+  cluster: Cluster,
+  events: [Event],
+  repair: Text,
+  source: DiskId,
+) {
+  claim if is_copying(cluster, events, repair, source) {
+    job_of(events, repair) is some(job) and any start in 0..events.size {
+      events[start] == :started(repair, job)
+        and survives(cluster, events[..start], job.block, source)
+        and every later in start + 1..events.size {
+          if is_stored_write(cluster, events, later, job.block) {
+            cluster.forwards_writes and is_up(events[..later], job.target)
+          }
+        }
+    }
+  }
+
+  if events.size > 0 {
+    a_repair_has_every_write(cluster, events[..events.size - 1], repair, source)
+  }
+}
+
+// Rule 2: once a disk has been out of service for a write, only a repair that starts after that
+// write can give it an up-to-date copy. One that was already running can't, and nor can its return.
+pub proof fn a_missed_write_takes_a_new_repair(
+  cluster: Cluster,
+  events: [Event],
+  at: Int,
+  block: BlockId,
+  disk: DiskId,
+) {
+  require is_stored_write(cluster, events, at, block) and has_begun(cluster, events[..at], block)
+  require not is_up(events[..at], disk)
+  claim if survives(cluster, events, block, disk) {
+    any later in at + 1..events.size {
+      events[later] is :started(_, job) and job.block == block and job.target == disk
+    }
+  }
+
+  if at + 1 < events.size {
+    past = events[..events.size - 1]
+    a_missed_write_takes_a_new_repair(cluster, past, at, block, disk)
+    a_block_stays_begun(cluster, past, at, block)
+    if events[events.size - 1] is :finished(repair, _)
+        and job_of(past, repair) is some(job)
+        and job.block == block
+        and job.target == disk {
+      prove every source: DiskId {
+        if is_copying(cluster, past, repair, source) {
+          any start in at + 1..past.size { past[start] == :started(repair, job) }
+        }
+      } by {
+        a_repair_has_every_write(cluster, past, repair, source)
+      }
+    }
+  }
+}
+
+pub spec fn is_stored_write(cluster: Cluster, events: [Event], at: Int, block: BlockId) -> Bool {
+  0 <= at < events.size
+    and events[at] == :write(block)
+    and is_reachable(cluster, events[..at], block)
+}
+
 // Rule 4: a block only loses its last copy if that's dropped or corrupt, or its disk is destroyed.
 pub proof fn an_outage_never_destroys_a_block(
   cluster: Cluster,
