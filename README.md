@@ -57,6 +57,7 @@ That prints:
 | `--racks N` | The racks that it should be in, though never more than its copies. By default, 2. |
 | `--top N` | How many items to show in each list. By default, 10. |
 | `--block NAME` | Print every change to one block's copies, in place of the report. |
+| `--forward-writes` | The cluster also sends each write to its block's running repairs. See below. |
 
 It exits with 0 after a report, even one of destroyed data. It exits with 1 if the input is malformed
 or contradicts itself, and names the file and line; with 2 for a wrong option or a file that can't be
@@ -64,6 +65,7 @@ read as UTF-8; and with 3 if output was lost. A month with a million blocks, thr
 and a million records takes about 5 seconds and 1.7 GB. Memory grows by about 500 bytes for each
 shortage, so a disk with 3,000 blocks that drops out 3,000 times needs over 4 GB. With a million more
 blocks that are created, moved and deleted, that month takes about 12 seconds and 4 GB.
+`--forward-writes` adds about 700 bytes for each block that's repaired or moved.
 
 ## Input
 
@@ -106,10 +108,25 @@ have been good until then, so the block may have come closer to loss than the re
 
 A repair is spoiled if it had no usable source when it started, its source or target was destroyed
 meanwhile, its target was out of service when it started or finished, or the block was written
-meanwhile. If the log names no source, the source counts as destroyed once every copy that was usable
-at the start has been. A copy that's dropped or corrupt counts as a destroyed source, but doesn't spoil
-a repair onto its disk. The report lists spoiled repairs, writes that found no reachable copy, and a
-deleted block's later writes and finished repairs.
+meanwhile and the target missed that. By default, it misses every write. If the log names no source,
+the source counts as destroyed once every copy that was usable at the start has been. A copy that's
+dropped or corrupt counts as a destroyed source, but doesn't spoil a repair onto its disk. The report
+lists spoiled repairs, writes that found no reachable copy, and a destroyed or deleted block's later
+writes and finished repairs.
+
+### When to use `--forward-writes`
+
+Use it if your cluster sends each write to the block's running repairs as well as to its copies.
+Without it, a busy block's repairs are thrown out, and the report may call that block destroyed. Don't
+use it for any other cluster, since it would count stale copies, and could hide a real loss.
+
+With it, a write alone doesn't spoil a repair, even if the repair's source misses that write. But:
+
+- The repair's copy still counts only from its finish, so a write that finds no usable copy fails.
+- A target that's down when a write is stored misses it, and that spoils the repair. If your cluster
+  catches the target up when it returns, log that as a cancel and a start.
+- The rule for guesses is the same. So a write that has just the time of its repair's target going
+  down or returning isn't flagged for that, though their order decides whether the repair counts.
 
 ## Reading the report
 
@@ -145,15 +162,20 @@ runs that finish, so they don't rule out a crash or a log that's wrongly refused
 those in NOTES.md.
 
 **The replay (rules 1 to 4, 10 and 11).** src/rules.stet says which copies a log leaves usable or
-unreachable, from its events alone. For any log that's accepted, these are proved:
+unreachable, from its events alone. For any log that's accepted, with or without `--forward-writes`,
+these are proved:
 
 - Each block's timeline has every count of copies and racks that those rules give it from its start
   until its deletion, at the right time, and no other. So a deletion adds no loss to it, and takes
   nothing from it. The times of its creation and deletion are right too.
-- Once a block has started, a disk only gains an up-to-date copy when a repair onto it finishes, and
-  that repair's source is still up to date. So a return never revives a stale or destroyed copy.
+- Once a block has started, a disk only gains an up-to-date copy when a repair onto it finishes. So a
+  return never revives a stale or destroyed copy.
+- That repair's source was up to date at its start, and its target has taken every write since. Without
+  `--forward-writes`, no write has been stored since, and the source is still up to date.
+- A disk that was out of service for a stored write only gets a copy from a repair that starts later.
 - A dropped or corrupt copy stays gone until a repair onto its disk finishes.
-- A finished repair counts exactly when it wasn't spoiled, in one of the ways listed above.
+- A finished repair counts exactly when it wasn't spoiled, in one of the ways listed above, and its
+  block hasn't been destroyed or deleted.
 - A block's unreachable copies are just its surviving copies on disks that are out of service.
 - Only the destruction of a disk, or a `dropped` or `corrupt` record of the block, can destroy a block.
   A block that's destroyed or deleted never has a copy again.
@@ -197,6 +219,9 @@ is finding and showing when that copy was dropped or corrupt.
 
 **Logs without the four events for blocks and copies (rule 12).** That their answers haven't changed
 is only tested. About half of the model's logs have none of those events.
+
+**Runs without `--forward-writes` (rule 13).** That their answers haven't changed is only tested, and
+so is that the option reaches the replay. The model makes its logs both with and without it.
 
 **The rest is only tested.** That includes which copy is called stale, destroyed or unreachable at an
 episode's worst moment, the failures shown for an episode, and the blocks listed in the outcome.
