@@ -124,6 +124,8 @@ pub fn replay(cluster: Cluster, logs: Logs) -> History {
     // The state has followed that event.
     prove state.agrees_with(rules.events_of(past) + [record.event])
     proof stays_true(before, state, past, record)
+
+    // Those are the records that are done at the next turn of the loop.
     prove logs.records[..done + 1] == past + [record]
   }
 

@@ -365,7 +365,6 @@ pub proof fn a_missed_write_takes_a_new_repair(
   if at + 1 < events.size {
     past = events[..events.size - 1]
     a_missed_write_takes_a_new_repair(cluster, past, at, block, disk)
-    a_block_stays_begun(cluster, past, at, block)
     if events[events.size - 1] is :finished(repair, _)
         and job_of(past, repair) is some(job)
         and job.block == block
