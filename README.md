@@ -158,20 +158,22 @@ NOTES.md has the finer rules.
 ## What's proved, and what's only tested
 
 The proofs begin once the files have been read, and end before the report is written. They're about
-runs that finish, so they don't rule out a crash or a log that's wrongly refused. Rule numbers are
-those in NOTES.md.
+runs that finish, so they don't rule out a crash or a log that's wrongly refused. That the options are
+passed on to the proved code is only tested, and so is everything that's printed, even the line "No data
+was destroyed." Rule numbers are those in NOTES.md.
 
 **The replay (rules 1 to 4, 10 and 11).** src/rules.stet says which copies a log leaves usable or
 unreachable, from its events alone. For any log that's accepted, with or without `--forward-writes`,
 these are proved:
 
-- Each block's timeline has every count of copies and racks that those rules give it from its start
-  until its deletion, at the right time, and no other. So a deletion adds no loss to it, and takes
-  nothing from it. The times of its creation and deletion are right too.
+- Each block's timeline, or list of changes, has every count of copies and racks that those rules give
+  it, at the right time, and no other. It runs from the block's start until its deletion, so a deletion
+  adds no loss and hides none. The times of its creation and deletion are right too.
 - Once a block has started, a disk only gains an up-to-date copy when a repair onto it finishes. So a
   return never revives a stale or destroyed copy.
-- That repair's source was up to date at its start, and its target has taken every write since. Without
-  `--forward-writes`, no write has been stored since, and the source is still up to date.
+- A repair only counts if a copy that it could read was up to date when it started. Without
+  `--forward-writes`, the block took no write while it ran. With that option, its target was in service
+  for each such write, and is assumed to have got it.
 - A disk that was out of service for a stored write only gets a copy from a repair that starts later.
 - A dropped or corrupt copy stays gone until a repair onto its disk finishes.
 - A finished repair counts exactly when it wasn't spoiled, in one of the ways listed above, and its
@@ -181,8 +183,10 @@ these are proved:
   A block that's destroyed or deleted never has a copy again.
 - A block's rack count is the number of different racks among its usable copies.
 
-Which failure or repair a change is put down to is only tested. So are the times kept for each failure
-and repair, the list of records that didn't count, with their reasons, and the order of created blocks.
+Which failure or repair caused each change is only tested. So are the disk and times kept for each
+failure, the block and times kept for each repair, and the time when the logs end. The proofs below take
+all those as given. The list of records that didn't count, with their reasons, and the order of created
+blocks are also only tested.
 
 **Shortages and ranking (rule 6).** These are proved:
 
@@ -195,33 +199,32 @@ and repair, the list of records that didn't count, with their reasons, and the o
 - An episode is headed by its closest shortage, episodes are in order of closeness, and a worse level
   always ranks first.
 
-How long shortages and episodes lasted, the fewest copies that survived, and the order of ties are
-only tested. So is that a deletion ends a shortage.
+The times when shortages and episodes began and ended are only tested, as are the time and duration in
+an episode's title. So are the fewest copies that survived, the order of equally close episodes, and
+that a deletion ends a shortage.
 
-**Episodes (rule 5).** It's proved that a shortage is blamed on just the failures that its timeline
-names for the copies that it lost, and that every shortage is in exactly one episode. Shortages that
-share a failure are together, and no episode could be split without parting two that do. That every
-shortage has a failure to blame is tested, and checked on every run.
+**Episodes (rule 5).** It's proved that a shortage is blamed on just the failures that cost its block
+a copy during it, and that every shortage is in exactly one episode. Two shortages are in the same
+episode exactly when they share a failure, directly or through other shortages. That every shortage has
+a failure to blame is tested, and checked for every report.
 
-**Delays (rule 7).** Given the times kept for each repair, it's proved that a repair is found to be
-delayed exactly when, at some moment, it was behind less urgent work. The moment and the other repair
-that are given for it are a real case of that, and delays are in order of closeness at those moments.
-That this was its most urgent moment, its time behind, how many passed it and its episode's number
-are only tested.
+**Delays (rule 7).** It's proved that a repair is found to be delayed exactly when, at some moment, it
+was behind less urgent work. At the moment that's given, it really was behind the repair that's named,
+and delays are in order of closeness at those moments. That this was its most urgent moment is only
+tested. So are its time behind, how many repairs passed it, and its episode's number.
 
 **Guesses (rule 8).** For any log that's accepted, it's proved that the replay finds every write whose
 order is a guess and no other, each once and in the order applied, with its block and the first record
-that it ties with. The count and the rows that are printed for them are only tested.
+that it ties with. That covers only the ties that "Reading the report" calls a guess. Other ties can
+change the outcome, so a report with no guesses may still depend on the order of the files.
 
-**Stale copies (rule 9).** Given the times kept for each failure, it's proved that the first later
-destruction of its disk is found, if there is one. Showing it on a stale row is only tested, and so
-is finding and showing when that copy was dropped or corrupt.
+**Stale copies (rule 9).** It's proved that if a disk fails and a later failure destroys it, the first
+such destruction is found. That a stale copy's row shows it is only tested, and so is finding when that
+copy was dropped or corrupt.
 
-**Logs without the four events for blocks and copies (rule 12).** That their answers haven't changed
-is only tested. About half of the model's logs have none of those events.
-
-**Runs without `--forward-writes` (rule 13).** That their answers haven't changed is only tested, and
-so is that the option reaches the replay. The model makes its logs both with and without it.
+**Earlier answers (rules 12 and 13).** It's only tested that adding `created`, `deleted`, `dropped`,
+`corrupt` and `--forward-writes` changed no answer for runs that don't use them. About half of the
+tests' generated logs have none of those events, and logs are made both with and without the option.
 
 **The rest is only tested.** That includes which copy is called stale, destroyed or unreachable at an
 episode's worst moment, the failures shown for an episode, and the blocks listed in the outcome.
