@@ -1246,6 +1246,115 @@ test "a drop after its block's deletion ends a stale row, and makes a write a gu
   expect_run(["x a1 b1"], [("log.csv", log), ("writes.csv", writes)], CommandResult { stdout })
 }
 
+test "a write with a fraction ties with an outage that's logged in whole seconds" with scenarios {
+  disks = """
+    2026-12-01T01:00:00Z,down,a1,,,
+    2026-12-01T02:00:00Z,destroyed,b1,,,
+    2026-12-01T03:00:00Z,returned,a1,,,
+    """
+  writes = "2026-12-01T01:00:00.4Z,write,,x,,"
+  stdout = """
+    1 block on 5 disks in 3 racks.
+    4 records from 2026-12-01 01:00:00 to 2026-12-01 03:00:00 UTC.
+
+    Outcome
+    -------
+    DATA WAS DESTROYED.
+    Blocks that fell short, by the closest that each came to loss:
+      destroyed    1 block (x)
+      unreachable  none
+      last copy    none
+      one rack     none
+      degraded     none
+    The order of 1 write is a guess, which may change this outcome.
+
+    Episodes, closest to loss first
+    -------------------------------
+    #1 DESTROYED: block x at 2026-12-01 02:00:00
+       Copies at its closest, 2026-12-01 02:00:00: none survive
+         a1 (rack A)  stale      down 2026-12-01 01:00:00, back 2026-12-01 03:00:00
+         b1 (rack B)  destroyed  destroyed 2026-12-01 02:00:00
+       Fell short: 1 block (x)
+       From 2026-12-01 01:00:00, and still short when the logs end
+
+    Writes whose order is a guess
+    -----------------------------
+    writes.csv:2  block x  taken after disks.csv:2
+
+    """
+  expect_run(["x a1 b1"], [("disks.csv", disks), ("writes.csv", writes)], CommandResult { stdout })
+}
+
+test "a write ties within its printed second, and never with the next" with scenarios {
+  disks = """
+    2026-12-01T01:00:00.75Z,down,b1,,,
+    2026-12-01T01:30:00.75Z,returned,b1,,,
+    2026-12-01T03:00:00Z,down,a1,,,
+    2026-12-01T03:10:00Z,returned,a1,,,
+    """
+  writes = """
+    2026-12-01T00:59:59.9Z,write,,x,,
+    2026-12-01T01:00:00.25Z,write,,x,,
+    2026-12-01T02:00:00.5Z,write,,x,,
+    2026-12-01T02:59:59.999Z,write,,x,,
+    """
+  repairs = """
+    2026-12-01T02:00:00Z,started,c1,x,r1,a1
+    2026-12-01T02:10:00Z,finished,,,r1,
+    """
+  stdout = """
+    1 block on 5 disks in 3 racks.
+    10 records from 2026-12-01 00:59:59 to 2026-12-01 03:10:00 UTC.
+
+    Outcome
+    -------
+    No data was destroyed.
+    Blocks that fell short, by the closest that each came to loss:
+      destroyed    none
+      unreachable  none
+      last copy    1 block (x)
+      one rack     none
+      degraded     none
+    The order of 2 writes is a guess, which may change this outcome.
+    1 record didn't count. See the last section.
+
+    Episodes, closest to loss first
+    -------------------------------
+    #1 LAST COPY: block x at 2026-12-01 01:00:00, for 30m
+       Copies at its closest, 2026-12-01 01:00:00: 1 usable, 1 unreachable
+         a1 (rack A)  usable
+         b1 (rack B)  unreachable  down 2026-12-01 01:00:00, back 2026-12-01 01:30:00
+       Fell short: 1 block (x)
+       From 2026-12-01 01:00:00 to 2026-12-01 01:30:00 (30m)
+
+    #2 LAST COPY: block x at 2026-12-01 03:00:00, for 10m
+       Copies at its closest, 2026-12-01 03:00:00: 1 usable, 1 unreachable
+         b1 (rack B)  usable
+         a1 (rack A)  unreachable  down 2026-12-01 03:00:00, back 2026-12-01 03:10:00
+       Fell short: 1 block (x)
+       From 2026-12-01 03:00:00 to 2026-12-01 03:10:00 (10m)
+
+    Repairs that queued behind less urgent work
+    -------------------------------------------
+    0 of 0 queued repairs.
+
+    Writes whose order is a guess
+    -----------------------------
+    writes.csv:3  block x  taken before disks.csv:2
+    writes.csv:4  block x  taken after repairs.csv:2
+
+    Finished repairs and writes that didn't count
+    ---------------------------------------------
+    repairs.csv:3  block x  the block was written while the repair ran
+
+    """
+  expect_run(
+    ["x a1 b1"],
+    [("disks.csv", disks), ("writes.csv", writes), ("repairs.csv", repairs)],
+    CommandResult { stdout },
+  )
+}
+
 test "--help lists --forward-writes, which takes no value" with scenarios {
   with_files(["x a1"], [], () => {
     expect run_command("--help").stdout.contains("\n  --forward-writes  ")
