@@ -32,15 +32,18 @@ pub fn cluster_of(blocks: [Str], forwards_writes: Bool = false) -> Cluster {
 
 pub fn minute(number: Int) -> Moment { Moment.epoch() + 1m * number }
 
-// Takes lines such as "5 down disk=a1" or "7 write block=x", which begin with their minute.
+// Takes lines such as "5 down disk=a1" or "7 write block=x", which begin with their minute. That
+// may have seconds too, as in "7:00.4".
 pub fn log_of(lines: [Str]) -> Sheet {
   columns = ["disk", "block", "repair", "source"]
   var contents = "time,event,{columns.join(",")}\n"
   for line in lines {
     words = line.words().list()
-    number = words[0].to_int() else panic("a line begins with its minute")
+    (minutes, seconds) = words[0].cut(':')
+    number = minutes.to_int() else panic("a line begins with its minute")
+    at = "{time.format(minute(number))[.."1970-01-01T00:00:".size]}{seconds else "00"}Z"
     cells = columns.map(column => words.filter_map(word => word.strip_prefix("{column}=")).join(""))
-    contents.add("{time.format(minute(number))},{words[1]},{cells.join(",")}\n")
+    contents.add("{at},{words[1]},{cells.join(",")}\n")
   }
 
   Sheet { name: "log.csv", contents }

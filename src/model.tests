@@ -492,21 +492,27 @@ pub fn Story.has_news_of_target(self, block_name: Str, minute: Str) -> Bool {
   false
 }
 
-// Where one of a story's records was logged, and the minute that it was given there.
-pub data Logged { minute: Int, file: Int, line: Int }
+// Where one of a story's records was logged, and the minute and whole second that it was given
+// there.
+pub data Logged { second: (Int, Text), file: Int, line: Int }
 
 pub fn Logged.text(self) -> Text { "{@file}:{@line}" }
 
 pub data Split { logs: List<List<Text>>, places: List<Logged> }
 
-// Deals the records into three logs whose clocks tick once in `tick` minutes, without changing the
-// order in which they're applied.
+const seconds: [Str; 6] = ["00", "00", "00.000000001", "00.4", "00.999999999", "01"]
+
+// Deals the records into three logs whose clocks tick once in `tick` minutes, and gives each a time
+// just after its tick, without changing the order in which they're applied.
 pub fn Story.split(self, seed: u64, tick: Int) -> Split {
   var rng = random.new(~seed), split = Split { logs: [[], [], []], places: [] }
-  dealt = @frames[1..].map(frame => (frame.minute / tick * tick, rng.below(3))).sorted()
-  for at, (minute, file) in dealt {
-    split.logs[file].push("{minute} {@lines[at].words().list()[1..].join(" ")}")
-    split.places.push(Logged { minute, file, line: split.logs[file].size + 1 })
+  dealt = @frames[1..]
+    .map(frame => (frame.minute / tick * tick, seconds[rng.below(seconds.size)], rng.below(3)))
+    .sorted()
+  for at, (minute, second, file) in dealt {
+    split.logs[file].push("{minute}:{second} {@lines[at].words().list()[1..].join(" ")}")
+    line = split.logs[file].size + 1
+    split.places.push(Logged { second: (minute, second.cut('.').0), file, line })
   }
 
   split
@@ -520,9 +526,9 @@ pub fn Story.guesses(self, split: Split) -> List<Guess> {
   for write, place in split.places {
     block =
       [0, 1, 2, 3].find_where(each => @lines[write].ends_with("write block=x{each}")) else continue
-    first = split.places.find_where(each => each.minute == place.minute) else write
+    first = split.places.find_where(each => each.second == place.second) else write
     for other, each in split.places {
-      if each.minute == place.minute
+      if each.second == place.second
           and each.file != place.file
           and @bears_on(other, block, first) {
         guesses.push(Guess { write, block, other })

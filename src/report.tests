@@ -183,7 +183,7 @@ test "each write whose order is a guess is counted and listed" (seed: u64, lengt
   split = story.split(seed, tick: each(1, 10))
   rows = story.guesses(split).map(guess => {
     (write, other) = (split.places[guess.write], split.places[guess.other])
-    order = if write.file < other.file { "before" } else { "after" }
+    order = if guess.write < guess.other { "before" } else { "after" }
     "{write.text()} block x{guess.block} taken {order} {other.text()}"
   })
 
@@ -221,6 +221,37 @@ test "with no warning, it doesn't matter where the writes are named" (seed: u64,
   if not (writes_first + writes_last).any(line => line.starts_with("The order of ")) {
     expect writes_first.sorted() == writes_last.sorted()
   }
+}
+
+// The outcome, from a log of writes and a log of all else, with these seconds after each minute.
+fn outcome_with(story: Story, write_seconds: Str, other_seconds: Str) -> List<Text> {
+  var logs: List<List<Text>> = [[], []]
+  for line in story.lines {
+    (file, seconds) = if is_movable_write(story, line) {
+      (0, write_seconds)
+    } else {
+      (1, other_seconds)
+    }
+
+    (minute, rest) = line.cut(' ')
+    logs[file].push("{minute}:{seconds} {rest else panic("a line has an event")}")
+  }
+
+  lines = printed_from(story, sheets_of(logs), Policy {})
+  from_outcome = lines[lines.find("Outcome") else panic("a report has an outcome")..]
+  from_outcome[..from_outcome.find("") else from_outcome.size]
+}
+
+// Nor does this.
+test "with no warning, it doesn't matter that a log lost its fractions" (seed: u64, length: u8) {
+  story = model.make_story(seed, length / 4)
+  (exact, cut) = if each(false, true) {
+    (outcome_with(story, "00.4", "00.9"), outcome_with(story, "00.4", "00"))
+  } else {
+    (outcome_with(story, "00.9", "00.4"), outcome_with(story, "00", "00.4"))
+  }
+
+  if not cut.any(line => line.starts_with("The order of ")) { expect cut == exact }
 }
 
 // The outcome and the episodes, without what a deletion is meant to end or add.

@@ -200,13 +200,14 @@ pub spec fn is_true_timeline(
     }
 }
 
-pub spec fn have_same_time(one: Record, other: Record) -> Bool {
-  one.at == other.at and one.nanos == other.nanos
+// The report prints the same time for both, whatever their fractions.
+pub spec fn share_a_second(one: Record, other: Record) -> Bool {
+  one.at.micros().floor_div(1_000_000) == other.at.micros().floor_div(1_000_000)
 }
 
-// The events that came before any record with this one's time.
+// The events that came before any record of this one's second.
 pub spec fn events_before(records: [Record], record: Record) -> [Event] {
-  events_of(records[..records.find_where(each => have_same_time(each, record)) else records.size])
+  events_of(records[..records.find_where(each => share_a_second(each, record)) else records.size])
 }
 
 // Rule 8: the record at `write` is a write, and the one at `other` makes its order a guess.
@@ -214,7 +215,7 @@ pub spec fn is_tied(cluster: Cluster, records: [Record], write: Int, other: Int)
   written = records.get(write) else return false
   record = records.get(other) else return false
   :write(block) = written.event else return false
-  record.file != written.file and have_same_time(record, written) and match record.event {
+  record.file != written.file and share_a_second(record, written) and match record.event {
     :removed(each, _, _) => each == block
     :started(_, job) => job.block == block
     :finished(repair, _) => job_of(events_of(records[..other]), repair)?.block == block

@@ -70,7 +70,7 @@ pub type Tie {
 }
   claim @start < @end <= @records.size
   claim every at, record in @records {
-    rules.have_same_time(record, @records[@start]) == (@start <= at < @end)
+    rules.share_a_second(record, @records[@start]) == (@start <= at < @end)
   }
 
   claim are_firsts(@firsts, @records, @start, @end)
@@ -98,7 +98,7 @@ spec fn are_firsts(firsts: Map<Subject, Firsts>, records: [Record], start: Int, 
 
 // No record before this position has the same time as the one at it.
 pub spec fn begins_a_time(records: [Record], at: Int) -> Bool {
-  not (0 < at < records.size and rules.have_same_time(records[at - 1], records[at]))
+  not (0 < at < records.size and rules.share_a_second(records[at - 1], records[at]))
 }
 
 pub fn Tie.starting_at(records: [Record], subjects: [Subject?], start: Size) -> Tie {
