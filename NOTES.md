@@ -23,9 +23,10 @@
 9. A stale copy whose disk is later destroyed is never shown without that destruction.
 10. Deleting a block never counts as a loss, and never hides what happened to it before.
 11. A dropped or corrupt copy never counts again, unless a finished repair replaces it.
-12. Logs without `created`, `deleted`, `dropped` or `corrupt` give the same answers as they did before
-    those events were added.
-13. Without `--forward-writes`, every answer is as it was before that option was added.
+12. Apart from guesses, logs without `created`, `deleted`, `dropped` or `corrupt` give the same answers
+    as they did before those events were added.
+13. Apart from guesses, every answer without `--forward-writes` is as it was before that option was
+    added.
 
 ## Other rules
 The owner has settled these:
@@ -44,12 +45,14 @@ The owner has settled these:
   two, in at least two racks. For data that's meant to have one copy, pass `--copies 1`.
 - Unreachable data ranks as closer to loss than data on its last copy. The report also gives the
   fewest copies that survived.
-- Of two records with the same time, the first is the one in the earlier file on the command line, or
-  on the earlier line. A write's order is a guess if a different log has a record with exactly its
-  time that starts or finishes a repair of its block, is a `dropped` or `corrupt` of its block, or is
-  about a whole disk that had a surviving copy of its block just before any record of that time. The
-  report counts and lists those writes, each with the first record that it ties with, even if the
-  order made no difference or the write didn't count. Creations and deletions make no guess.
+- Records are applied in order of their full times. Of two with the same time, the first is the one in
+  the earlier file on the command line, or on the earlier line.
+- A write's order is a guess if a different log has a record in its printed second that starts or
+  finishes a repair of its block, is a `dropped` or `corrupt` of its block, or is about a whole disk
+  that had a surviving copy of its block just before any record of that second. The report counts and
+  lists those writes, each with the first record that it ties with, even if the order made no
+  difference or the write didn't count. "First", "taken before" and "taken after" follow the order
+  applied. Creations and deletions make no guess.
 - A write to a deleted block can be a guess, by a repair or a `dropped` or `corrupt` record of that
   block. It can't by a disk's record, since a deleted block has no surviving copy.
 - A write that finds no reachable copy has failed, even if a repair is running, so no disk missed it.
@@ -79,8 +82,8 @@ The owner has settled these:
 - Names are compared exactly, apart from white space at their ends, so `A` and `a` are two racks.
 
 These are finer points:
-- For a write's ties, the surviving copies are those from before the first record of that time. A
-  copy that's lost at that time is one of them, and a copy that's made at that time isn't.
+- For a write's ties, the surviving copies are those from before the first record of that second. A
+  copy that's lost in that second is one of them, and a copy that's made or created in it isn't.
 - Each log on the command line is a different log, even if one file is named twice.
 - Episodes that came equally close are ranked by how many blocks came that close, then by how long
   the closest block spent at its level, and then by which came first.
@@ -107,5 +110,5 @@ These are finer points:
 - A repair that starts and ends at the same time delays nothing.
 - Delayed repairs are ranked by how close their block was to loss, and then by their time behind.
 - Records are put in order to the nanosecond, and durations are measured to the microsecond. A leap
-  second is read as the second after it. Times that are then the same are a tie.
+  second is read as the second after it. It ties with that second's records.
 - Times are printed in UTC, without fractions of a second. Control characters in names are replaced.

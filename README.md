@@ -80,6 +80,11 @@ Every file is CSV with a header. Columns can be in any order, and unknown ones a
    if it's applied before its block's creation. Name drops after repairs, since a move's drop often
    shares a second with its finish, and would spoil the move if it came first.
 
+Records are applied in order of their full times, and a time without a fraction is taken as the start
+of its second. So logs of mixed precision are best cut to whole seconds, which leaves their order
+within a second to you. Records in different seconds never tie, however close they are, so clocks that
+disagree can change the outcome with no warning.
+
 | Event | Columns | Meaning |
 |-|-|-|
 | `down` | `disk` | Its copies are unreachable, but survive. |
@@ -145,13 +150,13 @@ With it, a write alone doesn't spoil a repair, even if the repair's source misse
 - A queued repair is **behind less urgent work** while its block is below target and has a copy to
   read, and a repair is running for a block that's further from loss at that moment. Once a block is
   deleted, its waiting repairs aren't behind anything, and its running ones are the least urgent.
-- A write's **order is a guess** if a different log has a record with exactly the same time, fraction
-  included, that starts or finishes a repair of its block, is a `dropped` or `corrupt` of its block,
-  or is a `down`, `destroyed` or `returned` of a disk that had a surviving copy of the block just
-  before that time. The outcome counts those writes, whether or not the other order would change
-  anything, and a section lists each with the first record that it ties with. Lines within one log are
-  trusted. Creations and deletions make no guess. Nor are ties without a write flagged, such as a
-  repair that finishes as its source is destroyed or dropped, though they can matter too.
+- A write's **order is a guess** if a different log has a record in the same printed second, whatever
+  the fractions, that starts or finishes a repair of its block, is a `dropped` or `corrupt` of its
+  block, or is a `down`, `destroyed` or `returned` of a disk that had a surviving copy of the block just
+  before that second's first record. The outcome counts those writes, whether or not the other order
+  would change anything, and a section lists each with the first record that it ties with. Lines within
+  one log are trusted. Creations and deletions make no guess. Nor are ties without a write flagged, such
+  as a repair that finishes as its source is destroyed or dropped, though they can matter too.
 
 NOTES.md has the finer rules.
 

@@ -164,7 +164,7 @@ pub table Reason     | message: Str {
 
 pub data Discounted { record: Record, block: BlockId, reason: Reason }
 
-// A write that has the same time as a record in another log that bears on its block. `write` and
+// A write that has the same second as a record in another log that bears on its block. `write` and
 // `other` are positions in the logs' records, and `other` is the first such record.
 pub data Guess { write: Size, block: BlockId, other: Size }
 

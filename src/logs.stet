@@ -34,7 +34,10 @@ pub data Record {
 }
 
 // The whole of its time, fraction included.
-pub fn Record.time(self) -> (Moment, Int) { (@at, @nanos) }
+fn Record.time(self) -> (Moment, Int) { (@at, @nanos) }
+
+// The second that the report prints for it.
+pub fn Record.second(self) -> Int { @at.seconds() }
 
 pub type Logs { files: List<Text>, pub readonly records: List<Record> }
   claim every later in 0..@records.size {

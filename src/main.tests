@@ -492,7 +492,7 @@ test "guesses are cut by --top, and come just before the records that didn't cou
   )
 }
 
-test "no guess comes of one log, a stale or unrelated disk, a queued repair or a fraction"
+test "no guess comes of one log, a stale or unrelated disk or a queued repair, but a fraction ties"
     with scenarios {
   disks = """
     2026-12-01T01:00:00Z,down,a1,,,
@@ -525,6 +525,7 @@ test "no guess comes of one log, a stale or unrelated disk, a queued repair or a
       one rack     none
       degraded     none
     Left with one surviving copy, reachable or not: 1 block (x)
+    The order of 1 write is a guess, which may change this outcome.
 
     Episodes, closest to loss first
     -------------------------------
@@ -538,6 +539,10 @@ test "no guess comes of one log, a stale or unrelated disk, a queued repair or a
     Repairs that queued behind less urgent work
     -------------------------------------------
     0 of 1 queued repair.
+
+    Writes whose order is a guess
+    -----------------------------
+    other.csv:4  block x  taken after disks.csv:7
 
     """
   expect_run(

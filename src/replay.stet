@@ -95,19 +95,20 @@ pub fn replay(cluster: Cluster, logs: Logs) -> History {
   }
 
   subjects = ties.subjects_of(logs.records)
-  var state = Replay.new(cluster), guesses = List<Guess>(), next_time: Size = 0
+  var state = Replay.new(cluster), guesses = List<Guess>(), next_second: Size = 0
   for done, record in logs.records {
     invariant identical(state.cluster, cluster) and state.blocks.items.size == cluster.blocks.size
     invariant state.is_true_to(logs.records[..done])
-    invariant done <= next_time <= logs.records.size and ties.begins_a_time(logs.records, next_time)
-    invariant rules.are_true_guesses(cluster, logs.records, 0, next_time, guesses)
+    invariant done <= next_second <= logs.records.size
+      and ties.begins_a_second(logs.records, next_second)
+    invariant rules.are_true_guesses(cluster, logs.records, 0, next_second, guesses)
 
-    if done == next_time {
+    if done == next_second {
       tie = Tie.starting_at(logs.records, subjects, done)
       found = state.guesses_in(tie)
       proof guesses_add_up(cluster, logs.records, done, tie.end, guesses, found)
       guesses.append(found)
-      next_time = tie.end
+      next_second = tie.end
     }
 
     state.history.end = record.at
@@ -178,7 +179,7 @@ fn Replay.guesses_in(self, tie: Tie) -> List<Guess> {
     :write(block) = record.event else continue
     copies = @blocks[block].copies
 
-    // These are the copies that the rules ask about, from before any record of the write's time.
+    // These are the copies that the rules ask about, from before any record of the write's second.
     prove rules.events_before(tie.records, record) == rules.events_of(tie.records[..tie.start])
     prove every other: Int {
       rules.is_tied(@cluster, tie.records, write, other)

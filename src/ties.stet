@@ -1,4 +1,5 @@
-// Finds the records that a write ties with, where only the order of the logs says which came first.
+// Finds the records that a write ties with: those of its second that are in other logs, and so may
+// have come before or after it.
 import ./cluster { BlockId, DiskId }
 import ./copies { Copies }
 import ./logs { Record }
@@ -61,7 +62,7 @@ pub fn subjects_of(records: [Record]) -> List<Subject?> {
 // Whichever log a write is in, one of these is the first outside it.
 type Firsts { overall: Size, in_other_log: Size? = none }
 
-// The records from `start` up to `end` are all those that have one time.
+// The records from `start` up to `end` are all those of one second.
 pub type Tie {
   pub readonly records: [Record],
   pub readonly start: Size,
@@ -96,18 +97,18 @@ spec fn are_firsts(firsts: Map<Subject, Firsts>, records: [Record], start: Int, 
     }
 }
 
-// No record before this position has the same time as the one at it.
-pub spec fn begins_a_time(records: [Record], at: Int) -> Bool {
+// No record before this position has the same second as the one at it.
+pub spec fn begins_a_second(records: [Record], at: Int) -> Bool {
   not (0 < at < records.size and rules.share_a_second(records[at - 1], records[at]))
 }
 
 pub fn Tie.starting_at(records: [Record], subjects: [Subject?], start: Size) -> Tie {
   proved require logs.is_in_exact_order(records) and are_subjects_of(subjects, records)
-  proved require start < records.size and begins_a_time(records, start)
-  claim result.records == records and result.start == start and begins_a_time(records, result.end)
+  proved require start < records.size and begins_a_second(records, start)
+  claim result.records == records and result.start == start and begins_a_second(records, result.end)
 
   var end = start, firsts = Map<Subject, Firsts>()
-  while end < records.size and records[end].time() == records[start].time() {
+  while end < records.size and records[end].second() == records[start].second() {
     invariant are_firsts(firsts, records, start, end)
 
     if subjects[end] is some(subject) {

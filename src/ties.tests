@@ -47,7 +47,7 @@ test "a write that didn't count can still be a guess" {
   expect guesses([["5 down disk=c1"], ["5 write block=y"]]) == ["1:2~0:2"]
 }
 
-test "the copies that matter are those from before the first record of the write's time" {
+test "the copies that matter are those from before the first record of the write's second" {
   expect guesses([["5 destroyed disk=a1", write_x], ["5 returned disk=a1"]]) == ["0:3~1:2"]
   expect guesses([["4 destroyed disk=a1", write_x], ["5 returned disk=a1"]]).is_empty()
 
@@ -76,15 +76,20 @@ test "a forwarded write doesn't tie with news of its repair's target" {
   expect guesses_in(["x a1 a2"], [repair, writes], forwards_writes: true) == ["1:2~0:3"]
 }
 
-test "times tie only if they're the same to the nanosecond, in any zone" {
+test "times tie only if they're in the same printed second, in any zone" {
   (time, is_tied) = each(
     ("02:10:00.000000100Z", true),
     ("03:10:00.0000001+01:00", true),
-    ("02:10:00.000000101Z", false),
+    ("02:10:00.000000101Z", true),
+    ("02:10:00Z", true),
+    ("02:10:00.999999999Z", true),
+    ("02:09:59.999999999Z", false),
+    ("02:10:01Z", false),
     ("02:10:01.000000100Z", false),
   )
-  disks = Sheet { name: "disks", contents: "time,event,disk\n2026-12-09T{time},down,a1" }
-  contents = "time,event,block\n2026-12-09T02:10:00.000000100Z,write,x"
+  day = each("2026-12-09", "1969-12-31")
+  disks = Sheet { name: "disks", contents: "time,event,disk\n{day}T{time},down,a1" }
+  contents = "time,event,block\n{day}T02:10:00.000000100Z,write,x"
   expect guesses_in(["x a1"], [disks, Sheet { name: "writes", contents }]).size == Int(is_tied)
 }
 
