@@ -1360,6 +1360,220 @@ test "a write ties within its printed second, and never with the next" with scen
   )
 }
 
+test "a forwarded write that's taken after its target goes down is a guess" with scenarios {
+  disks = """
+    2026-12-01T01:00:00Z,destroyed,b1,,,
+    2026-12-01T01:20:00Z,down,c1,,,
+    2026-12-01T01:25:00Z,returned,c1,,,
+    2026-12-01T02:00:00Z,destroyed,a1,,,
+    """
+  writes = "2026-12-01T01:20:00Z,write,,x,,"
+  repairs = """
+    2026-12-01T01:10:00Z,started,c1,x,r1,a1
+    2026-12-01T01:40:00Z,finished,,,r1,
+    """
+  stdout = """
+    1 block on 5 disks in 3 racks.
+    7 records from 2026-12-01 01:00:00 to 2026-12-01 02:00:00 UTC.
+
+    Outcome
+    -------
+    DATA WAS DESTROYED.
+    Blocks that fell short, by the closest that each came to loss:
+      destroyed    1 block (x)
+      unreachable  none
+      last copy    none
+      one rack     none
+      degraded     none
+    The order of 1 write is a guess, which may change this outcome.
+    1 record didn't count. See the last section.
+
+    Episodes, closest to loss first
+    -------------------------------
+    #1 DESTROYED: block x at 2026-12-01 02:00:00
+       Copies at its closest, 2026-12-01 02:00:00: none survive
+         b1 (rack B)  destroyed  destroyed 2026-12-01 01:00:00
+         a1 (rack A)  destroyed  destroyed 2026-12-01 02:00:00
+       Fell short: 1 block (x)
+       From 2026-12-01 01:00:00, and still short when the logs end
+
+    Repairs that queued behind less urgent work
+    -------------------------------------------
+    0 of 0 queued repairs.
+
+    Writes whose order is a guess
+    -----------------------------
+    writes.csv:2  block x  taken after disks.csv:3
+
+    Finished repairs and writes that didn't count
+    ---------------------------------------------
+    repairs.csv:3  block x  the block was written while the repair ran
+
+    """
+  expect_run(
+    ["x a1 b1"],
+    [("disks.csv", disks), ("writes.csv", writes), ("repairs.csv", repairs)],
+    CommandResult { stdout },
+    "--forward-writes",
+  )
+}
+
+test "so is one that's taken before, which saves the repair" with scenarios {
+  writes = "2026-12-01T01:20:00Z,write,,x,,"
+  disks = """
+    2026-12-01T01:00:00Z,destroyed,b1,,,
+    2026-12-01T01:20:00Z,down,c1,,,
+    2026-12-01T01:25:00Z,returned,c1,,,
+    2026-12-01T02:00:00Z,destroyed,a1,,,
+    """
+  repairs = """
+    2026-12-01T01:10:00Z,started,c1,x,r1,a1
+    2026-12-01T01:40:00Z,finished,,,r1,
+    """
+  stdout = """
+    1 block on 5 disks in 3 racks.
+    7 records from 2026-12-01 01:00:00 to 2026-12-01 02:00:00 UTC.
+
+    Outcome
+    -------
+    No data was destroyed.
+    Blocks that fell short, by the closest that each came to loss:
+      destroyed    none
+      unreachable  none
+      last copy    1 block (x)
+      one rack     none
+      degraded     none
+    Left with one surviving copy, reachable or not: 1 block (x)
+    The order of 1 write is a guess, which may change this outcome.
+
+    Episodes, closest to loss first
+    -------------------------------
+    #1 LAST COPY: block x at 2026-12-01 01:00:00, for 40m
+       Copies at its closest, 2026-12-01 01:00:00: 1 usable
+         a1 (rack A)  usable
+         b1 (rack B)  destroyed  destroyed 2026-12-01 01:00:00
+       Fell short: 1 block (x)
+       From 2026-12-01 01:00:00 to 2026-12-01 01:40:00 (40m)
+
+    #2 LAST COPY: block x at 2026-12-01 02:00:00, for 0s
+       Copies at its closest, 2026-12-01 02:00:00: 1 usable
+         c1 (rack C)  usable
+         a1 (rack A)  destroyed  destroyed 2026-12-01 02:00:00
+       Fell short: 1 block (x)
+       From 2026-12-01 02:00:00, and still short when the logs end
+
+    Repairs that queued behind less urgent work
+    -------------------------------------------
+    0 of 0 queued repairs.
+
+    Writes whose order is a guess
+    -----------------------------
+    writes.csv:2  block x  taken before disks.csv:3
+
+    """
+  expect_run(
+    ["x a1 b1"],
+    [("writes.csv", writes), ("disks.csv", disks), ("repairs.csv", repairs)],
+    CommandResult { stdout },
+    "--forward-writes",
+  )
+}
+
+test "a write that isn't forwarded doesn't tie with news of a repair's target" with scenarios {
+  disks = """
+    2026-12-01T01:00:00Z,destroyed,b1,,,
+    2026-12-01T01:20:00Z,down,c1,,,
+    2026-12-01T01:25:00Z,returned,c1,,,
+    2026-12-01T02:00:00Z,destroyed,a1,,,
+    """
+  writes = "2026-12-01T01:20:00Z,write,,x,,"
+  repairs = """
+    2026-12-01T01:10:00Z,started,c1,x,r1,a1
+    2026-12-01T01:40:00Z,finished,,,r1,
+    """
+  stdout = """
+    1 block on 5 disks in 3 racks.
+    7 records from 2026-12-01 01:00:00 to 2026-12-01 02:00:00 UTC.
+
+    Outcome
+    -------
+    DATA WAS DESTROYED.
+    Blocks that fell short, by the closest that each came to loss:
+      destroyed    1 block (x)
+      unreachable  none
+      last copy    none
+      one rack     none
+      degraded     none
+    1 record didn't count. See the last section.
+
+    Episodes, closest to loss first
+    -------------------------------
+    #1 DESTROYED: block x at 2026-12-01 02:00:00
+       Copies at its closest, 2026-12-01 02:00:00: none survive
+         b1 (rack B)  destroyed  destroyed 2026-12-01 01:00:00
+         a1 (rack A)  destroyed  destroyed 2026-12-01 02:00:00
+       Fell short: 1 block (x)
+       From 2026-12-01 01:00:00, and still short when the logs end
+
+    Repairs that queued behind less urgent work
+    -------------------------------------------
+    0 of 0 queued repairs.
+
+    Finished repairs and writes that didn't count
+    ---------------------------------------------
+    repairs.csv:3  block x  the block was written while the repair ran
+
+    """
+  expect_run(
+    ["x a1 b1"],
+    [("disks.csv", disks), ("writes.csv", writes), ("repairs.csv", repairs)],
+    CommandResult { stdout },
+  )
+}
+
+test "news of a target ties with its own block's writes, until the repair ends" with scenarios {
+  disks = """
+    2026-12-01T01:20:00Z,down,c1,,,
+    2026-12-01T01:25:00Z,returned,c1,,,
+    2026-12-01T01:50:00Z,down,c1,,,
+    2026-12-01T01:55:00Z,returned,c1,,,
+    """
+  writes = """
+    2026-12-01T01:20:00Z,write,,y,,
+    2026-12-01T01:25:00.5Z,write,,x,,
+    2026-12-01T01:50:00Z,write,,x,,
+    """
+  repairs = """
+    2026-12-01T01:10:00Z,started,c1,x,r1,
+    2026-12-01T01:40:00Z,canceled,,,r1,
+    """
+  stdout = """
+    2 blocks on 5 disks in 3 racks.
+    9 records from 2026-12-01 01:10:00 to 2026-12-01 01:55:00 UTC.
+
+    Outcome
+    -------
+    No data was destroyed.
+    No block fell short of copies or racks.
+    The order of 1 write is a guess, which may change this outcome.
+
+    Repairs that queued behind less urgent work
+    -------------------------------------------
+    0 of 0 queued repairs.
+
+    Writes whose order is a guess
+    -----------------------------
+    writes.csv:3  block x  taken after disks.csv:3
+
+    """
+  expect_run(
+    ["x a1 b1", "y a2 b2"],
+    [("disks.csv", disks), ("writes.csv", writes), ("repairs.csv", repairs)],
+    CommandResult { stdout },
+    "--forward-writes",
+  )
+}
+
 test "--help lists --forward-writes, which takes no value" with scenarios {
   with_files(["x a1"], [], () => {
     expect run_command("--help").stdout.contains("\n  --forward-writes  ")
