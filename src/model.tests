@@ -480,18 +480,6 @@ pub fn Story.start_minute(self, repair: Int) -> Int? {
   @frames.first_where(frame => frame.running.any(run => run.0 == repair))?.minute
 }
 
-// In that minute, a disk goes down or returns while a repair is copying the named block to it.
-pub fn Story.has_news_of_target(self, block_name: Str, minute: Str) -> Bool {
-  for at, line in @lines {
-    for (block, disk) in @frames[at].targets {
-      news = ["down", "returned"].map(event => "{minute} {event} disk={disk_names[disk]}")
-      if block_name == "x{block}" and news.has(line) { return true }
-    }
-  }
-
-  false
-}
-
 // Where one of a story's records was logged, and the minute and whole second that it was given
 // there.
 pub data Logged { second: (Int, Text), file: Int, line: Int }
@@ -541,7 +529,7 @@ pub fn Story.guesses(self, split: Split) -> List<Guess> {
 }
 
 // The record starts or finishes a repair of the block, says that a copy of it is gone, or is about
-// a whole disk that had it in that frame.
+// a whole disk that had it in that frame, or that its writes were then being forwarded to.
 fn Story.bears_on(self, record: Int, block: Int, frame: Int) -> Bool {
   words = @lines[record].words().list()
   match words[1] {
@@ -550,7 +538,8 @@ fn Story.bears_on(self, record: Int, block: Int, frame: Int) -> Bool {
     "dropped" | "corrupt" => words[2] == "block=x{block}"
     "down" | "destroyed" | "returned" => [0, 1, 2, 3, 4, 5].any(
       disk => words[2] == "disk={disk_names[disk]}"
-        and @frames[frame].holdings[block][disk] == :latest
+        and (@frames[frame].holdings[block][disk] == :latest
+          or (@forwards_writes and @frames[frame].targets.has((block, disk))))
     )
     else => false
   }

@@ -198,13 +198,9 @@ test "each write whose order is a guess is counted and listed" (seed: u64, lengt
 }
 
 // A write that has the time of its block's creation or deletion keeps its place, since that tie is
-// never flagged. Nor is a forwarded write's tie with its repair's target going down or returning.
+// never flagged.
 fn is_movable_write(story: Story, line: Str) -> Bool {
   [time, "write", block] = line.words().list() else return false
-  if story.forwards_writes and story.has_news_of_target(block.trim_prefix("block="), time) {
-    return false
-  }
-
   not story.lines.any(
     each => each == "{time} deleted {block}" or each.starts_with("{time} created {block} ")
   )

@@ -210,6 +210,24 @@ pub spec fn events_before(records: [Record], record: Record) -> [Event] {
   events_of(records[..records.find_where(each => share_a_second(each, record)) else records.size])
 }
 
+// A repair of the block onto this disk is running, whether or not it's been spoiled.
+pub spec fn is_target(events: [Event], block: BlockId, disk: DiskId) -> Bool {
+  any repair: Text {
+    job_of(events, repair) is some(job) and job.block == block and job.target == disk
+  }
+}
+
+// A write to the block is sent to this disk, which takes it if it's in service.
+pub spec fn is_sent_writes(
+  cluster: Cluster,
+  events: [Event],
+  block: BlockId,
+  disk: DiskId,
+) -> Bool {
+  survives(cluster, events, block, disk)
+    or (cluster.forwards_writes and is_target(events, block, disk))
+}
+
 // Rule 8: the record at `write` is a write, and the one at `other` makes its order a guess.
 pub spec fn is_tied(cluster: Cluster, records: [Record], write: Int, other: Int) -> Bool {
   written = records.get(write) else return false
@@ -220,7 +238,7 @@ pub spec fn is_tied(cluster: Cluster, records: [Record], write: Int, other: Int)
     :started(_, job) => job.block == block
     :finished(repair, _) => job_of(events_of(records[..other]), repair)?.block == block
     :down(disk) | :destroyed(disk) | :returned(disk) =>
-      survives(cluster, events_before(records, written), block, disk)
+      is_sent_writes(cluster, events_before(records, written), block, disk)
     :created(_, _) | :deleted(_) | :write(_) | :queued(_, _) | :canceled(_, _) => false
   }
 }
