@@ -1,14 +1,7 @@
 # Notes
 
 ## Open questions
-1. With `--forward-writes`, does a repair's target catch up on a write that was stored while it was
-   down? The ticket says that a write alone spoils no repair, but rule 2 says that a copy that missed
-   one never counts. For now that repair is spoiled, as "the block was written while the repair ran".
-2. With `--forward-writes`, does a repair count if its source goes stale while it runs? For now it
-   does, since the source was up to date at the start and the target took every write since.
-3. With `--forward-writes`, should a write be a guess if it has the time of a `down` or `returned` of a
-   running repair's target? That order can now decide whether the repair counts. The ticket keeps the
-   rule for guesses, so for now it isn't one, unless that disk had a surviving copy of the block.
+There are none.
 
 ## Rules that must always hold
 1. A repair copy never counts before it has finished, even if writes are forwarded to it.
@@ -33,6 +26,9 @@ The owner has settled these:
 - By default, a repair doesn't pick up writes that arrive while it runs, so its copy is stale and
   doesn't count. With `--forward-writes`, a write is also sent to the target of each running repair of
   its block, so a write alone spoils none. The other reasons that a repair doesn't count still apply.
+- With `--forward-writes`, a target that's down when a write is stored doesn't catch up. Its repair is
+  spoiled, as "the block was written while the repair ran".
+- With `--forward-writes`, a repair counts even if its source goes stale while it runs.
 - A repair that names no source read one of the copies that were usable when it started. It's spoiled
   if all of those are destroyed, even if another disk has returned meanwhile. If repairs can switch
   to such a disk, log the switch as a cancel and a start.
@@ -53,8 +49,11 @@ The owner has settled these:
   lists those writes, each with the first record that it ties with, even if the order made no
   difference or the write didn't count. "First", "taken before" and "taken after" follow the order
   applied. Creations and deletions make no guess.
+- With `--forward-writes`, a write also ties with a different log's `down`, `destroyed` or `returned`
+  of the target of a repair of its block. That repair must have been running, spoiled or not, just
+  before that second's first record.
 - A write to a deleted block can be a guess, by a repair or a `dropped` or `corrupt` record of that
-  block. It can't by a disk's record, since a deleted block has no surviving copy.
+  block. It has no surviving copy, so a disk's record only ties with it as a repair's target.
 - A write that finds no reachable copy has failed, even if a repair is running, so no disk missed it.
   The report lists it.
 - A record is refused if its block is neither placed nor created, or is created by a later record.

@@ -130,8 +130,9 @@ With it, a write alone doesn't spoil a repair, even if the repair's source misse
 - The repair's copy still counts only from its finish, so a write that finds no usable copy fails.
 - A target that's down when a write is stored misses it, and that spoils the repair. If your cluster
   catches the target up when it returns, log that as a cancel and a start.
-- The rule for guesses is the same. So a write that has just the time of its repair's target going
-  down or returning isn't flagged for that, though their order decides whether the repair counts.
+- A write's order is also a guess if a different log has a `down`, `destroyed` or `returned` of a
+  target in the same printed second. That's the target of any repair of its block that was running,
+  spoiled or not, just before that second's first record.
 
 ## Reading the report
 
@@ -220,8 +221,9 @@ tested. So are its time behind, how many repairs passed it, and its episode's nu
 
 **Guesses (rule 8).** For any log that's accepted, it's proved that the replay finds every write whose
 order is a guess and no other, each once and in the order applied, with its block and the first record
-that it ties with. That covers only the ties that "Reading the report" calls a guess. Other ties can
-change the outcome, so a report with no guesses may still depend on the order of the files.
+that it ties with. That covers only the ties that this page calls a guess, with or without
+`--forward-writes`. Other ties can change the outcome, so a report with no guesses may still depend on
+the order of the files.
 
 **Stale copies (rule 9).** It's proved that if a disk fails and a later failure destroys it, the first
 such destruction is found. That a stale copy's row shows it is only tested, and so is finding when that

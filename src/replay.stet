@@ -30,14 +30,18 @@ type NewsKind = down | destroyed | returned
 type OpenRepair { id: RepairId, run: Run? = none }
 type Run { job: Job, start: Conditions }
 
+// A disk that a block's repairs have copied to, if writes are forwarded.
+type Target {
+  running: Int = 0,        // How many still do.
+  missed_writes: Int = 0,  // Since the first one started.
+}
+
 type Replay {
   cluster: read Cluster,
   disks: SideTable<DiskId, DiskState>,
   blocks: SideTable<BlockId, BlockState>,
   open_repairs: Map<Text, OpenRepair> = Map(),
-  // If writes are forwarded, each disk that a block's repairs have had as their target, and how
-  // many of its writes that disk has missed since the first of them started.
-  targets: Map<BlockId, Map<DiskId, Int>> = Map(),
+  targets: Map<BlockId, Map<DiskId, Target>> = Map(),
   history: History,
 }
   // A disk lists every block that has a surviving copy on it, so its failure can't miss one.
@@ -72,6 +76,14 @@ type Replay {
   // A running repair can tell from its counts whether its disks or its block have changed since.
   claim every _, open in @open_repairs {
     if open.run is some(run) { @is_from_the_past(run) }
+  }
+
+  // If writes are forwarded, each target counts the repairs that are copying its block to it.
+  claim every block: BlockId {
+    every disk: DiskId {
+      running_at(@targets, block, disk)
+        == if @cluster.forwards_writes { repairs_onto(@open_repairs, block, disk) } else { 0 }
+    }
   }
 
 // A record that can't follow the ones before it.
@@ -177,21 +189,38 @@ fn Replay.guesses_in(self, tie: Tie) -> List<Guess> {
 
     record = tie.records[write]
     :write(block) = record.event else continue
-    copies = @blocks[block].copies
+    disks = @disks_written(block)
 
-    // These are the copies that the rules ask about, from before any record of the write's second.
+    // These are the disks that the rules ask about, from before any record of the write's second.
     prove rules.events_before(tie.records, record) == rules.events_of(tie.records[..tie.start])
     prove every other: Int {
       rules.is_tied(@cluster, tie.records, write, other)
-        == tie.bears_on(record.file, block, copies, other)
+        == tie.bears_on(record.file, block, disks, other)
     }
 
-    if tie.first_for_write(record.file, block, copies) is some(other) {
+    if tie.first_for_write(record.file, block, disks) is some(other) {
       guesses.push(Guess { write, block, other })
     }
   }
 
   guesses
+}
+
+// Returns the disks that a write to the block would be sent to, whether or not they're in service.
+fn Replay.disks_written(self, block: BlockId) -> List<DiskId> {
+  claim every past: List<Event> {
+    if @agrees_with(past) {
+      every disk: DiskId {
+        result.has(disk) == rules.is_sent_writes(@cluster, past, block, disk)
+      }
+    }
+  }
+
+  proof targets_are_true(self, block)
+  copies = @blocks[block].copies
+  holders = copies.usable + copies.unreachable
+  targets = @targets.get(block) else return holders
+  holders + targets.filter_map((disk, target) => if target.running > 0 { disk } else { none })
 }
 
 fn Replay.apply(edit self, record: Record) {
@@ -357,7 +386,7 @@ fn Replay.start_repair(edit self, name: Str, job: Job, at: Moment) {
 
   if not @open_repairs.has(name) { @open_repair(Repair { name, block: job.block }) }
   if @cluster.forwards_writes {
-    _ = @targets.get_or_insert(job.block, Map()).get_or_insert(job.target, 0)
+    _ = @targets.get_or_insert(job.block, Map()).get_or_insert(job.target, Target {})
   }
 
   sources =
@@ -377,6 +406,7 @@ fn Replay.start_repair(edit self, name: Str, job: Job, at: Moment) {
 
   open.run = Run { job, start }
   repair.started = at
+  if @cluster.forwards_writes { @targets[job.block][job.target].running += 1 }
   prove every source: DiskId {
     @is_copying(name, source) == (sources.has(source) and @is_up(job.target))
   }
@@ -462,6 +492,8 @@ fn Replay.add_copy(edit self, job: Job, repair: RepairId, at: Moment) {
 }
 
 fn Replay.open_repair(edit self, repair: Repair) {
+  proved require not @open_repairs.has(repair.name)
+
   @history.repairs.push(repair)
   id = RepairId.at(@history.repairs, @history.repairs.size - 1)
   @open_repairs[repair.name] = OpenRepair { id }
@@ -473,6 +505,9 @@ fn Replay.close_repair(edit self, name: Str, details: Details, at: Moment) -> Op
 
   closed = @open_repairs.swap_remove(name)
     else fail Contradiction { message: "repair {name} ends, but isn't waiting or running" }
+  if @cluster.forwards_writes and closed.run is some(run) {
+    @targets[run.job.block][run.job.target].running -= 1
+  }
 
   if @disagreement(closed, details) is some(earlier) {
     fail Contradiction { message: "repair {name} {earlier}" }
@@ -519,7 +554,8 @@ fn Replay.conditions_for(self, job: Job, sources: [DiskId]) -> Conditions {
 // Unless writes are forwarded, a repair misses them all.
 fn Replay.missed_writes(self, job: Job) -> Int {
   if not @cluster.forwards_writes { return @blocks[job.block].writes }
-  @targets.get(job.block)?.get(job.target) else panic("a repair's start lists its target")
+  @targets.get(job.block)?.get(job.target)?.missed_writes
+    else panic("a repair's start lists its target")
 }
 
 // The rest are called partway through a change, when a Replay's claims don't hold.
@@ -536,17 +572,18 @@ fn begin_failure(
 }
 
 // A target that's out of service misses the write, as any copy would.
-fn forward_write(edit targets: Map<DiskId, Int>, disks: SideTable<DiskId, DiskState>) {
+fn forward_write(edit targets: Map<DiskId, Target>, disks: SideTable<DiskId, DiskState>) {
   claim every disk: DiskId {
     is_down = disks.get(disk) is some(state) and state.failure is not none
     targets.has(disk) == (old targets).has(disk)
-      and if targets.get(disk) is some(missed) and (old targets).get(disk) is some(before) {
-        missed == before + Int(is_down)
+      and if targets.get(disk) is some(target) and (old targets).get(disk) is some(before) {
+        target.missed_writes == before.missed_writes + Int(is_down)
+          and target.running == before.running
       }
   }
 
-  for disk, edit missed in targets {
-    if disks[disk].failure is not none { missed += 1 }
+  for disk, edit target in targets {
+    if disks[disk].failure is not none { target.missed_writes += 1 }
   }
 }
 

@@ -1,7 +1,6 @@
 // Finds the records that a write ties with: those of its second that are in other logs, and so may
 // have come before or after it.
 import ./cluster { BlockId, DiskId }
-import ./copies { Copies }
 import ./logs { Record }
 import ./rules
 
@@ -129,21 +128,22 @@ spec fn Tie.has_outside(self, file: Int, subject: Subject, at: Int) -> Bool {
   @start <= at < @end and @records[at].file != file and subject_at(@records, at) == subject
 }
 
-pub spec fn Tie.bears_on(self, file: Int, block: BlockId, copies: Copies, at: Int) -> Bool {
+pub spec fn Tie.bears_on(self, file: Int, block: BlockId, disks: [DiskId], at: Int) -> Bool {
   @has_outside(file, :block(block), at)
     or (subject_at(@records, at) is some(:disk(disk))
-      and copies.survives_on(disk)
+      and disks.has(disk)
       and @has_outside(file, :disk(disk), at))
 }
 
-// Returns the first record that ties with a write in log `file`, to a block that had these copies.
-pub fn Tie.first_for_write(self, file: Size, block: BlockId, copies: Copies) -> Size? {
-  claim if result is some(first) { @bears_on(file, block, copies, first) }
+// Returns the first record that ties with a write in log `file`, to a block whose writes were
+// being sent to these disks.
+pub fn Tie.first_for_write(self, file: Size, block: BlockId, disks: [DiskId]) -> Size? {
+  claim if result is some(first) { @bears_on(file, block, disks, first) }
   claim every at in @start..@end {
-    if @bears_on(file, block, copies, at) { result is some(first) and first <= at }
+    if @bears_on(file, block, disks, at) { result is some(first) and first <= at }
   }
 
-  subjects = (copies.usable + copies.unreachable).map(disk => Subject.disk(disk)) + [:block(block)]
+  subjects = disks.map(disk => Subject.disk(disk)) + [:block(block)]
   subjects.filter_map(subject => @first_outside(file, subject)).min()
 }
 

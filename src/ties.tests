@@ -63,17 +63,37 @@ test "a repair's finish is about the block that it was last started for" {
     .is_empty()
 }
 
-// The order matters here, but the owner has kept the rule. See the open questions in NOTES.md.
-test "a forwarded write doesn't tie with news of its repair's target" {
-  repair = log_of([
-    "1 started repair=r block=x disk=a2",
+fn forwarded_guesses(logs: [List<Str>]) -> List<Text> {
+  guesses_in(["x a1 b1"], logs.map(lines => log_of(lines)), forwards_writes: true)
+}
+
+const start_r = "1 started repair=r block=x disk=a2"
+
+test "a forwarded write ties with news of its repair's target, spoiled or not" {
+  repair: List<Str> = [
+    start_r,
     "5 down disk=a2",
     "7 returned disk=a2",
+    "8 destroyed disk=a2",
     "9 finished repair=r",
-  ])
-  writes = log_of([write_x, "7 write block=x"])
-  expect guesses_in(["x a1 b1"], [repair, writes], forwards_writes: true).is_empty()
-  expect guesses_in(["x a1 a2"], [repair, writes], forwards_writes: true) == ["1:2~0:3"]
+  ]
+  writes: List<Str> = [write_x, "7 write block=x", "8 write block=x"]
+  expect forwarded_guesses([repair, writes]) == ["1:2~0:3", "1:3~0:4", "1:4~0:5"]
+  expect forwarded_guesses([repair + writes]).is_empty()
+  expect guesses([repair, writes]).is_empty()
+}
+
+test "the targets that matter are those from before the first record of the write's second" {
+  news: List<Str> = ["5:00.5 down disk=a2"]
+  expect forwarded_guesses([[start_r, "5 canceled repair=r", write_x], news]) == ["0:4~1:2"]
+  expect forwarded_guesses([[start_r, "4 canceled repair=r", write_x], news]).is_empty()
+  expect forwarded_guesses([["5 started repair=r block=x disk=a2", write_x], news]).is_empty()
+}
+
+test "a disk is a target until its last repair ends, even if the block is deleted" {
+  other = "2 started repair=s block=x disk=a2"
+  log: List<Str> = [start_r, other, "3 canceled repair=r", "4 deleted block=x", "5 down disk=a2"]
+  expect forwarded_guesses([log, [write_x]]) == ["1:2~0:6"]
 }
 
 test "times tie only if they're in the same printed second, in any zone" {

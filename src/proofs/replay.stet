@@ -81,11 +81,38 @@ spec fn Replay.copy_wipes(self, block: BlockId, disk: DiskId) -> Int {
 
 spec fn Replay.writes(self, block: BlockId) -> Int { @blocks.get(block)?.writes else 0 }
 
+spec fn running_at(
+  targets: Map<BlockId, Map<DiskId, Target>>,
+  block: BlockId,
+  disk: DiskId,
+) -> Int {
+  targets.get(block)?.get(disk)?.running else 0
+}
+
+spec fn OpenRepair.copies_to(self, block: BlockId, disk: DiskId) -> Bool {
+  @run is some(run) and run.job.block == block and run.job.target == disk
+}
+
+spec fn repairs_onto(repairs: Map<Text, OpenRepair>, block: BlockId, disk: DiskId) -> Int {
+  repairs.values().count(open => open.copies_to(block, disk))
+}
+
+proof fn targets_are_true(state: Replay, block: BlockId) {
+  claim every past: List<Event> {
+    if state.agrees_with(past) {
+      every disk: DiskId {
+        (running_at(state.targets, block, disk) > 0)
+          == (state.cluster.forwards_writes and rules.is_target(past, block, disk))
+      }
+    }
+  }
+}
+
 // Returns none if writes are forwarded, and no repair of the block has had this target.
 spec fn Replay.writes_missed_by(self, job: Job) -> Int? {
   if not @cluster.forwards_writes { return @blocks.get(job.block)?.writes }
   targets = @targets.get(job.block) else return none
-  targets.get(job.target)
+  targets.get(job.target)?.missed_writes
 }
 
 // The count is still right only if the disk hasn't been destroyed.
