@@ -1,3 +1,4 @@
+import tasks
 import ./helpers { counts_of, minute, replayed, replayed_story }
 import ./model
 
@@ -52,6 +53,24 @@ test "a deleted block's repair is less urgent than any other, however close that
   destroy_y = ["1 destroyed disk=b2", "1 destroyed disk=c2", "1 started repair=r block=y disk=a2"]
   later = [queue_x, "5 deleted block=y", "7 started repair=s block=y disk=a2", start_x]
   expect delays_in(destroy_y[..] + later) == [("urgent", 4m, 1)]
+}
+
+// Counts the delays, and fails if that takes more than a few kilobytes for each record.
+fn count_cheaply(lines: [Text]) -> Int {
+  history = replayed(["x a1 b1 c1", "y a2 b2 c2"], lines.map(line => line[..]))
+  tasks.isolated(
+    limits: tasks.Limits { memory: lines.size * 2000 },
+    () => find(history, Policy {}).size,
+  )
+}
+
+test "repairs that pile up in the queue take little memory" {
+  lines = List.filled_by(700, turn => turn).flat_map(turn => [
+    "{2 * turn} down disk=a1",
+    "{2 * turn} queued repair=r{turn} block=x",
+    "{2 * turn + 1} returned disk=a1",
+  ])
+  expect count_cheaply(lines) == 0
 }
 
 type Small = Int where 1 <= it <= 4
