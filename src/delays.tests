@@ -73,6 +73,29 @@ test "repairs that pile up in the queue take little memory" {
   expect count_cheaply(lines) == 0
 }
 
+// However long they wait or run, and whether they're behind other work or ahead of it.
+test "no backlog of repairs takes much memory" {
+  turns = 500
+  (wait, run) = (each(0, turns / 2, 2 * turns), each(0, turns / 2, 2 * turns))
+  is_y_urgent = each(false, true)
+  var lines: List<Text> = if is_y_urgent {
+    ["0 down disk=a2", "0 down disk=b2", "0 queued repair=y block=y"]
+  } else {
+    ["0 started repair=y block=y disk=a1"]
+  }
+
+  for turn in 0..turns {
+    lines.push("{2 * turn} down disk=a1")
+    lines.push("{2 * turn} queued repair=r{turn} block=x")
+    lines.push("{2 * turn + 1} returned disk=a1")
+    lines.push("{2 * (turn + wait)} started repair=r{turn} block=x disk=a2")
+    lines.push("{2 * (turn + wait + run)} canceled repair=r{turn}")
+  }
+
+  expect count_cheaply(lines)
+    == if is_y_urgent { Int(run > 0) } else if wait > 0 { turns } else { 0 }
+}
+
 type Small = Int where 1 <= it <= 4
 
 test "the delays agree with the model" (seed: u64, length: u8, copies: Small?, racks: Small) {
@@ -80,7 +103,9 @@ test "the delays agree with the model" (seed: u64, length: u8, copies: Small?, r
   expected = story.holdups(copies, racks).group_by(holdup => holdup.repair)
   delays = find(replayed_story(story), Policy { copies, racks })
   expect delays.map(delay => Int(delay.repair)).sorted() == expected.keys().sorted()
-  expect delays.map(delay => (counts_of(delay.margin), -delay.time_behind)).is_sorted()
+  expect delays
+    .map(delay => (counts_of(delay.margin), -delay.time_behind, delay.at, delay.repair))
+    .is_sorted()
   for delay in delays {
     holdups = expected.get(Int(delay.repair)) else panic("the repairs are the same")
     worst = holdups.min_by(holdup => holdup.counts) else panic("a group isn't empty")
@@ -92,6 +117,7 @@ test "the delays agree with the model" (seed: u64, length: u8, copies: Small?, r
     )
     expect counts_of(delay.margin) == worst.counts
     expect delay.at == minute(story.frames[worst.frame].minute)
-    expect worst.ahead.has(Int(delay.behind.repair))
+    expect worst.ahead.min_by(other => (story.steady_since(other, worst.frame), other))
+      == Int(delay.behind.repair)
   }
 }

@@ -480,6 +480,18 @@ pub fn Story.start_minute(self, repair: Int) -> Int? {
   @frames.first_where(frame => frame.running.any(run => run.0 == repair))?.minute
 }
 
+// The minute since which a repair that's running in this frame has run with no change to its block.
+pub fn Story.steady_since(self, repair: Int, at: Int) -> Int {
+  now = @frames[at]
+  run = now.running.first_where(run => run.0 == repair) else panic("the repair is running")
+  block = run.1
+  before = @frames[..at].find_last_where(frame => {
+    not frame.running.has(run) or frame.counts[block] != now.counts[block] or frame.stages[block] != now.stages[block]
+  })
+
+  @frames[1 + (before else panic("nothing runs in the first frame"))].minute
+}
+
 // Where one of a story's records was logged, and the minute and whole second that it was given
 // there.
 pub data Logged { second: (Int, Text), file: Int, line: Int }
