@@ -2,13 +2,18 @@
 // margin at each moment, so it can change while the repair waits or runs.
 part proofs/delays
 
+import ./cluster { BlockId }
 import ./history { History, RepairId }
 import ./margin { Margin, is_closer }
 import ./policy { Policy }
 
 // Part of a repair's wait or run, over which its block's margin stayed the same. It has none once
 // the block is deleted.
-pub data Stretch { repair: RepairId, from: Moment, to: Moment, margin: Margin? } where from < to
+pub data Stretch { repair: RepairId, block: BlockId, from: Moment, to: Moment, margin: Margin? }
+  where from < to
+
+// The whole of a repair's time in the queue.
+data Wait { repair: RepairId, block: BlockId, from: Moment, to: Moment }
 
 pub data Delay {
   repair: RepairId,
@@ -86,69 +91,113 @@ pub fn find(history: History, policy: Policy) -> List<Delay> {
     every earlier in 0..later { not is_closer(result[later].margin, result[earlier].margin) }
   }
 
-  waits = waits_in(history, policy)
+  waits = waits_in(history)
+  needs = needs_in(history, policy, waits)
   runs = runs_in(history)
-  delays = measure(history, waits, runs)
+  delays = measure(history, waits, needs, runs)
   delays.sorted_by(delay => (delay.margin.rank(), -delay.time_behind, delay.at))
 }
 
-// The most urgent come first.
-fn waits_in(history: History, policy: Policy) -> List<Stretch> {
-  proved require history.is_in_time_order()
-  claim every wait in result { wait.is_steady(history) }
+// The earliest come first.
+fn waits_in(history: History) -> List<Wait> {
+  claim are_in_turn(result) and every wait in result { wait_of(history, wait.repair) == wait }
   claim every repair: RepairId {
-    every at: Moment {
-      covers(result, repair, at) == is_waiting(history, policy, repair, at)
-    }
+    if wait_of(history, repair) is some(wait) { result.has(wait) }
   }
 
-  var waits = List<Stretch>()
+  var waits = List<Wait>()
   for id: RepairId, repair in history.repairs {
+    invariant every wait in waits { wait_of(history, wait.repair) == wait }
     invariant every each: RepairId {
-      every at: Moment {
-        covers(waits, each, at) == (Int(each) < Int(id) and is_waiting(history, policy, each, at))
-      }
+      if Int(each) < Int(id) and wait_of(history, each) is some(wait) { waits.has(wait) }
     }
 
-    queued = repair.queued else continue
-    target = policy.target_for(history.timelines[repair.block].starting_margin)
-    pieces = stretches(history, id, queued, repair.started else repair.ended else history.end)
-
-    // The queue isn't to blame if the repair has nothing to copy from, or is no longer needed.
-    needed = pieces.filter(
-      wait => wait.margin is some(margin) and margin.usable > 0 and not target.is_met_by(margin)
-    )
-    prove every each: RepairId {
-      every at: Moment {
-        covers(needed, each, at) == (each == id and is_waiting(history, policy, each, at))
-      }
-    }
-
-    waits.append(needed)
+    from = repair.queued else continue
+    to = repair.started else repair.ended else history.end
+    waits.push(Wait { repair: id, block: repair.block, from, to })
   }
 
-  waits.sort_by(wait => waiting_margin(wait.margin).rank())
+  waits.sort_by_int(wait => wait.from.micros())
   waits
 }
 
+// Returns the stretches in which a block needed a repair that was waiting. Any number of its
+// repairs may wait through one, so it's only listed for the first.
+fn needs_in(history: History, policy: Policy, waits: [Wait]) -> List<Stretch> {
+  proved require history.is_in_time_order()
+  proved require are_in_turn(waits)
+    and every wait in waits { wait_of(history, wait.repair) == wait }
+  claim are_apart(result)
+  claim every need in result {
+    need.is_steady(history) and is_needed(history, policy, need.block, need.margin)
+  }
+
+  claim every wait in waits {
+    every at: Moment {
+      if wait.has(at) and is_needy(history, policy, wait.block, at) {
+        covers(result, wait.block, at)
+      }
+    }
+  }
+
+  var needs = List<Stretch>(), listed_to = Map<BlockId, Moment>()
+  for done, wait in waits {
+    invariant are_apart(needs) and every need in needs {
+      need.is_steady(history)
+        and is_needed(history, policy, need.block, need.margin)
+        and listed_to.get(need.block) is some(end)
+        and need.to <= end
+    }
+
+    invariant every block, end in listed_to {
+      any earlier in waits[..done] { earlier.block == block and earlier.to == end }
+    }
+
+    invariant every earlier in waits[..done] {
+      every at: Moment {
+        if earlier.has(at) and is_needy(history, policy, earlier.block, at) {
+          covers(needs, earlier.block, at)
+        }
+      }
+    }
+
+    from = max(wait.from, listed_to.get(wait.block) else wait.from)
+    if from >= wait.to { continue }
+    listed_to[wait.block] = wait.to
+
+    // The queue isn't to blame if the repair has nothing to copy from, or is no longer needed.
+    target = policy.target_for(history.timelines[wait.block].starting_margin)
+    needs.append(
+      stretches(history, wait.repair, from, wait.to).filter(
+        need => need.margin is some(margin) and margin.usable > 0 and not target.is_met_by(margin)
+      )
+    )
+  }
+
+  needs
+}
+
 fn waiting_margin(margin: Margin?) -> Margin {
-  margin else panic("a deleted block's repairs have no waits")
+  margin else panic("a deleted block needs no repair")
 }
 
 fn runs_in(history: History) -> List<Stretch> {
   proved require history.is_in_time_order()
-  claim are_in_order(result) and every run in result { run.is_steady(history) }
+  claim are_in_order(result) and every run in result { run.is_run(history) }
   claim every repair: RepairId {
     every at: Moment {
-      covers(result, repair, at) == is_running(history, repair, at)
+      if is_running(history, repair, at) { covers(result, history.repairs[repair].block, at) }
     }
   }
 
   var runs = List<Stretch>()
   for id: RepairId, repair in history.repairs {
+    invariant every run in runs { run.is_run(history) }
     invariant every each: RepairId {
       every at: Moment {
-        covers(runs, each, at) == (Int(each) < Int(id) and is_running(history, each, at))
+        if Int(each) < Int(id) and is_running(history, each, at) {
+          covers(runs, history.repairs[each].block, at)
+        }
       }
     }
 
@@ -160,67 +209,86 @@ fn runs_in(history: History) -> List<Stretch> {
   runs
 }
 
-// Returns a delay for each repair that has a wait which overlaps a less urgent run.
-fn measure(history: History, waits: [Stretch], runs: [Stretch]) -> List<Delay> {
-  proved require are_in_order(runs)
-  claim every delay in result { delay.comes_from(waits, runs) }
+// Returns a delay for each repair whose block was in need during its wait, as less urgent work ran.
+fn measure(history: History, waits: [Wait], needs: [Stretch], runs: [Stretch]) -> List<Delay> {
+  proved require are_apart(needs) and are_in_order(runs)
+  claim every delay in result { delay.comes_from(waits, needs, runs) }
   claim every wait in waits {
-    if is_held_up(wait, runs) {
-      any delay in result { delay.repair == wait.repair }
+    every need in needs {
+      if is_held_up(wait, need, runs) {
+        any delay in result { delay.repair == wait.repair }
+      }
     }
   }
 
-  // There are few different margins, so each can have its own pass over the runs.
+  // There are few different margins, so each can have its own pass. The most urgent comes first.
   var delays = Map<RepairId, Delay>()
-  groups = waits.group_by(wait => wait.margin)
-  for margin, alike in groups {
+  groups = needs.group_by(need => need.margin)
+  margins = groups.keys().sorted_by(margin => waiting_margin(margin).rank())
+  for at, margin in margins {
     invariant every repair, delay in delays {
-      delay.repair == repair and delay.comes_from(waits, runs)
+      delay.repair == repair and delay.comes_from(waits, needs, runs)
     }
 
     invariant every wait in waits {
-      if not _rest.has(wait.margin) and is_held_up(wait, runs) { delays.has(wait.repair) }
+      every need in needs {
+        if margins[..at].has(need.margin) and is_held_up(wait, need, runs) {
+          delays.has(wait.repair)
+        }
+      }
     }
 
-    prove every wait in alike { waits.has(wait) and wait.margin == margin }
-    add_delays(edit delays, history, waiting_margin(margin), alike, runs)
+    alike = groups[margin]
+    prove every need in alike { needs.has(need) and need.margin == margin }
+    add_delays(edit delays, history, waiting_margin(margin), waits, alike, runs)
   }
 
   delays.values()
 }
 
-// Measures the waits that have one margin. A repair keeps the first delay that was found for it,
-// and later ones only add to its totals.
+// Measures the waits against the needs that have one margin. A repair keeps the first delay that
+// was found for it, and later ones only add to its totals.
 fn add_delays(
   edit delays: Map<RepairId, Delay>,
   history: History,
   margin: Margin,
+  waits: [Wait],
   alike: [Stretch],
   runs: [Stretch],
 ) {
-  proved require are_in_order(runs) and every wait in alike { wait.margin == margin }
+  proved require are_in_order(runs)
+    and are_apart(alike)
+    and every need in alike { need.margin == margin }
   claim every repair, _ in old delays { delays.has(repair) }
-  claim every wait in alike {
-    if is_held_up(wait, runs) { delays.has(wait.repair) }
+  claim every wait in waits {
+    every need in alike {
+      if is_held_up(wait, need, runs) { delays.has(wait.repair) }
+    }
   }
 
-  claim every repair, delay in delays { is_kept_or_new(old delays, repair, delay, alike, runs) }
+  claim every repair, delay in delays {
+    is_kept_or_new(old delays, repair, delay, waits, alike, runs)
+  }
 
   less_urgent =
     runs.filter(run => run.margin.map(other => margin.is_closer_to_loss_than(other)) else true)
   work = Work.of(history, less_urgent)
-  for at, wait in alike {
+  holdups = work.holdups_in(alike)
+  for at, wait in waits {
     invariant every repair, _ in old delays { delays.has(repair) }
-    invariant every done in alike[..at] {
-      if is_held_up(done, runs) { delays.has(done.repair) }
+    invariant every done in waits[..at] {
+      every need in alike {
+        if is_held_up(done, need, runs) { delays.has(done.repair) }
+      }
     }
 
     invariant every repair, delay in delays {
-      is_kept_or_new(old delays, repair, delay, alike, runs)
+      is_kept_or_new(old delays, repair, delay, waits, alike, runs)
     }
 
-    delay = work.delay_of(wait, margin) else continue
-    prove delay.comes_from(alike, runs)
+    of_block = holdups.get(wait.block) else continue
+    delay = work.delay_of(wait, margin, of_block) else continue
+    prove delay.comes_from(waits, alike, runs)
     if edit delays.get(wait.repair) is some(total) {
       total.time_behind += delay.time_behind
       total.passed_by += delay.passed_by
@@ -233,14 +301,29 @@ fn add_delays(
 // Splits a repair's time wherever its block's margin changes.
 fn stretches(history: History, repair: RepairId, from: Moment, to: Moment) -> List<Stretch> {
   proved require history.is_in_time_order()
-  claim every piece in result { piece.repair == repair and piece.is_steady(history) }
-  claim every at: Moment { covers(result, repair, at) == (from <= at < to) }
+  proved require Int(repair) < history.repairs.size
+  claim are_apart(result) and every piece in result {
+    piece.repair == repair
+      and piece.block == history.repairs[repair].block
+      and piece.is_steady(history)
+      and from <= piece.from
+      and piece.to <= to
+  }
 
-  timeline = history.timelines[history.repairs[repair].block]
+  claim every at: Moment {
+    if from <= at < to { covers(result, history.repairs[repair].block, at) }
+  }
+
+  block = history.repairs[repair].block
+  timeline = history.timelines[block]
   var pieces = List<Stretch>(), start = from
   while start < to {
     // The pieces so far leave no gap.
-    invariant every at: Moment { covers(pieces, repair, at) == (from <= at < start) }
+    invariant every at: Moment {
+      if from <= at < start { covers(pieces, block, at) }
+    }
+
+    invariant from <= start and are_apart(pieces) and every piece in pieces { piece.to <= start }
 
     done = timeline.changes.partition_point(change => change.at <= start)
     var margin: Margin? = timeline.changes[..done].last()?.margin else timeline.starting_margin
@@ -249,7 +332,7 @@ fn stretches(history: History, repair: RepairId, from: Moment, to: Moment) -> Li
       if deleted <= start { margin = none } else { end = min(end, deleted) }
     }
 
-    pieces.push(Stretch { repair, from: start, to: end, margin })
+    pieces.push(Stretch { repair, block, from: start, to: end, margin })
     start = end
   }
 
@@ -287,10 +370,34 @@ fn Work.of(history: History, runs: [Stretch]) -> Work {
   Work { shifts, starts }
 }
 
-// Returns none if none of this work ran during the wait.
-fn Work.delay_of(self, wait: Stretch, margin: Margin) -> Delay? {
-  claim every at: Moment {
-    if wait.has(at) and is_busy(@shifts, at) { result is not none }
+// A need in which some of the work ran. The totals are for its block's holdups before this one.
+type Holdup { need: Stretch, time_before: Duration, passed_before: Int }
+
+// Returns each block's holdups, in order.
+fn Work.holdups_in(self, needs: [Stretch]) -> Map<BlockId, List<Holdup>> {
+  proved require are_apart(needs)
+  claim are_holdups(result, needs, @shifts)
+
+  var holdups = Map<BlockId, List<Holdup>>()
+  for at, need in needs {
+    invariant are_holdups(holdups, needs[..at], @shifts)
+
+    if @first_shift(need.from, need.to) is none { continue }
+    edit of_block = holdups.get_or_insert(need.block, [])
+    (time_before, passed_before) = @totals_before(need.from, of_block)
+    of_block.push(Holdup { need, time_before, passed_before })
+  }
+
+  holdups
+}
+
+// Returns none if none of this work ran during both the wait and one of its block's holdups.
+fn Work.delay_of(self, wait: Wait, margin: Margin, holdups: [Holdup]) -> Delay? {
+  proved require are_in_sequence(holdups)
+  claim every holdup in holdups {
+    every at: Moment {
+      if wait.has(at) and holdup.need.has(at) and is_busy(@shifts, at) { result is not none }
+    }
   }
 
   claim if result is some(delay) {
@@ -298,20 +405,54 @@ fn Work.delay_of(self, wait: Stretch, margin: Margin) -> Delay? {
       and delay.margin == margin
       and wait.has(delay.at)
       and delay.behind.has(delay.at)
+      and (any holdup in holdups { holdup.need.has(delay.at) })
       and any shift in @shifts { shift.run == delay.behind }
   }
 
-  first = try @shifts.get(@shifts.partition_point(shift => shift.run.to <= wait.from))
-  if first.from >= wait.to { return none }
-
-  Delay {
-    repair: wait.repair,
-    time_behind: @busy_before(wait.to) - @busy_before(wait.from),
-    passed_by: @started_before(wait.to) - @started_before(wait.from),
-    margin,
-    at: max(first.from, wait.from),
-    behind: first.run,
+  // The work ran in each, so the first that's wholly within the wait ends this loop.
+  for holdup in holdups[holdups.partition_point(each => each.need.to <= wait.from)..] {
+    if holdup.need.from >= wait.to { return none }
+    from = max(holdup.need.from, wait.from)
+    first = @first_shift(from, min(holdup.need.to, wait.to)) else continue
+    (time_before, passed_before) = @totals_before(wait.from, holdups)
+    (time_after, passed_after) = @totals_before(wait.to, holdups)
+    return Delay {
+      repair: wait.repair,
+      time_behind: time_after - time_before,
+      passed_by: passed_after - passed_before,
+      margin,
+      at: max(first.from, from),
+      behind: first.run,
+    }
   }
+
+  none
+}
+
+// Returns none if none of this work ran between those times.
+fn Work.first_shift(self, from: Moment, to: Moment) -> read Shift? {
+  claim every at: Moment {
+    if from <= at < to and is_busy(@shifts, at) { result is not none }
+  }
+
+  claim if result is some(shift) {
+    @shifts.has(shift) and max(shift.from, from) < min(shift.run.to, to)
+  }
+
+  first = try @shifts.get(@shifts.partition_point(shift => shift.run.to <= from))
+  if max(first.from, from) < to { first } else { none }
+}
+
+// How long this work had run during a block's holdups by that moment, and how much of it had
+// started in them.
+fn Work.totals_before(self, moment: Moment, holdups: [Holdup]) -> (Duration, Int) {
+  begun = holdups[..holdups.partition_point(each => each.need.from < moment)]
+  last = begun.last() else return (0s, 0)
+  (from, to) = (last.need.from, min(moment, last.need.to))
+  (
+    last.time_before + (@busy_before(to) - @busy_before(from)),
+    last.passed_before + (@started_before(to) - @started_before(from)),
+  )
 }
 
 fn Work.busy_before(self, moment: Moment) -> Duration {

@@ -486,7 +486,9 @@ pub fn Story.steady_since(self, repair: Int, at: Int) -> Int {
   run = now.running.first_where(run => run.0 == repair) else panic("the repair is running")
   block = run.1
   before = @frames[..at].find_last_where(frame => {
-    not frame.running.has(run) or frame.counts[block] != now.counts[block] or frame.stages[block] != now.stages[block]
+    not frame.running.has(run)
+      or frame.counts[block] != now.counts[block]
+      or frame.stages[block] != now.stages[block]
   })
 
   @frames[1 + (before else panic("nothing runs in the first frame"))].minute

@@ -3,14 +3,84 @@ part of delays
 
 spec fn Stretch.has(self, at: Moment) -> Bool { @from <= at < @to }
 
+spec fn Wait.has(self, at: Moment) -> Bool { @from <= at < @to }
+
+spec fn wait_of(history: History, repair: RepairId) -> Wait? {
+  each = history.repairs.get(Int(repair)) else return none
+  from = each.queued else return none
+  Wait { repair, block: each.block, from, to: each.started else each.ended else history.end }
+}
+
 spec fn Stretch.is_steady(self, history: History) -> Bool {
-  every at: Moment {
-    if @has(at) { margin_at(history, @repair, at) == @margin }
+  history.timelines.get(@block) is some(timeline) and every at: Moment {
+    if @has(at) { timeline.margin_at(at) == @margin }
   }
 }
 
-spec fn covers(stretches: [Stretch], repair: RepairId, at: Moment) -> Bool {
-  any stretch in stretches { stretch.repair == repair and stretch.has(at) }
+spec fn Stretch.is_run(self, history: History) -> Bool {
+  @is_steady(history) and history.repairs.get(Int(@repair))?.block == @block and every at: Moment {
+    if @has(at) { is_running(history, @repair, at) }
+  }
+}
+
+// With this margin, the block is below target and has a copy to read.
+spec fn is_needed(history: History, policy: Policy, block: BlockId, margin: Margin?) -> Bool {
+  history.timelines.get(block) is some(timeline)
+    and margin is some(own)
+    and own.usable > 0
+    and not policy.target_for(timeline.starting_margin).is_met_by(own)
+}
+
+spec fn is_needy(history: History, policy: Policy, block: BlockId, at: Moment) -> Bool {
+  history.timelines.get(block) is some(timeline)
+    and is_needed(history, policy, block, timeline.margin_at(at))
+}
+
+spec fn covers(stretches: [Stretch], block: BlockId, at: Moment) -> Bool {
+  any stretch in stretches { stretch.block == block and stretch.has(at) }
+}
+
+spec fn are_in_turn(waits: [Wait]) -> Bool {
+  every later in 0..waits.size {
+    every earlier in 0..later { waits[earlier].from <= waits[later].from }
+  }
+}
+
+// Each block's stretches come one after another.
+spec fn are_apart(stretches: [Stretch]) -> Bool {
+  every later in 0..stretches.size {
+    every earlier in 0..later {
+      if stretches[earlier].block == stretches[later].block {
+        stretches[earlier].to <= stretches[later].from
+      }
+    }
+  }
+}
+
+spec fn are_in_sequence(holdups: [Holdup]) -> Bool {
+  every later in 0..holdups.size {
+    every earlier in 0..later { holdups[earlier].need.to <= holdups[later].need.from }
+  }
+}
+
+// They're some of the needs, and include each that overlaps a shift.
+spec fn are_holdups(
+  holdups: Map<BlockId, List<Holdup>>,
+  needs: [Stretch],
+  shifts: [Shift],
+) -> Bool {
+  (every block, of_block in holdups {
+    are_in_sequence(of_block)
+      and every holdup in of_block { holdup.need.block == block and needs.has(holdup.need) }
+  })
+    and every need in needs {
+      every at: Moment {
+        if need.has(at) and is_busy(shifts, at) {
+          holdups.get(need.block) is some(of_block)
+            and any holdup in of_block { holdup.need == need }
+        }
+      }
+    }
 }
 
 spec fn are_in_order(runs: [Stretch]) -> Bool {
@@ -19,18 +89,21 @@ spec fn are_in_order(runs: [Stretch]) -> Bool {
   }
 }
 
-spec fn is_held_up(wait: Stretch, runs: [Stretch]) -> Bool {
-  wait.margin is some(own) and any run in runs {
-    is_more_urgent(own, run.margin) and any at: Moment { wait.has(at) and run.has(at) }
+spec fn is_held_up(wait: Wait, need: Stretch, runs: [Stretch]) -> Bool {
+  need.block == wait.block and need.margin is some(own) and any run in runs {
+    is_more_urgent(own, run.margin)
+      and any at: Moment { wait.has(at) and need.has(at) and run.has(at) }
   }
 }
 
-spec fn Delay.comes_from(self, waits: [Stretch], runs: [Stretch]) -> Bool {
+spec fn Delay.comes_from(self, waits: [Wait], needs: [Stretch], runs: [Stretch]) -> Bool {
   runs.has(@behind)
     and @behind.has(@at)
     and is_more_urgent(@margin, @behind.margin)
     and any wait in waits {
-      wait.repair == @repair and wait.margin == @margin and wait.has(@at)
+      wait.repair == @repair and wait.has(@at) and any need in needs {
+        need.block == wait.block and need.margin == @margin and need.has(@at)
+      }
     }
 }
 
@@ -38,14 +111,15 @@ spec fn is_kept_or_new(
   before: Map<RepairId, Delay>,
   repair: RepairId,
   delay: Delay,
-  waits: [Stretch],
+  waits: [Wait],
+  needs: [Stretch],
   runs: [Stretch],
 ) -> Bool {
   if before.get(repair) is some(was) {
     (delay.repair, delay.margin, delay.at, delay.behind)
       == (was.repair, was.margin, was.at, was.behind)
   } else {
-    delay.repair == repair and delay.comes_from(waits, runs)
+    delay.repair == repair and delay.comes_from(waits, needs, runs)
   }
 }
 
