@@ -3,7 +3,7 @@
 part proofs/delays
 
 import ./cluster { BlockId }
-import ./history { History, RepairId }
+import ./history { Change, History, RepairId, Timeline }
 import ./margin { Margin, is_closer }
 import ./policy { Policy }
 
@@ -181,6 +181,8 @@ fn waiting_margin(margin: Margin?) -> Margin {
   margin else panic("a deleted block needs no repair")
 }
 
+// A block's repairs are all as urgent as each other, so a stretch that an earlier one ran through
+// needn't be listed again. A repair's first stretch always is, since its start is counted.
 fn runs_in(history: History) -> List<Stretch> {
   proved require history.is_in_time_order()
   claim are_in_order(result) and every run in result { run.is_run(history) }
@@ -191,6 +193,9 @@ fn runs_in(history: History) -> List<Stretch> {
   }
 
   var runs = List<Stretch>()
+
+  // For a block and the start of a stretch, the latest end of a repair that ran on past it.
+  var ran_to = Map<(BlockId, Moment), Moment>()
   for id: RepairId, repair in history.repairs {
     invariant every run in runs { run.is_run(history) }
     invariant every each: RepairId {
@@ -201,8 +206,44 @@ fn runs_in(history: History) -> List<Stretch> {
       }
     }
 
+    invariant every key, end in ran_to {
+      every at: Moment {
+        if key.1 <= at < end { covers(runs, key.0, at) }
+      }
+    }
+
     started = repair.started else continue
-    runs.append(stretches(history, id, started, repair.ended else history.end))
+    ended = repair.ended else history.end
+    timeline = history.timelines[repair.block]
+    spec before = runs
+    var from = started
+    while from < ended {
+      invariant started <= from and every run in runs { run.is_run(history) }
+      invariant every run in before { runs.has(run) }
+      invariant every at: Moment {
+        if started <= at < min(from, ended) { covers(runs, repair.block, at) }
+      }
+
+      invariant every key, end in ran_to {
+        every at: Moment {
+          if key.1 <= at < end {
+            covers(before, key.0, at)
+              or (key.0 == repair.block and started <= key.1 < from and at < ended)
+          }
+        }
+      }
+
+      run = first_stretch(history, id, from, ended)
+      listed_to = ran_to.get((repair.block, from)) else from
+      if from == started or listed_to < run.to { runs.push(run) }
+      if run.to < ended { ran_to[(repair.block, from)] = max(listed_to, ended) }
+
+      // Skips the whole stretches that are listed.
+      from = run.to
+      if listed_to > from and changes_by(timeline, min(listed_to, ended)).last() is some(change) {
+        from = max(from, change.at)
+      }
+    }
   }
 
   runs.sort_by_int(run => run.from.micros())
@@ -314,29 +355,43 @@ fn stretches(history: History, repair: RepairId, from: Moment, to: Moment) -> Li
     if from <= at < to { covers(result, history.repairs[repair].block, at) }
   }
 
-  block = history.repairs[repair].block
-  timeline = history.timelines[block]
   var pieces = List<Stretch>(), start = from
   while start < to {
     // The pieces so far leave no gap.
     invariant every at: Moment {
-      if from <= at < start { covers(pieces, block, at) }
+      if from <= at < start { covers(pieces, history.repairs[repair].block, at) }
     }
 
     invariant from <= start and are_apart(pieces) and every piece in pieces { piece.to <= start }
 
-    done = timeline.changes.partition_point(change => change.at <= start)
-    var margin: Margin? = timeline.changes[..done].last()?.margin else timeline.starting_margin
-    var end = min(timeline.changes.get(done)?.at else to, to)
-    if timeline.deleted is some(deleted) {
-      if deleted <= start { margin = none } else { end = min(end, deleted) }
-    }
-
-    pieces.push(Stretch { repair, block, from: start, to: end, margin })
-    start = end
+    piece = first_stretch(history, repair, start, to)
+    pieces.push(piece)
+    start = piece.to
   }
 
   pieces
+}
+
+// Returns that part of a repair's time, up to the next change to its block.
+fn first_stretch(history: History, repair: RepairId, from: Moment, to: Moment) -> Stretch {
+  proved require history.is_in_time_order() and from < to
+  claim result.repair == repair and result.block == history.repairs[repair].block
+  claim result.from == from and result.to <= to and result.is_steady(history)
+
+  block = history.repairs[repair].block
+  timeline = history.timelines[block]
+  done = changes_by(timeline, from)
+  var margin: Margin? = done.last()?.margin else timeline.starting_margin
+  var end = min(timeline.changes.get(done.size)?.at else to, to)
+  if timeline.deleted is some(deleted) {
+    if deleted <= from { margin = none } else { end = min(end, deleted) }
+  }
+
+  Stretch { repair, block, from, to: end, margin }
+}
+
+fn changes_by(timeline: Timeline, at: Moment) -> [Change] {
+  timeline.changes[..timeline.changes.partition_point(change => change.at <= at)]
 }
 
 // Some runs, arranged so that any wait can be measured against them by binary search.
