@@ -86,6 +86,11 @@ type Replay {
     }
   }
 
+  // A target is forgotten with its last repair, so that later writes don't pay for it.
+  claim every _, targets in @targets {
+    every _, target in targets { target.running > 0 }
+  }
+
 // A record that can't follow the ones before it.
 type Contradiction { message: Text }
 
@@ -257,6 +262,7 @@ fn block_needed_by(event: Event) -> BlockId? {
 
 fn Replay.take_down(edit self, disk: DiskId, at: Moment) {
   claim @follows(old self, :down(disk), at)
+  claim if (old self).is_up(disk) { @lists_no_extras(disk) }
 
   if @disks[disk].failure is not none { return }  // Monitors repeat themselves.
 
@@ -280,7 +286,9 @@ fn Replay.destroy(edit self, disk: DiskId, at: Moment) {
 
 // A destroyed disk that returns has been replaced, and is empty.
 fn Replay.bring_back(edit self, disk: DiskId, at: Moment) {
-  claim if succeeds { @follows(old self, :returned(disk), at) }
+  claim if succeeds {
+    @follows(old self, :returned(disk), at) and @lists_no_extras(disk)
+  }
 
   failure = @disks[disk].failure.take() else fail @unexpected_return(disk)
   @history.failures[failure].returned = at

@@ -54,6 +54,24 @@ spec fn lists(disks: SideTable<DiskId, DiskState>, disk: DiskId, block: Int) -> 
   disks.get(disk) is some(state) and any each in state.blocks { Int(each) == block }
 }
 
+// The disk lists no block twice, and none that has left it, so its next failure won't pay for
+// those.
+spec fn Replay.lists_no_extras(self, disk: DiskId) -> Bool {
+  @disks.get(disk) is some(state) and has_no_extras(state.blocks, disk, @blocks)
+}
+
+spec fn has_no_extras(
+  listed: [BlockId],
+  disk: DiskId,
+  blocks: SideTable<BlockId, BlockState>,
+) -> Bool {
+  every at, block in listed {
+    blocks.get(block) is some(state)
+      and state.copies.survives_on(disk)
+      and not listed[..at].has(block)
+  }
+}
+
 spec fn only_lists_more(
   disks: SideTable<DiskId, DiskState>,
   before: SideTable<DiskId, DiskState>,

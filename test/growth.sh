@@ -1,6 +1,6 @@
 #!/bin/sh
-# A disk that keeps dropping out should cost what the blocks that it holds then do, whatever it held
-# before. Set BLOCKS to try another size.
+# An outage or a write should only cost what's there at the time, whatever was there before.
+# Set BLOCKS to try another size.
 set -eu
 blocks=${BLOCKS:-200000}
 
@@ -77,3 +77,22 @@ resync $((blocks / 10000)) 20000
 costly=$(cost)
 grep -qF '... and 19,990 more' out
 expect_like 'a disk that is repaired back onto' "$costly" "$plain"
+
+# One block has had a spare copy on each of many disks, and is then written over and over.
+place 1
+drop_out z1 0
+awk -v writes="$blocks" "$clock"'BEGIN {
+  print "time,event,repair,block,disk"
+  for (s = 0; s < 10000; s++) {
+    print "d" s ",D" >> "racks.csv"
+    print at(s) ",started,r,0,d" s "\n" at(s) ",finished,r,,\n" at(s) ",dropped,,0,d" s
+  }
+
+  while (writes-- > 0) print at(s++) ",write,,0,"
+}' > log.csv
+
+plain=$(cost)
+mv out expected
+costly=$(cost --forward-writes)
+diff expected out
+expect_like 'a block with many past targets' "$costly" "$plain"
