@@ -65,7 +65,7 @@ read as UTF-8; and with 3 if output was lost. A month with a million blocks, thr
 and a million records takes about 5 seconds and 1.7 GB. Memory grows by about 500 bytes for each
 shortage, so a disk with 3,000 blocks that drops out 3,000 times needs over 4 GB. With a million more
 blocks that are created, moved and deleted, that month takes about 12 seconds and 4 GB.
-`--forward-writes` adds about 700 bytes for each block that's repaired or moved.
+`--forward-writes` adds about 700 bytes for each block while it's being repaired or moved.
 
 ## Input
 

@@ -16,7 +16,8 @@ import ./ties { Tie }
 type DiskState {
   failure: FailureId? = none,  // Set while the disk is out of service.
   wipes: Int = 0,
-  // Every block that has a surviving copy here. It may list others, and list a block twice.
+  // Every block that has a surviving copy here. Until the disk next fails or returns, it may list
+  // others, and list a block twice.
   blocks: List<BlockId> = [],
 }
 
@@ -30,10 +31,10 @@ type NewsKind = down | destroyed | returned
 type OpenRepair { id: RepairId, run: Run? = none }
 type Run { job: Job, start: Conditions }
 
-// A disk that a block's repairs have copied to, if writes are forwarded.
+// A disk that a block's running repairs are copying to, if writes are forwarded.
 type Target {
-  running: Int = 0,        // How many still do.
-  missed_writes: Int = 0,  // Since the first one started.
+  running: Int = 0,        // How many they are.
+  missed_writes: Int = 0,  // Since it became a target.
 }
 
 type Replay {
@@ -223,9 +224,7 @@ fn Replay.disks_written(self, block: BlockId) -> List<DiskId> {
 
   proof targets_are_true(self, block)
   copies = @blocks[block].copies
-  holders = copies.usable + copies.unreachable
-  targets = @targets.get(block) else return holders
-  holders + targets.filter_map((disk, target) => if target.running > 0 { disk } else { none })
+  copies.usable + copies.unreachable + (@targets.get(block)?.keys() else [])
 }
 
 fn Replay.apply(edit self, record: Record) {
@@ -268,7 +267,7 @@ fn Replay.take_down(edit self, disk: DiskId, at: Moment) {
 
   failure = begin_failure(edit @history, edit @disks[disk], disk, at)
   news = DiskNews { kind: :down, disk, failure, at }
-  spread(news, @disks[disk].blocks, edit @blocks, edit @history.timelines, @cluster)
+  spread(news, edit @disks[disk].blocks, edit @blocks, edit @history.timelines, @cluster)
 }
 
 fn Replay.destroy(edit self, disk: DiskId, at: Moment) {
@@ -280,8 +279,7 @@ fn Replay.destroy(edit self, disk: DiskId, at: Moment) {
   @history.failures[failure].destroyed = at
   @disks[disk].wipes += 1
   news = DiskNews { kind: :destroyed, disk, failure, at }
-  spread(news, @disks[disk].blocks, edit @blocks, edit @history.timelines, @cluster)
-  @disks[disk].blocks.clear()
+  spread(news, edit @disks[disk].blocks, edit @blocks, edit @history.timelines, @cluster)
 }
 
 // A destroyed disk that returns has been replaced, and is empty.
@@ -293,7 +291,7 @@ fn Replay.bring_back(edit self, disk: DiskId, at: Moment) {
   failure = @disks[disk].failure.take() else fail @unexpected_return(disk)
   @history.failures[failure].returned = at
   news = DiskNews { kind: :returned, disk, failure, at }
-  spread(news, @disks[disk].blocks, edit @blocks, edit @history.timelines, @cluster)
+  spread(news, edit @disks[disk].blocks, edit @blocks, edit @history.timelines, @cluster)
 }
 
 fn Replay.unexpected_return(self, disk: DiskId) -> Contradiction {
@@ -393,10 +391,6 @@ fn Replay.start_repair(edit self, name: Str, job: Job, at: Moment) {
   claim if succeeds { @follows(old self, :started(name, job), at) }
 
   if not @open_repairs.has(name) { @open_repair(Repair { name, block: job.block }) }
-  if @cluster.forwards_writes {
-    _ = @targets.get_or_insert(job.block, Map()).get_or_insert(job.target, Target {})
-  }
-
   sources =
     @blocks[job.block].copies.usable.filter(disk => job.source is none or job.source == disk)
   start = @conditions_for(job, sources)
@@ -414,7 +408,7 @@ fn Replay.start_repair(edit self, name: Str, job: Job, at: Moment) {
 
   open.run = Run { job, start }
   repair.started = at
-  if @cluster.forwards_writes { @targets[job.block][job.target].running += 1 }
+  if @cluster.forwards_writes { add_target(edit @targets, job) }
   prove every source: DiskId {
     @is_copying(name, source) == (sources.has(source) and @is_up(job.target))
   }
@@ -432,11 +426,12 @@ fn Replay.start_repair(edit self, name: Str, job: Job, at: Moment) {
 fn Replay.finish_repair(edit self, name: Str, details: Details, record: Record) {
   claim if succeeds { @follows(old self, :finished(name, details), record.at) }
 
+  // This comes first, since closing the repair may forget its target.
+  flaw = if @open_repairs.get(name)?.run is some(run) { @flaw_in(run) } else { none }
   closed = @close_repair(name, details, record.at)
   run = closed.run else fail Contradiction { message: "repair {name} finishes, but hasn't started" }
-  flaw = @flaw_in(run)
   prove every source: DiskId {
-    @is_unspoiled(run, source) == (old self).is_copying(name, source)
+    (old self).is_unspoiled(run, source) == (old self).is_copying(name, source)
   }
 
   prove every past: List<Event> {
@@ -457,6 +452,7 @@ fn Replay.finish_repair(edit self, name: Str, details: Details, record: Record) 
 }
 
 fn Replay.flaw_in(self, run: Run) -> Reason? {
+  proved require @is_from_the_past(run)
   claim (result is none)
     == (@is_up(run.job.target)
       and (any disk: DiskId { @survives(run.job.block, disk) })
@@ -513,9 +509,7 @@ fn Replay.close_repair(edit self, name: Str, details: Details, at: Moment) -> Op
 
   closed = @open_repairs.swap_remove(name)
     else fail Contradiction { message: "repair {name} ends, but isn't waiting or running" }
-  if @cluster.forwards_writes and closed.run is some(run) {
-    @targets[run.job.block][run.job.target].running -= 1
-  }
+  if @cluster.forwards_writes and closed.run is some(run) { release_target(edit @targets, run.job) }
 
   if @disagreement(closed, details) is some(earlier) {
     fail Contradiction { message: "repair {name} {earlier}" }
@@ -559,11 +553,11 @@ fn Replay.conditions_for(self, job: Job, sources: [DiskId]) -> Conditions {
   }
 }
 
-// Unless writes are forwarded, a repair misses them all.
+// Unless writes are forwarded, a repair misses them all. If they are, a disk that isn't yet a
+// target has missed none.
 fn Replay.missed_writes(self, job: Job) -> Int {
   if not @cluster.forwards_writes { return @blocks[job.block].writes }
-  @targets.get(job.block)?.get(job.target)?.missed_writes
-    else panic("a repair's start lists its target")
+  @targets.get(job.block)?.get(job.target)?.missed_writes else 0
 }
 
 // The rest are called partway through a change, when a Replay's claims don't hold.
@@ -577,6 +571,17 @@ fn begin_failure(
   failure = FailureId.at(history.failures, history.failures.size - 1)
   state.failure = failure
   failure
+}
+
+fn add_target(edit targets: Map<BlockId, Map<DiskId, Target>>, job: Job) {
+  targets.get_or_insert(job.block, Map()).get_or_insert(job.target, Target {}).running += 1
+}
+
+fn release_target(edit targets: Map<BlockId, Map<DiskId, Target>>, job: Job) {
+  edit of_block = targets[job.block]
+  of_block[job.target].running -= 1
+  if of_block[job.target].running == 0 { of_block.swap_remove(job.target) }
+  if of_block.is_empty() { targets.swap_remove(job.block) }
 }
 
 // A target that's out of service misses the write, as any copy would.
@@ -603,16 +608,27 @@ fn list_block(edit disks: SideTable<DiskId, DiskState>, block: BlockId, holders:
   for disk in holders { disks[disk].blocks.push(block) }
 }
 
-// Applies the news to each block that has a copy on the disk.
+// Applies the news to each block that has a copy on the disk, and lists only those that still do.
 fn spread(
   news: DiskNews,
-  listed: [BlockId],
+  edit listed: List<BlockId>,
   edit blocks: SideTable<BlockId, BlockState>,
   edit timelines: SideTable<BlockId, Timeline>,
   cluster: Cluster,
 ) {
   proved require are_current(timelines.items, blocks.items, cluster)
   proved require every block, state in blocks.items {
+    if state.copies.survives_on(news.disk) {
+      any each in listed { Int(each) == block }
+    }
+  }
+
+  // It's news to each of them.
+  proved require every state in blocks.items {
+    if state.copies.survives_on(news.disk) { not state.has_heard(news, state) }
+  }
+
+  claim has_no_extras(listed, news.disk, blocks) and every block, state in blocks.items {
     if state.copies.survives_on(news.disk) {
       any each in listed { Int(each) == block }
     }
@@ -625,7 +641,14 @@ fn spread(
     timeline.continues((old timelines).items[block], news.at)
   }
 
+  var kept = List<BlockId>()
   for at, block in listed {
+    invariant has_no_extras(kept, news.disk, blocks)
+      and every each in kept { listed[..at].has(each) }
+    invariant every done in listed[..at] {
+      if blocks.get(done) is some(state) and state.copies.survives_on(news.disk) { kept.has(done) }
+    }
+
     invariant every each, state in blocks.items {
       if any done in listed[..at] { Int(done) == each } {
         state.has_heard(news, (old blocks).items[each])
@@ -635,20 +658,22 @@ fn spread(
       }
     }
 
-    tell(news, edit blocks[block], edit timelines[block], cluster)
+    is_changed = tell(news, edit blocks[block], edit timelines[block], cluster)
+    if is_changed and news.kind != :destroyed { kept.push(block) }
   }
+
+  listed = kept
 }
 
-// Applies the news to one block.
-fn tell(news: DiskNews, edit state: BlockState, edit timeline: Timeline, cluster: Cluster) {
+// Applies the news to one block, and returns whether that changed it.
+fn tell(news: DiskNews, edit state: BlockState, edit timeline: Timeline, cluster: Cluster) -> Bool {
   proved require is_current(timeline, state.copies, cluster)
   claim is_current(timeline, state.copies, cluster)
   claim state.has_heard(news, old state) and timeline.continues(old timeline, news.at)
 
   // A block that a disk lists twice is only changed once.
-  claim if (old state).has_heard(news, old state) {
-    state == old state and timeline == old timeline
-  }
+  claim result == not (old state).has_heard(news, old state)
+  claim result or (state == old state and timeline == old timeline)
 
   (is_changed, cause): (Bool, Cause) = match news.kind {
     :down => (state.copies.disconnect(news.disk), :down(news.failure))
@@ -659,4 +684,6 @@ fn tell(news: DiskNews, edit state: BlockState, edit timeline: Timeline, cluster
   if is_changed {
     timeline.add(news.at, cause, state.copies.margin(cluster.disks))
   }
+
+  is_changed
 }

@@ -126,7 +126,7 @@ proof fn targets_are_true(state: Replay, block: BlockId) {
   }
 }
 
-// Returns none if writes are forwarded, and no repair of the block has had this target.
+// Returns none if writes are forwarded, and no running repair of the block has this target.
 spec fn Replay.writes_missed_by(self, job: Job) -> Int? {
   if not @cluster.forwards_writes { return @blocks.get(job.block)?.writes }
   targets = @targets.get(job.block) else return none
