@@ -5,11 +5,13 @@ fn read_logs(sheets: [Sheet]) -> Logs {
   Logs.read(edit cluster, sheets)
 }
 
-fn refusal(contents: Str) -> Text {
-  _ = read_logs([Sheet { name: "log.csv", contents }]) catch e { return e.text() }
+fn refusal_of(sheets: [Sheet]) -> Text {
+  _ = read_logs(sheets) catch e { return e.text() }
 
   "accepted"
 }
+
+fn refusal(contents: Str) -> Text { refusal_of([Sheet { name: "log.csv", contents }]) }
 
 test "logs are merged by time, and ties keep the order of files and lines" {
   disks = log_of(["9 returned disk=a1", "2 down disk=a1", "2 destroyed disk=a1"])
@@ -128,6 +130,23 @@ test "a broken row is only refused out of turn if it might hide a creation" {
   expect refusal("{start}broken") == "log.csv:2: block y isn't in the placement"
   expect refusal("{start}{at},created,z,a1,\nbroken\n{at},created,y,a1,")
     == "log.csv:4: a row has a different number of cells than the header"
+}
+
+const write_n = "time,event,block\n2026-12-02T00:00:00Z,write,n\n"
+
+// Names a log that writes block n both before and after this one.
+fn refusal_beside_write(contents: Str) -> Text {
+  (writes, blocks) =
+    (Sheet { name: "writes.csv", contents: write_n }, Sheet { name: "blocks.csv", contents })
+  refusal_of(if each(true, false) { [writes, blocks] } else { [blocks, writes] })
+}
+
+test "a malformed line that hides a creation is named, and not a write to that block" {
+  creation = "2026-12-01T01:00:00Z,created,n,a1;b1\n"
+  expect refusal_beside_write("time,event,block,disk\n2026-12-01T00:00:00Z,deleted,x\n{creation}")
+    == "blocks.csv:2: a row has a different number of cells than the header"
+  expect refusal_beside_write("tme,event,block,disk\n{creation}")
+    == "blocks.csv:1: the header has no time column"
 }
 
 type Extra = id | note | blank | disk | source
