@@ -1,4 +1,5 @@
 import ./helpers { cluster_of, log_of, minute }
+import ./model
 
 fn read_logs(sheets: [Sheet]) -> Logs {
   var cluster = cluster_of(["x a1"])
@@ -147,6 +148,44 @@ test "a malformed line that hides a creation is named, and not a write to that b
     == "blocks.csv:2: a row has a different number of cells than the header"
   expect refusal_beside_write("tme,event,block,disk\n{creation}")
     == "blocks.csv:1: the header has no time column"
+}
+
+type Damage = lose_comma | add_comma | change_comma | add_quote | misspell_time | misspell_event
+
+// Each of these is a mistake in a header too.
+fn damaged(line: Str, damage: Damage) -> Text {
+  [when, event, ..] = line.split(',').list() else panic("a line has a time and an event")
+  rest = line["{when},{event}".size..]
+  match damage {
+    :lose_comma => "{when}{event}{rest}"
+    :add_comma => "{when},{event[..2]},{event[2..]}{rest}"
+    :change_comma => line.replace(",", ";")
+    :add_quote => "{when},\"{event}{rest}"
+    :misspell_time => line[1..]
+    :misspell_event => "{when},{event[1..]}{rest}"
+  }
+}
+
+test "the one malformed line is named, in any order of the logs" (
+  seed: u64,
+  position: u8,
+  damage: Damage,
+) {
+  story = model.make_story(seed | 1, 20)
+  logs = story.split(seed, tick: 1).logs.map(lines => log_of(lines.map(line => line[..])).contents)
+  var lines = logs[0].lines().map(line => copy line)
+  at = Int(position) % lines.size
+  lines[at] = damaged(lines[at], damage)
+
+  var sheets = logs[1..].map(contents => Sheet { name: "good", contents })
+  sheets.insert(each(0..3), Sheet { name: "bad", contents: lines.join("\n") })
+  var cluster = cluster_of(story.blocks.map(block => block[..]))
+  _ = Logs.read(edit cluster, sheets) catch e {
+    expect e.place.text() == "bad:{at + 1}"
+    return
+  }
+
+  panic("the logs were accepted")
 }
 
 type Extra = id | note | blank | disk | source
