@@ -97,8 +97,11 @@ These are finer points:
 - A source that's dropped or corrupt is given as the reason that a repair didn't count, even if it had
   already gone stale. That's so for a destroyed disk too.
 - A blank in a `created` record's list of disks, as in `a1;`, is refused.
-- Creations are read first. So in a log that has one, a broken row that follows it is refused ahead of
-  any earlier mistake.
+- Creations are read first. So in a log that has one, a broken header or row is refused ahead of any
+  earlier mistake. A log that can't be read is taken to have one if `created` is a whole cell, or is
+  anywhere in a line with the wrong number of commas.
+- A row with no known event may be the creation of an unknown block that it names, if it has a disk or
+  is broken. So it's refused in place of any earlier record about that block.
 - For a created block, `--block` names only the disks that got a copy. It leaves out records that
   change no copy, such as the drop of a stale one or a second deletion.
 - The records of a deleted block's repairs still have to agree with each other.

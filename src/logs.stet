@@ -1,7 +1,8 @@
 // Reads the logs, and merges them into one list in time order.
 import time
+import unicode
 import ./cluster { BlockId, Cluster, DiskId }
-import ./sheet { Place, Rows, Sheet }
+import ./sheet { InvalidInput, Place, Rows, Sheet }
 
 pub type Event =
   | down(DiskId)
@@ -15,6 +16,21 @@ pub type Event =
   | started(repair: Text, job: Job)
   | finished(repair: Text, details: Details)
   | canceled(repair: Text, details: Details)
+
+// The words that a log's event column can have.
+type Kind =
+  | down
+  | destroyed
+  | returned
+  | created
+  | deleted
+  | write
+  | dropped
+  | corrupt
+  | queued
+  | started
+  | finished
+  | canceled
 
 // Why one copy is gone. The two differ only in the word that's shown.
 pub type Removal = dropped | corrupt
@@ -65,7 +81,10 @@ pub fn Logs.read(edit cluster: Cluster, sheets: [Sheet]) -> Logs {
     var rows = rows_of(sheet)
     while rows.next() {
       (at, nanos) = read_time(rows)
-      event = read_event(cluster, rows)
+      event = read_event(cluster, rows) catch e {
+        fail misspelled_creation(cluster, rows, sheets) else e
+      }
+
       records.push(Record { at, nanos, event, file, line: rows.line() })
     }
   }
@@ -86,7 +105,7 @@ fn rows_of(sheet: Sheet) -> Rows {
 fn created_names(sheets: [Sheet]) -> List<Text> {
   var creations = List<((Moment, Int), Text)>()
   for sheet in sheets {
-    if not has_creation(sheet) { continue }
+    if not may_have_creation(sheet) { continue }
 
     var rows = rows_of(sheet)
     while next_creation(edit rows) { creations.push((read_time(rows), rows.required("block"))) }
@@ -96,13 +115,59 @@ fn created_names(sheets: [Sheet]) -> List<Text> {
   creations.map(creation => creation.1)
 }
 
-// A mistake ahead of a log's first creation is left to be refused in its turn, after any earlier
+// A mistake that can't be hiding a creation is left to be refused in its turn, after any earlier
 // one.
-fn has_creation(sheet: Sheet) -> Bool {
+fn may_have_creation(sheet: Sheet) -> Bool {
   if not sheet.contents.contains("created") { return false }  // This saves reading most logs twice.
 
-  var rows = rows_of(sheet) catch _ { return false }
-  next_creation(edit rows) catch _ { false }
+  var rows = rows_of(sheet) catch _ { return has_line_like_creation(sheet) }
+  next_creation(edit rows) catch _ { has_line_like_creation(sheet) }
+}
+
+const cell_edges = ascii_set(",;\t\r\"")
+
+// The likely cells of a line that may not be valid CSV.
+fn cells_in(line: Str) -> List<Str> { line.split_in(cell_edges).map(cell => unicode.trim(cell)) }
+
+// This is for a log that can't be read, so it goes by the text alone.
+fn has_line_like_creation(sheet: Sheet) -> Bool {
+  lines = sheet.contents.lines()
+  header = lines.first_where(line => not line.is_empty()) else return false
+  commas = header.count(",")
+  lines.any(line => {
+    // A line that has lost a comma may have the word joined to another cell.
+    line.contains("created") and (line.count(",") != commas or cells_in(line).has("created"))
+  })
+}
+
+// If the refused row names an unknown block, this looks for a row that would have created it but
+// for its event, and returns that row's refusal.
+fn misspelled_creation(cluster: Cluster, refused: Rows, sheets: [Sheet]) -> InvalidInput? {
+  name = try refused.optional("block")
+  if cluster.find_block(name) is not none { return none }
+
+  for sheet in sheets {
+    mistake = misspelled_creation_in(sheet, name) catch e {
+      // The row that can't be read may be that one.
+      cells = cells_in(sheet.contents.lines().get(e.place.line - 1) else continue)
+      if cells.has(name) and cells.all(cell => Kind.from_name(cell) is none) { e } else { none }
+    }
+
+    if mistake is not none { return mistake }
+  }
+
+  none
+}
+
+fn misspelled_creation_in(sheet: Sheet, name: Str) -> InvalidInput? {
+  var rows = rows_of(sheet)
+  while rows.next() {
+    if rows.optional("block") == name and rows.optional("disk") is not none {
+      _ = read_kind(rows) catch e { return e }
+    }
+  }
+
+  none
 }
 
 fn next_creation(edit rows: Rows) -> Bool {
@@ -123,21 +188,25 @@ fn read_time(rows: Rows) -> (Moment, Int) {
   (written.moment(), nanos)
 }
 
+fn read_kind(rows: Rows) -> Kind {
+  word = rows.required("event")
+  Kind.from_name(word) else fail rows.invalid("{word} isn't a known event")
+}
+
 fn read_event(cluster: Cluster, rows: Rows) -> Event {
-  match rows.required("event") {
-    "down" => :down(read_whole_disk(cluster, rows))
-    "destroyed" => :destroyed(read_whole_disk(cluster, rows))
-    "returned" => :returned(read_whole_disk(cluster, rows))
-    "created" => :created(cluster.block_in(rows), cluster.disks_in(rows))
-    "deleted" => :deleted(read_whole_block(cluster, rows))
-    "write" => :write(cluster.block_in(rows))
-    "dropped" => :removed(cluster.block_in(rows), cluster.disk_in(rows, "disk"), :dropped)
-    "corrupt" => :removed(cluster.block_in(rows), cluster.disk_in(rows, "disk"), :corrupt)
-    "queued" => :queued(rows.required("repair"), cluster.block_in(rows))
-    "started" => :started(rows.required("repair"), read_job(cluster, rows))
-    "finished" => :finished(rows.required("repair"), read_details(cluster, rows))
-    "canceled" => :canceled(rows.required("repair"), read_details(cluster, rows))
-    unknown => fail rows.invalid("{unknown} isn't a known event")
+  match read_kind(rows) {
+    :down => :down(read_whole_disk(cluster, rows))
+    :destroyed => :destroyed(read_whole_disk(cluster, rows))
+    :returned => :returned(read_whole_disk(cluster, rows))
+    :created => :created(cluster.block_in(rows), cluster.disks_in(rows))
+    :deleted => :deleted(read_whole_block(cluster, rows))
+    :write => :write(cluster.block_in(rows))
+    :dropped => :removed(cluster.block_in(rows), cluster.disk_in(rows, "disk"), :dropped)
+    :corrupt => :removed(cluster.block_in(rows), cluster.disk_in(rows, "disk"), :corrupt)
+    :queued => :queued(rows.required("repair"), cluster.block_in(rows))
+    :started => :started(rows.required("repair"), read_job(cluster, rows))
+    :finished => :finished(rows.required("repair"), read_details(cluster, rows))
+    :canceled => :canceled(rows.required("repair"), read_details(cluster, rows))
   }
 }
 

@@ -150,6 +150,35 @@ test "a malformed line that hides a creation is named, and not a write to that b
     == "blocks.csv:1: the header has no time column"
 }
 
+test "so is a creation that's malformed itself" {
+  row = each(
+    "created,n",
+    "createdn,a1",
+    "created,na1",
+    "created",
+    "craeted,n,a1",
+    "cr,eated,n,a1",
+    ",n,a1",
+  )
+  expect refusal_beside_write("time,event,block,disk\n2026-12-01T01:00:00Z,{row}\n")
+    .starts_with("blocks.csv:2: ")
+  expect refusal_beside_write("2026-12-01T01:00:00Z,created,n,a1\n")
+    == "blocks.csv:1: the header has no time column"
+}
+
+test "a malformed line that hides no creation waits its turn" {
+  at = "2026-12-01T01:00:00Z"
+  contents = each(
+    "tme,event,block,created_by\n{at},write,x,me",
+    "time,event,block,note\n{at},write,x\n{at},write,x,created last year",
+    "time,event,block,disk\n{at},wrte,n,\n{at},droped,x,a1",
+  )
+  expect refusal_of([
+    Sheet { name: "writes.csv", contents: write_n },
+    Sheet { name: "other.csv", contents },
+  ]) == "writes.csv:2: block n isn't in the placement"
+}
+
 type Damage = lose_comma | add_comma | change_comma | add_quote | misspell_time | misspell_event
 
 // Each of these is a mistake in a header too.
