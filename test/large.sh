@@ -63,7 +63,8 @@ expect_text 'r-planted for block planted, in episode #1'
 tr -d , < out | grep -qF "; $repairs less urgent repairs started ahead of it"
 
 # Each repair's block is now written halfway through it. That spoils them all, unless writes are
-# forwarded. Then the report is as it was, apart from the count of records on its second line.
+# forwarded. Then the report is as it was, apart from the count of records on its second line,
+# and that each write is a guess, since it's in the second of its repair's start or finish.
 # The planted block isn't written, since that would make its unreachable copy stale.
 awk -F , '
 BEGIN { print "time,event,block" }
@@ -73,7 +74,8 @@ sed 2d out > quiet
 "$PROGRAM" racks.csv placement.csv disks.csv writes.csv busy.csv repairs.csv > out
 tr -d , < out | grep -qF "$repairs records didn't count"
 "$PROGRAM" racks.csv placement.csv disks.csv writes.csv busy.csv repairs.csv --forward-writes > out
-sed 2d out | diff quiet -
+tr -d , < out | grep -qF "The order of $repairs writes is a guess"
+sed '2d; /^The order of /d; /^Writes whose order/,$d' out | sed '$d' | diff quiet -
 
 # Every block is now written just as the rack is destroyed. The order is a guess for each block that
 # was in that rack, and each of those has one repair.
