@@ -217,7 +217,8 @@ a failure to blame is tested, and checked for every report.
 **Delays (rule 7).** It's proved that a repair is found to be delayed exactly when, at some moment, it
 was behind less urgent work. At the moment that's given, it really was behind the repair that's named,
 and delays are in order of closeness at those moments. That this was its most urgent moment is only
-tested. So are its time behind, how many repairs passed it, and its episode's number.
+tested. So are its time behind, how many repairs passed it, which of several less urgent repairs is
+named, and its episode's number.
 
 **Guesses (rule 8).** For any log that's accepted, it's proved that the replay finds every write whose
 order is a guess and no other, each once and in the order applied, with its block and the first record
@@ -230,12 +231,17 @@ such destruction is found. That a stale copy's row shows it is only tested, and 
 copy was dropped or corrupt.
 
 **Earlier answers (rules 12 and 13).** It's only tested that adding `created`, `deleted`, `dropped`,
-`corrupt` and `--forward-writes` changed no answer for runs that don't use them. About half of the
-tests' generated logs have none of those events, and logs are made both with and without the option.
+`corrupt` and `--forward-writes` changed no answer, apart from guesses, for runs that don't use them.
+About half of the tests' generated logs have none of those events, and logs are made both with and
+without the option.
+
+**Time and memory** are only tested, on a large month, on backlogs of repairs, and on disks that keep
+dropping out.
 
 **The rest is only tested.** That includes which copy is called stale, destroyed or unreachable at an
 episode's worst moment, the failures shown for an episode, and the blocks listed in the outcome.
 These, and most of what's called tested above, are compared with an independent model on generated
-logs. The order of records, repeated columns, and the refusal of a return or a repair's end that
-contradicts the log are tried on generated input too. The rest of reading and refusing input, most
-reasons that records didn't count, `--block` and the report's wording are tested by examples.
+logs. The order of records, repeated columns, which line is named when one is malformed, and the refusal
+of a return or a repair's end that contradicts the log are tried on generated input too. The rest of
+reading and refusing input, most reasons that records didn't count, `--block` and the report's wording
+are tested by examples.
