@@ -463,6 +463,10 @@ fn Replay.flaw_in(self, run: Run) -> Reason? {
     finish.sources.has(source) == (source.wipes == @copy_wipes(run.job.block, source.disk))
   }
 
+  // These name a copy that survives, if there's one.
+  spec copies = @blocks[run.job.block].copies
+  prove if copies.usable.first() is some(disk) { @survives(run.job.block, disk) }
+  prove if copies.unreachable.first() is some(disk) { @survives(run.job.block, disk) }
   prove finish.block_is_destroyed == every disk: DiskId { not @survives(run.job.block, disk) }
   attempt.flaw(run.start, finish)
 }
