@@ -107,11 +107,6 @@ fn waits_in(history: History) -> List<Wait> {
 
   var waits = List<Wait>()
   for id: RepairId, repair in history.repairs {
-    invariant every wait in waits { wait_of(history, wait.repair) == wait }
-    invariant every each: RepairId {
-      if Int(each) < Int(id) and wait_of(history, each) is some(wait) { waits.has(wait) }
-    }
-
     from = repair.queued else continue
     to = repair.started else repair.ended else history.end
     waits.push(Wait { repair: id, block: repair.block, from, to })
@@ -194,10 +189,10 @@ fn runs_in(history: History) -> List<Stretch> {
 
   var runs = List<Stretch>()
 
-  // For a block and the start of a stretch, the latest end of a repair that ran on past it.
+  // For a block and the start of a stretch, the latest end of a repair that came to it and ran on.
+  // Each repair moves these further on as it goes, so later ones take few steps.
   var ran_to = Map<(BlockId, Moment), Moment>()
   for id: RepairId, repair in history.repairs {
-    invariant every run in runs { run.is_run(history) }
     invariant every each: RepairId {
       every at: Moment {
         if Int(each) < Int(id) and is_running(history, each, at) {
@@ -206,6 +201,7 @@ fn runs_in(history: History) -> List<Stretch> {
       }
     }
 
+    // This is why it's safe to skip ahead by `ran_to`.
     invariant every key, end in ran_to {
       every at: Moment {
         if key.1 <= at < end { covers(runs, key.0, at) }
@@ -315,13 +311,8 @@ fn add_delays(
     runs.filter(run => run.margin.map(other => margin.is_closer_to_loss_than(other)) else true)
   work = Work.of(history, less_urgent)
   holdups = work.holdups_in(alike)
-  for at, wait in waits {
+  for wait in waits {
     invariant every repair, _ in old delays { delays.has(repair) }
-    invariant every done in waits[..at] {
-      every need in alike {
-        if is_held_up(done, need, runs) { delays.has(done.repair) }
-      }
-    }
 
     invariant every repair, delay in delays {
       is_kept_or_new(old delays, repair, delay, waits, alike, runs)

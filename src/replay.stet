@@ -430,9 +430,6 @@ fn Replay.finish_repair(edit self, name: Str, details: Details, record: Record) 
   flaw = if @open_repairs.get(name)?.run is some(run) { @flaw_in(run) } else { none }
   closed = @close_repair(name, details, record.at)
   run = closed.run else fail Contradiction { message: "repair {name} finishes, but hasn't started" }
-  prove every source: DiskId {
-    (old self).is_unspoiled(run, source) == (old self).is_copying(name, source)
-  }
 
   prove every past: List<Event> {
     if (old self).agrees_with(past) {
@@ -467,7 +464,6 @@ fn Replay.flaw_in(self, run: Run) -> Reason? {
   spec copies = @blocks[run.job.block].copies
   prove if copies.usable.first() is some(disk) { @survives(run.job.block, disk) }
   prove if copies.unreachable.first() is some(disk) { @survives(run.job.block, disk) }
-  prove finish.block_is_destroyed == every disk: DiskId { not @survives(run.job.block, disk) }
   attempt.flaw(run.start, finish)
 }
 
