@@ -53,7 +53,7 @@ That prints:
 
 | Option | Meaning |
 |-|-|
-| `--copies N` | The copies that a block should have. By default, as many as it starts with, and at least 2. |
+| `--copies N` | The copies that a block should have. By default, as many as it starts with, and at least 2. For data that's meant to have one copy, pass `--copies 1`. |
 | `--racks N` | The racks that it should be in, though never more than its copies. By default, 2. |
 | `--top N` | How many items to show in each list. By default, 10. |
 | `--block NAME` | Print every change to one block's copies, in place of the report. |
@@ -147,7 +147,8 @@ With it, a write alone doesn't spoil a repair, even if the repair's source misse
 - A **shortage** lasts while a block has fewer usable copies or racks than it should, or until it's
   deleted. Shortages that share a failure, directly or through other shortages, form an **episode**.
   Each surviving copy that's dropped or corrupt is a failure of its own, so trimming a surplus copy
-  makes no episode.
+  makes no episode. A block that starts below its target is only held to the most copies, and racks,
+  that it has had so far.
 - A queued repair is **behind less urgent work** while its block is below target and has a copy to
   read, and a repair is running for a block that's further from loss at that moment. Once a block is
   deleted, its waiting repairs aren't behind anything, and its running ones are the least urgent.
@@ -160,6 +161,30 @@ With it, a write alone doesn't spoil a repair, even if the repair's source misse
   as a repair that finishes as its source is destroyed or dropped, though they can matter too.
 
 NOTES.md has the finer rules.
+
+## Limits
+
+Some lines of the report are easy to misread:
+
+- "Left with one surviving copy" lists the blocks that ever had just one and never had fewer. It isn't
+  the state at the end, so those blocks may have been repaired since.
+- A block that's on one copy all month is listed as "Below target from the start", and yet the report
+  may say "No block fell short". A block only falls short when it loses something.
+- A block that's being moved when the placement is taken has an extra copy there, and so too high a
+  target. It stays short once that copy is dropped, and joins every failure of its disks into one
+  episode. Passing `--copies` avoids that.
+- A repair whose end is never logged is taken to wait or run until the last record in any log. So
+  other repairs may be shown as behind one that died long before.
+
+Some mistakes in the input can hide a loss, with no warning:
+
+- A `source` column that's misnamed is ignored, so a repair may count though its source was destroyed.
+- A log that's cut short is taken to be complete, so long as its last line can be read.
+- If the placement is left off the command line, the first log is read in its place. That's accepted
+  if each of its rows has a `block` and a `disk`, as in a log of `corrupt` records.
+
+A refusal can also name the wrong line. A creation that's cut off too early to have either the whole
+word `created` or its block's name can't be recognized, so a good line about that block may be blamed.
 
 ## What's proved, and what's only tested
 
@@ -229,11 +254,6 @@ the order of the files.
 **Stale copies (rule 9).** It's proved that if a disk fails and a later failure destroys it, the first
 such destruction is found. That a stale copy's row shows it is only tested, and so is finding when that
 copy was dropped or corrupt.
-
-**Earlier answers (rules 12 and 13).** It's only tested that adding `created`, `deleted`, `dropped`,
-`corrupt` and `--forward-writes` changed no answer, apart from guesses, for runs that don't use them.
-About half of the tests' generated logs have none of those events, and logs are made both with and
-without the option.
 
 **Time and memory** are only tested, on a large month, on backlogs of repairs, and on disks that keep
 dropping out.
