@@ -3,17 +3,15 @@
 part proofs/delays
 
 import ./cluster { BlockId }
+import ./delays/stretch { first_stretch, is_steady }
+import ./delays/waits { Need, Wait, needs_in, never_overlap_in_a_block, waits_in }
 import ./history { Change, History, RepairId, Timeline }
 import ./margin { Margin, is_closer }
 import ./policy { Policy }
 
-// Part of a repair's wait or run, over which its block's margin stayed the same. It has none once
-// the block is deleted.
-pub data Stretch { repair: RepairId, block: BlockId, from: Moment, to: Moment, margin: Margin? }
+// A stretch in which a repair ran. It has no margin once the block is deleted.
+pub data Run { repair: RepairId, block: BlockId, from: Moment, to: Moment, margin: Margin? }
   where from < to
-
-// The whole of a repair's time in the queue.
-data Wait { repair: RepairId, block: BlockId, from: Moment, to: Moment }
 
 pub data Delay {
   repair: RepairId,
@@ -21,7 +19,7 @@ pub data Delay {
   passed_by: Int,         // How many less urgent repairs started while it waited.
   margin: Margin,         // The closest that its block was to loss while it was behind.
   at: Moment,             // When it was first behind with that margin.
-  behind: Stretch,        // One of the less urgent repairs that was running then.
+  behind: Run,            // One of the less urgent repairs that was running then.
 }
 
 spec fn margin_at(history: History, repair: RepairId, at: Moment) -> Margin? {
@@ -98,87 +96,9 @@ pub fn find(history: History, policy: Policy) -> List<Delay> {
   delays.sorted_by(delay => (delay.margin.rank(), -delay.time_behind, delay.at))
 }
 
-// The earliest come first.
-fn waits_in(history: History) -> List<Wait> {
-  claim are_in_turn(result) and every wait in result { wait_of(history, wait.repair) == wait }
-  claim every repair: RepairId {
-    if wait_of(history, repair) is some(wait) { result.has(wait) }
-  }
-
-  var waits = List<Wait>()
-  for id: RepairId, repair in history.repairs {
-    from = repair.queued else continue
-    to = repair.started else repair.ended else history.end
-    waits.push(Wait { repair: id, block: repair.block, from, to })
-  }
-
-  waits.sort_by_int(wait => wait.from.micros())
-  waits
-}
-
-// Returns the stretches in which a block needed a repair that was waiting. Any number of its
-// repairs may wait through one, so it's only listed for the first.
-fn needs_in(history: History, policy: Policy, waits: [Wait]) -> List<Stretch> {
-  proved require history.is_in_time_order()
-  proved require are_in_turn(waits)
-    and every wait in waits { wait_of(history, wait.repair) == wait }
-  claim are_apart(result)
-  claim every need in result {
-    need.is_steady(history) and is_needed(history, policy, need.block, need.margin)
-  }
-
-  claim every wait in waits {
-    every at: Moment {
-      if wait.has(at) and is_needy(history, policy, wait.block, at) {
-        covers(result, wait.block, at)
-      }
-    }
-  }
-
-  var needs = List<Stretch>(), listed_to = Map<BlockId, Moment>()
-  for done, wait in waits {
-    invariant are_apart(needs) and every need in needs {
-      need.is_steady(history)
-        and is_needed(history, policy, need.block, need.margin)
-        and listed_to.get(need.block) is some(end)
-        and need.to <= end
-    }
-
-    invariant every block, end in listed_to {
-      any earlier in waits[..done] { earlier.block == block and earlier.to == end }
-    }
-
-    invariant every earlier in waits[..done] {
-      every at: Moment {
-        if earlier.has(at) and is_needy(history, policy, earlier.block, at) {
-          covers(needs, earlier.block, at)
-        }
-      }
-    }
-
-    from = max(wait.from, listed_to.get(wait.block) else wait.from)
-    if from >= wait.to { continue }
-    listed_to[wait.block] = wait.to
-
-    // The queue isn't to blame if the repair has nothing to copy from, or is no longer needed.
-    target = policy.target_for(history.timelines[wait.block].starting_margin)
-    needs.append(
-      stretches(history, wait.repair, from, wait.to).filter(
-        need => need.margin is some(margin) and margin.usable > 0 and not target.is_met_by(margin)
-      )
-    )
-  }
-
-  needs
-}
-
-fn waiting_margin(margin: Margin?) -> Margin {
-  margin else panic("a deleted block needs no repair")
-}
-
 // A block's repairs are all as urgent as each other, so a stretch that an earlier one ran through
 // needn't be listed again. A repair's first stretch always is, since its start is counted.
-fn runs_in(history: History) -> List<Stretch> {
+fn runs_in(history: History) -> List<Run> {
   proved require history.is_in_time_order()
   claim are_in_order(result) and every run in result { run.is_run(history) }
   claim every repair: RepairId {
@@ -187,7 +107,7 @@ fn runs_in(history: History) -> List<Stretch> {
     }
   }
 
-  var runs = List<Stretch>()
+  var runs = List<Run>()
 
   // For a block and the start of a stretch, the latest end of a repair that came to it and ran on.
   // Each repair moves these further on as it goes, so later ones take few steps.
@@ -229,7 +149,8 @@ fn runs_in(history: History) -> List<Stretch> {
         }
       }
 
-      run = first_stretch(history, id, from, ended)
+      stretch = first_stretch(timeline, from, ended)
+      run = Run { repair: id, block: repair.block, from, to: stretch.to, margin: stretch.margin }
       listed_to = ran_to.get((repair.block, from)) else from
       if from == started or listed_to < run.to { runs.push(run) }
       if run.to < ended { ran_to[(repair.block, from)] = max(listed_to, ended) }
@@ -247,8 +168,8 @@ fn runs_in(history: History) -> List<Stretch> {
 }
 
 // Returns a delay for each repair whose block was in need during its wait, as less urgent work ran.
-fn measure(history: History, waits: [Wait], needs: [Stretch], runs: [Stretch]) -> List<Delay> {
-  proved require are_apart(needs) and are_in_order(runs)
+fn measure(history: History, waits: [Wait], needs: [Need], runs: [Run]) -> List<Delay> {
+  proved require never_overlap_in_a_block(needs) and are_in_order(runs)
   claim every delay in result { delay.comes_from(waits, needs, runs) }
   claim every wait in waits {
     every need in needs {
@@ -261,7 +182,7 @@ fn measure(history: History, waits: [Wait], needs: [Stretch], runs: [Stretch]) -
   // There are few different margins, so each can have its own pass. The most urgent comes first.
   var delays = Map<RepairId, Delay>()
   groups = needs.group_by(need => need.margin)
-  margins = groups.keys().sorted_by(margin => waiting_margin(margin).rank())
+  margins = groups.keys().sorted_by(margin => margin.rank())
   for at, margin in margins {
     invariant every repair, delay in delays {
       delay.repair == repair and delay.comes_from(waits, needs, runs)
@@ -277,7 +198,7 @@ fn measure(history: History, waits: [Wait], needs: [Stretch], runs: [Stretch]) -
 
     alike = groups[margin]
     prove every need in alike { needs.has(need) and need.margin == margin }
-    add_delays(edit delays, history, waiting_margin(margin), waits, alike, runs)
+    add_delays(edit delays, history, margin, waits, alike, runs)
   }
 
   delays.values()
@@ -290,11 +211,11 @@ fn add_delays(
   history: History,
   margin: Margin,
   waits: [Wait],
-  alike: [Stretch],
-  runs: [Stretch],
+  alike: [Need],
+  runs: [Run],
 ) {
   proved require are_in_order(runs)
-    and are_apart(alike)
+    and never_overlap_in_a_block(alike)
     and every need in alike { need.margin == margin }
   claim every repair, _ in old delays { delays.has(repair) }
   claim every wait in waits {
@@ -330,57 +251,6 @@ fn add_delays(
   }
 }
 
-// Splits a repair's time wherever its block's margin changes.
-fn stretches(history: History, repair: RepairId, from: Moment, to: Moment) -> List<Stretch> {
-  proved require history.is_in_time_order()
-  proved require Int(repair) < history.repairs.size
-  claim are_apart(result) and every piece in result {
-    piece.repair == repair
-      and piece.block == history.repairs[repair].block
-      and piece.is_steady(history)
-      and from <= piece.from
-      and piece.to <= to
-  }
-
-  claim every at: Moment {
-    if from <= at < to { covers(result, history.repairs[repair].block, at) }
-  }
-
-  var pieces = List<Stretch>(), start = from
-  while start < to {
-    // The pieces so far leave no gap.
-    invariant every at: Moment {
-      if from <= at < start { covers(pieces, history.repairs[repair].block, at) }
-    }
-
-    invariant from <= start and are_apart(pieces) and every piece in pieces { piece.to <= start }
-
-    piece = first_stretch(history, repair, start, to)
-    pieces.push(piece)
-    start = piece.to
-  }
-
-  pieces
-}
-
-// Returns that part of a repair's time, up to the next change to its block.
-fn first_stretch(history: History, repair: RepairId, from: Moment, to: Moment) -> Stretch {
-  proved require history.is_in_time_order() and from < to
-  claim result.repair == repair and result.block == history.repairs[repair].block
-  claim result.from == from and result.to <= to and result.is_steady(history)
-
-  block = history.repairs[repair].block
-  timeline = history.timelines[block]
-  done = changes_by(timeline, from)
-  var margin: Margin? = done.last()?.margin else timeline.starting_margin
-  var end = min(timeline.changes.get(done.size)?.at else to, to)
-  if timeline.deleted is some(deleted) {
-    if deleted <= from { margin = none } else { end = min(end, deleted) }
-  }
-
-  Stretch { repair, block, from, to: end, margin }
-}
-
 fn changes_by(timeline: Timeline, at: Moment) -> [Change] {
   timeline.changes[..timeline.changes.partition_point(change => change.at <= at)]
 }
@@ -390,9 +260,9 @@ type Work { shifts: List<Shift>, starts: List<Moment> }
   claim are_one_after_another(@shifts)
 
 // The part of a run that no earlier run covers, from `from` to the run's end.
-type Shift { run: Stretch, from: Moment, busy_before: Duration }
+type Shift { run: Run, from: Moment, busy_before: Duration }
 
-fn Work.of(history: History, runs: [Stretch]) -> Work {
+fn Work.of(history: History, runs: [Run]) -> Work {
   proved require are_in_order(runs)
   claim every shift in result.shifts { runs.has(shift.run) }
   claim every run in runs { is_worked(result.shifts, run) }
@@ -417,11 +287,11 @@ fn Work.of(history: History, runs: [Stretch]) -> Work {
 }
 
 // A need in which some of the work ran. The totals are for its block's holdups before this one.
-type Holdup { need: Stretch, time_before: Duration, passed_before: Int }
+type Holdup { need: Need, time_before: Duration, passed_before: Int }
 
 // Returns each block's holdups, in order.
-fn Work.holdups_in(self, needs: [Stretch]) -> Map<BlockId, List<Holdup>> {
-  proved require are_apart(needs)
+fn Work.holdups_in(self, needs: [Need]) -> Map<BlockId, List<Holdup>> {
+  proved require never_overlap_in_a_block(needs)
   claim are_holdups(result, needs, @shifts)
 
   var holdups = Map<BlockId, List<Holdup>>()

@@ -1,60 +1,19 @@
 // The terms that the steps of finding delays are described in.
 part of delays
 
-spec fn Stretch.has(self, at: Moment) -> Bool { @from <= at < @to }
+spec fn Run.has(self, at: Moment) -> Bool { @from <= at < @to }
 
-spec fn Wait.has(self, at: Moment) -> Bool { @from <= at < @to }
-
-spec fn wait_of(history: History, repair: RepairId) -> Wait? {
-  each = history.repairs.get(Int(repair)) else return none
-  from = each.queued else return none
-  Wait { repair, block: each.block, from, to: each.started else each.ended else history.end }
-}
-
-spec fn Stretch.is_steady(self, history: History) -> Bool {
-  history.timelines.get(@block) is some(timeline) and every at: Moment {
-    if @has(at) { timeline.margin_at(at) == @margin }
-  }
-}
-
-spec fn Stretch.is_run(self, history: History) -> Bool {
-  @is_steady(history) and history.repairs.get(Int(@repair))?.block == @block and every at: Moment {
-    if @has(at) { is_running(history, @repair, at) }
-  }
-}
-
-// With this margin, the block is below target and has a copy to read.
-spec fn is_needed(history: History, policy: Policy, block: BlockId, margin: Margin?) -> Bool {
-  history.timelines.get(block) is some(timeline)
-    and margin is some(own)
-    and own.usable > 0
-    and not policy.target_for(timeline.starting_margin).is_met_by(own)
-}
-
-spec fn is_needy(history: History, policy: Policy, block: BlockId, at: Moment) -> Bool {
-  history.timelines.get(block) is some(timeline)
-    and is_needed(history, policy, block, timeline.margin_at(at))
-}
-
-spec fn covers(stretches: [Stretch], block: BlockId, at: Moment) -> Bool {
-  any stretch in stretches { stretch.block == block and stretch.has(at) }
-}
-
-spec fn are_in_turn(waits: [Wait]) -> Bool {
-  every later in 0..waits.size {
-    every earlier in 0..later { waits[earlier].from <= waits[later].from }
-  }
-}
-
-// Each block's stretches come one after another.
-spec fn are_apart(stretches: [Stretch]) -> Bool {
-  every later in 0..stretches.size {
-    every earlier in 0..later {
-      if stretches[earlier].block == stretches[later].block {
-        stretches[earlier].to <= stretches[later].from
-      }
+spec fn Run.is_run(self, history: History) -> Bool {
+  history.timelines.get(@block) is some(timeline)
+    and is_steady(timeline, @from, @to, @margin)
+    and history.repairs.get(Int(@repair))?.block == @block
+    and every at: Moment {
+      if @has(at) { is_running(history, @repair, at) }
     }
-  }
+}
+
+spec fn covers(runs: [Run], block: BlockId, at: Moment) -> Bool {
+  any run in runs { run.block == block and run.has(at) }
 }
 
 spec fn are_in_sequence(holdups: [Holdup]) -> Bool {
@@ -64,11 +23,7 @@ spec fn are_in_sequence(holdups: [Holdup]) -> Bool {
 }
 
 // They're some of the needs, and include each that overlaps a shift.
-spec fn are_holdups(
-  holdups: Map<BlockId, List<Holdup>>,
-  needs: [Stretch],
-  shifts: [Shift],
-) -> Bool {
+spec fn are_holdups(holdups: Map<BlockId, List<Holdup>>, needs: [Need], shifts: [Shift]) -> Bool {
   (every block, of_block in holdups {
     are_in_sequence(of_block)
       and every holdup in of_block { holdup.need.block == block and needs.has(holdup.need) }
@@ -83,20 +38,20 @@ spec fn are_holdups(
     }
 }
 
-spec fn are_in_order(runs: [Stretch]) -> Bool {
+spec fn are_in_order(runs: [Run]) -> Bool {
   every later in 0..runs.size {
     every earlier in 0..later { runs[earlier].from <= runs[later].from }
   }
 }
 
-spec fn is_held_up(wait: Wait, need: Stretch, runs: [Stretch]) -> Bool {
-  need.block == wait.block and need.margin is some(own) and any run in runs {
-    is_more_urgent(own, run.margin)
+spec fn is_held_up(wait: Wait, need: Need, runs: [Run]) -> Bool {
+  need.block == wait.block and any run in runs {
+    is_more_urgent(need.margin, run.margin)
       and any at: Moment { wait.has(at) and need.has(at) and run.has(at) }
   }
 }
 
-spec fn Delay.comes_from(self, waits: [Wait], needs: [Stretch], runs: [Stretch]) -> Bool {
+spec fn Delay.comes_from(self, waits: [Wait], needs: [Need], runs: [Run]) -> Bool {
   runs.has(@behind)
     and @behind.has(@at)
     and is_more_urgent(@margin, @behind.margin)
@@ -112,8 +67,8 @@ spec fn is_kept_or_new(
   repair: RepairId,
   delay: Delay,
   waits: [Wait],
-  needs: [Stretch],
-  runs: [Stretch],
+  needs: [Need],
+  runs: [Run],
 ) -> Bool {
   if before.get(repair) is some(was) {
     (delay.repair, delay.margin, delay.at, delay.behind)
@@ -133,7 +88,7 @@ spec fn is_busy(shifts: [Shift], at: Moment) -> Bool {
   any shift in shifts { shift.from <= at < shift.run.to }
 }
 
-spec fn is_worked(shifts: [Shift], run: Stretch) -> Bool {
+spec fn is_worked(shifts: [Shift], run: Run) -> Bool {
   every at: Moment {
     if run.has(at) { is_busy(shifts, at) }
   }
