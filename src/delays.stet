@@ -3,15 +3,11 @@
 part proofs/delays
 
 import ./cluster { BlockId }
-import ./delays/stretch { first_stretch, is_steady }
+import ./delays/runs { Run, are_sorted_by_start, is_running, runs_in }
 import ./delays/waits { Need, Wait, needs_in, never_overlap_in_a_block, waits_in }
-import ./history { Change, History, RepairId, Timeline }
+import ./history { History, RepairId }
 import ./margin { Margin, is_closer }
 import ./policy { Policy }
-
-// A stretch in which a repair ran. It has no margin once the block is deleted.
-pub data Run { repair: RepairId, block: BlockId, from: Moment, to: Moment, margin: Margin? }
-  where from < to
 
 pub data Delay {
   repair: RepairId,
@@ -26,11 +22,6 @@ spec fn margin_at(history: History, repair: RepairId, at: Moment) -> Margin? {
   each = history.repairs.get(Int(repair)) else return none
   timeline = history.timelines.get(each.block) else return none
   timeline.margin_at(at)
-}
-
-spec fn is_running(history: History, repair: RepairId, at: Moment) -> Bool {
-  each = history.repairs.get(Int(repair)) else return false
-  each.started is some(started) and started <= at < (each.ended else history.end)
 }
 
 // The repair is in the queue, and its block is below target and has a copy to read.
@@ -96,80 +87,9 @@ pub fn find(history: History, policy: Policy) -> List<Delay> {
   delays.sorted_by(delay => (delay.margin.rank(), -delay.time_behind, delay.at))
 }
 
-// A block's repairs are all as urgent as each other, so a stretch that an earlier one ran through
-// needn't be listed again. A repair's first stretch always is, since its start is counted.
-fn runs_in(history: History) -> List<Run> {
-  proved require history.is_in_time_order()
-  claim are_in_order(result) and every run in result { run.is_run(history) }
-  claim every repair: RepairId {
-    every at: Moment {
-      if is_running(history, repair, at) { covers(result, history.repairs[repair].block, at) }
-    }
-  }
-
-  var runs = List<Run>()
-
-  // For a block and the start of a stretch, the latest end of a repair that came to it and ran on.
-  // Each repair moves these further on as it goes, so later ones take few steps.
-  var ran_to = Map<(BlockId, Moment), Moment>()
-  for id: RepairId, repair in history.repairs {
-    invariant every each: RepairId {
-      every at: Moment {
-        if Int(each) < Int(id) and is_running(history, each, at) {
-          covers(runs, history.repairs[each].block, at)
-        }
-      }
-    }
-
-    // This is why it's safe to skip ahead by `ran_to`.
-    invariant every key, end in ran_to {
-      every at: Moment {
-        if key.1 <= at < end { covers(runs, key.0, at) }
-      }
-    }
-
-    started = repair.started else continue
-    ended = repair.ended else history.end
-    timeline = history.timelines[repair.block]
-    spec before = runs
-    var from = started
-    while from < ended {
-      invariant started <= from and every run in runs { run.is_run(history) }
-      invariant every run in before { runs.has(run) }
-      invariant every at: Moment {
-        if started <= at < min(from, ended) { covers(runs, repair.block, at) }
-      }
-
-      invariant every key, end in ran_to {
-        every at: Moment {
-          if key.1 <= at < end {
-            covers(before, key.0, at)
-              or (key.0 == repair.block and started <= key.1 < from and at < ended)
-          }
-        }
-      }
-
-      stretch = first_stretch(timeline, from, ended)
-      run = Run { repair: id, block: repair.block, from, to: stretch.to, margin: stretch.margin }
-      listed_to = ran_to.get((repair.block, from)) else from
-      if from == started or listed_to < run.to { runs.push(run) }
-      if run.to < ended { ran_to[(repair.block, from)] = max(listed_to, ended) }
-
-      // Skips the whole stretches that are listed.
-      from = run.to
-      if listed_to > from and changes_by(timeline, min(listed_to, ended)).last() is some(change) {
-        from = max(from, change.at)
-      }
-    }
-  }
-
-  runs.sort_by_int(run => run.from.micros())
-  runs
-}
-
 // Returns a delay for each repair whose block was in need during its wait, as less urgent work ran.
 fn measure(history: History, waits: [Wait], needs: [Need], runs: [Run]) -> List<Delay> {
-  proved require never_overlap_in_a_block(needs) and are_in_order(runs)
+  proved require never_overlap_in_a_block(needs) and are_sorted_by_start(runs)
   claim every delay in result { delay.comes_from(waits, needs, runs) }
   claim every wait in waits {
     every need in needs {
@@ -214,7 +134,7 @@ fn add_delays(
   alike: [Need],
   runs: [Run],
 ) {
-  proved require are_in_order(runs)
+  proved require are_sorted_by_start(runs)
     and never_overlap_in_a_block(alike)
     and every need in alike { need.margin == margin }
   claim every repair, _ in old delays { delays.has(repair) }
@@ -251,10 +171,6 @@ fn add_delays(
   }
 }
 
-fn changes_by(timeline: Timeline, at: Moment) -> [Change] {
-  timeline.changes[..timeline.changes.partition_point(change => change.at <= at)]
-}
-
 // Some runs, arranged so that any wait can be measured against them by binary search.
 type Work { shifts: List<Shift>, starts: List<Moment> }
   claim are_one_after_another(@shifts)
@@ -263,7 +179,7 @@ type Work { shifts: List<Shift>, starts: List<Moment> }
 type Shift { run: Run, from: Moment, busy_before: Duration }
 
 fn Work.of(history: History, runs: [Run]) -> Work {
-  proved require are_in_order(runs)
+  proved require are_sorted_by_start(runs)
   claim every shift in result.shifts { runs.has(shift.run) }
   claim every run in runs { is_worked(result.shifts, run) }
 

@@ -1,21 +1,6 @@
 // The terms that the steps of finding delays are described in.
 part of delays
 
-spec fn Run.has(self, at: Moment) -> Bool { @from <= at < @to }
-
-spec fn Run.is_run(self, history: History) -> Bool {
-  history.timelines.get(@block) is some(timeline)
-    and is_steady(timeline, @from, @to, @margin)
-    and history.repairs.get(Int(@repair))?.block == @block
-    and every at: Moment {
-      if @has(at) { is_running(history, @repair, at) }
-    }
-}
-
-spec fn covers(runs: [Run], block: BlockId, at: Moment) -> Bool {
-  any run in runs { run.block == block and run.has(at) }
-}
-
 spec fn are_in_sequence(holdups: [Holdup]) -> Bool {
   every later in 0..holdups.size {
     every earlier in 0..later { holdups[earlier].need.to <= holdups[later].need.from }
@@ -36,12 +21,6 @@ spec fn are_holdups(holdups: Map<BlockId, List<Holdup>>, needs: [Need], shifts: 
         }
       }
     }
-}
-
-spec fn are_in_order(runs: [Run]) -> Bool {
-  every later in 0..runs.size {
-    every earlier in 0..later { runs[earlier].from <= runs[later].from }
-  }
 }
 
 spec fn is_held_up(wait: Wait, need: Need, runs: [Run]) -> Bool {
