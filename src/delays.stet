@@ -5,6 +5,7 @@ part proofs/delays
 import ./cluster { BlockId }
 import ./delays/runs { Run, are_sorted_by_start, is_running, runs_in }
 import ./delays/waits { Need, Wait, needs_in, never_overlap_in_a_block, waits_in }
+import ./delays/work { Amount, Work }
 import ./history { History, RepairId }
 import ./margin { Margin, is_closer }
 import ./policy { Policy }
@@ -151,7 +152,7 @@ fn add_delays(
   less_urgent =
     runs.filter(run => run.margin.map(other => margin.is_closer_to_loss_than(other)) else true)
   work = Work.of(history, less_urgent)
-  holdups = work.holdups_in(alike)
+  holdups = holdups_in(alike, work)
   for wait in waits {
     invariant every repair, _ in old delays { delays.has(repair) }
 
@@ -160,7 +161,7 @@ fn add_delays(
     }
 
     of_block = holdups.get(wait.block) else continue
-    delay = work.delay_of(wait, margin, of_block) else continue
+    delay = delay_of(wait, of_block, work) else continue
     prove delay.comes_from(waits, alike, runs)
     if edit delays.get(wait.repair) is some(total) {
       total.time_behind += delay.time_behind
@@ -171,88 +172,56 @@ fn add_delays(
   }
 }
 
-// Some runs, arranged so that any wait can be measured against them by binary search.
-type Work { shifts: List<Shift>, starts: List<Moment> }
-  claim are_one_after_another(@shifts)
-
-// The part of a run that no earlier run covers, from `from` to the run's end.
-type Shift { run: Run, from: Moment, busy_before: Duration }
-
-fn Work.of(history: History, runs: [Run]) -> Work {
-  proved require are_sorted_by_start(runs)
-  claim every shift in result.shifts { runs.has(shift.run) }
-  claim every run in runs { is_worked(result.shifts, run) }
-
-  var shifts = List<Shift>(), starts = List<Moment>(), busy = 0s
-  for at, run in runs {
-    invariant every shift in shifts { runs[..at].has(shift.run) }
-
-    // A run's early part needs no shift of its own, since the last shift's run began no later.
-    invariant every done in runs[..at] { is_worked(shifts, done) }
-
-    if history.repairs[run.repair].started == run.from { starts.push(run.from) }
-
-    from = max(run.from, shifts.last()?.run.to else run.from)
-    if from < run.to {
-      shifts.push(Shift { run, from, busy_before: busy })
-      busy += run.to - from
-    }
-  }
-
-  Work { shifts, starts }
-}
-
-// A need in which some of the work ran. The totals are for its block's holdups before this one.
-type Holdup { need: Need, time_before: Duration, passed_before: Int }
+// A need in which some less urgent work ran. `before` is the work in its block's earlier holdups.
+type Holdup { need: Need, before: Amount }
 
 // Returns each block's holdups, in order.
-fn Work.holdups_in(self, needs: [Need]) -> Map<BlockId, List<Holdup>> {
+fn holdups_in(needs: [Need], work: Work) -> Map<BlockId, List<Holdup>> {
   proved require never_overlap_in_a_block(needs)
-  claim are_holdups(result, needs, @shifts)
+  claim are_holdups(result, needs, work)
 
   var holdups = Map<BlockId, List<Holdup>>()
-  for at, need in needs {
-    invariant are_holdups(holdups, needs[..at], @shifts)
+  for done, need in needs {
+    invariant are_holdups(holdups, needs[..done], work)
 
-    if @first_shift(need.from, need.to) is none { continue }
+    if work.first_shift(need.from, need.to) is none { continue }
     edit of_block = holdups.get_or_insert(need.block, [])
-    (time_before, passed_before) = @totals_before(need.from, of_block)
-    of_block.push(Holdup { need, time_before, passed_before })
+    of_block.push(Holdup { need, before: amount_before(need.from, of_block, work) })
   }
 
   holdups
 }
 
-// Returns none if none of this work ran during both the wait and one of its block's holdups.
-fn Work.delay_of(self, wait: Wait, margin: Margin, holdups: [Holdup]) -> Delay? {
-  proved require are_in_sequence(holdups)
+// Returns none if none of the work ran during both the wait and one of its block's holdups.
+fn delay_of(wait: Wait, holdups: [Holdup], work: Work) -> Delay? {
+  proved require never_overlap(holdups)
   claim every holdup in holdups {
     every at: Moment {
-      if wait.has(at) and holdup.need.has(at) and is_busy(@shifts, at) { result is not none }
+      if wait.has(at) and holdup.need.has(at) and work.is_busy(at) { result is not none }
     }
   }
 
   claim if result is some(delay) {
     delay.repair == wait.repair
-      and delay.margin == margin
       and wait.has(delay.at)
       and delay.behind.has(delay.at)
-      and (any holdup in holdups { holdup.need.has(delay.at) })
-      and any shift in @shifts { shift.run == delay.behind }
+      and work.has_run(delay.behind)
+      and any holdup in holdups {
+        holdup.need.has(delay.at) and holdup.need.margin == delay.margin
+      }
   }
 
   // The work ran in each, so the first that's wholly within the wait ends this loop.
-  for holdup in holdups[holdups.partition_point(each => each.need.to <= wait.from)..] {
-    if holdup.need.from >= wait.to { return none }
-    from = max(holdup.need.from, wait.from)
-    first = @first_shift(from, min(holdup.need.to, wait.to)) else continue
-    (time_before, passed_before) = @totals_before(wait.from, holdups)
-    (time_after, passed_after) = @totals_before(wait.to, holdups)
+  for Holdup { need, .. } in holdups[holdups.partition_point(each => each.need.to <= wait.from)..] {
+    if need.from >= wait.to { return none }
+    from = max(need.from, wait.from)
+    first = work.first_shift(from, min(need.to, wait.to)) else continue
+    ahead = amount_before(wait.to, holdups, work).minus(amount_before(wait.from, holdups, work))
     return Delay {
       repair: wait.repair,
-      time_behind: time_after - time_before,
-      passed_by: passed_after - passed_before,
-      margin,
+      time_behind: ahead.time,
+      passed_by: ahead.starts,
+      margin: need.margin,
       at: max(first.from, from),
       behind: first.run,
     }
@@ -261,38 +230,9 @@ fn Work.delay_of(self, wait: Wait, margin: Margin, holdups: [Holdup]) -> Delay? 
   none
 }
 
-// Returns none if none of this work ran between those times.
-fn Work.first_shift(self, from: Moment, to: Moment) -> read Shift? {
-  claim every at: Moment {
-    if from <= at < to and is_busy(@shifts, at) { result is not none }
-  }
-
-  claim if result is some(shift) {
-    @shifts.has(shift) and max(shift.from, from) < min(shift.run.to, to)
-  }
-
-  first = try @shifts.get(@shifts.partition_point(shift => shift.run.to <= from))
-  if max(first.from, from) < to { first } else { none }
-}
-
-// How long this work had run during a block's holdups by that moment, and how much of it had
-// started in them.
-fn Work.totals_before(self, moment: Moment, holdups: [Holdup]) -> (Duration, Int) {
+// How much of the work had been done during a block's holdups by that moment.
+fn amount_before(moment: Moment, holdups: [Holdup], work: Work) -> Amount {
   begun = holdups[..holdups.partition_point(each => each.need.from < moment)]
-  last = begun.last() else return (0s, 0)
-  (from, to) = (last.need.from, min(moment, last.need.to))
-  (
-    last.time_before + (@busy_before(to) - @busy_before(from)),
-    last.passed_before + (@started_before(to) - @started_before(from)),
-  )
-}
-
-fn Work.busy_before(self, moment: Moment) -> Duration {
-  begun = @shifts[..@shifts.partition_point(shift => shift.from < moment)]
-  last = begun.last() else return 0s
-  last.busy_before + (min(moment, last.run.to) - last.from)
-}
-
-fn Work.started_before(self, moment: Moment) -> Int {
-  @starts.partition_point(start => start < moment)
+  last = begun.last() else return Amount {}
+  last.before.plus(work.amount_between(last.need.from, min(moment, last.need.to)))
 }

@@ -1,21 +1,22 @@
 // The terms that the steps of finding delays are described in.
 part of delays
 
-spec fn are_in_sequence(holdups: [Holdup]) -> Bool {
+// Each ends before the next begins.
+spec fn never_overlap(holdups: [Holdup]) -> Bool {
   every later in 0..holdups.size {
     every earlier in 0..later { holdups[earlier].need.to <= holdups[later].need.from }
   }
 }
 
-// They're some of the needs, and include each that overlaps a shift.
-spec fn are_holdups(holdups: Map<BlockId, List<Holdup>>, needs: [Need], shifts: [Shift]) -> Bool {
+// They're some of the needs, and include each that the work ran in.
+spec fn are_holdups(holdups: Map<BlockId, List<Holdup>>, needs: [Need], work: Work) -> Bool {
   (every block, of_block in holdups {
-    are_in_sequence(of_block)
+    never_overlap(of_block)
       and every holdup in of_block { holdup.need.block == block and needs.has(holdup.need) }
   })
     and every need in needs {
       every at: Moment {
-        if need.has(at) and is_busy(shifts, at) {
+        if need.has(at) and work.is_busy(at) {
           holdups.get(need.block) is some(of_block)
             and any holdup in of_block { holdup.need == need }
         }
@@ -54,21 +55,5 @@ spec fn is_kept_or_new(
       == (was.repair, was.margin, was.at, was.behind)
   } else {
     delay.repair == repair and delay.comes_from(waits, needs, runs)
-  }
-}
-
-spec fn are_one_after_another(shifts: [Shift]) -> Bool {
-  (every shift in shifts { shift.run.has(shift.from) }) and every later in 0..shifts.size {
-    every earlier in 0..later { shifts[earlier].run.to <= shifts[later].from }
-  }
-}
-
-spec fn is_busy(shifts: [Shift], at: Moment) -> Bool {
-  any shift in shifts { shift.from <= at < shift.run.to }
-}
-
-spec fn is_worked(shifts: [Shift], run: Run) -> Bool {
-  every at: Moment {
-    if run.has(at) { is_busy(shifts, at) }
   }
 }
