@@ -1,5 +1,17 @@
 // Finds the repairs that waited while less urgent ones ran. A repair's urgency is its block's
 // margin at each moment, so it can change while the repair waits or runs.
+//
+// Time is cut into stretches, in each of which a block's margin stays the same. Then:
+// 1. A wait is the whole of one repair's time in the queue, and a need is a stretch of a block's
+//    waits in which it was below target and had a copy to read (delays/waits.stet).
+// 2. A run is a stretch in which a repair ran (delays/runs.stet).
+// 3. The needs are taken one margin at a time. The runs that are less urgent than that margin are
+//    the work, which is kept as shifts that don't overlap, so that repairs which ran side by side
+//    count once (delays/work.stet).
+// 4. A holdup is a need in which some of that work ran. A repair's delay adds up the work that was
+//    done during both its wait and its block's holdups.
+//
+// Needs and holdups are kept for each block and not each repair, so that a backlog stays cheap.
 part proofs/delays
 
 import ./cluster { BlockId }
@@ -11,7 +23,7 @@ import ./margin { Margin, is_closer }
 import ./policy { Policy }
 
 pub data Delay {
-  repair: RepairId,
+  wait: Wait,
   time_behind: Duration,  // How much of its wait had less urgent work running.
   passed_by: Int,         // How many less urgent repairs started while it waited.
   margin: Margin,         // The closest that its block was to loss while it was behind.
@@ -56,8 +68,9 @@ spec fn is_behind(
 
 // What the report shows of the delay did happen.
 spec fn Delay.is_real(self, history: History, policy: Policy) -> Bool {
-  is_behind(history, policy, @repair, @behind.repair, @at)
-    and margin_at(history, @repair, @at) == @margin
+  @wait.is_real(history)
+    and is_behind(history, policy, @wait.repair, @behind.repair, @at)
+    and margin_at(history, @wait.repair, @at) == @margin
     and margin_at(history, @behind.repair, @at) == @behind.margin
 }
 
@@ -71,7 +84,7 @@ pub fn find(history: History, policy: Policy) -> List<Delay> {
     every other: RepairId {
       every at: Moment {
         if is_behind(history, policy, repair, other, at) {
-          any delay in result { delay.repair == repair }
+          any delay in result { delay.wait.repair == repair }
         }
       }
     }
@@ -84,8 +97,9 @@ pub fn find(history: History, policy: Policy) -> List<Delay> {
   waits = waits_in(history)
   needs = needs_in(history, policy, waits)
   runs = runs_in(history)
-  delays = measure(history, waits, needs, runs)
-  delays.sorted_by(delay => (delay.margin.rank(), -delay.time_behind, delay.at))
+  var delays = measure(history, waits, needs, runs)
+  delays.sort_by(delay => (delay.margin.rank(), -delay.time_behind, delay.at))
+  delays
 }
 
 // Returns a delay for each repair whose block was in need during its wait, as less urgent work ran.
@@ -95,7 +109,7 @@ fn measure(history: History, waits: [Wait], needs: [Need], runs: [Run]) -> List<
   claim every wait in waits {
     every need in needs {
       if is_held_up(wait, need, runs) {
-        any delay in result { delay.repair == wait.repair }
+        any delay in result { delay.wait.repair == wait.repair }
       }
     }
   }
@@ -106,7 +120,7 @@ fn measure(history: History, waits: [Wait], needs: [Need], runs: [Run]) -> List<
   margins = groups.keys().sorted_by(margin => margin.rank())
   for at, margin in margins {
     invariant every repair, delay in delays {
-      delay.repair == repair and delay.comes_from(waits, needs, runs)
+      delay.wait.repair == repair and delay.comes_from(waits, needs, runs)
     }
 
     invariant every wait in waits {
@@ -202,7 +216,7 @@ fn delay_of(wait: Wait, holdups: [Holdup], work: Work) -> Delay? {
   }
 
   claim if result is some(delay) {
-    delay.repair == wait.repair
+    delay.wait == wait
       and wait.has(delay.at)
       and delay.behind.has(delay.at)
       and work.has_run(delay.behind)
@@ -218,7 +232,7 @@ fn delay_of(wait: Wait, holdups: [Holdup], work: Work) -> Delay? {
     first = work.first_shift(from, min(need.to, wait.to)) else continue
     ahead = amount_before(wait.to, holdups, work).minus(amount_before(wait.from, holdups, work))
     return Delay {
-      repair: wait.repair,
+      wait,
       time_behind: ahead.time,
       passed_by: ahead.starts,
       margin: need.margin,

@@ -11,7 +11,7 @@ const start_x = "9 started repair=urgent block=x disk=a2"
 fn delays_in(lines: [Str]) -> List<(Text, Duration, Int)> {
   history = replayed(["x a1 b1 c1", "y a1 b2 c2"], failures[..] + lines)
   find(history, Policy {})
-    .map(delay => (history.repairs[delay.repair].name, delay.time_behind, delay.passed_by))
+    .map(delay => (history.repairs[delay.wait.repair].name, delay.time_behind, delay.passed_by))
 }
 
 test "a repair is delayed by less urgent work that starts ahead of it" {
@@ -102,12 +102,12 @@ test "the delays agree with the model" (seed: u64, length: u8, copies: Small?, r
   story = model.make_story(seed, length / 2)
   expected = story.holdups(copies, racks).group_by(holdup => holdup.repair)
   delays = find(replayed_story(story), Policy { copies, racks })
-  expect delays.map(delay => Int(delay.repair)).sorted() == expected.keys().sorted()
+  expect delays.map(delay => Int(delay.wait.repair)).sorted() == expected.keys().sorted()
   expect delays
-    .map(delay => (counts_of(delay.margin), -delay.time_behind, delay.at, delay.repair))
+    .map(delay => (counts_of(delay.margin), -delay.time_behind, delay.at, delay.wait.repair))
     .is_sorted()
   for delay in delays {
-    holdups = expected.get(Int(delay.repair)) else panic("the repairs are the same")
+    holdups = expected.get(Int(delay.wait.repair)) else panic("the repairs are the same")
     worst = holdups.min_by(holdup => holdup.counts) else panic("a group isn't empty")
     expect delay.time_behind == 1m * holdups.sum(holdup => story.length_of(holdup.frame))
     expect delay.passed_by == holdups.sum(

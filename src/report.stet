@@ -169,28 +169,24 @@ fn Report.add_delays(self, edit page: Page, ranked: [Delay], ranked_episodes: [E
   numbers = episodes.Numbering.of(ranked_episodes)
   for delay in ranked.first_items(page.top) {
     page.line("")
-    @add_delay(edit page, delay, numbers.find(@history.repairs[delay.repair].block, delay.at))
+    @add_delay(edit page, delay, numbers.find(delay.wait.block, delay.at))
   }
 
   page.note_omitted("", ranked.size)
 }
 
 fn Report.add_delay(self, edit page: Page, delay: Delay, episode_number: Int?) {
-  repair = @history.repairs[delay.repair]
+  wait = delay.wait
   episode = episode_number.map(number => ", in episode #{number}") else ""
-  page.line("{@repair_text(delay.repair)}{episode}")
+  page.line("{@repair_text(wait.repair)}{episode}")
 
-  queued = repair.queued else panic("only a queued repair is delayed")
-  waited = duration((repair.started else repair.ended else @history.end) - queued)
-  outcome = if repair.started is not none {
-    "started"
-  } else if repair.ended is not none {
-    "was canceled"
-  } else {
-    "was still waiting"
+  ending = match wait.ending {
+    :started => "started"
+    :canceled => "was canceled"
+    :still_waiting => "was still waiting"
   }
 
-  page.line("   Queued {moment(queued)}, and {outcome} after {waited}")
+  page.line("   Queued {moment(wait.from)}, and {ending} after {duration(wait.to - wait.from)}")
 
   passed_by = count(delay.passed_by, "less urgent repair", "less urgent repairs")
   page.line(
@@ -200,7 +196,7 @@ fn Report.add_delay(self, edit page: Page, delay: Delay, episode_number: Int?) {
   page.line("   At its most urgent, {moment(delay.at)}:")
   others = delay.behind.margin.map(margin => copies_left(margin)) else "deleted"
   page.table("     ", [
-    ["waiting", @repair_text(delay.repair), copies_left(delay.margin)],
+    ["waiting", @repair_text(wait.repair), copies_left(delay.margin)],
     ["running", @repair_text(delay.behind.repair), others],
   ])
 }

@@ -6,7 +6,10 @@ import ../policy { Policy }
 import ./stretch { first_stretch, is_steady }
 
 // The whole of a repair's time in the queue.
-pub data Wait { repair: RepairId, block: BlockId, from: Moment, to: Moment }
+pub data Wait { repair: RepairId, block: BlockId, from: Moment, to: Moment, ending: Ending }
+
+// A repair that's still waiting is taken to wait until the logs end.
+pub type Ending = started | canceled | still_waiting
 
 // A stretch in which a block had a repair waiting, was below target and had a copy to read. It
 // belongs to the block and not to a repair, so it's only listed once however many were waiting.
@@ -16,10 +19,12 @@ pub spec fn Wait.has(self, at: Moment) -> Bool { @from <= at < @to }
 
 pub spec fn Need.has(self, at: Moment) -> Bool { @from <= at < @to }
 
-pub spec fn wait_of(history: History, repair: RepairId) -> Wait? {
-  each = history.repairs.get(Int(repair)) else return none
-  from = each.queued else return none
-  Wait { repair, block: each.block, from, to: each.started else each.ended else history.end }
+// Its times are those that the repair was queued, and left the queue.
+pub spec fn Wait.is_real(self, history: History) -> Bool {
+  history.repairs.get(Int(@repair)) is some(each)
+    and each.block == @block
+    and each.queued == @from
+    and (each.started else each.ended else history.end) == @to
 }
 
 pub spec fn are_sorted_by_start(waits: [Wait]) -> Bool {
@@ -58,17 +63,23 @@ pub spec fn never_overlap_in_a_block(needs: [Need]) -> Bool {
 }
 
 pub fn waits_in(history: History) -> List<Wait> {
-  claim are_sorted_by_start(result)
-    and every wait in result { wait_of(history, wait.repair) == wait }
+  claim are_sorted_by_start(result) and every wait in result { wait.is_real(history) }
   claim every repair: RepairId {
-    if wait_of(history, repair) is some(wait) { result.has(wait) }
+    if history.repairs.get(Int(repair)) is some(each) and each.queued is not none {
+      any wait in result { wait.repair == repair }
+    }
   }
 
   var waits = List<Wait>()
   for id: RepairId, repair in history.repairs {
     from = repair.queued else continue
-    to = repair.started else repair.ended else history.end
-    waits.push(Wait { repair: id, block: repair.block, from, to })
+    (to, ending): (Moment, Ending) = match (repair.started, repair.ended) {
+      (some(started), _) => (started, :started)
+      (none, some(canceled)) => (canceled, :canceled)
+      (none, none) => (history.end, :still_waiting)
+    }
+
+    waits.push(Wait { repair: id, block: repair.block, from, to, ending })
   }
 
   waits.sort_by_int(wait => wait.from.micros())
@@ -77,8 +88,7 @@ pub fn waits_in(history: History) -> List<Wait> {
 
 pub fn needs_in(history: History, policy: Policy, waits: [Wait]) -> List<Need> {
   proved require history.is_in_time_order()
-  proved require are_sorted_by_start(waits)
-    and every wait in waits { wait_of(history, wait.repair) == wait }
+  proved require are_sorted_by_start(waits) and every wait in waits { wait.is_real(history) }
   claim never_overlap_in_a_block(result) and every need in result { need.is_real(history, policy) }
   claim every wait in waits {
     every at: Moment {

@@ -35,10 +35,10 @@ spec fn Delay.comes_from(self, waits: [Wait], needs: [Need], runs: [Run]) -> Boo
   runs.has(@behind)
     and @behind.has(@at)
     and is_more_urgent(@margin, @behind.margin)
-    and any wait in waits {
-      wait.repair == @repair and wait.has(@at) and any need in needs {
-        need.block == wait.block and need.margin == @margin and need.has(@at)
-      }
+    and waits.has(@wait)
+    and @wait.has(@at)
+    and any need in needs {
+      need.block == @wait.block and need.margin == @margin and need.has(@at)
     }
 }
 
@@ -51,9 +51,8 @@ spec fn is_kept_or_new(
   runs: [Run],
 ) -> Bool {
   if before.get(repair) is some(was) {
-    (delay.repair, delay.margin, delay.at, delay.behind)
-      == (was.repair, was.margin, was.at, was.behind)
+    (delay.wait, delay.margin, delay.at, delay.behind) == (was.wait, was.margin, was.at, was.behind)
   } else {
-    delay.repair == repair and delay.comes_from(waits, needs, runs)
+    delay.wait.repair == repair and delay.comes_from(waits, needs, runs)
   }
 }
