@@ -32,21 +32,28 @@ pub fn cluster_of(blocks: [Str], forwards_writes: Bool = false) -> Cluster {
 
 pub fn minute(number: Int) -> Moment { Moment.epoch() + 1m * number }
 
-// Takes lines such as "5 down disk=a1" or "7 write block=x", which begin with their minute. That
-// may have seconds too, as in "7:00.4".
-pub fn log_of(lines: [Str]) -> Sheet {
+// Takes a time such as "5" for minute 5, "1h05" for minute 65, or "5:00.4" to give seconds too.
+fn time_of(written: Str) -> Text {
+  (clock, seconds) = written.cut(':')
+  var minutes = 0
+  for part in clock.split('h') {
+    minutes = 60 * minutes + (part.to_int() else panic("a line begins with its time"))
+  }
+
+  "{time.format(minute(minutes))[.."1970-01-01T00:00:".size]}{seconds else "00"}Z"
+}
+
+// Takes lines such as "5 down disk=a1" or "1h05 write block=x", which begin with their time.
+pub fn log_of(lines: [Str], name: Str = "log.csv") -> Sheet {
   columns = ["disk", "block", "repair", "source"]
   var contents = "time,event,{columns.join(",")}\n"
   for line in lines {
     words = line.words().list()
-    (minutes, seconds) = words[0].cut(':')
-    number = minutes.to_int() else panic("a line begins with its minute")
-    at = "{time.format(minute(number))[.."1970-01-01T00:00:".size]}{seconds else "00"}Z"
     cells = columns.map(column => words.filter_map(word => word.strip_prefix("{column}=")).join(""))
-    contents.add("{at},{words[1]},{cells.join(",")}\n")
+    contents.add("{time_of(words[0])},{words[1]},{cells.join(",")}\n")
   }
 
-  Sheet { name: "log.csv", contents }
+  Sheet { name, contents }
 }
 
 pub fn replayed(blocks: [Str], lines: [Str], forwards_writes: Bool = false) -> History {

@@ -1,8 +1,165 @@
-// These tests run the real main on a simulated machine.
+// These tests run the real main on a simulated machine. They're grouped by what they're about.
+//
+// A test names the lines of the report that it's about. Many then compare the whole report with a
+// file in golden/, so that nothing else can change unnoticed.
 import tasks
 import server/scenarios { CommandResult, run_command, start_command }
 import ./helpers { layout, log_of, placement_of }
 import ./model
+
+// Plays the scene on a machine that has racks.csv, placement.csv and these logs.
+fn on_machine(blocks: [Str], logs: [Sheet], scene: fn()) {
+  placement = placement_of(blocks)
+  var files: List<(Str, [u8])> = [("racks.csv", layout.bytes), ("placement.csv", placement.bytes)]
+  for log in logs { files.push((log.name, log.contents.bytes)) }
+  scenarios.run(main, autostart: false, files: files, scene)
+}
+
+// Runs the command on those files, with the logs in this order.
+fn run_on(blocks: [Str], logs: [Sheet], options: Str = "") -> CommandResult {
+  var outcome = CommandResult {}
+  on_machine(blocks, logs, () => {
+    names = logs.map(log => log.name).join(" ")
+    outcome = run_command("racks.csv placement.csv {names} {options}")
+  })
+
+  outcome
+}
+
+fn report_on(blocks: [Str], logs: [Sheet], options: Str = "") -> Text {
+  outcome = run_on(blocks, logs, options)
+  expect outcome.exit_code == 0 and outcome.stderr == ""
+  outcome.stdout
+}
+
+const golden_files: [(Str, [u8])] = embed "golden/"
+
+fn golden(name: Str) -> Text {
+  file = golden_files.first_where(each => each.0 == "{name}.txt") else panic("no such golden file")
+  file.1.utf8_lossy()
+}
+
+// ---- The outcome and the episodes ----
+
+test "a month with no failures" with scenarios {
+  expect report_on(["x a1 b1", "y a1 a2"], [log_of([])]) == """
+    2 blocks on 6 disks in 3 racks.
+    The logs have no records.
+    Below target from the start: 1 block (y)
+
+    Outcome
+    -------
+    No data was destroyed.
+    No block fell short of copies or racks.
+
+    """
+}
+
+test "unreachable data is told apart from destroyed data" with scenarios {
+  log = log_of([
+    "1 down disk=a1",
+    "2 destroyed disk=b1",
+    "3 down disk=c1",
+    "4 destroyed disk=c1",
+    "5 returned disk=c1",
+    "6 returned disk=a1",
+  ])
+  report = report_on(["x a1 b1", "y c1"], [log])
+  expect report.contains("  destroyed    1 block (y)\n  unreachable  1 block (x)\n")
+  expect report == golden("destroyed_and_unreachable")
+}
+
+test "two copies in one rack rank closer to loss than two in different racks" with scenarios {
+  log = log_of([
+    "1h00 down disk=b1",
+    "1h45 returned disk=b1",
+    "3h00 down disk=c1",
+    "3h10 returned disk=c1",
+  ])
+  report = report_on(["x a1 a2 b1", "y a1 b2 c1"], [log])
+  expect report.contains("#1 ONE RACK: block x")
+  expect report.contains("#2 DEGRADED: block y")
+  expect report == golden("one_rack_and_degraded")
+}
+
+test "the outcome warns of data that never came back, and of discounted records" with scenarios {
+  report = report_on(["x a1"], [log_of(["1 down disk=a1", "2 write block=x"])])
+  expect report.contains("No data was destroyed.")
+  expect report.contains("STILL UNREACHABLE when the logs end: 1 block (x)\n1 record didn't count.")
+}
+
+test "a block that starts on its last copy isn't passed over" with scenarios {
+  log = log_of([
+    "1 queued repair=r block=x",
+    "1 started repair=s block=y disk=a1",
+    "5 started repair=r block=x disk=b1",
+    "6 finished repair=r",
+    "9 destroyed disk=b1",
+  ])
+  report = report_on(["x a1", "y a2 b2 c2", "z c1"], [log])
+  expect report.contains("#1 LAST COPY: block x at 1970-01-01 00:09:00")
+  expect report.contains("Below target from the start: 2 blocks (x, z)")
+  expect report.contains("Left with one surviving copy, reachable or not: 2 blocks (x, z)")
+  expect report.contains("1 of 1 queued repair.")
+}
+
+test "options set the target, and the length of lists" with scenarios {
+  blocks = ["x a1 b1 b2", "y a1 b1 c1", "z a2 b1 c1"]
+  log = log_of(["1 down disk=a1", "2 down disk=a2"])
+  expect report_on(blocks, [log], "--copies 2").contains("Fell short: 1 block (x)")
+  expect report_on(blocks, [log], "--copies 2 --racks 1").contains("No block fell short")
+
+  shortened = report_on(blocks, [log], "--top 1")
+  expect shortened.contains("Fell short: 2 blocks (x and 1 more)")
+  expect shortened.ends_with("\n... and 1 more\n")
+}
+
+test "a lower target leaves out the outages that a block can spare" with scenarios {
+  log = log_of([
+    "1h00 down disk=b1",
+    "1h45 returned disk=b1",
+    "3h00 down disk=c1",
+    "3h05 down disk=b2",
+    "3h10 returned disk=c1",
+    "3h30 returned disk=b2",
+  ])
+  report = report_on(["x a1 a2 b1", "y a1 b2 c1"], [log], "--copies 2 --racks 1")
+  expect report.contains("From 1970-01-01 03:05:00 to 1970-01-01 03:10:00 (5m)")
+  expect not report.contains("block x")
+  expect report == golden("lower_target")
+}
+
+test "a name can't control the terminal" with scenarios {
+  report = report_on(["x\u{1b}[2J a1"], [log_of(["1 down disk=a1"])])
+  expect report.contains("block x\u{fffd}[2J") and not report.contains("\u{1b}")
+}
+
+test "the outcome agrees with the model" (seed: u64, length: u8) with scenarios {
+  story = model.make_story(seed, length / 2)
+  was_destroyed = [0, 1, 2, 3].any(block => story.was_destroyed(block))
+  options = if story.forwards_writes { "--forward-writes" } else { "" }
+  log = log_of(story.lines.map(line => line[..]))
+  report = report_on(story.blocks.map(block => block[..]), [log], options)
+  expect report.contains("DATA WAS DESTROYED.") == was_destroyed
+  expect report.contains("#1 DESTROYED") == was_destroyed
+}
+
+const example: [(Str, [u8])] = embed "../example/"
+
+test "the README's example" with scenarios {
+  scenarios.run(main, autostart: false, files: example, () => {
+    output = run_command("racks.csv placement.csv disks.csv writes.csv repairs.csv").stdout
+    expect output.lines().filter(line => line.contains("#")) == [
+      "#1 LAST COPY: block billing at 2026-12-09 02:25:00, for 2h 5m",
+      "#2 ONE RACK: block backups at 2026-12-21 09:00:00, for 45m",
+      "#3 DEGRADED: block photos at 2026-12-03 14:00:00, for 12m",
+      "r3 for block billing, in episode #1",
+      "r4 for block billing, in episode #1",
+    ]
+  })
+}
+
+// ---- Not yet moved to the harness above ----
 
 // Runs a test's commands on a machine with the files "racks", "placement" and "log".
 fn with_files(blocks: [Str], lines: [Str], scene: fn()) {
@@ -16,92 +173,6 @@ fn printed(options: Str = "") -> Text {
   outcome = run_command("racks placement log {options}")
   expect outcome.exit_code == 0 and outcome.stderr == ""
   outcome.stdout
-}
-
-test "a month with no failures" with scenarios {
-  with_files(["x a1 b1", "y a1 a2"], [], () => {
-    expect printed() == """
-      2 blocks on 6 disks in 3 racks.
-      The logs have no records.
-      Below target from the start: 1 block (y)
-
-      Outcome
-      -------
-      No data was destroyed.
-      No block fell short of copies or racks.
-
-      """
-  })
-}
-
-test "unreachable data is told apart from destroyed data" with scenarios {
-  lines = [
-    "1 down disk=a1",
-    "2 destroyed disk=b1",
-    "3 down disk=c1",
-    "4 destroyed disk=c1",
-    "5 returned disk=c1",
-    "6 returned disk=a1",
-  ]
-  with_files(["x a1 b1", "y c1"], lines, () => {
-    expect printed() == """
-      2 blocks on 6 disks in 3 racks.
-      6 records from 1970-01-01 00:01:00 to 1970-01-01 00:06:00 UTC.
-      Below target from the start: 1 block (y)
-
-      Outcome
-      -------
-      DATA WAS DESTROYED.
-      Blocks that fell short, by the closest that each came to loss:
-        destroyed    1 block (y)
-        unreachable  1 block (x)
-        last copy    none
-        one rack     none
-        degraded     none
-      Left with one surviving copy, reachable or not: 1 block (x)
-
-      Episodes, closest to loss first
-      -------------------------------
-      #1 DESTROYED: block y at 1970-01-01 00:04:00
-         Copies at its closest, 1970-01-01 00:04:00: none survive
-           c1 (rack c)  destroyed  down 1970-01-01 00:03:00, destroyed 1970-01-01 00:04:00, replaced 1970-01-01 00:05:00
-         Fell short: 1 block (y)
-         From 1970-01-01 00:03:00, and still short when the logs end
-
-      #2 UNREACHABLE: block x at 1970-01-01 00:02:00, for 4m
-         Copies at its closest, 1970-01-01 00:02:00: 0 usable, 1 unreachable
-           a1 (rack a)  unreachable  down 1970-01-01 00:01:00, back 1970-01-01 00:06:00
-           b1 (rack b)  destroyed    destroyed 1970-01-01 00:02:00
-         Fell short: 1 block (x)
-         From 1970-01-01 00:01:00, and still short when the logs end
-
-      """
-  })
-}
-
-test "the outcome warns of data that never came back, and of discounted records" with scenarios {
-  with_files(["x a1"], ["1 down disk=a1", "2 write block=x"], () => {
-    expect printed().contains("No data was destroyed.")
-    expect printed()
-      .contains("STILL UNREACHABLE when the logs end: 1 block (x)\n1 record didn't count.")
-  })
-}
-
-test "a block that starts on its last copy isn't passed over" with scenarios {
-  lines = [
-    "1 queued repair=r block=x",
-    "1 started repair=s block=y disk=a1",
-    "5 started repair=r block=x disk=b1",
-    "6 finished repair=r",
-    "9 destroyed disk=b1",
-  ]
-  with_files(["x a1", "y a2 b2 c2", "z c1"], lines, () => {
-    output = printed()
-    expect output.contains("#1 LAST COPY: block x at 1970-01-01 00:09:00")
-    expect output.contains("Below target from the start: 2 blocks (x, z)")
-    expect output.contains("Left with one surviving copy, reachable or not: 2 blocks (x, z)")
-    expect output.contains("1 of 1 queued repair.")
-  })
 }
 
 test "a delayed repair is shown with its episode, and the work that it waited for" with scenarios {
@@ -176,32 +247,6 @@ test "--block prints every change to one block's copies" with scenarios {
       """
     expect run_command("racks placement log --block z")
       == CommandResult { exit_code: 2, stderr: "lastcopy: --block: z isn't in the placement\n" }
-  })
-}
-
-test "options set the target, and the length of lists" with scenarios {
-  lines = ["1 down disk=a1", "2 down disk=a2"]
-  with_files(["x a1 b1 b2", "y a1 b1 c1", "z a2 b1 c1"], lines, () => {
-    expect printed("--copies 2").contains("Fell short: 1 block (x)")
-    expect printed("--copies 2 --racks 1").contains("No block fell short")
-    expect printed("--top 1").contains("Fell short: 2 blocks (x and 1 more)")
-    expect printed("--top 1").ends_with("\n... and 1 more\n")
-  })
-}
-
-test "a name can't control the terminal" with scenarios {
-  with_files(["x\u{1b}[2J a1"], ["1 down disk=a1"], () => {
-    expect printed().contains("block x\u{fffd}[2J") and not printed().contains("\u{1b}")
-  })
-}
-
-test "the outcome agrees with the model" (seed: u64, length: u8) with scenarios {
-  story = model.make_story(seed, length / 2)
-  was_destroyed = [0, 1, 2, 3].any(block => story.was_destroyed(block))
-  with_files(story.blocks.map(block => block[..]), story.lines.map(line => line[..]), () => {
-    output = printed(if story.forwards_writes { "--forward-writes" } else { "" })
-    expect output.contains("DATA WAS DESTROYED.") == was_destroyed
-    expect output.contains("#1 DESTROYED") == was_destroyed
   })
 }
 
@@ -1579,21 +1624,6 @@ test "--help lists --forward-writes, which takes no value" with scenarios {
     expect run_command("--help").stdout.contains("\n  --forward-writes  ")
     expect run_command("--forward-writes racks placement log").exit_code == 0
     expect run_command("racks placement log --forward-writes=yes").exit_code == 2
-  })
-}
-
-const example: [(Str, [u8])] = embed "../example/"
-
-test "the README's example" with scenarios {
-  scenarios.run(main, autostart: false, files: example, () => {
-    output = run_command("racks.csv placement.csv disks.csv writes.csv repairs.csv").stdout
-    expect output.lines().filter(line => line.contains("#")) == [
-      "#1 LAST COPY: block billing at 2026-12-09 02:25:00, for 2h 5m",
-      "#2 ONE RACK: block backups at 2026-12-21 09:00:00, for 45m",
-      "#3 DEGRADED: block photos at 2026-12-03 14:00:00, for 12m",
-      "r3 for block billing, in episode #1",
-      "r4 for block billing, in episode #1",
-    ]
   })
 }
 

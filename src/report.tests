@@ -175,7 +175,7 @@ test "each delayed repair is printed, with its episode" (seed: u64, length: u8, 
 
 // Each log's name is its position.
 fn sheets_of(logs: [List<Text>]) -> List<Sheet> {
-  List.filled_by(logs.size, at => Sheet { ..log_of(logs[at].map(line => line[..])), name: "{at}" })
+  List.filled_by(logs.size, at => log_of(logs[at].map(line => line[..]), "{at}"))
 }
 
 test "each write whose order is a guess is counted and listed" (seed: u64, length: u8) {
