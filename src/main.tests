@@ -159,6 +159,160 @@ test "the README's example" with scenarios {
   })
 }
 
+// ---- Stale copies ----
+
+test "a stale copy that was later destroyed says so" with scenarios {
+  log = log_of([
+    "1h00 down disk=a1",
+    "1h10 write block=x",
+    "1h20 returned disk=a1",
+    "1h30 destroyed disk=a1",
+    "3h00 destroyed disk=b1",
+  ])
+  report = report_on(["x a1 b1"], [log])
+  expect report.contains("back 1970-01-01 01:20:00, destroyed 1970-01-01 01:30:00\n")
+  expect report == golden("stale_then_destroyed")
+}
+
+test "a stale copy shows only its first destruction, however late that is" with scenarios {
+  log = log_of([
+    "1h00 down disk=a1",
+    "1h01 down disk=a2",
+    "1h02 down disk=b1",
+    "1h10 write block=x",
+    "1h20 returned disk=a1",
+    "1h21 destroyed disk=a2",
+    "1h22 returned disk=b1",
+    "2h00 down disk=a1",
+    "2h30 destroyed disk=a1",
+    "3h00 returned disk=a1",
+    "3h00 returned disk=a2",
+    "4h00 destroyed disk=a1",
+    "4h00 destroyed disk=a2",
+  ])
+  report = report_on(["x a1 a2 b1 c1"], [log])
+  expect report.contains("back 1970-01-01 01:20:00, destroyed 1970-01-01 02:30:00\n")
+  expect report.contains("destroyed 1970-01-01 01:21:00, replaced 1970-01-01 03:00:00\n")
+  expect report == golden("stale_destroyed_twice")
+}
+
+test "a stale row ends with the first loss of that copy since it went stale" with scenarios {
+  log = log_of([
+    "1 dropped block=x disk=a1",
+    "1 started repair=r block=x disk=a1",
+    "1 finished repair=r",
+    "1 down disk=a1",
+    "1 write block=x",
+    "2 returned disk=a1",
+    "3 dropped block=y disk=a1",
+    "4 corrupt block=x disk=a1",
+    "5 dropped block=x disk=a1",
+    "6 destroyed disk=a1",
+  ])
+  times = "down 1970-01-01 00:01:00, back 1970-01-01 00:02:00, destroyed 1970-01-01 00:06:00"
+  expect report_on(["x a1 b1", "y a1 b1"], [log])
+    .contains("a1 (rack a)  stale   {times}, corrupt 1970-01-01 00:04:00\n")
+}
+
+test "a drop after its block's deletion ends a stale row, and makes a write a guess"
+    with scenarios {
+  log = log_of([
+    "1h00 down disk=a1",
+    "1h10 write block=x",
+    "1h20 returned disk=a1",
+    "2h00 deleted block=x",
+    "3h00 dropped block=x disk=a1",
+  ])
+  writes = log_of(["3h00 write block=x"], "writes.csv")
+  report = report_on(["x a1 b1"], [log, writes])
+  expect report.contains("back 1970-01-01 01:20:00, dropped 1970-01-01 03:00:00\n")
+  expect report.contains("writes.csv:2  block x  taken after log.csv:6")
+  expect report == golden("dropped_after_deletion")
+}
+
+// ---- Blocks that are created, moved or deleted ----
+
+test "a created block is held to the copies that it got, until it's deleted" with scenarios {
+  log = log_of([
+    "1h00 down disk=c1",
+    "1h10 created block=z disk=a2;b2;c1",
+    "1h15 created block=y disk=a2;c1",
+    "1h20 returned disk=c1",
+    "2h00 down disk=a2",
+    "2h10 deleted block=y",
+    "2h20 write block=y",
+    "2h30 deleted block=y",
+    "3h00 deleted block=z",
+    "4h00 destroyed disk=b2",
+  ])
+  report = report_on(["x a1 b1"], [log])
+  expect report.contains("Below target from the start: 1 block (y)")
+  expect report.contains("From 1970-01-01 02:00:00 to 1970-01-01 03:00:00 (1h)")
+  expect report == golden("created_short")
+}
+
+test "a move makes no episode, and its old disk no longer matters" with scenarios {
+  log = log_of([
+    "1h00 started repair=m1 block=x disk=c1 source=a1",
+    "1h10 finished repair=m1",
+    "1h10 dropped block=x disk=a1",
+    "2h00 destroyed disk=a1",
+    "2h30 dropped block=x disk=a2",
+    "3h00 down disk=b1",
+    "3h20 returned disk=b1",
+  ])
+  report = report_on(["x a1 b1"], [log])
+  expect report.contains("#1 LAST COPY: block x at 1970-01-01 03:00:00")
+  expect not report.contains("#2")
+  expect not report.contains("a1")
+  expect report == golden("moved")
+}
+
+test "a block that was destroyed a copy at a time is reported, though it's then deleted"
+    with scenarios {
+  log = log_of([
+    "1h00 down disk=c1",
+    "1h05 write block=x",
+    "1h10 returned disk=c1",
+    "1h15 dropped block=x disk=c1",
+    "2h00 down disk=b1",
+    "2h05 started repair=r1 block=x disk=a2 source=a1",
+    "2h10 corrupt block=x disk=a1",
+    "2h20 finished repair=r1",
+    "2h30 dropped block=x disk=b1",
+    "2h40 returned disk=b1",
+    "5h00 deleted block=x",
+  ])
+  report = report_on(["x a1 b1 c1", "y a1 b2"], [log])
+  expect report.contains("Deleted: 1 block (x)")
+  expect report.contains("#1 DESTROYED: block x at 1970-01-01 02:30:00")
+  expect report == golden("destroyed_then_deleted")
+}
+
+test "a deleted block isn't still unreachable, and its timeline ends" with scenarios {
+  log = log_of(["1 down disk=a1", "2 deleted block=x", "3 destroyed disk=a1"])
+  report = report_on(["x a1"], [log])
+  expect report.contains("No data was destroyed.") and not report.contains("STILL UNREACHABLE")
+  expect report_on(["x a1"], [log], "--block x") == """
+    Copies of block x, with times in UTC:
+      start                on a1                 1 usable
+      1970-01-01 00:01:00  a1 goes down          0 usable, 1 unreachable
+      1970-01-01 00:02:00  the block is deleted
+
+    """
+}
+
+test "created and deleted blocks are cut by --top" with scenarios {
+  log = log_of([
+    "1 created block=z disk=a1;b1",
+    "2 created block=y disk=a1;b1",
+    "3 deleted block=y",
+    "4 deleted block=x",
+  ])
+  expect report_on(["x a1 b1"], [log], "--top 1")
+    .contains("UTC.\nCreated: 2 blocks (z and 1 more)\nDeleted: 2 blocks (x and 1 more)\n\n")
+}
+
 // ---- Not yet moved to the harness above ----
 
 // Runs a test's commands on a machine with the files "racks", "placement" and "log".
@@ -299,87 +453,6 @@ test "a return that names a block is refused" with scenarios {
     """
   refused = CommandResult { exit_code: 1, stderr: "lastcopy: log.csv:3: {whole_disk}\n" }
   expect_run(["x a1 b1"], [("log.csv", log)], refused)
-}
-
-test "a stale copy that was later destroyed says so" with scenarios {
-  log = """
-    2026-12-01T01:00:00Z,down,a1,,,
-    2026-12-01T01:10:00Z,write,,x,,
-    2026-12-01T01:20:00Z,returned,a1,,,
-    2026-12-01T01:30:00Z,destroyed,a1,,,
-    2026-12-01T03:00:00Z,destroyed,b1,,,
-    """
-  stdout = """
-    1 block on 5 disks in 3 racks.
-    5 records from 2026-12-01 01:00:00 to 2026-12-01 03:00:00 UTC.
-
-    Outcome
-    -------
-    DATA WAS DESTROYED.
-    Blocks that fell short, by the closest that each came to loss:
-      destroyed    1 block (x)
-      unreachable  none
-      last copy    none
-      one rack     none
-      degraded     none
-
-    Episodes, closest to loss first
-    -------------------------------
-    #1 DESTROYED: block x at 2026-12-01 03:00:00
-       Copies at its closest, 2026-12-01 03:00:00: none survive
-         a1 (rack A)  stale      down 2026-12-01 01:00:00, back 2026-12-01 01:20:00, destroyed 2026-12-01 01:30:00
-         b1 (rack B)  destroyed  destroyed 2026-12-01 03:00:00
-       Fell short: 1 block (x)
-       From 2026-12-01 01:00:00, and still short when the logs end
-
-    """
-  expect_run(["x a1 b1"], [("log.csv", log)], CommandResult { stdout })
-}
-
-test "a stale copy shows only its first destruction, however late that is" with scenarios {
-  log = """
-    2026-12-01T01:00:00Z,down,a1,,,
-    2026-12-01T01:01:00Z,down,a2,,,
-    2026-12-01T01:02:00Z,down,b1,,,
-    2026-12-01T01:10:00Z,write,,x,,
-    2026-12-01T01:20:00Z,returned,a1,,,
-    2026-12-01T01:21:00Z,destroyed,a2,,,
-    2026-12-01T01:22:00Z,returned,b1,,,
-    2026-12-01T02:00:00Z,down,a1,,,
-    2026-12-01T02:30:00Z,destroyed,a1,,,
-    2026-12-01T03:00:00Z,returned,a1,,,
-    2026-12-01T03:00:00Z,returned,a2,,,
-    2026-12-01T04:00:00Z,destroyed,a1,,,
-    2026-12-01T04:00:00Z,destroyed,a2,,,
-    """
-  stdout = """
-    1 block on 5 disks in 3 racks.
-    13 records from 2026-12-01 01:00:00 to 2026-12-01 04:00:00 UTC.
-
-    Outcome
-    -------
-    No data was destroyed.
-    Blocks that fell short, by the closest that each came to loss:
-      destroyed    none
-      unreachable  none
-      last copy    1 block (x)
-      one rack     none
-      degraded     none
-    Left with one surviving copy, reachable or not: 1 block (x)
-
-    Episodes, closest to loss first
-    -------------------------------
-    #1 LAST COPY: block x at 2026-12-01 01:02:00, for 2h 58m
-       Copies at its closest, 2026-12-01 01:10:00: 1 usable
-         c1 (rack C)  usable
-         a1 (rack A)  stale   down 2026-12-01 01:00:00, back 2026-12-01 01:20:00, destroyed 2026-12-01 02:30:00
-         a2 (rack A)  stale   down 2026-12-01 01:01:00, destroyed 2026-12-01 01:21:00, replaced 2026-12-01 03:00:00
-         b1 (rack B)  stale   down 2026-12-01 01:02:00, back 2026-12-01 01:22:00
-       Fell short: 1 block (x)
-       From 2026-12-01 01:00:00, and still short when the logs end
-
-    """
-  expect_run(["x a1 a2 b1 c1"], [("log.csv", log)], CommandResult { stdout })
 }
 
 test "a write that's taken after a return in the same second is flagged" with scenarios {
@@ -612,121 +685,6 @@ test "--block says nothing of a guess" with scenarios {
   expect_run(["x a1 b1"], logs, CommandResult { stdout }, "--block x")
 }
 
-test "a move makes no episode, and its old disk no longer matters" with scenarios {
-  log = """
-    2026-12-01T01:00:00Z,started,c1,x,m1,a1
-    2026-12-01T01:10:00Z,finished,,,m1,
-    2026-12-01T01:10:00Z,dropped,a1,x,,
-    2026-12-01T02:00:00Z,destroyed,a1,,,
-    2026-12-01T02:30:00Z,dropped,a2,x,,
-    2026-12-01T03:00:00Z,down,b1,,,
-    2026-12-01T03:20:00Z,returned,b1,,,
-    """
-  stdout = """
-    1 block on 5 disks in 3 racks.
-    7 records from 2026-12-01 01:00:00 to 2026-12-01 03:20:00 UTC.
-
-    Outcome
-    -------
-    No data was destroyed.
-    Blocks that fell short, by the closest that each came to loss:
-      destroyed    none
-      unreachable  none
-      last copy    1 block (x)
-      one rack     none
-      degraded     none
-
-    Episodes, closest to loss first
-    -------------------------------
-    #1 LAST COPY: block x at 2026-12-01 03:00:00, for 20m
-       Copies at its closest, 2026-12-01 03:00:00: 1 usable, 1 unreachable
-         c1 (rack C)  usable
-         b1 (rack B)  unreachable  down 2026-12-01 03:00:00, back 2026-12-01 03:20:00
-       Fell short: 1 block (x)
-       From 2026-12-01 03:00:00 to 2026-12-01 03:20:00 (20m)
-
-    Repairs that queued behind less urgent work
-    -------------------------------------------
-    0 of 0 queued repairs.
-
-    """
-  expect_run(["x a1 b1"], [("log.csv", log)], CommandResult { stdout })
-}
-
-test "a stale row ends with the first loss of that copy since it went stale" with scenarios {
-  lines = [
-    "1 dropped block=x disk=a1",
-    "1 started repair=r block=x disk=a1",
-    "1 finished repair=r",
-    "1 down disk=a1",
-    "1 write block=x",
-    "2 returned disk=a1",
-    "3 dropped block=y disk=a1",
-    "4 corrupt block=x disk=a1",
-    "5 dropped block=x disk=a1",
-    "6 destroyed disk=a1",
-  ]
-  times = "down 1970-01-01 00:01:00, back 1970-01-01 00:02:00, destroyed 1970-01-01 00:06:00"
-  with_files(["x a1 b1", "y a1 b1"], lines, () => {
-    expect printed().contains("a1 (rack a)  stale   {times}, corrupt 1970-01-01 00:04:00\n")
-  })
-}
-
-test "a block that was destroyed a copy at a time is reported, though it's then deleted"
-    with scenarios {
-  log = """
-    2026-12-01T01:00:00Z,down,c1,,,
-    2026-12-01T01:05:00Z,write,,x,,
-    2026-12-01T01:10:00Z,returned,c1,,,
-    2026-12-01T01:15:00Z,dropped,c1,x,,
-    2026-12-01T02:00:00Z,down,b1,,,
-    2026-12-01T02:05:00Z,started,a2,x,r1,a1
-    2026-12-01T02:10:00Z,corrupt,a1,x,,
-    2026-12-01T02:20:00Z,finished,,,r1,
-    2026-12-01T02:30:00Z,dropped,b1,x,,
-    2026-12-01T02:40:00Z,returned,b1,,,
-    2026-12-01T05:00:00Z,deleted,,x,,
-    """
-  stdout = """
-    2 blocks on 5 disks in 3 racks.
-    11 records from 2026-12-01 01:00:00 to 2026-12-01 05:00:00 UTC.
-    Deleted: 1 block (x)
-
-    Outcome
-    -------
-    DATA WAS DESTROYED.
-    Blocks that fell short, by the closest that each came to loss:
-      destroyed    1 block (x)
-      unreachable  none
-      last copy    none
-      one rack     none
-      degraded     none
-    1 record didn't count. See the last section.
-
-    Episodes, closest to loss first
-    -------------------------------
-    #1 DESTROYED: block x at 2026-12-01 02:30:00
-       Copies at its closest, 2026-12-01 02:30:00: none survive
-         c1 (rack C)  stale      down 2026-12-01 01:00:00, back 2026-12-01 01:10:00, dropped 2026-12-01 01:15:00
-         a1 (rack A)  destroyed  copy of x corrupt 2026-12-01 02:10:00
-         b1 (rack B)  destroyed  copy of x dropped 2026-12-01 02:30:00
-       Other failures in this episode:
-         b1 (rack B)  down 2026-12-01 02:00:00, back 2026-12-01 02:40:00
-       Fell short: 1 block (x)
-       From 2026-12-01 01:00:00 to 2026-12-01 05:00:00 (4h)
-
-    Repairs that queued behind less urgent work
-    -------------------------------------------
-    0 of 0 queued repairs.
-
-    Finished repairs and writes that didn't count
-    ---------------------------------------------
-    log.csv:9  block x  the repair's source was destroyed before it finished
-
-    """
-  expect_run(["x a1 b1 c1", "y a1 b2"], [("log.csv", log)], CommandResult { stdout })
-}
-
 test "a write ties with a corrupt copy but not a deletion, and a drop spares its target"
     with scenarios {
   writes = """
@@ -794,20 +752,6 @@ test "a write ties with a corrupt copy but not a deletion, and a drop spares its
   )
 }
 
-test "a deleted block isn't still unreachable, and its timeline ends" with scenarios {
-  with_files(["x a1"], ["1 down disk=a1", "2 deleted block=x", "3 destroyed disk=a1"], () => {
-    output = printed()
-    expect output.contains("No data was destroyed.") and not output.contains("STILL UNREACHABLE")
-    expect printed("--block x") == """
-      Copies of block x, with times in UTC:
-        start                on a1                 1 usable
-        1970-01-01 00:01:00  a1 goes down          0 usable, 1 unreachable
-        1970-01-01 00:02:00  the block is deleted
-
-      """
-  })
-}
-
 test "a repair that waits for a deleted block's repair is delayed" with scenarios {
   log = """
     2026-12-01T01:00:00Z,destroyed,a1,,,
@@ -865,56 +809,6 @@ test "a repair that waits for a deleted block's repair is delayed" with scenario
   expect_run(["x a1 b1", "y a1 b2", "z a1 b1"], [("log.csv", log)], CommandResult { stdout })
 }
 
-test "a created block is held to the copies that it got, until it's deleted" with scenarios {
-  log = """
-    2026-12-01T01:00:00Z,down,c1,,,
-    2026-12-01T01:10:00Z,created,a2;b2;c1,z,,
-    2026-12-01T01:15:00Z,created,a2;c1,y,,
-    2026-12-01T01:20:00Z,returned,c1,,,
-    2026-12-01T02:00:00Z,down,a2,,,
-    2026-12-01T02:10:00Z,deleted,,y,,
-    2026-12-01T02:20:00Z,write,,y,,
-    2026-12-01T02:30:00Z,deleted,,y,,
-    2026-12-01T03:00:00Z,deleted,,z,,
-    2026-12-01T04:00:00Z,destroyed,b2,,,
-    """
-  stdout = """
-    3 blocks on 5 disks in 3 racks.
-    10 records from 2026-12-01 01:00:00 to 2026-12-01 04:00:00 UTC.
-    Created: 2 blocks (z, y)
-    Deleted: 2 blocks (z, y)
-    Below target from the start: 1 block (y)
-
-    Outcome
-    -------
-    No data was destroyed.
-    Blocks that fell short, by the closest that each came to loss:
-      destroyed    none
-      unreachable  1 block (y)
-      last copy    1 block (z)
-      one rack     none
-      degraded     none
-    Left with one surviving copy, reachable or not: 1 block (y)
-    3 records didn't count. See the last section.
-
-    Episodes, closest to loss first
-    -------------------------------
-    #1 UNREACHABLE: block y at 2026-12-01 02:00:00, for 10m
-       Copies at its closest, 2026-12-01 02:00:00: 0 usable, 1 unreachable
-         a2 (rack A)  unreachable  down 2026-12-01 02:00:00
-       Fell short: 2 blocks (y, z)
-       From 2026-12-01 02:00:00 to 2026-12-01 03:00:00 (1h)
-
-    Finished repairs and writes that didn't count
-    ---------------------------------------------
-    log.csv:3  block z  a disk was out of service when the block was created
-    log.csv:4  block y  a disk was out of service when the block was created
-    log.csv:8  block y  the block had been deleted
-
-    """
-  expect_run(["x a1 b1"], [("log.csv", log)], CommandResult { stdout })
-}
-
 test "--block shows a block's creation, its lost copies and its deletion" with scenarios {
   log = """
     2026-12-01T01:00:00Z,created,b2;a1;c1,y,,
@@ -952,19 +846,6 @@ test "--block names only the disks that got a new block" with scenarios {
         """
     },
   )
-}
-
-test "created and deleted blocks are cut by --top" with scenarios {
-  lines = [
-    "1 created block=z disk=a1;b1",
-    "2 created block=y disk=a1;b1",
-    "3 deleted block=y",
-    "4 deleted block=x",
-  ]
-  with_files(["x a1 b1"], lines, () => {
-    expect printed("--top 1")
-      .contains("UTC.\nCreated: 2 blocks (z and 1 more)\nDeleted: 2 blocks (x and 1 more)\n\n")
-  })
 }
 
 test "a write before its block's creation is refused" with scenarios {
@@ -1245,55 +1126,6 @@ test "a forwarded write that ties with a repair's start is a guess" with scenari
     CommandResult { stdout },
     "--forward-writes",
   )
-}
-
-test "a drop after its block's deletion ends a stale row, and makes a write a guess"
-    with scenarios {
-  log = """
-    2026-12-01T01:00:00Z,down,a1,,,
-    2026-12-01T01:10:00Z,write,,x,,
-    2026-12-01T01:20:00Z,returned,a1,,,
-    2026-12-01T02:00:00Z,deleted,,x,,
-    2026-12-01T03:00:00Z,dropped,a1,x,,
-    """
-  writes = "2026-12-01T03:00:00Z,write,,x,,"
-  stdout = """
-    1 block on 5 disks in 3 racks.
-    6 records from 2026-12-01 01:00:00 to 2026-12-01 03:00:00 UTC.
-    Deleted: 1 block (x)
-
-    Outcome
-    -------
-    No data was destroyed.
-    Blocks that fell short, by the closest that each came to loss:
-      destroyed    none
-      unreachable  none
-      last copy    1 block (x)
-      one rack     none
-      degraded     none
-    Left with one surviving copy, reachable or not: 1 block (x)
-    The order of 1 write is a guess, which may change this outcome.
-    1 record didn't count. See the last section.
-
-    Episodes, closest to loss first
-    -------------------------------
-    #1 LAST COPY: block x at 2026-12-01 01:00:00, for 1h
-       Copies at its closest, 2026-12-01 01:10:00: 1 usable
-         b1 (rack B)  usable
-         a1 (rack A)  stale   down 2026-12-01 01:00:00, back 2026-12-01 01:20:00, dropped 2026-12-01 03:00:00
-       Fell short: 1 block (x)
-       From 2026-12-01 01:00:00 to 2026-12-01 02:00:00 (1h)
-
-    Writes whose order is a guess
-    -----------------------------
-    writes.csv:2  block x  taken after log.csv:6
-
-    Finished repairs and writes that didn't count
-    ---------------------------------------------
-    writes.csv:2  block x  the block had been deleted
-
-    """
-  expect_run(["x a1 b1"], [("log.csv", log), ("writes.csv", writes)], CommandResult { stdout })
 }
 
 test "a write with a fraction ties with an outage that's logged in whole seconds" with scenarios {
