@@ -313,6 +313,181 @@ test "created and deleted blocks are cut by --top" with scenarios {
     .contains("UTC.\nCreated: 2 blocks (z and 1 more)\nDeleted: 2 blocks (x and 1 more)\n\n")
 }
 
+// ---- Spoiled repairs and forwarded writes ----
+
+test "a repair doesn't count if its target was down at its start, or it had no source"
+    with scenarios {
+  log = log_of([
+    "1h00 destroyed disk=a1",
+    "1h05 down disk=c1",
+    "1h10 started repair=r1 block=x disk=c1 source=b1",
+    "1h15 returned disk=c1",
+    "1h20 finished repair=r1",
+    "2h00 down disk=b1",
+    "2h10 started repair=r2 block=x disk=a2",
+    "2h20 finished repair=r2",
+  ])
+  report = report_on(["x a1 b1"], [log])
+  expect report.contains("log.csv:6  block x  the repair's target was out of service")
+  expect report.contains("log.csv:9  block x  the repair had no usable source")
+  expect report == golden("no_source_or_target")
+}
+
+test "a write spoils a repair, unless it's forwarded" with scenarios {
+  log = log_of([
+    "1h00 destroyed disk=a1",
+    "1h10 started repair=r1 block=x disk=c1 source=b1",
+    "1h20 write block=x",
+    "1h30 finished repair=r1",
+    "3h00 destroyed disk=b1",
+    "4h00 write block=x",
+  ])
+  spoiled = report_on(["x a1 b1"], [log])
+  expect spoiled.contains("log.csv:5  block x  the block was written while the repair ran")
+  expect spoiled == golden("write_not_forwarded")
+
+  forwarded = report_on(["x a1 b1"], [log], "--forward-writes")
+  expect not forwarded.contains("didn't count")
+  expect forwarded == golden("write_forwarded")
+}
+
+test "a forwarded write that a target misses spoils no later repair onto it" with scenarios {
+  log = log_of([
+    "1h00 destroyed disk=a1",
+    "1h10 started repair=r1 block=x disk=c1 source=b1",
+    "1h15 down disk=c1",
+    "1h16 write block=x",
+    "1h20 returned disk=c1",
+    "1h25 started repair=r2 block=x disk=c1 source=b1",
+    "1h30 write block=x",
+    "1h40 finished repair=r1",
+    "1h45 write block=x",
+    "1h50 finished repair=r2",
+  ])
+  report = report_on(["x a1 b1"], [log], "--forward-writes")
+  expect report.contains("1 record didn't count.")
+  expect report.contains("log.csv:9  block x  the block was written while the repair ran")
+  expect report == golden("forwarded_write_missed")
+}
+
+test "forwarding saves no repair that's canceled, or loses its source or target" with scenarios {
+  log = log_of([
+    "1h00 started repair=r1 block=x disk=c1 source=a1",
+    "1h00 started repair=r2 block=x disk=a2 source=b1",
+    "1h00 started repair=r3 block=x disk=b2 source=b1",
+    "1h10 write block=x",
+    "1h20 destroyed disk=a1",
+    "1h25 destroyed disk=a2",
+    "1h30 finished repair=r1",
+    "1h40 finished repair=r2",
+    "1h50 canceled repair=r3",
+  ])
+  report = report_on(["x a1 b1"], [log], "--forward-writes")
+  expect report.contains("log.csv:8  block x  the repair's source was destroyed")
+  expect report.contains("log.csv:9  block x  the repair's target was destroyed")
+  expect report == golden("forwarded_but_spoiled")
+}
+
+test "a write that finds no usable copy fails, even if a repair could take it" with scenarios {
+  log = log_of([
+    "1h00 destroyed disk=a1",
+    "1h10 started repair=r1 block=x disk=c1 source=b1",
+    "1h20 down disk=b1",
+    "1h25 write block=x",
+    "1h30 returned disk=b1",
+    "1h35 write block=x",
+    "1h40 finished repair=r1",
+  ])
+  report = report_on(["x a1 b1"], [log], "--forward-writes")
+  expect report.contains("log.csv:5  block x  no copy was reachable to store the write")
+  expect report == golden("forwarded_write_failed")
+}
+
+// ---- Delayed repairs ----
+
+test "a delayed repair is shown with its episode, and the work that it waited for" with scenarios {
+  log = log_of([
+    "0 down disk=a1",
+    "1 returned disk=a1",
+    "2 destroyed disk=a1",
+    "3 queued repair=r1 block=y",
+    "3 queued repair=r2 block=x",
+    "5 started repair=r1 block=y disk=a2",
+    "7 write block=y",
+    "9 finished repair=r1",
+  ])
+  expect report_on(["x a1 b1", "y a1 b1 c1"], [log]).cut_text("\nRepairs that").1 == """
+     queued behind less urgent work
+    -------------------------------------------
+    1 of 2 queued repairs.
+
+    r2 for block x, in episode #1
+       Queued 1970-01-01 00:03:00, and was still waiting after 6m
+       Behind less urgent work for 4m; 1 less urgent repair started ahead of it
+       At its most urgent, 1970-01-01 00:05:00:
+         waiting  r2 for block x  1 usable
+         running  r1 for block y  2 usable in 2 racks
+
+    Finished repairs and writes that didn't count
+    ---------------------------------------------
+    log.csv:9  block y  the block was written while the repair ran
+
+    """
+}
+
+test "a delayed repair's wait ends when it starts or is canceled" with scenarios {
+  (ending, outcome) =
+    each(("started repair=r block=x disk=c1", "started"), ("canceled repair=r", "was canceled"))
+  log = log_of([
+    "1 destroyed disk=a1",
+    "2 queued repair=r block=x",
+    "3 started repair=s block=y disk=a2",
+    "6 {ending}",
+    "9 finished repair=s",
+  ])
+  expect report_on(["x a1 b1", "y a1 b1 c1"], [log])
+    .contains("Queued 1970-01-01 00:02:00, and {outcome} after 4m\n")
+}
+
+test "a repair's delay adds up over the shortages that it waits through" with scenarios {
+  log = log_of([
+    "50 started repair=m1 block=y disk=b1 source=a2",
+    "1h00 down disk=a1",
+    "1h01 queued repair=r1 block=x",
+    "1h10 returned disk=a1",
+    "1h20 canceled repair=m1",
+    "2h00 down disk=a1",
+    "2h01 queued repair=r2 block=x",
+    "2h05 started repair=m2 block=y disk=b1 source=a2",
+    "2h08 started repair=m3 block=y disk=b1 source=b2",
+    "2h10 canceled repair=m2",
+    "2h12 canceled repair=r1",
+    "2h20 returned disk=a1",
+    "2h30 canceled repair=m3",
+  ])
+  report = report_on(["x a1 b1", "y a2 b2 c1"], [log])
+  expect report.contains("r1 for block x, in episode #2")
+  expect report.contains("Behind less urgent work for 16m; 2 less urgent repairs started")
+  expect report == golden("delayed_twice")
+}
+
+test "a repair that waits for a deleted block's repair is delayed" with scenarios {
+  log = log_of([
+    "1h00 destroyed disk=a1",
+    "1h05 started repair=r1 block=x disk=a2 source=b1",
+    "1h06 queued repair=r2 block=y",
+    "1h07 queued repair=r3 block=z",
+    "1h10 deleted block=z",
+    "1h20 deleted block=x",
+    "1h50 finished repair=r1",
+    "1h50 started repair=r2 block=y disk=a2 source=b2",
+    "2h00 finished repair=r2",
+  ])
+  report = report_on(["x a1 b1", "y a1 b2", "z a1 b1"], [log])
+  expect report.contains("running  r1 for block x  deleted")
+  expect report == golden("delayed_by_deleted")
+}
+
 // ---- Not yet moved to the harness above ----
 
 // Runs a test's commands on a machine with the files "racks", "placement" and "log".
@@ -327,53 +502,6 @@ fn printed(options: Str = "") -> Text {
   outcome = run_command("racks placement log {options}")
   expect outcome.exit_code == 0 and outcome.stderr == ""
   outcome.stdout
-}
-
-test "a delayed repair is shown with its episode, and the work that it waited for" with scenarios {
-  lines = [
-    "0 down disk=a1",
-    "1 returned disk=a1",
-    "2 destroyed disk=a1",
-    "3 queued repair=r1 block=y",
-    "3 queued repair=r2 block=x",
-    "5 started repair=r1 block=y disk=a2",
-    "7 write block=y",
-    "9 finished repair=r1",
-  ]
-  with_files(["x a1 b1", "y a1 b1 c1"], lines, () => {
-    expect printed().cut_text("\nRepairs that").1 == """
-       queued behind less urgent work
-      -------------------------------------------
-      1 of 2 queued repairs.
-
-      r2 for block x, in episode #1
-         Queued 1970-01-01 00:03:00, and was still waiting after 6m
-         Behind less urgent work for 4m; 1 less urgent repair started ahead of it
-         At its most urgent, 1970-01-01 00:05:00:
-           waiting  r2 for block x  1 usable
-           running  r1 for block y  2 usable in 2 racks
-
-      Finished repairs and writes that didn't count
-      ---------------------------------------------
-      log:9  block y  the block was written while the repair ran
-
-      """
-  })
-}
-
-test "a delayed repair's wait ends when it starts or is canceled" with scenarios {
-  (ending, outcome) =
-    each(("started repair=r block=x disk=c1", "started"), ("canceled repair=r", "was canceled"))
-  lines = [
-    "1 destroyed disk=a1",
-    "2 queued repair=r block=x",
-    "3 started repair=s block=y disk=a2",
-    "6 {ending}",
-    "9 finished repair=s",
-  ]
-  with_files(["x a1 b1", "y a1 b1 c1"], lines.map(line => line[..]), () => {
-    expect printed().contains("Queued 1970-01-01 00:02:00, and {outcome} after 4m\n")
-  })
 }
 
 test "--block prints every change to one block's copies" with scenarios {
@@ -752,63 +880,6 @@ test "a write ties with a corrupt copy but not a deletion, and a drop spares its
   )
 }
 
-test "a repair that waits for a deleted block's repair is delayed" with scenarios {
-  log = """
-    2026-12-01T01:00:00Z,destroyed,a1,,,
-    2026-12-01T01:05:00Z,started,a2,x,r1,b1
-    2026-12-01T01:06:00Z,queued,,y,r2,
-    2026-12-01T01:07:00Z,queued,,z,r3,
-    2026-12-01T01:10:00Z,deleted,,z,,
-    2026-12-01T01:20:00Z,deleted,,x,,
-    2026-12-01T01:50:00Z,finished,,,r1,
-    2026-12-01T01:50:00Z,started,a2,y,r2,b2
-    2026-12-01T02:00:00Z,finished,,,r2,
-    """
-  stdout = """
-    3 blocks on 5 disks in 3 racks.
-    9 records from 2026-12-01 01:00:00 to 2026-12-01 02:00:00 UTC.
-    Deleted: 2 blocks (x, z)
-
-    Outcome
-    -------
-    No data was destroyed.
-    Blocks that fell short, by the closest that each came to loss:
-      destroyed    none
-      unreachable  none
-      last copy    3 blocks (x, y, z)
-      one rack     none
-      degraded     none
-    Left with one surviving copy, reachable or not: 3 blocks (x, y, z)
-    1 record didn't count. See the last section.
-
-    Episodes, closest to loss first
-    -------------------------------
-    #1 LAST COPY: block y at 2026-12-01 01:00:00, for 1h
-       Copies at its closest, 2026-12-01 01:00:00: 1 usable
-         b2 (rack B)  usable
-         a1 (rack A)  destroyed  destroyed 2026-12-01 01:00:00
-       Fell short: 3 blocks (y, x, z)
-       From 2026-12-01 01:00:00 to 2026-12-01 02:00:00 (1h)
-
-    Repairs that queued behind less urgent work
-    -------------------------------------------
-    1 of 2 queued repairs.
-
-    r2 for block y, in episode #1
-       Queued 2026-12-01 01:06:00, and started after 44m
-       Behind less urgent work for 30m; 0 less urgent repairs started ahead of it
-       At its most urgent, 2026-12-01 01:20:00:
-         waiting  r2 for block y  1 usable
-         running  r1 for block x  deleted
-
-    Finished repairs and writes that didn't count
-    ---------------------------------------------
-    log.csv:8  block x  the block had been deleted
-
-    """
-  expect_run(["x a1 b1", "y a1 b2", "z a1 b1"], [("log.csv", log)], CommandResult { stdout })
-}
-
 test "--block shows a block's creation, its lost copies and its deletion" with scenarios {
   log = """
     2026-12-01T01:00:00Z,created,b2;a1;c1,y,,
@@ -866,95 +937,6 @@ test "a deleted block's name can't be used again" with scenarios {
   expect_run(["x a1 b1"], [("log.csv", log)], CommandResult { exit_code: 1, stderr })
 }
 
-test "a write spoils a repair, unless it's forwarded" with scenarios {
-  log = """
-    2026-12-01T01:00:00Z,destroyed,a1,,,
-    2026-12-01T01:10:00Z,started,c1,x,r1,b1
-    2026-12-01T01:20:00Z,write,,x,,
-    2026-12-01T01:30:00Z,finished,,,r1,
-    2026-12-01T03:00:00Z,destroyed,b1,,,
-    2026-12-01T04:00:00Z,write,,x,,
-    """
-  forwarded = """
-    1 block on 5 disks in 3 racks.
-    6 records from 2026-12-01 01:00:00 to 2026-12-01 04:00:00 UTC.
-
-    Outcome
-    -------
-    No data was destroyed.
-    Blocks that fell short, by the closest that each came to loss:
-      destroyed    none
-      unreachable  none
-      last copy    1 block (x)
-      one rack     none
-      degraded     none
-    Left with one surviving copy, reachable or not: 1 block (x)
-
-    Episodes, closest to loss first
-    -------------------------------
-    #1 LAST COPY: block x at 2026-12-01 03:00:00, for 1h
-       Copies at its closest, 2026-12-01 03:00:00: 1 usable
-         c1 (rack C)  usable
-         b1 (rack B)  destroyed  destroyed 2026-12-01 03:00:00
-       Fell short: 1 block (x)
-       From 2026-12-01 03:00:00, and still short when the logs end
-
-    #2 LAST COPY: block x at 2026-12-01 01:00:00, for 30m
-       Copies at its closest, 2026-12-01 01:00:00: 1 usable
-         b1 (rack B)  usable
-         a1 (rack A)  destroyed  destroyed 2026-12-01 01:00:00
-       Fell short: 1 block (x)
-       From 2026-12-01 01:00:00 to 2026-12-01 01:30:00 (30m)
-
-    Repairs that queued behind less urgent work
-    -------------------------------------------
-    0 of 0 queued repairs.
-
-    """
-  expect_run(
-    ["x a1 b1"],
-    [("log.csv", log)],
-    CommandResult { stdout: forwarded },
-    "--forward-writes",
-  )
-
-  spoiled = """
-    1 block on 5 disks in 3 racks.
-    6 records from 2026-12-01 01:00:00 to 2026-12-01 04:00:00 UTC.
-
-    Outcome
-    -------
-    DATA WAS DESTROYED.
-    Blocks that fell short, by the closest that each came to loss:
-      destroyed    1 block (x)
-      unreachable  none
-      last copy    none
-      one rack     none
-      degraded     none
-    2 records didn't count. See the last section.
-
-    Episodes, closest to loss first
-    -------------------------------
-    #1 DESTROYED: block x at 2026-12-01 03:00:00
-       Copies at its closest, 2026-12-01 03:00:00: none survive
-         a1 (rack A)  destroyed  destroyed 2026-12-01 01:00:00
-         b1 (rack B)  destroyed  destroyed 2026-12-01 03:00:00
-       Fell short: 1 block (x)
-       From 2026-12-01 01:00:00, and still short when the logs end
-
-    Repairs that queued behind less urgent work
-    -------------------------------------------
-    0 of 0 queued repairs.
-
-    Finished repairs and writes that didn't count
-    ---------------------------------------------
-    log.csv:5  block x  the block was written while the repair ran
-    log.csv:7  block x  the block had been destroyed
-
-    """
-  expect_run(["x a1 b1"], [("log.csv", log)], CommandResult { stdout: spoiled })
-}
-
 test "--block shows each repair that kept up with writes, from its finish" with scenarios {
   log = """
     2026-12-01T01:00:00Z,destroyed,a1,,,
@@ -980,103 +962,6 @@ test "--block shows each repair that kept up with writes, from its finish" with 
     CommandResult { stdout },
     "--forward-writes --block x",
   )
-}
-
-test "forwarding saves no repair that's canceled, or loses its source or target" with scenarios {
-  log = """
-    2026-12-01T01:00:00Z,started,c1,x,r1,a1
-    2026-12-01T01:00:00Z,started,a2,x,r2,b1
-    2026-12-01T01:00:00Z,started,b2,x,r3,b1
-    2026-12-01T01:10:00Z,write,,x,,
-    2026-12-01T01:20:00Z,destroyed,a1,,,
-    2026-12-01T01:25:00Z,destroyed,a2,,,
-    2026-12-01T01:30:00Z,finished,,,r1,
-    2026-12-01T01:40:00Z,finished,,,r2,
-    2026-12-01T01:50:00Z,canceled,,,r3,
-    """
-  stdout = """
-    1 block on 5 disks in 3 racks.
-    9 records from 2026-12-01 01:00:00 to 2026-12-01 01:50:00 UTC.
-
-    Outcome
-    -------
-    No data was destroyed.
-    Blocks that fell short, by the closest that each came to loss:
-      destroyed    none
-      unreachable  none
-      last copy    1 block (x)
-      one rack     none
-      degraded     none
-    Left with one surviving copy, reachable or not: 1 block (x)
-    2 records didn't count. See the last section.
-
-    Episodes, closest to loss first
-    -------------------------------
-    #1 LAST COPY: block x at 2026-12-01 01:20:00, for 30m
-       Copies at its closest, 2026-12-01 01:20:00: 1 usable
-         b1 (rack B)  usable
-         a1 (rack A)  destroyed  destroyed 2026-12-01 01:20:00
-       Fell short: 1 block (x)
-       From 2026-12-01 01:20:00, and still short when the logs end
-
-    Repairs that queued behind less urgent work
-    -------------------------------------------
-    0 of 0 queued repairs.
-
-    Finished repairs and writes that didn't count
-    ---------------------------------------------
-    log.csv:8  block x  the repair's source was destroyed before it finished
-    log.csv:9  block x  the repair's target was destroyed before it finished
-
-    """
-  expect_run(["x a1 b1"], [("log.csv", log)], CommandResult { stdout }, "--forward-writes")
-}
-
-test "a write that finds no usable copy fails, even if a repair could take it" with scenarios {
-  log = """
-    2026-12-01T01:00:00Z,destroyed,a1,,,
-    2026-12-01T01:10:00Z,started,c1,x,r1,b1
-    2026-12-01T01:20:00Z,down,b1,,,
-    2026-12-01T01:25:00Z,write,,x,,
-    2026-12-01T01:30:00Z,returned,b1,,,
-    2026-12-01T01:35:00Z,write,,x,,
-    2026-12-01T01:40:00Z,finished,,,r1,
-    """
-  stdout = """
-    1 block on 5 disks in 3 racks.
-    7 records from 2026-12-01 01:00:00 to 2026-12-01 01:40:00 UTC.
-
-    Outcome
-    -------
-    No data was destroyed.
-    Blocks that fell short, by the closest that each came to loss:
-      destroyed    none
-      unreachable  1 block (x)
-      last copy    none
-      one rack     none
-      degraded     none
-    Left with one surviving copy, reachable or not: 1 block (x)
-    1 record didn't count. See the last section.
-
-    Episodes, closest to loss first
-    -------------------------------
-    #1 UNREACHABLE: block x at 2026-12-01 01:20:00, for 10m
-       Copies at its closest, 2026-12-01 01:20:00: 0 usable, 1 unreachable
-         a1 (rack A)  destroyed    destroyed 2026-12-01 01:00:00
-         b1 (rack B)  unreachable  down 2026-12-01 01:20:00, back 2026-12-01 01:30:00
-       Fell short: 1 block (x)
-       From 2026-12-01 01:00:00 to 2026-12-01 01:40:00 (40m)
-
-    Repairs that queued behind less urgent work
-    -------------------------------------------
-    0 of 0 queued repairs.
-
-    Finished repairs and writes that didn't count
-    ---------------------------------------------
-    log.csv:5  block x  no copy was reachable to store the write
-
-    """
-  expect_run(["x a1 b1"], [("log.csv", log)], CommandResult { stdout }, "--forward-writes")
 }
 
 test "a forwarded write that ties with a repair's start is a guess" with scenarios {

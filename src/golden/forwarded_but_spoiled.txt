@@ -1,0 +1,32 @@
+1 block on 6 disks in 3 racks.
+9 records from 1970-01-01 01:00:00 to 1970-01-01 01:50:00 UTC.
+
+Outcome
+-------
+No data was destroyed.
+Blocks that fell short, by the closest that each came to loss:
+  destroyed    none
+  unreachable  none
+  last copy    1 block (x)
+  one rack     none
+  degraded     none
+Left with one surviving copy, reachable or not: 1 block (x)
+2 records didn't count. See the last section.
+
+Episodes, closest to loss first
+-------------------------------
+#1 LAST COPY: block x at 1970-01-01 01:20:00, for 30m
+   Copies at its closest, 1970-01-01 01:20:00: 1 usable
+     b1 (rack b)  usable
+     a1 (rack a)  destroyed  destroyed 1970-01-01 01:20:00
+   Fell short: 1 block (x)
+   From 1970-01-01 01:20:00, and still short when the logs end
+
+Repairs that queued behind less urgent work
+-------------------------------------------
+0 of 0 queued repairs.
+
+Finished repairs and writes that didn't count
+---------------------------------------------
+log.csv:8  block x  the repair's source was destroyed before it finished
+log.csv:9  block x  the repair's target was destroyed before it finished
