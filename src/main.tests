@@ -488,6 +488,129 @@ test "a repair that waits for a deleted block's repair is delayed" with scenario
   expect report == golden("delayed_by_deleted")
 }
 
+// ---- Writes whose order is a guess ----
+
+test "a write in the second of a return is flagged, whichever log is named first" with scenarios {
+  disks =
+    log_of(["1h00 down disk=a1", "2h00 returned disk=a1", "3h00 destroyed disk=b1"], "disks.csv")
+  writes = log_of(["2h00 write block=x"], "writes.csv")
+  after = report_on(["x a1 b1"], [disks, writes])
+  expect after.contains("No data was destroyed.")
+  expect after.contains("writes.csv:2  block x  taken after disks.csv:3")
+  expect after == golden("guess_after_return")
+
+  before = report_on(["x a1 b1"], [writes, disks])
+  expect before.contains("DATA WAS DESTROYED.")
+  expect before.contains("writes.csv:2  block x  taken before disks.csv:3")
+  expect before == golden("guess_before_return")
+}
+
+test "guesses are cut by --top, and come just before the records that didn't count" with scenarios {
+  repairs = log_of(
+    [
+      "2h00 started repair=r1 block=x disk=c1 source=b1",
+      "2h10 finished repair=r1",
+      "3h00 started repair=r2 block=y disk=b2 source=c1",
+      "3h10 finished repair=r2",
+    ],
+    "repairs.csv",
+  )
+  writes = log_of(["2h00 write block=x", "3h10 write block=y"], "writes.csv")
+  disks =
+    log_of(["1h00 destroyed disk=a1", "2h00 down disk=b1", "2h01 returned disk=b1"], "disks.csv")
+  report = report_on(["x a1 b1", "y a1 c1"], [repairs, writes, disks], "--top 1")
+  expect report.contains("taken after repairs.csv:2\n... and 1 more\n\nFinished repairs and writes")
+  expect report == golden("guesses_cut")
+}
+
+test "a write doesn't tie with its own log, a stale or unrelated disk, or a queued repair"
+    with scenarios {
+  disks = log_of(
+    [
+      "1h00 down disk=a1",
+      "1h00 write block=x",
+      "2h00 returned disk=a1",
+      "3h00 down disk=c1",
+      "4h00 down disk=b1",
+      "5h00 returned disk=b1",
+    ],
+    "disks.csv",
+  )
+  other =
+    log_of(["2h00 write block=x", "3h00 write block=x", "5h00:00.5 write block=x"], "other.csv")
+  repairs = log_of(["3h00 queued repair=r1 block=x", "6h00 canceled repair=r1"], "repairs.csv")
+  report = report_on(["x a1 b1"], [disks, other, repairs])
+
+  // Of the four writes, only the last is in the second of a record that bears on it.
+  expect report.contains("The order of 1 write is a guess")
+  expect report.contains("other.csv:4  block x  taken after disks.csv:7")
+  expect report == golden("near_ties")
+}
+
+test "a write ties with a corrupt copy but not a deletion, and a drop spares its target"
+    with scenarios {
+  writes = log_of(["1h00 write block=y", "1h30 write block=x", "4h00 write block=x"], "writes.csv")
+  copies = log_of(
+    [
+      "1h00 corrupt block=y disk=b1",
+      "1h00 started repair=r1 block=y disk=b1 source=a1",
+      "1h30 corrupt block=x disk=b1",
+      "1h40 dropped block=y disk=b1",
+      "2h00 finished repair=r1",
+      "2h30 down disk=a1",
+      "2h35 returned disk=a1",
+      "4h00 deleted block=x",
+    ],
+    "copies.csv",
+  )
+  report = report_on(["x a1 b1", "y a1 b1"], [writes, copies])
+  expect report.contains("The order of 2 writes is a guess")
+  expect report.contains("writes.csv:3  block x  taken before copies.csv:4")
+
+  // The repair onto b1 counts, though b1's copy was dropped while it ran.
+  expect not report.contains("didn't count")
+  expect report == golden("guess_at_corruption")
+}
+
+test "a write with a fraction ties with an outage that's logged in whole seconds" with scenarios {
+  disks =
+    log_of(["1h00 down disk=a1", "2h00 destroyed disk=b1", "3h00 returned disk=a1"], "disks.csv")
+  writes = log_of(["1h00:00.4 write block=x"], "writes.csv")
+  report = report_on(["x a1 b1"], [disks, writes])
+  expect report.contains("writes.csv:2  block x  taken after disks.csv:2")
+  expect report == golden("guess_with_fraction")
+}
+
+test "a write ties within its printed second, and never with the next" with scenarios {
+  disks = log_of(
+    [
+      "1h00:00.75 down disk=b1",
+      "1h30:00.75 returned disk=b1",
+      "3h00 down disk=a1",
+      "3h10 returned disk=a1",
+    ],
+    "disks.csv",
+  )
+  writes = log_of(
+    [
+      "59:59.9 write block=x",
+      "1h00:00.25 write block=x",
+      "2h00:00.5 write block=x",
+      "2h59:59.999 write block=x",
+    ],
+    "writes.csv",
+  )
+  repairs = log_of(
+    ["2h00 started repair=r1 block=x disk=c1 source=a1", "2h10 finished repair=r1"],
+    "repairs.csv",
+  )
+  report = report_on(["x a1 b1"], [disks, writes, repairs])
+  expect report.contains("The order of 2 writes is a guess")
+  expect report.contains("writes.csv:3  block x  taken before disks.csv:2")
+  expect report.contains("writes.csv:4  block x  taken after repairs.csv:2")
+  expect report == golden("guesses_within_a_second")
+}
+
 // ---- Not yet moved to the harness above ----
 
 // Runs a test's commands on a machine with the files "racks", "placement" and "log".
@@ -583,221 +706,6 @@ test "a return that names a block is refused" with scenarios {
   expect_run(["x a1 b1"], [("log.csv", log)], refused)
 }
 
-test "a write that's taken after a return in the same second is flagged" with scenarios {
-  disks = """
-    2026-12-01T01:00:00Z,down,a1,,,
-    2026-12-01T02:00:00Z,returned,a1,,,
-    2026-12-01T03:00:00Z,destroyed,b1,,,
-    """
-  writes = """
-    2026-12-01T02:00:00Z,write,,x,,
-    """
-  stdout = """
-    1 block on 5 disks in 3 racks.
-    4 records from 2026-12-01 01:00:00 to 2026-12-01 03:00:00 UTC.
-
-    Outcome
-    -------
-    No data was destroyed.
-    Blocks that fell short, by the closest that each came to loss:
-      destroyed    none
-      unreachable  none
-      last copy    1 block (x)
-      one rack     none
-      degraded     none
-    Left with one surviving copy, reachable or not: 1 block (x)
-    The order of 1 write is a guess, which may change this outcome.
-
-    Episodes, closest to loss first
-    -------------------------------
-    #1 LAST COPY: block x at 2026-12-01 03:00:00, for 0s
-       Copies at its closest, 2026-12-01 03:00:00: 1 usable
-         a1 (rack A)  usable
-         b1 (rack B)  destroyed  destroyed 2026-12-01 03:00:00
-       Fell short: 1 block (x)
-       From 2026-12-01 03:00:00, and still short when the logs end
-
-    #2 LAST COPY: block x at 2026-12-01 01:00:00, for 1h
-       Copies at its closest, 2026-12-01 01:00:00: 1 usable, 1 unreachable
-         b1 (rack B)  usable
-         a1 (rack A)  unreachable  down 2026-12-01 01:00:00, back 2026-12-01 02:00:00
-       Fell short: 1 block (x)
-       From 2026-12-01 01:00:00 to 2026-12-01 02:00:00 (1h)
-
-    Writes whose order is a guess
-    -----------------------------
-    writes.csv:2  block x  taken after disks.csv:3
-
-    """
-  expect_run(["x a1 b1"], [("disks.csv", disks), ("writes.csv", writes)], CommandResult { stdout })
-}
-
-test "with the logs the other way around, the loss is reported and the write is flagged"
-    with scenarios {
-  writes = """
-    2026-12-01T02:00:00Z,write,,x,,
-    """
-  disks = """
-    2026-12-01T01:00:00Z,down,a1,,,
-    2026-12-01T02:00:00Z,returned,a1,,,
-    2026-12-01T03:00:00Z,destroyed,b1,,,
-    """
-  stdout = """
-    1 block on 5 disks in 3 racks.
-    4 records from 2026-12-01 01:00:00 to 2026-12-01 03:00:00 UTC.
-
-    Outcome
-    -------
-    DATA WAS DESTROYED.
-    Blocks that fell short, by the closest that each came to loss:
-      destroyed    1 block (x)
-      unreachable  none
-      last copy    none
-      one rack     none
-      degraded     none
-    The order of 1 write is a guess, which may change this outcome.
-
-    Episodes, closest to loss first
-    -------------------------------
-    #1 DESTROYED: block x at 2026-12-01 03:00:00
-       Copies at its closest, 2026-12-01 03:00:00: none survive
-         a1 (rack A)  stale      down 2026-12-01 01:00:00, back 2026-12-01 02:00:00
-         b1 (rack B)  destroyed  destroyed 2026-12-01 03:00:00
-       Fell short: 1 block (x)
-       From 2026-12-01 01:00:00, and still short when the logs end
-
-    Writes whose order is a guess
-    -----------------------------
-    writes.csv:2  block x  taken before disks.csv:3
-
-    """
-  expect_run(["x a1 b1"], [("writes.csv", writes), ("disks.csv", disks)], CommandResult { stdout })
-}
-
-test "guesses are cut by --top, and come just before the records that didn't count" with scenarios {
-  repairs = """
-    2026-12-01T02:00:00Z,started,c1,x,r1,b1
-    2026-12-01T02:10:00Z,finished,,,r1,
-    2026-12-01T03:00:00Z,started,b2,y,r2,c1
-    2026-12-01T03:10:00Z,finished,,,r2,
-    """
-  writes = """
-    2026-12-01T02:00:00Z,write,,x,,
-    2026-12-01T03:10:00Z,write,,y,,
-    """
-  disks = """
-    2026-12-01T01:00:00Z,destroyed,a1,,,
-    2026-12-01T02:00:00Z,down,b1,,,
-    2026-12-01T02:01:00Z,returned,b1,,,
-    """
-  stdout = """
-    2 blocks on 5 disks in 3 racks.
-    9 records from 2026-12-01 01:00:00 to 2026-12-01 03:10:00 UTC.
-
-    Outcome
-    -------
-    No data was destroyed.
-    Blocks that fell short, by the closest that each came to loss:
-      destroyed    none
-      unreachable  1 block (x)
-      last copy    1 block (y)
-      one rack     none
-      degraded     none
-    Left with one surviving copy, reachable or not: 2 blocks (x and 1 more)
-    The order of 2 writes is a guess, which may change this outcome.
-    1 record didn't count. See the last section.
-
-    Episodes, closest to loss first
-    -------------------------------
-    #1 UNREACHABLE: block x at 2026-12-01 02:00:00, for 1m
-       Copies at its closest, 2026-12-01 02:00:00: 0 usable, 1 unreachable
-         a1 (rack A)  destroyed    destroyed 2026-12-01 01:00:00
-         b1 (rack B)  unreachable  down 2026-12-01 02:00:00, back 2026-12-01 02:01:00
-       Fell short: 2 blocks (x and 1 more)
-       From 2026-12-01 01:00:00, and still short when the logs end
-
-    Repairs that queued behind less urgent work
-    -------------------------------------------
-    0 of 0 queued repairs.
-
-    Writes whose order is a guess
-    -----------------------------
-    writes.csv:2  block x  taken after repairs.csv:2
-    ... and 1 more
-
-    Finished repairs and writes that didn't count
-    ---------------------------------------------
-    repairs.csv:3  block x  the block was written while the repair ran
-
-    """
-  expect_run(
-    ["x a1 b1", "y a1 c1"],
-    [("repairs.csv", repairs), ("writes.csv", writes), ("disks.csv", disks)],
-    CommandResult { stdout },
-    "--top 1",
-  )
-}
-
-test "no guess comes of one log, a stale or unrelated disk or a queued repair, but a fraction ties"
-    with scenarios {
-  disks = """
-    2026-12-01T01:00:00Z,down,a1,,,
-    2026-12-01T01:00:00Z,write,,x,,
-    2026-12-01T02:00:00Z,returned,a1,,,
-    2026-12-01T03:00:00Z,down,c1,,,
-    2026-12-01T04:00:00Z,down,b1,,,
-    2026-12-01T05:00:00Z,returned,b1,,,
-    """
-  other = """
-    2026-12-01T02:00:00Z,write,,x,,
-    2026-12-01T03:00:00Z,write,,x,,
-    2026-12-01T05:00:00.5Z,write,,x,,
-    """
-  repairs = """
-    2026-12-01T03:00:00Z,queued,,x,r1,
-    2026-12-01T06:00:00Z,canceled,,,r1,
-    """
-  stdout = """
-    1 block on 5 disks in 3 racks.
-    11 records from 2026-12-01 01:00:00 to 2026-12-01 06:00:00 UTC.
-
-    Outcome
-    -------
-    No data was destroyed.
-    Blocks that fell short, by the closest that each came to loss:
-      destroyed    none
-      unreachable  1 block (x)
-      last copy    none
-      one rack     none
-      degraded     none
-    Left with one surviving copy, reachable or not: 1 block (x)
-    The order of 1 write is a guess, which may change this outcome.
-
-    Episodes, closest to loss first
-    -------------------------------
-    #1 UNREACHABLE: block x at 2026-12-01 04:00:00, for 1h
-       Copies at its closest, 2026-12-01 04:00:00: 0 usable, 1 unreachable
-         a1 (rack A)  stale        down 2026-12-01 01:00:00, back 2026-12-01 02:00:00
-         b1 (rack B)  unreachable  down 2026-12-01 04:00:00, back 2026-12-01 05:00:00
-       Fell short: 1 block (x)
-       From 2026-12-01 01:00:00, and still short when the logs end
-
-    Repairs that queued behind less urgent work
-    -------------------------------------------
-    0 of 1 queued repair.
-
-    Writes whose order is a guess
-    -----------------------------
-    other.csv:4  block x  taken after disks.csv:7
-
-    """
-  expect_run(
-    ["x a1 b1"],
-    [("disks.csv", disks), ("other.csv", other), ("repairs.csv", repairs)],
-    CommandResult { stdout },
-  )
-}
-
 test "--block says nothing of a guess" with scenarios {
   logs = [
     ("disks.csv", "2026-12-01T01:00:00Z,down,a1,,,"),
@@ -811,73 +719,6 @@ test "--block says nothing of a guess" with scenarios {
 
     """
   expect_run(["x a1 b1"], logs, CommandResult { stdout }, "--block x")
-}
-
-test "a write ties with a corrupt copy but not a deletion, and a drop spares its target"
-    with scenarios {
-  writes = """
-    2026-12-01T01:00:00Z,write,,y,,
-    2026-12-01T01:30:00Z,write,,x,,
-    2026-12-01T04:00:00Z,write,,x,,
-    """
-  copies = """
-    2026-12-01T01:00:00Z,corrupt,b1,y,,
-    2026-12-01T01:00:00Z,started,b1,y,r1,a1
-    2026-12-01T01:30:00Z,corrupt,b1,x,,
-    2026-12-01T01:40:00Z,dropped,b1,y,,
-    2026-12-01T02:00:00Z,finished,,,r1,
-    2026-12-01T02:30:00Z,down,a1,,,
-    2026-12-01T02:35:00Z,returned,a1,,,
-    2026-12-01T04:00:00Z,deleted,,x,,
-    """
-  stdout = """
-    2 blocks on 5 disks in 3 racks.
-    11 records from 2026-12-01 01:00:00 to 2026-12-01 04:00:00 UTC.
-    Deleted: 1 block (x)
-
-    Outcome
-    -------
-    No data was destroyed.
-    Blocks that fell short, by the closest that each came to loss:
-      destroyed    none
-      unreachable  1 block (x)
-      last copy    1 block (y)
-      one rack     none
-      degraded     none
-    Left with one surviving copy, reachable or not: 2 blocks (x, y)
-    The order of 2 writes is a guess, which may change this outcome.
-
-    Episodes, closest to loss first
-    -------------------------------
-    #1 UNREACHABLE: block x at 2026-12-01 02:30:00, for 5m
-       Copies at its closest, 2026-12-01 02:30:00: 0 usable, 1 unreachable
-         b1 (rack B)  destroyed    copy of x corrupt 2026-12-01 01:30:00
-         a1 (rack A)  unreachable  down 2026-12-01 02:30:00, back 2026-12-01 02:35:00
-       Fell short: 2 blocks (x, y)
-       From 2026-12-01 01:30:00 to 2026-12-01 04:00:00 (2h 30m)
-
-    #2 LAST COPY: block y at 2026-12-01 01:00:00, for 1h
-       Copies at its closest, 2026-12-01 01:00:00: 1 usable
-         a1 (rack A)  usable
-         b1 (rack B)  destroyed  copy of y corrupt 2026-12-01 01:00:00
-       Fell short: 1 block (y)
-       From 2026-12-01 01:00:00 to 2026-12-01 02:00:00 (1h)
-
-    Repairs that queued behind less urgent work
-    -------------------------------------------
-    0 of 0 queued repairs.
-
-    Writes whose order is a guess
-    -----------------------------
-    writes.csv:2  block y  taken before copies.csv:2
-    writes.csv:3  block x  taken before copies.csv:4
-
-    """
-  expect_run(
-    ["x a1 b1", "y a1 b1"],
-    [("writes.csv", writes), ("copies.csv", copies)],
-    CommandResult { stdout },
-  )
 }
 
 test "--block shows a block's creation, its lost copies and its deletion" with scenarios {
@@ -1010,115 +851,6 @@ test "a forwarded write that ties with a repair's start is a guess" with scenari
     [("disks.csv", disks), ("repairs.csv", repairs), ("writes.csv", writes)],
     CommandResult { stdout },
     "--forward-writes",
-  )
-}
-
-test "a write with a fraction ties with an outage that's logged in whole seconds" with scenarios {
-  disks = """
-    2026-12-01T01:00:00Z,down,a1,,,
-    2026-12-01T02:00:00Z,destroyed,b1,,,
-    2026-12-01T03:00:00Z,returned,a1,,,
-    """
-  writes = "2026-12-01T01:00:00.4Z,write,,x,,"
-  stdout = """
-    1 block on 5 disks in 3 racks.
-    4 records from 2026-12-01 01:00:00 to 2026-12-01 03:00:00 UTC.
-
-    Outcome
-    -------
-    DATA WAS DESTROYED.
-    Blocks that fell short, by the closest that each came to loss:
-      destroyed    1 block (x)
-      unreachable  none
-      last copy    none
-      one rack     none
-      degraded     none
-    The order of 1 write is a guess, which may change this outcome.
-
-    Episodes, closest to loss first
-    -------------------------------
-    #1 DESTROYED: block x at 2026-12-01 02:00:00
-       Copies at its closest, 2026-12-01 02:00:00: none survive
-         a1 (rack A)  stale      down 2026-12-01 01:00:00, back 2026-12-01 03:00:00
-         b1 (rack B)  destroyed  destroyed 2026-12-01 02:00:00
-       Fell short: 1 block (x)
-       From 2026-12-01 01:00:00, and still short when the logs end
-
-    Writes whose order is a guess
-    -----------------------------
-    writes.csv:2  block x  taken after disks.csv:2
-
-    """
-  expect_run(["x a1 b1"], [("disks.csv", disks), ("writes.csv", writes)], CommandResult { stdout })
-}
-
-test "a write ties within its printed second, and never with the next" with scenarios {
-  disks = """
-    2026-12-01T01:00:00.75Z,down,b1,,,
-    2026-12-01T01:30:00.75Z,returned,b1,,,
-    2026-12-01T03:00:00Z,down,a1,,,
-    2026-12-01T03:10:00Z,returned,a1,,,
-    """
-  writes = """
-    2026-12-01T00:59:59.9Z,write,,x,,
-    2026-12-01T01:00:00.25Z,write,,x,,
-    2026-12-01T02:00:00.5Z,write,,x,,
-    2026-12-01T02:59:59.999Z,write,,x,,
-    """
-  repairs = """
-    2026-12-01T02:00:00Z,started,c1,x,r1,a1
-    2026-12-01T02:10:00Z,finished,,,r1,
-    """
-  stdout = """
-    1 block on 5 disks in 3 racks.
-    10 records from 2026-12-01 00:59:59 to 2026-12-01 03:10:00 UTC.
-
-    Outcome
-    -------
-    No data was destroyed.
-    Blocks that fell short, by the closest that each came to loss:
-      destroyed    none
-      unreachable  none
-      last copy    1 block (x)
-      one rack     none
-      degraded     none
-    The order of 2 writes is a guess, which may change this outcome.
-    1 record didn't count. See the last section.
-
-    Episodes, closest to loss first
-    -------------------------------
-    #1 LAST COPY: block x at 2026-12-01 01:00:00, for 30m
-       Copies at its closest, 2026-12-01 01:00:00: 1 usable, 1 unreachable
-         a1 (rack A)  usable
-         b1 (rack B)  unreachable  down 2026-12-01 01:00:00, back 2026-12-01 01:30:00
-       Fell short: 1 block (x)
-       From 2026-12-01 01:00:00 to 2026-12-01 01:30:00 (30m)
-
-    #2 LAST COPY: block x at 2026-12-01 03:00:00, for 10m
-       Copies at its closest, 2026-12-01 03:00:00: 1 usable, 1 unreachable
-         b1 (rack B)  usable
-         a1 (rack A)  unreachable  down 2026-12-01 03:00:00, back 2026-12-01 03:10:00
-       Fell short: 1 block (x)
-       From 2026-12-01 03:00:00 to 2026-12-01 03:10:00 (10m)
-
-    Repairs that queued behind less urgent work
-    -------------------------------------------
-    0 of 0 queued repairs.
-
-    Writes whose order is a guess
-    -----------------------------
-    writes.csv:3  block x  taken before disks.csv:2
-    writes.csv:4  block x  taken after repairs.csv:2
-
-    Finished repairs and writes that didn't count
-    ---------------------------------------------
-    repairs.csv:3  block x  the block was written while the repair ran
-
-    """
-  expect_run(
-    ["x a1 b1"],
-    [("disks.csv", disks), ("writes.csv", writes), ("repairs.csv", repairs)],
-    CommandResult { stdout },
   )
 }
 

@@ -1,0 +1,34 @@
+1 block on 6 disks in 3 racks.
+4 records from 1970-01-01 01:00:00 to 1970-01-01 03:00:00 UTC.
+
+Outcome
+-------
+No data was destroyed.
+Blocks that fell short, by the closest that each came to loss:
+  destroyed    none
+  unreachable  none
+  last copy    1 block (x)
+  one rack     none
+  degraded     none
+Left with one surviving copy, reachable or not: 1 block (x)
+The order of 1 write is a guess, which may change this outcome.
+
+Episodes, closest to loss first
+-------------------------------
+#1 LAST COPY: block x at 1970-01-01 03:00:00, for 0s
+   Copies at its closest, 1970-01-01 03:00:00: 1 usable
+     a1 (rack a)  usable
+     b1 (rack b)  destroyed  destroyed 1970-01-01 03:00:00
+   Fell short: 1 block (x)
+   From 1970-01-01 03:00:00, and still short when the logs end
+
+#2 LAST COPY: block x at 1970-01-01 01:00:00, for 1h
+   Copies at its closest, 1970-01-01 01:00:00: 1 usable, 1 unreachable
+     b1 (rack b)  usable
+     a1 (rack a)  unreachable  down 1970-01-01 01:00:00, back 1970-01-01 02:00:00
+   Fell short: 1 block (x)
+   From 1970-01-01 01:00:00 to 1970-01-01 02:00:00 (1h)
+
+Writes whose order is a guess
+-----------------------------
+writes.csv:2  block x  taken after disks.csv:3
