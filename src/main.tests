@@ -611,6 +611,75 @@ test "a write ties within its printed second, and never with the next" with scen
   expect report == golden("guesses_within_a_second")
 }
 
+test "a forwarded write that ties with a repair's start is a guess" with scenarios {
+  disks = log_of(["1h00 destroyed disk=a1"], "disks.csv")
+  repairs = log_of(
+    ["1h10 started repair=r1 block=x disk=c1 source=b1", "1h30 finished repair=r1"],
+    "repairs.csv",
+  )
+  writes = log_of(["1h10 write block=x"], "writes.csv")
+  report = report_on(["x a1 b1"], [disks, repairs, writes], "--forward-writes")
+  expect report.contains("writes.csv:2  block x  taken after repairs.csv:2")
+  expect report == golden("guess_at_repair_start")
+}
+
+// Block x is written just as c1 goes down, while it's being copied there.
+fn report_on_target_tie(is_write_first: Bool, options: Str = "") -> Text {
+  disks = log_of(
+    [
+      "1h00 destroyed disk=b1",
+      "1h20 down disk=c1",
+      "1h25 returned disk=c1",
+      "2h00 destroyed disk=a1",
+    ],
+    "disks.csv",
+  )
+  writes = log_of(["1h20 write block=x"], "writes.csv")
+  repairs = log_of(
+    ["1h10 started repair=r1 block=x disk=c1 source=a1", "1h40 finished repair=r1"],
+    "repairs.csv",
+  )
+  logs = if is_write_first { [writes, disks, repairs] } else { [disks, writes, repairs] }
+  report_on(["x a1 b1"], logs, options)
+}
+
+test "a forwarded write that's taken after its target goes down is a guess, and spoils the repair"
+    with scenarios {
+  report = report_on_target_tie(is_write_first: false, "--forward-writes")
+  expect report.contains("writes.csv:2  block x  taken after disks.csv:3")
+  expect report.contains("repairs.csv:3  block x  the block was written while the repair ran")
+  expect report == golden("target_tie_after")
+}
+
+test "a forwarded write that's taken before its target goes down is a guess, and spoils nothing"
+    with scenarios {
+  report = report_on_target_tie(is_write_first: true, "--forward-writes")
+  expect report.contains("writes.csv:2  block x  taken before disks.csv:3")
+  expect not report.contains("didn't count")
+  expect report == golden("target_tie_before")
+}
+
+test "a write that isn't forwarded doesn't tie with news of a repair's target" with scenarios {
+  report = report_on_target_tie(is_write_first: false)
+  expect not report.contains("is a guess")
+  expect report == golden("target_tie_not_forwarded")
+}
+
+test "news of a target ties with its own block's writes, until the repair ends" with scenarios {
+  disks = log_of(
+    ["1h20 down disk=c1", "1h25 returned disk=c1", "1h50 down disk=c1", "1h55 returned disk=c1"],
+    "disks.csv",
+  )
+  writes =
+    log_of(["1h20 write block=y", "1h25:00.5 write block=x", "1h50 write block=x"], "writes.csv")
+  repairs =
+    log_of(["1h10 started repair=r1 block=x disk=c1", "1h40 canceled repair=r1"], "repairs.csv")
+  report = report_on(["x a1 b1", "y a2 b2"], [disks, writes, repairs], "--forward-writes")
+  expect report.contains("The order of 1 write is a guess")
+  expect report.contains("writes.csv:3  block x  taken after disks.csv:3")
+  expect report == golden("target_tie_ended")
+}
+
 // ---- Not yet moved to the harness above ----
 
 // Runs a test's commands on a machine with the files "racks", "placement" and "log".
@@ -802,269 +871,6 @@ test "--block shows each repair that kept up with writes, from its finish" with 
     [("log.csv", log)],
     CommandResult { stdout },
     "--forward-writes --block x",
-  )
-}
-
-test "a forwarded write that ties with a repair's start is a guess" with scenarios {
-  disks = "2026-12-01T01:00:00Z,destroyed,a1,,,"
-  repairs = """
-    2026-12-01T01:10:00Z,started,c1,x,r1,b1
-    2026-12-01T01:30:00Z,finished,,,r1,
-    """
-  writes = "2026-12-01T01:10:00Z,write,,x,,"
-  stdout = """
-    1 block on 5 disks in 3 racks.
-    4 records from 2026-12-01 01:00:00 to 2026-12-01 01:30:00 UTC.
-
-    Outcome
-    -------
-    No data was destroyed.
-    Blocks that fell short, by the closest that each came to loss:
-      destroyed    none
-      unreachable  none
-      last copy    1 block (x)
-      one rack     none
-      degraded     none
-    Left with one surviving copy, reachable or not: 1 block (x)
-    The order of 1 write is a guess, which may change this outcome.
-
-    Episodes, closest to loss first
-    -------------------------------
-    #1 LAST COPY: block x at 2026-12-01 01:00:00, for 30m
-       Copies at its closest, 2026-12-01 01:00:00: 1 usable
-         b1 (rack B)  usable
-         a1 (rack A)  destroyed  destroyed 2026-12-01 01:00:00
-       Fell short: 1 block (x)
-       From 2026-12-01 01:00:00 to 2026-12-01 01:30:00 (30m)
-
-    Repairs that queued behind less urgent work
-    -------------------------------------------
-    0 of 0 queued repairs.
-
-    Writes whose order is a guess
-    -----------------------------
-    writes.csv:2  block x  taken after repairs.csv:2
-
-    """
-  expect_run(
-    ["x a1 b1"],
-    [("disks.csv", disks), ("repairs.csv", repairs), ("writes.csv", writes)],
-    CommandResult { stdout },
-    "--forward-writes",
-  )
-}
-
-test "a forwarded write that's taken after its target goes down is a guess" with scenarios {
-  disks = """
-    2026-12-01T01:00:00Z,destroyed,b1,,,
-    2026-12-01T01:20:00Z,down,c1,,,
-    2026-12-01T01:25:00Z,returned,c1,,,
-    2026-12-01T02:00:00Z,destroyed,a1,,,
-    """
-  writes = "2026-12-01T01:20:00Z,write,,x,,"
-  repairs = """
-    2026-12-01T01:10:00Z,started,c1,x,r1,a1
-    2026-12-01T01:40:00Z,finished,,,r1,
-    """
-  stdout = """
-    1 block on 5 disks in 3 racks.
-    7 records from 2026-12-01 01:00:00 to 2026-12-01 02:00:00 UTC.
-
-    Outcome
-    -------
-    DATA WAS DESTROYED.
-    Blocks that fell short, by the closest that each came to loss:
-      destroyed    1 block (x)
-      unreachable  none
-      last copy    none
-      one rack     none
-      degraded     none
-    The order of 1 write is a guess, which may change this outcome.
-    1 record didn't count. See the last section.
-
-    Episodes, closest to loss first
-    -------------------------------
-    #1 DESTROYED: block x at 2026-12-01 02:00:00
-       Copies at its closest, 2026-12-01 02:00:00: none survive
-         b1 (rack B)  destroyed  destroyed 2026-12-01 01:00:00
-         a1 (rack A)  destroyed  destroyed 2026-12-01 02:00:00
-       Fell short: 1 block (x)
-       From 2026-12-01 01:00:00, and still short when the logs end
-
-    Repairs that queued behind less urgent work
-    -------------------------------------------
-    0 of 0 queued repairs.
-
-    Writes whose order is a guess
-    -----------------------------
-    writes.csv:2  block x  taken after disks.csv:3
-
-    Finished repairs and writes that didn't count
-    ---------------------------------------------
-    repairs.csv:3  block x  the block was written while the repair ran
-
-    """
-  expect_run(
-    ["x a1 b1"],
-    [("disks.csv", disks), ("writes.csv", writes), ("repairs.csv", repairs)],
-    CommandResult { stdout },
-    "--forward-writes",
-  )
-}
-
-test "so is one that's taken before, which saves the repair" with scenarios {
-  writes = "2026-12-01T01:20:00Z,write,,x,,"
-  disks = """
-    2026-12-01T01:00:00Z,destroyed,b1,,,
-    2026-12-01T01:20:00Z,down,c1,,,
-    2026-12-01T01:25:00Z,returned,c1,,,
-    2026-12-01T02:00:00Z,destroyed,a1,,,
-    """
-  repairs = """
-    2026-12-01T01:10:00Z,started,c1,x,r1,a1
-    2026-12-01T01:40:00Z,finished,,,r1,
-    """
-  stdout = """
-    1 block on 5 disks in 3 racks.
-    7 records from 2026-12-01 01:00:00 to 2026-12-01 02:00:00 UTC.
-
-    Outcome
-    -------
-    No data was destroyed.
-    Blocks that fell short, by the closest that each came to loss:
-      destroyed    none
-      unreachable  none
-      last copy    1 block (x)
-      one rack     none
-      degraded     none
-    Left with one surviving copy, reachable or not: 1 block (x)
-    The order of 1 write is a guess, which may change this outcome.
-
-    Episodes, closest to loss first
-    -------------------------------
-    #1 LAST COPY: block x at 2026-12-01 01:00:00, for 40m
-       Copies at its closest, 2026-12-01 01:00:00: 1 usable
-         a1 (rack A)  usable
-         b1 (rack B)  destroyed  destroyed 2026-12-01 01:00:00
-       Fell short: 1 block (x)
-       From 2026-12-01 01:00:00 to 2026-12-01 01:40:00 (40m)
-
-    #2 LAST COPY: block x at 2026-12-01 02:00:00, for 0s
-       Copies at its closest, 2026-12-01 02:00:00: 1 usable
-         c1 (rack C)  usable
-         a1 (rack A)  destroyed  destroyed 2026-12-01 02:00:00
-       Fell short: 1 block (x)
-       From 2026-12-01 02:00:00, and still short when the logs end
-
-    Repairs that queued behind less urgent work
-    -------------------------------------------
-    0 of 0 queued repairs.
-
-    Writes whose order is a guess
-    -----------------------------
-    writes.csv:2  block x  taken before disks.csv:3
-
-    """
-  expect_run(
-    ["x a1 b1"],
-    [("writes.csv", writes), ("disks.csv", disks), ("repairs.csv", repairs)],
-    CommandResult { stdout },
-    "--forward-writes",
-  )
-}
-
-test "a write that isn't forwarded doesn't tie with news of a repair's target" with scenarios {
-  disks = """
-    2026-12-01T01:00:00Z,destroyed,b1,,,
-    2026-12-01T01:20:00Z,down,c1,,,
-    2026-12-01T01:25:00Z,returned,c1,,,
-    2026-12-01T02:00:00Z,destroyed,a1,,,
-    """
-  writes = "2026-12-01T01:20:00Z,write,,x,,"
-  repairs = """
-    2026-12-01T01:10:00Z,started,c1,x,r1,a1
-    2026-12-01T01:40:00Z,finished,,,r1,
-    """
-  stdout = """
-    1 block on 5 disks in 3 racks.
-    7 records from 2026-12-01 01:00:00 to 2026-12-01 02:00:00 UTC.
-
-    Outcome
-    -------
-    DATA WAS DESTROYED.
-    Blocks that fell short, by the closest that each came to loss:
-      destroyed    1 block (x)
-      unreachable  none
-      last copy    none
-      one rack     none
-      degraded     none
-    1 record didn't count. See the last section.
-
-    Episodes, closest to loss first
-    -------------------------------
-    #1 DESTROYED: block x at 2026-12-01 02:00:00
-       Copies at its closest, 2026-12-01 02:00:00: none survive
-         b1 (rack B)  destroyed  destroyed 2026-12-01 01:00:00
-         a1 (rack A)  destroyed  destroyed 2026-12-01 02:00:00
-       Fell short: 1 block (x)
-       From 2026-12-01 01:00:00, and still short when the logs end
-
-    Repairs that queued behind less urgent work
-    -------------------------------------------
-    0 of 0 queued repairs.
-
-    Finished repairs and writes that didn't count
-    ---------------------------------------------
-    repairs.csv:3  block x  the block was written while the repair ran
-
-    """
-  expect_run(
-    ["x a1 b1"],
-    [("disks.csv", disks), ("writes.csv", writes), ("repairs.csv", repairs)],
-    CommandResult { stdout },
-  )
-}
-
-test "news of a target ties with its own block's writes, until the repair ends" with scenarios {
-  disks = """
-    2026-12-01T01:20:00Z,down,c1,,,
-    2026-12-01T01:25:00Z,returned,c1,,,
-    2026-12-01T01:50:00Z,down,c1,,,
-    2026-12-01T01:55:00Z,returned,c1,,,
-    """
-  writes = """
-    2026-12-01T01:20:00Z,write,,y,,
-    2026-12-01T01:25:00.5Z,write,,x,,
-    2026-12-01T01:50:00Z,write,,x,,
-    """
-  repairs = """
-    2026-12-01T01:10:00Z,started,c1,x,r1,
-    2026-12-01T01:40:00Z,canceled,,,r1,
-    """
-  stdout = """
-    2 blocks on 5 disks in 3 racks.
-    9 records from 2026-12-01 01:10:00 to 2026-12-01 01:55:00 UTC.
-
-    Outcome
-    -------
-    No data was destroyed.
-    No block fell short of copies or racks.
-    The order of 1 write is a guess, which may change this outcome.
-
-    Repairs that queued behind less urgent work
-    -------------------------------------------
-    0 of 0 queued repairs.
-
-    Writes whose order is a guess
-    -----------------------------
-    writes.csv:3  block x  taken after disks.csv:3
-
-    """
-  expect_run(
-    ["x a1 b1", "y a2 b2"],
-    [("disks.csv", disks), ("writes.csv", writes), ("repairs.csv", repairs)],
-    CommandResult { stdout },
-    "--forward-writes",
   )
 }
 
