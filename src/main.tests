@@ -680,6 +680,103 @@ test "news of a target ties with its own block's writes, until the repair ends" 
   expect report == golden("target_tie_ended")
 }
 
+// ---- One block's timeline ----
+
+test "--block prints every change to one block's copies" with scenarios {
+  log = log_of([
+    "1 down disk=a1",
+    "1 down disk=c2",
+    "2 returned disk=a1",
+    "3 destroyed disk=b1",
+    "4 down disk=c1",
+    "5 write block=x",
+    "6 started repair=r block=x disk=a2",
+    "7 finished repair=r",
+  ])
+  expect report_on(["x a1 b1 c1", "y c2"], [log], "--block x") == """
+    Copies of block x, with times in UTC:
+      start                on a1, b1, c1          3 usable in 3 racks
+      1970-01-01 00:01:00  a1 goes down           2 usable in 2 racks, 1 unreachable
+      1970-01-01 00:02:00  a1 returns up to date  3 usable in 3 racks
+      1970-01-01 00:03:00  b1 is destroyed        2 usable in 2 racks
+      1970-01-01 00:04:00  c1 goes down           1 usable, 1 unreachable
+      1970-01-01 00:05:00  a write misses c1      1 usable
+      1970-01-01 00:07:00  r finishes on a2       2 usable in 1 rack
+
+    """
+}
+
+test "--block shows a block's creation, its lost copies and its deletion" with scenarios {
+  log = log_of([
+    "1h00 created block=y disk=b2;a1;c1",
+    "2h00 down disk=c1",
+    "2h10 dropped block=y disk=c1",
+    "2h20 returned disk=c1",
+    "3h00 corrupt block=y disk=a1",
+    "3h10 started repair=r1 block=y disk=a2",
+    "3h20 finished repair=r1",
+    "4h00 deleted block=y",
+    "5h00 down disk=b2",
+  ])
+  expect report_on(["x a1 b1"], [log], "--block y") == """
+    Copies of block y, with times in UTC:
+      1970-01-01 01:00:00  created on b2, a1, c1      3 usable in 3 racks
+      1970-01-01 02:00:00  c1 goes down               2 usable in 2 racks, 1 unreachable
+      1970-01-01 02:10:00  the copy on c1 is dropped  2 usable in 2 racks
+      1970-01-01 03:00:00  the copy on a1 is corrupt  1 usable
+      1970-01-01 03:20:00  r1 finishes on a2          2 usable in 2 racks
+      1970-01-01 04:00:00  the block is deleted
+
+    """
+}
+
+test "--block names only the disks that got a new block" with scenarios {
+  log = log_of(["1 down disk=b1", "2 created block=y disk=a1;b1;c1", "3 returned disk=b1"])
+  expect report_on([], [log], "--block y") == """
+    Copies of block y, with times in UTC:
+      1970-01-01 00:02:00  created on a1, c1  2 usable in 2 racks
+
+    """
+}
+
+test "--block shows each repair that kept up with writes, from its finish" with scenarios {
+  log = log_of([
+    "1h00 destroyed disk=a1",
+    "1h10 started repair=r1 block=x disk=c1 source=b1",
+    "1h15 write block=x",
+    "1h20 started repair=r2 block=x disk=a2",
+    "1h25 write block=x",
+    "1h30 finished repair=r1",
+    "1h35 write block=x",
+    "1h40 finished repair=r2",
+  ])
+  expect report_on(["x a1 b1"], [log], "--forward-writes --block x") == """
+    Copies of block x, with times in UTC:
+      start                on a1, b1          2 usable in 2 racks
+      1970-01-01 01:00:00  a1 is destroyed    1 usable
+      1970-01-01 01:30:00  r1 finishes on c1  2 usable in 2 racks
+      1970-01-01 01:40:00  r2 finishes on a2  3 usable in 3 racks
+
+    """
+}
+
+test "--block says nothing of a guess" with scenarios {
+  disks = log_of(["1h00 down disk=a1"], "disks.csv")
+  writes = log_of(["1h00 write block=x"], "writes.csv")
+  expect report_on(["x a1 b1"], [disks, writes], "--block x") == """
+    Copies of block x, with times in UTC:
+      start                on a1, b1          2 usable in 2 racks
+      1970-01-01 01:00:00  a1 goes down       1 usable, 1 unreachable
+      1970-01-01 01:00:00  a write misses a1  1 usable
+
+    """
+}
+
+test "--block is refused if there's no such block" with scenarios {
+  expect run_on(["x a1 b1"], [log_of(["1h00 down disk=a1"])], "--block n")
+    == CommandResult { exit_code: 2, stderr: "lastcopy: --block: n isn't in the placement\n" }
+}
+
 // ---- Not yet moved to the harness above ----
 
 // Runs a test's commands on a machine with the files "racks", "placement" and "log".
@@ -694,34 +791,6 @@ fn printed(options: Str = "") -> Text {
   outcome = run_command("racks placement log {options}")
   expect outcome.exit_code == 0 and outcome.stderr == ""
   outcome.stdout
-}
-
-test "--block prints every change to one block's copies" with scenarios {
-  lines = [
-    "1 down disk=a1",
-    "1 down disk=c2",
-    "2 returned disk=a1",
-    "3 destroyed disk=b1",
-    "4 down disk=c1",
-    "5 write block=x",
-    "6 started repair=r block=x disk=a2",
-    "7 finished repair=r",
-  ]
-  with_files(["x a1 b1 c1", "y c2"], lines, () => {
-    expect printed("--block x") == """
-      Copies of block x, with times in UTC:
-        start                on a1, b1, c1          3 usable in 3 racks
-        1970-01-01 00:01:00  a1 goes down           2 usable in 2 racks, 1 unreachable
-        1970-01-01 00:02:00  a1 returns up to date  3 usable in 3 racks
-        1970-01-01 00:03:00  b1 is destroyed        2 usable in 2 racks
-        1970-01-01 00:04:00  c1 goes down           1 usable, 1 unreachable
-        1970-01-01 00:05:00  a write misses c1      1 usable
-        1970-01-01 00:07:00  r finishes on a2       2 usable in 1 rack
-
-      """
-    expect run_command("racks placement log --block z")
-      == CommandResult { exit_code: 2, stderr: "lastcopy: --block: z isn't in the placement\n" }
-  })
 }
 
 test "each kind of mistake has its exit code, and prints no report" with scenarios {
@@ -775,60 +844,6 @@ test "a return that names a block is refused" with scenarios {
   expect_run(["x a1 b1"], [("log.csv", log)], refused)
 }
 
-test "--block says nothing of a guess" with scenarios {
-  logs = [
-    ("disks.csv", "2026-12-01T01:00:00Z,down,a1,,,"),
-    ("writes.csv", "2026-12-01T01:00:00Z,write,,x,,"),
-  ]
-  stdout = """
-    Copies of block x, with times in UTC:
-      start                on a1, b1          2 usable in 2 racks
-      2026-12-01 01:00:00  a1 goes down       1 usable, 1 unreachable
-      2026-12-01 01:00:00  a write misses a1  1 usable
-
-    """
-  expect_run(["x a1 b1"], logs, CommandResult { stdout }, "--block x")
-}
-
-test "--block shows a block's creation, its lost copies and its deletion" with scenarios {
-  log = """
-    2026-12-01T01:00:00Z,created,b2;a1;c1,y,,
-    2026-12-01T02:00:00Z,down,c1,,,
-    2026-12-01T02:10:00Z,dropped,c1,y,,
-    2026-12-01T02:20:00Z,returned,c1,,,
-    2026-12-01T03:00:00Z,corrupt,a1,y,,
-    2026-12-01T03:10:00Z,started,a2,y,r1,
-    2026-12-01T03:20:00Z,finished,,,r1,
-    2026-12-01T04:00:00Z,deleted,,y,,
-    2026-12-01T05:00:00Z,down,b2,,,
-    """
-  stdout = """
-    Copies of block y, with times in UTC:
-      2026-12-01 01:00:00  created on b2, a1, c1      3 usable in 3 racks
-      2026-12-01 02:00:00  c1 goes down               2 usable in 2 racks, 1 unreachable
-      2026-12-01 02:10:00  the copy on c1 is dropped  2 usable in 2 racks
-      2026-12-01 03:00:00  the copy on a1 is corrupt  1 usable
-      2026-12-01 03:20:00  r1 finishes on a2          2 usable in 2 racks
-      2026-12-01 04:00:00  the block is deleted
-
-    """
-  expect_run(["x a1 b1"], [("log.csv", log)], CommandResult { stdout }, "--block y")
-}
-
-test "--block names only the disks that got a new block" with scenarios {
-  with_files(
-    [],
-    ["1 down disk=b1", "2 created block=y disk=a1;b1;c1", "3 returned disk=b1"],
-    () => {
-      expect printed("--block y") == """
-        Copies of block y, with times in UTC:
-          1970-01-01 00:02:00  created on a1, c1  2 usable in 2 racks
-
-        """
-    },
-  )
-}
-
 test "a write before its block's creation is refused" with scenarios {
   log = """
     2026-12-01T02:00:00Z,created,a2;b2,y,,
@@ -845,33 +860,6 @@ test "a deleted block's name can't be used again" with scenarios {
     """
   stderr = "lastcopy: log.csv:3: block x is created, but that name has been used before\n"
   expect_run(["x a1 b1"], [("log.csv", log)], CommandResult { exit_code: 1, stderr })
-}
-
-test "--block shows each repair that kept up with writes, from its finish" with scenarios {
-  log = """
-    2026-12-01T01:00:00Z,destroyed,a1,,,
-    2026-12-01T01:10:00Z,started,c1,x,r1,b1
-    2026-12-01T01:15:00Z,write,,x,,
-    2026-12-01T01:20:00Z,started,a2,x,r2,
-    2026-12-01T01:25:00Z,write,,x,,
-    2026-12-01T01:30:00Z,finished,,,r1,
-    2026-12-01T01:35:00Z,write,,x,,
-    2026-12-01T01:40:00Z,finished,,,r2,
-    """
-  stdout = """
-    Copies of block x, with times in UTC:
-      start                on a1, b1          2 usable in 2 racks
-      2026-12-01 01:00:00  a1 is destroyed    1 usable
-      2026-12-01 01:30:00  r1 finishes on c1  2 usable in 2 racks
-      2026-12-01 01:40:00  r2 finishes on a2  3 usable in 3 racks
-
-    """
-  expect_run(
-    ["x a1 b1"],
-    [("log.csv", log)],
-    CommandResult { stdout },
-    "--forward-writes --block x",
-  )
 }
 
 test "--help lists --forward-writes, which takes no value" with scenarios {
