@@ -777,97 +777,58 @@ test "--block is refused if there's no such block" with scenarios {
     == CommandResult { exit_code: 2, stderr: "lastcopy: --block: n isn't in the placement\n" }
 }
 
-// ---- Not yet moved to the harness above ----
+// ---- Input that's refused ----
 
-// Runs a test's commands on a machine with the files "racks", "placement" and "log".
-fn with_files(blocks: [Str], lines: [Str], scene: fn()) {
-  placement = placement_of(blocks)
-  log = log_of(lines).contents
-  files = [("racks", layout), ("placement", placement[..]), ("log", log[..])]
-  scenarios.run(main, autostart: false, files: files.map(x => (x.0, x.1.bytes)), scene)
-}
-
-fn printed(options: Str = "") -> Text {
-  outcome = run_command("racks placement log {options}")
-  expect outcome.exit_code == 0 and outcome.stderr == ""
-  outcome.stdout
-}
-
-test "each kind of mistake has its exit code, and prints no report" with scenarios {
-  with_files(["x a1"], ["1 returned disk=a1"], () => {
-    expect run_command("racks placement log") == CommandResult {
-      exit_code: 1,
-      stderr: "lastcopy: log:2: disk a1 returns, but no earlier record has it failing\n",
-    }
-
-    expect run_command("racks placement x")
-      == CommandResult { exit_code: 2, stderr: "lastcopy: \"x\": no such file or folder\n" }
-    expect run_command("racks placement").exit_code == 2
-    expect run_command("racks placement log --copies 0").exit_code == 2
-    expect run_command("--help").stdout.contains("usage")
-  })
-}
-
-// Runs the command on five disks in racks A to C. Each log is a name, and the rows below its
-// header.
-fn expect_run(blocks: [Str], logs: [(Str, Str)], expected: CommandResult, options: Str = "") {
-  var files: List<(Str, Text)> = [
-    ("racks.csv", "disk,rack\na1,A\na2,A\nb1,B\nb2,B\nc1,C\n"),
-    ("placement.csv", placement_of(blocks)),
-  ]
-  for (name, rows) in logs {
-    files.push((name, "time,event,disk,block,repair,source\n{rows}\n"))
-  }
-
-  scenarios.run(main, autostart: false, files: files.map(x => (x.0, x.1.bytes)), () => {
-    expect run_command("{files.map(x => x.0).join(" ")} {options}") == expected
-  })
+fn refusal_of(blocks: [Str], logs: [Sheet]) -> Text {
+  outcome = run_on(blocks, logs)
+  expect outcome.exit_code == 1 and outcome.stdout == ""
+  outcome.stderr
 }
 
 const whole_disk = "down, destroyed and returned are about a whole disk, and can't name a block"
 
 test "the loss of one copy isn't taken for the loss of its whole disk" with scenarios {
-  log = """
-    2026-12-01T01:00:00Z,destroyed,a1,x,,
-    2026-12-01T02:00:00Z,destroyed,c1,,,
-    """
-  refused = CommandResult { exit_code: 1, stderr: "lastcopy: log.csv:2: {whole_disk}\n" }
-  expect_run(["x a1 b1", "y a1 c1"], [("log.csv", log)], refused)
+  log = log_of(["1h00 destroyed block=x disk=a1", "2h00 destroyed disk=c1"])
+  expect refusal_of(["x a1 b1", "y a1 c1"], [log]) == "lastcopy: log.csv:2: {whole_disk}\n"
 }
 
 test "a return that names a block is refused" with scenarios {
-  log = """
-    2026-12-01T01:00:00Z,down,a1,,,
-    2026-12-01T02:00:00Z,returned,a1,x,,
-    """
-  refused = CommandResult { exit_code: 1, stderr: "lastcopy: log.csv:3: {whole_disk}\n" }
-  expect_run(["x a1 b1"], [("log.csv", log)], refused)
+  log = log_of(["1h00 down disk=a1", "2h00 returned block=x disk=a1"])
+  expect refusal_of(["x a1 b1"], [log]) == "lastcopy: log.csv:3: {whole_disk}\n"
+}
+
+test "a return with no failure is refused" with scenarios {
+  expect refusal_of(["x a1"], [log_of(["1 returned disk=a1"])])
+    == "lastcopy: log.csv:2: disk a1 returns, but no earlier record has it failing\n"
 }
 
 test "a write before its block's creation is refused" with scenarios {
-  log = """
-    2026-12-01T02:00:00Z,created,a2;b2,y,,
-    2026-12-01T01:00:00Z,write,,y,,
-    """
-  stderr = "lastcopy: log.csv:3: block y hasn't been created yet\n"
-  expect_run(["x a1 b1"], [("log.csv", log)], CommandResult { exit_code: 1, stderr })
+  log = log_of(["2h00 created block=y disk=a2;b2", "1h00 write block=y"])
+  expect refusal_of(["x a1 b1"], [log]) == "lastcopy: log.csv:3: block y hasn't been created yet\n"
 }
 
 test "a deleted block's name can't be used again" with scenarios {
-  log = """
-    2026-12-01T01:00:00Z,deleted,,x,,
-    2026-12-01T02:00:00Z,created,a2;b2,x,,
-    """
-  stderr = "lastcopy: log.csv:3: block x is created, but that name has been used before\n"
-  expect_run(["x a1 b1"], [("log.csv", log)], CommandResult { exit_code: 1, stderr })
+  log = log_of(["1h00 deleted block=x", "2h00 created block=x disk=a2;b2"])
+  expect refusal_of(["x a1 b1"], [log])
+    == "lastcopy: log.csv:3: block x is created, but that name has been used before\n"
 }
 
-test "--help lists --forward-writes, which takes no value" with scenarios {
-  with_files(["x a1"], [], () => {
-    expect run_command("--help").stdout.contains("\n  --forward-writes  ")
-    expect run_command("--forward-writes racks placement log").exit_code == 0
-    expect run_command("racks placement log --forward-writes=yes").exit_code == 2
-  })
+test "a creation whose event is misspelled is named, and not a write to its block" with scenarios {
+  writes = log_of(["2h00 write block=n"], "writes.csv")
+  blocks = log_of(["30 deleted block=x", "1h00 craeted block=n disk=a1;b1"], "blocks.csv")
+  expect refusal_of(["x a1 b1"], [writes, blocks])
+    == "lastcopy: blocks.csv:3: craeted isn't a known event\n"
+}
+
+test "a broken log that only mentions a creation waits its turn" with scenarios {
+  writes = log_of(["2h00 write block=n"], "writes.csv")
+  contents = """
+    time,event,block,note
+    1970-01-01T01:00:00Z,write,x
+    1970-01-01T01:30:00Z,write,x,created last year
+    """
+  expect refusal_of(["x a1 b1"], [writes, Sheet { name: "other.csv", contents }])
+    == "lastcopy: writes.csv:2: block n isn't in the placement\n"
 }
 
 // Changes one byte of a valid log, or cuts the log off there.
@@ -891,9 +852,29 @@ test "a damaged log is refused or reported on, and never crashes" (
   })
 }
 
+// ---- The command line ----
+
+test "a missing file or a wrong option exits with 2" with scenarios {
+  on_machine(["x a1"], [log_of([])], () => {
+    expect run_command("racks.csv placement.csv x")
+      == CommandResult { exit_code: 2, stderr: "lastcopy: \"x\": no such file or folder\n" }
+    expect run_command("racks.csv placement.csv").exit_code == 2
+    expect run_command("racks.csv placement.csv log.csv --copies 0").exit_code == 2
+  })
+}
+
+test "--help lists --forward-writes, which takes no value" with scenarios {
+  on_machine(["x a1"], [log_of([])], () => {
+    help = run_command("--help").stdout
+    expect help.contains("usage") and help.contains("\n  --forward-writes  ")
+    expect run_command("--forward-writes racks.csv placement.csv log.csv").exit_code == 0
+    expect run_command("racks.csv placement.csv log.csv --forward-writes=yes").exit_code == 2
+  })
+}
+
 test "a reader that goes away ends the tool with 141" with scenarios {
-  with_files(["x a1"], [], () => {
-    process = start_command("racks placement log")
+  on_machine(["x a1"], [log_of([])], () => {
+    process = start_command("racks.csv placement.csv log.csv")
     process.close_output()
     expect process.wait_for_exit(1m) == 141
   })
