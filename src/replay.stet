@@ -5,13 +5,13 @@ import ./attempt { Conditions, Source }
 import ./cluster { BlockId, Cluster, DiskId }
 import ./copies { Copies }
 import ./history {
-  Cause, Discounted, Failure, FailureId, Guess, History, LostCopy, Origin, Reason, Removed, Repair,
+  Cause, Discounted, Failure, FailureId, History, LostCopy, Origin, Reason, Removed, Repair,
   RepairId, Timeline,
 }
 import ./logs { Details, Event, Job, Logs, Record, Removal }
 import ./rules
 import ./sheet { InvalidInput }
-import ./ties { Tie }
+import ./ties
 
 type DiskState {
   failure: FailureId? = none,  // Set while the disk is out of service.
@@ -37,8 +37,8 @@ type Target {
   missed_writes: Int = 0,  // Since it became a target.
 }
 
-type Replay {
-  cluster: read Cluster,
+pub type Replay {
+  pub readonly cluster: read Cluster,
   disks: SideTable<DiskId, DiskState>,
   blocks: SideTable<BlockId, BlockState>,
   open_repairs: Map<Text, OpenRepair> = Map(),
@@ -112,23 +112,15 @@ pub fn replay(cluster: Cluster, logs: Logs) -> History {
     rules.are_true_guesses(cluster, logs.records, 0, logs.records.size, result.guesses)
   }
 
-  subjects = ties.subjects_of(logs.records)
-  var state = Replay.new(cluster), guesses = List<Guess>(), next_second: Size = 0
+  var state = Replay.new(cluster), finder = ties.Finder.new(cluster, logs.records)
   for done, record in logs.records {
     invariant identical(state.cluster, cluster) and state.blocks.items.size == cluster.blocks.size
     invariant state.is_true_to(logs.records[..done])
-    invariant done <= next_second <= logs.records.size
-      and ties.begins_a_second(logs.records, next_second)
-    invariant rules.are_true_guesses(cluster, logs.records, 0, next_second, guesses)
+    invariant identical(finder.cluster, cluster)
+      and finder.records == logs.records
+      and done <= finder.next_second
 
-    if done == next_second {
-      tie = Tie.starting_at(logs.records, subjects, done)
-      found = state.guesses_in(tie)
-      proof guesses_add_up(cluster, logs.records, done, tie.end, guesses, found)
-      guesses.append(found)
-      next_second = tie.end
-    }
-
+    finder.look_ahead(done, state)
     state.history.end = record.at
     spec before = state
     state.apply(record) catch e {
@@ -148,7 +140,7 @@ pub fn replay(cluster: Cluster, logs: Logs) -> History {
     prove logs.records[..done + 1] == past + [record]
   }
 
-  History { ..state.history, guesses }
+  History { ..state.history, guesses: finder.guesses }
 }
 
 fn Replay.new(cluster: Cluster) -> Replay {
@@ -184,36 +176,8 @@ fn Replay.new(cluster: Cluster) -> Replay {
   Replay { cluster, disks, blocks, history: History { end: Moment.epoch(), timelines } }
 }
 
-// This looks ahead at the tie's records, before any of them is applied.
-fn Replay.guesses_in(self, tie: Tie) -> List<Guess> {
-  proved require @agrees_with(rules.events_of(tie.records[..tie.start]))
-  claim rules.are_true_guesses(@cluster, tie.records, tie.start, tie.end, result)
-
-  var guesses = List<Guess>()
-  for write in tie.start..tie.end {
-    invariant rules.are_true_guesses(@cluster, tie.records, tie.start, write, guesses)
-
-    record = tie.records[write]
-    :write(block) = record.event else continue
-    disks = @disks_written(block)
-
-    // These are the disks that the rules ask about, from before any record of the write's second.
-    prove rules.events_before(tie.records, record) == rules.events_of(tie.records[..tie.start])
-    prove every other: Int {
-      rules.is_tied(@cluster, tie.records, write, other)
-        == tie.bears_on(record.file, block, disks, other)
-    }
-
-    if tie.first_for_write(record.file, block, disks) is some(other) {
-      guesses.push(Guess { write, block, other })
-    }
-  }
-
-  guesses
-}
-
 // Returns the disks that a write to the block would be sent to, whether or not they're in service.
-fn Replay.disks_written(self, block: BlockId) -> List<DiskId> {
+pub fn Replay.disks_written(self, block: BlockId) -> List<DiskId> {
   claim every past: List<Event> {
     if @agrees_with(past) {
       every disk: DiskId {

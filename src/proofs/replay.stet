@@ -168,7 +168,7 @@ spec fn Replay.is_unspoiled(self, run: Run, source: DiskId) -> Bool {
     }
 }
 
-spec fn Replay.agrees_with(self, events: [Event]) -> Bool {
+pub spec fn Replay.agrees_with(self, events: [Event]) -> Bool {
   (every disk: DiskId { @is_up(disk) == rules.is_up(events, disk) })
     and (every repair: Text { @job_of(repair) == rules.job_of(events, repair) })
     and (every block: BlockId {
@@ -313,17 +313,4 @@ proof fn timeline_stays_true(
   prove if after.is_live() {
     rules.lines_up(cluster, records, records.size, after, after.changes.size)
   }
-}
-
-proof fn guesses_add_up(
-  cluster: Cluster,
-  records: [Record],
-  middle: Int,
-  end: Int,
-  earlier: [Guess],
-  later: [Guess],
-) {
-  require 0 <= middle <= end and rules.are_true_guesses(cluster, records, 0, middle, earlier)
-  require rules.are_true_guesses(cluster, records, middle, end, later)
-  claim rules.are_true_guesses(cluster, records, 0, end, earlier + later)
 }
