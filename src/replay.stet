@@ -4,6 +4,7 @@ part proofs/replay
 import ./attempt { Conditions, Source }
 import ./cluster { BlockId, Cluster, DiskId }
 import ./copies { Copies }
+import ./forwarding { Recipients }
 import ./history {
   Cause, Discounted, Failure, FailureId, History, LostCopy, Origin, Reason, Removed, Repair,
   RepairId, Timeline,
@@ -21,7 +22,10 @@ type DiskState {
   blocks: List<BlockId> = [],
 }
 
-type BlockState { copies: Copies, writes: Int = 0 }
+type BlockState {
+  copies: Copies,
+  writes: Int = 0,  // Those that have been stored.
+}
 
 // Something that happens to a disk, and so to every copy on it.
 type DiskNews { kind: NewsKind, disk: DiskId, failure: FailureId, at: Moment }
@@ -31,18 +35,12 @@ type NewsKind = down | destroyed | returned
 type OpenRepair { id: RepairId, run: Run? = none }
 type Run { job: Job, start: Conditions }
 
-// A disk that a block's running repairs are copying to, if writes are forwarded.
-type Target {
-  running: Int = 0,        // How many they are.
-  missed_writes: Int = 0,  // Since it became a target.
-}
-
 pub type Replay {
   pub readonly cluster: read Cluster,
   disks: SideTable<DiskId, DiskState>,
   blocks: SideTable<BlockId, BlockState>,
   open_repairs: Map<Text, OpenRepair> = Map(),
-  targets: Map<BlockId, Map<DiskId, Target>> = Map(),
+  recipients: Recipients = Recipients.new(),  // There are none unless writes are forwarded.
   history: History,
 }
   // A disk lists every block that has a surviving copy on it, so its failure can't miss one.
@@ -79,17 +77,12 @@ pub type Replay {
     if open.run is some(run) { @is_from_the_past(run) }
   }
 
-  // If writes are forwarded, each target counts the repairs that are copying its block to it.
+  // If writes are forwarded, each recipient counts the repairs that are copying its block to it.
   claim every block: BlockId {
     every disk: DiskId {
-      running_at(@targets, block, disk)
+      @recipients.repairs_onto(block, disk)
         == if @cluster.forwards_writes { repairs_onto(@open_repairs, block, disk) } else { 0 }
     }
-  }
-
-  // A target is forgotten with its last repair, so that later writes don't pay for it.
-  claim every _, targets in @targets {
-    every _, target in targets { target.running > 0 }
   }
 
 // A record that can't follow the ones before it.
@@ -188,7 +181,7 @@ pub fn Replay.disks_written(self, block: BlockId) -> List<DiskId> {
 
   proof targets_are_true(self, block)
   copies = @blocks[block].copies
-  copies.usable + copies.unreachable + (@targets.get(block)?.keys() else [])
+  copies.usable + copies.unreachable + @recipients.disks_of(block)
 }
 
 fn Replay.apply(edit self, record: Record) {
@@ -321,11 +314,24 @@ fn Replay.write(edit self, block: BlockId, record: Record) {
   }
 
   @blocks[block].writes += 1
-  if edit @targets.get(block) is some(targets) { forward_write(edit targets, @disks) }
-  if missed.is_empty() { return }
-  failures = missed.map(disk => @disks[disk].failure else panic("an unreachable disk is down"))
-  margin = @blocks[block].copies.margin(@cluster.disks)
-  @history.timelines[block].add(record.at, :missed_write(failures), margin)
+
+  // Claims ask this closure about every possible disk, so it can't index the table.
+  @recipients.forward_write(block, disk => @disks.get(disk)?.failure is none)
+  if not missed.is_empty() {
+    failures = missed.map(disk => @disks[disk].failure else panic("an unreachable disk is down"))
+    margin = @blocks[block].copies.margin(@cluster.disks)
+    @history.timelines[block].add(record.at, :missed_write(failures), margin)
+  }
+
+  // The write spoils just those of the block's repairs whose targets didn't take it.
+  prove every repair: Text {
+    every source: DiskId {
+      @is_copying(repair, source)
+        == ((old self).is_copying(repair, source)
+          and (old self).job_of(repair) is some(job)
+          and (job.block != block or (@cluster.forwards_writes and @is_up(job.target))))
+    }
+  }
 }
 
 fn Replay.remove_copy(edit self, block: BlockId, disk: DiskId, why: Removal, at: Moment) {
@@ -372,7 +378,7 @@ fn Replay.start_repair(edit self, name: Str, job: Job, at: Moment) {
 
   open.run = Run { job, start }
   repair.started = at
-  if @cluster.forwards_writes { add_target(edit @targets, job) }
+  if @cluster.forwards_writes { @recipients.add_repair(job.block, job.target) }
   prove every source: DiskId {
     @is_copying(name, source) == (sources.has(source) and @is_up(job.target))
   }
@@ -390,7 +396,7 @@ fn Replay.start_repair(edit self, name: Str, job: Job, at: Moment) {
 fn Replay.finish_repair(edit self, name: Str, details: Details, record: Record) {
   claim if succeeds { @follows(old self, :finished(name, details), record.at) }
 
-  // This comes first, since closing the repair may forget its target.
+  // This comes first, since closing the repair may forget the writes that its target took.
   flaw = if @open_repairs.get(name)?.run is some(run) { @flaw_in(run) } else { none }
   closed = @close_repair(name, details, record.at)
   run = closed.run else fail Contradiction { message: "repair {name} finishes, but hasn't started" }
@@ -450,7 +456,7 @@ fn Replay.add_copy(edit self, job: Job, repair: RepairId, at: Moment) {
       and @has_ended(block) == (old self).has_ended(block)
   }
 
-  claim identical(@targets, old @targets)
+  claim identical(@recipients, old @recipients)
   claim identical(@history.removals, old @history.removals) and @continues(old self, at)
 
   if not @blocks[job.block].copies.add(job.target) { return }
@@ -473,7 +479,9 @@ fn Replay.close_repair(edit self, name: Str, details: Details, at: Moment) -> Op
 
   closed = @open_repairs.swap_remove(name)
     else fail Contradiction { message: "repair {name} ends, but isn't waiting or running" }
-  if @cluster.forwards_writes and closed.run is some(run) { release_target(edit @targets, run.job) }
+  if @cluster.forwards_writes and closed.run is some(run) {
+    @recipients.remove_repair(run.job.block, run.job.target)
+  }
 
   if @disagreement(closed, details) is some(earlier) {
     fail Contradiction { message: "repair {name} {earlier}" }
@@ -505,7 +513,7 @@ fn Replay.disagreement(self, open: OpenRepair, details: Details) -> Text? {
 fn Replay.conditions_for(self, job: Job, sources: [DiskId]) -> Conditions {
   block = @blocks[job.block]
   Conditions {
-    missed_writes: @missed_writes(job),
+    missed_writes: block.writes - @recipients.writes_taken(job.block, job.target),
     target_is_up: @disks[job.target].failure is none,
     target_wipes: @disks[job.target].wipes,
     sources: sources.map(disk => Source {
@@ -515,13 +523,6 @@ fn Replay.conditions_for(self, job: Job, sources: [DiskId]) -> Conditions {
     block_is_destroyed: block.copies.is_destroyed(),
     block_is_deleted: @is_deleted(job.block),
   }
-}
-
-// Unless writes are forwarded, a repair misses them all. If they are, a disk that isn't yet a
-// target has missed none.
-fn Replay.missed_writes(self, job: Job) -> Int {
-  if not @cluster.forwards_writes { return @blocks[job.block].writes }
-  @targets.get(job.block)?.get(job.target)?.missed_writes else 0
 }
 
 // The rest are called partway through a change, when a Replay's claims don't hold.
@@ -535,33 +536,6 @@ fn begin_failure(
   failure = FailureId.at(history.failures, history.failures.size - 1)
   state.failure = failure
   failure
-}
-
-fn add_target(edit targets: Map<BlockId, Map<DiskId, Target>>, job: Job) {
-  targets.get_or_insert(job.block, Map()).get_or_insert(job.target, Target {}).running += 1
-}
-
-fn release_target(edit targets: Map<BlockId, Map<DiskId, Target>>, job: Job) {
-  edit of_block = targets[job.block]
-  of_block[job.target].running -= 1
-  if of_block[job.target].running == 0 { of_block.swap_remove(job.target) }
-  if of_block.is_empty() { targets.swap_remove(job.block) }
-}
-
-// A target that's out of service misses the write, as any copy would.
-fn forward_write(edit targets: Map<DiskId, Target>, disks: SideTable<DiskId, DiskState>) {
-  claim every disk: DiskId {
-    is_down = disks.get(disk) is some(state) and state.failure is not none
-    targets.has(disk) == (old targets).has(disk)
-      and if targets.get(disk) is some(target) and (old targets).get(disk) is some(before) {
-        target.missed_writes == before.missed_writes + Int(is_down)
-          and target.running == before.running
-      }
-  }
-
-  for disk, edit target in targets {
-    if disks[disk].failure is not none { target.missed_writes += 1 }
-  }
 }
 
 // Has each of the `holders` list the block.

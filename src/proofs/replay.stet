@@ -99,14 +99,6 @@ spec fn Replay.copy_wipes(self, block: BlockId, disk: DiskId) -> Int {
 
 spec fn Replay.writes(self, block: BlockId) -> Int { @blocks.get(block)?.writes else 0 }
 
-spec fn running_at(
-  targets: Map<BlockId, Map<DiskId, Target>>,
-  block: BlockId,
-  disk: DiskId,
-) -> Int {
-  targets.get(block)?.get(disk)?.running else 0
-}
-
 spec fn OpenRepair.copies_to(self, block: BlockId, disk: DiskId) -> Bool {
   @run is some(run) and run.job.block == block and run.job.target == disk
 }
@@ -119,18 +111,15 @@ proof fn targets_are_true(state: Replay, block: BlockId) {
   claim every past: List<Event> {
     if state.agrees_with(past) {
       every disk: DiskId {
-        (running_at(state.targets, block, disk) > 0)
+        (state.recipients.repairs_onto(block, disk) > 0)
           == (state.cluster.forwards_writes and rules.is_target(past, block, disk))
       }
     }
   }
 }
 
-// Returns none if writes are forwarded, and no running repair of the block has this target.
-spec fn Replay.writes_missed_by(self, job: Job) -> Int? {
-  if not @cluster.forwards_writes { return @blocks.get(job.block)?.writes }
-  targets = @targets.get(job.block) else return none
-  targets.get(job.target)?.missed_writes
+spec fn Replay.writes_missed_by(self, job: Job) -> Int {
+  @writes(job.block) - @recipients.taken_by(job.block, job.target)
 }
 
 // The count is still right only if the disk hasn't been destroyed.
@@ -139,7 +128,9 @@ spec fn Replay.is_past_count(self, disk: DiskId, then: Int, now: Int) -> Bool {
 }
 
 spec fn Replay.is_from_the_past(self, run: Run) -> Bool {
-  (@writes_missed_by(run.job) is some(missed) and run.start.missed_writes <= missed)
+  run.start.missed_writes <= @writes_missed_by(run.job)
+    and (not @cluster.forwards_writes
+      or @recipients.repairs_onto(run.job.block, run.job.target) > 0)
     and (not run.start.target_is_up
       or @is_past_count(run.job.target, run.start.target_wipes, @wipes(run.job.target)))
     and every source in run.start.sources {
