@@ -1,6 +1,10 @@
 // Decides whether a repair that finished made a copy that counts.
 import ./cluster { DiskId }
 import ./history { Reason }
+import ./logs { Job }
+
+// A running repair, and how things stood when it started.
+pub data Attempt { job: Job, start: Conditions }
 
 // A disk that a repair may be reading from, and how many times the block has been wiped from it so
 // far, whether alone or with the whole disk.

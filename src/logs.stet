@@ -49,6 +49,9 @@ pub data Record {
   line: Int,
 }
 
+// A record that can't follow the ones before it.
+pub data Contradiction { message: Text }
+
 // The whole of its time, fraction included.
 fn Record.time(self) -> (Moment, Int) { (@at, @nanos) }
 

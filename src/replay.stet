@@ -1,15 +1,15 @@
 // Plays the logs against the starting placement.
 part proofs/replay
 
-import ./attempt { Conditions, Source }
+import ./attempt { Attempt, Conditions, Source, flaw }
 import ./cluster { BlockId, Cluster, DiskId }
 import ./copies { Copies }
-import ./forwarding { Recipients }
 import ./history {
-  Cause, Discounted, Failure, FailureId, History, LostCopy, Origin, Reason, Removed, Repair,
-  RepairId, Timeline,
+  Cause, Discounted, Failure, FailureId, History, LostCopy, Origin, Reason, Removed, RepairId,
+  Timeline,
 }
-import ./logs { Details, Event, Job, Logs, Record, Removal }
+import ./logs { Contradiction, Details, Event, Job, Logs, Record, Removal }
+import ./repairs { OpenRepair, OpenRepairs }
 import ./rules
 import ./sheet { InvalidInput }
 import ./ties
@@ -31,16 +31,11 @@ type BlockState {
 type DiskNews { kind: NewsKind, disk: DiskId, failure: FailureId, at: Moment }
 type NewsKind = down | destroyed | returned
 
-// A repair that's waiting or running. It makes no difference to its block until it finishes.
-type OpenRepair { id: RepairId, run: Run? = none }
-type Run { job: Job, start: Conditions }
-
 pub type Replay {
   pub readonly cluster: read Cluster,
   disks: SideTable<DiskId, DiskState>,
   blocks: SideTable<BlockId, BlockState>,
-  open_repairs: Map<Text, OpenRepair> = Map(),
-  recipients: Recipients = Recipients.new(),  // There are none unless writes are forwarded.
+  repairs: OpenRepairs,  // These make no difference to their blocks until they finish.
   history: History,
 }
   // A disk lists every block that has a surviving copy on it, so its failure can't miss one.
@@ -73,20 +68,11 @@ pub type Replay {
   }
 
   // A running repair can tell from its counts whether its disks or its block have changed since.
-  claim every _, open in @open_repairs {
-    if open.run is some(run) { @is_from_the_past(run) }
+  claim every _, open in @repairs.by_name {
+    if open.attempt is some(attempt) { @is_from_the_past(attempt) }
   }
 
-  // If writes are forwarded, each recipient counts the repairs that are copying its block to it.
-  claim every block: BlockId {
-    every disk: DiskId {
-      @recipients.repairs_onto(block, disk)
-        == if @cluster.forwards_writes { repairs_onto(@open_repairs, block, disk) } else { 0 }
-    }
-  }
-
-// A record that can't follow the ones before it.
-type Contradiction { message: Text }
+  claim identical(@repairs.cluster, @cluster)
 
 pub fn replay(cluster: Cluster, logs: Logs) -> History {
   // Each block's timeline is just what the rules make of the log.
@@ -166,7 +152,8 @@ fn Replay.new(cluster: Cluster) -> Replay {
     blocks.push(BlockState { copies })
   }
 
-  Replay { cluster, disks, blocks, history: History { end: Moment.epoch(), timelines } }
+  history = History { end: Moment.epoch(), timelines }
+  Replay { cluster, disks, blocks, repairs: OpenRepairs.new(cluster), history }
 }
 
 // Returns the disks that a write to the block would be sent to, whether or not they're in service.
@@ -181,7 +168,7 @@ pub fn Replay.disks_written(self, block: BlockId) -> List<DiskId> {
 
   proof targets_are_true(self, block)
   copies = @blocks[block].copies
-  copies.usable + copies.unreachable + @recipients.disks_of(block)
+  copies.usable + copies.unreachable + @repairs.recipients.disks_of(block)
 }
 
 fn Replay.apply(edit self, record: Record) {
@@ -316,7 +303,7 @@ fn Replay.write(edit self, block: BlockId, record: Record) {
   @blocks[block].writes += 1
 
   // Claims ask this closure about every possible disk, so it can't index the table.
-  @recipients.forward_write(block, disk => @disks.get(disk)?.failure is none)
+  @repairs.forward_write(block, disk => @disks.get(disk)?.failure is none)
   if not missed.is_empty() {
     failures = missed.map(disk => @disks[disk].failure else panic("an unreachable disk is down"))
     margin = @blocks[block].copies.margin(@cluster.disks)
@@ -350,35 +337,15 @@ fn Replay.remove_copy(edit self, block: BlockId, disk: DiskId, why: Removal, at:
 fn Replay.queue_repair(edit self, name: Str, block: BlockId, at: Moment) {
   claim if succeeds { @follows(old self, :queued(name, block), at) }
 
-  if @open_repairs.has(name) {
-    fail Contradiction { message: "repair {name} is queued, but is already waiting or running" }
-  }
-
-  @open_repair(Repair { name, block, queued: at })
+  @repairs.queue(edit @history, name, block, at)
 }
 
 fn Replay.start_repair(edit self, name: Str, job: Job, at: Moment) {
   claim if succeeds { @follows(old self, :started(name, job), at) }
 
-  if not @open_repairs.has(name) { @open_repair(Repair { name, block: job.block }) }
   sources =
     @blocks[job.block].copies.usable.filter(disk => job.source is none or job.source == disk)
-  start = @conditions_for(job, sources)
-  edit open = @open_repairs.get(name) else panic("the repair was just opened")
-  edit repair = @history.repairs[open.id]
-  if open.run is not none {
-    fail Contradiction { message: "repair {name} is already running" }
-  }
-
-  if repair.block != job.block {
-    fail Contradiction {
-      message: "repair {name} was queued for block {@cluster.blocks[repair.block].name}",
-    }
-  }
-
-  open.run = Run { job, start }
-  repair.started = at
-  if @cluster.forwards_writes { @recipients.add_repair(job.block, job.target) }
+  @repairs.start(edit @history, name, Attempt { job, start: @conditions_for(job, sources) }, at)
   prove every source: DiskId {
     @is_copying(name, source) == (sources.has(source) and @is_up(job.target))
   }
@@ -390,51 +357,54 @@ fn Replay.start_repair(edit self, name: Str, job: Job, at: Moment) {
         and @is_up(source))
   }
 
-  prove every other: Text { other == name or @run_of(other) == (old self).run_of(other) }
+  prove every other: Text {
+    other == name or @attempt_of(other) == (old self).attempt_of(other)
+  }
 }
 
 fn Replay.finish_repair(edit self, name: Str, details: Details, record: Record) {
   claim if succeeds { @follows(old self, :finished(name, details), record.at) }
 
   // This comes first, since closing the repair may forget the writes that its target took.
-  flaw = if @open_repairs.get(name)?.run is some(run) { @flaw_in(run) } else { none }
+  spoiled_by = if @repairs.attempt_of(name) is some(attempt) { @flaw_in(attempt) } else { none }
   closed = @close_repair(name, details, record.at)
-  run = closed.run else fail Contradiction { message: "repair {name} finishes, but hasn't started" }
+  job = closed.attempt?.job
+    else fail Contradiction { message: "repair {name} finishes, but hasn't started" }
 
   prove every past: List<Event> {
     if (old self).agrees_with(past) {
-      rules.job_of(past, name) == run.job
-        and (flaw is none)
-          == (rules.is_up(past, run.job.target)
-            and (any holder: DiskId { rules.survives(@cluster, past, run.job.block, holder) })
+      rules.job_of(past, name) == job
+        and (spoiled_by is none)
+          == (rules.is_up(past, job.target)
+            and (any holder: DiskId { rules.survives(@cluster, past, job.block, holder) })
             and any source: DiskId { rules.is_copying(@cluster, past, name, source) })
     }
   }
 
-  if flaw is some(reason) {
-    @history.discounted.push(Discounted { record, block: run.job.block, reason })
+  if spoiled_by is some(reason) {
+    @history.discounted.push(Discounted { record, block: job.block, reason })
   } else {
-    @add_copy(run.job, closed.id, record.at)
+    @add_copy(job, closed.id, record.at)
   }
 }
 
-fn Replay.flaw_in(self, run: Run) -> Reason? {
-  proved require @is_from_the_past(run)
+fn Replay.flaw_in(self, attempt: Attempt) -> Reason? {
+  proved require @is_from_the_past(attempt)
   claim (result is none)
-    == (@is_up(run.job.target)
-      and (any disk: DiskId { @survives(run.job.block, disk) })
-      and any source: DiskId { @is_unspoiled(run, source) })
+    == (@is_up(attempt.job.target)
+      and (any disk: DiskId { @survives(attempt.job.block, disk) })
+      and any source: DiskId { @is_unspoiled(attempt, source) })
 
-  finish = @conditions_for(run.job, run.start.sources.map(source => source.disk))
-  prove every source in run.start.sources {
-    finish.sources.has(source) == (source.wipes == @copy_wipes(run.job.block, source.disk))
+  finish = @conditions_for(attempt.job, attempt.start.sources.map(source => source.disk))
+  prove every source in attempt.start.sources {
+    finish.sources.has(source) == (source.wipes == @copy_wipes(attempt.job.block, source.disk))
   }
 
   // These name a copy that survives, if there's one.
-  spec copies = @blocks[run.job.block].copies
-  prove if copies.usable.first() is some(disk) { @survives(run.job.block, disk) }
-  prove if copies.unreachable.first() is some(disk) { @survives(run.job.block, disk) }
-  attempt.flaw(run.start, finish)
+  spec copies = @blocks[attempt.job.block].copies
+  prove if copies.usable.first() is some(disk) { @survives(attempt.job.block, disk) }
+  prove if copies.unreachable.first() is some(disk) { @survives(attempt.job.block, disk) }
+  flaw(attempt.start, finish)
 }
 
 fn Replay.add_copy(edit self, job: Job, repair: RepairId, at: Moment) {
@@ -456,7 +426,7 @@ fn Replay.add_copy(edit self, job: Job, repair: RepairId, at: Moment) {
       and @has_ended(block) == (old self).has_ended(block)
   }
 
-  claim identical(@recipients, old @recipients)
+  claim identical(@repairs, old @repairs)
   claim identical(@history.removals, old @history.removals) and @continues(old self, at)
 
   if not @blocks[job.block].copies.add(job.target) { return }
@@ -465,55 +435,16 @@ fn Replay.add_copy(edit self, job: Job, repair: RepairId, at: Moment) {
   @history.timelines[job.block].add(at, :repaired(repair, job.target), margin)
 }
 
-fn Replay.open_repair(edit self, repair: Repair) {
-  proved require not @open_repairs.has(repair.name)
-
-  @history.repairs.push(repair)
-  id = RepairId.at(@history.repairs, @history.repairs.size - 1)
-  @open_repairs[repair.name] = OpenRepair { id }
-}
-
-// The name is then free for another repair.
 fn Replay.close_repair(edit self, name: Str, details: Details, at: Moment) -> OpenRepair {
   claim if succeeds { @follows(old self, :canceled(name, details), at) }
 
-  closed = @open_repairs.swap_remove(name)
-    else fail Contradiction { message: "repair {name} ends, but isn't waiting or running" }
-  if @cluster.forwards_writes and closed.run is some(run) {
-    @recipients.remove_repair(run.job.block, run.job.target)
-  }
-
-  if @disagreement(closed, details) is some(earlier) {
-    fail Contradiction { message: "repair {name} {earlier}" }
-  }
-
-  @history.repairs[closed.id].ended = at
-  closed
-}
-
-// Returns what the repair's earlier records say, if `details` says otherwise.
-fn Replay.disagreement(self, open: OpenRepair, details: Details) -> Text? {
-  block = @history.repairs[open.id].block
-  if details.block is some(named) and named != block {
-    return "is for block {@cluster.blocks[block].name}"
-  }
-
-  job = (try open.run).job
-  if details.target is some(named) and named != job.target {
-    return "was started with disk {@cluster.disks[job.target].name}"
-  }
-
-  if details.source is some(named) and job.source is some(source) and named != source {
-    return "was started with source {@cluster.disks[source].name}"
-  }
-
-  none
+  @repairs.close(edit @history, name, details, at)
 }
 
 fn Replay.conditions_for(self, job: Job, sources: [DiskId]) -> Conditions {
   block = @blocks[job.block]
   Conditions {
-    missed_writes: block.writes - @recipients.writes_taken(job.block, job.target),
+    missed_writes: block.writes - @repairs.recipients.writes_taken(job.block, job.target),
     target_is_up: @disks[job.target].failure is none,
     target_wipes: @disks[job.target].wipes,
     sources: sources.map(disk => Source {

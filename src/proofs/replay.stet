@@ -99,19 +99,11 @@ spec fn Replay.copy_wipes(self, block: BlockId, disk: DiskId) -> Int {
 
 spec fn Replay.writes(self, block: BlockId) -> Int { @blocks.get(block)?.writes else 0 }
 
-spec fn OpenRepair.copies_to(self, block: BlockId, disk: DiskId) -> Bool {
-  @run is some(run) and run.job.block == block and run.job.target == disk
-}
-
-spec fn repairs_onto(repairs: Map<Text, OpenRepair>, block: BlockId, disk: DiskId) -> Int {
-  repairs.values().count(open => open.copies_to(block, disk))
-}
-
 proof fn targets_are_true(state: Replay, block: BlockId) {
   claim every past: List<Event> {
     if state.agrees_with(past) {
       every disk: DiskId {
-        (state.recipients.repairs_onto(block, disk) > 0)
+        (state.repairs.recipients.repairs_onto(block, disk) > 0)
           == (state.cluster.forwards_writes and rules.is_target(past, block, disk))
       }
     }
@@ -119,7 +111,7 @@ proof fn targets_are_true(state: Replay, block: BlockId) {
 }
 
 spec fn Replay.writes_missed_by(self, job: Job) -> Int {
-  @writes(job.block) - @recipients.taken_by(job.block, job.target)
+  @writes(job.block) - @repairs.recipients.taken_by(job.block, job.target)
 }
 
 // The count is still right only if the disk hasn't been destroyed.
@@ -127,35 +119,35 @@ spec fn Replay.is_past_count(self, disk: DiskId, then: Int, now: Int) -> Bool {
   then < now or (then == now and not @is_wiped(disk))
 }
 
-spec fn Replay.is_from_the_past(self, run: Run) -> Bool {
-  run.start.missed_writes <= @writes_missed_by(run.job)
+spec fn Replay.is_from_the_past(self, attempt: Attempt) -> Bool {
+  attempt.start.missed_writes <= @writes_missed_by(attempt.job)
     and (not @cluster.forwards_writes
-      or @recipients.repairs_onto(run.job.block, run.job.target) > 0)
-    and (not run.start.target_is_up
-      or @is_past_count(run.job.target, run.start.target_wipes, @wipes(run.job.target)))
-    and every source in run.start.sources {
-      @is_past_count(source.disk, source.wipes, @copy_wipes(run.job.block, source.disk))
+      or @repairs.recipients.repairs_onto(attempt.job.block, attempt.job.target) > 0)
+    and (not attempt.start.target_is_up
+      or @is_past_count(attempt.job.target, attempt.start.target_wipes, @wipes(attempt.job.target)))
+    and every source in attempt.start.sources {
+      @is_past_count(source.disk, source.wipes, @copy_wipes(attempt.job.block, source.disk))
     }
 }
 
-spec fn Replay.run_of(self, repair: Text) -> Run? {
-  open = @open_repairs.get(repair) else return none
-  open.run
+spec fn Replay.attempt_of(self, repair: Text) -> Attempt? {
+  open = @repairs.by_name.get(repair) else return none
+  open.attempt
 }
 
-spec fn Replay.job_of(self, repair: Text) -> Job? { @run_of(repair)?.job }
+spec fn Replay.job_of(self, repair: Text) -> Job? { @attempt_of(repair)?.job }
 
 spec fn Replay.is_copying(self, repair: Text, source: DiskId) -> Bool {
-  @run_of(repair) is some(run) and @is_unspoiled(run, source)
+  @attempt_of(repair) is some(attempt) and @is_unspoiled(attempt, source)
 }
 
-spec fn Replay.is_unspoiled(self, run: Run, source: DiskId) -> Bool {
-  run.start.target_is_up
-    and not @has_ended(run.job.block)
-    and run.start.target_wipes == @wipes(run.job.target)
-    and @writes_missed_by(run.job) == run.start.missed_writes
-    and any each in run.start.sources {
-      each.disk == source and each.wipes == @copy_wipes(run.job.block, source)
+spec fn Replay.is_unspoiled(self, attempt: Attempt, source: DiskId) -> Bool {
+  attempt.start.target_is_up
+    and not @has_ended(attempt.job.block)
+    and attempt.start.target_wipes == @wipes(attempt.job.target)
+    and @writes_missed_by(attempt.job) == attempt.start.missed_writes
+    and any each in attempt.start.sources {
+      each.disk == source and each.wipes == @copy_wipes(attempt.job.block, source)
     }
 }
 
