@@ -230,23 +230,23 @@ spec fn all_have_root(linked: graph.UnionFind, shortages: [Shortage], root: Int)
 }
 
 // Finds the episode that a block was in at some time. The closest episode is number 1.
-pub type Numbering { spells: Map<BlockId, List<Spell>> }
-type Spell { began: Moment, ended: Moment?, number: Int }
+pub type Numbering { by_block: Map<BlockId, List<NumberedShortage>> }
+type NumberedShortage { began: Moment, ended: Moment?, number: Int }
 
 pub fn Numbering.of(ranked: [Episode]) -> Numbering {
-  var spells = Map<BlockId, List<Spell>>()
+  var by_block = Map<BlockId, List<NumberedShortage>>()
   for at, episode in ranked {
     for Shortage { block, began, ended, .. } in episode.shortages {
-      spells.get_or_insert(block, []).push(Spell { began, ended, number: at + 1 })
+      by_block.get_or_insert(block, []).push(NumberedShortage { began, ended, number: at + 1 })
     }
   }
 
-  Numbering { spells }
+  Numbering { by_block }
 }
 
 pub fn Numbering.find(self, block: BlockId, at: Moment) -> Int? {
-  spells = try @spells.get(block)
-  spells.first_where(
-    spell => spell.began <= at and (spell.ended.map(end => at < end) else true)
+  of_block = try @by_block.get(block)
+  of_block.first_where(
+    each => each.began <= at and (each.ended.map(end => at < end) else true)
   )?.number
 }

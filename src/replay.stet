@@ -1,4 +1,5 @@
-// Plays the logs against the starting placement.
+// Plays the logs against the starting placement, and records what each event does to the copies.
+// repairs.stet keeps the books on open repairs meanwhile, and ties.stet finds the guesses.
 part proofs/replay
 
 import ./attempt { Attempt, Conditions, Source, flaw }
@@ -16,7 +17,7 @@ import ./ties
 
 type DiskState {
   failure: FailureId? = none,  // Set while the disk is out of service.
-  wipes: Int = 0,
+  wipes: Int = 0,              // How many times it has been destroyed.
   // Every block that has a surviving copy here. Until the disk next fails or returns, it may list
   // others, and list a block twice.
   blocks: List<BlockId> = [],
@@ -72,6 +73,7 @@ pub type Replay {
     if open.attempt is some(attempt) { @is_from_the_past(attempt) }
   }
 
+  // The books and the replay agree on whether writes are forwarded.
   claim identical(@repairs.cluster, @cluster)
 
 pub fn replay(cluster: Cluster, logs: Logs) -> History {
@@ -106,17 +108,7 @@ pub fn replay(cluster: Cluster, logs: Logs) -> History {
       fail InvalidInput { place: logs.place_of(record), message: e.message }
     }
 
-    spec past = logs.records[..done]
-
-    // The record adds one event, which has just been applied.
-    prove rules.events_of(past + [record]) == rules.events_of(past) + [record.event]
-
-    // The state has followed that event.
-    prove state.agrees_with(rules.events_of(past) + [record.event])
-    proof stays_true(before, state, past, record)
-
-    // Those are the records that are done at the next turn of the loop.
-    prove logs.records[..done + 1] == past + [record]
+    proof follows_next_record(before, state, logs.records, done)
   }
 
   History { ..state.history, guesses: finder.guesses }
@@ -444,16 +436,21 @@ fn Replay.close_repair(edit self, name: Str, details: Details, at: Moment) -> Op
 fn Replay.conditions_for(self, job: Job, sources: [DiskId]) -> Conditions {
   block = @blocks[job.block]
   Conditions {
+    // Unless writes are forwarded, a target takes none and so misses them all.
     missed_writes: block.writes - @repairs.recipients.writes_taken(job.block, job.target),
     target_is_up: @disks[job.target].failure is none,
     target_wipes: @disks[job.target].wipes,
-    sources: sources.map(disk => Source {
-      disk,
-      wipes: @disks[disk].wipes + (@history.removals.get((job.block, disk))?.size else 0),
-    }),
+    sources: sources.map(disk => Source { disk, wipes: @source_wipes(job.block, disk) }),
     block_is_destroyed: block.copies.is_destroyed(),
     block_is_deleted: @is_deleted(job.block),
   }
+}
+
+// A `dropped` or `corrupt` record takes away the data that a repair is reading, just as destroying
+// the disk would. That's so even if the copy has gone stale, which makes no failure, so this counts
+// the records. A target's wipes leave them out, since they're about the copy that's being replaced.
+fn Replay.source_wipes(self, block: BlockId, disk: DiskId) -> Int {
+  @disks[disk].wipes + (@history.removals.get((block, disk))?.size else 0)
 }
 
 // The rest are called partway through a change, when a Replay's claims don't hold.

@@ -236,6 +236,25 @@ proof fn latest_margin_is_true(state: Replay, events: [Event], block: BlockId) {
   claim is_up_to_date(state.cluster, events, block, state.history.timelines[block])
 }
 
+proof fn follows_next_record(before: Replay, after: Replay, records: [Record], done: Int) {
+  require 0 <= done < records.size and logs.is_in_exact_order(records)
+  require before.is_true_to(records[..done])
+  require after.follows(before, records[done].event, records[done].at)
+  claim after.is_true_to(records[..done + 1])
+
+  (past, record) = (records[..done], records[done])
+
+  // The record adds one event, which has just been applied.
+  prove rules.events_of(past + [record]) == rules.events_of(past) + [record.event]
+
+  // The state has followed that event.
+  prove after.agrees_with(rules.events_of(past) + [record.event])
+  stays_true(before, after, past, record)
+
+  // Those are the records that are done at the next turn of the replay's loop.
+  prove records[..done + 1] == past + [record]
+}
+
 proof fn stays_true(before: Replay, after: Replay, past: [Record], record: Record) {
   require before.is_true_to(past) and after.continues(before, record.at)
   require after.agrees_with(rules.events_of(past + [record]))
