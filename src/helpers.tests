@@ -56,6 +56,18 @@ pub fn log_of(lines: [Str], name: Str = "log.csv") -> Sheet {
   Sheet { name, contents }
 }
 
+// Reads these logs of a cluster whose one block is x.
+pub fn read_logs(sheets: [Sheet]) -> Logs {
+  var cluster = cluster_of(["x a1"])
+  Logs.read(edit cluster, sheets)
+}
+
+pub fn refusal_of(sheets: [Sheet]) -> Text {
+  _ = read_logs(sheets) catch e { return e.text() }
+
+  "accepted"
+}
+
 pub fn replayed(blocks: [Str], lines: [Str], forwards_writes: Bool = false) -> History {
   var cluster = cluster_of(blocks, forwards_writes)
   logs = Logs.read(edit cluster, [log_of(lines)])

@@ -1,8 +1,8 @@
 // Reads the logs, and merges them into one list in time order.
-import time
-import unicode
 import ./cluster { BlockId, Cluster, DiskId }
-import ./sheet { InvalidInput, Place, Rows, Sheet }
+import ./creations
+import ./log_rows { read_kind, read_time, rows_of }
+import ./sheet { Place, Rows, Sheet }
 
 pub type Event =
   | down(DiskId)
@@ -16,21 +16,6 @@ pub type Event =
   | started(repair: Text, job: Job)
   | finished(repair: Text, details: Details)
   | canceled(repair: Text, details: Details)
-
-// The words that a log's event column can have.
-type Kind =
-  | down
-  | destroyed
-  | returned
-  | created
-  | deleted
-  | write
-  | dropped
-  | corrupt
-  | queued
-  | started
-  | finished
-  | canceled
 
 // Why one copy is gone. The two differ only in the word that's shown.
 pub type Removal = dropped | corrupt
@@ -59,10 +44,6 @@ fn Record.time(self) -> (Moment, Int) { (@at, @nanos) }
 pub fn Record.second(self) -> Int { @at.seconds() }
 
 pub type Logs { files: List<Text>, pub readonly records: List<Record> }
-  claim every later in 0..@records.size {
-    every earlier in 0..later { @records[earlier].at <= @records[later].at }
-  }
-
   claim is_in_exact_order(@records)
 
 // Even within a microsecond.
@@ -77,7 +58,7 @@ pub spec fn is_in_exact_order(records: [Record]) -> Bool {
 // Records with the same time stay in the order of their sheets and lines. The blocks that the logs
 // create are added to the cluster.
 pub fn Logs.read(edit cluster: Cluster, sheets: [Sheet]) -> Logs {
-  for name in created_names(sheets) { _ = cluster.add_block(name) }
+  for name in creations.names_in(sheets) { _ = cluster.add_block(name) }
 
   var records = List<Record>()
   for file, sheet in sheets {
@@ -85,7 +66,7 @@ pub fn Logs.read(edit cluster: Cluster, sheets: [Sheet]) -> Logs {
     while rows.next() {
       (at, nanos) = read_time(rows)
       event = read_event(cluster, rows) catch e {
-        fail misspelled_creation(cluster, rows, sheets) else e
+        fail creations.row_to_blame(cluster, rows, sheets) else e
       }
 
       records.push(Record { at, nanos, event, file, line: rows.line() })
@@ -98,102 +79,6 @@ pub fn Logs.read(edit cluster: Cluster, sheets: [Sheet]) -> Logs {
 
 pub fn Logs.place_of(self, record: Record) -> Place {
   Place { file: @files[record.file], line: record.line }
-}
-
-fn rows_of(sheet: Sheet) -> Rows {
-  sheet.rows(["time", "event"], optional: ["disk", "block", "repair", "source"])
-}
-
-// In order of creation. These are read first, since any line of any log may name one of them.
-fn created_names(sheets: [Sheet]) -> List<Text> {
-  var creations = List<((Moment, Int), Text)>()
-  for sheet in sheets {
-    if not may_have_creation(sheet) { continue }
-
-    var rows = rows_of(sheet)
-    while next_creation(edit rows) { creations.push((read_time(rows), rows.required("block"))) }
-  }
-
-  creations.sort_by(creation => creation.0)
-  creations.map(creation => creation.1)
-}
-
-// A mistake that can't be hiding a creation is left to be refused in its turn, after any earlier
-// one.
-fn may_have_creation(sheet: Sheet) -> Bool {
-  if not sheet.contents.contains("created") { return false }  // This saves reading most logs twice.
-
-  var rows = rows_of(sheet) catch _ { return has_line_like_creation(sheet) }
-  next_creation(edit rows) catch _ { has_line_like_creation(sheet) }
-}
-
-const cell_edges = ascii_set(",;\t\r\"")
-
-// The likely cells of a line that may not be valid CSV.
-fn cells_in(line: Str) -> List<Str> { line.split_in(cell_edges).map(cell => unicode.trim(cell)) }
-
-// This is for a log that can't be read, so it goes by the text alone.
-fn has_line_like_creation(sheet: Sheet) -> Bool {
-  lines = sheet.contents.lines()
-  header = lines.first_where(line => not line.is_empty()) else return false
-  commas = header.count(",")
-  lines.any(line => {
-    // A line that has lost a comma may have the word joined to another cell.
-    line.contains("created") and (line.count(",") != commas or cells_in(line).has("created"))
-  })
-}
-
-// If the refused row names an unknown block, this looks for a row that would have created it but
-// for its event, and returns that row's refusal.
-fn misspelled_creation(cluster: Cluster, refused: Rows, sheets: [Sheet]) -> InvalidInput? {
-  name = try refused.optional("block")
-  if cluster.find_block(name) is not none { return none }
-
-  for sheet in sheets {
-    mistake = misspelled_creation_in(sheet, name) catch e {
-      // The row that can't be read may be that one.
-      cells = cells_in(sheet.contents.lines().get(e.place.line - 1) else continue)
-      if cells.has(name) and cells.all(cell => Kind.from_name(cell) is none) { e } else { none }
-    }
-
-    if mistake is not none { return mistake }
-  }
-
-  none
-}
-
-fn misspelled_creation_in(sheet: Sheet, name: Str) -> InvalidInput? {
-  var rows = rows_of(sheet)
-  while rows.next() {
-    if rows.optional("block") == name and rows.optional("disk") is not none {
-      _ = read_kind(rows) catch e { return e }
-    }
-  }
-
-  none
-}
-
-fn next_creation(edit rows: Rows) -> Bool {
-  while rows.next() {
-    if rows.optional("event") == "created" { return true }
-  }
-
-  false
-}
-
-fn read_time(rows: Rows) -> (Moment, Int) {
-  text = rows.required("time")
-  written = time.Timestamp.parse(text) catch _ {
-    fail rows.invalid("{text} isn't a time such as 2026-12-09T02:10:00Z")
-  }
-
-  (_, nanos) = written.to_parts()
-  (written.moment(), nanos)
-}
-
-fn read_kind(rows: Rows) -> Kind {
-  word = rows.required("event")
-  Kind.from_name(word) else fail rows.invalid("{word} isn't a known event")
 }
 
 fn read_event(cluster: Cluster, rows: Rows) -> Event {
