@@ -34,10 +34,8 @@ pub fn text(cluster: Cluster, history: History, id: BlockId) -> Text {
 fn cause_text(cluster: Cluster, history: History, cause: Cause) -> Text {
   match cause {
     :down(failure) => "{disk_name(cluster, history, failure)} goes down"
-    :destroyed(failure) => match history.failures[failure].lost_copy {
-      some(lost) => "the copy on {disk_name(cluster, history, failure)} is {lost.why.name}"
-      none => "{disk_name(cluster, history, failure)} is destroyed"
-    }
+    :destroyed(failure) => "{disk_name(cluster, history, failure)} is destroyed"
+    :removed(failure, why) => "the copy on {disk_name(cluster, history, failure)} is {why.name}"
     :returned(failure) => "{disk_name(cluster, history, failure)} returns up to date"
     :missed_write(failures) =>
       "a write misses {failures.map(each => disk_name(cluster, history, each)).join(", ")}"

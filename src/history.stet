@@ -6,18 +6,18 @@ import ./margin { Margin }
 pub type FailureId = index of History.failures
 pub type RepairId = index of History.repairs
 
-// One spell of a disk being out of service, or the loss of one copy from it. A disk that goes down
-// and is then found to be destroyed has had one failure.
-pub data Failure {
-  disk: DiskId,
-  began: Moment,
-  destroyed: Moment? = none,
-  returned: Moment? = none,
-  // Set if it's only of one copy. The disk itself then isn't destroyed, and doesn't return.
-  lost_copy: LostCopy? = none,
-}
+pub data Failure { disk: DiskId, began: Moment, kind: FailureKind }
 
-pub data LostCopy { block: BlockId, why: Removal }
+// Either the whole disk is out of service, or it loses one copy and carries on.
+pub type FailureKind = outage(Outage) | lost_copy(block: BlockId, why: Removal)
+
+// A disk that goes down and is then found to be destroyed has had one outage.
+pub data Outage { destroyed: Moment? = none, returned: Moment? = none }
+
+// Returns none if only one copy was lost.
+pub fn Failure.outage(self) -> edit Outage? {
+  if edit @kind is :outage(outage) { outage } else { none }
+}
 
 // A `dropped` or `corrupt` record, whether or not there was a copy to lose. `changes_before` is its
 // place in its block's timeline, which times alone can't give.
@@ -38,6 +38,7 @@ pub type Cause =
   | down(FailureId)
   | destroyed(FailureId)
   | returned(FailureId)
+  | removed(FailureId, Removal)
   | missed_write(List<FailureId>)
   | repaired(RepairId, DiskId)
 
@@ -46,7 +47,7 @@ pub fn Cause.failures_to_blame(self) -> List<FailureId> {
   claim every failure: FailureId { result.has(failure) == @blames(failure) }
 
   match self {
-    :down(failure) | :destroyed(failure) => [failure]
+    :down(failure) | :destroyed(failure) | :removed(failure, _) => [failure]
     :missed_write(failures) => failures
     :returned(_) | :repaired(_, _) => []
   }
@@ -55,6 +56,7 @@ pub fn Cause.failures_to_blame(self) -> List<FailureId> {
 pub spec fn Cause.blames(self, failure: FailureId) -> Bool {
   self == :down(failure)
     or self == :destroyed(failure)
+    or (self is :removed(each, _) and each == failure)
     or (self is :missed_write(failures) and failures.has(failure))
 }
 
@@ -200,7 +202,7 @@ pub fn History.later_destructions(self) -> List<Moment?> {
     }
 
     times[at] = next.get(failure.disk)
-    if failure.destroyed is some(time) { next[failure.disk] = time }
+    if failure.outage()?.destroyed is some(time) { next[failure.disk] = time }
   }
 
   times
@@ -208,7 +210,10 @@ pub fn History.later_destructions(self) -> List<Moment?> {
 
 spec fn first_destruction(failures: [Failure], disk: DiskId) -> Moment? {
   first = failures.first() else return none
-  if first.disk == disk and first.destroyed is not none { return first.destroyed }
+  if first.disk == disk and first.kind is :outage(outage) and outage.destroyed is some(at) {
+    return at
+  }
+
   first_destruction(failures[1..], disk)
 }
 

@@ -6,7 +6,7 @@ import ./attempt { Attempt, Conditions, Source, flaw }
 import ./cluster { BlockId, Cluster, DiskId }
 import ./copies { Copies }
 import ./history {
-  Cause, Discounted, Failure, FailureId, History, LostCopy, Origin, Reason, Removed, RepairId,
+  Cause, Discounted, Failure, FailureId, History, Origin, Outage, Reason, Removed, RepairId,
   Timeline,
 }
 import ./logs { Contradiction, Details, Event, Job, Logs, Record, Removal }
@@ -17,7 +17,8 @@ import ./ties
 
 type DiskState {
   failure: FailureId? = none,  // Set while the disk is out of service.
-  wipes: Int = 0,              // How many times it has been destroyed.
+  last_return: Moment? = none,
+  wipes: Int = 0,  // How many times it has been destroyed.
   // Every block that has a surviving copy here. Until the disk next fails or returns, it may list
   // others, and list a block twice.
   blocks: List<BlockId> = [],
@@ -56,10 +57,12 @@ pub type Replay {
   // block has any copies.
   claim are_current(@history.timelines.items, @blocks.items, @cluster)
 
-  // A disk's failure is its own.
+  // A disk's failure is an outage of its own.
   claim every disk, state in @disks.items {
     if state.failure is some(id) {
-      Int(id) < @history.failures.size and Int(@history.failures[id].disk) == disk
+      Int(id) < @history.failures.size
+        and Int(@history.failures[id].disk) == disk
+        and @history.failures[id].kind is :outage(_)
     }
   }
 
@@ -201,7 +204,7 @@ fn Replay.take_down(edit self, disk: DiskId, at: Moment) {
 
   if @disks[disk].failure is not none { return }  // Monitors repeat themselves.
 
-  failure = begin_failure(edit @history, edit @disks[disk], disk, at)
+  failure = begin_outage(edit @history, edit @disks[disk], disk, at)
   news = DiskNews { kind: :down, disk, failure, at }
   spread(news, edit @disks[disk].blocks, edit @blocks, edit @history.timelines, @cluster)
 }
@@ -209,10 +212,11 @@ fn Replay.take_down(edit self, disk: DiskId, at: Moment) {
 fn Replay.destroy(edit self, disk: DiskId, at: Moment) {
   claim @follows(old self, :destroyed(disk), at)
 
-  failure = @disks[disk].failure else begin_failure(edit @history, edit @disks[disk], disk, at)
-  if @history.failures[failure].destroyed is not none { return }
+  failure = @disks[disk].failure else begin_outage(edit @history, edit @disks[disk], disk, at)
+  edit outage = @history.failures[failure].outage() else panic("a disk's failure is an outage")
+  if outage.destroyed is not none { return }
 
-  @history.failures[failure].destroyed = at
+  outage.destroyed = at
   @disks[disk].wipes += 1
   news = DiskNews { kind: :destroyed, disk, failure, at }
   spread(news, edit @disks[disk].blocks, edit @blocks, edit @history.timelines, @cluster)
@@ -225,14 +229,15 @@ fn Replay.bring_back(edit self, disk: DiskId, at: Moment) {
   }
 
   failure = @disks[disk].failure.take() else fail @unexpected_return(disk)
-  @history.failures[failure].returned = at
+  edit outage = @history.failures[failure].outage() else panic("a disk's failure is an outage")
+  outage.returned = at
+  @disks[disk].last_return = at
   news = DiskNews { kind: :returned, disk, failure, at }
   spread(news, edit @disks[disk].blocks, edit @blocks, edit @history.timelines, @cluster)
 }
 
 fn Replay.unexpected_return(self, disk: DiskId) -> Contradiction {
-  latest = @history.failures.last_where(each => each.disk == disk and each.lost_copy is none)
-  reason = match latest?.returned {
+  reason = match @disks[disk].last_return {
     some(at) => "hasn't failed since it returned at {at}"
     none => "no earlier record has it failing"
   }
@@ -320,10 +325,10 @@ fn Replay.remove_copy(edit self, block: BlockId, disk: DiskId, why: Removal, at:
   @history.removals.get_or_insert((block, disk), []).push(Removed { at, why, changes_before })
   if not @blocks[block].copies.destroy(disk) { return }
 
-  @history.failures.push(Failure { disk, began: at, lost_copy: LostCopy { block, why } })
+  @history.failures.push(Failure { disk, began: at, kind: :lost_copy(block, why) })
   failure = FailureId.at(@history.failures, @history.failures.size - 1)
   margin = @blocks[block].copies.margin(@cluster.disks)
-  @history.timelines[block].add(at, :destroyed(failure), margin)
+  @history.timelines[block].add(at, :removed(failure, why), margin)
 }
 
 fn Replay.queue_repair(edit self, name: Str, block: BlockId, at: Moment) {
@@ -454,13 +459,13 @@ fn Replay.source_wipes(self, block: BlockId, disk: DiskId) -> Int {
 }
 
 // The rest are called partway through a change, when a Replay's claims don't hold.
-fn begin_failure(
+fn begin_outage(
   edit history: History,
   edit state: DiskState,
   disk: DiskId,
   at: Moment,
 ) -> FailureId {
-  history.failures.push(Failure { disk, began: at })
+  history.failures.push(Failure { disk, began: at, kind: :outage(Outage {}) })
   failure = FailureId.at(history.failures, history.failures.size - 1)
   state.failure = failure
   failure

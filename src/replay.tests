@@ -1,4 +1,5 @@
 import ./helpers { counts_of, minute, replayed, replayed_story }
+import ./history { FailureKind }
 import ./model
 
 // Block x starts with a copy in each rack.
@@ -38,8 +39,8 @@ test "a disk that's down and then destroyed has one failure, and returns empty" 
     "5 returned disk=a1",
   ]
   expect counts(lines) == "2/3 2/2"
-  expect history_of(lines).failures.map(each => (each.began, each.destroyed, each.returned))
-    == [(minute(1), some(minute(3)), some(minute(5)))]
+  expect history_of(lines).failures.map(each => (each.began, each.kind))
+    == [(minute(1), FailureKind.outage(Outage { destroyed: minute(3), returned: minute(5) }))]
 }
 
 test "a write that reaches no copy is discounted, and destroys nothing" {
@@ -273,7 +274,7 @@ test "nothing changes a deleted block" {
   lines = ["1 down disk=a1", start_copy, "4 deleted block=x"][..] + later
   history = history_of(lines)
   expect counts(lines) == "2/3" and history.timelines.items[0].deleted == minute(4)
-  expect history.failures.all(failure => failure.lost_copy is none)
+  expect history.failures.all(failure => failure.kind is :outage(_))
 }
 
 test "a deleted block's writes and repairs are put down to that, whatever else spoiled them" {

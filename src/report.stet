@@ -2,7 +2,7 @@
 import ./cluster { BlockId, Cluster, DiskId }
 import ./delays { Delay }
 import ./episodes { Episode }
-import ./history { Failure, History, RepairId, Timeline }
+import ./history { Failure, History, Outage, RepairId, Timeline }
 import ./logs { Logs }
 import ./margin { Level }
 import ./policy { Count, Policy }
@@ -241,7 +241,7 @@ fn Report.times_text(self, state: CopyState, later_destructions: [Moment?]) -> T
   failure = @history.failures[id]
   var text = @failure_text(failure)
   if state.fate == :stale
-      and failure.destroyed is none
+      and failure.outage()?.destroyed is none
       and later_destructions[Int(id)] is some(at) {
     text.add(", destroyed {moment(at)}")
   }
@@ -251,15 +251,19 @@ fn Report.times_text(self, state: CopyState, later_destructions: [Moment?]) -> T
 }
 
 fn Report.failure_text(self, failure: Failure) -> Text {
-  if failure.lost_copy is some(lost) {
-    return "copy of {@cluster.blocks[lost.block].name} {lost.why.name} {moment(failure.began)}"
+  match failure.kind {
+    :outage(outage) => outage_text(failure.began, outage)
+    :lost_copy(block, why) =>
+      "copy of {@cluster.blocks[block].name} {why.name} {moment(failure.began)}"
   }
+}
 
+fn outage_text(began: Moment, outage: Outage) -> Text {
   var parts = List<Text>()
-  if failure.destroyed != failure.began { parts.push("down {moment(failure.began)}") }
-  if failure.destroyed is some(at) { parts.push("destroyed {moment(at)}") }
-  if failure.returned is some(at) {
-    parts.push("{if failure.destroyed is none { "back" } else { "replaced" }} {moment(at)}")
+  if outage.destroyed != began { parts.push("down {moment(began)}") }
+  if outage.destroyed is some(at) { parts.push("destroyed {moment(at)}") }
+  if outage.returned is some(at) {
+    parts.push("{if outage.destroyed is none { "back" } else { "replaced" }} {moment(at)}")
   }
 
   parts.join(", ")

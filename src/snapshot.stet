@@ -25,7 +25,7 @@ pub fn at_worst(cluster: Cluster, history: History, shortage: Shortage) -> List<
 
     match change.cause {
       :down(failure) => set(edit states, history, failure, :unreachable)
-      :destroyed(failure) => set(edit states, history, failure, :destroyed)
+      :destroyed(failure) | :removed(failure, _) => set(edit states, history, failure, :destroyed)
       :missed_write(failures) => for failure in failures {
         disk = history.failures[failure].disk
         removed = history.removal_after(shortage.block, disk, at)

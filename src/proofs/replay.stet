@@ -9,7 +9,8 @@ spec fn Replay.is_wiped(self, disk: DiskId) -> Bool {
   @disks.get(disk) is some(state)
     and state.failure is some(id)
     and @history.failures.get(Int(id)) is some(failure)
-    and failure.destroyed is not none
+    and failure.kind is :outage(outage)
+    and outage.destroyed is not none
 }
 
 spec fn BlockState.has_heard(self, news: DiskNews, before: BlockState) -> Bool {
