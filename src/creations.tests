@@ -81,14 +81,14 @@ test "the one malformed line is named, in any order of the logs" (
   damage: Damage,
 ) {
   story = model.make_story(seed | 1, 20)
-  logs = story.split(seed, tick: 1).logs.map(lines => log_of(lines.map(line => line[..])).contents)
+  logs = story.split(seed, tick: 1).logs.map(lines => log_of(lines).contents)
   var lines = logs[0].lines().map(line => copy line)
   at = Int(position) % lines.size
   lines[at] = damaged(lines[at], damage)
 
   var sheets = logs[1..].map(contents => Sheet { name: "good", contents })
   sheets.insert(each(0..3), Sheet { name: "bad", contents: lines.join("\n") })
-  var cluster = cluster_of(story.blocks.map(block => block[..]))
+  var cluster = cluster_of(story.blocks)
   _ = Logs.read(edit cluster, sheets) catch e {
     expect e.place.text() == "bad:{at + 1}"
     return

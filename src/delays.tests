@@ -3,13 +3,13 @@ import ./helpers { counts_of, minute, replayed, replayed_story }
 import ./model
 
 // Block x is on its last copy from minute 1, and y still has two.
-const failures: [Str; 2] = ["0 destroyed disk=a1", "1 destroyed disk=b1"]
+const failures: List<Text> = ["0 destroyed disk=a1", "1 destroyed disk=b1"]
 const queue_x = "2 queued repair=urgent block=x"
 const start_x = "9 started repair=urgent block=x disk=a2"
 
 // Returns each delayed repair's name, its time behind, and how many passed it.
-fn delays_in(lines: [Str]) -> List<(Text, Duration, Int)> {
-  history = replayed(["x a1 b1 c1", "y a1 b2 c2"], failures[..] + lines)
+fn delays_in(lines: [Text]) -> List<(Text, Duration, Int)> {
+  history = replayed(["x a1 b1 c1", "y a1 b2 c2"], failures + lines)
   find(history, Policy {})
     .map(delay => (history.repairs[delay.wait.repair].name, delay.time_behind, delay.passed_by))
 }
@@ -50,14 +50,18 @@ test "a repair isn't behind anything once its block is deleted" {
 }
 
 test "a deleted block's repair is less urgent than any other, however close that block came" {
-  destroy_y = ["1 destroyed disk=b2", "1 destroyed disk=c2", "1 started repair=r block=y disk=a2"]
-  later = [queue_x, "5 deleted block=y", "7 started repair=s block=y disk=a2", start_x]
-  expect delays_in(destroy_y[..] + later) == [("urgent", 4m, 1)]
+  destroy_y: List<Text> = [
+    "1 destroyed disk=b2",
+    "1 destroyed disk=c2",
+    "1 started repair=r block=y disk=a2",
+  ]
+  later: List<Text> = [queue_x, "5 deleted block=y", "7 started repair=s block=y disk=a2", start_x]
+  expect delays_in(destroy_y + later) == [("urgent", 4m, 1)]
 }
 
 // Counts the delays, and fails if that takes more than a few kilobytes for each record.
 fn count_cheaply(lines: [Text]) -> Int {
-  history = replayed(["x a1 b1 c1", "y a2 b2 c2"], lines.map(line => line[..]))
+  history = replayed(["x a1 b1 c1", "y a2 b2 c2"], lines)
   tasks.isolated(
     limits: tasks.Limits { memory: lines.size * 2000 },
     () => find(history, Policy {}).size,

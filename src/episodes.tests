@@ -3,23 +3,23 @@ import ./model
 import ./policy { Policy }
 import ./shortages
 
-fn episodes_of(blocks: [Str], lines: [Str]) -> List<Episode> {
+fn episodes_of(blocks: [Text], lines: [Text]) -> List<Episode> {
   find(shortages.find(replayed(blocks, lines), Policy {}))
 }
 
 // Returns the numbers of each episode's failures, from the closest episode down.
-fn ranking(blocks: [Str], lines: [Str]) -> List<List<Int>> {
+fn ranking(blocks: [Text], lines: [Text]) -> List<List<Int>> {
   episodes_of(blocks, lines).map(episode => episode.failures.map(id => Int(id)))
 }
 
 test "failures are joined by a block that they share, and not by their timing" {
-  lines = ["1 down disk=a1", "2 down disk=b1", "3 down disk=c1"]
+  lines: List<Text> = ["1 down disk=a1", "2 down disk=b1", "3 down disk=c1"]
   expect ranking(["x a1 a2", "y b1 b2", "z c1 c2"], lines) == [[0], [1], [2]]
   expect ranking(["x a1 b1", "y b1 c1"], lines) == [[0, 1, 2]]
 }
 
 test "a failure after a block has recovered begins a new episode" {
-  lines = [
+  lines: List<Text> = [
     "1 destroyed disk=a1",
     "2 started repair=r block=x disk=a2",
     "3 finished repair=r",
@@ -31,13 +31,15 @@ test "a failure after a block has recovered begins a new episode" {
 }
 
 test "destroyed ranks above unreachable, and a destroyed copy above one that's down" {
-  lines = ["1 down disk=a1", "2 destroyed disk=b1"]
+  lines: List<Text> = ["1 down disk=a1", "2 destroyed disk=b1"]
   expect ranking(["x a1", "y b1"], lines) == [[1], [0]]
   expect ranking(["x a1 c1", "y b1 c1"], lines) == [[1], [0]]
 }
 
 test "equally close episodes are ranked by their blocks, and then by their time" {
-  lines = ["1 down disk=a1", "2 returned disk=a1", "3 down disk=b1", "9 returned disk=b1"]
+  lines: List<Text> = [
+    "1 down disk=a1", "2 returned disk=a1", "3 down disk=b1", "9 returned disk=b1",
+  ]
   expect ranking(["x a1 c1", "y b1 c1"], lines) == [[1], [0]]
   expect ranking(["x a1 c1", "y b1 c1", "z a1 c2"], lines) == [[0], [1]]
 }

@@ -12,7 +12,7 @@ import ./sheet { Sheet }
 pub const layout = "disk,rack\na1,a\na2,a\nb1,b\nb2,b\nc1,c\nc2,c\n"
 
 // Takes lines such as "x a1 b1 c1", for block x on three disks.
-pub fn placement_of(blocks: [Str]) -> Text {
+pub fn placement_of(blocks: [Text]) -> Text {
   var text = "block,disk\n"
   for block in blocks {
     words = block.words().list()
@@ -22,7 +22,7 @@ pub fn placement_of(blocks: [Str]) -> Text {
   text
 }
 
-pub fn cluster_of(blocks: [Str], forwards_writes: Bool = false) -> Cluster {
+pub fn cluster_of(blocks: [Text], forwards_writes: Bool = false) -> Cluster {
   Cluster.read(
     Sheet { name: "racks.csv", contents: layout },
     Sheet { name: "placement.csv", contents: placement_of(blocks) },
@@ -44,7 +44,7 @@ fn time_of(written: Str) -> Text {
 }
 
 // Takes lines such as "5 down disk=a1" or "1h05 write block=x", which begin with their time.
-pub fn log_of(lines: [Str], name: Str = "log.csv") -> Sheet {
+pub fn named_log(name: Str, lines: [Text]) -> Sheet {
   columns = ["disk", "block", "repair", "source"]
   var contents = "time,event,{columns.join(",")}\n"
   for line in lines {
@@ -55,6 +55,8 @@ pub fn log_of(lines: [Str], name: Str = "log.csv") -> Sheet {
 
   Sheet { name, contents }
 }
+
+pub fn log_of(lines: [Text]) -> Sheet { named_log("log.csv", lines) }
 
 // Reads these logs of a cluster whose one block is x.
 pub fn read_logs(sheets: [Sheet]) -> Logs {
@@ -68,18 +70,14 @@ pub fn refusal_of(sheets: [Sheet]) -> Text {
   "accepted"
 }
 
-pub fn replayed(blocks: [Str], lines: [Str], forwards_writes: Bool = false) -> History {
+pub fn replayed(blocks: [Text], lines: [Text], forwards_writes: Bool = false) -> History {
   var cluster = cluster_of(blocks, forwards_writes)
   logs = Logs.read(edit cluster, [log_of(lines)])
   replay.replay(cluster, logs)
 }
 
 pub fn replayed_story(story: Story) -> History {
-  replayed(
-    story.blocks.map(block => block[..]),
-    story.lines.map(line => line[..]),
-    story.forwards_writes,
-  )
+  replayed(story.blocks, story.lines, story.forwards_writes)
 }
 
 pub fn counts_of(margin: Margin) -> (Int, Int, Int) {

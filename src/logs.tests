@@ -1,10 +1,10 @@
-import ./helpers { cluster_of, log_of, minute, read_logs, refusal_of }
+import ./helpers { cluster_of, log_of, minute, named_log, read_logs, refusal_of }
 
 fn refusal(contents: Str) -> Text { refusal_of([Sheet { name: "log.csv", contents }]) }
 
 test "logs are merged by time, and ties keep the order of files and lines" {
   disks = log_of(["9 returned disk=a1", "2 down disk=a1", "2 destroyed disk=a1"])
-  writes = log_of(["2 write block=x", "1 write block=x"], "writes.csv")
+  writes = named_log("writes.csv", ["2 write block=x", "1 write block=x"])
   logs = read_logs([disks, writes])
   expect logs.records.map(record => logs.place_of(record).text())
     == ["writes.csv:3", "log.csv:3", "log.csv:4", "writes.csv:2", "log.csv:2"]

@@ -4,11 +4,11 @@
 // file in golden/, so that nothing else can change unnoticed.
 import tasks
 import server/scenarios { CommandResult, run_command, start_command }
-import ./helpers { layout, log_of, placement_of }
+import ./helpers { layout, log_of, named_log, placement_of }
 import ./model
 
 // Plays the scene on a machine that has racks.csv, placement.csv and these logs.
-fn on_machine(blocks: [Str], logs: [Sheet], scene: fn()) {
+fn on_machine(blocks: [Text], logs: [Sheet], scene: fn()) {
   placement = placement_of(blocks)
   var files: List<(Str, [u8])> = [("racks.csv", layout.bytes), ("placement.csv", placement.bytes)]
   for log in logs { files.push((log.name, log.contents.bytes)) }
@@ -16,7 +16,7 @@ fn on_machine(blocks: [Str], logs: [Sheet], scene: fn()) {
 }
 
 // Runs the command on those files, with the logs in this order.
-fn run_on(blocks: [Str], logs: [Sheet], options: Str = "") -> CommandResult {
+fn run_on(blocks: [Text], logs: [Sheet], options: Str = "") -> CommandResult {
   var outcome = CommandResult {}
   on_machine(blocks, logs, () => {
     names = logs.map(log => log.name).join(" ")
@@ -26,7 +26,7 @@ fn run_on(blocks: [Str], logs: [Sheet], options: Str = "") -> CommandResult {
   outcome
 }
 
-fn report_on(blocks: [Str], logs: [Sheet], options: Str = "") -> Text {
+fn report_on(blocks: [Text], logs: [Sheet], options: Str = "") -> Text {
   outcome = run_on(blocks, logs, options)
   expect outcome.exit_code == 0 and outcome.stderr == ""
   outcome.stdout
@@ -104,7 +104,7 @@ test "a block that starts on its last copy isn't passed over" with scenarios {
 }
 
 test "options set the target, and the length of lists" with scenarios {
-  blocks = ["x a1 b1 b2", "y a1 b1 c1", "z a2 b1 c1"]
+  blocks: List<Text> = ["x a1 b1 b2", "y a1 b1 c1", "z a2 b1 c1"]
   log = log_of(["1 down disk=a1", "2 down disk=a2"])
   expect report_on(blocks, [log], "--copies 2").contains("Fell short: 1 block (x)")
   expect report_on(blocks, [log], "--copies 2 --racks 1").contains("No block fell short")
@@ -138,8 +138,8 @@ test "the outcome agrees with the model" (seed: u64, length: u8) with scenarios 
   story = model.make_story(seed, length / 2)
   was_destroyed = [0, 1, 2, 3].any(block => story.was_destroyed(block))
   options = if story.forwards_writes { "--forward-writes" } else { "" }
-  log = log_of(story.lines.map(line => line[..]))
-  report = report_on(story.blocks.map(block => block[..]), [log], options)
+  log = log_of(story.lines)
+  report = report_on(story.blocks, [log], options)
   expect report.contains("DATA WAS DESTROYED.") == was_destroyed
   expect report.contains("#1 DESTROYED") == was_destroyed
 }
@@ -223,7 +223,7 @@ test "a drop after its block's deletion ends a stale row, and makes a write a gu
     "2h00 deleted block=x",
     "3h00 dropped block=x disk=a1",
   ])
-  writes = log_of(["3h00 write block=x"], "writes.csv")
+  writes = named_log("writes.csv", ["3h00 write block=x"])
   report = report_on(["x a1 b1"], [log, writes])
   expect report.contains("back 1970-01-01 01:20:00, dropped 1970-01-01 03:00:00\n")
   expect report.contains("writes.csv:2  block x  taken after log.csv:6")
@@ -492,8 +492,8 @@ test "a repair that waits for a deleted block's repair is delayed" with scenario
 
 test "a write in the second of a return is flagged, whichever log is named first" with scenarios {
   disks =
-    log_of(["1h00 down disk=a1", "2h00 returned disk=a1", "3h00 destroyed disk=b1"], "disks.csv")
-  writes = log_of(["2h00 write block=x"], "writes.csv")
+    named_log("disks.csv", ["1h00 down disk=a1", "2h00 returned disk=a1", "3h00 destroyed disk=b1"])
+  writes = named_log("writes.csv", ["2h00 write block=x"])
   after = report_on(["x a1 b1"], [disks, writes])
   expect after.contains("No data was destroyed.")
   expect after.contains("writes.csv:2  block x  taken after disks.csv:3")
@@ -506,18 +506,15 @@ test "a write in the second of a return is flagged, whichever log is named first
 }
 
 test "guesses are cut by --top, and come just before the records that didn't count" with scenarios {
-  repairs = log_of(
-    [
-      "2h00 started repair=r1 block=x disk=c1 source=b1",
-      "2h10 finished repair=r1",
-      "3h00 started repair=r2 block=y disk=b2 source=c1",
-      "3h10 finished repair=r2",
-    ],
-    "repairs.csv",
-  )
-  writes = log_of(["2h00 write block=x", "3h10 write block=y"], "writes.csv")
+  repairs = named_log("repairs.csv", [
+    "2h00 started repair=r1 block=x disk=c1 source=b1",
+    "2h10 finished repair=r1",
+    "3h00 started repair=r2 block=y disk=b2 source=c1",
+    "3h10 finished repair=r2",
+  ])
+  writes = named_log("writes.csv", ["2h00 write block=x", "3h10 write block=y"])
   disks =
-    log_of(["1h00 destroyed disk=a1", "2h00 down disk=b1", "2h01 returned disk=b1"], "disks.csv")
+    named_log("disks.csv", ["1h00 destroyed disk=a1", "2h00 down disk=b1", "2h01 returned disk=b1"])
   report = report_on(["x a1 b1", "y a1 c1"], [repairs, writes, disks], "--top 1")
   expect report.contains("taken after repairs.csv:2\n... and 1 more\n\nFinished repairs and writes")
   expect report == golden("guesses_cut")
@@ -525,20 +522,17 @@ test "guesses are cut by --top, and come just before the records that didn't cou
 
 test "a write doesn't tie with its own log, a stale or unrelated disk, or a queued repair"
     with scenarios {
-  disks = log_of(
-    [
-      "1h00 down disk=a1",
-      "1h00 write block=x",
-      "2h00 returned disk=a1",
-      "3h00 down disk=c1",
-      "4h00 down disk=b1",
-      "5h00 returned disk=b1",
-    ],
-    "disks.csv",
-  )
+  disks = named_log("disks.csv", [
+    "1h00 down disk=a1",
+    "1h00 write block=x",
+    "2h00 returned disk=a1",
+    "3h00 down disk=c1",
+    "4h00 down disk=b1",
+    "5h00 returned disk=b1",
+  ])
   other =
-    log_of(["2h00 write block=x", "3h00 write block=x", "5h00:00.5 write block=x"], "other.csv")
-  repairs = log_of(["3h00 queued repair=r1 block=x", "6h00 canceled repair=r1"], "repairs.csv")
+    named_log("other.csv", ["2h00 write block=x", "3h00 write block=x", "5h00:00.5 write block=x"])
+  repairs = named_log("repairs.csv", ["3h00 queued repair=r1 block=x", "6h00 canceled repair=r1"])
   report = report_on(["x a1 b1"], [disks, other, repairs])
 
   // Of the four writes, only the last is in the second of a record that bears on it.
@@ -549,20 +543,18 @@ test "a write doesn't tie with its own log, a stale or unrelated disk, or a queu
 
 test "a write ties with a corrupt copy but not a deletion, and a drop spares its target"
     with scenarios {
-  writes = log_of(["1h00 write block=y", "1h30 write block=x", "4h00 write block=x"], "writes.csv")
-  copies = log_of(
-    [
-      "1h00 corrupt block=y disk=b1",
-      "1h00 started repair=r1 block=y disk=b1 source=a1",
-      "1h30 corrupt block=x disk=b1",
-      "1h40 dropped block=y disk=b1",
-      "2h00 finished repair=r1",
-      "2h30 down disk=a1",
-      "2h35 returned disk=a1",
-      "4h00 deleted block=x",
-    ],
-    "copies.csv",
-  )
+  writes =
+    named_log("writes.csv", ["1h00 write block=y", "1h30 write block=x", "4h00 write block=x"])
+  copies = named_log("copies.csv", [
+    "1h00 corrupt block=y disk=b1",
+    "1h00 started repair=r1 block=y disk=b1 source=a1",
+    "1h30 corrupt block=x disk=b1",
+    "1h40 dropped block=y disk=b1",
+    "2h00 finished repair=r1",
+    "2h30 down disk=a1",
+    "2h35 returned disk=a1",
+    "4h00 deleted block=x",
+  ])
   report = report_on(["x a1 b1", "y a1 b1"], [writes, copies])
   expect report.contains("The order of 2 writes is a guess")
   expect report.contains("writes.csv:3  block x  taken before copies.csv:4")
@@ -574,36 +566,30 @@ test "a write ties with a corrupt copy but not a deletion, and a drop spares its
 
 test "a write with a fraction ties with an outage that's logged in whole seconds" with scenarios {
   disks =
-    log_of(["1h00 down disk=a1", "2h00 destroyed disk=b1", "3h00 returned disk=a1"], "disks.csv")
-  writes = log_of(["1h00:00.4 write block=x"], "writes.csv")
+    named_log("disks.csv", ["1h00 down disk=a1", "2h00 destroyed disk=b1", "3h00 returned disk=a1"])
+  writes = named_log("writes.csv", ["1h00:00.4 write block=x"])
   report = report_on(["x a1 b1"], [disks, writes])
   expect report.contains("writes.csv:2  block x  taken after disks.csv:2")
   expect report == golden("guess_with_fraction")
 }
 
 test "a write ties within its printed second, and never with the next" with scenarios {
-  disks = log_of(
-    [
-      "1h00:00.75 down disk=b1",
-      "1h30:00.75 returned disk=b1",
-      "3h00 down disk=a1",
-      "3h10 returned disk=a1",
-    ],
-    "disks.csv",
-  )
-  writes = log_of(
-    [
-      "59:59.9 write block=x",
-      "1h00:00.25 write block=x",
-      "2h00:00.5 write block=x",
-      "2h59:59.999 write block=x",
-    ],
-    "writes.csv",
-  )
-  repairs = log_of(
-    ["2h00 started repair=r1 block=x disk=c1 source=a1", "2h10 finished repair=r1"],
-    "repairs.csv",
-  )
+  disks = named_log("disks.csv", [
+    "1h00:00.75 down disk=b1",
+    "1h30:00.75 returned disk=b1",
+    "3h00 down disk=a1",
+    "3h10 returned disk=a1",
+  ])
+  writes = named_log("writes.csv", [
+    "59:59.9 write block=x",
+    "1h00:00.25 write block=x",
+    "2h00:00.5 write block=x",
+    "2h59:59.999 write block=x",
+  ])
+  repairs = named_log("repairs.csv", [
+    "2h00 started repair=r1 block=x disk=c1 source=a1",
+    "2h10 finished repair=r1",
+  ])
   report = report_on(["x a1 b1"], [disks, writes, repairs])
   expect report.contains("The order of 2 writes is a guess")
   expect report.contains("writes.csv:3  block x  taken before disks.csv:2")
@@ -612,12 +598,12 @@ test "a write ties within its printed second, and never with the next" with scen
 }
 
 test "a forwarded write that ties with a repair's start is a guess" with scenarios {
-  disks = log_of(["1h00 destroyed disk=a1"], "disks.csv")
-  repairs = log_of(
-    ["1h10 started repair=r1 block=x disk=c1 source=b1", "1h30 finished repair=r1"],
-    "repairs.csv",
-  )
-  writes = log_of(["1h10 write block=x"], "writes.csv")
+  disks = named_log("disks.csv", ["1h00 destroyed disk=a1"])
+  repairs = named_log("repairs.csv", [
+    "1h10 started repair=r1 block=x disk=c1 source=b1",
+    "1h30 finished repair=r1",
+  ])
+  writes = named_log("writes.csv", ["1h10 write block=x"])
   report = report_on(["x a1 b1"], [disks, repairs, writes], "--forward-writes")
   expect report.contains("writes.csv:2  block x  taken after repairs.csv:2")
   expect report == golden("guess_at_repair_start")
@@ -625,20 +611,17 @@ test "a forwarded write that ties with a repair's start is a guess" with scenari
 
 // Block x is written just as c1 goes down, while it's being copied there.
 fn report_on_target_tie(is_write_first: Bool, options: Str = "") -> Text {
-  disks = log_of(
-    [
-      "1h00 destroyed disk=b1",
-      "1h20 down disk=c1",
-      "1h25 returned disk=c1",
-      "2h00 destroyed disk=a1",
-    ],
-    "disks.csv",
-  )
-  writes = log_of(["1h20 write block=x"], "writes.csv")
-  repairs = log_of(
-    ["1h10 started repair=r1 block=x disk=c1 source=a1", "1h40 finished repair=r1"],
-    "repairs.csv",
-  )
+  disks = named_log("disks.csv", [
+    "1h00 destroyed disk=b1",
+    "1h20 down disk=c1",
+    "1h25 returned disk=c1",
+    "2h00 destroyed disk=a1",
+  ])
+  writes = named_log("writes.csv", ["1h20 write block=x"])
+  repairs = named_log("repairs.csv", [
+    "1h10 started repair=r1 block=x disk=c1 source=a1",
+    "1h40 finished repair=r1",
+  ])
   logs = if is_write_first { [writes, disks, repairs] } else { [disks, writes, repairs] }
   report_on(["x a1 b1"], logs, options)
 }
@@ -666,14 +649,16 @@ test "a write that isn't forwarded doesn't tie with news of a repair's target" w
 }
 
 test "news of a target ties with its own block's writes, until the repair ends" with scenarios {
-  disks = log_of(
-    ["1h20 down disk=c1", "1h25 returned disk=c1", "1h50 down disk=c1", "1h55 returned disk=c1"],
-    "disks.csv",
-  )
+  disks = named_log("disks.csv", [
+    "1h20 down disk=c1",
+    "1h25 returned disk=c1",
+    "1h50 down disk=c1",
+    "1h55 returned disk=c1",
+  ])
   writes =
-    log_of(["1h20 write block=y", "1h25:00.5 write block=x", "1h50 write block=x"], "writes.csv")
+    named_log("writes.csv", ["1h20 write block=y", "1h25:00.5 write block=x", "1h50 write block=x"])
   repairs =
-    log_of(["1h10 started repair=r1 block=x disk=c1", "1h40 canceled repair=r1"], "repairs.csv")
+    named_log("repairs.csv", ["1h10 started repair=r1 block=x disk=c1", "1h40 canceled repair=r1"])
   report = report_on(["x a1 b1", "y a2 b2"], [disks, writes, repairs], "--forward-writes")
   expect report.contains("The order of 1 write is a guess")
   expect report.contains("writes.csv:3  block x  taken after disks.csv:3")
@@ -761,8 +746,8 @@ test "--block shows each repair that kept up with writes, from its finish" with 
 }
 
 test "--block says nothing of a guess" with scenarios {
-  disks = log_of(["1h00 down disk=a1"], "disks.csv")
-  writes = log_of(["1h00 write block=x"], "writes.csv")
+  disks = named_log("disks.csv", ["1h00 down disk=a1"])
+  writes = named_log("writes.csv", ["1h00 write block=x"])
   expect report_on(["x a1 b1"], [disks, writes], "--block x") == """
     Copies of block x, with times in UTC:
       start                on a1, b1          2 usable in 2 racks
@@ -779,7 +764,7 @@ test "--block is refused if there's no such block" with scenarios {
 
 // ---- Input that's refused ----
 
-fn refusal_of(blocks: [Str], logs: [Sheet]) -> Text {
+fn refusal_of(blocks: [Text], logs: [Sheet]) -> Text {
   outcome = run_on(blocks, logs)
   expect outcome.exit_code == 1 and outcome.stdout == ""
   outcome.stderr
@@ -814,14 +799,14 @@ test "a deleted block's name can't be used again" with scenarios {
 }
 
 test "a creation whose event is misspelled is named, and not a write to its block" with scenarios {
-  writes = log_of(["2h00 write block=n"], "writes.csv")
-  blocks = log_of(["30 deleted block=x", "1h00 craeted block=n disk=a1;b1"], "blocks.csv")
+  writes = named_log("writes.csv", ["2h00 write block=n"])
+  blocks = named_log("blocks.csv", ["30 deleted block=x", "1h00 craeted block=n disk=a1;b1"])
   expect refusal_of(["x a1 b1"], [writes, blocks])
     == "lastcopy: blocks.csv:3: craeted isn't a known event\n"
 }
 
 test "a broken log that only mentions a creation waits its turn" with scenarios {
-  writes = log_of(["2h00 write block=n"], "writes.csv")
+  writes = named_log("writes.csv", ["2h00 write block=n"])
   contents = """
     time,event,block,note
     1970-01-01T01:00:00Z,write,x
@@ -838,11 +823,11 @@ test "a damaged log is refused or reported on, and never crashes" (
   new_byte: u8?,
 ) {
   story = model.make_story(seed, 30)
-  var bytes = log_of(story.lines.map(line => line[..])).contents.into_bytes()
+  var bytes = log_of(story.lines).contents.into_bytes()
   index = Int(position) % bytes.size
   if new_byte is some(byte) { bytes[index] = byte } else { bytes.truncate(index) }
   _ = tasks.isolated(limits: tasks.Limits { cpu: :total(1s), memory: 1 << 28 }, () => {
-    var cluster = helpers.cluster_of(story.blocks.map(block => block[..]), story.forwards_writes)
+    var cluster = helpers.cluster_of(story.blocks, story.forwards_writes)
     logs = Logs.read(edit cluster, [Sheet { name: "log", contents: bytes.utf8_lossy() }]) catch _ {
       return 0
     }

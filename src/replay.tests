@@ -3,19 +3,19 @@ import ./history { FailureKind }
 import ./model
 
 // Block x starts with a copy in each rack.
-const x_and_y: [Str; 2] = ["x a1 b1 c1", "y c2"]
+const x_and_y: List<Text> = ["x a1 b1 c1", "y c2"]
 
-fn history_of(lines: [Str], forwards_writes: Bool = false) -> History {
+fn history_of(lines: [Text], forwards_writes: Bool = false) -> History {
   replayed(x_and_y, lines, forwards_writes)
 }
 
 // Returns "usable/surviving" after each change to x.
-fn counts(lines: [Str], forwards_writes: Bool = false) -> Text {
+fn counts(lines: [Text], forwards_writes: Bool = false) -> Text {
   changes = history_of(lines, forwards_writes).timelines.items[0].changes
   changes.map(change => "{change.margin.usable}/{change.margin.surviving}").join(" ")
 }
 
-fn refusal(lines: [Str], blocks: [Str] = x_and_y) -> Text {
+fn refusal(lines: [Text], blocks: [Text] = x_and_y) -> Text {
   _ = replayed(blocks, lines) catch InvalidInput(e) { return e.text() }
   "accepted"
 }
@@ -31,7 +31,7 @@ test "a stale copy doesn't fail a second time" {
 }
 
 test "a disk that's down and then destroyed has one failure, and returns empty" {
-  lines = [
+  lines: List<Text> = [
     "1 down disk=a1",
     "2 down disk=a1",
     "3 destroyed disk=a1",
@@ -44,7 +44,7 @@ test "a disk that's down and then destroyed has one failure, and returns empty" 
 }
 
 test "a write that reaches no copy is discounted, and destroys nothing" {
-  lines = [
+  lines: List<Text> = [
     "1 down disk=a1",
     "1 down disk=b1",
     "1 down disk=c1",
@@ -74,7 +74,7 @@ const lose_a1 = "1 destroyed disk=a1"
 const start_copy = "3 started repair=r block=x disk=a2 source=b1"
 const finish_copy = "9 finished repair=r"
 
-fn reasons(lines: [Str], forwards_writes: Bool = false) -> List<Text> {
+fn reasons(lines: [Text], forwards_writes: Bool = false) -> List<Text> {
   history_of(lines, forwards_writes).discounted.map(each => each.reason.name)
 }
 
@@ -90,7 +90,13 @@ test "a repaired copy can fail in its turn" {
 
 test "a repair outlasts a short outage of either disk" {
   name = each("a2", "b1")
-  lines = [lose_a1, start_copy, "4 down disk={name}", "5 returned disk={name}", finish_copy]
+  lines: List<Text> = [
+    lose_a1,
+    start_copy,
+    "4 down disk={name}",
+    "5 returned disk={name}",
+    finish_copy,
+  ]
   expect counts(lines).ends_with("3/3")
 }
 
@@ -112,12 +118,18 @@ test "a spoiled repair is discounted, with the reason" {
 }
 
 test "a copy of a stale copy is stale" {
-  lines = ["0 down disk=b1", "1 write block=x", "2 returned disk=b1", start_copy, finish_copy]
+  lines: List<Text> = [
+    "0 down disk=b1",
+    "1 write block=x",
+    "2 returned disk=b1",
+    start_copy,
+    finish_copy,
+  ]
   expect counts(lines) == "2/3 2/2" and reasons(lines) == ["no_source"]
 }
 
 test "a repair that names no source can't bring back a destroyed block" {
-  lines = [
+  lines: List<Text> = [
     lose_a1,
     "2 started repair=r block=x disk=a2",
     "3 destroyed disk=b1",
@@ -128,11 +140,15 @@ test "a repair that names no source can't bring back a destroyed block" {
 }
 
 test "a repair that names no source is spoiled once all that it could have read is destroyed" {
-  start = ["1 down disk=c1", "2 started repair=r block=x disk=a2", "3 destroyed disk=a1"]
-  expect counts(start[..] + [finish_copy]) == "2/3 1/2 2/3"
+  start: List<Text> = [
+    "1 down disk=c1",
+    "2 started repair=r block=x disk=a2",
+    "3 destroyed disk=a1",
+  ]
+  expect counts(start + [finish_copy]) == "2/3 1/2 2/3"
 
   // The copy on c1 survives, but was out of reach, so the block is still unreachable.
-  lines = start[..] + ["4 destroyed disk=b1", finish_copy]
+  lines = start + ["4 destroyed disk=b1", finish_copy]
   expect counts(lines) == "2/3 1/2 0/1" and reasons(lines) == ["source_destroyed"]
 }
 
@@ -175,15 +191,15 @@ const write_x = "write block=x"
 
 // Returns why records didn't count, if writes are forwarded and these events come while x is being
 // copied from b1 to a2.
-fn forwarded_reasons(events: [Str]) -> List<Text> {
+fn forwarded_reasons(events: [Text]) -> List<Text> {
   lines: List<Text> = [start_copy] + events.map(event => "4 {event}") + [finish_copy]
-  reasons(lines.map(line => line[..]), forwards_writes: true)
+  reasons(lines, forwards_writes: true)
 }
 
 test "a copy that takes forwarded writes still counts only after it finishes" {
-  lines = [lose_a1, start_copy, "4 write block=x", "5 down disk=c1"]
+  lines: List<Text> = [lose_a1, start_copy, "4 write block=x", "5 down disk=c1"]
   expect counts(lines, forwards_writes: true) == "2/2 1/2"
-  expect counts(lines[..] + [finish_copy], forwards_writes: true) == "2/2 1/2 2/3"
+  expect counts(lines + [finish_copy], forwards_writes: true) == "2/2 1/2 2/3"
 }
 
 test "a forwarded write spoils a repair only if its target is down and misses it" {
@@ -197,7 +213,7 @@ test "a forwarded write spoils a repair only if its target is down and misses it
 }
 
 test "a missed write spoils no repair onto another disk, or that starts later" {
-  lines = [
+  lines: List<Text> = [
     start_copy,
     "3 started repair=other block=x disk=b2",
     "4 down disk=a2",
@@ -215,7 +231,7 @@ test "a missed write spoils no repair onto another disk, or that starts later" {
 }
 
 test "a repair that takes the write that its source misses counts, unless the block is destroyed" {
-  stale: List<Str> = ["destroyed disk=a1", "down disk=b1", write_x, "returned disk=b1"]
+  stale: List<Text> = ["destroyed disk=a1", "down disk=b1", write_x, "returned disk=b1"]
   expect forwarded_reasons(stale).is_empty()
   expect forwarded_reasons(stale + ["down disk=c1"]).is_empty()
   expect forwarded_reasons(stale + ["destroyed disk=c1"]) == ["block_destroyed"]
@@ -231,7 +247,7 @@ test "forwarding leaves the other reasons that a repair doesn't count" {
   expect forwarded_reasons([write_x, event, write_x]) == [reason]
   expect forwarded_reasons([write_x, "deleted block=x"]) == ["block_deleted"]
 
-  lines = [
+  lines: List<Text> = [
     "0 down disk=b1",
     "1 write block=x",
     "2 returned disk=b1",
@@ -263,7 +279,7 @@ test "a record is refused if it's applied before its block's creation" {
 }
 
 test "nothing changes a deleted block" {
-  later = [
+  later: List<Text> = [
     "5 deleted block=x",
     "5 returned disk=a1",
     "6 dropped block=x disk=b1",
@@ -271,7 +287,7 @@ test "nothing changes a deleted block" {
     "8 queued repair=s block=x",
     finish_copy,
   ]
-  lines = ["1 down disk=a1", start_copy, "4 deleted block=x"][..] + later
+  lines: List<Text> = ["1 down disk=a1", start_copy, "4 deleted block=x"] + later
   history = history_of(lines)
   expect counts(lines) == "2/3" and history.timelines.items[0].deleted == minute(4)
   expect history.failures.all(failure => failure.kind is :outage(_))
@@ -309,8 +325,7 @@ fn cell_of(line: Str, column: Str) -> Str? {
 
 test "a repair's end may repeat its details, but not change them" (seed: u64, length: u8) {
   story = model.make_story(seed, length / 4)
-  blocks = story.blocks.map(block => block[..])
-  (column, names): (Str, List<Str>) = each(
+  (column, names): (Str, List<Text>) = each(
     ("block", ["x0", "x1", "unknown"]),
     ("disk", ["a1", "b1", "unknown"]),
     ("source", ["a1", "b1", "unknown"]),
@@ -318,7 +333,7 @@ test "a repair's end may repeat its details, but not change them" (seed: u64, le
   for at, line in story.lines {
     if line.words().get(1) is not some("finished" | "canceled") { continue }
 
-    earlier = story.lines[..at].map(each => each[..])
+    earlier = story.lines[..at]
     opening = earlier.last_where(each => cell_of(each, "repair") == cell_of(line, "repair"))
       else panic("a repair begins before it ends")
     known = cell_of(opening, column)
@@ -326,8 +341,8 @@ test "a repair's end may repeat its details, but not change them" (seed: u64, le
       cell = "{column}={name}"
       ending = "{line} {cell}"
       history: History? = replayed(
-        blocks,
-        earlier + [ending[..]],
+        story.blocks,
+        earlier + [ending],
         story.forwards_writes,
       ) catch InvalidInput(e) {
         expect e.place.line == at + 2
@@ -337,7 +352,7 @@ test "a repair's end may repeat its details, but not change them" (seed: u64, le
       expect (history is not none) == (name != "unknown" and (known else cell) == cell)
       if history is some(accepted) {
         expect accepted.timelines
-          == replayed(blocks, earlier + [line[..]], story.forwards_writes).timelines
+          == replayed(story.blocks, earlier + [line], story.forwards_writes).timelines
       }
     }
   }
@@ -402,5 +417,5 @@ test "a return that's refused is told what the log says of its disk" (seed: u64,
   }
 
   lines = story.lines + ["999 returned disk={name}"]
-  expect refusal(lines.map(line => line[..]), story.blocks.map(block => block[..])) == expected
+  expect refusal(lines, story.blocks) == expected
 }

@@ -1,5 +1,5 @@
 // These tests read the report's text, and compare what it says with the model.
-import ./helpers { cluster_of, log_of }
+import ./helpers { cluster_of, log_of, named_log }
 import ./history { Repair }
 import ./model { Story }
 import ./replay
@@ -7,11 +7,11 @@ import ./sheet { Sheet }
 
 // Returns the report's lines, without the padding that lines up its tables.
 fn printed(story: Story, policy: Policy) -> List<Text> {
-  printed_from(story, [log_of(story.lines.map(line => line[..]))], policy)
+  printed_from(story, [log_of(story.lines)], policy)
 }
 
 fn printed_from(story: Story, sheets: [Sheet], policy: Policy) -> List<Text> {
-  var cluster = cluster_of(story.blocks.map(block => block[..]), story.forwards_writes)
+  var cluster = cluster_of(story.blocks, story.forwards_writes)
   logs = Logs.read(edit cluster, sheets)
   text = Report { cluster, logs, history: replay.replay(cluster, logs), policy }.text(1000)
   text.lines().map(line => line.words().list().join(" "))
@@ -175,7 +175,7 @@ test "each delayed repair is printed, with its episode" (seed: u64, length: u8, 
 
 // Each log's name is its position.
 fn sheets_of(logs: [List<Text>]) -> List<Sheet> {
-  List.filled_by(logs.size, at => log_of(logs[at].map(line => line[..]), "{at}"))
+  List.filled_by(logs.size, at => named_log("{at}", logs[at]))
 }
 
 test "each write whose order is a guess is counted and listed" (seed: u64, length: u8) {

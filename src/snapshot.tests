@@ -4,7 +4,7 @@ import ./policy { Policy }
 import ./shortages
 
 test "a snapshot leaves out copies that an earlier shortage lost" {
-  blocks = ["x a1 b1 c1"]
+  blocks: List<Text> = ["x a1 b1 c1"]
   history = replayed(blocks, [
     "1 destroyed disk=a1",
     "2 started repair=r block=x disk=a2",
@@ -23,7 +23,7 @@ test "a snapshot leaves out copies that an earlier shortage lost" {
 
 test "a snapshot's copies add up to the shortage's worst margin" (seed: u64, length: u8) {
   story = model.make_story(seed, length / 2)
-  cluster = cluster_of(story.blocks.map(block => block[..]))
+  cluster = cluster_of(story.blocks)
   history = replayed_story(story)
   for shortage in shortages.find(history, Policy {}) {
     states = at_worst(cluster, history, shortage)
@@ -36,7 +36,7 @@ type Small = Int where 1 <= it <= 4
 
 test "each copy's fate and failure agree with the model" (seed: u64, length: u8, copies: Small?) {
   story = model.make_story(seed, length / 2)
-  cluster = cluster_of(story.blocks.map(block => block[..]))
+  cluster = cluster_of(story.blocks)
   history = replayed_story(story)
   found = shortages.find(history, Policy { copies })
   for at, gap in story.gaps(copies, 2) {

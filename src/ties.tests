@@ -5,7 +5,7 @@ import ./replay
 import ./sheet { Sheet }
 
 // Lists each guess as its write and the record that it ties with, such as "1:2~0:3".
-fn guesses_in(blocks: [Str], sheets: [Sheet], forwards_writes: Bool = false) -> List<Text> {
+fn guesses_in(blocks: [Text], sheets: [Sheet], forwards_writes: Bool = false) -> List<Text> {
   var cluster = cluster_of(blocks, forwards_writes)
   logs = Logs.read(edit cluster, sheets)
   replay.replay(cluster, logs).guesses.map(guess => {
@@ -16,7 +16,7 @@ fn guesses_in(blocks: [Str], sheets: [Sheet], forwards_writes: Bool = false) -> 
   })
 }
 
-fn guesses(logs: [List<Str>]) -> List<Text> {
+fn guesses(logs: [List<Text>]) -> List<Text> {
   guesses_in(["x a1 b1", "y c1"], logs.map(lines => log_of(lines)))
 }
 
@@ -51,40 +51,44 @@ test "the copies that matter are those from before the first record of the write
   expect guesses([["5 destroyed disk=a1", write_x], ["5 returned disk=a1"]]) == ["0:3~1:2"]
   expect guesses([["4 destroyed disk=a1", write_x], ["5 returned disk=a1"]]).is_empty()
 
-  repair = ["1 started repair=r block=x disk=a2", "5 finished repair=r", write_x]
+  repair: List<Text> = ["1 started repair=r block=x disk=a2", "5 finished repair=r", write_x]
   expect guesses([repair, ["5 down disk=a2"]]).is_empty()
 }
 
 test "a repair's finish is about the block that it was last started for" {
   start = "1 started repair=r block=x disk=a2"
-  again = ["5 finished repair=r", "5 started repair=r block=y disk=a2", "5 write block=y"]
+  again: List<Text> = [
+    "5 finished repair=r",
+    "5 started repair=r block=y disk=a2",
+    "5 write block=y",
+  ]
   expect guesses([[start], again, ["5 finished repair=r"], [write_x]]) == ["1:4~2:2", "3:2~1:2"]
   expect guesses([[start, "5 canceled repair=r", "5 queued repair=r block=x"], [write_x]])
     .is_empty()
 }
 
-fn forwarded_guesses(logs: [List<Str>]) -> List<Text> {
+fn forwarded_guesses(logs: [List<Text>]) -> List<Text> {
   guesses_in(["x a1 b1"], logs.map(lines => log_of(lines)), forwards_writes: true)
 }
 
 const start_r = "1 started repair=r block=x disk=a2"
 
 test "a forwarded write ties with news of its repair's target, spoiled or not" {
-  repair: List<Str> = [
+  repair: List<Text> = [
     start_r,
     "5 down disk=a2",
     "7 returned disk=a2",
     "8 destroyed disk=a2",
     "9 finished repair=r",
   ]
-  writes: List<Str> = [write_x, "7 write block=x", "8 write block=x"]
+  writes: List<Text> = [write_x, "7 write block=x", "8 write block=x"]
   expect forwarded_guesses([repair, writes]) == ["1:2~0:3", "1:3~0:4", "1:4~0:5"]
   expect forwarded_guesses([repair + writes]).is_empty()
   expect guesses([repair, writes]).is_empty()
 }
 
 test "the targets that matter are those from before the first record of the write's second" {
-  news: List<Str> = ["5:00.5 down disk=a2"]
+  news: List<Text> = ["5:00.5 down disk=a2"]
   expect forwarded_guesses([[start_r, "5 canceled repair=r", write_x], news]) == ["0:4~1:2"]
   expect forwarded_guesses([[start_r, "4 canceled repair=r", write_x], news]).is_empty()
   expect forwarded_guesses([["5 started repair=r block=x disk=a2", write_x], news]).is_empty()
@@ -92,7 +96,7 @@ test "the targets that matter are those from before the first record of the writ
 
 test "a disk is a target until its last repair ends, even if the block is deleted" {
   other = "2 started repair=s block=x disk=a2"
-  log: List<Str> = [start_r, other, "3 canceled repair=r", "4 deleted block=x", "5 down disk=a2"]
+  log: List<Text> = [start_r, other, "3 canceled repair=r", "4 deleted block=x", "5 down disk=a2"]
   expect forwarded_guesses([log, [write_x]]) == ["1:2~0:6"]
 }
 
@@ -116,8 +120,7 @@ test "times tie only if they're in the same printed second, in any zone" {
 test "the writes whose order is a guess agree with the model" (seed: u64, length: u8) {
   story = model.make_story(seed, length / 2)
   split = story.split(seed, tick: each(1, 4, 30))
-  sheets = split.logs.map(lines => log_of(lines.map(line => line[..])))
-  expect guesses_in(story.blocks.map(block => block[..]), sheets, story.forwards_writes)
-    == story.guesses(split)
-      .map(guess => "{split.places[guess.write].text()}~{split.places[guess.other].text()}")
+  sheets = split.logs.map(lines => log_of(lines))
+  expect guesses_in(story.blocks, sheets, story.forwards_writes) == story.guesses(split)
+    .map(guess => "{split.places[guess.write].text()}~{split.places[guess.other].text()}")
 }
