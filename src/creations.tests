@@ -80,7 +80,7 @@ test "the one malformed line is named, in any order of the logs" (
   position: u8,
   damage: Damage,
 ) {
-  story = model.make_story(seed | 1, 20)
+  story = model.make_story_with(seed, 20, has_churn: true)
   logs = story.split(seed, tick: 1).logs.map(lines => log_of(lines).contents)
   var lines = logs[0].lines().map(line => copy line)
   at = Int(position) % lines.size

@@ -1,5 +1,5 @@
 import tasks
-import ./helpers { counts_of, minute, replayed, replayed_story }
+import ./helpers { Small, counts_of, minute, replayed, replayed_story }
 import ./model
 
 // Block x is on its last copy from minute 1, and y still has two.
@@ -99,8 +99,6 @@ test "no backlog of repairs takes much memory" {
   expect count_cheaply(lines)
     == if is_y_urgent { Int(run > 0) } else if wait > 0 { turns } else { 0 }
 }
-
-type Small = Int where 1 <= it <= 4
 
 test "the delays agree with the model" (seed: u64, length: u8, copies: Small?, racks: Small) {
   story = model.make_story(seed, length / 2)

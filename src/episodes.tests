@@ -1,4 +1,4 @@
-import ./helpers { counts_of, minute, replayed, replayed_story }
+import ./helpers { Small, counts_of, minute, replayed, replayed_story }
 import ./model
 import ./policy { Policy }
 import ./shortages
@@ -43,8 +43,6 @@ test "equally close episodes are ranked by their blocks, and then by their time"
   expect ranking(["x a1 c1", "y b1 c1"], lines) == [[1], [0]]
   expect ranking(["x a1 c1", "y b1 c1", "z a1 c2"], lines) == [[0], [1]]
 }
-
-type Small = Int where 1 <= it <= 4
 
 test "ties are broken as the model does" (seed: u64, length: u8, copies: Small?) {
   story = model.make_story(seed, length / 2)

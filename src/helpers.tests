@@ -11,6 +11,9 @@ import ./sheet { Sheet }
 // Each disk's first letter is its rack.
 pub const layout = "disk,rack\na1,a\na2,a\nb1,b\nb2,b\nc1,c\nc2,c\n"
 
+// A target of copies or racks that this cluster's blocks may or may not meet.
+pub type Small = Int where 1 <= it <= 4
+
 // Takes lines such as "x a1 b1 c1", for block x on three disks.
 pub fn placement_of(blocks: [Text]) -> Text {
   var text = "block,disk\n"
@@ -70,10 +73,18 @@ pub fn refusal_of(sheets: [Sheet]) -> Text {
   "accepted"
 }
 
-pub fn replayed(blocks: [Text], lines: [Text], forwards_writes: Bool = false) -> History {
+// A history, and the input that it came from.
+pub data Replayed { cluster: Cluster, logs: Logs, history: History }
+
+pub fn replay_sheets(blocks: [Text], sheets: [Sheet], forwards_writes: Bool = false) -> Replayed {
   var cluster = cluster_of(blocks, forwards_writes)
-  logs = Logs.read(edit cluster, [log_of(lines)])
-  replay.replay(cluster, logs)
+  logs = Logs.read(edit cluster, sheets)
+  history = replay.replay(cluster, logs)
+  Replayed { cluster, logs, history }
+}
+
+pub fn replayed(blocks: [Text], lines: [Text], forwards_writes: Bool = false) -> History {
+  replay_sheets(blocks, [log_of(lines)], forwards_writes).history
 }
 
 pub fn replayed_story(story: Story) -> History {

@@ -20,10 +20,11 @@ test "a write that came a few nanoseconds before a return is applied first" {
   expect logs.records.map(record => record.line) == [3, 2]
 }
 
-type Small = Int where 0 <= it <= 8
+type DecimalPlace = Int where 0 <= it <= 8
+type Digit = Int where 0 <= it <= 9
 
 // A time whose fraction has `digit` at one of its nine places, and is written in one of two zones.
-data Written { is_later_second: Bool, place: Small, digit: Small, has_offset: Bool }
+data Written { is_later_second: Bool, place: DecimalPlace, digit: Digit, has_offset: Bool }
 
 fn Written.fraction(self) -> Int { @digit * 10.pow(@place) }
 

@@ -4,7 +4,7 @@
 // file in golden/, so that nothing else can change unnoticed.
 import tasks
 import server/scenarios { CommandResult, run_command, start_command }
-import ./helpers { layout, log_of, named_log, placement_of }
+import ./helpers { Replayed, layout, log_of, named_log, placement_of, replay_sheets }
 import ./model
 
 // Plays the scene on a machine that has racks.csv, placement.csv and these logs.
@@ -136,7 +136,7 @@ test "a name can't control the terminal" with scenarios {
 
 test "the outcome agrees with the model" (seed: u64, length: u8) with scenarios {
   story = model.make_story(seed, length / 2)
-  was_destroyed = [0, 1, 2, 3].any(block => story.was_destroyed(block))
+  was_destroyed = model.all_blocks.any(block => story.was_destroyed(block))
   options = if story.forwards_writes { "--forward-writes" } else { "" }
   log = log_of(story.lines)
   report = report_on(story.blocks, [log], options)
@@ -827,12 +827,9 @@ test "a damaged log is refused or reported on, and never crashes" (
   index = Int(position) % bytes.size
   if new_byte is some(byte) { bytes[index] = byte } else { bytes.truncate(index) }
   _ = tasks.isolated(limits: tasks.Limits { cpu: :total(1s), memory: 1 << 28 }, () => {
-    var cluster = helpers.cluster_of(story.blocks, story.forwards_writes)
-    logs = Logs.read(edit cluster, [Sheet { name: "log", contents: bytes.utf8_lossy() }]) catch _ {
-      return 0
-    }
-
-    history = replay.replay(cluster, logs) catch _ { return 0 }
+    log = Sheet { name: "log", contents: bytes.utf8_lossy() }
+    outcome = replay_sheets(story.blocks, [log], story.forwards_writes) catch _ { return 0 }
+    Replayed { cluster, logs, history } = outcome
     Report { cluster, logs, history, policy: Policy {} }.text(10).size
   })
 }

@@ -3,7 +3,10 @@
 import random
 
 const disk_names: [Str; 6] = ["a1", "a2", "b1", "b2", "c1", "c2"]
-pub const block_count = 4
+const disk_count = disk_names.size
+const all_disks: List<Int> = List.filled_by(disk_count, disk => disk)
+const block_count = 4
+pub const all_blocks: List<Int> = List.filled_by(block_count, block => block)
 const no_data = -1
 
 // Racks, usable copies and surviving copies.
@@ -58,28 +61,34 @@ type World {
   stages: List<Stage> = [],
   versions: List<List<Int>> = [],  // The version that each block has on each disk.
   latest: List<Int> = List.filled(block_count, 0),
-  failure: List<Int?> = List.filled(6, none),
+  failure: List<Int?> = List.filled(disk_count, none),
   failure_count: Int = 0,
   tasks: List<Task> = [],
   task_count: Int = 0,
   discounted_count: Int = 0,
 }
 
-// A test that calls this runs both with and without forwarded writes.
+// Half of all seeds give a story with churn.
 pub fn make_story(seed: u64, length: Int) -> Story {
+  make_story_with(seed, length, has_churn: seed % 2 == 1)
+}
+
+// Only a story with churn creates and deletes blocks, and drops or corrupts copies. A test that
+// calls this runs both with and without forwarded writes.
+pub fn make_story_with(seed: u64, length: Int, has_churn: Bool) -> Story {
   forwards_writes = each(false, true)
-  var world = World { rng: random.new(seed), has_churn: seed % 2 == 1, forwards_writes }
+  var world = World { rng: random.new(seed), has_churn, forwards_writes }
   var story = Story { forwards_writes }, minute = 0
   placed = if world.has_churn { world.rng.below(block_count + 1) } else { block_count }
   for block in 0..block_count {
     if block >= placed {
-      world.versions.push(List.filled(6, no_data))
+      world.versions.push(List.filled(disk_count, no_data))
       world.stages.push(:to_come)
       continue
     }
 
     disks = world.draw_disks()
-    world.versions.push(List.filled_by(6, disk => if disks.has(disk) { 0 } else { no_data }))
+    world.versions.push(all_disks.map(disk => if disks.has(disk) { 0 } else { no_data }))
     world.stages.push(:live)
     story.blocks.push("x{block} {disks.map(disk => disk_names[disk]).join(" ")}")
   }
@@ -97,7 +106,7 @@ pub fn make_story(seed: u64, length: Int) -> Story {
 }
 
 fn World.draw_disks(edit self) -> List<Int> {
-  var disks: List<Int> = [0, 1, 2, 3, 4, 5]
+  var disks = all_disks
   @rng.shuffle(edit disks)
   disks.truncate(1 + @rng.below(4))
   disks
@@ -117,15 +126,15 @@ fn World.holding(self, block: Int, disk: Int) -> Holding {
 fn World.counts(self, block: Int) -> Counts {
   (
     [0, 2, 4].count(disk => @is_usable(block, disk) or @is_usable(block, disk + 1)),
-    [0, 1, 2, 3, 4, 5].count(disk => @is_usable(block, disk)),
-    [0, 1, 2, 3, 4, 5].count(disk => @survives(block, disk)),
+    all_disks.count(disk => @is_usable(block, disk)),
+    all_disks.count(disk => @survives(block, disk)),
   )
 }
 
 fn World.frame(self, minute: Int, before: World) -> Frame {
   is_of_copy = @failure_count > before.failure_count and @failure == before.failure
   copy_failure: Int? = if is_of_copy { before.failure_count } else { none }
-  blamed = List.filled_by(block_count, block => [0, 1, 2, 3, 4, 5].filter_map(disk => {
+  blamed = List.filled_by(block_count, block => all_disks.filter_map(disk => {
     went_away = before.is_usable(block, disk) and not @is_usable(block, disk)
     was_lost = before.survives(block, disk) and not @survives(block, disk)
     if went_away or was_lost { copy_failure else @failure[disk] } else { none }
@@ -137,7 +146,7 @@ fn World.frame(self, minute: Int, before: World) -> Frame {
     counts: List.filled_by(block_count, block => @counts(block)),
     holdings: List.filled_by(
       block_count,
-      block => List.filled_by(6, disk => @holding(block, disk)),
+      block => List.filled_by(disk_count, disk => @holding(block, disk)),
     ),
     failure: @failure,
     copy_failure,
@@ -151,7 +160,7 @@ fn World.frame(self, minute: Int, before: World) -> Frame {
 
 // Returns the record's line, or none if the step that was drawn isn't possible now.
 fn World.step(edit self) -> Text? {
-  disk = @rng.below(6)
+  disk = @rng.below(disk_count)
   block = @rng.below(block_count)
   match @rng.below(if @has_churn { 45 } else { 40 }) {
     0 => @destroy(disk)
@@ -178,7 +187,7 @@ fn World.step(edit self) -> Text? {
     40..=43 => @remove_copy(block, disk)
     else => {
       @stages[block] = :deleted
-      @versions[block] = List.filled(6, no_data)
+      @versions[block] = List.filled(disk_count, no_data)
       "deleted block=x{block}"
     }
   }
@@ -238,7 +247,7 @@ fn World.remove_copy(edit self, block: Int, disk: Int) -> Text {
 }
 
 fn World.write(edit self, block: Int) -> Text {
-  reached = [0, 1, 2, 3, 4, 5].filter(disk => @is_usable(block, disk))
+  reached = all_disks.filter(disk => @is_usable(block, disk))
   if reached.is_empty() { @discounted_count += 1 } else { @latest[block] += 1 }
   for disk in reached { @versions[block][disk] = @latest[block] }
   if @forwards_writes and not reached.is_empty() { @forward_write(block) }
@@ -278,9 +287,8 @@ fn World.advance_task(edit self, disk: Int) -> Text? {
 
 fn World.start_task(edit self, task: Task, disk: Int) -> Text {
   block = task.block
-  source: Int? = if @rng.below(2) == 0 { none } else { @rng.below(6) }
-  readable =
-    [0, 1, 2, 3, 4, 5].filter(each => @failure[each] is none and (source else each) == each)
+  source: Int? = if @rng.below(2) == 0 { none } else { @rng.below(disk_count) }
+  readable = all_disks.filter(each => @failure[each] is none and (source else each) == each)
   newest = readable.map(each => @versions[block][each]).max() else no_data
   version = if @failure[disk] is none { newest } else { no_data }
   sources = readable.filter(each => @versions[block][each] == newest)
@@ -296,7 +304,7 @@ pub fn Story.life(self, block: Int) -> List<Frame> {
 
 // The blocks that the logs place or create.
 pub fn Story.known_blocks(self) -> List<Int> {
-  [0, 1, 2, 3].filter(block => @frames.any(frame => frame.stages[block] == :live))
+  all_blocks.filter(block => @frames.any(frame => frame.stages[block] == :live))
 }
 
 pub fn Story.was_destroyed(self, block: Int) -> Bool {
@@ -355,7 +363,7 @@ pub data Copy { disk: Text, fate: Text, failure: Int? }
 // The copies that survive at the gap's worst, and those that it has lost by then.
 pub fn Story.copies_at_worst(self, gap: Gap) -> List<Copy> {
   worst = @worst_frame(gap)
-  [0, 1, 2, 3, 4, 5].filter_map(disk => {
+  all_disks.filter_map(disk => {
     last_held =
       try @frames[..worst + 1].find_last_where(frame => frame.holdings[gap.block][disk] == :latest)
     if last_held + 1 < gap.frames[0] { return none }
@@ -527,7 +535,7 @@ pub fn Story.guesses(self, split: Split) -> List<Guess> {
   var guesses = List<Guess>()
   for write, place in split.places {
     block =
-      [0, 1, 2, 3].find_where(each => @lines[write].ends_with("write block=x{each}")) else continue
+      all_blocks.find_where(each => @lines[write].ends_with("write block=x{each}")) else continue
     first = split.places.find_where(each => each.second == place.second) else write
     for other, each in split.places {
       if each.second == place.second
@@ -550,7 +558,7 @@ fn Story.bears_on(self, record: Int, block: Int, frame: Int) -> Bool {
     "started" | "finished" => @frames[record].running.count(run => run.1 == block)
       != @frames[record + 1].running.count(run => run.1 == block)
     "dropped" | "corrupt" => words[2] == "block=x{block}"
-    "down" | "destroyed" | "returned" => [0, 1, 2, 3, 4, 5].any(
+    "down" | "destroyed" | "returned" => all_disks.any(
       disk => words[2] == "disk={disk_names[disk]}"
         and (@frames[frame].holdings[block][disk] == :latest
           or (@forwards_writes and @frames[frame].targets.has((block, disk))))

@@ -1,8 +1,7 @@
 // These tests read the report's text, and compare what it says with the model.
-import ./helpers { cluster_of, log_of, named_log }
+import ./helpers { Replayed, Small, log_of, named_log, replay_sheets, replayed_story }
 import ./history { Repair }
 import ./model { Story }
-import ./replay
 import ./sheet { Sheet }
 
 // Returns the report's lines, without the padding that lines up its tables.
@@ -11,9 +10,8 @@ fn printed(story: Story, policy: Policy) -> List<Text> {
 }
 
 fn printed_from(story: Story, sheets: [Sheet], policy: Policy) -> List<Text> {
-  var cluster = cluster_of(story.blocks, story.forwards_writes)
-  logs = Logs.read(edit cluster, sheets)
-  text = Report { cluster, logs, history: replay.replay(cluster, logs), policy }.text(1000)
+  Replayed { cluster, logs, history } = replay_sheets(story.blocks, sheets, story.forwards_writes)
+  text = Report { cluster, logs, history, policy }.text(1000)
   text.lines().map(line => line.words().list().join(" "))
 }
 
@@ -55,7 +53,7 @@ fn copy_rows(story: Story, gap: model.Gap) -> List<Text> {
 test "each episode's table names each copy's fate and failure" (seed: u64, length: u8) {
   story = model.make_story(seed, length / 2)
   gaps = story.gaps(none, 2)
-  found = shortages.find(helpers.replayed_story(story), Policy {})
+  found = shortages.find(replayed_story(story), Policy {})
   lines = printed(story, Policy {})
   for at, episode in episodes.find(found) {
     gap = gaps[found.find(episode.closest()) else panic("an episode's shortages were found")]
@@ -71,11 +69,9 @@ test "each episode's table names each copy's fate and failure" (seed: u64, lengt
   }
 }
 
-type Small = Int where 1 <= it <= 4
-
 // Such as "2 blocks (x0, x3)".
 fn blocks_where(is_listed: fn(Int) -> Bool) -> Text {
-  names = [0, 1, 2, 3].filter(block => is_listed(block)).map(block => "x{block}")
+  names = model.all_blocks.filter(block => is_listed(block)).map(block => "x{block}")
   if names.is_empty() { return "none" }
   "{names.size} {if names.size == 1 { "block" } else { "blocks" }} ({names.join(", ")})"
 }
@@ -110,7 +106,7 @@ test "each episode shows all its failures, and its span" (seed: u64, length: u8,
   story = model.make_story(seed, length / 2)
   gaps = story.gaps(copies, 2)
   groups = story.group(gaps)
-  found = shortages.find(helpers.replayed_story(story), Policy { copies })
+  found = shortages.find(replayed_story(story), Policy { copies })
   lines = printed(story, Policy { copies })
   for at, episode in episodes.find(found) {
     closest = gaps[found.find(episode.closest()) else panic("an episode's shortages were found")]
@@ -127,7 +123,7 @@ test "the outcome lists each block at its worst level" (seed: u64, length: u8, c
   story = model.make_story(seed, length / 2)
   lines = printed(story, Policy { copies })
   gaps = story.gaps(copies, 2)
-  while_short = [0, 1, 2, 3].map(block => {
+  while_short = model.all_blocks.map(block => {
     frames = gaps.filter(gap => gap.block == block).flat_map(gap => gap.frames)
     frames.map(at => story.frames[at].counts[block])
   })
@@ -155,7 +151,7 @@ test "the outcome lists each block at its worst level" (seed: u64, length: u8, c
 
 test "each delayed repair is printed, with its episode" (seed: u64, length: u8, copies: Small?) {
   story = model.make_story(seed, length / 2)
-  history = helpers.replayed_story(story)
+  history = replayed_story(story)
   found = shortages.find(history, Policy { copies })
   ranked = episodes.find(found)
   gaps = story.gaps(copies, 2)

@@ -1,4 +1,4 @@
-import ./helpers { counts_of, minute, replayed, replayed_story }
+import ./helpers { Small, counts_of, minute, replayed, replayed_story }
 import ./model
 
 fn spans(block: Str, lines: [Text], policy: Policy = Policy {}) -> List<(Moment, Moment?)> {
@@ -54,8 +54,6 @@ test "a deletion ends a shortage and its time at that level, and begins none" {
   expect find(replayed(["x a1 b1"], lines), Policy {})[0].time_at_level == 3m
   expect spans("x a1 b1", lines[1..]).is_empty()
 }
-
-type Small = Int where 1 <= it <= 4
 
 test "the shortages agree with the model" (seed: u64, length: u8, copies: Small?, racks: Small) {
   story = model.make_story(seed, length / 2)

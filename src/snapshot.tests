@@ -1,4 +1,4 @@
-import ./helpers { cluster_of, replayed, replayed_story }
+import ./helpers { Small, cluster_of, replayed, replayed_story }
 import ./model
 import ./policy { Policy }
 import ./shortages
@@ -31,8 +31,6 @@ test "a snapshot's copies add up to the shortage's worst margin" (seed: u64, len
     expect states.count(state => state.fate is :usable | :unreachable) == shortage.worst.surviving
   }
 }
-
-type Small = Int where 1 <= it <= 4
 
 test "each copy's fate and failure agree with the model" (seed: u64, length: u8, copies: Small?) {
   story = model.make_story(seed, length / 2)

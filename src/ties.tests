@@ -1,14 +1,11 @@
-import ./helpers { cluster_of, log_of }
-import ./logs { Logs }
+import ./helpers { Replayed, log_of, replay_sheets }
 import ./model
-import ./replay
 import ./sheet { Sheet }
 
 // Lists each guess as its write and the record that it ties with, such as "1:2~0:3".
 fn guesses_in(blocks: [Text], sheets: [Sheet], forwards_writes: Bool = false) -> List<Text> {
-  var cluster = cluster_of(blocks, forwards_writes)
-  logs = Logs.read(edit cluster, sheets)
-  replay.replay(cluster, logs).guesses.map(guess => {
+  Replayed { logs, history, .. } = replay_sheets(blocks, sheets, forwards_writes)
+  history.guesses.map(guess => {
     write = logs.records[guess.write]
     other = logs.records[guess.other]
     expect write.event == :write(guess.block)
