@@ -1,6 +1,7 @@
 #!/bin/sh
 # Replays a large month, with one near miss planted in it. Set BLOCKS to try another size.
 set -eu
+. "$(dirname "$0")/helpers.sh"
 blocks=${BLOCKS:-200000}
 
 # There are 1,000 disks in 50 racks, and each block is on three disks in different racks.
@@ -51,15 +52,11 @@ BEGIN {
 
 "$PROGRAM" racks.csv placement.csv disks.csv writes.csv repairs.csv > out
 
-expect_text() {
-  grep -qF -- "$1" out || { echo "expected '$1', but got: $(cat out)"; exit 1; }
-}
-
 repairs=$(($(grep -c queued repairs.csv) - 1))
-expect_text 'No data was destroyed.'
-expect_text 'last copy    1 block (planted)'
-expect_text '#1 LAST COPY: block planted at 2026-12-28 00:00:01'
-expect_text 'r-planted for block planted, in episode #1'
+expect_text out 'No data was destroyed.'
+expect_text out 'last copy    1 block (planted)'
+expect_text out '#1 LAST COPY: block planted at 2026-12-28 00:00:01'
+expect_text out 'r-planted for block planted, in episode #1'
 tr -d , < out | grep -qF "; $repairs less urgent repairs started ahead of it"
 
 # Each repair's block is now written halfway through it. That spoils them all, unless writes are
@@ -85,8 +82,8 @@ awk -v blocks="$blocks" 'BEGIN {
 }' > tied.csv
 
 "$PROGRAM" racks.csv placement.csv disks.csv writes.csv tied.csv repairs.csv > out
-expect_text 'tied.csv:2  '
-expect_text 'taken after disks.csv:'
+expect_text out 'tied.csv:2  '
+expect_text out 'taken after disks.csv:'
 tr -d , < out | grep -qF "The order of $repairs writes is a guess"
 
 # As many blocks again come and go. Each is created and then moved on day 1, and every hundredth has
@@ -116,9 +113,9 @@ BEGIN {
 }' > churn.csv
 
 "$PROGRAM" racks.csv placement.csv disks.csv writes.csv repairs.csv churn.csv > out
-expect_text 'No data was destroyed.'
-expect_text 'unreachable  none'
-expect_text 'last copy    1 block (planted)'
+expect_text out 'No data was destroyed.'
+expect_text out 'unreachable  none'
+expect_text out 'last copy    1 block (planted)'
 tr -d , < out | grep -qF "$((2 * blocks + 1)) blocks on"
 tr -d , < out | grep -qF "Created: $blocks blocks (n0 n1 "
 tr -d , < out | grep -qF "Deleted: $blocks blocks (n0 n1 "
