@@ -41,7 +41,7 @@ pub fn OpenRepairs.queue(edit self, edit history: History, name: Str, block: Blo
     fail Contradiction { message: "repair {name} is queued, but is already waiting or running" }
   }
 
-  @open(edit history, Repair { name, block, queued: at })
+  @by_name[name] = open_repair(edit history, Repair { name, block, queued: at })
 }
 
 pub fn OpenRepairs.start(
@@ -52,8 +52,11 @@ pub fn OpenRepairs.start(
   at: Moment,
 ) {
   job = attempt.job
-  if not @by_name.has(name) { @open(edit history, Repair { name, block: job.block }) }
-  edit open = @by_name.get(name) else panic("the repair was just opened")
+  edit open = @by_name.get_or_insert_by(name, () => open_repair(edit history, Repair {
+    name,
+    block: job.block,
+  }))
+
   edit repair = history.repairs[open.id]
   if open.attempt is not none {
     fail Contradiction { message: "repair {name} is already running" }
@@ -70,12 +73,9 @@ pub fn OpenRepairs.start(
   if @cluster.forwards_writes { @recipients.add_repair(job.block, job.target) }
 }
 
-fn OpenRepairs.open(edit self, edit history: History, repair: Repair) {
-  proved require not @by_name.has(repair.name)
-
+fn open_repair(edit history: History, take repair: Repair) -> OpenRepair {
   history.repairs.push(repair)
-  id = RepairId.at(history.repairs, history.repairs.size - 1)
-  @by_name[repair.name] = OpenRepair { id }
+  OpenRepair { id: RepairId.at(history.repairs, history.repairs.size - 1) }
 }
 
 // The name is then free for another repair.

@@ -77,10 +77,9 @@ pub fn runs_in(history: History) -> List<Run> {
 
       Stretch { to, margin, .. } = first_stretch(history.timelines[block], from, ended)
       runs.push(Run { repair: id, block, from, to, margin })
-      if to == ended { break }
+      if to == ended { break }  // The repair's end may have cut this stretch short.
 
-      // Only a repair's first and last runs can be less than a whole stretch.
-      if from != started { listed.add(block, from, to) }
+      listed.add(block, from, to)
       from = listed.next_gap(block, to)
     }
   }
