@@ -1,13 +1,20 @@
 # Down to the Last Copy
 
-`lastcopy` replays a storage cluster's logs, and reports when data came closest to being lost, which
-overlapping failures brought it there, and which repairs waited behind less urgent work.
+`lastcopy` is a command for a team that runs a storage cluster, and wants to know how close it came to
+losing data. It reads where each block's copies started, and replays the logs of disk failures, writes
+and repairs. It then reports the closest calls, the overlapping failures that caused each one, and the
+repairs that waited behind less urgent work.
+
+## Running it
+
+Give it the rack layout, the starting placement and one or more logs. These commands build it, and run
+it on the small month in example/:
 
     stet build -o out/lastcopy
     cd example
     ../out/lastcopy racks.csv placement.csv disks.csv writes.csv repairs.csv --top 1
 
-That prints:
+The last command prints this report, in which `--top 1` cuts each list to one item:
 
     5 blocks on 9 disks in 3 racks.
     26 records from 2026-12-01 08:00:00 to 2026-12-31 17:30:00 UTC.
@@ -51,6 +58,8 @@ That prints:
     ---------------------------------------------
     repairs.csv:9  block mail  the block was written while the repair ran
 
+It takes these options:
+
 | Option | Meaning |
 |-|-|
 | `--copies N` | The copies that a block should have. By default, as many as it starts with, and at least 2. For data that's meant to have one copy, pass `--copies 1`. |
@@ -60,12 +69,8 @@ That prints:
 | `--forward-writes` | The cluster also sends each write to its block's running repairs. See below. |
 
 It exits with 0 after a report, even one of destroyed data. It exits with 1 if the input is malformed
-or contradicts itself, and names the file and line; with 2 for a wrong option or a file that can't be
-read as UTF-8; and with 3 if output was lost. A month with a million blocks, three million shortages
-and a million records takes about 5 seconds and 1.7 GB. Memory grows by about 500 bytes for each
-shortage, so a disk with 3,000 blocks that drops out 3,000 times needs over 4 GB. With a million more
-blocks that are created, moved and deleted, that month takes about 12 seconds and 4 GB.
-`--forward-writes` adds about 700 bytes for each block while it's being repaired or moved.
+or contradicts itself, and names the file and line. It exits with 2 for a wrong option or a file that
+can't be read as UTF-8, and with 3 if output was lost.
 
 ## Input
 
@@ -164,6 +169,12 @@ NOTES.md has the finer rules.
 
 ## Limits
 
+Everything is kept in memory. A month with a million blocks, three million shortages and a million
+records takes about 5 seconds and 1.7 GB. With a million more blocks that are created, moved and
+deleted, it takes about 12 seconds and 4 GB. Memory grows by about 500 bytes for each shortage, so a
+disk with 3,000 blocks that drops out 3,000 times needs over 4 GB. `--forward-writes` adds about 700
+bytes for each block while it's being repaired or moved.
+
 Some lines of the report are easy to misread:
 
 - "Left with one surviving copy" lists the blocks that ever had just one and never had fewer. It isn't
@@ -188,80 +199,95 @@ word `created` or its block's name can't be recognized, so a good line about tha
 
 ## What's proved, and what's only tested
 
-The proofs begin once the files have been read, and end before the report is written. They're about
-runs that finish, so they don't rule out a crash or a log that's wrongly refused. That the options are
-passed on to the proved code is only tested, and so is everything that's printed, even the line "No data
-was destroyed." Rule numbers are those in NOTES.md.
+The work between reading the files and writing the report is mostly proved. Reading the files, passing
+on the options and everything that's printed are only tested, even the line "No data was destroyed."
+The proofs are about runs that finish, so they don't rule out a crash or a log that's wrongly refused.
 
-**The replay (rules 1 to 4, 10 and 11).** src/rules.stet says which copies a log leaves usable or
-unreachable, from its events alone. For any log that's accepted, with or without `--forward-writes`,
-these are proved:
+`stet prove --thorough` checks the proofs, and `stet test --thorough --scripts` runs the tests. The rule
+numbers below are those in NOTES.md.
+
+### Each block's copies (rules 1 to 4, 10 and 11)
+
+src/rules.stet says which copies a log leaves usable or unreachable, from its events alone. These are
+proved for any log that's accepted, with or without `--forward-writes`:
 
 - Each block's timeline, or list of changes, has every count of copies and racks that those rules give
-  it, at the right time, and no other. It runs from the block's start until its deletion, so a deletion
-  adds no loss and hides none. The times of its creation and deletion are right too.
+  it, at the right time, and no other. The times of its creation and deletion are right too, and a
+  deletion adds no loss and hides none.
+- A block's unreachable copies are just its surviving copies on disks that are out of service. Its rack
+  count is the number of different racks among its usable copies.
 - Once a block has started, a disk only gains an up-to-date copy when a repair onto it finishes. So a
-  return never revives a stale or destroyed copy.
+  return never revives a stale, destroyed, dropped or corrupt copy.
+- A disk that was out of service for a stored write only gets a copy from a repair that starts later.
+- A finished repair counts exactly when it wasn't spoiled, in one of the ways listed above, and its
+  block hasn't been destroyed or deleted.
 - A repair only counts if a copy that it could read was up to date when it started. Without
   `--forward-writes`, the block took no write while it ran. With that option, its target was in service
   for each such write, and is assumed to have got it.
-- A disk that was out of service for a stored write only gets a copy from a repair that starts later.
-- A dropped or corrupt copy stays gone until a repair onto its disk finishes.
-- A finished repair counts exactly when it wasn't spoiled, in one of the ways listed above, and its
-  block hasn't been destroyed or deleted.
-- A block's unreachable copies are just its surviving copies on disks that are out of service.
 - Only the destruction of a disk, or a `dropped` or `corrupt` record of the block, can destroy a block.
   A block that's destroyed or deleted never has a copy again.
-- A block's rack count is the number of different racks among its usable copies.
 
-Which failure or repair caused each change is only tested. So are the disk and times kept for each
-failure, the block and times kept for each repair, and the time when the logs end. The proofs below take
-all those as given. The list of records that didn't count, with their reasons, and the order of created
-blocks are also only tested.
+Only tests cover the cause of each change, the details kept for each failure and repair, and the time
+when the logs end. The proofs below take those as given. Only tests cover the records that didn't count,
+their reasons, and the order of created blocks.
 
-**Shortages and ranking (rule 6).** These are proved:
+### Shortages and episodes (rules 5 and 6)
+
+These are proved:
 
 - The order of closeness, the five levels and each block's target are as described above.
 - Every change that leaves a block short is in exactly one shortage, and no other change is in any.
-  A block that starts below its target is held to the most copies, and racks, that it has had.
 - However a block starts, a fall to its last copy is in a shortage, unless `--copies` is 1. So is a
   fall to one rack, unless `--copies` or `--racks` is 1.
 - A shortage's worst moment is a real one, and none in it is closer to loss.
+- A shortage is blamed on just the failures that cost its block a copy during it.
+- Every shortage is in exactly one episode. Two are in the same one exactly when they share a failure,
+  directly or through other shortages.
 - An episode is headed by its closest shortage, episodes are in order of closeness, and a worse level
   always ranks first.
 
-The times when shortages and episodes began and ended are only tested, as are the time and duration in
-an episode's title. So are the fewest copies that survived, the order of equally close episodes, and
-that a deletion ends a shortage.
+Only tests cover the times when shortages and episodes began and ended, even at a deletion, and the time
+and duration in an episode's title. The same goes for the order of equally close episodes, the fewest
+copies that survived, and the blocks that the outcome lists. That every shortage has a failure to blame
+is tested, and checked for every report.
 
-**Episodes (rule 5).** It's proved that a shortage is blamed on just the failures that cost its block
-a copy during it, and that every shortage is in exactly one episode. Two shortages are in the same
-episode exactly when they share a failure, directly or through other shortages. That every shortage has
-a failure to blame is tested, and checked for every report.
+### Delayed repairs (rule 7)
 
-**Delays (rule 7).** It's proved that a repair is found to be delayed exactly when, at some moment, it
-was behind less urgent work. At the moment that's given, it really was behind the repair that's named,
-and delays are in order of closeness at those moments. That this was its most urgent moment is only
-tested. So are its time behind, how many repairs passed it, which of several less urgent repairs is
-named, and its episode's number.
+These are proved:
 
-**Guesses (rule 8).** For any log that's accepted, it's proved that the replay finds every write whose
-order is a guess and no other, each once and in the order applied, with its block and the first record
-that it ties with. That covers only the ties that this page calls a guess, with or without
-`--forward-writes`. Other ties can change the outcome, so a report with no guesses may still depend on
-the order of the files.
+- A repair is found to be delayed exactly when, at some moment, it was behind less urgent work.
+- At the moment that's given, it really was behind the repair that's named.
+- Delays are in order of closeness at those moments.
 
-**Stale copies (rule 9).** It's proved that if a disk fails and a later failure destroys it, the first
-such destruction is found. That a stale copy's row shows it is only tested, and so is finding when that
-copy was dropped or corrupt.
+Only tests cover that this was its most urgent moment, its time behind, how many repairs passed it, which
+of several less urgent repairs is named, and its episode's number.
 
-**Time and memory** are only tested, on a large month, on backlogs of repairs, and on disks that keep
-dropping out.
+### Guesses (rule 8)
 
-**The rest is only tested.** That includes which copy is called stale, destroyed or unreachable at an
-episode's worst moment, the failures shown for an episode, and the blocks listed in the outcome.
-These, and most of what's called tested above, are compared with an independent model on generated
-logs. The order of records, repeated columns, which line is named when one is malformed, and the refusal
-of a return or a repair's end that contradicts the log are tried on generated input too. The rest of
-reading and refusing input, most reasons that records didn't count, `--block` and the report's wording
-are tested by examples.
+This is proved for any log that's accepted, with or without `--forward-writes`:
+
+- Every write whose order is a guess is found, and no other write is. Each is found once and in the
+  order applied, with its block and the first record that it ties with.
+
+That covers only the ties that this page calls a guess. Other ties can change the outcome, so a report
+with no guesses may still depend on the order of the files.
+
+### The copies shown for an episode (rule 9)
+
+This is proved:
+
+- If a disk fails and a later failure destroys it, the first such destruction is found.
+
+Only tests cover that a stale copy's row shows that destruction, and when the copy was dropped or
+corrupt. The same goes for which copies are called stale, destroyed or unreachable, and for the other
+failures that are shown.
+
+### How the rest is tested
+
+- Most of what's only tested above is compared with an independent model, on generated logs.
+- Generated input also tries the order of records, repeated columns, which malformed line is named, and
+  the refusal of a return or a repair's end that contradicts the log.
+- Examples cover the rest of reading and refusing input, most reasons that records didn't count,
+  `--block` and the report's wording. One of them is the report at the top of this page.
+- Time and memory are tested on a large month, on backlogs of repairs, and on disks that keep dropping
+  out.

@@ -145,8 +145,18 @@ test "the outcome agrees with the model" (seed: u64, length: u8) with scenarios 
 }
 
 const example: [(Str, [u8])] = embed "../example/"
+const readme: [u8] = embed "../README.md"
 
-test "the README's example" with scenarios {
+test "the README's example prints what the README shows" with scenarios {
+  scenarios.run(main, autostart: false, files: example, () => {
+    arguments = "racks.csv placement.csv disks.csv writes.csv repairs.csv --top 1"
+    lines = run_command(arguments).stdout.lines().map(line => copy line)
+    shown = lines.map(line => if line.is_empty() { line } else { "    {line}" }).join("\n")
+    expect readme.contains("lastcopy {arguments}\n") and readme.contains(":\n\n{shown}\n\n")
+  })
+}
+
+test "the example's episodes and delays are ranked" with scenarios {
   scenarios.run(main, autostart: false, files: example, () => {
     output = run_command("racks.csv placement.csv disks.csv writes.csv repairs.csv").stdout
     expect output.lines().filter(line => line.contains("#")) == [
