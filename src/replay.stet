@@ -97,6 +97,7 @@ pub fn replay(cluster: Cluster, logs: Logs) -> History {
   }
 
   var state = Replay.new(cluster), finder = ties.Finder.new(cluster, logs.records)
+  proof begins_true(state, logs.records)
   for done, record in logs.records {
     invariant identical(state.cluster, cluster) and state.blocks.items.size == cluster.blocks.size
     invariant state.is_true_to(logs.records[..done])

@@ -237,6 +237,22 @@ proof fn latest_margin_is_true(state: Replay, events: [Event], block: BlockId) {
   claim is_up_to_date(state.cluster, events, block, state.history.timelines[block])
 }
 
+proof fn begins_true(state: Replay, records: [Record]) {
+  require state.agrees_with([]) and are_blank(state.history.timelines.items)
+  claim state.is_true_to(records[..0])
+
+  prove every block: BlockId {
+    if state.history.timelines.get(block) is some(timeline) {
+      rules.is_true_timeline(state.cluster, records[..0], block, timeline)
+    }
+  } by {
+    latest_margin_is_true(state, [], block)
+    prove if state.history.timelines[block].is_live() {
+      rules.lines_up(state.cluster, records[..0], 0, state.history.timelines[block], 0)
+    }
+  }
+}
+
 proof fn follows_next_record(before: Replay, after: Replay, records: [Record], done: Int) {
   require 0 <= done < records.size and logs.is_in_exact_order(records)
   require before.is_true_to(records[..done])
