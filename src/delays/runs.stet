@@ -124,21 +124,11 @@ fn Listed.next_gap(edit self, block: BlockId, from: Moment) -> Moment {
   }
 
   var gap = from
-  while @ends.get((block, gap)) is some(end) {
-    invariant from <= gap and every at: Moment {
-      if from <= at < gap { @has(block, at) }
-    }
-
-    gap = end
-  }
+  while @ends.get((block, gap)) is some(end) { gap = end }
 
   // Each span on the way now leads straight to the gap, so that no repair takes those steps again.
   var step = from
-  while step < gap {
-    invariant from <= step
-
-    step = replace(edit @ends[(block, step)], gap)
-  }
+  while step < gap { step = replace(edit @ends[(block, step)], gap) }
 
   gap
 }

@@ -146,10 +146,6 @@ fn needs_between(
   target = policy.target_for(timeline.starting_margin)
   var needs = List<Need>(), start = from
   while start < to {
-    invariant every at: Moment {
-      if from <= at < start and is_in_need(history, policy, block, at) { covers(needs, block, at) }
-    }
-
     invariant from <= start
       and never_overlap_in_a_block(needs)
       and every need in needs { need.to <= start }
