@@ -77,7 +77,9 @@ pub fn runs_in(history: History) -> List<Run> {
 
       Stretch { to, margin, .. } = first_stretch(history.timelines[block], from, ended)
       runs.push(Run { repair: id, block, from, to, margin })
-      if to == ended { break }  // The repair's end may have cut this stretch short.
+
+      // If the repair ends partway through a stretch, a later one may have to list that again.
+      if repair.ended == to { break }
 
       listed.add(block, from, to)
       from = listed.next_gap(block, to)
